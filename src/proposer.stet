@@ -1,0 +1,78 @@
+// The rules that a coordinator follows for one vote: it learns the vote from the acceptors, or gets
+// it settled in a ballot of its own.
+import ./paxos { Ballot, Message, Promise, Proposal, Vote }
+
+pub type Proposer {
+  pub readonly id: Size,
+  // The round of the last ballot that it opened. Only this is on disk, so that a coordinator that
+  // has restarted can't propose a second vote in the same ballot.
+  pub readonly round: Size = 0,
+  pub readonly rival_round: Size = 0,  // The latest round that an acceptor has refused it for.
+  // Each acceptor's promise for the open ballot. It's none once that ballot has its proposal.
+  pub readonly promises: List<Promise?>? = none,
+  // The latest that each acceptor is known to have accepted.
+  pub readonly accepted: List<Proposal?>,
+  pub readonly learned: Vote? = none,
+}
+
+pub fn Proposer.new(id: Size, acceptors: Size) -> Proposer {
+  Proposer { id, accepted: List.filled(acceptors, none) }
+}
+
+pub fn Proposer.ballot(self) -> Ballot { Ballot { round: @round, coordinator: @id } }
+
+// Gives up any ballot that's open, and returns the message that opens a later one.
+pub fn Proposer.open_ballot(edit self) -> Message {
+  @round = max(@round, @rival_round) + 1
+  @promises = List.filled(@accepted.size, none)
+  :prepare(@ballot())
+}
+
+// Returns the proposal to send to the acceptors, if this message completes a majority of promises.
+pub fn Proposer.receive(edit self, message: Message) -> Proposal? {
+  match message {
+    :promise(promise) => return @note_promise(promise)
+    :accepted(acceptor, proposal) => @note_accepted(acceptor, proposal)
+    :refused(promised) => @rival_round = max(@rival_round, promised.round)
+    :prepare(_) | :propose(_) => {}
+  }
+
+  none
+}
+
+pub fn Proposer.crash(edit self) {
+  self = Proposer { ..Proposer.new(@id, @accepted.size), round: @round }
+}
+
+fn Proposer.note_promise(edit self, promise: Promise) -> Proposal? {
+  if promise.ballot != @ballot() { return none }
+  edit promises = @promises else return none
+  promises[promise.acceptor] = promise
+  if not paxos.is_majority(promises.count(each => each is not none), promises.size) { return none }
+
+  // The latest vote that this majority has accepted may have been chosen, so it has to be kept. If
+  // there's none, the service's vote can no longer be chosen in its own ballot, and it counts as
+  // no.
+  vote = latest_accepted(promises)?.vote else :no
+  @promises = none
+  Proposal { ballot: @ballot(), vote }
+}
+
+fn Proposer.note_accepted(edit self, acceptor: Size, proposal: Proposal) {
+  if @accepted[acceptor] is some(known) and proposal.ballot.is_before(known.ballot) { return }
+  @accepted[acceptor] = proposal
+  if paxos.is_majority(@accepted.count(each => each == proposal), @accepted.size) {
+    @learned = proposal.vote
+  }
+}
+
+fn latest_accepted(promises: [Promise?]) -> Proposal? {
+  var latest: Proposal? = none
+  for promise in promises {
+    last = promise?.last else continue
+    if latest is some(known) and last.ballot.is_before(known.ballot) { continue }
+    latest = last
+  }
+
+  latest
+}
