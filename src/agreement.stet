@@ -3,8 +3,10 @@
 // The methods are the steps that the network and the clock can cause, in any order. A message that
 // has been sent can be delivered to any node, any number of times, or never.
 import ./acceptor { Acceptor }
-import ./paxos { Message, Proposal, Vote }
+import ./paxos { Message, Promise, Proposal, Vote }
 import ./proposer { Proposer }
+
+part proofs/agreement
 
 pub type Agreement {
   // What the service itself has voted, which may not be chosen.
@@ -13,6 +15,62 @@ pub type Agreement {
   pub readonly proposers: List<Proposer>,  // One for each coordinator.
   // No node reads this. It's how an observer tells what has been chosen.
   pub readonly sent: Set<Message> = Set(),
+}
+  // These hold after every step, and proofs/agreement.stet explains them.
+  claim is_well_formed(@acceptors, @proposers)
+  claim acceptors_remember(@acceptors, @sent)
+  claim promises_are_kept(@acceptors, @sent)
+  claim proposers_heard(@proposers, @sent)
+  claim ballots_are_owned(@own_vote, @proposers, @sent)
+  claim one_vote_per_ballot(@sent)
+  claim yes_is_genuine(@own_vote, @sent)
+  claim rivals_are_blocked(@acceptors, @sent)
+  claim learned_is_chosen(@acceptors, @proposers, @sent)
+
+  // A chosen vote stays chosen.
+  claim every method {
+    every kept: Vote {
+      if (old self).is_chosen(kept) { @is_chosen(kept) }
+    }
+  }
+
+// More than half of the acceptors have accepted this proposal.
+pub spec fn has_majority(acceptors: [Acceptor], sent: Set<Message>, proposal: Proposal) -> Bool {
+  opaque
+  2 * acceptors.count(each => sent.has(:accepted(each.id, proposal))) > acceptors.size
+}
+
+pub spec fn is_chosen_by(acceptors: [Acceptor], sent: Set<Message>, vote: Vote) -> Bool {
+  opaque
+  any proposal: Proposal {
+    proposal.vote == vote and has_majority(acceptors, sent, proposal)
+  }
+}
+
+pub spec fn Agreement.is_chosen(self, vote: Vote) -> Bool { is_chosen_by(@acceptors, @sent, vote) }
+
+pub proof fn one_vote_is_chosen(agreement: Agreement) {
+  // Yes and no are never both chosen.
+  claim not (agreement.is_chosen(:yes) and agreement.is_chosen(:no))
+
+  // A yes is chosen only if the service itself voted yes.
+  claim if agreement.is_chosen(:yes) { agreement.own_vote == :yes }
+
+  spec acceptors = agreement.acceptors
+  spec sent = agreement.sent
+  prove every a: Proposal {
+    every b: Proposal {
+      if has_majority(acceptors, sent, a) and has_majority(acceptors, sent, b) { a.vote == b.vote }
+    }
+  } by {
+    majorities_agree(acceptors, sent, a, b)
+  }
+
+  prove every a: Proposal {
+    if has_majority(acceptors, sent, a) { sent.has(:propose(a)) }
+  } by {
+    majority_was_proposed(acceptors, sent, a)
+  }
 }
 
 pub fn Agreement.new(acceptors: Size, coordinators: Size) -> Agreement {
@@ -29,12 +87,14 @@ pub fn Agreement.cast(edit self, vote: Vote) -> Message {
   message: Message = :propose(Proposal { ballot: paxos.own_ballot, vote })
   @own_vote = vote
   @sent.add(message)
+  proof verdicts_last(old @acceptors, old @sent, @acceptors, @sent)
   message
 }
 
 pub fn Agreement.open_ballot(edit self, coordinator: Size) -> Message {
   message = @proposers[coordinator].open_ballot()
   @sent.add(message)
+  proof verdicts_last(old @acceptors, old @sent, @acceptors, @sent)
   message
 }
 
@@ -43,14 +103,27 @@ pub fn Agreement.deliver_to_acceptor(edit self, id: Size, message: Message) -> M
 
   reply = try @acceptors[id].receive(message)
   @sent.add(reply)
+  proof verdicts_last(old @acceptors, old @sent, @acceptors, @sent)
   reply
 }
 
 pub fn Agreement.deliver_to_coordinator(edit self, id: Size, message: Message) -> Message? {
   require @sent.has(message)
 
-  reply: Message = :propose(try @proposers[id].receive(message))
+  outgoing = @proposers[id].receive(message)
+  proof if message is :accepted(_, heard) {
+    tally_is_majority(@acceptors, @sent, @proposers[id].accepted, heard)
+  }
+
+  proposal = try outgoing
+  proof if message is :promise(promise) and (old @proposers)[id].promises is some(promises) {
+    spec majority = promises.with_item_at(promise.acceptor, promise)
+    proposal_is_safe(@acceptors, @sent, majority, proposer.latest_accepted(majority), proposal)
+  }
+
+  reply: Message = :propose(proposal)
   @sent.add(reply)
+  proof verdicts_last(old @acceptors, old @sent, @acceptors, @sent)
   reply
 }
 
@@ -58,13 +131,19 @@ pub fn Agreement.crash(edit self, coordinator: Size) { @proposers[coordinator].c
 
 // Returns the first proposal that a majority accepted, whether or not any node knows that they did.
 pub fn Agreement.chosen(self) -> Proposal? {
+  claim every vote: Vote { (result?.vote == vote) == @is_chosen(vote) }
+
+  proof one_vote_is_chosen(self)
+  prove every proposal: Proposal {
+    if has_majority(@acceptors, @sent, proposal) { @sent.has(:propose(proposal)) }
+  } by {
+    majority_was_proposed(@acceptors, @sent, proposal)
+  }
+
   for message in @sent {
     :propose(proposal) = message else continue
-    var count = 0
-    for id in 0..@acceptors.size {
-      if @sent.has(:accepted(id, proposal)) { count += 1 }
-    }
-
+    count = @acceptors.count(each => @sent.has(:accepted(each.id, proposal)))
+    prove paxos.is_majority(count, @acceptors.size) == has_majority(@acceptors, @sent, proposal)
     if paxos.is_majority(count, @acceptors.size) { return proposal }
   }
 

@@ -66,9 +66,24 @@ fn Proposer.note_accepted(edit self, acceptor: Size, proposal: Proposal) {
   }
 }
 
-fn latest_accepted(promises: [Promise?]) -> Proposal? {
+// `latest` is the proposal with the latest ballot that these promises report, or none if they
+// report nothing.
+pub spec fn is_latest(promises: [Promise?], latest: Proposal?) -> Bool {
+  (latest is none or any promise in promises { promise?.last == latest })
+    and every promise in promises {
+      if promise?.last is some(last) {
+        latest is some(top) and not top.ballot.is_before(last.ballot)
+      }
+    }
+}
+
+pub fn latest_accepted(promises: [Promise?]) -> Proposal? {
+  claim is_latest(promises, result)
+
   var latest: Proposal? = none
-  for promise in promises {
+  for at, promise in promises {
+    invariant is_latest(promises[..at], latest)
+
     last = promise?.last else continue
     if latest is some(known) and last.ballot.is_before(known.ballot) { continue }
     latest = last

@@ -1,0 +1,291 @@
+// Why one vote at most is ever chosen.
+//
+// A proposal is *blocked* once a majority has promised a later ballot without accepting it. It then
+// stays blocked, and can never be chosen. A coordinator only proposes a vote when every earlier
+// proposal of the other vote is blocked, so two chosen proposals always have the same vote.
+part of agreement
+
+spec fn is_well_formed(acceptors: [Acceptor], proposers: [Proposer]) -> Bool {
+  (every id, each in acceptors { each.id == id }) and every id, each in proposers {
+    each.id == id
+      and each.accepted.size == acceptors.size
+      and if each.promises is some(promises) { promises.size == acceptors.size and each.round > 0 }
+  }
+}
+
+// An acceptor only accepts what was proposed, and `last` is the latest of those.
+spec fn acceptors_remember(acceptors: [Acceptor], sent: Set<Message>) -> Bool {
+  (every each in acceptors {
+    if each.last is some(last) {
+      sent.has(:propose(last)) and not each.promised.is_before(last.ballot)
+    }
+  })
+    and every id: Size {
+      every proposal: Proposal {
+        if sent.has(:accepted(id, proposal)) {
+          id < acceptors.size
+            and sent.has(:propose(proposal))
+            and acceptors[id].last is some(last)
+            and not last.ballot.is_before(proposal.ballot)
+        }
+      }
+    }
+}
+
+// A promise reports the latest proposal that its acceptor has accepted, or ever will, before its
+// ballot.
+spec fn promises_are_kept(acceptors: [Acceptor], sent: Set<Message>) -> Bool {
+  every promise: Promise {
+    if sent.has(:promise(promise)) {
+      promise.acceptor < acceptors.size
+        and not acceptors[promise.acceptor].promised.is_before(promise.ballot)
+        and (if promise.last is some(last) { sent.has(:propose(last)) })
+        and every earlier: Proposal {
+          if sent.has(:accepted(promise.acceptor, earlier))
+              and earlier.ballot.is_before(promise.ballot) {
+            promise.last is some(top) and not top.ballot.is_before(earlier.ballot)
+          }
+        }
+    }
+  }
+}
+
+spec fn were_accepted(accepted: [Proposal?], sent: Set<Message>) -> Bool {
+  every id: Size {
+    if id < accepted.size and accepted[id] is some(proposal) { sent.has(:accepted(id, proposal)) }
+  }
+}
+
+spec fn were_promised(promises: [Promise?], ballot: paxos.Ballot, sent: Set<Message>) -> Bool {
+  every id, each in promises {
+    if each is some(promise) {
+      promise.acceptor == id and promise.ballot == ballot and sent.has(:promise(promise))
+    }
+  }
+}
+
+// All that a coordinator has noted was really sent.
+spec fn proposers_heard(proposers: [Proposer], sent: Set<Message>) -> Bool {
+  every each in proposers {
+    were_accepted(each.accepted, sent)
+      and if each.promises is some(promises) { were_promised(promises, each.ballot(), sent) }
+  }
+}
+
+// Only a ballot's owner proposes in it, and it's then done with that ballot.
+spec fn ballots_are_owned(own_vote: Vote?, proposers: [Proposer], sent: Set<Message>) -> Bool {
+  every proposal: Proposal {
+    if sent.has(:propose(proposal)) {
+      spec round = proposal.ballot.round
+      spec owner = proposal.ballot.coordinator
+      if round == 0 {
+        owner == 0 and own_vote == proposal.vote
+      } else {
+        owner < proposers.size
+          and round <= proposers[owner].round
+          and (round < proposers[owner].round or proposers[owner].promises is none)
+      }
+    }
+  }
+}
+
+spec fn one_vote_per_ballot(sent: Set<Message>) -> Bool {
+  every a: Proposal {
+    every b: Proposal {
+      if sent.has(:propose(a)) and sent.has(:propose(b)) and a.ballot == b.ballot {
+        a.vote == b.vote
+      }
+    }
+  }
+}
+
+spec fn yes_is_genuine(own_vote: Vote?, sent: Set<Message>) -> Bool {
+  every proposal: Proposal {
+    if sent.has(:propose(proposal)) and proposal.vote == :yes { own_vote == :yes }
+  }
+}
+
+spec fn has_passed_over(each: Acceptor, sent: Set<Message>, proposal: Proposal) -> Bool {
+  proposal.ballot.is_before(each.promised) and not sent.has(:accepted(each.id, proposal))
+}
+
+spec fn is_blocked(acceptors: [Acceptor], sent: Set<Message>, proposal: Proposal) -> Bool {
+  opaque
+  2 * acceptors.count(each => has_passed_over(each, sent, proposal)) > acceptors.size
+}
+
+spec fn is_safe(acceptors: [Acceptor], sent: Set<Message>, proposal: Proposal) -> Bool {
+  every rival: Proposal {
+    if rival.ballot.is_before(proposal.ballot) and rival.vote != proposal.vote {
+      is_blocked(acceptors, sent, rival)
+    }
+  }
+}
+
+spec fn rivals_are_blocked(acceptors: [Acceptor], sent: Set<Message>) -> Bool {
+  every proposal: Proposal {
+    if sent.has(:propose(proposal)) { is_safe(acceptors, sent, proposal) }
+  }
+}
+
+spec fn learned_is_chosen(
+  acceptors: [Acceptor],
+  proposers: [Proposer],
+  sent: Set<Message>,
+) -> Bool {
+  every each in proposers {
+    if each.learned is some(vote) { is_chosen_by(acceptors, sent, vote) }
+  }
+}
+
+proof fn count_is_at_most<T: Exact, U: Exact>(
+  xs: [T],
+  f: fn(T) -> Bool,
+  ys: [U],
+  g: fn(U) -> Bool,
+) {
+  require xs.size == ys.size,
+    every i in 0..xs.size {
+      if f(xs[i]) { g(ys[i]) }
+    }
+
+  claim xs.count(f) <= ys.count(g)
+
+  if xs.size > 0 { count_is_at_most(xs[..xs.size - 1], f, ys[..ys.size - 1], g) }
+}
+
+// No step undoes that a proposal is chosen, or that it's blocked.
+proof fn verdicts_last(
+  was: [Acceptor],
+  was_sent: Set<Message>,
+  now: [Acceptor],
+  sent: Set<Message>,
+) {
+  require was.size == now.size
+  require every i in 0..was.size {
+    was[i].id == now[i].id
+      and not now[i].promised.is_before(was[i].promised)
+      and every proposal: Proposal {
+        if was_sent.has(:accepted(was[i].id, proposal)) {
+          sent.has(:accepted(was[i].id, proposal))
+        } else {
+          if sent.has(:accepted(was[i].id, proposal)) {
+            not proposal.ballot.is_before(was[i].promised)
+          }
+        }
+      }
+  }
+
+  claim every vote: Vote {
+    if is_chosen_by(was, was_sent, vote) { is_chosen_by(now, sent, vote) }
+  }
+
+  claim every proposal: Proposal {
+    if is_blocked(was, was_sent, proposal) { is_blocked(now, sent, proposal) }
+  } by {
+    count_is_at_most(
+      was,
+      each => has_passed_over(each, was_sent, proposal),
+      now,
+      each => has_passed_over(each, sent, proposal),
+    )
+  }
+
+  prove every proposal: Proposal {
+    if has_majority(was, was_sent, proposal) { has_majority(now, sent, proposal) }
+  } by {
+    count_is_at_most(
+      was,
+      each => was_sent.has(:accepted(each.id, proposal)),
+      now,
+      each => sent.has(:accepted(each.id, proposal)),
+    )
+  }
+}
+
+// A majority in a coordinator's tally is a real one.
+proof fn tally_is_majority(
+  acceptors: [Acceptor],
+  sent: Set<Message>,
+  accepted: [Proposal?],
+  proposal: Proposal,
+) {
+  require accepted.size == acceptors.size, were_accepted(accepted, sent)
+  require every id, each in acceptors { each.id == id }
+
+  claim if 2 * accepted.count(each => each == proposal) > accepted.size {
+    is_chosen_by(acceptors, sent, proposal.vote)
+  }
+
+  count_is_at_most(
+    accepted,
+    each => each == proposal,
+    acceptors,
+    each => sent.has(:accepted(each.id, proposal)),
+  )
+  prove if 2 * accepted.count(each => each == proposal) > accepted.size {
+    has_majority(acceptors, sent, proposal)
+  }
+}
+
+// A rival from before the latest reported proposal was blocked when that was proposed. Any other
+// rival is blocked by the majority that made these promises.
+proof fn proposal_is_safe(
+  acceptors: [Acceptor],
+  sent: Set<Message>,
+  promises: [Promise?],
+  latest: Proposal?,
+  proposal: Proposal,
+) {
+  require every id, each in acceptors { each.id == id }
+  require acceptors_remember(acceptors, sent), promises_are_kept(acceptors, sent)
+  require one_vote_per_ballot(sent), rivals_are_blocked(acceptors, sent)
+  require promises.size == acceptors.size, were_promised(promises, proposal.ballot, sent)
+  require 2 * promises.count(each => each is not none) > promises.size
+  require proposer.is_latest(promises, latest), if latest is some(top) { top.vote == proposal.vote }
+
+  claim is_safe(acceptors, sent, proposal)
+  claim if latest is some(top) { sent.has(:propose(top)) }
+
+  prove if latest is some(top) { sent.has(:propose(top)) }
+  prove every rival: Proposal {
+    if rival.ballot.is_before(proposal.ballot) and rival.vote != proposal.vote {
+      is_blocked(acceptors, sent, rival)
+    }
+  } by {
+    if not (latest is some(top) and rival.ballot.is_before(top.ballot)) {
+      count_is_at_most(
+        promises,
+        each => each is not none,
+        acceptors,
+        each => has_passed_over(each, sent, rival),
+      )
+    }
+  }
+}
+
+proof fn majority_was_proposed(acceptors: [Acceptor], sent: Set<Message>, proposal: Proposal) {
+  require acceptors_remember(acceptors, sent), has_majority(acceptors, sent, proposal)
+
+  claim sent.has(:propose(proposal))
+  claim not is_blocked(acceptors, sent, proposal)
+
+  count_range(acceptors, each => sent.has(:accepted(each.id, proposal)))
+  counts_overlap(
+    acceptors,
+    each => sent.has(:accepted(each.id, proposal)),
+    each => has_passed_over(each, sent, proposal),
+  )
+}
+
+proof fn majorities_agree(acceptors: [Acceptor], sent: Set<Message>, a: Proposal, b: Proposal) {
+  require acceptors_remember(acceptors, sent),
+    one_vote_per_ballot(sent),
+    rivals_are_blocked(acceptors, sent)
+  require has_majority(acceptors, sent, a), has_majority(acceptors, sent, b)
+
+  claim a.vote == b.vote
+
+  majority_was_proposed(acceptors, sent, a)
+  majority_was_proposed(acceptors, sent, b)
+}
