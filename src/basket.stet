@@ -1,0 +1,13 @@
+// What an order asks of each service.
+
+pub type Service = depot | courier | promotion
+
+// How many there are of each name: units of an item, a courier's deliveries or a coupon's uses.
+pub type Goods = Map<Text, Size>
+
+pub fn amount(goods: Goods, name: Str) -> Size { goods.get(name) else 0 }
+
+// Each service's part, in the order of `Service.all`. The promotion service's may be empty.
+pub type Basket = [Goods; 3]
+
+pub type Outcome = committed | aborted

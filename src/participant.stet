@@ -1,0 +1,126 @@
+// The rules that the depot, the courier desk and the promotion service each follow. They differ
+// only in what they have in stock.
+import ./basket { Goods, Outcome, amount }
+import ./paxos { Vote }
+
+pub data Shortage { name: Text, wanted: Size, free: Size }
+
+// How far one order has come at this service.
+pub type Record =
+  | unasked
+  | refused(Shortage)
+  | holding(Goods)
+  | sold(Goods)
+  | released(Goods)
+  | skipped  // It heard of the abort before it was asked, so it never votes.
+
+pub fn Record.vote(self) -> Vote? {
+  match self {
+    :unasked | :skipped => none
+    :refused(_) => :no
+    :holding(_) | :sold(_) | :released(_) => :yes
+  }
+}
+
+// How many of `name` no other order can have because of this one.
+pub spec fn Record.taken(self, name: Text) -> Int {
+  match self {
+    :holding(goods) | :sold(goods) => amount(goods, name)
+    :unasked | :refused(_) | :released(_) | :skipped => 0
+  }
+}
+
+// All of this is on the service's disk before it replies, so a crash loses none of it.
+pub type Participant {
+  pub readonly stock: Goods,  // What it started with.
+  pub readonly free: Goods,
+  pub readonly records: List<Record>,  // One for each order.
+}
+  // All of the stock is free, held or sold, so nothing is promised twice or goes missing.
+  claim every name: Text {
+    amount(@free, name) + @records.sum(record => record.taken(name)) == amount(@stock, name)
+  }
+
+pub fn Participant.new(stock: Goods, orders: Size) -> Participant {
+  claim result.records.size == orders and every record in result.records { record is :unasked }
+
+  Participant { stock, free: stock, records: List.filled(orders, :unasked) }
+}
+
+// Checks an order's goods the first time that it's asked, and gives the same vote ever after.
+pub fn Participant.vote(edit self, order: Size, wanted: Goods) -> Vote? {
+  claim result == @records[order].vote()
+  claim identical(@records, (old @records).with_item_at(order, @records[order]))
+
+  // It holds all of the goods if they're all free, and otherwise none of them.
+  claim if (old @records)[order] is not :unasked {
+    identical(self, old self)
+  } else if every name, count in wanted { count <= amount(old @free, name) } {
+    @records[order] is :holding(held) and identical(held, wanted)
+  } else {
+    @records[order] is :refused(_) and identical(@free, old @free)
+  }
+
+  if @records[order] is :unasked {
+    if find_shortage(@free, wanted) is some(shortage) {
+      @records[order] = :refused(shortage)
+    } else {
+      take_out(edit @free, wanted)
+      @records[order] = :holding(wanted)
+    }
+  }
+
+  @records[order].vote()
+}
+
+// Ends the order's hold. Hearing the outcome again changes nothing.
+pub fn Participant.finish(edit self, order: Size, outcome: Outcome) {
+  claim identical(@records, (old @records).with_item_at(order, @records[order]))
+
+  // An abort frees exactly what the order held, and nothing else frees anything.
+  claim if outcome is :aborted and (old @records)[order] is :holding(held) {
+    every name: Text {
+      amount(@free, name) == amount(old @free, name) + amount(held, name)
+    }
+  } else {
+    identical(@free, old @free)
+  }
+
+  match (@records[order], outcome) {
+    (:holding(held), :committed) => @records[order] = :sold(copy held)
+    (:holding(held), :aborted) => {
+      put_back(edit @free, held)
+      @records[order] = :released(copy held)
+    }
+    (:unasked, :aborted) => @records[order] = :skipped
+    (:sold(_), :committed) | (:released(_) | :refused(_) | :skipped, :aborted) => {}
+    (:sold(_), :aborted) | (:unasked | :released(_) | :refused(_) | :skipped, :committed) =>
+      panic("the outcome contradicts this service's record")
+  }
+}
+
+fn find_shortage(free: Goods, wanted: Goods) -> Shortage? {
+  for name, count in wanted {
+    if count > amount(free, name) {
+      return Shortage { name, wanted: count, free: amount(free, name) }
+    }
+  }
+
+  none
+}
+
+fn take_out(edit free: Goods, goods: Goods) {
+  claim every name: Text {
+    amount(free, name) == amount(old free, name) - amount(goods, name)
+  }
+
+  for name, count in goods { free[name] = amount(free, name) - count }
+}
+
+fn put_back(edit free: Goods, goods: Goods) {
+  claim every name: Text {
+    amount(free, name) == amount(old free, name) + amount(goods, name)
+  }
+
+  for name, count in goods { free[name] = amount(free, name) + count }
+}

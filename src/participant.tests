@@ -1,0 +1,48 @@
+fn goods(milk: Size, eggs: Size) -> Goods { Map.of_pairs([("milk", milk), ("eggs", eggs)]) }
+
+fn depot() -> Participant { Participant.new(goods(3, 2), 3) }
+
+test "goods are held down to the last one, and a commit keeps them" {
+  var service = depot()
+  expect service.vote(0, goods(3, 1)) == :yes
+  service.finish(0, :committed)
+  expect service.free == goods(0, 1) and service.records[0] == :sold(goods(3, 1))
+}
+
+test "a basket that's short of one item holds none of the others" {
+  var service = depot()
+  expect service.vote(0, goods(1, 3)) == :no
+  expect service.records[0] == :refused(Shortage { name: "eggs", wanted: 3, free: 2 })
+  service.finish(0, :aborted)
+  expect service.free == goods(3, 2)
+}
+
+test "an unknown name gets a no, and an empty part gets a yes" {
+  var service = depot()
+  expect service.vote(0, Map.of_pairs([("caviar", 1)])) == :no
+  expect service.vote(1, Map()) == :yes
+}
+
+test "an abort frees its own hold once, and leaves another order's alone" {
+  var service = depot()
+  for order in [0, 0, 1] { expect service.vote(order, goods(1, 1)) == :yes }
+  for _ in 0..2 { service.finish(0, :aborted) }
+  expect service.free == goods(2, 1) and service.records[1] == :holding(goods(1, 1))
+}
+
+test "a vote stays the same after the stock has changed" {
+  var service = depot()
+  expect service.vote(0, goods(3, 0)) == :yes
+  expect service.vote(1, goods(1, 0)) == :no
+  service.finish(0, :aborted)
+  expect service.vote(0, goods(3, 0)) == :yes
+  expect service.vote(1, goods(1, 0)) == :no
+  expect service.free == goods(3, 2)
+}
+
+test "a request that arrives after its order's abort holds nothing" {
+  var service = depot()
+  service.finish(0, :aborted)
+  expect service.vote(0, goods(1, 1)) is none
+  expect service.free == goods(3, 2)
+}
