@@ -1,0 +1,137 @@
+// One order as the storefront, the coordinators and the acceptors remember it.
+//
+// Each method is one node's step. It reads only that node's memory, and returns the mail that the
+// node sends.
+import ./agreement { Agreement }
+import ./basket { Outcome, Service }
+import ./coordinator { Prompt, Stage }
+import ./mail { Body, Envelope, Node }
+import ./paxos { Message, Vote }
+
+pub type Checkout {
+  pub readonly votes: [Agreement; 3],     // In the order of `Service.all`.
+  pub readonly stages: List<Stage>,       // One for each coordinator.
+  pub readonly receipt: Outcome? = none,  // What the storefront has heard.
+  pub readonly outcome: Outcome? = none,  // What any coordinator has announced. No node reads this.
+}
+  // An order commits exactly when every service's chosen vote is yes.
+  claim if @outcome is some(outcome) {
+    (outcome == :committed) == every vote in @votes { vote.is_chosen(:yes) }
+  }
+  claim if @outcome is some(outcome) {
+    (outcome == :aborted) == any vote in @votes { vote.is_chosen(:no) }
+  }
+
+  // Every coordinator that decides, and the storefront, has that same outcome.
+  claim every stage in @stages {
+    if stage is :done(outcome) { @outcome == outcome }
+  }
+  claim @receipt is none or @receipt == @outcome
+
+  // Neither an outcome nor a chosen vote is ever overturned.
+  claim every method { old @outcome is none or @outcome == old @outcome }
+  claim every method {
+    every at in 0..3 {
+      every vote: Vote {
+        if (old @votes)[at].is_chosen(vote) { @votes[at].is_chosen(vote) }
+      }
+    }
+  }
+
+pub fn Checkout.new(acceptors: Size, coordinators: Size) -> Checkout {
+  fresh = Agreement.new(acceptors, coordinators)
+  Checkout { votes: [fresh, fresh, fresh], stages: List.filled(coordinators, :idle) }
+}
+
+// A service sends its vote to the acceptors, for the coordinator that asked for it.
+pub fn Checkout.cast(edit self, service: Service, vote: Vote, asker: Size) -> List<Envelope> {
+  message = @votes[Int(service)].cast(vote)
+  proof all_votes_are_sound(@votes)
+  @to_acceptors(service, asker, message)
+}
+
+pub fn Checkout.acceptor_hears(
+  edit self,
+  id: Size,
+  service: Service,
+  asker: Size,
+  message: Message,
+) -> List<Envelope> {
+  reply = @votes[Int(service)].deliver_to_acceptor(id, message)
+  proof all_votes_are_sound(@votes)
+  [Envelope { to: :coordinator(asker), body: :vote(service, asker, reply else return []) }]
+}
+
+pub fn Checkout.coordinator_hears(
+  edit self,
+  id: Size,
+  service: Service,
+  message: Message,
+) -> List<Envelope> {
+  // A coordinator that has restarted may still get replies about an order that it has forgotten. If
+  // it learned every vote from those, it would later have nothing to ask for, and never decide.
+  if not @stages[id].is_waiting() { return [] }
+
+  proposal = @votes[Int(service)].deliver_to_coordinator(id, message)
+  proof all_votes_are_sound(@votes)
+  if proposal is some(next) { return @to_acceptors(service, id, next) }
+
+  outcome = coordinator.decide(@learned(id)) else return []
+  @stages[id] = :done(outcome)
+  @outcome = outcome
+  listeners = Service.all.map(each => Node.service(each)) + [Node.storefront]
+  listeners.map(to => Envelope { to, body: :decided(outcome) })
+}
+
+// `from` is the node that placed the order or asked about it, or the coordinator if it timed out.
+pub fn Checkout.prompt(edit self, id: Size, prompt: Prompt, from: Node) -> List<Envelope> {
+  learned = @learned(id)
+  unknown = Service.all.filter(service => learned[Int(service)] is none)
+  match @stages[id].react(prompt) {
+    :wait => []
+    :reply(outcome) => [Envelope { to: from, body: :decided(outcome) }]
+    :request_votes => unknown.map(service => Envelope { to: :service(service), body: :check(id) })
+    :open_ballots => {
+      var outbox = List<Envelope>()
+      for service in unknown { outbox.append(@open_ballot(id, service)) }
+      outbox
+    }
+  }
+}
+
+pub fn Checkout.storefront_hears(edit self, outcome: Outcome) {
+  require @outcome == outcome
+
+  @receipt = outcome
+}
+
+pub fn Checkout.crash(edit self, id: Size) {
+  for edit vote in @votes { vote.crash(id) }
+  proof all_votes_are_sound(@votes)
+  @stages[id] = :idle
+}
+
+fn Checkout.open_ballot(edit self, id: Size, service: Service) -> List<Envelope> {
+  prepare = @votes[Int(service)].open_ballot(id)
+  proof all_votes_are_sound(@votes)
+  @to_acceptors(service, id, prepare)
+}
+
+fn Checkout.learned(self, id: Size) -> [Vote?; 3] {
+  [
+    @votes[0].proposers[id].learned,
+    @votes[1].proposers[id].learned,
+    @votes[2].proposers[id].learned,
+  ]
+}
+
+fn Checkout.to_acceptors(self, service: Service, asker: Size, message: Message) -> List<Envelope> {
+  body: Body = :vote(service, asker, message)
+  @votes[Int(service)].acceptors.map(each => Envelope { to: :acceptor(each.id), body })
+}
+
+proof fn all_votes_are_sound(votes: [Agreement; 3]) {
+  claim every vote in votes { not (vote.is_chosen(:yes) and vote.is_chosen(:no)) } by {
+    agreement.one_vote_is_chosen(vote)
+  }
+}

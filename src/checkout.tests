@@ -1,0 +1,68 @@
+// Delivers the mail between acceptors and coordinators until there's none, and returns the rest.
+fn Checkout.pump(edit self, mail: [Envelope]) -> List<Envelope> {
+  var rest = List<Envelope>()
+  for envelope in mail {
+    replies = match (envelope.to, envelope.body) {
+      (:acceptor(id), :vote(service, asker, message)) =>
+        @acceptor_hears(id, service, asker, message)
+      (:coordinator(id), :vote(service, _, message)) => @coordinator_hears(id, service, message)
+      else => {
+        rest.push(envelope)
+        continue
+      }
+    }
+
+    rest.append(@pump(replies))
+  }
+
+  rest
+}
+
+// Coordinator 0 hears this service's vote.
+fn Checkout.vote(edit self, service: Service, vote: Vote) -> List<Envelope> {
+  mail = @cast(service, vote, 0)
+  @pump(mail)
+}
+
+fn Checkout.ask(edit self, id: Size) -> List<Envelope> {
+  mail = @prompt(id, :asked, :service(:depot))
+  @pump(mail)
+}
+
+fn announcement(outcome: Outcome) -> List<Envelope> {
+  listeners: List<Node> = [:service(:depot), :service(:courier), :service(:promotion), :storefront]
+  listeners.map(to => Envelope { to, body: :decided(outcome) })
+}
+
+fn placed() -> Checkout {
+  var order = Checkout.new(3, 2)
+  _ = order.prompt(0, :placed, :storefront)
+  order
+}
+
+test "the outcome goes out after the last vote, and only three yeses commit" {
+  (depot, courier, promotion) = (each(Vote.all), each(Vote.all), each(Vote.all))
+  outcome: Outcome = if [depot, courier, promotion].has(:no) { :aborted } else { :committed }
+  var order = placed()
+  expect order.vote(:depot, depot).is_empty() and order.vote(:courier, courier).is_empty()
+  expect order.vote(:promotion, promotion) == announcement(outcome)
+  expect order.ask(0) == [Envelope { to: :service(:depot), body: :decided(outcome) }]
+}
+
+test "only a service whose vote is missing is reminded" {
+  var order = placed()
+  _ = order.vote(:depot, :yes)
+  _ = order.vote(:promotion, :yes)
+  expect order.prompt(0, :timed_out, :coordinator(0))
+    == [Envelope { to: :service(:courier), body: :check(0) }]
+}
+
+test "a replacement commits if all three voted yes, and aborts if one vote is missing" {
+  (voters, outcome) = each((3, Outcome.committed), (2, Outcome.aborted))
+  var order = placed()
+  order.crash(0)
+  for service in Service.all[..voters] { expect order.vote(service, :yes).is_empty() }
+
+  // The first coordinator does just as well, though replies reached it while it was idle.
+  expect order.ask(each(0, 1)) == announcement(outcome)
+}

@@ -1,0 +1,19 @@
+// The nodes, and what they send to each other.
+import ./basket { Outcome, Service }
+import ./paxos { Message }
+
+pub type Node =
+  | storefront  // It places the customers' orders, and waits for their outcomes.
+  | coordinator(Size)
+  | acceptor(Size)
+  | service(Service)
+
+// An order's number stands for its basket, so `place` and `check` don't repeat that.
+pub type Body =
+  | place  // The storefront gives the order to a coordinator.
+  | check(coordinator: Size)  // A coordinator asks a service for its vote.
+  | ask  // A service that's tired of holding goods asks a coordinator for the outcome.
+  | vote(Service, coordinator: Size, Message)  // The acceptors reply to that coordinator.
+  | decided(Outcome)
+
+pub data Envelope { to: Node, body: Body }
