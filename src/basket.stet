@@ -11,3 +11,5 @@ pub fn amount(goods: Goods, name: Str) -> Size { goods.get(name) else 0 }
 pub type Basket = [Goods; 3]
 
 pub type Outcome = committed | aborted
+
+pub data Order { name: Text, basket: Basket, first_coordinator: Size }

@@ -28,15 +28,16 @@ pub type Checkout {
   }
   claim @receipt is none or @receipt == @outcome
 
-  // Neither an outcome nor a chosen vote is ever overturned.
-  claim every method { old @outcome is none or @outcome == old @outcome }
-  claim every method {
-    every at in 0..3 {
-      every vote: Vote {
-        if (old @votes)[at].is_chosen(vote) { @votes[at].is_chosen(vote) }
-      }
+  claim every method { upholds(old self, self) }
+
+// Neither an outcome nor a chosen vote has been overturned.
+pub spec fn upholds(was: Checkout, now: Checkout) -> Bool {
+  (was.outcome is none or now.outcome == was.outcome) and every at in 0..3 {
+    every vote: Vote {
+      if was.votes[at].is_chosen(vote) { now.votes[at].is_chosen(vote) }
     }
   }
+}
 
 pub fn Checkout.new(acceptors: Size, coordinators: Size) -> Checkout {
   fresh = Agreement.new(acceptors, coordinators)

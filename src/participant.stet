@@ -75,6 +75,13 @@ pub fn Participant.vote(edit self, order: Size, wanted: Goods) -> Vote? {
 
 // Ends the order's hold. Hearing the outcome again changes nothing.
 pub fn Participant.finish(edit self, order: Size, outcome: Outcome) {
+  // The outcome never contradicts what this service has done, so the panic below can't happen.
+  proved require if outcome is :committed {
+    @records[order] is :holding(_) | :sold(_)
+  } else {
+    @records[order] is not :sold(_)
+  }
+
   claim identical(@records, (old @records).with_item_at(order, @records[order]))
 
   // An abort frees exactly what the order held, and nothing else frees anything.

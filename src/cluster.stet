@@ -1,0 +1,143 @@
+// Every node's memory of every order. This hands each message or timeout to the rules of the node
+// that it's for. The caller plays the network and the clock, and the claims hold whatever it does.
+import ./agreement
+import ./basket { Goods, Order, Outcome, Service }
+import ./checkout { Checkout }
+import ./mail { Envelope, Node }
+import ./participant { Participant, Record }
+
+pub type Cluster {
+  pub readonly orders: List<Order>,
+  pub readonly checkouts: List<Checkout>,   // One for each order.
+  pub readonly services: [Participant; 3],  // In the order of `Service.all`.
+}
+  claim @checkouts.size == @orders.size
+  claim every service in @services { service.records.size == @orders.size }
+
+  // The vote that a service sends is the one in its records.
+  claim every id in 0..@orders.size {
+    every at in 0..3 {
+      @checkouts[id].votes[at].own_vote == @services[at].records[id].vote()
+    }
+  }
+
+  // A service only ever holds its part of the basket. It sells that only if the order committed,
+  // and releases it only if the order aborted.
+  claim every id in 0..@orders.size {
+    every at in 0..3 {
+      follows(@services[at].records[id], @orders[id].basket[at], @checkouts[id].outcome)
+    }
+  }
+
+  // Neither an outcome nor a chosen vote is ever overturned.
+  claim every method {
+    @checkouts.size == (old @checkouts).size
+      and every id, was in old @checkouts { checkout.upholds(was, @checkouts[id]) }
+  }
+
+pub spec fn follows(record: Record, part: Goods, outcome: Outcome?) -> Bool {
+  match record {
+    :unasked | :refused(_) => true
+    :holding(goods) => identical(goods, part)
+    :sold(goods) => identical(goods, part) and outcome == :committed
+    :released(goods) => identical(goods, part) and outcome == :aborted
+    :skipped => outcome == :aborted
+  }
+}
+
+// No customer is told that an order has committed unless all of its basket is set aside or sold.
+pub proof fn committed_orders_have_their_goods(cluster: Cluster, id: Size, at: Size) {
+  require id < cluster.orders.size, at < 3
+
+  claim if cluster.checkouts[id].outcome == :committed {
+    cluster.services[at].records[id] is :holding(goods) | :sold(goods)
+      and identical(goods, cluster.orders[id].basket[at])
+  }
+
+  agreement.one_vote_is_chosen(cluster.checkouts[id].votes[at])
+}
+
+pub fn Cluster.new(
+  acceptors: Size,
+  coordinators: Size,
+  stock: [Goods; 3],
+  orders: [Order],
+) -> Cluster {
+  Cluster {
+    orders,
+    checkouts: List.filled(orders.size, Checkout.new(acceptors, coordinators)),
+    services: [
+      Participant.new(stock[0], orders.size),
+      Participant.new(stock[1], orders.size),
+      Participant.new(stock[2], orders.size),
+    ],
+  }
+}
+
+// Delivers a message about order `id`, and returns the mail that its recipient sends in turn.
+pub fn Cluster.deliver(edit self, id: Size, from: Node, envelope: Envelope) -> List<Envelope> {
+  // A service that hears an order's outcome is no longer holding anything for it.
+  claim if envelope.to is :service(service) and envelope.body is :decided(_) {
+    @services[Int(service)].records[id] is not :holding(_)
+  }
+
+  match (envelope.to, envelope.body) {
+    (:coordinator(me), :place) => @checkouts[id].prompt(me, :placed, from)
+    (:coordinator(me), :ask) => @checkouts[id].prompt(me, :asked, from)
+    (:coordinator(me), :vote(service, _, message)) =>
+      @checkouts[id].coordinator_hears(me, service, message)
+    (:acceptor(me), :vote(service, asker, message)) =>
+      @checkouts[id].acceptor_hears(me, service, asker, message)
+    (:service(me), :check(asker)) => @check(id, me, asker)
+    (:service(me), :decided(outcome)) => {
+      @finish(id, me, outcome)
+      []
+    }
+    (:storefront, :decided(outcome)) => {
+      @checkouts[id].storefront_hears(outcome)
+      []
+    }
+    else => panic("no node sends this message to this kind of node")
+  }
+}
+
+// Whether a node that knows of order `id` needs to hear more about it.
+pub fn Cluster.is_waiting(self, id: Size, node: Node) -> Bool {
+  match node {
+    :storefront => @checkouts[id].receipt is none
+    :coordinator(me) => @checkouts[id].stages[me].is_waiting()
+    :service(me) => @services[Int(me)].records[id] is :holding(_)
+    :acceptor(_) => false
+  }
+}
+
+// A waiting node acts, having tried `tries` times before. The storefront and the services go to
+// each coordinator in turn, and the storefront's first try is what places the order.
+pub fn Cluster.try_again(edit self, id: Size, node: Node, tries: Size) -> List<Envelope> {
+  first = @orders[id].first_coordinator
+  count = @checkouts[id].stages.size
+  match node {
+    :storefront => [Envelope { to: :coordinator((first + tries) % count), body: :place }]
+    :service(_) => [Envelope { to: :coordinator((first + tries) % count), body: :ask }]
+    :coordinator(me) => @checkouts[id].prompt(me, :timed_out, node)
+    :acceptor(_) => panic("an acceptor never waits")
+  }
+}
+
+// A node loses what it had in memory about order `id`. Only a coordinator keeps anything there.
+pub fn Cluster.forget(edit self, id: Size, node: Node) {
+  if node is :coordinator(me) { @checkouts[id].crash(me) }
+}
+
+fn Cluster.check(edit self, id: Size, service: Service, asker: Size) -> List<Envelope> {
+  at = Int(service)
+  vote = @services[at].vote(id, @orders[id].basket[at]) else return []
+  @checkouts[id].cast(service, vote, asker)
+}
+
+fn Cluster.finish(edit self, id: Size, service: Service, outcome: Outcome) {
+  require @checkouts[id].outcome == outcome  // The network doesn't make up messages.
+
+  proof committed_orders_have_their_goods(self, id, Int(service))
+  @services[Int(service)].finish(id, outcome)
+}

@@ -1,0 +1,42 @@
+fn one(name: Str) -> Goods { Map.of_pairs([(copy name, 1)]) }
+
+// Two orders that both want the only milk, courier and coupon.
+fn rivals() -> Cluster {
+  basket = [one("milk"), one("ana"), one("SAVE5")]
+  orders = ["a", "b"].map(name => Order { name, basket, first_coordinator: 0 })
+  Cluster.new(3, 2, basket, orders)
+}
+
+// Has a node try again, and delivers all the mail that follows, except what's sent to `dead`.
+fn Cluster.run(edit self, id: Size, node: Node, tries: Size, dead: [Node] = []) {
+  var queue = @try_again(id, node, tries).map(envelope => (node, envelope))
+  while not queue.is_empty() {
+    (from, envelope) = queue.remove(0)
+    if dead.has(envelope.to) { continue }
+    queue.append(@deliver(id, from, envelope).map(next => (envelope.to, next)))
+  }
+}
+
+test "the first order gets the goods, and the second is refused" {
+  var cluster = rivals()
+  for id in 0..2 { cluster.run(id, :storefront, 0) }
+  expect cluster.checkouts[0].receipt == :committed and cluster.checkouts[1].receipt == :aborted
+  for service in cluster.services {
+    expect service.records[0] is :sold(_) and service.records[1] is :refused(_)
+  }
+}
+
+test "a service calls on the next coordinator, and the abort frees the goods for another order" {
+  var cluster = rivals()
+  cluster.run(0, :storefront, 0, dead: [:service(:promotion)])
+  cluster.forget(0, :coordinator(0))
+  expect cluster.is_waiting(0, :service(:depot)) and cluster.is_waiting(0, :storefront)
+
+  cluster.run(0, :service(:depot), 1, dead: [:coordinator(0)])
+  expect cluster.checkouts[0].receipt == :aborted
+  expect not cluster.is_waiting(0, :service(:depot))
+  expect cluster.services[1].records[0] == :released(one("ana"))
+
+  cluster.run(1, :storefront, 0)
+  expect cluster.checkouts[1].receipt == :committed
+}
