@@ -8,6 +8,16 @@ pub type Node =
   | acceptor(Size)
   | service(Service)
 
+// People count coordinators and acceptors from 1.
+pub fn Node.label(self) -> Text {
+  match self {
+    :storefront => "storefront"
+    :coordinator(id) => "coordinator-{id + 1}"
+    :acceptor(id) => "acceptor-{id + 1}"
+    :service(service) => service.name
+  }
+}
+
 // An order's number stands for its basket, so `place` and `check` don't repeat that.
 pub type Body =
   | place  // The storefront gives the order to a coordinator.

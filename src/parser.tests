@@ -1,0 +1,77 @@
+fn goods(name: Str, count: Size) -> basket.Goods { Map.of_pairs([(copy name, count)]) }
+
+test "every setting, the stock and an order are read" {
+  text = """
+    acceptors 5  # A comment.
+    coordinators 3
+    delay 2ms 1.5s
+    loss 10%
+    duplicates 100%
+    late 1%
+    seed 9
+    stop 2m
+
+    item milk 0
+    courier ana 2
+    coupon SAVE5 1
+    at 40ms order alice via coordinator-3: coupon SAVE5, 2 milk,courier ana
+    """
+  expect parse(text) == Scenario {
+    acceptors: 5,
+    coordinators: 3,
+    weather: scenario.Weather {
+      delay: Delay { low: 2, high: 1500 },
+      loss: 10,
+      duplicates: 100,
+      late: 1,
+    },
+    seed: 9,
+    stop: 120_000,
+    stock: [goods("milk", 0), goods("ana", 2), goods("SAVE5", 1)],
+    orders: [
+      Order {
+        name: "alice",
+        basket: [goods("milk", 2), goods("ana", 1), goods("SAVE5", 1)],
+        first_coordinator: 2,
+      },
+    ],
+    script: [(40, :place(0))],
+  }
+}
+
+expect parse("\u{feff}\r\n# Nothing.\r\n") == Scenario {}
+
+fn complaint(text: Str) -> Text {
+  _ = parse(text) catch e { return "{e.line}: {e.message}" }
+  "none"
+}
+
+test complaint {
+  "\nhello"                                  => "2: no line starts with `hello`"
+  ":"                                        => "1: no line starts with `:`"
+  "item milk"                                => "1: expected `item NAME COUNT`"
+  "item milk -1"                             => "1: expected a count from 0 to 2^56, but found `-1`"
+  "item milk 72057594037927937"              => "1: expected a count from 0 to 2^56, but found `72057594037927937`"
+  "item a,b 1"                               => "1: expected a name without a comma, but found `a,b`"
+  "item milk 1\nitem milk 2"                 => "2: milk is listed twice"
+  "item \u{1b}[2J 1"                         => "1: the line has a control character"
+  "acceptors 0"                              => "1: expected a count from 1 to 65535, but found `0`"
+  "loss 101%"                                => "1: expected a whole percentage from 0% to 100%, but found `101%`"
+  "loss 1%\nloss 2%"                         => "2: `loss` is set twice"
+  "delay 0ms 5ms"                            => "1: the shortest delay has to be from 1ms to the longest"
+  "delay 6ms 5ms"                            => "1: the shortest delay has to be from 1ms to the longest"
+  "at 0s order a: 1 x, courier c\nacceptors 1" => "2: `acceptors` has to come before the first `at` line"
+  "at 0s order a: 1 x, courier c\nat 0s order a: 1 x, courier c" => "2: there's already an order a"
+  "at 0s order a via depot: 1 x, courier c"  => "1: expected a coordinator, but found `depot`"
+  "at 0s order a via coordinator-3: 1 x, courier c" => "1: there's no node coordinator-3"
+  "at 0s order a: 1 x"                       => "1: an order needs an item and a courier"
+  "at 0s order a: courier c"                 => "1: an order needs an item and a courier"
+  "at 0s order a: 0 x, courier c"            => "1: expected a count from 1 to 2^56, but found `0`"
+  "at 0s order a: 1 x, 2 x, courier c"       => "1: x is in the basket twice"
+  "at 0s order a: 1 x, courier c, courier d" => "1: an order has one courier at most"
+}
+
+test "a time that's negative, too fine or too far off is refused" {
+  word = each("-1s", "1500us", "5", "soon", "366d", "99999999999999999999d")
+  expect complaint("stop {word}").starts_with("1: expected a time")
+}

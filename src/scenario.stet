@@ -1,0 +1,32 @@
+// What to simulate: the nodes, the network, the stock, and what happens when.
+import ./basket { Goods, Order }
+
+// The ranges are only there to keep the simulation's arithmetic from overflowing.
+pub const max_millis = 365 * 24 * 60 * 60 * 1000
+pub type Millis = Int where 0 <= it <= max_millis
+pub type NodeCount = Int where 1 <= it <= 65_535
+pub type Percent = Int where 0 <= it <= 100
+
+// How long a message takes, unless it's late.
+pub data Delay { low: Millis, high: Millis } where 1 <= low <= high
+
+// The chances are for each message.
+pub data Weather {
+  delay: Delay = Delay { low: 10, high: 10 },
+  loss: Percent = 0,
+  duplicates: Percent = 0,
+  late: Percent = 0,
+}
+
+pub type Event = place(order: Size)
+
+pub data Scenario {
+  acceptors: NodeCount = 3,
+  coordinators: NodeCount = 2,
+  weather: Weather = Weather {},
+  seed: u64 = 1,
+  stop: Millis? = none,
+  stock: [Goods; 3] = [Map(), Map(), Map()],  // In the order of `Service.all`.
+  orders: List<Order> = [],
+  script: List<(Millis, Event)> = [],  // In the order of the file's lines.
+}
