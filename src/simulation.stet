@@ -1,0 +1,164 @@
+// Plays the network and the clock for a cluster. The same scenario always gives the same run.
+import random { Rng }
+import ./cluster { Cluster }
+import ./mail { Envelope, Node }
+import ./scenario { Event, Scenario }
+import ./timeouts
+
+pub data Parcel { order: Size, from: Node, envelope: Envelope }
+pub type Fate = delivered | lost
+
+// What happened in one step of a run.
+pub type Step = scripted(Event) | arrived(Parcel, Fate) | timed_out(order: Size, Node)
+
+// When things happened to an order. A hold's times are in the order of `Service.all`.
+pub data Timeline {
+  placed: Int? = none,
+  decided: (Int, Node)? = none,
+  hold_began: [Int?; 3] = [none; 3],
+  hold_ended: [Int?; 3] = [none; 3],
+}
+
+type Pending = scripted(Event) | arrival(Parcel) | timer(order: Size, Node)
+
+// Entries for the same time go in the order in which they were made.
+data Entry { at: Int, number: Int, pending: Pending }
+
+fn is_sooner(a: Entry, b: Entry) -> Bool { (a.at, a.number) < (b.at, b.number) }
+
+// The machine that a node runs on.
+data Host {
+  tries: Map<Size, Size> = Map(),  // How often it has tried, for each order that it has waited on.
+}
+
+pub type Simulation {
+  pub readonly plan: Scenario,
+  pub readonly cluster: Cluster,
+  pub readonly timelines: List<Timeline>,  // One for each order.
+  pub readonly now: Int = 0,
+  pub readonly stop_time: Int,
+  rng: Rng,
+  agenda: Heap<Entry> = Heap(),
+  entries_made: Int = 0,
+  hosts: Map<Node, Host> = Map(),
+}
+
+pub fn Simulation.new(plan: Scenario) -> Simulation {
+  var run = Simulation {
+    plan,
+    cluster: Cluster.new(plan.acceptors, plan.coordinators, plan.stock, plan.orders),
+    timelines: List.filled(plan.orders.size, Timeline {}),
+    stop_time: timeouts.stop_time(plan),
+    rng: random.new(plan.seed),
+  }
+
+  for (at, event) in plan.script { run.schedule(at, :scripted(event)) }
+  run
+}
+
+// Runs the next step, or returns none if there's nothing left to do before the stop time.
+pub fn Simulation.step(edit self) -> Step? {
+  while @agenda.peek() is some(next) and next.at <= @stop_time {
+    entry = @agenda.pop(is_sooner) else panic("the agenda has an entry")
+    @now = entry.at
+    match entry.pending {
+      :scripted(event) => {
+        @apply(event)
+        return :scripted(event)
+      }
+      :arrival(parcel) => return :arrived(parcel, @arrive(parcel))
+      :timer(order, node) => if @cluster.is_waiting(order, node) {
+        @try_again(order, node)
+        return :timed_out(order, node)
+      }
+    }
+  }
+
+  none
+}
+
+pub fn Simulation.run_to_end(edit self) {
+  while @step() is not none {}
+}
+
+fn Simulation.apply(edit self, event: Event) {
+  match event {
+    :place(order) => {
+      @timelines[order].placed = @now
+      @host(:storefront).tries[order] = 0
+      @try_again(order, :storefront)
+    }
+  }
+}
+
+fn Simulation.arrive(edit self, parcel: Parcel) -> Fate {
+  if @rolls(@plan.weather.loss) { return :lost }
+
+  order = parcel.order
+  node = parcel.envelope.to
+  was_waiting = @cluster.is_waiting(order, node)
+  outbox = @cluster.deliver(order, parcel.from, parcel.envelope)
+  @send(order, node, outbox)
+  match (was_waiting, @cluster.is_waiting(order, node)) {
+    (false, true) => @begin_waiting(order, node)
+    (true, false) => @end_waiting(order, node)
+    else => {}
+  }
+
+  :delivered
+}
+
+fn Simulation.begin_waiting(edit self, order: Size, node: Node) {
+  if node is :service(service) { @timelines[order].hold_began[Int(service)] = @now }
+  @host(node).tries[order] = 1
+  @set_timer(order, node)
+}
+
+fn Simulation.end_waiting(edit self, order: Size, node: Node) {
+  edit timeline = @timelines[order]
+  if node is :service(service) { timeline.hold_ended[Int(service)] = @now }
+  if node is :coordinator(_) and timeline.decided is none { timeline.decided = (@now, node) }
+}
+
+fn Simulation.try_again(edit self, order: Size, node: Node) {
+  tries = @host(node).tries[order]
+  outbox = @cluster.try_again(order, node, tries)
+  @send(order, node, outbox)
+  @host(node).tries[order] = tries + 1
+  @set_timer(order, node)
+}
+
+fn Simulation.set_timer(edit self, order: Size, node: Node) {
+  tries = @host(node).tries[order]
+  wait = timeouts.wait(@plan, node, tries, edit @rng)
+  @schedule(wait, :timer(order, node))
+}
+
+fn Simulation.send(edit self, order: Size, from: Node, outbox: [Envelope]) {
+  for envelope in outbox {
+    copies = if @rolls(@plan.weather.duplicates) { 2 } else { 1 }
+    for _ in 0..copies {
+      delay = @draw_delay()
+      @schedule(delay, :arrival(Parcel { order, from, envelope }))
+    }
+  }
+}
+
+// A late message takes up to 100 times the longest usual delay, which outlasts several timeouts.
+fn Simulation.draw_delay(edit self) -> Int {
+  usual = @plan.weather.delay
+  if @rolls(@plan.weather.late) {
+    @rng.between(usual.high, 100 * usual.high)
+  } else {
+    @rng.between(usual.low, usual.high)
+  }
+}
+
+fn Simulation.rolls(edit self, chance: scenario.Percent) -> Bool { @rng.below(100) < chance }
+
+fn Simulation.host(edit self, node: Node) -> edit Host { @hosts.get_or_insert(node, Host {}) }
+
+fn Simulation.schedule(edit self, delay: Int, pending: Pending) {
+  @agenda.push(Entry { at: @now + delay, number: @entries_made, pending }, is_sooner)
+  @entries_made += 1
+}

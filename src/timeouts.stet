@@ -1,0 +1,32 @@
+// How long each node waits before it tries again. Only progress depends on these, and safety
+// doesn't.
+import random { Rng }
+import ./mail { Node }
+import ./scenario { Scenario }
+
+// A ballot takes four messages in a row, so it fits in this unless one of them is late or lost.
+pub fn unit(plan: Scenario) -> Int { 5 * plan.weather.delay.high }
+
+// The wait after a node's latest try. A healthy coordinator is done in three units, so the services
+// wait for four. The storefront waits longer, as it only matters if no service holds anything.
+pub fn wait(plan: Scenario, node: Node, tries: Size, edit rng: Rng) -> Int {
+  (units, tries_per_pause) = match node {
+    :storefront => (8, plan.coordinators + 1)
+    :service(_) => (4, plan.coordinators + 1)
+    :coordinator(_) => (1, 1)
+    :acceptor(_) => panic("an acceptor never waits")
+  }
+
+  // Once it has tried everyone, it backs off by a random time, so that rival coordinators stop
+  // interrupting each other.
+  usual = units * unit(plan)
+  if tries < 3 or tries % tries_per_pause != 0 { return usual }
+  usual + rng.below(unit(plan) << min(tries / tries_per_pause, 6))
+}
+
+// When to give up on a run in which somebody is still waiting.
+pub fn stop_time(plan: Scenario) -> Int {
+  if plan.stop is some(stop) { return stop }
+  last_event = plan.script.map(((at, _)) => at).max() else 0
+  last_event + (5000 + 100 * plan.coordinators) * unit(plan)
+}
