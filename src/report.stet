@@ -1,0 +1,119 @@
+// Words the end of a run: every vote, outcome and hold, and then what's left in stock.
+import arrays
+import unicode
+import ./agreement { Agreement }
+import ./basket { Goods, Service, amount }
+import ./checkout { Checkout }
+import ./mail { Node }
+import ./participant { Record }
+import ./paxos
+import ./simulation { Simulation, Timeline }
+
+table kind(service: Service) -> Str {
+  :depot     => "item"
+  :courier   => "courier"
+  :promotion => "coupon"
+}
+
+pub fn write<E>(run: Simulation, add: fn([u8]) fails E) {
+  for id in 0..run.timelines.size { add("{describe_order(run, id)}\n") }
+  add("{stock_table(run)}\n{summary(run)}\n")
+}
+
+// Whether the storefront has heard every outcome, and no goods are still held.
+pub fn is_settled(run: Simulation) -> Bool {
+  run.cluster.checkouts.all(order => order.receipt is not none) and open_holds(run) == 0
+}
+
+fn describe_order(run: Simulation, id: Size) -> Text {
+  order = run.cluster.checkouts[id]
+  timeline = run.timelines[id]
+  rows = Service.all.map(service => {
+    vote = order.votes[Int(service)]
+    own = if vote.own_vote is some(cast) { "voted {cast.name}" } else { "did not vote" }
+    hold = describe_hold(service, run.cluster.services[Int(service)].records[id], timeline)
+    row: List<Text> = ["  {service.name}", own, describe_chosen(vote), hold]
+    row
+  })
+
+  heading = "order {run.cluster.orders[id].name}: {describe_outcome(order, timeline)}"
+  "{heading}\n{unicode.format_table(rows, [])}"
+}
+
+fn describe_outcome(order: Checkout, timeline: Timeline) -> Text {
+  if timeline.placed is none { return "not placed yet" }
+  if order.outcome is some(outcome) {
+    (at, decider) = timeline.decided else panic("an outcome has a time")
+    unheard = if order.receipt is none { ", but the storefront hasn't heard" } else { "" }
+    return "{outcome.name} at {at}ms by {decider.label()}{unheard}"
+  }
+
+  chosen = arrays.map(order.votes, vote => vote.chosen()?.vote)
+  if chosen.all(vote => vote == :yes) { return "undecided, but it can only commit" }
+  if chosen.any(vote => vote == :no) { "undecided, but it can only abort" } else { "undecided" }
+}
+
+fn describe_chosen(vote: Agreement) -> Text {
+  chosen = vote.chosen() else return "nothing chosen"
+  if chosen.ballot == paxos.own_ballot { return "chosen {chosen.vote.name}" }
+  "chosen {chosen.vote.name} via {Node.coordinator(chosen.ballot.coordinator).label()}"
+}
+
+fn describe_hold(service: Service, record: Record, timeline: Timeline) -> Text {
+  (verb, goods, time) = match record {
+    :unasked | :skipped => return "held nothing"
+    :refused(short) =>
+      return "held nothing: wanted {short.wanted} {short.name}, with {short.free} free"
+    :holding(held) => ("still holds", held, timeline.hold_began[Int(service)])
+    :sold(held) => ("sold", held, timeline.hold_ended[Int(service)])
+    :released(held) => ("released", held, timeline.hold_ended[Int(service)])
+  }
+
+  if goods.is_empty() { return "held nothing" }
+  parts = goods.map((name, count) => if service is :depot {
+    "{count} {name}"
+  } else {
+    "{kind(service)} {name}"
+  })
+
+  when = if record is :holding(_) { "since" } else { "at" }
+  "{verb} {parts.join(", ")} {when} {time else panic("a hold has its times")}ms"
+}
+
+fn stock_table(run: Simulation) -> Text {
+  var rows: List<List<Text>> = [["", "stock", "free", "held", "sold"]]
+  for service in Service.all {
+    books = run.cluster.services[Int(service)]
+    var held = Goods(), sold = Goods()
+    for record in books.records {
+      if record is :holding(goods) { add_up(edit held, goods) }
+      if record is :sold(goods) { add_up(edit sold, goods) }
+    }
+
+    for name, stock in books.stock {
+      counts = [stock, amount(books.free, name), amount(held, name), amount(sold, name)]
+      rows.push(["{kind(service)} {name}"] + counts.map(count => "{count}"))
+    }
+  }
+
+  unicode.format_table(rows, [:left, :right, :right, :right, :right])
+}
+
+fn add_up(edit total: Goods, goods: Goods) {
+  for name, count in goods { total.get_or_insert(name, 0) += count }
+}
+
+fn summary(run: Simulation) -> Text {
+  orders = run.cluster.checkouts
+  committed = orders.count(order => order.outcome == :committed)
+  aborted = orders.count(order => order.outcome == :aborted)
+  undecided = orders.size - committed - aborted
+  holds = open_holds(run).with_noun("hold", "holds")
+  "{committed} committed, {aborted} aborted, {undecided} undecided, {holds} still open"
+}
+
+fn open_holds(run: Simulation) -> Int {
+  run.cluster.services.sum(
+    service => service.records.count(record => record is :holding(goods) and not goods.is_empty())
+  )
+}
