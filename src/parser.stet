@@ -2,7 +2,7 @@
 import time
 import ./basket { Basket, Order, Service }
 import ./mail { Node }
-import ./scenario { Delay, Millis, NodeCount, Percent, Scenario }
+import ./scenario { Delay, Event, Millis, NodeCount, Percent, Scenario }
 
 pub data Mistake { line: Int, message: Text }
 
@@ -37,6 +37,10 @@ fn Parser.read_line(edit self, line: Str) {
     ([], none) => {}
     (["at", at, "order", name], some(basket)) => @add_order(at, name, "coordinator-1", basket)
     (["at", at, "order", name, "via", first], some(basket)) => @add_order(at, name, first, basket)
+    (["at", at, "crash", node], none) => @add_event(at, :crash(@parse_node(node)))
+    (["at", at, "restart", node], none) => @add_event(at, :restart(@parse_node(node)))
+    (["at", at, "cut", a, b], none) => @add_event(at, :cut(@parse_node(a), @parse_node(b)))
+    (["at", at, "mend", a, b], none) => @add_event(at, :mend(@parse_node(a), @parse_node(b)))
     (["item", name, count], none) => @add_stock(:depot, name, count)
     (["courier", name, count], none) => @add_stock(:courier, name, count)
     (["coupon", name, count], none) => @add_stock(:promotion, name, count)
@@ -74,11 +78,14 @@ fn Parser.add_stock(edit self, service: Service, name: Str, count: Str) {
 }
 
 fn Parser.add_order(edit self, at: Str, name: Str, first: Str, parts: Str) {
-  when = parse_time(at)
   :coordinator(first_coordinator) = @parse_node(first) else fail expected("a coordinator", first)
   if not @order_names.add(name) { fail Problem { message: "there's already an order {name}" } }
-  @scenario.script.push((when, :place(@scenario.orders.size)))
+  @add_event(at, :place(@scenario.orders.size))
   @scenario.orders.push(Order { name, basket: parse_basket(parts), first_coordinator })
+}
+
+fn Parser.add_event(edit self, at: Str, event: Event) {
+  @scenario.script.push((parse_time(at), event))
 }
 
 fn Parser.parse_node(self, word: Str) -> Node {
@@ -155,14 +162,19 @@ fn expected(what: Str, found: Str) -> Problem {
 // Says how a line that starts with this word is written.
 fn unknown_line(words: [Str]) -> Problem {
   keyword = words.first() else ":"
-  form = match keyword {
+  form: Text = match keyword {
     "acceptors" | "coordinators" => "COUNT"
     "delay" => "SHORTEST LONGEST"
     "loss" | "duplicates" | "late" => "PERCENT"
     "seed" => "NUMBER"
     "stop" => "TIME"
     "item" | "courier" | "coupon" => "NAME COUNT"
-    "at" => "TIME order NAME [via COORDINATOR]: BASKET"
+    "at" => match words.get(2) else "" {
+      "order" => "TIME order NAME [via COORDINATOR]: BASKET"
+      "crash" | "restart" => "TIME {words[2]} NODE"
+      "cut" | "mend" => "TIME {words[2]} NODE NODE"
+      else => "TIME order|crash|restart|cut|mend ..."
+    }
     else => return Problem { message: "no line starts with `{keyword}`" }
   }
 

@@ -39,6 +39,16 @@ test "every setting, the stock and an order are read" {
   }
 }
 
+test "failures name their nodes" {
+  text = "at 2s crash acceptor-3\nat 1s restart depot\nat 0s cut storefront coordinator-2\nat 3s mend courier promotion"
+  expect parse(text).script == [
+    (2000, :crash(:acceptor(2))),
+    (1000, :restart(:service(:depot))),
+    (0, :cut(:storefront, :coordinator(1))),
+    (3000, :mend(:service(:courier), :service(:promotion))),
+  ]
+}
+
 expect parse("\u{feff}\r\n# Nothing.\r\n") == Scenario {}
 
 fn complaint(text: Str) -> Text {
@@ -47,6 +57,9 @@ fn complaint(text: Str) -> Text {
 }
 
 test complaint {
+  "at 1s crash acceptor-0"                   => "1: there's no node acceptor-0"
+  "at 1s cut depot"                          => "1: expected `at TIME cut NODE NODE`"
+  "at 1s"                                    => "1: expected `at TIME order|crash|restart|cut|mend ...`"
   "\nhello"                                  => "2: no line starts with `hello`"
   ":"                                        => "1: no line starts with `:`"
   "item milk"                                => "1: expected `item NAME COUNT`"

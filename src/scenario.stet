@@ -1,5 +1,6 @@
 // What to simulate: the nodes, the network, the stock, and what happens when.
 import ./basket { Goods, Order }
+import ./mail { Node }
 
 // The ranges are only there to keep the simulation's arithmetic from overflowing.
 pub const max_millis = 365 * 24 * 60 * 60 * 1000
@@ -18,7 +19,12 @@ pub data Weather {
   late: Percent = 0,
 }
 
-pub type Event = place(order: Size)
+pub type Event =
+  | place(order: Size)
+  | crash(Node)
+  | restart(Node)
+  | cut(Node, Node)  // Nothing gets through between these two, in either direction.
+  | mend(Node, Node)
 
 pub data Scenario {
   acceptors: NodeCount = 3,

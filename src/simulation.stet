@@ -6,7 +6,7 @@ import ./scenario { Event, Scenario }
 import ./timeouts
 
 pub data Parcel { order: Size, from: Node, envelope: Envelope }
-pub type Fate = delivered | lost
+pub type Fate = delivered | lost | link_cut | node_down
 
 // What happened in one step of a run.
 pub type Step = scripted(Event) | arrived(Parcel, Fate) | timed_out(order: Size, Node)
@@ -19,7 +19,7 @@ pub data Timeline {
   hold_ended: [Int?; 3] = [none; 3],
 }
 
-type Pending = scripted(Event) | arrival(Parcel) | timer(order: Size, Node)
+type Pending = scripted(Event) | arrival(Parcel) | timer(order: Size, Node, crashes: Int)
 
 // Entries for the same time go in the order in which they were made.
 data Entry { at: Int, number: Int, pending: Pending }
@@ -28,6 +28,8 @@ fn is_sooner(a: Entry, b: Entry) -> Bool { (a.at, a.number) < (b.at, b.number) }
 
 // The machine that a node runs on.
 data Host {
+  is_up: Bool = true,
+  crashes: Int = 0,                // A timer that was set before the latest crash doesn't go off.
   tries: Map<Size, Size> = Map(),  // How often it has tried, for each order that it has waited on.
 }
 
@@ -41,6 +43,7 @@ pub type Simulation {
   agenda: Heap<Entry> = Heap(),
   entries_made: Int = 0,
   hosts: Map<Node, Host> = Map(),
+  cuts: Set<(Node, Node)> = Set(),  // Each is here in both directions.
 }
 
 pub fn Simulation.new(plan: Scenario) -> Simulation {
@@ -67,7 +70,8 @@ pub fn Simulation.step(edit self) -> Step? {
         return :scripted(event)
       }
       :arrival(parcel) => return :arrived(parcel, @arrive(parcel))
-      :timer(order, node) => if @cluster.is_waiting(order, node) {
+      :timer(order, node, crashes) => if crashes == @host(node).crashes
+          and @cluster.is_waiting(order, node) {
         @try_again(order, node)
         return :timed_out(order, node)
       }
@@ -86,16 +90,37 @@ fn Simulation.apply(edit self, event: Event) {
     :place(order) => {
       @timelines[order].placed = @now
       @host(:storefront).tries[order] = 0
-      @try_again(order, :storefront)
+      if @host(:storefront).is_up { @try_again(order, :storefront) }
     }
+    :crash(node) => @crash(node)
+    :restart(node) => @restart(node)
+    :cut(a, b) => @cuts.extend([(a, b), (b, a)])
+    :mend(a, b) => for link in [(a, b), (b, a)] { @cuts.swap_remove(link) }
   }
 }
 
-fn Simulation.arrive(edit self, parcel: Parcel) -> Fate {
-  if @rolls(@plan.weather.loss) { return :lost }
+// What the node has already sent is still on its way.
+fn Simulation.crash(edit self, node: Node) {
+  edit host = @hosts.get_or_insert(node, Host {})
+  host.is_up = false
+  host.crashes += 1
+  for order, _ in host.tries { @cluster.forget(order, node) }
+  host.tries.retain((order, _) => @cluster.is_waiting(order, node))
+}
 
+// The node finds its unfinished orders on its disk, and follows each of them up at once.
+fn Simulation.restart(edit self, node: Node) {
+  if replace(edit @host(node).is_up, true) { return }
+  for order in @host(node).tries.keys() { @try_again(order, node) }
+}
+
+fn Simulation.arrive(edit self, parcel: Parcel) -> Fate {
   order = parcel.order
   node = parcel.envelope.to
+  if @cuts.has((parcel.from, node)) { return :link_cut }
+  if @rolls(@plan.weather.loss) { return :lost }
+  if not @host(node).is_up { return :node_down }
+
   was_waiting = @cluster.is_waiting(order, node)
   outbox = @cluster.deliver(order, parcel.from, parcel.envelope)
   @send(order, node, outbox)
@@ -131,7 +156,8 @@ fn Simulation.try_again(edit self, order: Size, node: Node) {
 fn Simulation.set_timer(edit self, order: Size, node: Node) {
   tries = @host(node).tries[order]
   wait = timeouts.wait(@plan, node, tries, edit @rng)
-  @schedule(wait, :timer(order, node))
+  crashes = @host(node).crashes
+  @schedule(wait, :timer(order, node, crashes))
 }
 
 fn Simulation.send(edit self, order: Size, from: Node, outbox: [Envelope]) {

@@ -1,4 +1,6 @@
+import ./basket { Service }
 import ./parser
+import ./paxos
 
 const shop = "item milk 2\ncourier ana 1\ncoupon SAVE5 1\n"
 const alice = "at 0ms order alice: 2 milk, courier ana, coupon SAVE5\n"
@@ -57,4 +59,73 @@ test "an order finishes in bad weather, and its seed repeats the run" (seed: u32
   expect run.cluster.checkouts[0].receipt is not none
   expect run.cluster.services.all(service => service.records[0] is not :holding(_))
   expect finished(text).timelines == run.timelines
+}
+
+fn Simulation.chosen(self) -> List<paxos.Vote?> {
+  @cluster.checkouts[0].votes.map(vote => vote.chosen()?.vote)
+}
+
+fn Simulation.is_all_free(self) -> Bool { @cluster.services.all(each => each.free == each.stock) }
+
+test "whenever the coordinator dies for good, the order commits, and soon" {
+  at = each(0..60)
+  run = finished("{shop}{alice}at {at}ms crash coordinator-1")
+  expect run.cluster.checkouts[0].receipt == :committed
+  expect run.timelines[0].hold_ended.all(ended => ended is some(time) and time <= 500)
+}
+
+test "a replacement settles a dead service's vote as no, and the other holds are released" {
+  silent = each(Service.all)
+  run = finished("{shop}{alice}at 0ms crash {silent.name}\nat 15ms crash coordinator-1")
+  expect run.timelines[0].decided == (270, :coordinator(1))
+  expect run.chosen()[Int(silent)] == :no and run.chosen().count(vote => vote == :yes) == 2
+  expect run.is_all_free()
+}
+
+test "a yes that reached no acceptor is settled as no, and its goods are released" {
+  cuts = [1, 2, 3].map(id => "at 0ms cut acceptor-{id} depot\n").join("")
+  run = finished(shop + alice + cuts)
+  expect run.cluster.checkouts[0].votes[0].own_vote == :yes and run.chosen()[0] == :no
+  expect run.is_all_free()
+}
+
+test "a service that was down for the outcome ends its hold when it restarts" {
+  run = finished(
+    "{shop}{alice}at 25ms crash depot\nat 45ms crash coordinator-1\nat 1h restart depot"
+  )
+  expect run.cluster.services[0].records[0] is :sold(_)
+  expect run.timelines[0].hold_ended[0] == 3_600_060
+}
+
+test "the services finish an order without the storefront, among many dead coordinators" {
+  var crashes = "at 15ms crash storefront\n"
+  for id in 1..40 { crashes.add("at 15ms crash coordinator-{id}\n") }
+  run = finished("coordinators 40\n{shop}{alice}{crashes}")
+  expect run.cluster.services.all(service => service.records[0] is :sold(_))
+}
+
+test "with no majority of acceptors, goods stay held until one is back" {
+  outage = "{shop}{alice}at 0ms crash acceptor-1\nat 0ms cut acceptor-2 coordinator-1\nat 0ms crash coordinator-2\n"
+  stuck = finished(outage)
+  expect stuck.cluster.checkouts[0].outcome is none
+  expect stuck.cluster.services.all(service => service.records[0] is :holding(_))
+
+  repair = each("restart acceptor-1", "mend coordinator-1 acceptor-2", "restart coordinator-2")
+  expect finished("{outage}at 1m {repair}").cluster.checkouts[0].receipt == :committed
+}
+
+test "an only coordinator that restarts has forgotten the order, and finishes it when it's asked" {
+  run = finished(
+    "coordinators 1\n{shop}{alice}at 15ms crash coordinator-1\nat 16ms restart coordinator-1"
+  )
+  expect run.timelines[0].decided == (270, :coordinator(0))
+  expect run.cluster.checkouts[0].receipt == :committed
+}
+
+test "an order waits for the storefront to be up, and restarting a running node does nothing" {
+  run = finished(
+    "{shop}at 0ms crash storefront\n{alice}at 1s restart storefront\nat 1025ms restart depot"
+  )
+  expect run.timelines[0].decided == (1040, :coordinator(0))
+  expect run.cluster.checkouts[0].stages[1] == :idle
 }
