@@ -2,6 +2,7 @@
 import cli
 import io
 import system
+import ./narration
 import ./parser
 import ./report
 import ./simulation { Simulation }
@@ -11,7 +12,8 @@ type Command =
   | run(scenario: cli.File?, RunOptions)  // run a scenario from a file or standard input
 
 data RunOptions {
-  seed: u64?,  // use this seed in place of the scenario's
+  seed: u64?,   // use this seed in place of the scenario's
+  trace: Bool,  // first print every message, timeout and failure
 }
 
 Command is cli.Cli
@@ -28,8 +30,14 @@ fn run_scenario(file: cli.File?, options: RunOptions) -> u8 {
   if options.seed is some(seed) { plan.seed = seed }
 
   var run = Simulation.new(plan)
-  run.run_to_end()
-  io.with_stdout(add => report.write(run, add)) catch e {
+  io.with_stdout(add => {
+    while run.step() is some(step) {
+      if options.trace { add(narration.line(run, step)) }
+    }
+
+    if options.trace { add("\n") }
+    report.write(run, add)
+  }) catch e {
     return complain(output_lost, "the output is incomplete: {e}")
   }
 

@@ -95,3 +95,55 @@ test "a file is read, and bad input exits with 2" with scenarios {
     expect run_command("walk").exit_code == 2
   })
 }
+
+test "--trace tells of a takeover step by step, and then prints the same report" with scenarios {
+  input = """
+    acceptors 1
+    {shop}{alice}
+    at 0ms cut coordinator-1 promotion
+    at 15ms crash coordinator-1
+    at 1s mend coordinator-1 promotion
+    at 1s restart coordinator-1
+    """
+  steps = """
+         0ms  alice: placed
+         0ms  the link between coordinator-1 and promotion is cut
+        10ms  alice: storefront -> coordinator-1: here is an order
+        15ms  coordinator-1 crashes
+        20ms  alice: coordinator-1 -> depot: check your part and vote
+        20ms  alice: coordinator-1 -> courier: check your part and vote
+        20ms  alice: coordinator-1 -> promotion: check your part and vote (lost: the link is cut)
+        30ms  alice: depot -> acceptor-1: depot's vote: propose yes in ballot 0
+        30ms  alice: courier -> acceptor-1: courier's vote: propose yes in ballot 0
+        40ms  alice: acceptor-1 -> coordinator-1: depot's vote: accepted yes in ballot 0 (lost: the node is down)
+        40ms  alice: acceptor-1 -> coordinator-1: courier's vote: accepted yes in ballot 0 (lost: the node is down)
+       220ms  alice: depot times out
+       220ms  alice: courier times out
+       230ms  alice: depot -> coordinator-2: what is the outcome?
+       230ms  alice: courier -> coordinator-2: what is the outcome?
+       240ms  alice: coordinator-2 -> acceptor-1: depot's vote: prepare ballot 1.2
+       240ms  alice: coordinator-2 -> acceptor-1: courier's vote: prepare ballot 1.2
+       240ms  alice: coordinator-2 -> acceptor-1: promotion's vote: prepare ballot 1.2
+       250ms  alice: acceptor-1 -> coordinator-2: depot's vote: promised ballot 1.2, having accepted yes in ballot 0
+       250ms  alice: acceptor-1 -> coordinator-2: courier's vote: promised ballot 1.2, having accepted yes in ballot 0
+       250ms  alice: acceptor-1 -> coordinator-2: promotion's vote: promised ballot 1.2, having accepted nothing
+       260ms  alice: coordinator-2 -> acceptor-1: depot's vote: propose yes in ballot 1.2
+       260ms  alice: coordinator-2 -> acceptor-1: courier's vote: propose yes in ballot 1.2
+       260ms  alice: coordinator-2 -> acceptor-1: promotion's vote: propose no in ballot 1.2
+       270ms  alice: acceptor-1 -> coordinator-2: depot's vote: accepted yes in ballot 1.2
+       270ms  alice: acceptor-1 -> coordinator-2: courier's vote: accepted yes in ballot 1.2
+       270ms  alice: acceptor-1 -> coordinator-2: promotion's vote: accepted no in ballot 1.2
+       280ms  alice: coordinator-2 -> depot: aborted
+       280ms  alice: coordinator-2 -> courier: aborted
+       280ms  alice: coordinator-2 -> promotion: aborted
+       280ms  alice: coordinator-2 -> storefront: aborted
+      1000ms  the link between coordinator-1 and promotion is mended
+      1000ms  coordinator-1 restarts
+    """
+  with_tool(() => {
+    plain = run_command("run", input: input).stdout
+    expect plain.contains("  promotion  did not vote  chosen no via coordinator-2  held nothing\n")
+    expect run_command("run --trace", input: input)
+      == CommandResult { stdout: "{steps}\n\n{plain}" }
+  })
+}

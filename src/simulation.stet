@@ -81,10 +81,6 @@ pub fn Simulation.step(edit self) -> Step? {
   none
 }
 
-pub fn Simulation.run_to_end(edit self) {
-  while @step() is not none {}
-}
-
 fn Simulation.apply(edit self, event: Event) {
   match event {
     :place(order) => {

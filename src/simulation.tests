@@ -7,7 +7,7 @@ const alice = "at 0ms order alice: 2 milk, courier ana, coupon SAVE5\n"
 
 fn finished(text: Str) -> Simulation {
   var run = Simulation.new(parser.parse(text))
-  run.run_to_end()
+  while run.step() is not none {}
   run
 }
 
