@@ -2,21 +2,32 @@
 import cli
 import io
 import system
+import ./generator
 import ./narration
 import ./parser
 import ./report
+import ./scenario { NodeCount }
 import ./simulation { Simulation }
 
 // Simulates grocery orders that commit across three services by Paxos Commit.
 type Command =
   | run(scenario: cli.File?, RunOptions)  // run a scenario from a file or standard input
+  | generate(GenerateOptions)             // print a random scenario with many failures
 
 data RunOptions {
   seed: u64?,   // use this seed in place of the scenario's
   trace: Bool,  // first print every message, timeout and failure
 }
 
+data GenerateOptions {
+  orders: generator.OrderCount = 12,  // how many orders to place
+  acceptors: NodeCount = 3,           // how many acceptors record each vote
+  coordinators: NodeCount = 3,        // how many coordinators there are
+  seed: u64 = 1,                      // the same seed gives the same scenario
+}
+
 Command is cli.Cli
+GenerateOptions is cli.Cli
 RunOptions is cli.Cli
 
 const left_waiting: u8 = 1
@@ -44,6 +55,16 @@ fn run_scenario(file: cli.File?, options: RunOptions) -> u8 {
   if report.is_settled(run) { 0 } else { left_waiting }
 }
 
+fn generate(options: GenerateOptions) -> u8 {
+  GenerateOptions { orders, acceptors, coordinators, seed } = options
+  shape = generator.Shape { orders, acceptors, coordinators, seed }
+  io.with_stdout(add => generator.write(shape, add)) catch e {
+    return complain(output_lost, "the output is incomplete: {e}")
+  }
+
+  0
+}
+
 fn complain(exit_code: u8, message: Str) -> u8 {
   io.report(exit_code, "checkout: {system.unquoted_line(message)}")
 }
@@ -52,5 +73,6 @@ fn main() -> u8 {
   command = cli.read<Command>("checkout") catch e { return cli.report(e) }
   match command {
     :run(file, options) => run_scenario(file, options)
+    :generate(options) => generate(options)
   }
 }

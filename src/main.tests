@@ -147,3 +147,15 @@ test "--trace tells of a takeover step by step, and then prints the same report"
       == CommandResult { stdout: "{steps}\n\n{plain}" }
   })
 }
+
+test "a generated scenario runs to the end, and depends only on its options" with scenarios {
+  options = each("", "--orders 0", "--acceptors 1 --coordinators 1", "--acceptors 4 --orders 40")
+  with_tool(() => {
+    generated = run_command("generate {options}")
+    expect generated == run_command("generate {options}")
+    expect generated != run_command("generate {options} --seed 2")
+    result = run_command("run", input: generated.stdout)
+    expect result.exit_code == 0 and result.stdout.ends_with(" 0 undecided, 0 holds still open\n")
+    expect run_command("generate --acceptors 0").exit_code == 2
+  })
+}
