@@ -18,7 +18,7 @@ pub fn Acceptor.receive(edit self, message: Message) -> Message? {
 
   match message {
     :prepare(ballot) => {
-      if not @promised.is_before(ballot) { return :refused(@promised) }
+      if ballot.is_before(@promised) { return :refused(@promised) }
       @promised = ballot
       :promise(Promise { acceptor: @id, ballot, last: @last })
     }

@@ -26,9 +26,14 @@ test "accepting a ballot counts as promising it" {
   expect acceptor.receive(:propose(own_yes)) == :refused(late)
 }
 
-test "a repeated proposal is answered again, in case the first answer was lost" {
+test "a repeated request is answered again, in case the first answer was lost" {
   var acceptor = Acceptor.new(0)
   for _ in 0..2 {
     expect acceptor.receive(:propose(own_yes)) == :accepted(0, own_yes)
+  }
+
+  promise = Promise { acceptor: 0, ballot: early, last: own_yes }
+  for _ in 0..2 {
+    expect acceptor.receive(:prepare(early)) == :promise(promise)
   }
 }

@@ -91,8 +91,8 @@ pub fn Agreement.cast(edit self, vote: Vote) -> Message {
   message
 }
 
-pub fn Agreement.open_ballot(edit self, coordinator: Size) -> Message {
-  message = @proposers[coordinator].open_ballot()
+pub fn Agreement.pursue(edit self, coordinator: Size) -> Message {
+  message = @proposers[coordinator].pursue()
   @sent.add(message)
   proof verdicts_last(old @acceptors, old @sent, @acceptors, @sent)
   message
@@ -116,7 +116,7 @@ pub fn Agreement.deliver_to_coordinator(edit self, id: Size, message: Message) -
   }
 
   proposal = try outgoing
-  proof if message is :promise(promise) and (old @proposers)[id].promises is some(promises) {
+  proof if message is :promise(promise) and (old @proposers)[id].phase is :preparing(promises) {
     spec majority = promises.with_item_at(promise.acceptor, promise)
     proposal_is_safe(@acceptors, @sent, majority, proposer.latest_accepted(majority), proposal)
   }

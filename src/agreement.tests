@@ -17,7 +17,7 @@ fn Agreement.exchange(
 
 // Runs both phases of a new ballot with these acceptors, and returns what the coordinator learned.
 fn Agreement.settle(edit self, coordinator: Size, acceptors: [Size]) -> Vote? {
-  prepare = @open_ballot(coordinator)
+  prepare = @pursue(coordinator)
   proposal = try @exchange(prepare, acceptors, coordinator)
   _ = @exchange(proposal, acceptors, coordinator)
   @proposers[coordinator].learned
@@ -79,7 +79,7 @@ test "whatever happens, a chosen vote stays chosen and can be learned" (vote: Vo
     sent = agreement.sent.keys()
     match step {
       :cast => _ = agreement.cast(vote)
-      :open(id) => _ = agreement.open_ballot(id)
+      :open(id) => _ = agreement.pursue(id)
       :crash(id) => agreement.crash(id)
       :to_acceptor(id, age) => _ = agreement.deliver_to_acceptor(id, pick(sent, age) else continue)
       :to_coordinator(id, age) =>

@@ -92,9 +92,9 @@ pub fn Checkout.prompt(edit self, id: Size, prompt: Prompt, from: Node) -> List<
     :wait => []
     :reply(outcome) => [Envelope { to: from, body: :decided(outcome) }]
     :request_votes => unknown.map(service => Envelope { to: :service(service), body: :check(id) })
-    :open_ballots => {
+    :pursue_ballots => {
       var outbox = List<Envelope>()
-      for service in unknown { outbox.append(@open_ballot(id, service)) }
+      for service in unknown { outbox.append(@pursue(id, service)) }
       outbox
     }
   }
@@ -112,10 +112,10 @@ pub fn Checkout.crash(edit self, id: Size) {
   @stages[id] = :idle
 }
 
-fn Checkout.open_ballot(edit self, id: Size, service: Service) -> List<Envelope> {
-  prepare = @votes[Int(service)].open_ballot(id)
+fn Checkout.pursue(edit self, id: Size, service: Service) -> List<Envelope> {
+  request = @votes[Int(service)].pursue(id)
   proof all_votes_are_sound(@votes)
-  @to_acceptors(service, id, prepare)
+  @to_acceptors(service, id, request)
 }
 
 fn Checkout.learned(self, id: Size) -> [Vote?; 3] {

@@ -7,7 +7,7 @@ import ./paxos { Vote }
 pub type Stage = idle | requested | reminded | settling | done(Outcome)
 
 pub type Prompt = placed | asked | timed_out
-pub type Action = wait | request_votes | open_ballots | reply(Outcome)
+pub type Action = wait | request_votes | pursue_ballots | reply(Outcome)
 
 // A coordinator that has the basket gives each service two chances to vote. One that a service
 // calls on opens ballots at once, since goods are already tied up.
@@ -15,7 +15,7 @@ pub fn Stage.react(edit self, prompt: Prompt) -> Action {
   (next, action): (Stage, Action) = match (self, prompt) {
     (:idle, :placed) => (:requested, :request_votes)
     (:requested, :timed_out) => (:reminded, :request_votes)
-    (:idle, :asked) | (:reminded | :settling, :timed_out) => (:settling, :open_ballots)
+    (:idle, :asked) | (:reminded | :settling, :timed_out) => (:settling, :pursue_ballots)
     (:done(outcome), :placed | :asked) => (self, :reply(outcome))
     (:requested | :reminded | :settling, :placed | :asked) | (:idle | :done(_), :timed_out) =>
       (self, :wait)
@@ -44,17 +44,17 @@ test decide {
   [:no, none, :no]   => none
 }
 
-test "the services get two chances, and then ballots are opened until one succeeds" {
+test "the services get two chances, and then ballots are pursued until they succeed" {
   var stage = Stage.idle
   expect stage.react(:placed) == :request_votes
   expect stage.react(:placed) == :wait and stage.react(:asked) == :wait
   expect stage.react(:timed_out) == :request_votes
   for _ in 0..2 {
-    expect stage.react(:timed_out) == :open_ballots and stage.is_waiting()
+    expect stage.react(:timed_out) == :pursue_ballots and stage.is_waiting()
   }
 }
 
 test "a replacement that a service calls on opens ballots at once" {
   var stage = Stage.idle
-  expect stage.react(:asked) == :open_ballots
+  expect stage.react(:asked) == :pursue_ballots
 }

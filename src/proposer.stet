@@ -2,14 +2,19 @@
 // it settled in a ballot of its own.
 import ./paxos { Ballot, Message, Promise, Proposal, Vote }
 
+// How far a coordinator's latest ballot has come.
+pub type Phase =
+  | closed
+  | preparing(List<Promise?>)  // Each acceptor's promise, once it has come.
+  | proposing(Vote)
+
 pub type Proposer {
   pub readonly id: Size,
   // The round of the last ballot that it opened. Only this is on disk, so that a coordinator that
   // has restarted can't propose a second vote in the same ballot.
   pub readonly round: Size = 0,
-  pub readonly rival_round: Size = 0,  // The latest round that an acceptor has refused it for.
-  // Each acceptor's promise for the open ballot. It's none once that ballot has its proposal.
-  pub readonly promises: List<Promise?>? = none,
+  pub readonly phase: Phase = :closed,
+  pub readonly rival: Ballot = paxos.own_ballot,  // The latest that it has been refused for.
   // The latest that each acceptor is known to have accepted.
   pub readonly accepted: List<Proposal?>,
   pub readonly learned: Vote? = none,
@@ -21,10 +26,19 @@ pub fn Proposer.new(id: Size, acceptors: Size) -> Proposer {
 
 pub fn Proposer.ballot(self) -> Ballot { Ballot { round: @round, coordinator: @id } }
 
-// Gives up any ballot that's open, and returns the message that opens a later one.
-pub fn Proposer.open_ballot(edit self) -> Message {
-  @round = max(@round, @rival_round) + 1
-  @promises = List.filled(@accepted.size, none)
+// Returns the request to send to the acceptors. It stays with an open ballot until a rival has
+// outbid it, so that answers add up over several tries when many messages are lost.
+pub fn Proposer.pursue(edit self) -> Message {
+  if not @ballot().is_before(@rival) {
+    match @phase {
+      :preparing(_) => return :prepare(@ballot())
+      :proposing(vote) => return :propose(Proposal { ballot: @ballot(), vote })
+      :closed => {}
+    }
+  }
+
+  @round = max(@round, @rival.round) + 1
+  @phase = :preparing(List.filled(@accepted.size, none))
   :prepare(@ballot())
 }
 
@@ -33,7 +47,7 @@ pub fn Proposer.receive(edit self, message: Message) -> Proposal? {
   match message {
     :promise(promise) => return @note_promise(promise)
     :accepted(acceptor, proposal) => @note_accepted(acceptor, proposal)
-    :refused(promised) => @rival_round = max(@rival_round, promised.round)
+    :refused(promised) => if @rival.is_before(promised) { @rival = promised }
     :prepare(_) | :propose(_) => {}
   }
 
@@ -46,7 +60,7 @@ pub fn Proposer.crash(edit self) {
 
 fn Proposer.note_promise(edit self, promise: Promise) -> Proposal? {
   if promise.ballot != @ballot() { return none }
-  edit promises = @promises else return none
+  :preparing(promises) = edit @phase else return none
   promises[promise.acceptor] = promise
   if not paxos.is_majority(promises.count(each => each is not none), promises.size) { return none }
 
@@ -54,7 +68,7 @@ fn Proposer.note_promise(edit self, promise: Promise) -> Proposal? {
   // there's none, the service's vote can no longer be chosen in its own ballot, and it counts as
   // no.
   vote = latest_accepted(promises)?.vote else :no
-  @promises = none
+  @phase = :proposing(vote)
   Proposal { ballot: @ballot(), vote }
 }
 

@@ -9,7 +9,11 @@ fn promise(acceptor: Size, round: Size, last: Proposal? = none) -> Message {
 // A proposer for three acceptors, whose open ballot is in this round.
 fn in_round(round: Size) -> Proposer {
   var proposer = Proposer.new(0, 3)
-  for _ in 0..round { _ = proposer.open_ballot() }
+  for _ in 0..round {
+    proposer.crash()
+    _ = proposer.pursue()
+  }
+
   proposer
 }
 
@@ -56,10 +60,19 @@ test "promises for an earlier ballot don't count" {
   for acceptor in 0..3 { expect proposer.receive(promise(acceptor, 1)) is none }
 }
 
+test "a ballot that nobody has outbid is repeated, and keeps its answers" {
+  var proposer = in_round(2)
+  _ = proposer.receive(:refused(Ballot { round: 1, coordinator: 1 }))
+  _ = proposer.receive(promise(0, 2))
+  expect proposer.pursue() == :prepare(Ballot { round: 2, coordinator: 0 })
+  expect proposer.receive(promise(1, 2)) == proposal(2, :no)
+  expect proposer.pursue() == :propose(proposal(2, :no))
+}
+
 test "after a refusal, the next ballot is later than the rival's" {
   var proposer = in_round(1)
   _ = proposer.receive(:refused(Ballot { round: 7, coordinator: 1 }))
-  expect proposer.open_ballot() == :prepare(Ballot { round: 8, coordinator: 0 })
+  expect proposer.pursue() == :prepare(Ballot { round: 8, coordinator: 0 })
 }
 
 test "a crash loses the open ballot and the learned vote, and no ballot is used again" {
@@ -68,5 +81,5 @@ test "a crash loses the open ballot and the learned vote, and no ballot is used 
   proposer.crash()
   expect proposer.learned is none
   for acceptor in 0..3 { expect proposer.receive(promise(acceptor, 1)) is none }
-  expect proposer.open_ballot() == :prepare(Ballot { round: 2, coordinator: 0 })
+  expect proposer.pursue() == :prepare(Ballot { round: 2, coordinator: 0 })
 }

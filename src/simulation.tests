@@ -129,3 +129,10 @@ test "an order waits for the storefront to be up, and restarting a running node 
   expect run.timelines[0].decided == (1040, :coordinator(0))
   expect run.cluster.checkouts[0].stages[1] == :idle
 }
+
+// A ballot rarely gets through here in one try, since it needs all twelve of its messages.
+test "orders finish under heavy loss with a bare majority of acceptors" {
+  var text = "acceptors 4\ncoordinators 1\nloss 30%\n{shop}at 0ms crash acceptor-1\n"
+  for id in 0..30 { text.add("at 0ms order o{id}: 1 milk, courier ana\n") }
+  expect finished(text).cluster.checkouts.all(order => order.receipt is not none)
+}

@@ -9,7 +9,9 @@ spec fn is_well_formed(acceptors: [Acceptor], proposers: [Proposer]) -> Bool {
   (every id, each in acceptors { each.id == id }) and every id, each in proposers {
     each.id == id
       and each.accepted.size == acceptors.size
-      and if each.promises is some(promises) { promises.size == acceptors.size and each.round > 0 }
+      and if each.phase is :preparing(promises) {
+        promises.size == acceptors.size and each.round > 0
+      }
   }
 }
 
@@ -67,12 +69,15 @@ spec fn were_promised(promises: [Promise?], ballot: paxos.Ballot, sent: Set<Mess
 // All that a coordinator has noted was really sent.
 spec fn proposers_heard(proposers: [Proposer], sent: Set<Message>) -> Bool {
   every each in proposers {
-    were_accepted(each.accepted, sent)
-      and if each.promises is some(promises) { were_promised(promises, each.ballot(), sent) }
+    were_accepted(each.accepted, sent) and match each.phase {
+      :closed => true
+      :preparing(promises) => were_promised(promises, each.ballot(), sent)
+      :proposing(vote) => sent.has(:propose(Proposal { ballot: each.ballot(), vote }))
+    }
   }
 }
 
-// Only a ballot's owner proposes in it, and it's then done with that ballot.
+// Only a ballot's owner proposes in it, and it then gathers no more promises for it.
 spec fn ballots_are_owned(own_vote: Vote?, proposers: [Proposer], sent: Set<Message>) -> Bool {
   every proposal: Proposal {
     if sent.has(:propose(proposal)) {
@@ -83,7 +88,7 @@ spec fn ballots_are_owned(own_vote: Vote?, proposers: [Proposer], sent: Set<Mess
       } else {
         owner < proposers.size
           and round <= proposers[owner].round
-          and (round < proposers[owner].round or proposers[owner].promises is none)
+          and (round < proposers[owner].round or proposers[owner].phase is not :preparing(_))
       }
     }
   }
