@@ -1,0 +1,128 @@
+// Runs whole scenarios, and checks the rules in NOTES.md from the messages alone, as someone
+// listening to the network could. It shares none of the nodes' code.
+import ./basket { Outcome, Service }
+import ./generator
+import ./parser
+import ./paxos { Proposal, Vote }
+import ./scenario { Scenario }
+import ./simulation { Simulation }
+
+// What was overheard about one order. It includes messages that were then lost.
+data Overheard {
+  acceptances: Set<(Service, Proposal, Size)> = Set(),
+  own_yeses: Set<Service> = Set(),
+  outcomes: Set<Outcome> = Set(),
+}
+
+fn Overheard.chosen(self, service: Service, acceptors: Int) -> List<Vote> {
+  var votes = Set<Vote>()
+  for (whose, proposal, _) in @acceptances {
+    backers = @acceptances.count(each => each.0 == whose and each.1 == proposal)
+    if whose == service and backers > acceptors - backers { votes.add(proposal.vote) }
+  }
+
+  votes.keys()
+}
+
+// The scenario has to leave every service, a coordinator and most acceptors working in the end.
+fn audit(plan: Scenario) {
+  var run = Simulation.new(plan), orders = List.filled(plan.orders.size, Overheard {})
+  while run.step() is some(step) {
+    :arrived(parcel, _) = step else continue
+    edit heard = orders[parcel.order]
+    match (parcel.from, parcel.envelope.body) {
+      (:acceptor(id), :vote(service, _, :accepted(_, proposal))) =>
+        heard.acceptances.add((service, proposal, id))
+      (:service(service), :vote(_, _, :propose(Proposal { vote: :yes, .. }))) =>
+        heard.own_yeses.add(service)
+      (_, :decided(outcome)) => heard.outcomes.add(outcome)
+      else => {}
+    }
+  }
+
+  var left = copy plan.stock
+  for id, heard in orders {
+    chosen = Service.all.map(service => heard.chosen(service, plan.acceptors))
+    for at, service in Service.all {
+      expect chosen[at] == [Vote.no] or (chosen[at] == [Vote.yes] and heard.own_yeses.has(service))
+      expect run.cluster.checkouts[id].votes[at].chosen()?.vote == chosen[at][0]
+    }
+
+    outcome: Outcome = if chosen.all(votes => votes == [Vote.yes]) { :committed } else { :aborted }
+    expect heard.outcomes.keys() == [outcome] and run.cluster.checkouts[id].receipt == outcome
+    if outcome is :aborted { continue }
+    for at, part in plan.orders[id].basket {
+      for name, count in part {
+        expect count <= left[at][name]
+        left[at][name] -= count
+      }
+    }
+  }
+
+  // Only the committed orders have taken anything.
+  for at, service in run.cluster.services { expect service.free == left[at] }
+}
+
+type Few = Int where 1 <= it <= 5
+
+test "generated scenarios keep every rule" (seed: u64, acceptors: Few, coordinators: Few) {
+  var text = List<u8>()
+  shape = generator.Shape { orders: 20, acceptors, coordinators, seed }
+  generator.write(shape, piece => text.extend(piece))
+  audit(parser.parse(text.utf8_lossy()))
+}
+
+type Chance = Int where 0 <= it <= 30
+data Purchase { at: u8, milk: Few, has_coupon: Bool }
+type Failure = crash(u8) | restart(u8) | cut(u8, u8) | mend(u8, u8)
+
+test "any failures keep every rule, if enough is repaired" (
+  seed: u64,
+  acceptors: Few,
+  coordinators: Few,
+  loss: Chance,
+  late: Chance,
+  purchases: List<Purchase>,
+  failures: List<(u8, Failure)>,
+) {
+  nodes: List<Text> = ["storefront", "depot", "courier", "promotion"]
+    + List.filled_by(coordinators, id => "coordinator-{id + 1}")
+    + List.filled_by(acceptors, id => "acceptor-{id + 1}")
+  var text = """
+    seed {seed}
+    acceptors {acceptors}
+    coordinators {coordinators}
+    delay 1ms 8ms
+    loss {loss}%
+    late {late}%
+    duplicates 20%
+    item milk 7
+    courier ana 3
+    coupon SAVE5 1
+    at 0ms order first: 2 milk, courier ana, coupon SAVE5
+
+    """
+  for id, purchase in purchases {
+    coupon = if purchase.has_coupon { ", coupon SAVE5" } else { "" }
+    text.add("at {purchase.at}ms order o{id}: {purchase.milk} milk, courier ana{coupon}\n")
+  }
+
+  for (at, failure) in failures {
+    match failure {
+      :crash(a) => text.add("at {at}ms crash {pick(nodes, a)}\nat 1s restart {pick(nodes, a)}\n")
+      :restart(a) => text.add("at {at}ms restart {pick(nodes, a)}\n")
+      :cut(a, b) => {
+        link = "{pick(nodes, a)} {pick(nodes, b)}"
+        text.add("at {at}ms cut {link}\nat 1s mend {link}\n")
+      }
+      :mend(a, b) => text.add("at {at}ms mend {pick(nodes, a)} {pick(nodes, b)}\n")
+    }
+  }
+
+  // Then as many nodes die for good as the rules allow.
+  for id in 1..coordinators { text.add("at 1001ms crash coordinator-{id}\n") }
+  for id in 1..=(acceptors - 1) / 2 { text.add("at 1001ms crash acceptor-{id}\n") }
+  audit(parser.parse(text))
+}
+
+fn pick(nodes: [Text], number: u8) -> Text { nodes[number % nodes.size] }
