@@ -14,20 +14,20 @@ test "every vote, outcome and released hold is printed" with scenarios {
   expected = """
     order alice: committed at 40ms by coordinator-1
       depot      voted yes  chosen yes  sold 2 milk, 6 eggs at 50ms
-      courier    voted yes  chosen yes  sold courier ana at 50ms
-      promotion  voted yes  chosen yes  sold coupon SAVE5 at 50ms
+      courier    voted yes  chosen yes  booked courier ana at 50ms
+      promotion  voted yes  chosen yes  redeemed coupon SAVE5 at 50ms
 
     order bob: aborted at 1040ms by coordinator-1
       depot      voted yes  chosen yes  released 1 milk at 1050ms
       courier    voted yes  chosen yes  released courier ana at 1050ms
-      promotion  voted no   chosen no   held nothing: wanted 1 SAVE5, with 0 free
+      promotion  voted no   chosen no   held nothing: coupon SAVE5 isn't available
 
     order cy: committed at 2040ms by coordinator-1
       depot      voted yes  chosen yes  sold 1 milk at 2050ms
-      courier    voted yes  chosen yes  sold courier ana at 2050ms
+      courier    voted yes  chosen yes  booked courier ana at 2050ms
       promotion  voted yes  chosen yes  held nothing
 
-                  stock  free  held  sold
+                  stock  free  held  used
     item milk         3     0     0     3
     item eggs         6     0     0     6
     courier ana       2     0     0     2
@@ -48,7 +48,7 @@ test "a run that stops early shows what's still held, and exits with 1" with sce
       courier    voted yes  chosen yes  still holds courier ana since 20ms
       promotion  voted yes  chosen yes  still holds coupon SAVE5 since 20ms
 
-                  stock  free  held  sold
+                  stock  free  held  used
     item milk         3     1     2     0
     item eggs         6     0     6     0
     courier ana       2     1     1     0
@@ -73,6 +73,15 @@ test "each way for an order to be unfinished is named" with scenarios {
   with_tool(() => {
     result = run_command("run", input: scenario)
     expect result.exit_code == 1 and result.stdout.starts_with("order alice: {heading}\n")
+  })
+}
+
+test "the depot says what it's short of" with scenarios {
+  with_tool(() => {
+    result = run_command("run", input: "{shop}at 0ms order bob: 1 milk, 7 eggs, courier ana")
+    expect result.stdout.contains(
+      "voted no   chosen no   held nothing: wanted 7 eggs, with 6 free\n"
+    )
   })
 }
 

@@ -15,6 +15,12 @@ table kind(service: Service) -> Str {
   :promotion => "coupon"
 }
 
+table sale_verb(service: Service) -> Str {
+  :depot     => "sold"
+  :courier   => "booked"
+  :promotion => "redeemed"
+}
+
 pub fn write<E>(run: Simulation, add: fn([u8]) fails E) {
   for id in 0..run.timelines.size { add("{describe_order(run, id)}\n") }
   add("{stock_table(run)}\n{summary(run)}\n")
@@ -62,10 +68,11 @@ fn describe_chosen(vote: Agreement) -> Text {
 fn describe_hold(service: Service, record: Record, timeline: Timeline) -> Text {
   (verb, goods, time) = match record {
     :unasked | :skipped => return "held nothing"
-    :refused(short) =>
+    :refused(short) if service is :depot =>
       return "held nothing: wanted {short.wanted} {short.name}, with {short.free} free"
+    :refused(short) => return "held nothing: {kind(service)} {short.name} isn't available"
     :holding(held) => ("still holds", held, timeline.hold_began[Int(service)])
-    :sold(held) => ("sold", held, timeline.hold_ended[Int(service)])
+    :sold(held) => (sale_verb(service), held, timeline.hold_ended[Int(service)])
     :released(held) => ("released", held, timeline.hold_ended[Int(service)])
   }
 
@@ -81,7 +88,7 @@ fn describe_hold(service: Service, record: Record, timeline: Timeline) -> Text {
 }
 
 fn stock_table(run: Simulation) -> Text {
-  var rows: List<List<Text>> = [["", "stock", "free", "held", "sold"]]
+  var rows: List<List<Text>> = [["", "stock", "free", "held", "used"]]
   for service in Service.all {
     books = run.cluster.services[Int(service)]
     var held = Goods(), sold = Goods()
