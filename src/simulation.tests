@@ -136,3 +136,9 @@ test "orders finish under heavy loss with a bare majority of acceptors" {
   for id in 0..30 { text.add("at 0ms order o{id}: 1 milk, courier ana\n") }
   expect finished(text).cluster.checkouts.all(order => order.receipt is not none)
 }
+
+// Every wait runs out here, so the services call on one coordinator after another.
+test "many rival coordinators finish an order, though every message is late" {
+  run = finished("seed {each(0..5)}\ncoordinators 50\nlate 100%\n{shop}{alice}")
+  expect run.cluster.checkouts[0].receipt is not none
+}

@@ -18,15 +18,17 @@ pub fn wait(plan: Scenario, node: Node, tries: Size, edit rng: Rng) -> Int {
   }
 
   // Once it has tried everyone, it backs off by a random time, so that rival coordinators stop
-  // interrupting each other.
+  // interrupting each other. The more rivals there can be, the longer that has to be able to get.
   usual = units * unit(plan)
   if tries < 3 or tries % tries_per_pause != 0 { return usual }
-  usual + rng.below(unit(plan) << min(tries / tries_per_pause, 6))
+  longest = 32 * plan.coordinators
+  doubled = 1 << min(tries / tries_per_pause, 32)
+  usual + rng.below(min(doubled, longest) * unit(plan))
 }
 
 // When to give up on a run in which somebody is still waiting.
 pub fn stop_time(plan: Scenario) -> Int {
   if plan.stop is some(stop) { return stop }
   last_event = plan.script.map(((at, _)) => at).max() else 0
-  last_event + (5000 + 100 * plan.coordinators) * unit(plan)
+  last_event + (5000 + 500 * plan.coordinators) * unit(plan)
 }
