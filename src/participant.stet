@@ -40,8 +40,10 @@ pub type Participant {
   claim every name: Text {
     amount(@free, name) + @records.sum(record => record.taken(name)) == amount(@stock, name)
   }
+  claim every method { identical(@stock, old @stock) }
 
 pub fn Participant.new(stock: Goods, orders: Size) -> Participant {
+  claim identical(result.stock, stock)
   claim result.records.size == orders and every record in result.records { record is :unasked }
 
   Participant { stock, free: stock, records: List.filled(orders, :unasked) }
