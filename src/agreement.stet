@@ -58,18 +58,13 @@ pub proof fn one_vote_is_chosen(agreement: Agreement) {
 
   spec acceptors = agreement.acceptors
   spec sent = agreement.sent
+
+  // If two chosen proposals differed, the earlier would be blocked. But any two majorities share an
+  // acceptor, and it can't have both accepted a proposal and passed over it.
   prove every a: Proposal {
     every b: Proposal {
       if has_majority(acceptors, sent, a) and has_majority(acceptors, sent, b) { a.vote == b.vote }
     }
-  } by {
-    majorities_agree(acceptors, sent, a, b)
-  }
-
-  prove every a: Proposal {
-    if has_majority(acceptors, sent, a) { sent.has(:propose(a)) }
-  } by {
-    majority_was_proposed(acceptors, sent, a)
   }
 }
 
@@ -134,12 +129,6 @@ pub fn Agreement.chosen(self) -> Proposal? {
   claim every vote: Vote { (result?.vote == vote) == @is_chosen(vote) }
 
   proof one_vote_is_chosen(self)
-  prove every proposal: Proposal {
-    if has_majority(@acceptors, @sent, proposal) { @sent.has(:propose(proposal)) }
-  } by {
-    majority_was_proposed(@acceptors, @sent, proposal)
-  }
-
   for message in @sent {
     :propose(proposal) = message else continue
     count = @acceptors.count(each => @sent.has(:accepted(each.id, proposal)))

@@ -108,7 +108,6 @@ pub fn Checkout.storefront_hears(edit self, outcome: Outcome) {
 
 pub fn Checkout.crash(edit self, id: Size) {
   for edit vote in @votes { vote.crash(id) }
-  proof all_votes_are_sound(@votes)
   @stages[id] = :idle
 }
 

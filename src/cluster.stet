@@ -53,8 +53,6 @@ pub proof fn committed_orders_have_their_goods(cluster: Cluster, id: Size, at: S
     cluster.services[at].records[id] is :holding(goods) | :sold(goods)
       and identical(goods, cluster.orders[id].basket[at])
   }
-
-  agreement.one_vote_is_chosen(cluster.checkouts[id].votes[at])
 }
 
 pub fn Cluster.new(

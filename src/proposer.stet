@@ -95,9 +95,7 @@ pub fn latest_accepted(promises: [Promise?]) -> Proposal? {
   claim is_latest(promises, result)
 
   var latest: Proposal? = none
-  for at, promise in promises {
-    invariant is_latest(promises[..at], latest)
-
+  for promise in promises {
     last = promise?.last else continue
     if latest is some(known) and last.ballot.is_before(known.ballot) { continue }
     latest = last

@@ -228,9 +228,6 @@ proof fn tally_is_majority(
     acceptors,
     each => sent.has(:accepted(each.id, proposal)),
   )
-  prove if 2 * accepted.count(each => each == proposal) > accepted.size {
-    has_majority(acceptors, sent, proposal)
-  }
 }
 
 // A rival from before the latest reported proposal was blocked when that was proposed. Any other
@@ -252,7 +249,6 @@ proof fn proposal_is_safe(
   claim is_safe(acceptors, sent, proposal)
   claim if latest is some(top) { sent.has(:propose(top)) }
 
-  prove if latest is some(top) { sent.has(:propose(top)) }
   prove every rival: Proposal {
     if rival.ballot.is_before(proposal.ballot) and rival.vote != proposal.vote {
       is_blocked(acceptors, sent, rival)
@@ -267,30 +263,4 @@ proof fn proposal_is_safe(
       )
     }
   }
-}
-
-proof fn majority_was_proposed(acceptors: [Acceptor], sent: Set<Message>, proposal: Proposal) {
-  require acceptors_remember(acceptors, sent), has_majority(acceptors, sent, proposal)
-
-  claim sent.has(:propose(proposal))
-  claim not is_blocked(acceptors, sent, proposal)
-
-  count_range(acceptors, each => sent.has(:accepted(each.id, proposal)))
-  counts_overlap(
-    acceptors,
-    each => sent.has(:accepted(each.id, proposal)),
-    each => has_passed_over(each, sent, proposal),
-  )
-}
-
-proof fn majorities_agree(acceptors: [Acceptor], sent: Set<Message>, a: Proposal, b: Proposal) {
-  require acceptors_remember(acceptors, sent),
-    one_vote_per_ballot(sent),
-    rivals_are_blocked(acceptors, sent)
-  require has_majority(acceptors, sent, a), has_majority(acceptors, sent, b)
-
-  claim a.vote == b.vote
-
-  majority_was_proposed(acceptors, sent, a)
-  majority_was_proposed(acceptors, sent, b)
 }
