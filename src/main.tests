@@ -168,3 +168,20 @@ test "a generated scenario runs to the end, and depends only on its options" wit
     expect run_command("generate --acceptors 0").exit_code == 2
   })
 }
+
+const takeover: Str = embed "../examples/takeover.txt"
+const outage: Str = embed "../examples/outage.txt"
+
+test "the examples end as their comments say" with scenarios {
+  with_tool(() => {
+    report = run_command("run", input: takeover).stdout
+    expect report.lines().filter(line => line.starts_with("order ")) == [
+      "order alice: committed at 270ms by coordinator-2",
+      "order bob: aborted at 275ms by coordinator-2",
+      "order carol: committed at 1040ms by coordinator-2",
+    ]
+
+    expect run_command("run", input: "stop 4s\n{outage}").stdout.ends_with(" 2 holds still open\n")
+    expect run_command("run", input: outage).exit_code == 0
+  })
+}

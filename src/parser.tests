@@ -57,6 +57,9 @@ fn complaint(text: Str) -> Text {
 }
 
 test complaint {
+  "seed -1"                                  => "1: expected a whole number, but found `-1`"
+  "at 0s order a 1 x"                        => "1: expected `at TIME order NAME [via COORDINATOR]: BASKET`"
+  "at 0s order a: x"                         => "1: expected `COUNT ITEM`, `courier NAME` or `coupon NAME`, but found `x`"
   "at 1s crash acceptor-0"                   => "1: there's no node acceptor-0"
   "at 1s cut depot"                          => "1: expected `at TIME cut NODE NODE`"
   "at 1s"                                    => "1: expected `at TIME order|crash|restart|cut|mend ...`"
