@@ -19,3 +19,22 @@
 5. No item, courier or coupon is promised to more orders than it can serve, and none goes missing.
 6. Nobody waits for a dead coordinator. While any coordinator and a majority of the acceptors can be
    reached, every order gets an outcome, and every running service ends its hold.
+
+## Other rules
+- A timeout unit is five times the longest delay. The coordinator that gets an order asks for the
+  votes, asks again after one unit, and after another settles the missing ones by its own ballots.
+- A service that has held goods for 4 units asks the next coordinator, which starts ballots at once.
+  The storefront places the order with the next one after 8. Both go round all the coordinators, and
+  everyone who keeps retrying backs off by a random time.
+- With no `stop`, a run gives up 5,000 units after its last `at` line, plus 500 for each coordinator.
+- A yes can be settled as no if it hasn't reached a majority in time. Its goods are then released.
+- A service votes once. It says no if its goods are held by another order, even one that later aborts.
+- A name that isn't in stock gets a no from its service, and isn't a mistake in the scenario.
+- The promotion service votes on an order with no coupon too, so that order aborts if it's down.
+- A committed order uses up one of its courier's deliveries for the rest of the run.
+- A coordinator that crashes forgets everything but its last ballot numbers. The other nodes keep
+  everything. A message that was sent before a crash still arrives.
+- A message is lost if its link is cut or its recipient is down at the moment that it arrives.
+- An order that's due while the storefront is down is placed when that restarts.
+- `at` lines may be in any order. Those with the same time happen in the order written, before any
+  message that arrives then. Crashing a dead node or restarting a live one does nothing.
