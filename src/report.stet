@@ -1,5 +1,4 @@
 // Words the end of a run: every vote, outcome and hold, and then what's left in stock.
-import arrays
 import unicode
 import ./agreement { Agreement }
 import ./basket { Goods, Service, amount }
@@ -54,7 +53,7 @@ fn describe_outcome(order: Checkout, timeline: Timeline) -> Text {
     return "{outcome.name} at {at}ms by {decider.label()}{unheard}"
   }
 
-  chosen = arrays.map(order.votes, vote => vote.chosen()?.vote)
+  chosen = order.votes.map(vote => vote.chosen()?.vote)
   if chosen.all(vote => vote == :yes) { return "undecided, but it can only commit" }
   if chosen.any(vote => vote == :no) { "undecided, but it can only abort" } else { "undecided" }
 }
