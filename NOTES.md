@@ -30,7 +30,7 @@
 - A yes can be settled as no if it hasn't reached a majority in time. Its goods are then released.
 - A service votes once. It says no if its goods are held by another order, even one that later aborts.
 - A name that isn't in stock gets a no from its service, and isn't a mistake in the scenario.
-- The promotion service votes on an order with no coupon too, so that order aborts if it's down.
+- The promotion service votes on an order with no coupon too, so that order aborts if it stays down.
 - A committed order uses up one of its courier's deliveries for the rest of the run.
 - A coordinator that crashes forgets everything but its last ballot numbers. The other nodes keep
   everything. A message that was sent before a crash still arrives.

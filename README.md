@@ -48,8 +48,8 @@ The nodes are `storefront`, `depot`, `courier`, `promotion`, `coordinator-N` and
 is a whole number of milliseconds, such as `40ms` or `1.5s`, up to `365d`.
 
 ## What's proved
-These hold for any number of orders, acceptors and coordinators, after any sequence of lost, repeated,
-reordered or misdirected messages, timeouts and crashes:
+These hold for any number of orders, acceptors and coordinators, after any sequence of lost, repeated
+or reordered messages, timeouts and crashes:
 
 - Yes and no are never both chosen for one vote, and a chosen vote stays chosen.
 - An order that's announced as committed has three chosen yeses, and one that's announced as aborted
@@ -65,9 +65,9 @@ The proofs take a node's disk to be reliable. That a delivered vote or outcome w
 checked on every delivery, as the program runs.
 
 ## What's only tested
-That orders do finish, and that an order with nothing against it commits. So are the timeouts, the
-simulated network, reading scenarios and wording the report. src/audit.tests checks the rules in
-NOTES.md on random failures, from the messages alone.
+That orders do finish, and that an order with nothing against it commits, is only tested. So are
+the timeouts, the simulated network, reading scenarios and wording the report. src/audit.tests checks
+the rules in NOTES.md on random failures, from the messages alone.
 
 A run keeps its history in memory. 100,000 generated orders take about 4 seconds and 600 MB. An order
 that can't finish costs about 100 times as much time, unless `stop` ends its retries early.
