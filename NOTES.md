@@ -1,13 +1,5 @@
 # Notes
 
-## Open questions
-- **Who picks the courier?** SPEC.md says that each service checks its part of a basket, so here the
-  basket names its courier, and the desk only says whether that courier has room.
-- **May an order abort before all three votes are chosen?** Paxos Commit allows that on the first
-  no. Here a coordinator settles all three first, so that a finished order has every vote to print.
-  If one service says no while another is silent, the third's hold lasts until the silent one's vote
-  has been settled.
-
 ## Rules that must always hold
 1. An order commits exactly when the chosen votes of the depot, the courier desk and the promotion
    service are all yes, and everyone who hears its outcome hears the same one.
@@ -21,6 +13,10 @@
    reached, every order gets an outcome, and every running service ends its hold.
 
 ## Other rules
+- The basket names its courier, and the desk only says whether that courier has room.
+- A coordinator settles all three votes before it announces an outcome, even after a no. So if one
+  service says no while another is silent, the third's hold lasts until the silent one's vote has
+  been settled.
 - A timeout unit is five times the longest delay. The coordinator that gets an order asks for the
   votes, asks again after one unit, and after another settles the missing ones by its own ballots.
 - A service that has held goods for 4 units asks the next coordinator, which starts ballots at once.
