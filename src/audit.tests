@@ -126,3 +126,49 @@ test "any failures keep every rule, if enough is repaired" (
 }
 
 fn pick(nodes: [Text], number: u8) -> Text { nodes[number % nodes.size] }
+
+type Heavy = Int where 20 <= it <= 40
+type Several = Int where 1 <= it <= 7
+type Spare = healthy | dies(at: u16) | cut_from_acceptor(u8) | cut_from_services(at: u8)
+type Spares = List<Spare> where it.size <= 8
+
+// One coordinator is sound, and just enough acceptors are up. Nothing is ever repaired, so a spare
+// that's cut from one of them can disturb the rest for good, and never finish a ballot itself.
+test "spare coordinators don't keep an order from finishing, whatever state they're in" (
+  seed: u64,
+  acceptors: Several,
+  loss: Heavy,
+  spares: Spares,
+  sound: u8,
+) {
+  var text = """
+    seed {seed}
+    acceptors {acceptors}
+    coordinators {spares.size + 1}
+    delay 5ms 10ms
+    loss {loss}%
+    item milk 3
+    courier ana 3
+
+    """
+  for id in 0..4 { text.add("at 0ms order o{id}: 1 milk, courier ana\n") }
+
+  majority = acceptors / 2 + 1
+  for id in majority..acceptors { text.add("at 0ms crash acceptor-{id + 1}\n") }
+
+  var names = List.filled_by(spares.size + 1, id => "coordinator-{id + 1}")
+  _ = names.remove(sound % names.size)
+  for id, spare in spares {
+    name = names[id]
+    match spare {
+      :healthy => {}
+      :dies(at) => text.add("at {at}ms crash {name}\n")
+      :cut_from_acceptor(number) => text.add("at 0ms cut {name} acceptor-{number % majority + 1}\n")
+      :cut_from_services(at) => for service in Service.all {
+        text.add("at {at}ms cut {name} {service.name}\n")
+      }
+    }
+  }
+
+  audit(parser.parse(text))
+}
