@@ -10,7 +10,8 @@
    freed for an order that commits.
 5. No item, courier or coupon is promised to more orders than it can serve, and none goes missing.
 6. Nobody waits for a dead coordinator. While any coordinator and a majority of the acceptors can be
-   reached, every order gets an outcome, and every running service ends its hold.
+   reached, every order gets an outcome, and every running service ends its hold. Spare
+   coordinators don't keep that from happening.
 
 ## Other rules
 - The basket names its courier, and the desk only says whether that courier has room.
@@ -21,7 +22,10 @@
   votes, asks again after one unit, and after another settles the missing ones by its own ballots.
 - A service that has held goods for 4 units asks the next coordinator, which starts ballots at once.
   The storefront places the order with the next one after 8. Both go round all the coordinators, and
-  everyone who keeps retrying backs off by a random time.
+  back off by a random time after each round.
+- A coordinator repeats its ballots, backing off by a random time, until a majority of the acceptors
+  has answered. Only then does it outbid its rivals, and retry once a unit. After 64 such tries, or
+  when it's outbid itself, it backs off again until a majority has answered anew.
 - With no `stop`, a run gives up 5,000 units after its last `at` line, plus 500 for each coordinator.
 - A yes can be settled as no if it hasn't reached a majority in time. Its goods are then released.
 - A service votes once. It says no if its goods are held by another order, even one that later aborts.

@@ -23,6 +23,11 @@ message, timeout and failure, and `--seed N` gives other luck. `generate` makes 
 `run` exits with 0 if every order finished, whether it committed or aborted, with 1 if the storefront
 or any goods are left waiting, with 2 for bad input, and with 3 if output was lost.
 
+A run gives up at its stop time, and enough loss can leave an order waiting then, even though a
+coordinator and a majority of the acceptors can be reached. With three of five acceptors up, that
+begins at about 70% loss for five coordinators. It begins at about 60% for dozens of which only one
+works, since the storefront and the services ask each in turn.
+
 ## Scenarios
 A scenario has one statement on each line, and `#` starts a comment. Settings are optional, and come
 before the first `at` line.

@@ -86,8 +86,8 @@ pub fn Agreement.cast(edit self, vote: Vote) -> Message {
   message
 }
 
-pub fn Agreement.pursue(edit self, coordinator: Size) -> Message {
-  message = @proposers[coordinator].pursue()
+pub fn Agreement.pursue(edit self, coordinator: Size, may_outbid: Bool = false) -> Message {
+  message = @proposers[coordinator].pursue(may_outbid)
   @sent.add(message)
   proof verdicts_last(old @acceptors, old @sent, @acceptors, @sent)
   message

@@ -17,7 +17,7 @@ fn Agreement.exchange(
 
 // Runs both phases of a new ballot with these acceptors, and returns what the coordinator learned.
 fn Agreement.settle(edit self, coordinator: Size, acceptors: [Size]) -> Vote? {
-  prepare = @pursue(coordinator)
+  prepare = @pursue(coordinator, may_outbid: true)
   proposal = try @exchange(prepare, acceptors, coordinator)
   _ = @exchange(proposal, acceptors, coordinator)
   @proposers[coordinator].learned
@@ -63,7 +63,7 @@ type Few = Int where 0 <= it < 3
 // `age` picks a message, counting back from the newest.
 type Step =
   | cast
-  | open(coordinator: Few)
+  | open(coordinator: Few, may_outbid: Bool)
   | crash(coordinator: Few)
   | to_acceptor(id: Few, age: u8)
   | to_coordinator(id: Few, age: u8)
@@ -79,7 +79,7 @@ test "whatever happens, a chosen vote stays chosen and can be learned" (vote: Vo
     sent = agreement.sent.keys()
     match step {
       :cast => _ = agreement.cast(vote)
-      :open(id) => _ = agreement.pursue(id)
+      :open(id, may_outbid) => _ = agreement.pursue(id, may_outbid)
       :crash(id) => agreement.crash(id)
       :to_acceptor(id, age) => _ = agreement.deliver_to_acceptor(id, pick(sent, age) else continue)
       :to_coordinator(id, age) =>

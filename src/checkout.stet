@@ -66,6 +66,7 @@ pub fn Checkout.acceptor_hears(
 pub fn Checkout.coordinator_hears(
   edit self,
   id: Size,
+  from: Node,
   service: Service,
   message: Message,
 ) -> List<Envelope> {
@@ -73,6 +74,7 @@ pub fn Checkout.coordinator_hears(
   // it learned every vote from those, it would later have nothing to ask for, and never decide.
   if not @stages[id].is_waiting() { return [] }
 
+  @stages[id].note_answer(from)
   proposal = @votes[Int(service)].deliver_to_coordinator(id, message)
   proof all_votes_are_sound(@votes)
   if proposal is some(next) { return @to_acceptors(service, id, next) }
@@ -88,13 +90,16 @@ pub fn Checkout.coordinator_hears(
 pub fn Checkout.prompt(edit self, id: Size, prompt: Prompt, from: Node) -> List<Envelope> {
   learned = @learned(id)
   unknown = Service.all.filter(service => learned[Int(service)] is none)
-  match @stages[id].react(prompt) {
+  is_outbid = unknown.any(service => @votes[Int(service)].proposers[id].is_outbid())
+  action = @stages[id].react(prompt, @votes[0].acceptors.size, is_outbid)
+  match action {
     :wait => []
     :reply(outcome) => [Envelope { to: from, body: :decided(outcome) }]
     :request_votes => unknown.map(service => Envelope { to: :service(service), body: :check(id) })
-    :pursue_ballots => {
+    :pursue_ballots | :outbid_rivals => {
+      may_outbid = action is :outbid_rivals
       var outbox = List<Envelope>()
-      for service in unknown { outbox.append(@pursue(id, service)) }
+      for service in unknown { outbox.append(@pursue(id, service, may_outbid)) }
       outbox
     }
   }
@@ -111,8 +116,8 @@ pub fn Checkout.crash(edit self, id: Size) {
   @stages[id] = :idle
 }
 
-fn Checkout.pursue(edit self, id: Size, service: Service) -> List<Envelope> {
-  request = @votes[Int(service)].pursue(id)
+fn Checkout.pursue(edit self, id: Size, service: Service, may_outbid: Bool) -> List<Envelope> {
+  request = @votes[Int(service)].pursue(id, may_outbid)
   proof all_votes_are_sound(@votes)
   @to_acceptors(service, id, request)
 }

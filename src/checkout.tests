@@ -1,18 +1,19 @@
 // Delivers the mail between acceptors and coordinators until there's none, and returns the rest.
-fn Checkout.pump(edit self, mail: [Envelope]) -> List<Envelope> {
+fn Checkout.pump(edit self, from: Node, mail: [Envelope]) -> List<Envelope> {
   var rest = List<Envelope>()
   for envelope in mail {
     replies = match (envelope.to, envelope.body) {
       (:acceptor(id), :vote(service, asker, message)) =>
         @acceptor_hears(id, service, asker, message)
-      (:coordinator(id), :vote(service, _, message)) => @coordinator_hears(id, service, message)
+      (:coordinator(id), :vote(service, _, message)) =>
+        @coordinator_hears(id, from, service, message)
       else => {
         rest.push(envelope)
         continue
       }
     }
 
-    rest.append(@pump(replies))
+    rest.append(@pump(envelope.to, replies))
   }
 
   rest
@@ -21,12 +22,12 @@ fn Checkout.pump(edit self, mail: [Envelope]) -> List<Envelope> {
 // Coordinator 0 hears this service's vote.
 fn Checkout.vote(edit self, service: Service, vote: Vote) -> List<Envelope> {
   mail = @cast(service, vote, 0)
-  @pump(mail)
+  @pump(:service(service), mail)
 }
 
 fn Checkout.ask(edit self, id: Size) -> List<Envelope> {
   mail = @prompt(id, :asked, :service(:depot))
-  @pump(mail)
+  @pump(:coordinator(id), mail)
 }
 
 fn announcement(outcome: Outcome) -> List<Envelope> {

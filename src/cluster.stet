@@ -83,7 +83,7 @@ pub fn Cluster.deliver(edit self, id: Size, from: Node, envelope: Envelope) -> L
     (:coordinator(me), :place) => @checkouts[id].prompt(me, :placed, from)
     (:coordinator(me), :ask) => @checkouts[id].prompt(me, :asked, from)
     (:coordinator(me), :vote(service, _, message)) =>
-      @checkouts[id].coordinator_hears(me, service, message)
+      @checkouts[id].coordinator_hears(me, from, service, message)
     (:acceptor(me), :vote(service, asker, message)) =>
       @checkouts[id].acceptor_hears(me, service, asker, message)
     (:service(me), :check(asker)) => @check(id, me, asker)
@@ -107,6 +107,11 @@ pub fn Cluster.is_waiting(self, id: Size, node: Node) -> Bool {
     :service(me) => @services[Int(me)].records[id] is :holding(_)
     :acceptor(_) => false
   }
+}
+
+// Whether a waiting node should try again without backing off.
+pub fn Cluster.is_pressing(self, id: Size, node: Node) -> Bool {
+  node is :coordinator(me) and @checkouts[id].stages[me] is :pressing(_)
 }
 
 // A waiting node acts, having tried `tries` times before. The storefront and the services go to

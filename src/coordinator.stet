@@ -1,31 +1,64 @@
 // The rules that a coordinator follows for a whole order. The first coordinator and a replacement
 // follow the same ones. proposer.stet has those for each vote.
 import ./basket { Outcome }
+import ./mail { Node }
 import ./paxos { Vote }
 
 // This is only in memory, so a coordinator that restarts is idle.
-pub type Stage = idle | requested | reminded | settling | done(Outcome)
+//
+// When many messages are lost, a ballot takes many tries, and a rival that outbids it wastes them
+// all. So a coordinator with open ballots takes turns at two things. While it's probing, it backs
+// off and outbids nobody. Once a majority has answered, it knows that it can finish, so it outbids
+// its rivals and presses on without backing off, to be done before one of them does the same.
+pub type Stage =
+  | idle
+  | requested
+  | reminded
+  | probing(answered: Set<Node>)  // The acceptors that it has heard from in this stage.
+  | pressing(tries_left: Size)
+  | done(Outcome)
+
+// This is enough for most ballots at 70% loss. Without a limit, a coordinator would press on all
+// through an outage of the acceptors.
+const pressing_tries = 64
 
 pub type Prompt = placed | asked | timed_out
-pub type Action = wait | request_votes | pursue_ballots | reply(Outcome)
+
+pub type Action =
+  | wait
+  | request_votes
+  | pursue_ballots  // Repeat the open ballots, or open the first ones.
+  | outbid_rivals   // The same, but replace those that a rival has outbid.
+  | reply(Outcome)
 
 // A coordinator that has the basket gives each service two chances to vote. One that a service
 // calls on opens ballots at once, since goods are already tied up.
-pub fn Stage.react(edit self, prompt: Prompt) -> Action {
+pub fn Stage.react(edit self, prompt: Prompt, acceptors: Size, is_outbid: Bool) -> Action {
   (next, action): (Stage, Action) = match (self, prompt) {
     (:idle, :placed) => (:requested, :request_votes)
     (:requested, :timed_out) => (:reminded, :request_votes)
-    (:idle, :asked) | (:reminded | :settling, :timed_out) => (:settling, :pursue_ballots)
-    (:done(outcome), :placed | :asked) => (self, :reply(outcome))
-    (:requested | :reminded | :settling, :placed | :asked) | (:idle | :done(_), :timed_out) =>
-      (self, :wait)
+    (:idle, :asked) | (:reminded, :timed_out) => (:probing(Set()), :pursue_ballots)
+    (:probing(answered), :timed_out) if paxos.is_majority(answered.size, acceptors) =>
+      (:pressing(pressing_tries), :outbid_rivals)
+    (:probing(_), :timed_out) => return :pursue_ballots
+    (:pressing(tries_left), :timed_out) if tries_left > 1 and not is_outbid =>
+      (:pressing(tries_left - 1), :pursue_ballots)
+    (:pressing(_), :timed_out) => (:probing(Set()), :pursue_ballots)
+    (:done(outcome), :placed | :asked) => return :reply(outcome)
+    (:requested | :reminded | :probing(_) | :pressing(_), :placed | :asked) => return :wait
+    (:idle | :done(_), :timed_out) => return :wait
   }
 
   self = next
   action
 }
 
-pub fn Stage.is_waiting(self) -> Bool { self is :requested | :reminded | :settling }
+// Any answer shows that an acceptor can be reached, even a refusal.
+pub fn Stage.note_answer(edit self, acceptor: Node) {
+  if edit self is :probing(answered) { answered.add(acceptor) }
+}
+
+pub fn Stage.is_waiting(self) -> Bool { self is not :idle | :done(_) }
 
 // Returns the outcome once every service's vote has been learned.
 pub fn decide(learned: [Vote?; 3]) -> Outcome? {
@@ -46,15 +79,37 @@ test decide {
 
 test "the services get two chances, and then ballots are pursued until they succeed" {
   var stage = Stage.idle
-  expect stage.react(:placed) == :request_votes
-  expect stage.react(:placed) == :wait and stage.react(:asked) == :wait
-  expect stage.react(:timed_out) == :request_votes
+  expect stage.react(:placed, 3, false) == :request_votes
+  expect stage.react(:placed, 3, false) == :wait and stage.react(:asked, 3, false) == :wait
+  expect stage.react(:timed_out, 3, false) == :request_votes
   for _ in 0..2 {
-    expect stage.react(:timed_out) == :pursue_ballots and stage.is_waiting()
+    expect stage.react(:timed_out, 3, false) == :pursue_ballots and stage.is_waiting()
   }
 }
 
 test "a replacement that a service calls on opens ballots at once" {
   var stage = Stage.idle
-  expect stage.react(:asked) == :pursue_ballots
+  expect stage.react(:asked, 3, false) == :pursue_ballots
+}
+
+test "rivals are outbid only once a majority of different acceptors has answered" {
+  var stage = Stage.probing(Set())
+  for _ in 0..2 {
+    stage.note_answer(:acceptor(0))
+    expect stage.react(:timed_out, 3, is_outbid: true) == :pursue_ballots
+  }
+
+  stage.note_answer(:acceptor(2))
+  expect stage.react(:timed_out, 3, is_outbid: true) == :outbid_rivals and stage is :pressing(_)
+}
+
+test "a coordinator presses on until it's outbid or out of tries, and then needs new answers" {
+  (is_outbid, tries) = each((true, 1), (false, pressing_tries))
+  var stage = Stage.pressing(pressing_tries)
+  for _ in 0..tries {
+    stage.note_answer(:acceptor(0))
+    expect stage is :pressing(_) and stage.react(:timed_out, 1, is_outbid) == :pursue_ballots
+  }
+
+  expect stage == :probing(Set())
 }

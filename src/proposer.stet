@@ -26,10 +26,12 @@ pub fn Proposer.new(id: Size, acceptors: Size) -> Proposer {
 
 pub fn Proposer.ballot(self) -> Ballot { Ballot { round: @round, coordinator: @id } }
 
-// Returns the request to send to the acceptors. It stays with an open ballot until a rival has
-// outbid it, so that answers add up over several tries when many messages are lost.
-pub fn Proposer.pursue(edit self) -> Message {
-  if not @ballot().is_before(@rival) {
+pub fn Proposer.is_outbid(self) -> Bool { @ballot().is_before(@rival) }
+
+// Returns the request to send to the acceptors. It stays with an open ballot, so that answers add
+// up over several tries when many messages are lost, unless it's outbid and may outbid in turn.
+pub fn Proposer.pursue(edit self, may_outbid: Bool = false) -> Message {
+  if not (may_outbid and @is_outbid()) {
     match @phase {
       :preparing(_) => return :prepare(@ballot())
       :proposing(vote) => return :propose(Proposal { ballot: @ballot(), vote })

@@ -64,15 +64,16 @@ test "a ballot that nobody has outbid is repeated, and keeps its answers" {
   var proposer = in_round(2)
   _ = proposer.receive(:refused(Ballot { round: 1, coordinator: 1 }))
   _ = proposer.receive(promise(0, 2))
-  expect proposer.pursue() == :prepare(Ballot { round: 2, coordinator: 0 })
+  expect proposer.pursue(may_outbid: true) == :prepare(Ballot { round: 2, coordinator: 0 })
   expect proposer.receive(promise(1, 2)) == proposal(2, :no)
-  expect proposer.pursue() == :propose(proposal(2, :no))
+  expect proposer.pursue(may_outbid: true) == :propose(proposal(2, :no))
 }
 
-test "after a refusal, the next ballot is later than the rival's" {
+test "a refused ballot is kept until the rival may be outbid, and the next is later than that" {
   var proposer = in_round(1)
   _ = proposer.receive(:refused(Ballot { round: 7, coordinator: 1 }))
-  expect proposer.pursue() == :prepare(Ballot { round: 8, coordinator: 0 })
+  expect proposer.pursue() == :prepare(Ballot { round: 1, coordinator: 0 })
+  expect proposer.pursue(may_outbid: true) == :prepare(Ballot { round: 8, coordinator: 0 })
 }
 
 test "a crash loses the open ballot and the learned vote, and no ballot is used again" {

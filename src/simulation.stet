@@ -151,7 +151,8 @@ fn Simulation.try_again(edit self, order: Size, node: Node) {
 
 fn Simulation.set_timer(edit self, order: Size, node: Node) {
   tries = @host(node).tries[order]
-  wait = timeouts.wait(@plan, node, tries, edit @rng)
+  is_pressing = @cluster.is_pressing(order, node)
+  wait = timeouts.wait(@plan, node, tries, is_pressing, edit @rng)
   crashes = @host(node).crashes
   @schedule(wait, :timer(order, node, crashes))
 }

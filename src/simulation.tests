@@ -142,3 +142,20 @@ test "many rival coordinators finish an order, though every message is late" {
   run = finished("seed {each(0..5)}\ncoordinators 50\nlate 100%\n{shop}{alice}")
   expect run.cluster.checkouts[0].receipt is not none
 }
+
+test "a coordinator finishes among many rivals that can each reach too few acceptors" {
+  var text = "coordinators 30\nloss 30%\n{shop}at 0ms crash acceptor-1\n"
+  for id in 2..=30 { text.add("at 0ms cut coordinator-{id} acceptor-2\n") }
+  for id in 0..5 { text.add("at 0ms order o{id}: 1 milk, courier ana\n") }
+  expect finished(text).cluster.checkouts.all(order => order.receipt is not none)
+}
+
+// The run lasts over 5,000 units, and a try in each would take over 20,000 messages. At 135ms, the
+// acceptors have just made their promises for the depot's missing vote.
+test "an order that can never finish backs off, even if a majority answered at first" {
+  at = each(0, 135)
+  outage = "at 0ms crash depot\nat {at}ms crash acceptor-1\nat {at}ms crash acceptor-2\n"
+  text = "coordinators {each(1, 2)}\n{shop}{alice}{outage}"
+  expect finished(text).cluster.checkouts[0].outcome is none
+  expect fates(text).size < 7000
+}

@@ -9,7 +9,7 @@ pub fn unit(plan: Scenario) -> Int { 5 * plan.weather.delay.high }
 
 // The wait after a node's latest try. A healthy coordinator is done in three units, so the services
 // wait for four. The storefront waits longer, as it only matters if no service holds anything.
-pub fn wait(plan: Scenario, node: Node, tries: Size, edit rng: Rng) -> Int {
+pub fn wait(plan: Scenario, node: Node, tries: Size, is_pressing: Bool, edit rng: Rng) -> Int {
   (units, tries_per_pause) = match node {
     :storefront => (8, plan.coordinators + 1)
     :service(_) => (4, plan.coordinators + 1)
@@ -19,8 +19,9 @@ pub fn wait(plan: Scenario, node: Node, tries: Size, edit rng: Rng) -> Int {
 
   // Once it has tried everyone, it backs off by a random time, so that rival coordinators stop
   // interrupting each other. The more rivals there can be, the longer that has to be able to get.
+  // A coordinator that's pressing doesn't, so that its ballot fits in its rivals' pauses.
   usual = units * unit(plan)
-  if tries < 3 or tries % tries_per_pause != 0 { return usual }
+  if is_pressing or tries < 3 or tries % tries_per_pause != 0 { return usual }
   longest = 32 * plan.coordinators
   doubled = 1 << min(tries / tries_per_pause, 32)
   usual + rng.below(min(doubled, longest) * unit(plan))
