@@ -34,6 +34,9 @@ pub type Agreement {
     }
   }
 
+  // The ballot that it was first chosen in never changes, though others may get a majority too.
+  claim every method { (old self).chosen() is none or @chosen() == (old self).chosen() }
+
 // More than half of the acceptors have accepted this proposal.
 pub spec fn has_majority(acceptors: [Acceptor], sent: Set<Message>, proposal: Proposal) -> Bool {
   opaque
@@ -127,6 +130,7 @@ pub fn Agreement.crash(edit self, coordinator: Size) { @proposers[coordinator].c
 // Returns the first proposal that a majority accepted, whether or not any node knows that they did.
 pub fn Agreement.chosen(self) -> Proposal? {
   claim every vote: Vote { (result?.vote == vote) == @is_chosen(vote) }
+  claim if result is some(first) { has_majority(@acceptors, @sent, first) }
 
   proof one_vote_is_chosen(self)
   for message in @sent {

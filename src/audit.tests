@@ -3,7 +3,8 @@
 import ./basket { Outcome, Service }
 import ./generator
 import ./parser
-import ./paxos { Proposal, Vote }
+import ./paxos { Message, Proposal, Vote }
+import ./report
 import ./scenario { Scenario }
 import ./simulation { Simulation }
 
@@ -12,6 +13,50 @@ data Overheard {
   acceptances: Set<(Service, Proposal, Size)> = Set(),
   own_yeses: Set<Service> = Set(),
   outcomes: Set<Outcome> = Set(),
+  races: [Race; 3] = [Race {}, Race {}, Race {}],  // In the order of `Service.all`.
+}
+
+// Which of a vote's ballots a majority accepted first. The acceptors' replies arrive out of order,
+// so this goes by the requests that reach them. Each accepts any ballot, unless it has seen a later
+// one.
+data Race {
+  latest_seen: Map<Size, (Size, Size)> = Map(),
+  backers: Map<Proposal, Set<Size>> = Map(),
+  winner: Proposal? = none,
+}
+
+fn Race.note_request(edit self, acceptor: Size, request: Message, acceptors: Int) {
+  :prepare(ballot) | :propose(Proposal { ballot, .. }) = request else panic("it isn't a request")
+  edit latest = @latest_seen.get_or_insert(acceptor, (0, 0))
+  if (ballot.round, ballot.coordinator) < latest { return }
+  latest = (ballot.round, ballot.coordinator)
+
+  :propose(proposal) = request else return
+  edit backers = @backers.get_or_insert(proposal, Set())
+  backers.add(acceptor)
+  if @winner is none and backers.size > acceptors - backers.size { @winner = proposal }
+}
+
+// What the report has to say under "chosen".
+fn Race.wording(self) -> Text {
+  Proposal { ballot, vote } = @winner else return "nothing chosen"
+  via: Text = if ballot.round == 0 { "" } else { " via coordinator-{ballot.coordinator + 1}" }
+  "chosen {vote.name}{via}"
+}
+
+// The report's "chosen" column, with three rows for each order.
+fn chosen_column(run: Simulation) -> List<Text> {
+  var text = List<u8>()
+  report.write(run, piece => text.extend(piece))
+
+  var column = List<Text>()
+  for line in text.utf8_lossy().lines() {
+    for cell in line.split_text("  ") {
+      if cell.contains("chosen") { column.push(cell.trim()) }
+    }
+  }
+
+  column
 }
 
 fn Overheard.chosen(self, service: Service, acceptors: Int) -> List<Vote> {
@@ -28,7 +73,7 @@ fn Overheard.chosen(self, service: Service, acceptors: Int) -> List<Vote> {
 fn audit(plan: Scenario) {
   var run = Simulation.new(plan), orders = List.filled(plan.orders.size, Overheard {})
   while run.step() is some(step) {
-    :arrived(parcel, _) = step else continue
+    :arrived(parcel, fate) = step else continue
     edit heard = orders[parcel.order]
     match (parcel.from, parcel.envelope.body) {
       (:acceptor(id), :vote(service, _, :accepted(_, proposal))) =>
@@ -38,7 +83,18 @@ fn audit(plan: Scenario) {
       (_, :decided(outcome)) => heard.outcomes.add(outcome)
       else => {}
     }
+
+    if parcel.envelope.body is :vote(service, _, request) {
+      edit race = heard.races[Int(service)]
+      if fate is :delivered and parcel.envelope.to is :acceptor(id) {
+        race.note_request(id, request, plan.acceptors)
+      }
+
+      expect run.cluster.checkouts[parcel.order].votes[Int(service)].chosen() == race.winner
+    }
   }
+
+  expect chosen_column(run) == orders.flat_map(heard => heard.races.map(race => race.wording()))
 
   var left = copy plan.stock
   for id, heard in orders {
