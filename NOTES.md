@@ -12,6 +12,7 @@
 6. Nobody waits for a dead coordinator. While any coordinator and a majority of the acceptors can be
    reached, every order gets an outcome, and every running service ends its hold. Spare
    coordinators don't keep that from happening.
+7. Once a vote is chosen, nothing that happens later changes what the report says under "chosen".
 
 ## Other rules
 - The basket names its courier, and the desk only says whether that courier has room.
@@ -28,6 +29,7 @@
   when it's outbid itself, it backs off again until a majority has answered anew.
 - With no `stop`, a run gives up 5,000 units after its last `at` line, plus 500 for each coordinator.
 - A yes can be settled as no if it hasn't reached a majority in time. Its goods are then released.
+- "Via" goes by the order of the run's steps, whether or not any node heard of that majority.
 - A service votes once. It says no if its goods are held by another order, even one that later aborts.
 - A name that isn't in stock gets a no from its service, and isn't a mistake in the scenario.
 - The promotion service votes on an order with no coupon too, so that order aborts if it stays down.

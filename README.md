@@ -57,6 +57,8 @@ These hold for any number of orders, acceptors and coordinators, after any seque
 or reordered messages, timeouts and crashes:
 
 - Yes and no are never both chosen for one vote, and a chosen vote stays chosen.
+- The ballot that's recorded for a chosen vote is the first that a majority accepted, and it never
+  changes. That the report prints it as "via" is only tested.
 - An order that's announced as committed has three chosen yeses, and one that's announced as aborted
   has a chosen no. Every coordinator that decides, and the storefront, has the same outcome, and it
   never changes.
@@ -70,9 +72,9 @@ The proofs take a node's disk to be reliable. That a delivered vote or outcome w
 checked on every delivery, as the program runs.
 
 ## What's only tested
-That orders do finish, and that an order with nothing against it commits, is only tested. So are
-the timeouts, the simulated network, reading scenarios and wording the report. src/audit.tests checks
-the rules in NOTES.md on random failures, from the messages alone.
+That orders do finish, with or without spare coordinators, and that an order with nothing against it
+commits, is only tested. So are the timeouts, the simulated network, reading scenarios and wording
+the report. src/audit.tests checks the rules in NOTES.md on random failures, from the messages alone.
 
 A run keeps its history in memory. 100,000 generated orders take about 4 seconds and 600 MB. An order
 that can't finish costs about 100 times as much time, unless `stop` ends its retries early.

@@ -8,13 +8,17 @@ import ./proposer { Proposer }
 
 part proofs/agreement
 
+// How many acceptors have accepted each proposal, until the first one has a majority.
+type Tally = open(Map<Proposal, Int>) | won(Proposal)
+
 pub type Agreement {
   // What the service itself has voted, which may not be chosen.
   pub readonly own_vote: Vote? = none,
   pub readonly acceptors: List<Acceptor>,
   pub readonly proposers: List<Proposer>,  // One for each coordinator.
-  // No node reads this. It's how an observer tells what has been chosen.
+  // No node reads these two. They're how an observer tells what has been chosen.
   pub readonly sent: Set<Message> = Set(),
+  tally: Tally = :open(Map()),
 }
   // These hold after every step, and proofs/agreement.stet explains them.
   claim is_well_formed(@acceptors, @proposers)
@@ -26,6 +30,7 @@ pub type Agreement {
   claim yes_is_genuine(@own_vote, @sent)
   claim rivals_are_blocked(@acceptors, @sent)
   claim learned_is_chosen(@acceptors, @proposers, @sent)
+  claim tally_is_right(@acceptors, @sent, @tally)
 
   // A chosen vote stays chosen.
   claim every method {
@@ -35,7 +40,9 @@ pub type Agreement {
   }
 
   // The ballot that it was first chosen in never changes, though others may get a majority too.
-  claim every method { (old self).chosen() is none or @chosen() == (old self).chosen() }
+  claim every method {
+    (old self).chosen() is none or @chosen() == (old self).chosen()
+  }
 
 // More than half of the acceptors have accepted this proposal.
 pub spec fn has_majority(acceptors: [Acceptor], sent: Set<Message>, proposal: Proposal) -> Bool {
@@ -86,6 +93,7 @@ pub fn Agreement.cast(edit self, vote: Vote) -> Message {
   @own_vote = vote
   @sent.add(message)
   proof verdicts_last(old @acceptors, old @sent, @acceptors, @sent)
+  proof backers_grow(old @acceptors, old @sent, @acceptors, @sent, message)
   message
 }
 
@@ -93,6 +101,7 @@ pub fn Agreement.pursue(edit self, coordinator: Size, may_outbid: Bool = false) 
   message = @proposers[coordinator].pursue(may_outbid)
   @sent.add(message)
   proof verdicts_last(old @acceptors, old @sent, @acceptors, @sent)
+  proof backers_grow(old @acceptors, old @sent, @acceptors, @sent, message)
   message
 }
 
@@ -100,8 +109,10 @@ pub fn Agreement.deliver_to_acceptor(edit self, id: Size, message: Message) -> M
   require @sent.has(message)
 
   reply = try @acceptors[id].receive(message)
-  @sent.add(reply)
+  is_new = @sent.add(reply)
+  if is_new and reply is :accepted(_, proposal) { @tally.add(proposal, @acceptors.size) }
   proof verdicts_last(old @acceptors, old @sent, @acceptors, @sent)
+  proof backers_grow(old @acceptors, old @sent, @acceptors, @sent, reply)
   reply
 }
 
@@ -122,6 +133,7 @@ pub fn Agreement.deliver_to_coordinator(edit self, id: Size, message: Message) -
   reply: Message = :propose(proposal)
   @sent.add(reply)
   proof verdicts_last(old @acceptors, old @sent, @acceptors, @sent)
+  proof backers_grow(old @acceptors, old @sent, @acceptors, @sent, reply)
   reply
 }
 
@@ -133,12 +145,12 @@ pub fn Agreement.chosen(self) -> Proposal? {
   claim if result is some(first) { has_majority(@acceptors, @sent, first) }
 
   proof one_vote_is_chosen(self)
-  for message in @sent {
-    :propose(proposal) = message else continue
-    count = @acceptors.count(each => @sent.has(:accepted(each.id, proposal)))
-    prove paxos.is_majority(count, @acceptors.size) == has_majority(@acceptors, @sent, proposal)
-    if paxos.is_majority(count, @acceptors.size) { return proposal }
-  }
+  if @tally is :won(first) { first } else { none }
+}
 
-  none
+// Counts one more acceptor for this proposal.
+fn Tally.add(edit self, proposal: Proposal, acceptors: Size) {
+  :open(counts) = edit self else return
+  counts.increment(proposal)
+  if paxos.is_majority(counts[proposal], acceptors) { self = :won(proposal) }
 }

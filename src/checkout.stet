@@ -30,12 +30,13 @@ pub type Checkout {
 
   claim every method { upholds(old self, self) }
 
-// Neither an outcome nor a chosen vote has been overturned.
+// Neither an outcome, a chosen vote nor the ballot that it was chosen in has been overturned.
 pub spec fn upholds(was: Checkout, now: Checkout) -> Bool {
   (was.outcome is none or now.outcome == was.outcome) and every at in 0..3 {
-    every vote: Vote {
-      if was.votes[at].is_chosen(vote) { now.votes[at].is_chosen(vote) }
-    }
+    (was.votes[at].chosen() is none or now.votes[at].chosen() == was.votes[at].chosen())
+      and every vote: Vote {
+        if was.votes[at].is_chosen(vote) { now.votes[at].is_chosen(vote) }
+      }
   }
 }
 

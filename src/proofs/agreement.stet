@@ -143,6 +143,21 @@ spec fn learned_is_chosen(
   }
 }
 
+spec fn backers(acceptors: [Acceptor], sent: Set<Message>, proposal: Proposal) -> Int {
+  opaque
+  acceptors.count(each => sent.has(:accepted(each.id, proposal)))
+}
+
+spec fn tally_is_right(acceptors: [Acceptor], sent: Set<Message>, tally: Tally) -> Bool {
+  match tally {
+    :won(first) => has_majority(acceptors, sent, first)
+    :open(counts) => every proposal: Proposal {
+      (counts.get(proposal) else 0) == backers(acceptors, sent, proposal)
+        and not has_majority(acceptors, sent, proposal)
+    }
+  }
+}
+
 proof fn count_is_at_most<T: Exact, U: Exact>(
   xs: [T],
   f: fn(T) -> Bool,
@@ -205,6 +220,54 @@ proof fn verdicts_last(
       now,
       each => sent.has(:accepted(each.id, proposal)),
     )
+  }
+}
+
+// A message adds one backer to the proposal that it accepts, unless it's a repeat, and to no other.
+proof fn backers_grow(
+  was: [Acceptor],
+  was_sent: Set<Message>,
+  now: [Acceptor],
+  sent: Set<Message>,
+  message: Message,
+) {
+  require was.size == now.size, every i in 0..was.size { was[i].id == i and now[i].id == i }
+  require every each: Message { sent.has(each) == (was_sent.has(each) or each == message) }
+  require if message is :accepted(id, _) { id < now.size }
+
+  claim every proposal: Proposal {
+    spec is_gained =
+      message is :accepted(_, backed) and backed == proposal and not was_sent.has(message)
+    backers(now, sent, proposal) == backers(was, was_sent, proposal) + Int(is_gained)
+      and has_majority(was, was_sent, proposal) == (2 * backers(was, was_sent, proposal) > was.size)
+      and has_majority(now, sent, proposal) == (2 * backers(now, sent, proposal) > now.size)
+  } by {
+    count_is_at_most(
+      was,
+      each => was_sent.has(:accepted(each.id, proposal)),
+      now,
+      each => was_sent.has(:accepted(each.id, proposal)),
+    )
+    count_is_at_most(
+      now,
+      each => was_sent.has(:accepted(each.id, proposal)),
+      was,
+      each => was_sent.has(:accepted(each.id, proposal)),
+    )
+    if message is :accepted(id, _) {
+      count_differs_at(
+        now,
+        id,
+        each => was_sent.has(:accepted(each.id, proposal)),
+        each => sent.has(:accepted(each.id, proposal)),
+      )
+    } else {
+      count_same(
+        now,
+        each => was_sent.has(:accepted(each.id, proposal)),
+        each => sent.has(:accepted(each.id, proposal)),
+      )
+    }
   }
 }
 
