@@ -242,28 +242,10 @@ proof fn backers_grow(
       and has_majority(was, was_sent, proposal) == (2 * backers(was, was_sent, proposal) > was.size)
       and has_majority(now, sent, proposal) == (2 * backers(now, sent, proposal) > now.size)
   } by {
-    count_is_at_most(
-      was,
-      each => was_sent.has(:accepted(each.id, proposal)),
-      now,
-      each => was_sent.has(:accepted(each.id, proposal)),
-    )
-    count_is_at_most(
-      now,
-      each => was_sent.has(:accepted(each.id, proposal)),
-      was,
-      each => was_sent.has(:accepted(each.id, proposal)),
-    )
     if message is :accepted(id, _) {
       count_differs_at(
         now,
         id,
-        each => was_sent.has(:accepted(each.id, proposal)),
-        each => sent.has(:accepted(each.id, proposal)),
-      )
-    } else {
-      count_same(
-        now,
         each => was_sent.has(:accepted(each.id, proposal)),
         each => sent.has(:accepted(each.id, proposal)),
       )
