@@ -32,6 +32,11 @@ pub type Agreement {
   claim learned_is_chosen(@acceptors, @proposers, @sent)
   claim tally_is_right(@acceptors, @sent, @tally)
 
+  // No node comes or goes.
+  claim every method {
+    @acceptors.size == (old @acceptors).size and @proposers.size == (old @proposers).size
+  }
+
   // A chosen vote stays chosen.
   claim every method {
     every kept: Vote {
@@ -79,6 +84,9 @@ pub proof fn one_vote_is_chosen(agreement: Agreement) {
 }
 
 pub fn Agreement.new(acceptors: Size, coordinators: Size) -> Agreement {
+  claim result.acceptors.size == acceptors and result.proposers.size == coordinators
+  claim result.own_vote is none and result.sent.is_empty() and result.chosen() is none
+
   Agreement {
     acceptors: List.filled_by(acceptors, id => Acceptor.new(id)),
     proposers: List.filled_by(coordinators, id => Proposer.new(id, acceptors)),

@@ -14,6 +14,11 @@ pub type Checkout {
   pub readonly receipt: Outcome? = none,  // What the storefront has heard.
   pub readonly outcome: Outcome? = none,  // What any coordinator has announced. No node reads this.
 }
+  // The same acceptors and coordinators take part in all three votes.
+  claim every vote in @votes {
+    vote.acceptors.size == @votes[0].acceptors.size and vote.proposers.size == @stages.size
+  }
+
   // An order commits exactly when every service's chosen vote is yes.
   claim if @outcome is some(outcome) {
     (outcome == :committed) == every vote in @votes { vote.is_chosen(:yes) }
@@ -29,6 +34,21 @@ pub type Checkout {
   claim @receipt is none or @receipt == @outcome
 
   claim every method { upholds(old self, self) }
+  claim every method { @has_nodes((old self).acceptor_count(), (old @stages).size) }
+
+pub spec fn Checkout.acceptor_count(self) -> Size { @votes[0].acceptors.size }
+
+pub spec fn Checkout.has_nodes(self, acceptors: Size, coordinators: Size) -> Bool {
+  @acceptor_count() == acceptors and @stages.size == coordinators
+}
+
+// No node knows of the order yet.
+pub spec fn Checkout.is_fresh(self) -> Bool {
+  @outcome is none
+    and @receipt is none
+    and (every stage in @stages { stage is :idle })
+    and every vote in @votes { vote.own_vote is none and vote.sent.is_empty() }
+}
 
 // Neither an outcome, a chosen vote nor the ballot that it was chosen in has been overturned.
 pub spec fn upholds(was: Checkout, now: Checkout) -> Bool {
@@ -41,6 +61,8 @@ pub spec fn upholds(was: Checkout, now: Checkout) -> Bool {
 }
 
 pub fn Checkout.new(acceptors: Size, coordinators: Size) -> Checkout {
+  claim result.has_nodes(acceptors, coordinators) and result.is_fresh()
+
   fresh = Agreement.new(acceptors, coordinators)
   Checkout { votes: [fresh, fresh, fresh], stages: List.filled(coordinators, :idle) }
 }

@@ -29,11 +29,35 @@ pub type Cluster {
     }
   }
 
-  // Neither an outcome nor a chosen vote is ever overturned.
-  claim every method {
-    @checkouts.size == (old @checkouts).size
-      and every id, was in old @checkouts { checkout.upholds(was, @checkouts[id]) }
-  }
+  claim every method { upholds(old self, self) }
+  claim every method { has_same_setup(old self, self) }
+
+// Neither an outcome nor a chosen vote has been overturned.
+pub spec fn upholds(was: Cluster, now: Cluster) -> Bool {
+  now.checkouts.size == was.checkouts.size
+    and every id, before in was.checkouts { checkout.upholds(before, now.checkouts[id]) }
+}
+
+// Whether the cluster has these nodes and orders, and its services started with this stock.
+pub spec fn Cluster.is_set_up_with(
+  self,
+  acceptors: Size,
+  coordinators: Size,
+  stock: [Goods; 3],
+  orders: [Order],
+) -> Bool {
+  identical(@orders, orders)
+    and (every at in 0..3 { identical(@services[at].stock, stock[at]) })
+    and every each in @checkouts { each.has_nodes(acceptors, coordinators) }
+}
+
+pub spec fn has_same_setup(a: Cluster, b: Cluster) -> Bool {
+  identical(a.orders, b.orders)
+    and (every at in 0..3 { identical(a.services[at].stock, b.services[at].stock) })
+    and every id, each in a.checkouts {
+      b.checkouts[id].has_nodes(each.acceptor_count(), each.stages.size)
+    }
+}
 
 pub spec fn follows(record: Record, part: Goods, outcome: Outcome?) -> Bool {
   match record {
@@ -61,6 +85,15 @@ pub fn Cluster.new(
   stock: [Goods; 3],
   orders: [Order],
 ) -> Cluster {
+  claim result.is_set_up_with(acceptors, coordinators, stock, orders)
+
+  // Nothing has happened yet, so all of the stock is free.
+  claim every each in result.checkouts { each.is_fresh() }
+  claim every service in result.services {
+    identical(service.free, service.stock)
+      and every record in service.records { record is :unasked }
+  }
+
   Cluster {
     orders,
     checkouts: List.filled(orders.size, Checkout.new(acceptors, coordinators)),

@@ -45,8 +45,16 @@ pub type Simulation {
   hosts: Map<Node, Host> = Map(),
   cuts: Set<(Node, Node)> = Set(),  // Each is here in both directions.
 }
+  // The nodes, the stock and the orders are the scenario's, all through the run.
+  claim @cluster.is_set_up_with(@plan.acceptors, @plan.coordinators, @plan.stock, @plan.orders)
+  claim every method except [host] { identical(@plan, old @plan) }
+
+  // No step of a run overturns an outcome or a chosen vote.
+  claim every method except [host] { cluster.upholds(old @cluster, @cluster) }
 
 pub fn Simulation.new(plan: Scenario) -> Simulation {
+  claim identical(result.plan, plan)
+
   var run = Simulation {
     plan,
     cluster: Cluster.new(plan.acceptors, plan.coordinators, plan.stock, plan.orders),
