@@ -127,6 +127,12 @@ pub fn Agreement.deliver_to_acceptor(edit self, id: Size, message: Message) -> M
 pub fn Agreement.deliver_to_coordinator(edit self, id: Size, message: Message) -> Message? {
   require @sent.has(message)
 
+  claim identical(@proposers, (old @proposers).with_item_at(id, @proposers[id]))
+
+  // A coordinator doesn't forget what it has learned, and learns nothing in a step that proposes.
+  claim if (old @proposers)[id].learned is not none { @proposers[id].learned is not none }
+  claim result is none or @proposers[id].learned == (old @proposers)[id].learned
+
   outgoing = @proposers[id].receive(message)
   proof if message is :accepted(_, heard) {
     tally_is_majority(@acceptors, @sent, @proposers[id].accepted, heard)

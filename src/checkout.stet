@@ -33,6 +33,11 @@ pub type Checkout {
   }
   claim @receipt is none or @receipt == @outcome
 
+  // A coordinator has decided exactly when it has learned all three votes, so none sits on them.
+  claim every id, stage in @stages {
+    (stage is :done(_)) == every vote in @votes { vote.proposers[id].learned is not none }
+  }
+
   claim every method { upholds(old self, self) }
   claim every method { @has_nodes((old self).acceptor_count(), (old @stages).size) }
 
@@ -58,6 +63,16 @@ pub spec fn upholds(was: Checkout, now: Checkout) -> Bool {
         if was.votes[at].is_chosen(vote) { now.votes[at].is_chosen(vote) }
       }
   }
+}
+
+// Each coordinator that has decided since `was` tells everyone in this mail, and the order has no
+// outcome unless one did.
+pub spec fn announces_decisions(was: Checkout, now: Checkout, outbox: [Envelope]) -> Bool {
+  (every id, stage in now.stages {
+    if stage is :done(outcome) and was.stages.get(id) is not some(:done(_)) {
+      mail.announces(outbox, outcome)
+    }
+  }) and if was.outcome is none and now.outcome is some(outcome) { mail.announces(outbox, outcome) }
 }
 
 pub fn Checkout.new(acceptors: Size, coordinators: Size) -> Checkout {
@@ -93,6 +108,8 @@ pub fn Checkout.coordinator_hears(
   service: Service,
   message: Message,
 ) -> List<Envelope> {
+  claim announces_decisions(old self, self, result)
+
   // A coordinator that has restarted may still get replies about an order that it has forgotten. If
   // it learned every vote from those, it would later have nothing to ask for, and never decide.
   if not @stages[id].is_waiting() { return [] }
@@ -102,16 +119,20 @@ pub fn Checkout.coordinator_hears(
   proof all_votes_are_sound(@votes)
   if proposal is some(next) { return @to_acceptors(service, id, next) }
 
-  outcome = coordinator.decide(@learned(id)) else return []
+  outcome = coordinator.decide(learned_by(@votes, id)) else return []
   @stages[id] = :done(outcome)
   @outcome = outcome
-  listeners = Service.all.map(each => Node.service(each)) + [Node.storefront]
-  listeners.map(to => Envelope { to, body: :decided(outcome) })
+  announce(outcome)
 }
 
 // `from` is the node that placed the order or asked about it, or the coordinator if it timed out.
 pub fn Checkout.prompt(edit self, id: Size, prompt: Prompt, from: Node) -> List<Envelope> {
-  learned = @learned(id)
+  claim announces_decisions(old self, self, result)
+  claim if (old @stages)[id] is :done(outcome) {
+    @stages[id] == :done(outcome) and (prompt is :timed_out or mail.tells(result, from, outcome))
+  }
+
+  learned = learned_by(@votes, id)
   unknown = Service.all.filter(service => learned[Int(service)] is none)
   is_outbid = unknown.any(service => @votes[Int(service)].proposers[id].is_outbid())
   action = @stages[id].react(prompt, @votes[0].acceptors.size, is_outbid)
@@ -145,17 +166,20 @@ fn Checkout.pursue(edit self, id: Size, service: Service, may_outbid: Bool) -> L
   @to_acceptors(service, id, request)
 }
 
-fn Checkout.learned(self, id: Size) -> [Vote?; 3] {
-  [
-    @votes[0].proposers[id].learned,
-    @votes[1].proposers[id].learned,
-    @votes[2].proposers[id].learned,
-  ]
+fn learned_by(votes: [Agreement; 3], id: Size) -> [Vote?; 3] {
+  [votes[0].proposers[id].learned, votes[1].proposers[id].learned, votes[2].proposers[id].learned]
 }
 
 fn Checkout.to_acceptors(self, service: Service, asker: Size, message: Message) -> List<Envelope> {
   body: Body = :vote(service, asker, message)
   @votes[Int(service)].acceptors.map(each => Envelope { to: :acceptor(each.id), body })
+}
+
+fn announce(outcome: Outcome) -> List<Envelope> {
+  claim mail.announces(result, outcome)
+
+  listeners = Service.all.map(each => Node.service(each)) + [Node.storefront]
+  listeners.map(to => Envelope { to, body: :decided(outcome) })
 }
 
 proof fn all_votes_are_sound(votes: [Agreement; 3]) {

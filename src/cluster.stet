@@ -112,6 +112,21 @@ pub fn Cluster.deliver(edit self, id: Size, from: Node, envelope: Envelope) -> L
     @services[Int(service)].records[id] is not :holding(_)
   }
 
+  // The storefront keeps the outcome that it hears.
+  claim if envelope.to is :storefront and envelope.body is :decided(outcome) {
+    @checkouts[id].receipt == outcome
+  }
+
+  // A coordinator that decides tells every service and the storefront.
+  claim checkout.announces_decisions((old @checkouts)[id], @checkouts[id], result)
+
+  // It also answers whoever asks later, or places the order again.
+  claim if envelope.to is :coordinator(me)
+      and envelope.body is :ask | :place
+      and (old @checkouts)[id].stages.get(me) is some(:done(outcome)) {
+    mail.tells(result, from, outcome)
+  }
+
   match (envelope.to, envelope.body) {
     (:coordinator(me), :place) => @checkouts[id].prompt(me, :placed, from)
     (:coordinator(me), :ask) => @checkouts[id].prompt(me, :asked, from)
@@ -150,6 +165,8 @@ pub fn Cluster.is_pressing(self, id: Size, node: Node) -> Bool {
 // A waiting node acts, having tried `tries` times before. The storefront and the services go to
 // each coordinator in turn, and the storefront's first try is what places the order.
 pub fn Cluster.try_again(edit self, id: Size, node: Node, tries: Size) -> List<Envelope> {
+  claim checkout.announces_decisions((old @checkouts)[id], @checkouts[id], result)
+
   first = @orders[id].first_coordinator
   count = @checkouts[id].stages.size
   match node {

@@ -27,3 +27,16 @@ pub type Body =
   | decided(Outcome)
 
 pub data Envelope { to: Node, body: Body }
+
+// Whether this mail tells the node the outcome.
+pub spec fn tells(mail: [Envelope], node: Node, outcome: Outcome) -> Bool {
+  mail.has(Envelope { to: node, body: :decided(outcome) })
+}
+
+// Whether it tells everyone who waits for the outcome.
+pub spec fn announces(mail: [Envelope], outcome: Outcome) -> Bool {
+  tells(mail, :storefront, outcome)
+    and tells(mail, :service(:depot), outcome)
+    and tells(mail, :service(:courier), outcome)
+    and tells(mail, :service(:promotion), outcome)
+}
