@@ -37,6 +37,9 @@ pub type Agreement {
     @acceptors.size == (old @acceptors).size and @proposers.size == (old @proposers).size
   }
 
+  // A message that has been sent can still be delivered, however late.
+  claim every method { keeps_messages(old self, self) }
+
   // A chosen vote stays chosen.
   claim every method {
     every kept: Vote {
@@ -48,6 +51,12 @@ pub type Agreement {
   claim every method {
     (old self).chosen() is none or @chosen() == (old self).chosen()
   }
+
+pub spec fn keeps_messages(was: Agreement, now: Agreement) -> Bool {
+  every message: Message {
+    if was.sent.has(message) { now.sent.has(message) }
+  }
+}
 
 // More than half of the acceptors have accepted this proposal.
 pub spec fn has_majority(acceptors: [Acceptor], sent: Set<Message>, proposal: Proposal) -> Bool {
@@ -97,6 +106,8 @@ pub fn Agreement.new(acceptors: Size, coordinators: Size) -> Agreement {
 pub fn Agreement.cast(edit self, vote: Vote) -> Message {
   require @own_vote is none or @own_vote == vote
 
+  claim @sent.has(result) and result.is_request()
+
   message: Message = :propose(Proposal { ballot: paxos.own_ballot, vote })
   @own_vote = vote
   @sent.add(message)
@@ -106,6 +117,8 @@ pub fn Agreement.cast(edit self, vote: Vote) -> Message {
 }
 
 pub fn Agreement.pursue(edit self, coordinator: Size, may_outbid: Bool = false) -> Message {
+  claim @sent.has(result) and result.is_request()
+
   message = @proposers[coordinator].pursue(may_outbid)
   @sent.add(message)
   proof verdicts_last(old @acceptors, old @sent, @acceptors, @sent)
@@ -115,6 +128,9 @@ pub fn Agreement.pursue(edit self, coordinator: Size, may_outbid: Bool = false) 
 
 pub fn Agreement.deliver_to_acceptor(edit self, id: Size, message: Message) -> Message? {
   require @sent.has(message)
+  proved require @sent.has(message)
+
+  claim if result is some(reply) { @sent.has(reply) and not reply.is_request() }
 
   reply = try @acceptors[id].receive(message)
   is_new = @sent.add(reply)
@@ -126,7 +142,9 @@ pub fn Agreement.deliver_to_acceptor(edit self, id: Size, message: Message) -> M
 
 pub fn Agreement.deliver_to_coordinator(edit self, id: Size, message: Message) -> Message? {
   require @sent.has(message)
+  proved require @sent.has(message)
 
+  claim if result is some(request) { @sent.has(request) and request.is_request() }
   claim identical(@proposers, (old @proposers).with_item_at(id, @proposers[id]))
 
   // A coordinator doesn't forget what it has learned, and learns nothing in a step that proposes.

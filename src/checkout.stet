@@ -40,6 +40,7 @@ pub type Checkout {
 
   claim every method { upholds(old self, self) }
   claim every method { @has_nodes((old self).acceptor_count(), (old @stages).size) }
+  claim every method { keeps_messages(old self, self) }
 
 pub spec fn Checkout.acceptor_count(self) -> Size { @votes[0].acceptors.size }
 
@@ -75,6 +76,37 @@ pub spec fn announces_decisions(was: Checkout, now: Checkout, outbox: [Envelope]
   }) and if was.outcome is none and now.outcome is some(outcome) { mail.announces(outbox, outcome) }
 }
 
+// Whether this could be in the network: it's a kind of mail that its sender sends to its recipient,
+// both of those exist, and any vote or outcome in it was really sent.
+pub spec fn Checkout.is_genuine(self, from: Node, envelope: Envelope) -> Bool {
+  @has_node(from) and @has_node(envelope.to) and match (from, envelope.to, envelope.body) {
+    (:storefront, :coordinator(_), :place) | (:service(_), :coordinator(_), :ask) => true
+    (:coordinator(id), :service(_), :check(asker)) => asker == id
+    (:service(_) | :coordinator(_), :acceptor(_), :vote(service, asker, message)) =>
+      asker < @stages.size and message.is_request() and @votes[Int(service)].sent.has(message)
+    (:acceptor(_), :coordinator(_), :vote(service, _, message)) =>
+      not message.is_request() and @votes[Int(service)].sent.has(message)
+    (:coordinator(_), :service(_) | :storefront, :decided(outcome)) => @outcome == outcome
+    else => false
+  }
+}
+
+pub spec fn Checkout.are_genuine(self, from: Node, outbox: [Envelope]) -> Bool {
+  every envelope in outbox { @is_genuine(from, envelope) }
+}
+
+pub spec fn Checkout.has_node(self, node: Node) -> Bool {
+  match node {
+    :coordinator(id) => id < @stages.size
+    :acceptor(id) => id < @acceptor_count()
+    :storefront | :service(_) => true
+  }
+}
+
+pub spec fn keeps_messages(was: Checkout, now: Checkout) -> Bool {
+  every at in 0..3 { agreement.keeps_messages(was.votes[at], now.votes[at]) }
+}
+
 pub fn Checkout.new(acceptors: Size, coordinators: Size) -> Checkout {
   claim result.has_nodes(acceptors, coordinators) and result.is_fresh()
 
@@ -84,6 +116,10 @@ pub fn Checkout.new(acceptors: Size, coordinators: Size) -> Checkout {
 
 // A service sends its vote to the acceptors, for the coordinator that asked for it.
 pub fn Checkout.cast(edit self, service: Service, vote: Vote, asker: Size) -> List<Envelope> {
+  proved require asker < @stages.size
+
+  claim @are_genuine(:service(service), result)
+
   message = @votes[Int(service)].cast(vote)
   proof all_votes_are_sound(@votes)
   @to_acceptors(service, asker, message)
@@ -96,6 +132,10 @@ pub fn Checkout.acceptor_hears(
   asker: Size,
   message: Message,
 ) -> List<Envelope> {
+  proved require asker < @stages.size and @votes[Int(service)].sent.has(message)
+
+  claim @are_genuine(:acceptor(id), result)
+
   reply = @votes[Int(service)].deliver_to_acceptor(id, message)
   proof all_votes_are_sound(@votes)
   [Envelope { to: :coordinator(asker), body: :vote(service, asker, reply else return []) }]
@@ -108,6 +148,9 @@ pub fn Checkout.coordinator_hears(
   service: Service,
   message: Message,
 ) -> List<Envelope> {
+  proved require @votes[Int(service)].sent.has(message)
+
+  claim @are_genuine(:coordinator(id), result)
   claim announces_decisions(old self, self, result)
 
   // A coordinator that has restarted may still get replies about an order that it has forgotten. If
@@ -127,6 +170,9 @@ pub fn Checkout.coordinator_hears(
 
 // `from` is the node that placed the order or asked about it, or the coordinator if it timed out.
 pub fn Checkout.prompt(edit self, id: Size, prompt: Prompt, from: Node) -> List<Envelope> {
+  proved require prompt is :timed_out or from is :storefront | :service(_)
+
+  claim @are_genuine(:coordinator(id), result)
   claim announces_decisions(old self, self, result)
   claim if (old @stages)[id] is :done(outcome) {
     @stages[id] == :done(outcome) and (prompt is :timed_out or mail.tells(result, from, outcome))
@@ -151,6 +197,7 @@ pub fn Checkout.prompt(edit self, id: Size, prompt: Prompt, from: Node) -> List<
 
 pub fn Checkout.storefront_hears(edit self, outcome: Outcome) {
   require @outcome == outcome
+  proved require @outcome == outcome
 
   @receipt = outcome
 }
@@ -161,6 +208,8 @@ pub fn Checkout.crash(edit self, id: Size) {
 }
 
 fn Checkout.pursue(edit self, id: Size, service: Service, may_outbid: Bool) -> List<Envelope> {
+  claim @are_genuine(:coordinator(id), result)
+
   request = @votes[Int(service)].pursue(id, may_outbid)
   proof all_votes_are_sound(@votes)
   @to_acceptors(service, id, request)

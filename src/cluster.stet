@@ -31,11 +31,27 @@ pub type Cluster {
 
   claim every method { upholds(old self, self) }
   claim every method { has_same_setup(old self, self) }
+  claim every method { keeps_mail_genuine(old self, self) }
 
 // Neither an outcome nor a chosen vote has been overturned.
 pub spec fn upholds(was: Cluster, now: Cluster) -> Bool {
   now.checkouts.size == was.checkouts.size
     and every id, before in was.checkouts { checkout.upholds(before, now.checkouts[id]) }
+}
+
+pub spec fn Cluster.is_genuine(self, id: Size, from: Node, envelope: Envelope) -> Bool {
+  id < @checkouts.size and @checkouts[id].is_genuine(from, envelope)
+}
+
+// Mail that's on its way can still be delivered, however late and however often.
+pub spec fn keeps_mail_genuine(was: Cluster, now: Cluster) -> Bool {
+  every id: Size {
+    every from: Node {
+      every envelope: Envelope {
+        if was.is_genuine(id, from, envelope) { now.is_genuine(id, from, envelope) }
+      }
+    }
+  }
 }
 
 // Whether the cluster has these nodes and orders, and its services started with this stock.
@@ -107,6 +123,10 @@ pub fn Cluster.new(
 
 // Delivers a message about order `id`, and returns the mail that its recipient sends in turn.
 pub fn Cluster.deliver(edit self, id: Size, from: Node, envelope: Envelope) -> List<Envelope> {
+  // The network doesn't make up mail, and nor does the recipient.
+  proved require @is_genuine(id, from, envelope)
+  claim every reply in result { @is_genuine(id, envelope.to, reply) }
+
   // A service that hears an order's outcome is no longer holding anything for it.
   claim if envelope.to is :service(service) and envelope.body is :decided(_) {
     @services[Int(service)].records[id] is not :holding(_)
@@ -166,6 +186,7 @@ pub fn Cluster.is_pressing(self, id: Size, node: Node) -> Bool {
 // each coordinator in turn, and the storefront's first try is what places the order.
 pub fn Cluster.try_again(edit self, id: Size, node: Node, tries: Size) -> List<Envelope> {
   claim checkout.announces_decisions((old @checkouts)[id], @checkouts[id], result)
+  claim every envelope in result { @is_genuine(id, node, envelope) }
 
   first = @orders[id].first_coordinator
   count = @checkouts[id].stages.size
@@ -183,13 +204,18 @@ pub fn Cluster.forget(edit self, id: Size, node: Node) {
 }
 
 fn Cluster.check(edit self, id: Size, service: Service, asker: Size) -> List<Envelope> {
+  proved require id < @checkouts.size and asker < @checkouts[id].stages.size
+
+  claim @checkouts[id].are_genuine(:service(service), result)
+
   at = Int(service)
   vote = @services[at].vote(id, @orders[id].basket[at]) else return []
   @checkouts[id].cast(service, vote, asker)
 }
 
 fn Cluster.finish(edit self, id: Size, service: Service, outcome: Outcome) {
-  require @checkouts[id].outcome == outcome  // The network doesn't make up messages.
+  require @checkouts[id].outcome == outcome
+  proved require id < @checkouts.size and @checkouts[id].outcome == outcome
 
   proof committed_orders_have_their_goods(self, id, Int(service))
   @services[Int(service)].finish(id, outcome)

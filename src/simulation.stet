@@ -49,8 +49,15 @@ pub type Simulation {
   claim @cluster.is_set_up_with(@plan.acceptors, @plan.coordinators, @plan.stock, @plan.orders)
   claim every method except [host] { identical(@plan, old @plan) }
 
+  // All of the mail that's on its way was really sent.
+  claim every entry in @agenda.items() { is_genuine(@cluster, entry.pending) }
+
   // No step of a run overturns an outcome or a chosen vote.
   claim every method except [host] { cluster.upholds(old @cluster, @cluster) }
+
+spec fn is_genuine(nodes: Cluster, pending: Pending) -> Bool {
+  if pending is :arrival(parcel) { nodes.is_genuine(parcel.order, parcel.from, parcel.envelope) }
+}
 
 pub fn Simulation.new(plan: Scenario) -> Simulation {
   claim identical(result.plan, plan)
@@ -119,6 +126,8 @@ fn Simulation.restart(edit self, node: Node) {
 }
 
 fn Simulation.arrive(edit self, parcel: Parcel) -> Fate {
+  proved require is_genuine(@cluster, :arrival(parcel))
+
   order = parcel.order
   node = parcel.envelope.to
   if @cuts.has((parcel.from, node)) { return :link_cut }
@@ -166,6 +175,8 @@ fn Simulation.set_timer(edit self, order: Size, node: Node) {
 }
 
 fn Simulation.send(edit self, order: Size, from: Node, outbox: [Envelope]) {
+  proved require every envelope in outbox { @cluster.is_genuine(order, from, envelope) }
+
   for envelope in outbox {
     copies = if @rolls(@plan.weather.duplicates) { 2 } else { 1 }
     for _ in 0..copies {
@@ -190,6 +201,8 @@ fn Simulation.rolls(edit self, chance: scenario.Percent) -> Bool { @rng.below(10
 fn Simulation.host(edit self, node: Node) -> edit Host { @hosts.get_or_insert(node, Host {}) }
 
 fn Simulation.schedule(edit self, delay: Int, pending: Pending) {
+  proved require is_genuine(@cluster, pending)
+
   @agenda.push(Entry { at: @now + delay, number: @entries_made, pending }, is_sooner)
   @entries_made += 1
 }
