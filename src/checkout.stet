@@ -107,6 +107,24 @@ pub spec fn keeps_messages(was: Checkout, now: Checkout) -> Bool {
   every at in 0..3 { agreement.keeps_messages(was.votes[at], now.votes[at]) }
 }
 
+// Whether the node remembers the same about this order in both.
+pub spec fn remembers_same(a: Checkout, b: Checkout, node: Node) -> Bool {
+  match node {
+    :storefront => a.receipt == b.receipt
+    :service(me) => a.votes[Int(me)].own_vote == b.votes[Int(me)].own_vote
+    :acceptor(me) => every at in 0..3 {
+      identical(a.votes[at].acceptors.get(me), b.votes[at].acceptors.get(me))
+    }
+    :coordinator(me) => identical(a.stages.get(me), b.stages.get(me)) and every at in 0..3 {
+      identical(a.votes[at].proposers.get(me), b.votes[at].proposers.get(me))
+    }
+  }
+}
+
+pub spec fn changes_only(was: Checkout, now: Checkout, node: Node) -> Bool {
+  every other: Node { other == node or remembers_same(was, now, other) }
+}
+
 pub fn Checkout.new(acceptors: Size, coordinators: Size) -> Checkout {
   claim result.has_nodes(acceptors, coordinators) and result.is_fresh()
 
@@ -118,6 +136,7 @@ pub fn Checkout.new(acceptors: Size, coordinators: Size) -> Checkout {
 pub fn Checkout.cast(edit self, service: Service, vote: Vote, asker: Size) -> List<Envelope> {
   proved require asker < @stages.size
 
+  claim changes_only(old self, self, :service(service))
   claim @are_genuine(:service(service), result)
 
   message = @votes[Int(service)].cast(vote)
@@ -134,6 +153,7 @@ pub fn Checkout.acceptor_hears(
 ) -> List<Envelope> {
   proved require asker < @stages.size and @votes[Int(service)].sent.has(message)
 
+  claim changes_only(old self, self, :acceptor(id))
   claim @are_genuine(:acceptor(id), result)
 
   reply = @votes[Int(service)].deliver_to_acceptor(id, message)
@@ -150,6 +170,7 @@ pub fn Checkout.coordinator_hears(
 ) -> List<Envelope> {
   proved require @votes[Int(service)].sent.has(message)
 
+  claim changes_only(old self, self, :coordinator(id))
   claim @are_genuine(:coordinator(id), result)
   claim announces_decisions(old self, self, result)
 
@@ -172,6 +193,7 @@ pub fn Checkout.coordinator_hears(
 pub fn Checkout.prompt(edit self, id: Size, prompt: Prompt, from: Node) -> List<Envelope> {
   proved require prompt is :timed_out or from is :storefront | :service(_)
 
+  claim changes_only(old self, self, :coordinator(id))
   claim @are_genuine(:coordinator(id), result)
   claim announces_decisions(old self, self, result)
   claim if (old @stages)[id] is :done(outcome) {
@@ -199,15 +221,20 @@ pub fn Checkout.storefront_hears(edit self, outcome: Outcome) {
   require @outcome == outcome
   proved require @outcome == outcome
 
+  claim changes_only(old self, self, :storefront)
+
   @receipt = outcome
 }
 
 pub fn Checkout.crash(edit self, id: Size) {
+  claim changes_only(old self, self, :coordinator(id))
+
   for edit vote in @votes { vote.crash(id) }
   @stages[id] = :idle
 }
 
 fn Checkout.pursue(edit self, id: Size, service: Service, may_outbid: Bool) -> List<Envelope> {
+  claim changes_only(old self, self, :coordinator(id))
   claim @are_genuine(:coordinator(id), result)
 
   request = @votes[Int(service)].pursue(id, may_outbid)

@@ -6,6 +6,8 @@ import ./checkout { Checkout }
 import ./mail { Envelope, Node }
 import ./participant { Participant, Record }
 
+part locality
+
 pub type Cluster {
   pub readonly orders: List<Order>,
   pub readonly checkouts: List<Checkout>,   // One for each order.
@@ -127,6 +129,8 @@ pub fn Cluster.deliver(edit self, id: Size, from: Node, envelope: Envelope) -> L
   proved require @is_genuine(id, from, envelope)
   claim every reply in result { @is_genuine(id, envelope.to, reply) }
 
+  claim changes_only(old self, self, id, envelope.to)
+
   // A service that hears an order's outcome is no longer holding anything for it.
   claim if envelope.to is :service(service) and envelope.body is :decided(_) {
     @services[Int(service)].records[id] is not :holding(_)
@@ -163,7 +167,10 @@ pub fn Cluster.deliver(edit self, id: Size, from: Node, envelope: Envelope) -> L
       @checkouts[id].storefront_hears(outcome)
       []
     }
-    else => panic("no node sends this message to this kind of node")
+    else => {
+      prove false  // Every kind of genuine mail has a rule above.
+      panic("no node sends this message to this kind of node")
+    }
   }
 }
 
@@ -187,6 +194,7 @@ pub fn Cluster.is_pressing(self, id: Size, node: Node) -> Bool {
 pub fn Cluster.try_again(edit self, id: Size, node: Node, tries: Size) -> List<Envelope> {
   claim checkout.announces_decisions((old @checkouts)[id], @checkouts[id], result)
   claim every envelope in result { @is_genuine(id, node, envelope) }
+  claim changes_only(old self, self, id, node)
 
   first = @orders[id].first_coordinator
   count = @checkouts[id].stages.size
@@ -200,6 +208,8 @@ pub fn Cluster.try_again(edit self, id: Size, node: Node, tries: Size) -> List<E
 
 // A node loses what it had in memory about order `id`. Only a coordinator keeps anything there.
 pub fn Cluster.forget(edit self, id: Size, node: Node) {
+  claim if id < @orders.size { changes_only(old self, self, id, node) }
+
   if node is :coordinator(me) { @checkouts[id].crash(me) }
 }
 
