@@ -7,6 +7,9 @@ import ./basket { Outcome, Service }
 import ./coordinator { Prompt, Stage }
 import ./mail { Body, Envelope, Node }
 import ./paxos { Message, Vote }
+import ./proposer { Proposer }
+
+part proofs/checkout
 
 pub type Checkout {
   pub readonly votes: [Agreement; 3],     // In the order of `Service.all`.
@@ -42,7 +45,7 @@ pub type Checkout {
   claim every method { @has_nodes((old self).acceptor_count(), (old @stages).size) }
   claim every method { keeps_messages(old self, self) }
 
-pub spec fn Checkout.acceptor_count(self) -> Size { @votes[0].acceptors.size }
+pub fn Checkout.acceptor_count(self) -> Size { @votes[0].acceptors.size }
 
 pub spec fn Checkout.has_nodes(self, acceptors: Size, coordinators: Size) -> Bool {
   @acceptor_count() == acceptors and @stages.size == coordinators
@@ -138,10 +141,12 @@ pub fn Checkout.cast(edit self, service: Service, vote: Vote, asker: Size) -> Li
 
   claim changes_only(old self, self, :service(service))
   claim @are_genuine(:service(service), result)
+  claim @votes[Int(service)].own_vote == vote
+  claim result == to_acceptors(@acceptor_count(), service, asker, paxos.own_proposal(vote))
 
   message = @votes[Int(service)].cast(vote)
   proof all_votes_are_sound(@votes)
-  @to_acceptors(service, asker, message)
+  to_acceptors(@acceptor_count(), service, asker, message)
 }
 
 pub fn Checkout.acceptor_hears(
@@ -181,7 +186,7 @@ pub fn Checkout.coordinator_hears(
   @stages[id].note_answer(from)
   proposal = @votes[Int(service)].deliver_to_coordinator(id, message)
   proof all_votes_are_sound(@votes)
-  if proposal is some(next) { return @to_acceptors(service, id, next) }
+  if proposal is some(next) { return to_acceptors(@acceptor_count(), service, id, next) }
 
   outcome = coordinator.decide(learned_by(@votes, id)) else return []
   @stages[id] = :done(outcome)
@@ -200,18 +205,17 @@ pub fn Checkout.prompt(edit self, id: Size, prompt: Prompt, from: Node) -> List<
     @stages[id] == :done(outcome) and (prompt is :timed_out or mail.tells(result, from, outcome))
   }
 
-  learned = learned_by(@votes, id)
-  unknown = Service.all.filter(service => learned[Int(service)] is none)
-  is_outbid = unknown.any(service => @votes[Int(service)].proposers[id].is_outbid())
-  action = @stages[id].react(prompt, @votes[0].acceptors.size, is_outbid)
+  is_outbid = is_outbid_in(@votes, id)
+  action = @stages[id].react(prompt, @acceptor_count(), is_outbid)
   match action {
     :wait => []
     :reply(outcome) => [Envelope { to: from, body: :decided(outcome) }]
-    :request_votes => unknown.map(service => Envelope { to: :service(service), body: :check(id) })
+    :request_votes => request_votes(learned_by(@votes, id), id)
     :pursue_ballots | :outbid_rivals => {
       may_outbid = action is :outbid_rivals
-      var outbox = List<Envelope>()
-      for service in unknown { outbox.append(@pursue(id, service, may_outbid)) }
+      var outbox = @pursue(id, :depot, may_outbid)
+      outbox.append(@pursue(id, :courier, may_outbid))
+      outbox.append(@pursue(id, :promotion, may_outbid))
       outbox
     }
   }
@@ -229,26 +233,55 @@ pub fn Checkout.storefront_hears(edit self, outcome: Outcome) {
 pub fn Checkout.crash(edit self, id: Size) {
   claim changes_only(old self, self, :coordinator(id))
 
+  // It forgets everything but its last ballot numbers.
+  claim @stages[id] is :idle
+  claim every at, vote in @votes {
+    vote.proposers[id].is_restart_of((old @votes)[at].proposers[id])
+  }
+
   for edit vote in @votes { vote.crash(id) }
   @stages[id] = :idle
 }
 
+// Sends nothing if the coordinator has already learned this vote.
 fn Checkout.pursue(edit self, id: Size, service: Service, may_outbid: Bool) -> List<Envelope> {
   claim changes_only(old self, self, :coordinator(id))
   claim @are_genuine(:coordinator(id), result)
+  claim identical(@stages, old @stages)
+  claim identical(@votes, (old @votes).with_item_at(Int(service), @votes[Int(service)]))
+  claim (@votes[Int(service)].proposers[id], result) == after_pursuit(
+    (old @votes)[Int(service)].proposers[id],
+    @acceptor_count(),
+    service,
+    may_outbid,
+  )
 
+  if @votes[Int(service)].proposers[id].learned is not none { return [] }
   request = @votes[Int(service)].pursue(id, may_outbid)
   proof all_votes_are_sound(@votes)
-  @to_acceptors(service, id, request)
+  to_acceptors(@acceptor_count(), service, id, request)
 }
 
 fn learned_by(votes: [Agreement; 3], id: Size) -> [Vote?; 3] {
   [votes[0].proposers[id].learned, votes[1].proposers[id].learned, votes[2].proposers[id].learned]
 }
 
-fn Checkout.to_acceptors(self, service: Service, asker: Size, message: Message) -> List<Envelope> {
+fn is_outbid_in(votes: [Agreement; 3], id: Size) -> Bool {
+  needs_outbidding(votes[0].proposers[id])
+    or needs_outbidding(votes[1].proposers[id])
+    or needs_outbidding(votes[2].proposers[id])
+}
+
+fn needs_outbidding(each: Proposer) -> Bool { each.learned is none and each.is_outbid() }
+
+fn request_votes(learned: [Vote?; 3], asker: Size) -> List<Envelope> {
+  unknown = Service.all.filter(service => learned[Int(service)] is none)
+  unknown.map(service => Envelope { to: :service(service), body: :check(asker) })
+}
+
+fn to_acceptors(count: Size, service: Service, asker: Size, message: Message) -> List<Envelope> {
   body: Body = :vote(service, asker, message)
-  @votes[Int(service)].acceptors.map(each => Envelope { to: :acceptor(each.id), body })
+  List.filled_by(count, id => Envelope { to: :acceptor(id), body })
 }
 
 fn announce(outcome: Outcome) -> List<Envelope> {

@@ -1,5 +1,5 @@
-// One value holds every node's memory, so these say that the nodes are still separate: a step
-// changes only the memory of the node that takes it, and depends on nothing else that can change.
+// One value holds every node's memory, so this proves that the nodes are still separate. A step
+// changes only the memory of the node that takes it, and doesn't depend on any other's.
 part of cluster
 
 // Whether the node remembers the same about order `id` in both clusters. A service has one stock
@@ -22,4 +22,92 @@ pub spec fn changes_only(was: Cluster, now: Cluster, id: Size, node: Node) -> Bo
         other == id or identical(now.services[at].records[other], before)
       }
     }
+}
+
+// Order `id` has the same basket and nodes in both, and this node remembers the same. The other
+// nodes' memories and the observer's records may differ in any way.
+pub spec fn look_same(a: Cluster, b: Cluster, id: Size, node: Node) -> Bool {
+  id < a.orders.size
+    and id < b.orders.size
+    and identical(a.orders[id], b.orders[id])
+    and b.checkouts[id].has_nodes(a.checkouts[id].acceptor_count(), a.checkouts[id].stages.size)
+    and remembers_same(a, b, id, node)
+}
+
+// Each of the next three takes one step in two clusters that look the same to the node. It sends
+// the same mail in both, and they still look the same to it. The program never runs these.
+pub fn delivery_is_local(
+  edit a: Cluster,
+  edit b: Cluster,
+  id: Size,
+  from: Node,
+  envelope: Envelope,
+) -> ProofOnly<Bool> {
+  proved require look_same(a, b, id, envelope.to)
+  proved require a.is_genuine(id, from, envelope) and b.is_genuine(id, from, envelope)
+
+  claim result
+
+  spec (was_a, was_b) = (a.checkouts[id], b.checkouts[id])
+  sent_in_a = a.deliver(id, from, envelope)
+  sent_in_b = b.deliver(id, from, envelope)
+  spec is_alike = sent_in_a == sent_in_b and remembers_same(a, b, id, envelope.to)
+  proof if envelope.to is :coordinator(me) {
+    if envelope.body is :vote(service, _, message) {
+      checkout.reply_is_local(was_a, was_b, me, from, service, message)
+      prove checkout.look_same(a.checkouts[id], b.checkouts[id], :coordinator(me))
+      prove sent_in_a == sent_in_b
+    } else if envelope.body is :place {
+      checkout.prompt_is_local(was_a, was_b, me, :placed, from)
+      prove checkout.look_same(a.checkouts[id], b.checkouts[id], :coordinator(me))
+      prove sent_in_a == sent_in_b
+    } else {
+      checkout.prompt_is_local(was_a, was_b, me, :asked, from)
+      prove checkout.look_same(a.checkouts[id], b.checkouts[id], :coordinator(me))
+      prove sent_in_a == sent_in_b
+    }
+  }
+
+  prove if envelope.to is :acceptor(_) { is_alike }
+  prove if envelope.to is :service(_) { is_alike } by { cases envelope.body }
+  prove if envelope.to is :storefront { is_alike }
+  proof_only(sent_in_a == sent_in_b and look_same(a, b, id, envelope.to))
+}
+
+pub fn timeout_is_local(
+  edit a: Cluster,
+  edit b: Cluster,
+  id: Size,
+  node: Node,
+  tries: Size,
+) -> ProofOnly<Bool> {
+  proved require look_same(a, b, id, node)
+
+  claim result
+
+  proof if node is :coordinator(me) {
+    checkout.prompt_is_local(a.checkouts[id], b.checkouts[id], me, :timed_out, node)
+  }
+
+  sent_in_a = a.try_again(id, node, tries)
+  sent_in_b = b.try_again(id, node, tries)
+  proof_only(sent_in_a == sent_in_b and look_same(a, b, id, node))
+}
+
+pub fn crash_is_local(edit a: Cluster, edit b: Cluster, id: Size, node: Node) -> ProofOnly<Bool> {
+  proved require look_same(a, b, id, node)
+
+  claim result
+
+  a.forget(id, node)
+  b.forget(id, node)
+  proof_only(look_same(a, b, id, node))
+}
+
+// These two decide whether a node's timer goes off, and when.
+pub proof fn waiting_is_local(a: Cluster, b: Cluster, id: Size, node: Node) {
+  require look_same(a, b, id, node), a.checkouts[id].has_node(node)
+
+  claim a.is_waiting(id, node) == b.is_waiting(id, node)
+  claim a.is_pressing(id, node) == b.is_pressing(id, node)
 }

@@ -24,6 +24,9 @@ pub type Message =
   | accepted(acceptor: Size, Proposal)  // phase 2b, from an acceptor
   | refused(promised: Ballot)           // from an acceptor that has promised a later ballot
 
+// How a service casts its vote.
+pub spec fn own_proposal(vote: Vote) -> Message { :propose(Proposal { ballot: own_ballot, vote }) }
+
 // Whether it's for an acceptor. The rest are an acceptor's replies.
 pub spec fn Message.is_request(self) -> Bool { self is :prepare(_) | :propose(_) }
 

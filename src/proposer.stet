@@ -56,6 +56,16 @@ pub fn Proposer.receive(edit self, message: Message) -> Proposal? {
   none
 }
 
+// It has kept its last round, and knows nothing else.
+pub spec fn Proposer.is_restart_of(self, was: Proposer) -> Bool {
+  @id == was.id
+    and @round == was.round
+    and @phase is :closed
+    and @rival == paxos.own_ballot
+    and @learned is none
+    and @accepted == List.filled(was.accepted.size, none)
+}
+
 pub fn Proposer.crash(edit self) {
   self = Proposer { ..Proposer.new(@id, @accepted.size), round: @round }
 }

@@ -1,0 +1,75 @@
+// Why a coordinator's steps depend on its own memory alone, as locality.stet claims.
+//
+// A claim can't call a method that edits, so it calls one of the `after_` functions, which takes
+// the step on a copy. The program never runs them.
+part of checkout
+
+// The node can't tell them apart, however the other nodes and the observer differ.
+pub spec fn look_same(a: Checkout, b: Checkout, node: Node) -> Bool {
+  b.has_nodes(a.acceptor_count(), a.stages.size) and remembers_same(a, b, node)
+}
+
+pub proof fn prompt_is_local(a: Checkout, b: Checkout, id: Size, prompt: Prompt, from: Node) {
+  require look_same(a, b, :coordinator(id))
+  require prompt is :timed_out or from is :storefront | :service(_)
+
+  claim if after_prompt(a, id, prompt, from) returns (next_a, sent_in_a)
+      and after_prompt(b, id, prompt, from) returns (next_b, sent_in_b) {
+    sent_in_a == sent_in_b and look_same(next_a, next_b, :coordinator(id))
+  }
+}
+
+pub proof fn reply_is_local(
+  a: Checkout,
+  b: Checkout,
+  id: Size,
+  from: Node,
+  service: Service,
+  message: Message,
+) {
+  require look_same(a, b, :coordinator(id))
+  require a.votes[Int(service)].sent.has(message) and b.votes[Int(service)].sent.has(message)
+
+  claim if after_reply(a, id, from, service, message) returns (next_a, sent_in_a)
+      and after_reply(b, id, from, service, message) returns (next_b, sent_in_b) {
+    sent_in_a == sent_in_b and look_same(next_a, next_b, :coordinator(id))
+  }
+}
+
+fn after_prompt(
+  take order: Checkout,
+  id: Size,
+  prompt: Prompt,
+  from: Node,
+) -> (Checkout, List<Envelope>) {
+  proved require prompt is :timed_out or from is :storefront | :service(_)
+
+  outbox = order.prompt(id, prompt, from)
+  (order, outbox)
+}
+
+fn after_reply(
+  take order: Checkout,
+  id: Size,
+  from: Node,
+  service: Service,
+  message: Message,
+) -> (Checkout, List<Envelope>) {
+  proved require order.votes[Int(service)].sent.has(message)
+
+  outbox = order.coordinator_hears(id, from, service, message)
+  (order, outbox)
+}
+
+// What `Checkout.pursue` does, given only the coordinator's memory of that vote.
+fn after_pursuit(
+  take own: Proposer,
+  acceptors: Size,
+  service: Service,
+  may_outbid: Bool,
+) -> (Proposer, List<Envelope>) {
+  if own.learned is not none { return (own, []) }
+  request = own.pursue(may_outbid)
+  outbox = to_acceptors(acceptors, service, own.id, request)
+  (own, outbox)
+}
