@@ -128,6 +128,24 @@ pub spec fn changes_only(was: Checkout, now: Checkout, node: Node) -> Bool {
   every other: Node { other == node or remembers_same(was, now, other) }
 }
 
+// Whether this mail takes the same body to every acceptor.
+pub spec fn reaches_all(outbox: [Envelope], acceptors: Size, body: Body) -> Bool {
+  every id in 0..acceptors { outbox.has(Envelope { to: :acceptor(id), body }) }
+}
+
+// Whether this mail asks for the vote, from its service or else from every acceptor.
+pub spec fn Checkout.chases(self, id: Size, service: Service, outbox: [Envelope]) -> Bool {
+  outbox.has(Envelope { to: :service(service), body: :check(id) })
+    or (@votes[Int(service)].proposers[id].request() is some(request)
+      and reaches_all(outbox, @acceptor_count(), :vote(service, id, request)))
+}
+
+pub spec fn Checkout.chases_missing_votes(self, id: Size, outbox: [Envelope]) -> Bool {
+  id < @stages.size and every service: Service {
+    @votes[Int(service)].proposers[id].learned is not none or @chases(id, service, outbox)
+  }
+}
+
 pub fn Checkout.new(acceptors: Size, coordinators: Size) -> Checkout {
   claim result.has_nodes(acceptors, coordinators) and result.is_fresh()
 
@@ -205,6 +223,10 @@ pub fn Checkout.prompt(edit self, id: Size, prompt: Prompt, from: Node) -> List<
     @stages[id] == :done(outcome) and (prompt is :timed_out or mail.tells(result, from, outcome))
   }
 
+  claim if (old @stages)[id].should_act(prompt) {
+    @stages[id].is_waiting() and @chases_missing_votes(id, result)
+  }
+
   is_outbid = is_outbid_in(@votes, id)
   action = @stages[id].react(prompt, @acceptor_count(), is_outbid)
   match action {
@@ -256,6 +278,8 @@ fn Checkout.pursue(edit self, id: Size, service: Service, may_outbid: Bool) -> L
     may_outbid,
   )
 
+  claim @votes[Int(service)].proposers[id].learned is not none or @chases(id, service, result)
+
   if @votes[Int(service)].proposers[id].learned is not none { return [] }
   request = @votes[Int(service)].pursue(id, may_outbid)
   proof all_votes_are_sound(@votes)
@@ -275,11 +299,18 @@ fn is_outbid_in(votes: [Agreement; 3], id: Size) -> Bool {
 fn needs_outbidding(each: Proposer) -> Bool { each.learned is none and each.is_outbid() }
 
 fn request_votes(learned: [Vote?; 3], asker: Size) -> List<Envelope> {
+  claim every service: Service {
+    learned[Int(service)] is not none
+      or result.has(Envelope { to: :service(service), body: :check(asker) })
+  }
+
   unknown = Service.all.filter(service => learned[Int(service)] is none)
   unknown.map(service => Envelope { to: :service(service), body: :check(asker) })
 }
 
 fn to_acceptors(count: Size, service: Service, asker: Size, message: Message) -> List<Envelope> {
+  claim reaches_all(result, count, :vote(service, asker, message))
+
   body: Body = :vote(service, asker, message)
   List.filled_by(count, id => Envelope { to: :acceptor(id), body })
 }

@@ -5,6 +5,7 @@ import ./basket { Goods, Order, Outcome, Service }
 import ./checkout { Checkout }
 import ./mail { Envelope, Node }
 import ./participant { Participant, Record }
+import ./paxos
 
 part locality
 
@@ -151,6 +152,44 @@ pub fn Cluster.deliver(edit self, id: Size, from: Node, envelope: Envelope) -> L
     mail.tells(result, from, outcome)
   }
 
+  // One that doesn't know the order takes it up, and asks for the votes that it lacks.
+  claim if envelope.to is :coordinator(me)
+      and envelope.body is :ask | :place
+      and (old @checkouts)[id].stages.get(me) is some(:idle) {
+    @checkouts[id].stages[me].is_waiting() and @checkouts[id].chases_missing_votes(me, result)
+  }
+
+  // A service that's asked sends its vote to every acceptor, unless it heard of an abort first.
+  claim if envelope.to is :service(me) and envelope.body is :check(asker) {
+    spec record = @services[Int(me)].records[id]
+    record is :skipped
+      or (record.vote() is some(vote)
+        and checkout.reaches_all(
+          result,
+          @checkouts[id].acceptor_count(),
+          :vote(me, asker, paxos.own_proposal(vote)),
+        ))
+  }
+
+  // The first time, it says yes exactly when its whole part of the basket is free.
+  claim if envelope.to is :service(me)
+      and envelope.body is :check(_)
+      and (old @services)[Int(me)].records[id] is :unasked {
+    spec is_free = every name, count in @orders[id].basket[Int(me)] {
+      count <= basket.amount((old @services)[Int(me)].free, name)
+    }
+
+    @services[Int(me)].records[id].vote() == if is_free { :yes } else { :no }
+  }
+
+  // An acceptor answers every request, to the coordinator that it names.
+  claim if envelope.to is :acceptor(_) and envelope.body is :vote(service, asker, _) {
+    result.size == 1
+      and result[0].to == :coordinator(asker)
+      and result[0].body is :vote(about, _, _)
+      and about == service
+  }
+
   match (envelope.to, envelope.body) {
     (:coordinator(me), :place) => @checkouts[id].prompt(me, :placed, from)
     (:coordinator(me), :ask) => @checkouts[id].prompt(me, :asked, from)
@@ -195,6 +234,11 @@ pub fn Cluster.try_again(edit self, id: Size, node: Node, tries: Size) -> List<E
   claim checkout.announces_decisions((old @checkouts)[id], @checkouts[id], result)
   claim every envelope in result { @is_genuine(id, node, envelope) }
   claim changes_only(old self, self, id, node)
+
+  // A coordinator never gives up on a vote that it hasn't learned.
+  claim if node is :coordinator(me) and (old @checkouts)[id].stages[me].is_waiting() {
+    @checkouts[id].stages[me].is_waiting() and @checkouts[id].chases_missing_votes(me, result)
+  }
 
   first = @orders[id].first_coordinator
   count = @checkouts[id].stages.size

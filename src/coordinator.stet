@@ -60,6 +60,12 @@ pub fn Stage.note_answer(edit self, acceptor: Node) {
 
 pub fn Stage.is_waiting(self) -> Bool { self is not :idle | :done(_) }
 
+// An idle coordinator has to take an order up when it's called on, and a waiting one has to go on
+// with it when it times out.
+pub spec fn Stage.should_act(self, prompt: Prompt) -> Bool {
+  if prompt is :timed_out { self is not :idle | :done(_) } else { self is :idle }
+}
+
 // Returns the outcome once every service's vote has been learned.
 pub fn decide(learned: [Vote?; 3]) -> Outcome? {
   claim (result is none) == any vote in learned { vote is none }

@@ -28,6 +28,15 @@ pub fn Proposer.ballot(self) -> Ballot { Ballot { round: @round, coordinator: @i
 
 pub fn Proposer.is_outbid(self) -> Bool { @ballot().is_before(@rival) }
 
+// What its open ballot needs of the acceptors next.
+pub spec fn Proposer.request(self) -> Message? {
+  match @phase {
+    :closed => none
+    :preparing(_) => :prepare(@ballot())
+    :proposing(vote) => :propose(Proposal { ballot: @ballot(), vote })
+  }
+}
+
 // Returns the request to send to the acceptors. It stays with an open ballot, so that answers add
 // up over several tries when many messages are lost, unless it's outbid and may outbid in turn.
 pub fn Proposer.pursue(edit self, may_outbid: Bool = false) -> Message {
