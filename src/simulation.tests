@@ -1,4 +1,5 @@
 import ./basket { Service }
+import ./drawn { Sketch }
 import ./parser
 import ./paxos
 
@@ -158,4 +159,87 @@ test "an order that can never finish backs off, even if a majority answered at f
   text = "coordinators {each(1, 2)}\n{shop}{alice}{outage}"
   expect finished(text).cluster.checkouts[0].outcome is none
   expect fates(text).size < 7000
+}
+
+// Which nodes and links are out, going by the scenario's lines alone.
+data Outages { down: Set<Node> = Set(), cuts: List<(Node, Node)> = [] }
+
+// Checks that the step could happen, and returns the node that may send mail in it.
+fn Outages.follow(edit self, step: Step) -> Node? {
+  match step {
+    :scripted(:place(_)) => if not @down.has(:storefront) { return :storefront }
+    :scripted(:crash(node)) => @down.add(node)
+    :scripted(:restart(node)) => if @down.swap_remove(node) { return node }
+    :scripted(:cut(a, b)) => @cuts.push((a, b))
+    :scripted(:mend(a, b)) => @cuts.retain(link => link != (a, b) and link != (b, a))
+    :timed_out(_, node) => {
+      expect not @down.has(node)
+      return node
+    }
+    :arrived(Parcel { from, envelope: Envelope { to, .. }, .. }, fate) => {
+      expect (fate is :link_cut) == (@cuts.has((from, to)) or @cuts.has((to, from)))
+      if fate is :delivered | :node_down { expect (fate is :node_down) == @down.has(to) }
+      if fate is :delivered { return to }
+    }
+  }
+
+  none
+}
+
+fn Simulation.nodes(self) -> List<Node> {
+  Service.all.map(each => Node.service(each))
+    + [Node.storefront]
+    + List.filled_by(@plan.coordinators, id => Node.coordinator(id))
+}
+
+fn Simulation.live_timers(self, order: Size, node: Node) -> Int {
+  timer: Pending = :timer(order, node, @hosts.get(node)?.crashes else 0)
+  @agenda.unordered().count(entry => entry.pending == timer)
+}
+
+test "a dead node hears and does nothing, and a live one that waits has one timer" (
+  sketch: Sketch,
+) {
+  var run = Simulation.new(sketch.plan("stop 600ms")), outages = Outages {}
+  loop {
+    (first_new, before) = (run.entries_made, run.now)
+    step = run.step() else break
+    actor = outages.follow(step)
+    expect before <= run.now <= 600
+    for entry in run.agenda.unordered() {
+      if entry.number >= first_new and entry.pending is :arrival(parcel) {
+        expect actor == parcel.from and entry.at > run.now
+      }
+    }
+
+    for order, timeline in run.timelines {
+      for node in run.nodes() {
+        if outages.down.has(node) {
+          if node is :coordinator(id) { expect run.cluster.checkouts[order].stages[id] == :idle }
+        } else if timeline.placed is not none and run.cluster.is_waiting(order, node) {
+          expect run.live_timers(order, node) == 1
+        }
+      }
+    }
+  }
+}
+
+// One coordinator and most acceptors are back after a second, with all of their links. Any other
+// node that's down then stays down.
+test "whoever is still running hears the outcome, whoever else is dead" (sketch: Sketch, last: u8) {
+  var ending = "at 1s restart coordinator-{last % sketch.coordinators + 1}\n"
+  for id in 0..=sketch.acceptors / 2 { ending.add("at 1s restart acceptor-{id + 1}\n") }
+  for a in sketch.nodes() {
+    for b in sketch.nodes() { ending.add("at 1s mend {a} {b}\n") }
+  }
+
+  var run = Simulation.new(sketch.plan("", ending)), outages = Outages {}
+  while run.step() is some(step) { _ = outages.follow(step) }
+  for id, order in run.cluster.checkouts {
+    expect outages.down.has(:storefront) or order.receipt is not none
+    for at, service in Service.all {
+      is_holding = run.cluster.services[at].records[id] is :holding(_)
+      expect outages.down.has(:service(service)) or not is_holding
+    }
+  }
 }
