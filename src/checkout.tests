@@ -67,3 +67,24 @@ test "a replacement commits if all three voted yes, and aborts if one vote is mi
   // The first coordinator does just as well, though replies reached it while it was idle.
   expect order.ask(each(0, 1)) == announcement(outcome)
 }
+
+test "a coordinator that's pressing goes back to probing when it hears that it's outbid" {
+  var order = Checkout.new(1, 2)
+
+  // Its first ballots are promised, but their proposals are lost.
+  for request in order.prompt(0, :asked, :service(:depot)) {
+    :vote(service, _, prepare) = request.body else panic("it asks the acceptor")
+    [reply] = order.acceptor_hears(0, service, 0, prepare) else panic("the acceptor answers")
+    :vote(_, _, promise) = reply.body else panic("it's a promise")
+    _ = order.coordinator_hears(0, :acceptor(0), service, promise)
+  }
+
+  proposals = order.prompt(0, :timed_out, :coordinator(0))
+  expect order.stages[0] == :pressing(64)
+
+  // A rival settles the votes, so the acceptor refuses one of those proposals when it does arrive.
+  expect order.ask(1) == announcement(:aborted)
+  expect order.pump(:coordinator(0), [proposals[each(0..3)]]).is_empty()
+  expect order.prompt(0, :timed_out, :coordinator(0)) == proposals
+  expect order.stages[0] == :probing(Set())
+}

@@ -1,3 +1,5 @@
+import ./mail
+
 fn one(name: Str) -> Goods { Map.of_pairs([(copy name, 1)]) }
 
 // Two orders that both want the only milk, courier and coupon.
@@ -39,4 +41,13 @@ test "a service calls on the next coordinator, and the abort frees the goods for
 
   cluster.run(1, :storefront, 0)
   expect cluster.checkouts[1].receipt == :committed
+}
+
+test "the storefront and the services go round the coordinators, from the order's first" {
+  (node, body) = each((Node.storefront, mail.Body.place), (Node.service(:depot), mail.Body.ask))
+  basket = [one("milk"), one("ana"), one("SAVE5")]
+  var cluster = Cluster.new(3, 3, basket, [Order { name: "a", basket, first_coordinator: 1 }])
+  for tries, id in [1, 2, 0, 1] {
+    expect cluster.try_again(0, node, tries) == [Envelope { to: :coordinator(id), body }]
+  }
 }

@@ -49,6 +49,30 @@ test "a network that loses everything is given up on" {
   expect finished("loss 100%\n{shop}{alice}").cluster.checkouts[0].outcome is none
 }
 
+// The times and fates of 2,000 orders' messages, which go to a dead coordinator at 0ms.
+// The storefront dies too, so that it doesn't try again.
+fn placements(weather: Str) -> List<(Int, Fate)> {
+  var text = "delay 10ms 20ms\n{weather}\nat 0ms crash coordinator-1\n"
+  for id in 0..2000 { text.add("at 0ms order o{id}: 1 milk, courier ana\n") }
+  var run = Simulation.new(parser.parse("{text}at 0ms crash storefront"))
+  var seen = List<(Int, Fate)>()
+  while run.step() is some(step) {
+    if step is :arrived(_, fate) { seen.push((run.now, fate)) }
+  }
+
+  seen
+}
+
+// A quarter of 2,000 is 500, and 80 either way is four standard deviations.
+test "messages are delayed, lost, repeated and late as often as the scenario says" {
+  expect Set.of(placements("").map(each => each.0)) == Set.of(List.filled_by(11, at => 10 + at))
+  expect 420 <= placements("loss 25%").count(each => each.1 is :lost) <= 580
+  expect 2420 <= placements("duplicates 25%").size <= 2580
+
+  late = placements("late 25%").map(each => each.0).filter(at => at > 20)
+  expect 420 <= late.size <= 580 and late.max() is some(latest) and 1900 < latest <= 2000
+}
+
 test "a run includes its stop time, and nothing later" {
   expect finished("stop 39ms\n{shop}{alice}").timelines[0].decided is none
   expect finished("stop 40ms\n{shop}{alice}").timelines[0].decided is not none
