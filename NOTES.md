@@ -13,6 +13,8 @@
    reached, every order gets an outcome, and every running service ends its hold. Spare
    coordinators don't keep that from happening.
 7. Once a vote is chosen, nothing that happens later changes what the report says under "chosen".
+8. A node acts on its own memory and on mail that was really sent to it. It never reads or changes
+   another node's memory, or reads what's recorded for the report.
 
 ## Other rules
 - The basket names its courier, and the desk only says whether that courier has room.

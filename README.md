@@ -68,13 +68,37 @@ or reordered messages, timeouts and crashes:
   only if it aborted, and then exactly what it held becomes free.
 - Free, held and used goods always add up to the starting stock, and none of them is negative.
 
-The proofs take a node's disk to be reliable. That a delivered vote or outcome was really sent is
-checked on every delivery, as the program runs.
+These are about each step that a node takes, on a message, a timeout or a crash:
+
+- It changes only that node's memory, and the records that are kept for the report. What the node
+  sends and remembers doesn't depend on another node's memory, or on those records.
+- A coordinator decides as soon as it has learned all three votes. It then sends the outcome to every
+  service and the storefront, and answers any of them that asks later, until it crashes.
+- An idle coordinator that's called on takes the order up. Then, and at each timeout until it decides
+  or crashes, it asks the service or every acceptor for each vote that it lacks.
+- A service that's asked sends its vote to every acceptor, unless it heard of the abort before it had
+  voted. An acceptor answers every request.
+
+And these are about a whole run:
+
+- It starts with the nodes, stock and orders of the scenario as that was read, with all of the stock
+  free. The nodes, the orders and the starting stock never change.
+- Every vote or outcome that's delivered was really sent, and every message goes to a node that exists
+  and has a rule for it. Votes and outcomes are also checked on delivery, as the program runs.
+
+The proofs take a node's disk to be reliable. They cover the steps that return, so they don't rule out
+a panic or running out of memory. They stop at the mail that a step returns, and don't say that it
+arrives, or that a timeout comes.
 
 ## What's only tested
 That orders do finish, with or without spare coordinators, and that an order with nothing against it
-commits, is only tested. So are the timeouts, the simulated network, reading scenarios and wording
-the report. src/audit.tests checks the rules in NOTES.md on random failures, from the messages alone.
+commits, is only tested. So are the timeouts, the simulated network, reading scenarios, the report and
+the exit codes. On scenarios with random failures:
+
+- src/audit.tests checks rules 1 to 7 in NOTES.md, from the messages.
+- src/report.tests compares the whole report, partway through runs too, with books of its own.
+- src/simulation.tests checks that a dead node hears and does nothing, that a cut link carries nothing,
+  and that the storefront and the services finish if they're running, whichever of them stay dead.
 
 A run keeps its history in memory. 100,000 generated orders take about 4 seconds and 600 MB. An order
 that can't finish costs about 100 times as much time, unless `stop` ends its retries early.
@@ -84,6 +108,7 @@ that can't finish costs about 100 times as much time, unless `stop` ends its ret
 |-|-|
 | acceptor, proposer, coordinator, participant | the rules that each kind of node follows |
 | agreement, checkout, cluster | those joined into one vote, one order and all orders, with the claims |
-| proofs/agreement | why only one vote can be chosen |
+| locality | the claims that each node keeps to its own memory |
+| proofs/agreement, proofs/checkout | why only one vote can be chosen, and why a coordinator keeps to its memory |
 | simulation, timeouts | the network and the clock |
 | parser, generator, report, narration, main | the command |

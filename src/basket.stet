@@ -5,7 +5,11 @@ pub type Service = depot | courier | promotion
 // How many there are of each name: units of an item, a courier's deliveries or a coupon's uses.
 pub type Goods = Map<Text, Size>
 
-pub fn amount(goods: Goods, name: Str) -> Size { goods.get(name) else 0 }
+pub fn amount(goods: Goods, name: Str) -> Size {
+  claim result == if goods.has(name) { goods[name] } else { 0 }
+
+  goods.get(name) else 0
+}
 
 // Each service's part, in the order of `Service.all`. The promotion service's may be empty.
 pub type Basket = [Goods; 3]

@@ -1,7 +1,7 @@
 // One order as the storefront, the coordinators and the acceptors remember it.
 //
 // Each method is one node's step. It reads only that node's memory, and returns the mail that the
-// node sends.
+// node sends. locality.stet proves that.
 import ./agreement { Agreement }
 import ./basket { Outcome, Service }
 import ./coordinator { Prompt, Stage }

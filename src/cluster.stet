@@ -1,5 +1,5 @@
 // Every node's memory of every order. This hands each message or timeout to the rules of the node
-// that it's for. The caller plays the network and the clock, and the claims hold whatever it does.
+// that it's for. The caller plays the network and the clock, and may do anything but make up mail.
 import ./agreement
 import ./basket { Goods, Order, Outcome, Service }
 import ./checkout { Checkout }
