@@ -163,7 +163,6 @@ pub fn Checkout.cast(edit self, service: Service, vote: Vote, asker: Size) -> Li
   claim result == to_acceptors(@acceptor_count(), service, asker, paxos.own_proposal(vote))
 
   message = @votes[Int(service)].cast(vote)
-  proof all_votes_are_sound(@votes)
   to_acceptors(@acceptor_count(), service, asker, message)
 }
 

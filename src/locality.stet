@@ -55,22 +55,15 @@ pub fn delivery_is_local(
   proof if envelope.to is :coordinator(me) {
     if envelope.body is :vote(service, _, message) {
       checkout.reply_is_local(was_a, was_b, me, from, service, message)
-      prove checkout.look_same(a.checkouts[id], b.checkouts[id], :coordinator(me))
-      prove sent_in_a == sent_in_b
     } else if envelope.body is :place {
       checkout.prompt_is_local(was_a, was_b, me, :placed, from)
-      prove checkout.look_same(a.checkouts[id], b.checkouts[id], :coordinator(me))
-      prove sent_in_a == sent_in_b
     } else {
       checkout.prompt_is_local(was_a, was_b, me, :asked, from)
-      prove checkout.look_same(a.checkouts[id], b.checkouts[id], :coordinator(me))
-      prove sent_in_a == sent_in_b
     }
   }
 
   prove if envelope.to is :acceptor(_) { is_alike }
-  prove if envelope.to is :service(_) { is_alike } by { cases envelope.body }
-  prove if envelope.to is :storefront { is_alike }
+  prove if envelope.to is :service(_) { is_alike }
   proof_only(sent_in_a == sent_in_b and look_same(a, b, id, envelope.to))
 }
 

@@ -242,6 +242,7 @@ proof fn backers_grow(
       and has_majority(was, was_sent, proposal) == (2 * backers(was, was_sent, proposal) > was.size)
       and has_majority(now, sent, proposal) == (2 * backers(now, sent, proposal) > now.size)
   } by {
+    // The two counts can only differ at the acceptor that sent it.
     if message is :accepted(id, _) {
       count_differs_at(
         now,
