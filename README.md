@@ -92,8 +92,9 @@ arrives, or that a timeout comes.
 
 ## What's only tested
 That orders do finish, with or without spare coordinators, and that an order with nothing against it
-commits, is only tested. So are the timeouts, the simulated network, reading scenarios, the report and
-the exit codes. On scenarios with random failures:
+commits, is only tested. So is that a coordinator gets to learn a vote once a majority answers it, and
+so are the timeouts, the simulated network, reading scenarios, the report and the exit codes. On
+scenarios with random failures:
 
 - src/audit.tests checks rules 1 to 7 in NOTES.md, from the messages.
 - src/report.tests compares the whole report, partway through runs too, with books of its own.

@@ -44,6 +44,7 @@ pub type Checkout {
   claim every method { upholds(old self, self) }
   claim every method { @has_nodes((old self).acceptor_count(), (old @stages).size) }
   claim every method { keeps_messages(old self, self) }
+  claim every method except [crash] { keeps_coordinators(old self, self) }
 
 pub fn Checkout.acceptor_count(self) -> Size { @votes[0].acceptors.size }
 
@@ -77,6 +78,17 @@ pub spec fn announces_decisions(was: Checkout, now: Checkout, outbox: [Envelope]
       mail.announces(outbox, outcome)
     }
   }) and if was.outcome is none and now.outcome is some(outcome) { mail.announces(outbox, outcome) }
+}
+
+// No coordinator has dropped the order, or gone back on its decision.
+pub spec fn keeps_coordinators(was: Checkout, now: Checkout) -> Bool {
+  every id, before in was.stages {
+    now.stages.get(id) is some(stage) and match before {
+      :idle => true
+      :done(_) => stage == before
+      else => stage is not :idle
+    }
+  }
 }
 
 // Whether this could be in the network: it's a kind of mail that its sender sends to its recipient,

@@ -36,6 +36,11 @@ pub type Cluster {
   claim every method { has_same_setup(old self, self) }
   claim every method { keeps_mail_genuine(old self, self) }
 
+  // Only a crash makes a coordinator drop an order, or forget its outcome.
+  claim every method except [forget] {
+    every id, was in old @checkouts { checkout.keeps_coordinators(was, @checkouts[id]) }
+  }
+
 // Neither an outcome nor a chosen vote has been overturned.
 pub spec fn upholds(was: Cluster, now: Cluster) -> Bool {
   now.checkouts.size == was.checkouts.size
