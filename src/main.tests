@@ -76,6 +76,21 @@ test "each way for an order to be unfinished is named" with scenarios {
   })
 }
 
+test "an order that's due while the storefront is down isn't placed yet" with scenarios {
+  input = "{shop}at 0ms crash storefront\n{alice}"
+  expected = """
+         0ms  storefront crashes
+         0ms  alice: due, but the storefront is down
+
+    order alice: not placed yet
+
+    """
+  with_tool(() => {
+    result = run_command("run --trace", input: input)
+    expect result.exit_code == 1 and result.stdout.starts_with(expected)
+  })
+}
+
 test "the depot says what it's short of" with scenarios {
   with_tool(() => {
     result = run_command("run", input: "{shop}at 0ms order bob: 1 milk, 7 eggs, courier ana")
