@@ -2,7 +2,7 @@
 import ./basket { Outcome }
 import ./drawn { Sketch }
 import ./race { Race }
-import ./scenario { Scenario }
+import ./scenario { Event, Scenario }
 import ./simulation { Parcel, Step }
 
 // One service's part of one order.
@@ -14,13 +14,14 @@ data Line {
 }
 
 data Page {
+  is_due: Bool = false,
   is_placed: Bool = false,
   decision: Text? = none,
   has_receipt: Bool = false,
   lines: [Line; 3] = [Line {}, Line {}, Line {}],
 }
 
-data Books { plan: Scenario, pages: List<Page> }
+data Books { plan: Scenario, pages: List<Page>, is_storefront_up: Bool = true }
 
 type Status = untouched | held | used | released
 
@@ -48,7 +49,7 @@ fn Books.free(self, at: Size, name: Str) -> Int {
 }
 
 fn Books.note(edit self, run: Simulation, step: Step) {
-  if step is :scripted(:place(id)) { @pages[id].is_placed = true }
+  if step is :scripted(event) { @note_event(event) }
   :arrived(Parcel { order: id, envelope, .. }, :delivered) = step else return
   match (envelope.to, envelope.body) {
     (:service(service), :check(_)) => @note_check(id, Int(service), run.now)
@@ -67,6 +68,18 @@ fn Books.note(edit self, run: Simulation, step: Step) {
     }
     else => panic("no node sends this")
   }
+}
+
+fn Books.note_event(edit self, event: Event) {
+  match event {
+    :place(id) => @pages[id].is_due = true
+    :crash(:storefront) => @is_storefront_up = false
+    :restart(:storefront) => @is_storefront_up = true
+    else => {}
+  }
+
+  if not @is_storefront_up { return }
+  for edit page in @pages { page.is_placed = page.is_due }
 }
 
 fn Books.note_check(edit self, id: Size, at: Size, now: Int) {

@@ -1,5 +1,6 @@
 import ./basket { Service }
 import ./drawn { Sketch }
+import ./narration
 import ./parser
 import ./paxos
 
@@ -244,6 +245,24 @@ test "a dead node hears and does nothing, and a live one that waits has one time
           expect run.live_timers(order, node) == 1
         }
       }
+    }
+  }
+}
+
+test "an order is placed when the storefront first sends it, and is never said to be sooner" (
+  sketch: Sketch,
+) {
+  var run = Simulation.new(sketch.plan("stop 600ms"))
+  var first_sent: List<Int?> = List.filled(run.timelines.size, none)
+  while run.step() is some(step) {
+    for entry in run.agenda.unordered() {
+      :arrival(Parcel { order, from: :storefront, .. }) = entry.pending else continue
+      if first_sent[order] is none { first_sent[order] = run.now }
+    }
+
+    expect run.timelines.map(timeline => timeline.placed) == first_sent
+    if step is :scripted(:place(order)) {
+      expect narration.line(run, step).ends_with(": placed\n") == (first_sent[order] is not none)
     }
   }
 }
