@@ -7,6 +7,8 @@ import ./simulation { Fate, Simulation, Step }
 pub fn line(run: Simulation, step: Step) -> Text {
   orders = run.cluster.orders
   what: Text = match step {
+    :scripted(:place(order)) if run.timelines[order].placed is none =>
+      "{orders[order].name}: due, but the storefront is down"
     :scripted(:place(order)) => "{orders[order].name}: placed"
     :scripted(:crash(node)) => "{node.label()} crashes"
     :scripted(:restart(node)) => "{node.label()} restarts"

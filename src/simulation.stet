@@ -99,7 +99,6 @@ pub fn Simulation.step(edit self) -> Step? {
 fn Simulation.apply(edit self, event: Event) {
   match event {
     :place(order) => {
-      @timelines[order].placed = @now
       @host(:storefront).tries[order] = 0
       if @host(:storefront).is_up { @try_again(order, :storefront) }
     }
@@ -160,6 +159,7 @@ fn Simulation.end_waiting(edit self, order: Size, node: Node) {
 
 fn Simulation.try_again(edit self, order: Size, node: Node) {
   tries = @host(node).tries[order]
+  if node is :storefront and tries == 0 { @timelines[order].placed = @now }
   outbox = @cluster.try_again(order, node, tries)
   @send(order, node, outbox)
   @host(node).tries[order] = tries + 1
