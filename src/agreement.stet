@@ -157,7 +157,7 @@ pub fn Agreement.deliver_to_coordinator(edit self, id: Size, message: Message) -
   }
 
   proposal = try outgoing
-  proof if message is :promise(promise) and (old @proposers)[id].phase is :preparing(promises) {
+  proof if message is :promise(promise) and (old @proposers)[id].phase is :preparing(promises, _) {
     spec majority = promises.with_item_at(promise.acceptor, promise)
     proposal_is_safe(@acceptors, @sent, majority, proposer.latest_accepted(majority), proposal)
   }

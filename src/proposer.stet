@@ -5,7 +5,7 @@ import ./paxos { Ballot, Message, Promise, Proposal, Vote }
 // How far a coordinator's latest ballot has come.
 pub type Phase =
   | closed
-  | preparing(List<Promise?>)  // Each acceptor's promise, once it has come.
+  | preparing(List<Promise?>, count: Size)  // Each acceptor's promise, and how many have come.
   | proposing(Vote)
 
 pub type Proposer {
@@ -17,6 +17,7 @@ pub type Proposer {
   pub readonly rival: Ballot = paxos.own_ballot,  // The latest that it has been refused for.
   // The latest that each acceptor is known to have accepted.
   pub readonly accepted: List<Proposal?>,
+  pub readonly counts: Map<Proposal, Int> = Map(),  // How often each proposal is in `accepted`.
   pub readonly learned: Vote? = none,
 }
 
@@ -32,7 +33,7 @@ pub fn Proposer.is_outbid(self) -> Bool { @ballot().is_before(@rival) }
 pub spec fn Proposer.request(self) -> Message? {
   match @phase {
     :closed => none
-    :preparing(_) => :prepare(@ballot())
+    :preparing(_, _) => :prepare(@ballot())
     :proposing(vote) => :propose(Proposal { ballot: @ballot(), vote })
   }
 }
@@ -42,14 +43,14 @@ pub spec fn Proposer.request(self) -> Message? {
 pub fn Proposer.pursue(edit self, may_outbid: Bool = false) -> Message {
   if not (may_outbid and @is_outbid()) {
     match @phase {
-      :preparing(_) => return :prepare(@ballot())
+      :preparing(_, _) => return :prepare(@ballot())
       :proposing(vote) => return :propose(Proposal { ballot: @ballot(), vote })
       :closed => {}
     }
   }
 
   @round = max(@round, @rival.round) + 1
-  @phase = :preparing(List.filled(@accepted.size, none))
+  @phase = :preparing(List.filled(@accepted.size, none), 0)
   :prepare(@ballot())
 }
 
@@ -72,6 +73,7 @@ pub spec fn Proposer.is_restart_of(self, was: Proposer) -> Bool {
     and @phase is :closed
     and @rival == paxos.own_ballot
     and @learned is none
+    and identical(@counts, Map())
     and @accepted == List.filled(was.accepted.size, none)
 }
 
@@ -81,9 +83,10 @@ pub fn Proposer.crash(edit self) {
 
 fn Proposer.note_promise(edit self, promise: Promise) -> Proposal? {
   if promise.ballot != @ballot() { return none }
-  :preparing(promises) = edit @phase else return none
+  :preparing(promises, count) = edit @phase else return none
+  if promises[promise.acceptor] is none { count += 1 }
   promises[promise.acceptor] = promise
-  if not paxos.is_majority(promises.count(each => each is not none), promises.size) { return none }
+  if not paxos.is_majority(count, promises.size) { return none }
 
   // The latest vote that this majority has accepted may have been chosen, so it has to be kept. If
   // there's none, the service's vote can no longer be chosen in its own ballot, and it counts as
@@ -94,11 +97,14 @@ fn Proposer.note_promise(edit self, promise: Promise) -> Proposal? {
 }
 
 fn Proposer.note_accepted(edit self, acceptor: Size, proposal: Proposal) {
-  if @accepted[acceptor] is some(known) and proposal.ballot.is_before(known.ballot) { return }
-  @accepted[acceptor] = proposal
-  if paxos.is_majority(@accepted.count(each => each == proposal), @accepted.size) {
-    @learned = proposal.vote
+  if @accepted[acceptor] is some(known) {
+    if proposal.ballot.is_before(known.ballot) { return }
+    @counts[known] -= 1
   }
+
+  @accepted[acceptor] = proposal
+  @counts.increment(proposal)
+  if paxos.is_majority(@counts[proposal], @accepted.size) { @learned = proposal.vote }
 }
 
 // `latest` is the proposal with the latest ballot that these promises report, or none if they

@@ -9,8 +9,13 @@ spec fn is_well_formed(acceptors: [Acceptor], proposers: [Proposer]) -> Bool {
   (every id, each in acceptors { each.id == id }) and every id, each in proposers {
     each.id == id
       and each.accepted.size == acceptors.size
-      and if each.phase is :preparing(promises) {
-        promises.size == acceptors.size and each.round > 0
+      and (every proposal: Proposal {
+        (each.counts.get(proposal) else 0) == each.accepted.count(known => known == proposal)
+      })
+      and if each.phase is :preparing(promises, count) {
+        promises.size == acceptors.size
+          and count == promises.count(promise => promise is not none)
+          and each.round > 0
       }
   }
 }
@@ -71,7 +76,7 @@ spec fn proposers_heard(proposers: [Proposer], sent: Set<Message>) -> Bool {
   every each in proposers {
     were_accepted(each.accepted, sent) and match each.phase {
       :closed => true
-      :preparing(promises) => were_promised(promises, each.ballot(), sent)
+      :preparing(promises, _) => were_promised(promises, each.ballot(), sent)
       :proposing(vote) => sent.has(:propose(Proposal { ballot: each.ballot(), vote }))
     }
   }
@@ -88,7 +93,7 @@ spec fn ballots_are_owned(own_vote: Vote?, proposers: [Proposer], sent: Set<Mess
       } else {
         owner < proposers.size
           and round <= proposers[owner].round
-          and (round < proposers[owner].round or proposers[owner].phase is not :preparing(_))
+          and (round < proposers[owner].round or proposers[owner].phase is not :preparing(_, _))
       }
     }
   }
