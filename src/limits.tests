@@ -21,3 +21,9 @@ test "a takeover with the most acceptors is quick" {
   scenario = "acceptors 65535\n{one_order}at 15ms crash coordinator-1"
   expect settles(scenario, tasks.Limits { cpu: :total(10s) })
 }
+
+test "an order with the most acceptors and the most coordinators fits in memory" {
+  set_time_limit(120s)
+  scenario = "acceptors 65535\ncoordinators 65535\n{one_order}at 15ms crash coordinator-1"
+  expect settles(scenario, tasks.Limits { memory: 512 << 20 })
+}
