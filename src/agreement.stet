@@ -156,8 +156,9 @@ pub fn Agreement.deliver_to_coordinator(edit self, id: Size, message: Message) -
   claim result is none or @proposers[id].learned == (old @proposers)[id].learned
 
   outgoing = @proposers[id].receive(message)
-  proof if message is :accepted(_, heard) {
-    tally_is_majority(@acceptors, @sent, @proposers[id].accepted, heard)
+  proof if message is :accepted(acceptor, heard) {
+    counts_move((old @proposers)[id], @proposers[id], acceptor)
+    tally_is_majority(@acceptors, @sent, @proposers[id], heard)
   }
 
   proposal = try outgoing

@@ -10,20 +10,19 @@ pub type Phase =
 
 pub type Proposer {
   pub readonly id: Size,
+  pub readonly acceptor_count: Size,
   // The round of the last ballot that it opened. Only this is on disk, so that a coordinator that
   // has restarted can't propose a second vote in the same ballot.
   pub readonly round: Size = 0,
   pub readonly phase: Phase = :closed,
   pub readonly rival: Ballot = paxos.own_ballot,  // The latest that it has been refused for.
   // The latest that each acceptor is known to have accepted.
-  pub readonly accepted: List<Proposal?>,
+  pub readonly accepted: Map<Size, Proposal> = Map(),
   pub readonly counts: Map<Proposal, Int> = Map(),  // How often each proposal is in `accepted`.
   pub readonly learned: Vote? = none,
 }
 
-pub fn Proposer.new(id: Size, acceptors: Size) -> Proposer {
-  Proposer { id, accepted: List.filled(acceptors, none) }
-}
+pub fn Proposer.new(id: Size, acceptor_count: Size) -> Proposer { Proposer { id, acceptor_count } }
 
 pub fn Proposer.ballot(self) -> Ballot { Ballot { round: @round, coordinator: @id } }
 
@@ -50,7 +49,7 @@ pub fn Proposer.pursue(edit self, may_outbid: Bool = false) -> Message {
   }
 
   @round = max(@round, @rival.round) + 1
-  @phase = :preparing(List.filled(@accepted.size, none), 0)
+  @phase = :preparing(List.filled(@acceptor_count, none), 0)
   :prepare(@ballot())
 }
 
@@ -69,16 +68,17 @@ pub fn Proposer.receive(edit self, message: Message) -> Proposal? {
 // It has kept its last round, and knows nothing else.
 pub spec fn Proposer.is_restart_of(self, was: Proposer) -> Bool {
   @id == was.id
+    and @acceptor_count == was.acceptor_count
     and @round == was.round
     and @phase is :closed
     and @rival == paxos.own_ballot
     and @learned is none
+    and identical(@accepted, Map())
     and identical(@counts, Map())
-    and @accepted == List.filled(was.accepted.size, none)
 }
 
 pub fn Proposer.crash(edit self) {
-  self = Proposer { ..Proposer.new(@id, @accepted.size), round: @round }
+  self = Proposer { ..Proposer.new(@id, @acceptor_count), round: @round }
 }
 
 fn Proposer.note_promise(edit self, promise: Promise) -> Proposal? {
@@ -97,14 +97,14 @@ fn Proposer.note_promise(edit self, promise: Promise) -> Proposal? {
 }
 
 fn Proposer.note_accepted(edit self, acceptor: Size, proposal: Proposal) {
-  if @accepted[acceptor] is some(known) {
+  if @accepted.get(acceptor) is some(known) {
     if proposal.ballot.is_before(known.ballot) { return }
     @counts[known] -= 1
   }
 
   @accepted[acceptor] = proposal
   @counts.increment(proposal)
-  if paxos.is_majority(@counts[proposal], @accepted.size) { @learned = proposal.vote }
+  if paxos.is_majority(@counts[proposal], @acceptor_count) { @learned = proposal.vote }
 }
 
 // `latest` is the proposal with the latest ballot that these promises report, or none if they

@@ -8,15 +8,20 @@ part of agreement
 spec fn is_well_formed(acceptors: [Acceptor], proposers: [Proposer]) -> Bool {
   (every id, each in acceptors { each.id == id }) and every id, each in proposers {
     each.id == id
-      and each.accepted.size == acceptors.size
-      and (every proposal: Proposal {
-        (each.counts.get(proposal) else 0) == each.accepted.count(known => known == proposal)
-      })
+      and each.acceptor_count == acceptors.size
+      and counts_are_right(each)
       and if each.phase is :preparing(promises, count) {
         promises.size == acceptors.size
           and count == promises.count(promise => promise is not none)
           and each.round > 0
       }
+  }
+}
+
+spec fn counts_are_right(each: Proposer) -> Bool {
+  every proposal: Proposal {
+    (each.counts.get(proposal) else 0)
+      == range_list(0, each.acceptor_count).count(id => each.accepted.get(id) == proposal)
   }
 }
 
@@ -57,9 +62,9 @@ spec fn promises_are_kept(acceptors: [Acceptor], sent: Set<Message>) -> Bool {
   }
 }
 
-spec fn were_accepted(accepted: [Proposal?], sent: Set<Message>) -> Bool {
+spec fn were_accepted(accepted: Map<Size, Proposal>, sent: Set<Message>) -> Bool {
   every id: Size {
-    if id < accepted.size and accepted[id] is some(proposal) { sent.has(:accepted(id, proposal)) }
+    if accepted.get(id) is some(proposal) { sent.has(:accepted(id, proposal)) }
   }
 }
 
@@ -259,23 +264,45 @@ proof fn backers_grow(
   }
 }
 
+// One acceptor's answer moves a coordinator's counts by that acceptor alone.
+proof fn counts_move(was: Proposer, now: Proposer, acceptor: Size) {
+  require acceptor < was.acceptor_count
+  require every id: Size {
+    id == acceptor or now.accepted.get(id) == was.accepted.get(id)
+  }
+
+  claim every proposal: Proposal {
+    spec ids = range_list(0, was.acceptor_count)
+    ids.count(id => was.accepted.get(id) == proposal) - Int(was.accepted.get(acceptor) == proposal)
+      == ids.count(id => now.accepted.get(id) == proposal)
+        - Int(now.accepted.get(acceptor) == proposal)
+  } by {
+    count_differs_at(
+      range_list(0, was.acceptor_count),
+      acceptor,
+      id => was.accepted.get(id) == proposal,
+      id => now.accepted.get(id) == proposal,
+    )
+  }
+}
+
 // A majority in a coordinator's tally is a real one.
 proof fn tally_is_majority(
   acceptors: [Acceptor],
   sent: Set<Message>,
-  accepted: [Proposal?],
+  heard: Proposer,
   proposal: Proposal,
 ) {
-  require accepted.size == acceptors.size, were_accepted(accepted, sent)
-  require every id, each in acceptors { each.id == id }
+  require heard.acceptor_count == acceptors.size, counts_are_right(heard)
+  require were_accepted(heard.accepted, sent), every id, each in acceptors { each.id == id }
 
-  claim if 2 * accepted.count(each => each == proposal) > accepted.size {
+  claim if 2 * (heard.counts.get(proposal) else 0) > acceptors.size {
     is_chosen_by(acceptors, sent, proposal.vote)
   }
 
   count_is_at_most(
-    accepted,
-    each => each == proposal,
+    range_list(0, heard.acceptor_count),
+    id => heard.accepted.get(id) == proposal,
     acceptors,
     each => sent.has(:accepted(each.id, proposal)),
   )
