@@ -91,3 +91,8 @@ test "a time that's negative, too fine or too far off is refused" {
   word = each("-1s", "1500us", "5", "soon", "366d", "99999999999999999999d")
   expect complaint("stop {word}").starts_with("1: expected a time")
 }
+
+test "a file whose lines end in CR alone isn't read as one long comment" {
+  text = "# A shop.\ritem milk 1\rcourier ana 1\rat 0ms order alice: 1 milk, courier ana\r"
+  expect complaint(text) == "1: the line has a control character"
+}
