@@ -96,3 +96,15 @@ test "a file whose lines end in CR alone isn't read as one long comment" {
   text = "# A shop.\ritem milk 1\rcourier ana 1\rat 0ms order alice: 1 milk, courier ana\r"
   expect complaint(text) == "1: the line has a control character"
 }
+
+// These are all of Unicode's line breaks. An editor may show what follows one on a line of its own.
+test "whatever ends a line, the next statement is read or the scenario is refused" {
+  first = each("", "#", "# A comment.", "seed 2", "seed 2  # A comment.")
+  ending = each("\n", "\r\n", "\r", "\u{b}", "\u{c}", "\u{85}", "\u{2028}", "\u{2029}")
+  plan = parse("{first}{ending}item milk 1{ending}") catch e {
+    expect e.line == 1 and not ending.ends_with("\n")
+    return
+  }
+
+  expect plan.stock[0] == goods("milk", 1)
+}
