@@ -18,7 +18,7 @@ type Parser {
 pub fn parse(text: Str) -> Scenario {
   var parser = Parser {}
   for index, line in text.trim_prefix("\u{feff}").lines() {
-    parser.read_line(line.cut('#').0) catch problem {
+    parser.read_line(line) catch problem {
       fail Mistake { line: index + 1, message: problem.message }
     }
   }
@@ -27,11 +27,14 @@ pub fn parse(text: Str) -> Scenario {
 }
 
 fn Parser.read_line(edit self, line: Str) {
-  if line.chars.any(c => c != '\t' and c.is_unsafe_to_print()) {
+  // A comment may hold anything but a line break, which would hide the statements after it.
+  statement = line.cut('#').0
+  if statement.chars.any(c => c != '\t' and c.is_unsafe_to_print())
+      or line.chars.any(c => c is '\r' | '\u{b}' | '\u{c}' | '\u{85}' | '\u{2028}' | '\u{2029}') {
     fail Problem { message: "the line has a control character" }
   }
 
-  (head, parts) = line.cut(':')
+  (head, parts) = statement.cut(':')
   words = head.words().list()
   match (words, parts) {
     ([], none) => {}

@@ -50,6 +50,7 @@ test "failures name their nodes" {
 }
 
 expect parse("\u{feff}\r\n# Nothing.\r\n") == Scenario {}
+expect parse("#\tA comment may change direction: \u{200f}") == Scenario {}
 
 fn complaint(text: Str) -> Text {
   _ = parse(text) catch e { return "{e.line}: {e.message}" }
