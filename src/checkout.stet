@@ -92,6 +92,13 @@ pub spec fn keeps_coordinators(was: Checkout, now: Checkout) -> Bool {
   }
 }
 
+// The coordinator has forgotten everything but its last ballot numbers.
+pub spec fn has_restarted(was: Checkout, now: Checkout, id: Size) -> Bool {
+  now.stages[id] is :idle and every at, vote in now.votes {
+    vote.proposers[id].is_restart_of(was.votes[at].proposers[id])
+  }
+}
+
 // Whether this could be in the network: it's a kind of mail that its sender sends to its recipient,
 // both of those exist, and any vote or outcome in it was really sent.
 pub spec fn Checkout.is_genuine(self, from: Node, envelope: Envelope) -> Bool {
@@ -269,12 +276,7 @@ pub fn Checkout.storefront_hears(edit self, outcome: Outcome) {
 
 pub fn Checkout.crash(edit self, id: Size) {
   claim changes_only(old self, self, :coordinator(id))
-
-  // It forgets everything but its last ballot numbers.
-  claim @stages[id] is :idle
-  claim every at, vote in @votes {
-    vote.proposers[id].is_restart_of((old @votes)[at].proposers[id])
-  }
+  claim has_restarted(old self, self, id)
 
   for edit vote in @votes { vote.crash(id) }
   @stages[id] = :idle

@@ -263,6 +263,11 @@ pub fn Cluster.try_again(edit self, id: Size, node: Node, tries: Size) -> List<E
 // A node loses what it had in memory about order `id`. Only a coordinator keeps anything there.
 pub fn Cluster.forget(edit self, id: Size, node: Node) {
   claim if id < @orders.size { changes_only(old self, self, id, node) }
+  claim if node is :coordinator(me) {
+    checkout.has_restarted((old @checkouts)[id], @checkouts[id], me)
+  } else {
+    identical(self, old self)
+  }
 
   if node is :coordinator(me) { @checkouts[id].crash(me) }
 }
