@@ -37,6 +37,9 @@ pub type Cluster {
   claim every method { has_same_setup(old self, self) }
   claim every method { keeps_mail_genuine(old self, self) }
 
+  // Goods that were used or released are never held again, and a receipt is never lost.
+  claim every method { keeps_endings(old self, self) }
+
   // Only a crash makes a coordinator drop an order, or forget its outcome.
   claim every method except [forget] {
     every id, was in old @checkouts { checkout.keeps_coordinators(was, @checkouts[id]) }
@@ -46,6 +49,18 @@ pub type Cluster {
 pub spec fn upholds(was: Cluster, now: Cluster) -> Bool {
   now.checkouts.size == was.checkouts.size
     and every id, before in was.checkouts { checkout.upholds(before, now.checkouts[id]) }
+}
+
+// The storefront and each service stay as they are with every order that they've finished.
+pub spec fn keeps_endings(was: Cluster, now: Cluster) -> Bool {
+  (every id, before in was.checkouts {
+    before.receipt is none or now.checkouts[id].receipt == before.receipt
+  })
+    and every at in 0..3 {
+      every id, before in was.services[at].records {
+        before is :unasked | :holding(_) or identical(now.services[at].records[id], before)
+      }
+    }
 }
 
 pub spec fn Cluster.is_genuine(self, id: Size, from: Node, envelope: Envelope) -> Bool {
