@@ -91,6 +91,14 @@ pub spec fn Cluster.is_set_up_with(
     and every each in @checkouts { each.has_nodes(acceptors, coordinators) }
 }
 
+// Nothing has happened yet, so all of the stock is free.
+pub spec fn Cluster.is_fresh(self) -> Bool {
+  (every each in @checkouts { each.is_fresh() }) and every service in @services {
+    identical(service.free, service.stock)
+      and every record in service.records { record is :unasked }
+  }
+}
+
 pub spec fn has_same_setup(a: Cluster, b: Cluster) -> Bool {
   identical(a.orders, b.orders)
     and (every at in 0..3 { identical(a.services[at].stock, b.services[at].stock) })
@@ -126,13 +134,7 @@ pub fn Cluster.new(
   orders: [Order],
 ) -> Cluster {
   claim result.is_set_up_with(acceptors, coordinators, stock, orders)
-
-  // Nothing has happened yet, so all of the stock is free.
-  claim every each in result.checkouts { each.is_fresh() }
-  claim every service in result.services {
-    identical(service.free, service.stock)
-      and every record in service.records { record is :unasked }
-  }
+  claim result.is_fresh()
 
   Cluster {
     orders,

@@ -60,7 +60,7 @@ spec fn is_genuine(nodes: Cluster, pending: Pending) -> Bool {
 }
 
 pub fn Simulation.new(plan: Scenario) -> Simulation {
-  claim identical(result.plan, plan)
+  claim identical(result.plan, plan) and result.cluster.is_fresh()
 
   var run = Simulation {
     plan,
