@@ -21,7 +21,8 @@ first happened in that coordinator's ballot, and not in the service's own. `--tr
 message, timeout and failure, and `--seed N` gives other luck. `generate` makes up a scenario.
 
 `run` exits with 0 if every order finished, whether it committed or aborted, with 1 if the storefront
-or any goods are left waiting, with 2 for bad input, and with 3 if output was lost.
+or any goods are left waiting, with 2 for bad input, and with 3 if output was lost. If its reader
+stops early, as `head` does, it ends quietly with 141.
 
 A run gives up at its stop time, and enough loss can leave an order waiting then, even though a
 coordinator and a majority of the acceptors can be reached. With three of five acceptors up, that

@@ -34,5 +34,11 @@ if [ -w /dev/full ]; then
   expect_exit 3 sh -c '"$PROGRAM" run shop > /dev/full'
 fi
 
+# The trace is far longer than a pipe holds, so its reader is gone before it ends.
+"$PROGRAM" generate --orders 1000 > busy
+{ "$PROGRAM" run --trace busy 2> err || echo "exit $?" > out; } | head -n 1 > /dev/null
+expect_text out 'exit 141'
+[ ! -s err ]
+
 expect_exit 0 "$PROGRAM" --help
 expect_text out usage
