@@ -2,7 +2,6 @@
 //
 // The methods are the steps that the network and the clock can cause, in any order. A message that
 // has been sent can be delivered to any node, any number of times, or never.
-import cost
 import ./acceptor { Acceptor }
 import ./paxos { Message, Promise, Proposal, Vote }
 import ./proposer { Proposer }
@@ -96,9 +95,6 @@ pub proof fn one_vote_is_chosen(agreement: Agreement) {
 pub fn Agreement.new(acceptors: Size, coordinators: Size) -> Agreement {
   claim result.acceptors.size == acceptors and result.proposers.size == coordinators
   claim result.own_vote is none and result.sent.is_empty() and result.chosen() is none
-
-  // Each node adds to a vote's memory, and each pair of them doesn't.
-  claim cost.memory() <= 2000 * (1 + acceptors + coordinators)
 
   Agreement {
     acceptors: List.filled_by(acceptors, id => Acceptor.new(id)),

@@ -2,7 +2,6 @@
 //
 // Each method is one node's step. It reads only that node's memory, and returns the mail that the
 // node sends. locality.stet proves that.
-import cost
 import ./agreement { Agreement }
 import ./basket { Outcome, Service }
 import ./coordinator { Prompt, Stage }
@@ -168,9 +167,6 @@ pub spec fn Checkout.chases_missing_votes(self, id: Size, outbox: [Envelope]) ->
 
 pub fn Checkout.new(acceptors: Size, coordinators: Size) -> Checkout {
   claim result.has_nodes(acceptors, coordinators) and result.is_fresh()
-
-  // Each node adds to an order's memory, and each pair of them doesn't.
-  claim cost.memory() <= 8000 * (1 + acceptors + coordinators)
 
   fresh = Agreement.new(acceptors, coordinators)
   Checkout { votes: [fresh, fresh, fresh], stages: List.filled(coordinators, :idle) }

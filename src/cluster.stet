@@ -1,6 +1,5 @@
 // Every node's memory of every order. This hands each message or timeout to the rules of the node
 // that it's for. The caller plays the network and the clock, and may do anything but make up mail.
-import cost
 import ./agreement
 import ./basket { Goods, Order, Outcome, Service }
 import ./checkout { Checkout }
@@ -212,10 +211,6 @@ pub fn Cluster.deliver(edit self, id: Size, from: Node, envelope: Envelope) -> L
       and result[0].body is :vote(about, _, _)
       and about == service
   }
-
-  // A vote takes a few messages for each acceptor. So that its cost doesn't grow with their square,
-  // the work for one message depends only on how much mail it leads to.
-  claim if envelope.body is :vote(_, _, _) { cost.steps() <= 100 * (1 + result.size) }
 
   match (envelope.to, envelope.body) {
     (:coordinator(me), :place) => @checkouts[id].prompt(me, :placed, from)

@@ -27,3 +27,17 @@ test "an order with the most acceptors and the most coordinators fits in memory"
   scenario = "acceptors 65535\ncoordinators 65535\n{one_order}at 15ms crash coordinator-1"
   expect settles(scenario, tasks.Limits { memory: 512 << 20 })
 }
+
+// Anything that's done or kept for each pair of nodes or orders would go far over these limits.
+test "a run's time and memory are in proportion to its orders times its nodes" {
+  set_time_limit(120s)
+  (acceptors, coordinators, orders) =
+    each((8000, 2, 1), (3, 8000, 1), (2000, 2000, 1), (3, 2, 2000))
+  trouble = each("", "duplicates 50%", "at 0ms crash depot", "at 15ms crash coordinator-1")
+  var scenario = "acceptors {acceptors}\ncoordinators {coordinators}\n{trouble}\n"
+  scenario.add("item milk {orders}\ncourier ana {orders}\n")
+  for id in 0..orders { scenario.add("at 0ms order o{id}: 1 milk, courier ana\n") }
+
+  size = orders * (acceptors + coordinators)
+  expect settles(scenario, tasks.Limits { cpu: :total(50us * size), memory: 8000 * size })
+}
