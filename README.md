@@ -26,8 +26,8 @@ stops early, as `head` does, it ends quietly with 141.
 
 A run gives up at its stop time, and enough loss can leave an order waiting then, even though a
 coordinator and a majority of the acceptors can be reached. With three of five acceptors up, that
-begins at about 70% loss for five coordinators. It begins at about 60% for dozens of which only one
-works, since the storefront and the services ask each in turn.
+begins at about 70% loss for five coordinators. It begins at about 55% for dozens of which only one
+works, since the storefront and the services ask each in turn. A later `stop` gives them more time.
 
 ## Scenarios
 A scenario has one statement on each line, and `#` starts a comment. Settings are optional, and come
@@ -66,7 +66,8 @@ or reordered messages, timeouts and crashes:
 - A yes is chosen only if that service voted yes, and a committed order's whole basket is held or used.
 - A service that's asked for the first time holds its whole part if that's free, and otherwise nothing.
 - A hold ends when its service hears the outcome. It's used only if the order committed, and released
-  only if it aborted, and then exactly what it held becomes free.
+  only if it aborted, and then exactly what it held becomes free. A hold that has ended stays ended,
+  and the storefront never loses an outcome that it has heard.
 - Free, held and used goods always add up to the starting stock, and none of them is negative.
 
 These are about each step that a node takes, on a message, a timeout or a crash:
@@ -79,6 +80,7 @@ These are about each step that a node takes, on a message, a timeout or a crash:
   or crashes, it asks the service or every acceptor for each vote that it lacks.
 - A service that's asked sends its vote to every acceptor, unless it heard of the abort before it had
   voted. An acceptor answers every request.
+- A coordinator that crashes forgets all but its last ballot numbers. Any other node keeps everything.
 
 And these are about a whole run:
 
@@ -102,8 +104,13 @@ scenarios with random failures:
 - src/simulation.tests checks that a dead node hears and does nothing, that a cut link carries nothing,
   and that the storefront and the services finish if they're running, whichever of them stay dead.
 
-A run keeps its history in memory. 100,000 generated orders take about 4 seconds and 600 MB. An order
-that can't finish costs about 100 times as much time, unless `stop` ends its retries early.
+A run keeps its history in memory. 100,000 generated orders take about 4 seconds and 600 MB. Each
+order takes about 650 bytes for each coordinator, even an idle one, and 900 for each acceptor.
+src/limits.tests checks that time and memory grow no faster than orders times nodes, on runs that finish.
+
+An order that can't finish keeps retrying, and every retry is simulated. By the default stop time, it
+costs about 100 times as much time as one that finishes. A later `stop` or `at` line adds about 0.3
+seconds for each day that it waits, or ten times that with `delay 1ms 1ms`.
 
 ## Where things are
 | In src/ | |
