@@ -1,0 +1,145 @@
+// Checks rule 6 in NOTES.md on networks whose links stay cut, so that an outcome often has to go
+// through a long chain of coordinators. Who should hear it is worked out from the links alone.
+import random { Rng }
+import ./basket { Service }
+import ./mail { Node }
+import ./parser
+import ./simulation { Simulation }
+
+const waiters: List<Node> = [Node.storefront] + Service.all.map(each => Node.service(each))
+
+fn coordinators(count: Size) -> List<Node> { List.filled_by(count, id => Node.coordinator(id)) }
+
+fn acceptors(count: Size) -> List<Node> { List.filled_by(count, id => Node.acceptor(id)) }
+
+// Which nodes are down, and whether each of the coordinators' links works.
+data Layout { down: Set<Node> = Set(), links: Map<(Node, Node), Bool> = Map() }
+
+// The coordinators stand in a line, with those who wait at one end and the acceptors at the other.
+// A few of those links are missing, there may be others, and a few nodes are down.
+fn draw_layout(take line: List<Node>, voters: [Node], edit rng: Rng) -> Layout {
+  rng.shuffle(edit line)
+  (gaps, shortcuts) = ([0, 0, 10][rng.below(3)], [0, 0, 5, 30][rng.below(4)])
+  var layout = Layout {}
+  for at, coordinator in line {
+    for other in waiters + voters + line[at + 1..] {
+      is_in_line = match other {
+        :coordinator(_) => other == line[at + 1]
+        :acceptor(id) => at == line.size - 1 or id < voters.size / 2
+        :storefront | :service(_) => at == 0
+      }
+
+      chance = if is_in_line { 100 - gaps } else { shortcuts }
+      layout.links[(coordinator, other)] = rng.below(100) < chance
+    }
+  }
+
+  for node in waiters + voters + line {
+    if rng.below(100) < gaps { layout.down.add(node) }
+  }
+
+  layout
+}
+
+// The scenario's lines for changing to this layout, while some of the nodes reboot.
+fn Layout.lines(self, at: Int, nodes: [Node], edit rng: Rng) -> Text {
+  var text = ""
+  for (a, b), works in @links {
+    text.add("at {at}ms {if works { "mend" } else { "cut" }} {a.label()} {b.label()}\n")
+  }
+
+  for node in nodes {
+    if @down.has(node) or rng.below(5) == 0 { text.add("at {at}ms crash {node.label()}\n") }
+    if not @down.has(node) { text.add("at {at}ms restart {node.label()}\n") }
+  }
+
+  text
+}
+
+fn Layout.connects(self, a: Node, b: Node) -> Bool {
+  not @down.has(a)
+    and not @down.has(b)
+    and (@links.get((a, b)) == true or @links.get((b, a)) == true)
+}
+
+// The running coordinators that this node is linked to, directly or through others.
+fn Layout.chained_to(self, node: Node, all: [Node]) -> List<Node> {
+  var found = all.filter(each => @connects(node, each)), next = 0
+  while next < found.size {
+    for each in all {
+      if @connects(found[next], each) { found.push_unique(each) }
+    }
+
+    next += 1
+  }
+
+  found
+}
+
+// The layout changes up to three times: as the order is placed, soon after, and much later.
+fn draw_run(settings: Str, count: Size, seed: u64) -> (Simulation, Layout) {
+  var rng = random.stream(seed, 1), layout = Layout {}
+  (line, voters) = (coordinators(count), acceptors(rng.between(1, 3)))
+  var text = """
+    {settings}
+    seed {seed}
+    coordinators {count}
+    acceptors {voters.size}
+    delay 1ms 8ms
+    item milk 1
+    courier ana 1
+    at 0ms order a via {line[rng.below(count)].label()}: {rng.between(1, 2)} milk, courier ana
+
+    """
+  for at in [rng.below(30), 30 + rng.below(2000), 300_000].first_items(rng.between(1, 3)) {
+    layout = draw_layout(line, voters, edit rng)
+
+    // An outage of the acceptors keeps the order open until the last layout.
+    if at < 300_000 and rng.below(2) == 0 { layout.down.extend(voters) }
+    text.add(layout.lines(at, waiters + voters + line, edit rng))
+  }
+
+  (Simulation.new(parser.parse(text)), layout)
+}
+
+fn expect_rule_6(take run: Simulation, layout: Layout) {
+  while run.step() is not none {}
+  order = run.cluster.checkouts[0]
+  chosen = order.votes.map(vote => vote.chosen()?.vote)
+  if order.outcome is some(outcome) {
+    expect not chosen.has(none) and (outcome == :aborted) == chosen.has(:no)
+  }
+
+  for waiter in waiters {
+    is_waiting = match waiter {
+      :service(service) => run.cluster.services[Int(service)].records[0] is :holding(_)
+      else => order.receipt is none
+    }
+
+    if not is_waiting { continue }
+    for coordinator in layout.chained_to(waiter, coordinators(run.plan.coordinators)) {
+      :coordinator(id) = coordinator else panic("a chain has only coordinators")
+      reached = acceptors(run.plan.acceptors).count(each => layout.connects(coordinator, each))
+      expect order.stages[id] is not :done(_) and 2 * reached <= run.plan.acceptors
+    }
+  }
+}
+
+type UpToTen = Int where 1 <= it <= 10
+
+test "with no loss, nobody who's chained to an answer still waits at the default stop time" (
+  seed: u64,
+  count: UpToTen,
+) {
+  set_time_limit(120s)
+  (run, layout) = draw_run(each("", "late 50%\nduplicates 20%"), count, seed)
+  expect_rule_6(run, layout)
+}
+
+type UpToFive = Int where 1 <= it <= 5
+
+test "with loss, nobody who's chained to an answer waits for good" (seed: u64, count: UpToFive) {
+  set_time_limit(120s)
+  (run, layout) = draw_run("loss 30%\nlate 5%\nduplicates 10%\nstop 30m", count, seed)
+  expect_rule_6(run, layout)
+}
