@@ -8,18 +8,24 @@ import ./coordinator { Prompt, Stage }
 import ./mail { Body, Envelope, Node }
 import ./paxos { Message, Vote }
 import ./proposer { Proposer }
+import ./relay { Relay }
 
 part proofs/checkout
 
 pub type Checkout {
   pub readonly votes: [Agreement; 3],     // In the order of `Service.all`.
   pub readonly stages: List<Stage>,       // One for each coordinator.
+  pub readonly relays: List<Relay>,       // The same.
   pub readonly receipt: Outcome? = none,  // What the storefront has heard.
   pub readonly outcome: Outcome? = none,  // What any coordinator has announced. No node reads this.
 }
   // The same acceptors and coordinators take part in all three votes.
   claim every vote in @votes {
     vote.acceptors.size == @votes[0].acceptors.size and vote.proposers.size == @stages.size
+  }
+  claim @relays.size == @stages.size
+  claim every each in @relays {
+    every asker in each.askers { asker < @stages.size }
   }
 
   // An order commits exactly when every service's chosen vote is yes.
@@ -36,9 +42,9 @@ pub type Checkout {
   }
   claim @receipt is none or @receipt == @outcome
 
-  // A coordinator has decided exactly when it has learned all three votes, so none sits on them.
+  // A coordinator that has learned all three votes has the outcome, so none sits on them.
   claim every id, stage in @stages {
-    (stage is :done(_)) == every vote in @votes { vote.proposers[id].learned is not none }
+    if @knows_votes(id) { stage is :done(_) }
   }
 
   claim every method { upholds(old self, self) }
@@ -52,11 +58,16 @@ pub spec fn Checkout.has_nodes(self, acceptors: Size, coordinators: Size) -> Boo
   @acceptor_count() == acceptors and @stages.size == coordinators
 }
 
+pub spec fn Checkout.knows_votes(self, id: Size) -> Bool {
+  every vote in @votes { vote.proposers[id].learned is not none }
+}
+
 // No node knows of the order yet.
 pub spec fn Checkout.is_fresh(self) -> Bool {
   @outcome is none
     and @receipt is none
     and (every stage in @stages { stage is :idle })
+    and (every each in @relays { each.is_blank() })
     and every vote in @votes { vote.own_vote is none and vote.sent.is_empty() }
 }
 
@@ -93,7 +104,7 @@ pub spec fn keeps_coordinators(was: Checkout, now: Checkout) -> Bool {
 
 // The coordinator has forgotten everything but its last ballot numbers.
 pub spec fn has_restarted(was: Checkout, now: Checkout, id: Size) -> Bool {
-  now.stages[id] is :idle and every at, vote in now.votes {
+  now.stages[id] is :idle and now.relays[id].is_blank() and every at, vote in now.votes {
     vote.proposers[id].is_restart_of(was.votes[at].proposers[id])
   }
 }
@@ -102,13 +113,15 @@ pub spec fn has_restarted(was: Checkout, now: Checkout, id: Size) -> Bool {
 // both of those exist, and any vote or outcome in it was really sent.
 pub spec fn Checkout.is_genuine(self, from: Node, envelope: Envelope) -> Bool {
   @has_node(from) and @has_node(envelope.to) and match (from, envelope.to, envelope.body) {
-    (:storefront, :coordinator(_), :place) | (:service(_), :coordinator(_), :ask) => true
+    (:storefront, :coordinator(_), :place) => true
+    (:service(_) | :coordinator(_), :coordinator(_), :ask) => true
     (:coordinator(id), :service(_), :check(asker)) => asker == id
     (:service(_) | :coordinator(_), :acceptor(_), :vote(service, asker, message)) =>
       asker < @stages.size and message.is_request() and @votes[Int(service)].sent.has(message)
     (:acceptor(_), :coordinator(_), :vote(service, _, message)) =>
       not message.is_request() and @votes[Int(service)].sent.has(message)
-    (:coordinator(_), :service(_) | :storefront, :decided(outcome)) => @outcome == outcome
+    (:coordinator(_), :coordinator(_) | :service(_) | :storefront, :decided(outcome)) =>
+      @outcome == outcome
     else => false
   }
 }
@@ -137,9 +150,11 @@ pub spec fn remembers_same(a: Checkout, b: Checkout, node: Node) -> Bool {
     :acceptor(me) => every at in 0..3 {
       identical(a.votes[at].acceptors.get(me), b.votes[at].acceptors.get(me))
     }
-    :coordinator(me) => identical(a.stages.get(me), b.stages.get(me)) and every at in 0..3 {
-      identical(a.votes[at].proposers.get(me), b.votes[at].proposers.get(me))
-    }
+    :coordinator(me) => identical(a.stages.get(me), b.stages.get(me))
+      and identical(a.relays.get(me), b.relays.get(me))
+      and every at in 0..3 {
+        identical(a.votes[at].proposers.get(me), b.votes[at].proposers.get(me))
+      }
   }
 }
 
@@ -169,7 +184,11 @@ pub fn Checkout.new(acceptors: Size, coordinators: Size) -> Checkout {
   claim result.has_nodes(acceptors, coordinators) and result.is_fresh()
 
   fresh = Agreement.new(acceptors, coordinators)
-  Checkout { votes: [fresh, fresh, fresh], stages: List.filled(coordinators, :idle) }
+  Checkout {
+    votes: [fresh, fresh, fresh],
+    stages: List.filled(coordinators, :idle),
+    relays: List.filled(coordinators, Relay.new()),
+  }
 }
 
 // A service sends its vote to the acceptors, for the coordinator that asked for it.
@@ -219,7 +238,7 @@ pub fn Checkout.coordinator_hears(
   // it learned every vote from those, it would later have nothing to ask for, and never decide.
   if not @stages[id].is_waiting() { return [] }
 
-  @stages[id].note_answer(from)
+  @stages[id].note_answer(from, @acceptor_count())
   proposal = @votes[Int(service)].deliver_to_coordinator(id, message)
   proof all_votes_are_sound(@votes)
   if proposal is some(next) { return to_acceptors(@acceptor_count(), service, id, next) }
@@ -227,12 +246,35 @@ pub fn Checkout.coordinator_hears(
   outcome = coordinator.decide(learned_by(@votes, id)) else return []
   @stages[id] = :done(outcome)
   @outcome = outcome
-  announce(outcome)
+  announce(outcome, @relays[id].askers)
+}
+
+// Another coordinator passes the outcome on to this one, which does the same if it's news.
+pub fn Checkout.coordinator_is_told(edit self, id: Size, outcome: Outcome) -> List<Envelope> {
+  require @outcome == outcome
+  proved require @outcome == outcome
+
+  claim changes_only(old self, self, :coordinator(id))
+  claim @are_genuine(:coordinator(id), result)
+  claim announces_decisions(old self, self, result)
+
+  if @stages[id] is :done(_) { return [] }
+  @stages[id] = :done(outcome)
+  announce(outcome, @relays[id].askers)
+}
+
+// After a coordinator's `tries`th timeout, it asks the others for the outcome if that's due.
+pub fn Checkout.consult(edit self, id: Size, tries: Size) -> List<Envelope> {
+  claim changes_only(old self, self, :coordinator(id))
+  claim @are_genuine(:coordinator(id), result)
+
+  is_due = @stages[id] is :helping(_) or @relays[id].take_turn(tries, @stages.size)
+  if is_due { ask_others(id, @stages.size) } else { [] }
 }
 
 // `from` is the node that placed the order or asked about it, or the coordinator if it timed out.
 pub fn Checkout.prompt(edit self, id: Size, prompt: Prompt, from: Node) -> List<Envelope> {
-  proved require prompt is :timed_out or from is :storefront | :service(_)
+  proved require prompt is :timed_out or (@has_node(from) and from is not :acceptor(_))
 
   claim changes_only(old self, self, :coordinator(id))
   claim @are_genuine(:coordinator(id), result)
@@ -245,6 +287,7 @@ pub fn Checkout.prompt(edit self, id: Size, prompt: Prompt, from: Node) -> List<
     @stages[id].is_waiting() and @chases_missing_votes(id, result)
   }
 
+  if prompt is not :timed_out { @relays[id].note_question(from) }
   is_outbid = is_outbid_in(@votes, id)
   action = @stages[id].react(prompt, @acceptor_count(), is_outbid)
   match action {
@@ -276,6 +319,7 @@ pub fn Checkout.crash(edit self, id: Size) {
 
   for edit vote in @votes { vote.crash(id) }
   @stages[id] = :idle
+  @relays[id] = Relay.new()
 }
 
 // Sends nothing if the coordinator has already learned this vote.
@@ -328,10 +372,19 @@ fn to_acceptors(count: Size, service: Service, asker: Size, message: Message) ->
   List.filled_by(count, id => Envelope { to: :acceptor(id), body })
 }
 
-fn announce(outcome: Outcome) -> List<Envelope> {
+fn ask_others(id: Size, coordinators: Size) -> List<Envelope> {
+  var outbox =
+    List.filled_by(coordinators, other => Envelope { to: :coordinator(other), body: :ask })
+  _ = outbox.remove(id)
+  outbox
+}
+
+fn announce(outcome: Outcome, askers: [Size]) -> List<Envelope> {
   claim mail.announces(result, outcome)
 
-  listeners = Service.all.map(each => Node.service(each)) + [Node.storefront]
+  listeners = Service.all.map(each => Node.service(each))
+    + [Node.storefront]
+    + askers.map(each => Node.coordinator(each))
   listeners.map(to => Envelope { to, body: :decided(outcome) })
 }
 

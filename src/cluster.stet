@@ -214,7 +214,10 @@ pub fn Cluster.deliver(edit self, id: Size, from: Node, envelope: Envelope) -> L
 
   match (envelope.to, envelope.body) {
     (:coordinator(me), :place) => @checkouts[id].prompt(me, :placed, from)
+    (:coordinator(me), :ask) if from is :coordinator(_) =>
+      @checkouts[id].prompt(me, :consulted, from)
     (:coordinator(me), :ask) => @checkouts[id].prompt(me, :asked, from)
+    (:coordinator(me), :decided(outcome)) => @checkouts[id].coordinator_is_told(me, outcome)
     (:coordinator(me), :vote(service, _, message)) =>
       @checkouts[id].coordinator_hears(me, from, service, message)
     (:acceptor(me), :vote(service, asker, message)) =>
@@ -250,6 +253,11 @@ pub fn Cluster.is_pressing(self, id: Size, node: Node) -> Bool {
   node is :coordinator(me) and @checkouts[id].stages[me] is :pressing(_)
 }
 
+// Whether a waiting node only works on the order for other coordinators, and so tries rarely.
+pub fn Cluster.is_helping(self, id: Size, node: Node) -> Bool {
+  node is :coordinator(me) and @checkouts[id].stages[me] is :helping(_)
+}
+
 // A waiting node acts, having tried `tries` times before. The storefront and the services go to
 // each coordinator in turn, and the storefront's first try is what places the order.
 pub fn Cluster.try_again(edit self, id: Size, node: Node, tries: Size) -> List<Envelope> {
@@ -267,7 +275,11 @@ pub fn Cluster.try_again(edit self, id: Size, node: Node, tries: Size) -> List<E
   match node {
     :storefront => [Envelope { to: :coordinator((first + tries) % count), body: :place }]
     :service(_) => [Envelope { to: :coordinator((first + tries) % count), body: :ask }]
-    :coordinator(me) => @checkouts[id].prompt(me, :timed_out, node)
+    :coordinator(me) => {
+      var outbox = @checkouts[id].prompt(me, :timed_out, node)
+      outbox.append(@checkouts[id].consult(me, tries))
+      outbox
+    }
     :acceptor(_) => panic("an acceptor never waits")
   }
 }

@@ -1,5 +1,6 @@
 // The rules that a coordinator follows for a whole order. The first coordinator and a replacement
-// follow the same ones. proposer.stet has those for each vote.
+// follow the same ones. proposer.stet has those for each vote, and relay.stet for asking the
+// others.
 import ./basket { Outcome }
 import ./mail { Node }
 import ./paxos { Vote }
@@ -10,8 +11,12 @@ import ./paxos { Vote }
 // all. So a coordinator with open ballots takes turns at two things. While it's probing, it backs
 // off and outbids nobody. Once a majority has answered, it knows that it can finish, so it outbids
 // its rivals and presses on without backing off, to be done before one of them does the same.
+//
+// One that only other coordinators have called on is helping. That's like probing, but with far
+// longer pauses, so that waking every coordinator for an order that can't finish costs little.
 pub type Stage =
   | idle
+  | helping(answered: Set<Node>)
   | requested
   | reminded
   | probing(answered: Set<Node>)  // The acceptors that it has heard from in this stage.
@@ -22,7 +27,8 @@ pub type Stage =
 // through an outage of the acceptors.
 const pressing_tries = 64
 
-pub type Prompt = placed | asked | timed_out
+// A service asks, and another coordinator consults.
+pub type Prompt = placed | asked | consulted | timed_out
 
 pub type Action =
   | wait
@@ -37,15 +43,19 @@ pub fn Stage.react(edit self, prompt: Prompt, acceptors: Size, is_outbid: Bool) 
   (next, action): (Stage, Action) = match (self, prompt) {
     (:idle, :placed) => (:requested, :request_votes)
     (:requested, :timed_out) => (:reminded, :request_votes)
-    (:idle, :asked) | (:reminded, :timed_out) => (:probing(Set()), :pursue_ballots)
+    (:idle, :asked) | (:helping(_), :placed | :asked) | (:reminded, :timed_out) =>
+      (:probing(Set()), :pursue_ballots)
+    (:idle, :consulted) => (:helping(Set()), :pursue_ballots)
     (:probing(answered), :timed_out) if paxos.is_majority(answered.size, acceptors) =>
       (:pressing(pressing_tries), :outbid_rivals)
-    (:probing(_), :timed_out) => return :pursue_ballots
+    (:helping(_) | :probing(_), :timed_out) => return :pursue_ballots
     (:pressing(tries_left), :timed_out) if tries_left > 1 and not is_outbid =>
       (:pressing(tries_left - 1), :pursue_ballots)
     (:pressing(_), :timed_out) => (:probing(Set()), :pursue_ballots)
-    (:done(outcome), :placed | :asked) => return :reply(outcome)
-    (:requested | :reminded | :probing(_) | :pressing(_), :placed | :asked) => return :wait
+    (:done(outcome), :placed | :asked | :consulted) => return :reply(outcome)
+    (:requested | :reminded | :probing(_) | :pressing(_), :placed | :asked | :consulted) =>
+      return :wait
+    (:helping(_), :consulted) => return :wait
     (:idle | :done(_), :timed_out) => return :wait
   }
 
@@ -53,9 +63,13 @@ pub fn Stage.react(edit self, prompt: Prompt, acceptors: Size, is_outbid: Bool) 
   action
 }
 
-// Any answer shows that an acceptor can be reached, even a refusal.
-pub fn Stage.note_answer(edit self, acceptor: Node) {
-  if edit self is :probing(answered) { answered.add(acceptor) }
+// Any answer shows that an acceptor can be reached, even a refusal. A helper that reaches a
+// majority can finish the order, so it goes on at the usual pace.
+pub fn Stage.note_answer(edit self, acceptor: Node, acceptors: Size) {
+  if edit self is :helping(answered) | :probing(answered) { answered.add(acceptor) }
+  if self is :helping(answered) and paxos.is_majority(answered.size, acceptors) {
+    self = :probing(copy answered)
+  }
 }
 
 pub fn Stage.is_waiting(self) -> Bool { self is not :idle | :done(_) }
@@ -98,14 +112,28 @@ test "a replacement that a service calls on opens ballots at once" {
   expect stage.react(:asked, 3, false) == :pursue_ballots
 }
 
+test "a coordinator that another calls on helps, until a majority answers or someone else calls" {
+  var stage = Stage.idle
+  expect stage.react(:consulted, 3, false) == :pursue_ballots
+  expect stage.react(:consulted, 3, false) == :wait
+  stage.note_answer(:acceptor(0), 3)
+  expect stage.react(:timed_out, 3, true) == :pursue_ballots and stage is :helping(_)
+
+  var called = copy stage
+  expect called.react(each(:placed, :asked), 3, true) == :pursue_ballots and called is :probing(_)
+
+  stage.note_answer(:acceptor(1), 3)
+  expect stage.react(:timed_out, 3, true) == :outbid_rivals
+}
+
 test "rivals are outbid only once a majority of different acceptors has answered" {
   var stage = Stage.probing(Set())
   for _ in 0..2 {
-    stage.note_answer(:acceptor(0))
+    stage.note_answer(:acceptor(0), 3)
     expect stage.react(:timed_out, 3, is_outbid: true) == :pursue_ballots
   }
 
-  stage.note_answer(:acceptor(2))
+  stage.note_answer(:acceptor(2), 3)
   expect stage.react(:timed_out, 3, is_outbid: true) == :outbid_rivals and stage is :pressing(_)
 }
 
@@ -113,7 +141,7 @@ test "a coordinator presses on until it's outbid or out of tries, and then needs
   (is_outbid, tries) = each((true, 1), (false, pressing_tries))
   var stage = Stage.pressing(pressing_tries)
   for _ in 0..tries {
-    stage.note_answer(:acceptor(0))
+    stage.note_answer(:acceptor(0), 1)
     expect stage is :pressing(_) and stage.react(:timed_out, 1, is_outbid) == :pursue_ballots
   }
 

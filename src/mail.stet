@@ -22,7 +22,7 @@ pub fn Node.label(self) -> Text {
 pub type Body =
   | place  // The storefront gives the order to a coordinator.
   | check(coordinator: Size)  // A coordinator asks a service for its vote.
-  | ask  // A service that's tired of holding goods asks a coordinator for the outcome.
+  | ask  // A service or a coordinator that's tired of waiting asks a coordinator for the outcome.
   | vote(Service, coordinator: Size, Message)  // The acceptors reply to that coordinator.
   | decided(Outcome)
 

@@ -19,7 +19,10 @@ pub data Timeline {
   hold_ended: [Int?; 3] = [none; 3],
 }
 
-type Pending = scripted(Event) | arrival(Parcel) | timer(order: Size, Node, crashes: Int)
+type Pending =
+  | scripted(Event)
+  | arrival(Parcel)
+  | timer(order: Size, Node, crashes: Int, is_helping: Bool)  // It's void once either has changed.
 
 // Entries for the same time go in the order in which they were made.
 data Entry { at: Int, number: Int, pending: Pending }
@@ -85,7 +88,8 @@ pub fn Simulation.step(edit self) -> Step? {
         return :scripted(event)
       }
       :arrival(parcel) => return :arrived(parcel, @arrive(parcel))
-      :timer(order, node, crashes) => if crashes == @host(node).crashes
+      :timer(order, node, crashes, is_helping) => if crashes == @host(node).crashes
+          and is_helping == @cluster.is_helping(order, node)
           and @cluster.is_waiting(order, node) {
         @try_again(order, node)
         return :timed_out(order, node)
@@ -134,12 +138,20 @@ fn Simulation.arrive(edit self, parcel: Parcel) -> Fate {
   if not @host(node).is_up { return :node_down }
 
   was_waiting = @cluster.is_waiting(order, node)
+  was_helping = @cluster.is_helping(order, node)
   outbox = @cluster.deliver(order, parcel.from, parcel.envelope)
   @send(order, node, outbox)
   match (was_waiting, @cluster.is_waiting(order, node)) {
     (false, true) => @begin_waiting(order, node)
     (true, false) => @end_waiting(order, node)
-    else => {}
+    (true, true) => if was_helping and not @cluster.is_helping(order, node) {
+      @begin_waiting(order, node)
+    }
+
+    // A coordinator that has restarted can be told an outcome, and its next crash has to find that.
+    (false, false) => if node is :coordinator(_) and parcel.envelope.body is :decided(_) {
+      @host(node).tries[order] = 0
+    }
   }
 
   :delivered
@@ -168,10 +180,15 @@ fn Simulation.try_again(edit self, order: Size, node: Node) {
 
 fn Simulation.set_timer(edit self, order: Size, node: Node) {
   tries = @host(node).tries[order]
-  is_pressing = @cluster.is_pressing(order, node)
-  wait = timeouts.wait(@plan, node, tries, is_pressing, edit @rng)
+  is_helping = @cluster.is_helping(order, node)
+  wait = if is_helping {
+    timeouts.helper_wait(@plan, tries, edit @rng)
+  } else {
+    timeouts.wait(@plan, node, tries, @cluster.is_pressing(order, node), edit @rng)
+  }
+
   crashes = @host(node).crashes
-  @schedule(wait, :timer(order, node, crashes))
+  @schedule(wait, :timer(order, node, crashes, is_helping))
 }
 
 fn Simulation.send(edit self, order: Size, from: Node, outbox: [Envelope]) {

@@ -218,7 +218,8 @@ fn Simulation.nodes(self) -> List<Node> {
 }
 
 fn Simulation.live_timers(self, order: Size, node: Node) -> Int {
-  timer: Pending = :timer(order, node, @hosts.get(node)?.crashes else 0)
+  crashes = @hosts.get(node)?.crashes else 0
+  timer: Pending = :timer(order, node, crashes, @cluster.is_helping(order, node))
   @agenda.unordered().count(entry => entry.pending == timer)
 }
 

@@ -22,10 +22,21 @@ pub fn wait(plan: Scenario, node: Node, tries: Size, is_pressing: Bool, edit rng
   // A coordinator that's pressing doesn't, so that its ballot fits in its rivals' pauses.
   usual = units * unit(plan)
   if is_pressing or tries < 3 or tries % tries_per_pause != 0 { return usual }
-  longest = 32 * plan.coordinators
   doubled = 1 << min(tries / tries_per_pause, 32)
-  usual + rng.below(min(doubled, longest) * unit(plan))
+  usual + rng.below(min(doubled, longest_backoff(plan)) * unit(plan))
 }
+
+// The wait after a helping coordinator's latest try. It asks the others at each timeout, and the
+// first comes soon, so that a search gets along a chain. After that it pauses for the usual ceiling
+// times the number of coordinators, so that all the helpers together try less often than one other
+// coordinator. The random part keeps them from all sending at once.
+pub fn helper_wait(plan: Scenario, tries: Size, edit rng: Rng) -> Int {
+  units = if tries == 1 { 10 } else { longest_backoff(plan) * plan.coordinators }
+  units * unit(plan) + rng.below(plan.coordinators * unit(plan))
+}
+
+// In units.
+fn longest_backoff(plan: Scenario) -> Int { 32 * plan.coordinators }
 
 // When to give up on a run in which somebody is still waiting.
 pub fn stop_time(plan: Scenario) -> Int {

@@ -36,3 +36,10 @@ test "a run gives up at its stop time, or else long after its latest `at` line" 
   expect stop_time(Scenario { ..three, script }) == 900 + (5000 + 3 * 500) * 35
   expect stop_time(Scenario { ..three, script, stop: 200 }) == 200
 }
+
+test "a helper works alone for ten units, and then pauses for 32 times the coordinators squared" {
+  (tries, units) = each((1, 10), (2, 288), (1000, 288))
+  var rng = random.new(1)
+  drawn = Set.of(List.filled_by(20, _ => helper_wait(three, tries, edit rng)))
+  expect drawn.size > 1 and drawn.all(each => units * 35 <= each < (units + 3) * 35)
+}

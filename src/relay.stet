@@ -1,0 +1,61 @@
+// The rules by which a coordinator that can't decide an order asks the other coordinators, and
+// passes the outcome back along the chain of those that asked it.
+//
+// A search can make each of N coordinators ask all the others, and call on the acceptors twice. To
+// keep that from costing more than the wait itself, it only starts after 2N timeouts, and those
+// that it wakes retry rarely (`timeouts.helper_wait`).
+import ./mail { Node }
+
+// This is every other coordinator if there are ten. With thousands, remembering them all would take
+// memory for each pair. One that isn't remembered gets the outcome when it next asks.
+const remembered_askers = 9
+
+// A coordinator's memory of who needs an order's outcome from it. A crash loses this.
+pub type Relay {
+  pub readonly askers: List<Size> = [],  // The first coordinators that asked.
+  pub readonly is_wanted: Bool = false,  // Whether anyone has asked since its last turn to ask.
+}
+
+pub fn Relay.new() -> Relay { Relay {} }
+
+pub spec fn Relay.is_blank(self) -> Bool { @askers.is_empty() and not @is_wanted }
+
+pub fn Relay.note_question(edit self, from: Node) {
+  @is_wanted = true
+  if from is :coordinator(id) and @askers.size < remembered_askers { @askers.push_unique(id) }
+}
+
+// Returns whether to ask all the others at this timeout, which is the coordinator's `tries`th.
+// Its turns are spaced so that it asks at most four of them for each timeout.
+pub fn Relay.take_turn(edit self, tries: Size, coordinators: Size) -> Bool {
+  if tries % coordinators.ceil_div(4) != 0 { return false }
+  is_needed = replace(edit @is_wanted, false) or not @askers.is_empty()
+
+  // Timeouts are at least a unit apart, so it has worked alone for at least ten.
+  is_needed and tries >= max(10, 2 * coordinators)
+}
+
+// The timeouts, of the first 30, at which it asks the others.
+fn turns(coordinators: Size, asker: Node, asked_until: Size) -> List<Int> {
+  var relay = Relay.new(), taken = List<Int>()
+  for tries in 1..=30 {
+    if tries <= asked_until { relay.note_question(asker) }
+    if relay.take_turn(tries, coordinators) { taken.push(tries) }
+  }
+
+  taken
+}
+
+test turns {
+  2, :storefront, 12       => [10, 11, 12]
+  2, :service(:depot), 9   => []
+  10, :service(:depot), 25 => [21, 24, 27]
+  10, :coordinator(3), 1   => [21, 24, 27, 30]
+  16, :storefront, 30      => []
+}
+
+test "the first nine coordinators that ask are remembered, once each" {
+  var relay = Relay.new()
+  for id in [7, 7, 1, 2, 3, 4, 5, 6, 1, 8, 9, 10] { relay.note_question(:coordinator(id)) }
+  expect relay.askers == [7, 1, 2, 3, 4, 5, 6, 8, 9]
+}
