@@ -24,8 +24,9 @@ type Pending =
   | arrival(Parcel)
   | timer(order: Size, Node, crashes: Int, is_helping: Bool)  // It's void once either has changed.
 
-// Entries for the same time go in the order in which they were made.
-data Entry { at: Int, number: Int, pending: Pending }
+// Entries for the same time go in the order in which they were made. The heap moves its entries a
+// lot, so the large part is kept apart.
+data Entry { at: Int, number: Int, pending: Frozen<Pending> }
 
 fn is_sooner(a: Entry, b: Entry) -> Bool { (a.at, a.number) < (b.at, b.number) }
 
@@ -220,6 +221,9 @@ fn Simulation.host(edit self, node: Node) -> edit Host { @hosts.get_or_insert(no
 fn Simulation.schedule(edit self, delay: Int, pending: Pending) {
   proved require is_genuine(@cluster, pending)
 
-  @agenda.push(Entry { at: @now + delay, number: @entries_made, pending }, is_sooner)
+  @agenda.push(
+    Entry { at: @now + delay, number: @entries_made, pending: Frozen.of(pending) },
+    is_sooner,
+  )
   @entries_made += 1
 }

@@ -220,7 +220,7 @@ fn Simulation.nodes(self) -> List<Node> {
 fn Simulation.live_timers(self, order: Size, node: Node) -> Int {
   crashes = @hosts.get(node)?.crashes else 0
   timer: Pending = :timer(order, node, crashes, @cluster.is_helping(order, node))
-  @agenda.unordered().count(entry => entry.pending == timer)
+  @agenda.unordered().count(entry => entry.pending.value == timer)
 }
 
 test "a dead node hears and does nothing, and a live one that waits has one timer" (
