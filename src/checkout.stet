@@ -268,7 +268,7 @@ pub fn Checkout.consult(edit self, id: Size, tries: Size) -> List<Envelope> {
   claim changes_only(old self, self, :coordinator(id))
   claim @are_genuine(:coordinator(id), result)
 
-  is_due = @stages[id] is :helping(_) or @relays[id].take_turn(tries, @stages.size)
+  is_due = @relays[id].take_turn(tries, @stages.size, @stages[id] is :helping(_))
   if is_due { ask_others(id, @stages.size) } else { [] }
 }
 

@@ -1,8 +1,9 @@
 // Runs scenarios at the limits that README.md gives, in a bounded amount of time and memory.
 import tasks
+import ./mail { Envelope, Node }
 import ./parser
 import ./report
-import ./simulation { Simulation }
+import ./simulation { Parcel, Simulation }
 
 const one_order = "item milk 1\ncourier ana 1\nat 0ms order alice: 1 milk, courier ana\n"
 
@@ -40,4 +41,49 @@ test "a run's time and memory are in proportion to its orders times its nodes" {
 
   size = orders * (acceptors + coordinators)
   expect settles(scenario, tasks.Limits { cpu: :total(50us * size), memory: 8000 * size })
+}
+
+// Most of the acceptors are down for good. The search is every message between coordinators, and
+// all the steps of those that only coordinators have called on. The rest would happen without it.
+test "for an order that can't finish, the search takes fewer steps than the rest of the run" {
+  set_time_limit(120s)
+  (acceptors, coordinators, stop) =
+    each((3, 2, ""), (1, 10, ""), (15, 10, ""), (3, 20, ""), (3, 40, "stop 3h"), (3, 100, ""))
+  (dead, is_behind_one) = each(
+    (0, false),
+    (3, false),
+    (3, true),   // Only the storefront waits, and it has to wake the others through coordinator-1.
+    (4, false),  // Nobody waits.
+  )
+  var scenario = "acceptors {acceptors}\ncoordinators {coordinators}\n{stop}\n{one_order}"
+  for id in acceptors / 2..acceptors { scenario.add("at 0ms crash acceptor-{id + 1}\n") }
+  for name in ["depot", "courier", "promotion", "storefront"].first_items(dead) {
+    scenario.add("at 25ms crash {name}\n")
+  }
+
+  for id in 2..=coordinators {
+    if is_behind_one { scenario.add("at 0ms cut storefront coordinator-{id}\n") }
+  }
+
+  var run = Simulation.new(parser.parse(scenario)), called = Set<Node>(), search = 0, rest = 0
+  while run.step() is some(step) {
+    is_search = match step {
+      :scripted(_) => continue
+      :timed_out(_, node) => node is :coordinator(_) and not called.has(node)
+      :arrived(Parcel { from, envelope: Envelope { to, .. }, .. }, fate) => match (from, to) {
+        (:coordinator(_), :coordinator(_)) => true
+        (:coordinator(_), :acceptor(_)) => not called.has(from)
+        (:acceptor(_), _) => not called.has(to)
+        else => {
+          if fate is :delivered { called.add(to) }
+          false
+        }
+      }
+    }
+
+    if is_search { search += 1 } else { rest += 1 }
+  }
+
+  expect run.cluster.checkouts[0].outcome is none
+  expect search < rest and (dead < 4 or search == 0)
 }

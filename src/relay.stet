@@ -26,9 +26,11 @@ pub fn Relay.note_question(edit self, from: Node) {
 }
 
 // Returns whether to ask all the others at this timeout, which is the coordinator's `tries`th.
-// Its turns are spaced so that it asks at most four of them for each timeout.
-pub fn Relay.take_turn(edit self, tries: Size, coordinators: Size) -> Bool {
-  if tries % coordinators.ceil_div(4) != 0 { return false }
+// Its turns are spaced so that it asks fewer than three for each timeout, or a helper fewer than
+// ten.
+pub fn Relay.take_turn(edit self, tries: Size, coordinators: Size, is_helping: Bool) -> Bool {
+  if is_helping { return (tries - 1) % coordinators.ceil_div(10) == 0 }
+  if tries % coordinators.ceil_div(3) != 0 { return false }
   is_needed = replace(edit @is_wanted, false) or not @askers.is_empty()
 
   // Timeouts are at least a unit apart, so it has worked alone for at least ten.
@@ -40,7 +42,7 @@ fn turns(coordinators: Size, asker: Node, asked_until: Size) -> List<Int> {
   var relay = Relay.new(), taken = List<Int>()
   for tries in 1..=30 {
     if tries <= asked_until { relay.note_question(asker) }
-    if relay.take_turn(tries, coordinators) { taken.push(tries) }
+    if relay.take_turn(tries, coordinators, is_helping: false) { taken.push(tries) }
   }
 
   taken
@@ -49,9 +51,17 @@ fn turns(coordinators: Size, asker: Node, asked_until: Size) -> List<Int> {
 test turns {
   2, :storefront, 12       => [10, 11, 12]
   2, :service(:depot), 9   => []
-  10, :service(:depot), 25 => [21, 24, 27]
-  10, :coordinator(3), 1   => [21, 24, 27, 30]
+  10, :service(:depot), 21 => [20, 24]
+  10, :coordinator(3), 1   => [20, 24, 28]
   16, :storefront, 30      => []
+}
+
+test "a helper asks at its first timeout, and then at one in every tenth of the coordinators" {
+  (coordinators, expected): (Size, List<Int>) = each((10, [1, 2, 3, 4]), (21, [1, 4]), (5000, [1]))
+  var relay = Relay.new()
+  for tries in 1..=4 {
+    expect relay.take_turn(tries, coordinators, is_helping: true) == expected.has(tries)
+  }
 }
 
 test "the first nine coordinators that ask are remembered, once each" {

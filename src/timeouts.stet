@@ -26,8 +26,8 @@ pub fn wait(plan: Scenario, node: Node, tries: Size, is_pressing: Bool, edit rng
   usual + rng.below(min(doubled, longest_backoff(plan)) * unit(plan))
 }
 
-// The wait after a helping coordinator's latest try. It asks the others at each timeout, and the
-// first comes soon, so that a search gets along a chain. After that it pauses for the usual ceiling
+// The wait after a helping coordinator's latest try. It asks the others at its first timeout, which
+// comes soon, so that a search gets along a chain. After that it pauses for the usual ceiling
 // times the number of coordinators, so that all the helpers together try less often than one other
 // coordinator. The random part keeps them from all sending at once.
 pub fn helper_wait(plan: Scenario, tries: Size, edit rng: Rng) -> Int {

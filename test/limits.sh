@@ -1,5 +1,6 @@
 #!/bin/sh
 # The built program, $PROGRAM, has to finish a takeover with the most acceptors and coordinators.
+# It also has to give up on an order among thousands of coordinators without a step for each pair.
 set -eu
 
 cat > scenario <<END
@@ -13,3 +14,16 @@ END
 
 "$PROGRAM" run scenario > report
 grep -qx 'order alice: committed at 270ms by coordinator-2' report || { cat report; exit 1; }
+
+cat > scenario <<END
+coordinators 2000
+item milk 1
+courier ana 1
+at 0ms crash acceptor-1
+at 0ms crash acceptor-2
+at 0ms order alice: 1 milk, courier ana
+END
+
+# The waiting alone takes 1.7 million steps, and one message for each pair would add 4 million.
+steps=$("$PROGRAM" run --trace scenario | wc -l)
+[ "$steps" -gt 1000000 ] && [ "$steps" -lt 3600000 ] || { echo "it took $steps steps"; exit 1; }
