@@ -4,7 +4,7 @@ import random { Rng }
 import ./basket { Service }
 import ./mail { Node }
 import ./parser
-import ./simulation { Simulation }
+import ./simulation { Parcel, Simulation }
 
 const waiters: List<Node> = [Node.storefront] + Service.all.map(each => Node.service(each))
 
@@ -13,7 +13,7 @@ fn coordinators(count: Size) -> List<Node> { List.filled_by(count, id => Node.co
 fn acceptors(count: Size) -> List<Node> { List.filled_by(count, id => Node.acceptor(id)) }
 
 // Which nodes are down, and whether each of the coordinators' links works.
-data Layout { down: Set<Node> = Set(), links: Map<(Node, Node), Bool> = Map() }
+pub data Layout { down: Set<Node> = Set(), links: Map<(Node, Node), Bool> = Map() }
 
 // The coordinators stand in a line, with those who wait at one end and the acceptors at the other.
 // A few of those links are missing, there may be others, and a few nodes are down.
@@ -77,7 +77,7 @@ fn Layout.chained_to(self, node: Node, all: [Node]) -> List<Node> {
 }
 
 // The layout changes up to three times: as the order is placed, soon after, and much later.
-fn draw_run(settings: Str, count: Size, seed: u64) -> (Simulation, Layout) {
+pub fn draw_run(settings: Str, count: Size, seed: u64) -> (Simulation, Layout) {
   var rng = random.stream(seed, 1), layout = Layout {}
   (line, voters) = (coordinators(count), acceptors(rng.between(1, 3)))
   var text = """
@@ -103,7 +103,16 @@ fn draw_run(settings: Str, count: Size, seed: u64) -> (Simulation, Layout) {
 }
 
 fn expect_rule_6(take run: Simulation, layout: Layout) {
-  while run.step() is not none {}
+  // The first to have the outcome is the one that's named, and only an acceptor can give it that.
+  var decided: (Int, Node)? = none
+  while run.step() is some(step) {
+    if decided is none and run.cluster.checkouts[0].outcome is not none {
+      :arrived(Parcel { from: :acceptor(_), envelope, .. }, :delivered) = step else panic("made up")
+      decided = (run.now, envelope.to)
+    }
+  }
+
+  expect run.timelines[0].decided == decided
   order = run.cluster.checkouts[0]
   chosen = order.votes.map(vote => vote.chosen()?.vote)
   if order.outcome is some(outcome) {

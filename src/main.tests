@@ -400,6 +400,20 @@ test "with no chain of coordinators, the storefront goes on waiting" with scenar
   })
 }
 
+test "--trace shows what the coordinators send each other, and what a cut stops" with scenarios {
+  input = "{out_of_touch}{second_is_cut_off}at 0ms cut coordinator-1 coordinator-2\n"
+  question = "a: coordinator-2 -> coordinator-1: what is the outcome?"
+  with_tool(() => {
+    trace =
+      run_command("run --trace", input: "{input}at 1m mend coordinator-1 coordinator-2").stdout
+    steps = trace.lines().filter_map(line => line.cut_text("ms  ").1)
+    passed_on = steps.filter(step => step.count("coordinator-") == 2 and step.starts_with("a: "))
+    expect passed_on[0] == "{question} (lost: the link is cut)"
+    expect passed_on.last_items(2) == [question, "a: coordinator-1 -> coordinator-2: committed"]
+    expect steps.last() == "a: coordinator-2 -> storefront: committed"
+  })
+}
+
 test "coordinators that all lack a majority don't make an outcome up" with scenarios {
   input = """
     coordinators 3

@@ -1,4 +1,5 @@
 import ./basket { Service }
+import ./chains
 import ./drawn { Sketch }
 import ./narration
 import ./parser
@@ -223,15 +224,13 @@ fn Simulation.live_timers(self, order: Size, node: Node) -> Int {
   @agenda.unordered().count(entry => entry.pending.value == timer)
 }
 
-test "a dead node hears and does nothing, and a live one that waits has one timer" (
-  sketch: Sketch,
-) {
-  var run = Simulation.new(sketch.plan("stop 600ms")), outages = Outages {}
+fn expect_sound_steps(take run: Simulation, stop: Int) {
+  var outages = Outages {}
   loop {
     (first_new, before) = (run.entries_made, run.now)
     step = run.step() else break
     actor = outages.follow(step)
-    expect before <= run.now <= 600
+    expect before <= run.now <= stop
     for entry in run.agenda.unordered() {
       if entry.number >= first_new and entry.pending is :arrival(parcel) {
         expect actor == parcel.from and entry.at > run.now
@@ -248,6 +247,106 @@ test "a dead node hears and does nothing, and a live one that waits has one time
       }
     }
   }
+}
+
+test "a dead node hears and does nothing, and a live one that waits has one timer" (
+  sketch: Sketch,
+) {
+  expect_sound_steps(Simulation.new(sketch.plan("stop 600ms")), 600)
+}
+
+type Several = Int where 2 <= it <= 4
+
+test "that's also so while the coordinators ask each other" (seed: u64, count: Several) {
+  (run, _) = chains.draw_run("loss 10%\nlate 5%\nduplicates 10%\nstop 30s", count, seed)
+  expect_sound_steps(run, 30_000)
+}
+
+// A unit is 40ms here.
+test "a coordinator only writes to one that has asked it, or after ten units without deciding" (
+  seed: u64,
+  count: Several,
+) {
+  var run = chains.draw_run("late 5%\nduplicates 10%\nstop 6m", count, seed).0
+  var working_since = Map<Node, Int>(), asked = Set<(Node, Node)>()
+  loop {
+    first_new = run.entries_made
+    step = run.step() else break
+    if step is :arrived(parcel, :delivered) and parcel.envelope.body is :ask {
+      asked.add((parcel.from, parcel.envelope.to))
+    }
+
+    for node in run.nodes() {
+      if run.cluster.is_waiting(0, node) {
+        _ = working_since.get_or_insert(node, run.now)
+      } else {
+        _ = working_since.swap_remove(node)
+      }
+    }
+
+    for entry in run.agenda.unordered() {
+      :arrival(Parcel { from, envelope: Envelope { to, body }, .. }) = entry.pending else continue
+      if entry.number < first_new or (from, to) is not (:coordinator(_), :coordinator(_)) {
+        continue
+      }
+
+      if body is :decided(_) {
+        expect asked.has((to, from))
+      } else {
+        expect working_since.get(from) is some(since) and run.now - since >= 10 * 40
+      }
+    }
+  }
+}
+
+// The storefront is all that's left to wait, and it can only reach coordinator-1.
+fn behind_one(coordinators: Size) -> Text {
+  var text = "coordinators {coordinators}\n{shop}{alice}"
+  for service in Service.all { text.add("at 25ms crash {service.name}\n") }
+  for id in 2..=coordinators { text.add("at 0ms cut storefront coordinator-{id}\n") }
+  for id in 1..=3 { text.add("at 0ms cut coordinator-1 acceptor-{id}\n") }
+  text
+}
+
+// A helper's pause is longer than the whole time from the repair to the default stop.
+test "a helper that the storefront gets through to doesn't sit out its pause" {
+  outage = "at 35ms crash acceptor-1\nat 35ms crash acceptor-2\n"
+  repair = "at 3h restart acceptor-1\nat 3h mend storefront coordinator-7\n"
+  expect finished("stop 2h\n{behind_one(50)}{outage}").cluster.is_helping(0, :coordinator(6))
+  run = finished(behind_one(50) + outage + repair)
+  expect run.cluster.checkouts[0].receipt == :committed
+  expect run.timelines[0].decided is some((at, :coordinator(6))) and at < 3 * 3_600_000 + 120_000
+}
+
+// README.md says about 32 times the square of the coordinators, in units. This allows 40 times.
+test "with more than ten coordinators, the outcome gets along a chain of them all" {
+  count = each(11, 40)
+  var text = "stop {40 * count * count * 50}ms\n{behind_one(count)}"
+  for a in 1..count {
+    for id in 1..=2 { text.add("at 0ms cut coordinator-{a} acceptor-{id}\n") }
+    for b in a + 2..=count { text.add("at 0ms cut coordinator-{a} coordinator-{b}\n") }
+  }
+
+  run = finished(text)
+  expect run.cluster.checkouts[0].receipt == :committed
+  expect run.timelines[0].decided?.1 == :coordinator(count - 1)
+}
+
+test "a coordinator that restarts before its answer comes keeps that, until it crashes again" {
+  start = "{behind_one(2)}"
+  var run = Simulation.new(parser.parse(start))
+  while run.step() is some(step) {
+    if step is :arrived(Parcel { from: :coordinator(0), envelope, .. }, :delivered)
+        and envelope.body is :ask {
+      break
+    }
+  }
+
+  reboot = "at {run.now}ms crash coordinator-1\nat {run.now}ms restart coordinator-1\n"
+  text = "stop {run.now + 200}ms\n{start}{reboot}at {run.now}ms crash storefront\n"
+  expect finished(text).cluster.checkouts[0].stages[0] == :done(:committed)
+  again = finished("{text}at {run.now + 200}ms crash coordinator-1")
+  expect again.cluster.checkouts[0].stages[0] == :idle
 }
 
 test "an order is placed when the storefront first sends it, and is never said to be sooner" (
