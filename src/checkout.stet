@@ -81,24 +81,34 @@ pub spec fn upholds(was: Checkout, now: Checkout) -> Bool {
   }
 }
 
-// Each coordinator that has decided since `was` tells everyone in this mail, and the order has no
-// outcome unless one did.
+// Each coordinator that has decided since `was`, or been told, tells everyone in this mail,
+// including the coordinators that it remembers asking. The order has no outcome unless one did.
 pub spec fn announces_decisions(was: Checkout, now: Checkout, outbox: [Envelope]) -> Bool {
   (every id, stage in now.stages {
     if stage is :done(outcome) and was.stages.get(id) is not some(:done(_)) {
       mail.announces(outbox, outcome)
+        and mail.tells_coordinators(outbox, now.relays[id].askers, outcome)
     }
   }) and if was.outcome is none and now.outcome is some(outcome) { mail.announces(outbox, outcome) }
 }
 
-// No coordinator has dropped the order, or gone back on its decision.
+// Each coordinator that has got the outcome since `was` has learned all three votes itself.
+pub spec fn decides_by_votes(was: Checkout, now: Checkout) -> Bool {
+  every id, stage in now.stages {
+    stage is not :done(_) or was.stages.get(id) is some(:done(_)) or now.knows_votes(id)
+  }
+}
+
+// No coordinator has dropped the order, gone back on its decision, or forgotten one that asked it.
 pub spec fn keeps_coordinators(was: Checkout, now: Checkout) -> Bool {
   every id, before in was.stages {
-    now.stages.get(id) is some(stage) and match before {
-      :idle => true
-      :done(_) => stage == before
-      else => stage is not :idle
-    }
+    now.stages.get(id) is some(stage)
+      and match before {
+        :idle => true
+        :done(_) => stage == before
+        else => stage is not :idle
+      }
+      and every asker in was.relays[id].askers { now.relays[id].askers.has(asker) }
   }
 }
 
@@ -136,6 +146,11 @@ pub spec fn Checkout.has_node(self, node: Node) -> Bool {
     :acceptor(id) => id < @acceptor_count()
     :storefront | :service(_) => true
   }
+}
+
+// Whoever calls on a coordinator exists, and can be sent the outcome.
+pub spec fn Checkout.can_prompt(self, prompt: Prompt, from: Node) -> Bool {
+  prompt is :timed_out or (@has_node(from) and from is not :acceptor(_))
 }
 
 pub spec fn keeps_messages(was: Checkout, now: Checkout) -> Bool {
@@ -233,6 +248,8 @@ pub fn Checkout.coordinator_hears(
   claim changes_only(old self, self, :coordinator(id))
   claim @are_genuine(:coordinator(id), result)
   claim announces_decisions(old self, self, result)
+  claim decides_by_votes(old self, self)
+  claim not mail.has_question(result)
 
   // A coordinator that has restarted may still get replies about an order that it has forgotten. If
   // it learned every vote from those, it would later have nothing to ask for, and never decide.
@@ -257,6 +274,7 @@ pub fn Checkout.coordinator_is_told(edit self, id: Size, outcome: Outcome) -> Li
   claim changes_only(old self, self, :coordinator(id))
   claim @are_genuine(:coordinator(id), result)
   claim announces_decisions(old self, self, result)
+  claim @stages[id] == :done(outcome) and not mail.has_question(result)
 
   if @stages[id] is :done(_) { return [] }
   @stages[id] = :done(outcome)
@@ -267,6 +285,7 @@ pub fn Checkout.coordinator_is_told(edit self, id: Size, outcome: Outcome) -> Li
 pub fn Checkout.consult(edit self, id: Size, tries: Size) -> List<Envelope> {
   claim changes_only(old self, self, :coordinator(id))
   claim @are_genuine(:coordinator(id), result)
+  claim identical(self, Checkout { ..old self, relays: @relays })
 
   is_due = @relays[id].take_turn(tries, @stages.size, @stages[id] is :helping(_))
   if is_due { ask_others(id, @stages.size) } else { [] }
@@ -274,11 +293,13 @@ pub fn Checkout.consult(edit self, id: Size, tries: Size) -> List<Envelope> {
 
 // `from` is the node that placed the order or asked about it, or the coordinator if it timed out.
 pub fn Checkout.prompt(edit self, id: Size, prompt: Prompt, from: Node) -> List<Envelope> {
-  proved require prompt is :timed_out or (@has_node(from) and from is not :acceptor(_))
+  proved require @can_prompt(prompt, from)
 
   claim changes_only(old self, self, :coordinator(id))
   claim @are_genuine(:coordinator(id), result)
   claim announces_decisions(old self, self, result)
+  claim @outcome == old @outcome and (@stages[id] is :done(_)) == ((old @stages)[id] is :done(_))
+  claim not mail.has_question(result)
   claim if (old @stages)[id] is :done(outcome) {
     @stages[id] == :done(outcome) and (prompt is :timed_out or mail.tells(result, from, outcome))
   }
@@ -326,7 +347,8 @@ pub fn Checkout.crash(edit self, id: Size) {
 fn Checkout.pursue(edit self, id: Size, service: Service, may_outbid: Bool) -> List<Envelope> {
   claim changes_only(old self, self, :coordinator(id))
   claim @are_genuine(:coordinator(id), result)
-  claim identical(@stages, old @stages)
+  claim identical(@stages, old @stages) and identical(@relays, old @relays)
+  claim not mail.has_question(result)
   claim identical(@votes, (old @votes).with_item_at(Int(service), @votes[Int(service)]))
   claim (@votes[Int(service)].proposers[id], result) == after_pursuit(
     (old @votes)[Int(service)].proposers[id],
@@ -373,6 +395,8 @@ fn to_acceptors(count: Size, service: Service, asker: Size, message: Message) ->
 }
 
 fn ask_others(id: Size, coordinators: Size) -> List<Envelope> {
+  claim mail.asks_others(result, id, coordinators)
+
   var outbox =
     List.filled_by(coordinators, other => Envelope { to: :coordinator(other), body: :ask })
   _ = outbox.remove(id)
@@ -380,7 +404,7 @@ fn ask_others(id: Size, coordinators: Size) -> List<Envelope> {
 }
 
 fn announce(outcome: Outcome, askers: [Size]) -> List<Envelope> {
-  claim mail.announces(result, outcome)
+  claim mail.announces(result, outcome) and mail.tells_coordinators(result, askers, outcome)
 
   listeners = Service.all.map(each => Node.service(each))
     + [Node.storefront]

@@ -3,6 +3,7 @@
 import ./agreement
 import ./basket { Goods, Order, Outcome, Service }
 import ./checkout { Checkout }
+import ./coordinator
 import ./mail { Envelope, Node }
 import ./participant { Participant, Record }
 import ./paxos
@@ -164,8 +165,30 @@ pub fn Cluster.deliver(edit self, id: Size, from: Node, envelope: Envelope) -> L
     @checkouts[id].receipt == outcome
   }
 
-  // A coordinator that decides tells every service and the storefront.
+  // A coordinator only gets the outcome by learning all three votes, or by being told. Being told
+  // is never an order's first decision, and it keeps what it's told.
+  claim if envelope.to is :coordinator(me) and envelope.body is :decided(outcome) {
+    (old @checkouts)[id].outcome == outcome and @checkouts[id].stages[me] == :done(outcome)
+  } else {
+    checkout.decides_by_votes((old @checkouts)[id], @checkouts[id])
+  }
+
+  // It then tells every service, the storefront, and the coordinators that it remembers asking.
   claim checkout.announces_decisions((old @checkouts)[id], @checkouts[id], result)
+
+  // It notes that it has been asked, and by which coordinator unless it already remembers nine.
+  claim if envelope.to is :coordinator(me) and envelope.body is :ask | :place {
+    @checkouts[id].relays[me].is_wanted
+  }
+
+  claim if envelope.to is :coordinator(me)
+      and envelope.body is :ask
+      and from is :coordinator(asker) {
+    (old @checkouts)[id].relays[me].askers.size >= 9 or @checkouts[id].relays[me].askers.has(asker)
+  }
+
+  // Only a timeout makes a node ask for the outcome, so no question sets off a flood of others.
+  claim not mail.has_question(result)
 
   // It also answers whoever asks later, or places the order again.
   claim if envelope.to is :coordinator(me)
@@ -268,6 +291,32 @@ pub fn Cluster.try_again(edit self, id: Size, node: Node, tries: Size) -> List<E
   // A coordinator never gives up on a vote that it hasn't learned.
   claim if node is :coordinator(me) and (old @checkouts)[id].stages[me].is_waiting() {
     @checkouts[id].stages[me].is_waiting() and @checkouts[id].chases_missing_votes(me, result)
+  }
+
+  // Waiting never gives an outcome to an order or a coordinator, however long it goes on.
+  claim @checkouts[id].outcome == (old @checkouts)[id].outcome
+  claim every me, stage in @checkouts[id].stages {
+    (stage is :done(_)) == ((old @checkouts)[id].stages[me] is :done(_))
+  }
+
+  // A coordinator only turns to the others from its tenth timeout on, unless it's a helper.
+  claim if node is :coordinator(_) and mail.has_question(result) {
+    tries >= 10 or (old self).is_helping(id, node)
+  }
+
+  // One that's being asked goes on asking all of the others, for as long as it waits.
+  claim if node is :coordinator(me) {
+    spec was = (old @checkouts)[id]
+    spec total = was.stages.size
+    spec is_turn = if was.stages[me] is :helping(_) {
+      (tries - 1) % total.ceil_div(10) == 0
+    } else {
+      (was.relays[me].is_wanted or was.relays[me].askers.size > 0)
+        and tries >= max(10, 2 * total)
+        and tries % total.ceil_div(3) == 0
+    }
+
+    if is_turn { mail.asks_others(result, me, total) }
   }
 
   first = @orders[id].first_coordinator

@@ -57,8 +57,9 @@ pub fn delivery_is_local(
       checkout.reply_is_local(was_a, was_b, me, from, service, message)
     } else if envelope.body is :place {
       checkout.prompt_is_local(was_a, was_b, me, :placed, from)
-    } else {
-      checkout.prompt_is_local(was_a, was_b, me, :asked, from)
+    } else if envelope.body is :ask {
+      spec prompt: coordinator.Prompt = if from is :coordinator(_) { :consulted } else { :asked }
+      checkout.prompt_is_local(was_a, was_b, me, prompt, from)
     }
   }
 
@@ -97,10 +98,11 @@ pub fn crash_is_local(edit a: Cluster, edit b: Cluster, id: Size, node: Node) ->
   proof_only(look_same(a, b, id, node))
 }
 
-// These two decide whether a node's timer goes off, and when.
+// These three decide whether a node's timer goes off, and when.
 pub proof fn waiting_is_local(a: Cluster, b: Cluster, id: Size, node: Node) {
   require look_same(a, b, id, node), a.checkouts[id].has_node(node)
 
   claim a.is_waiting(id, node) == b.is_waiting(id, node)
   claim a.is_pressing(id, node) == b.is_pressing(id, node)
+  claim a.is_helping(id, node) == b.is_helping(id, node)
 }

@@ -40,3 +40,19 @@ pub spec fn announces(mail: [Envelope], outcome: Outcome) -> Bool {
     and tells(mail, :service(:courier), outcome)
     and tells(mail, :service(:promotion), outcome)
 }
+
+pub spec fn tells_coordinators(mail: [Envelope], ids: [Size], outcome: Outcome) -> Bool {
+  every id in ids { tells(mail, :coordinator(id), outcome) }
+}
+
+// Whether it asks anyone for the outcome.
+pub spec fn has_question(mail: [Envelope]) -> Bool {
+  any envelope in mail { envelope.body is :ask }
+}
+
+// Whether it asks every coordinator but this one.
+pub spec fn asks_others(mail: [Envelope], me: Size, coordinators: Size) -> Bool {
+  every id in 0..coordinators {
+    id == me or mail.has(Envelope { to: :coordinator(id), body: :ask })
+  }
+}

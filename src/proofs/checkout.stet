@@ -11,7 +11,7 @@ pub spec fn look_same(a: Checkout, b: Checkout, node: Node) -> Bool {
 
 pub proof fn prompt_is_local(a: Checkout, b: Checkout, id: Size, prompt: Prompt, from: Node) {
   require look_same(a, b, :coordinator(id))
-  require prompt is :timed_out or from is :storefront | :service(_)
+  require a.can_prompt(prompt, from)
 
   claim if after_prompt(a, id, prompt, from) returns (next_a, sent_in_a)
       and after_prompt(b, id, prompt, from) returns (next_b, sent_in_b) {
@@ -42,7 +42,7 @@ fn after_prompt(
   prompt: Prompt,
   from: Node,
 ) -> (Checkout, List<Envelope>) {
-  proved require prompt is :timed_out or from is :storefront | :service(_)
+  proved require order.can_prompt(prompt, from)
 
   outbox = order.prompt(id, prompt, from)
   (order, outbox)
