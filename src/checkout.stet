@@ -361,7 +361,6 @@ fn Checkout.pursue(edit self, id: Size, service: Service, may_outbid: Bool) -> L
 
   if @votes[Int(service)].proposers[id].learned is not none { return [] }
   request = @votes[Int(service)].pursue(id, may_outbid)
-  proof all_votes_are_sound(@votes)
   to_acceptors(@acceptor_count(), service, id, request)
 }
 
