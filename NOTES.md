@@ -1,18 +1,10 @@
 # Notes
 
 ## Open questions
-- **Should a run keep going while an order can still finish?** With no `stop`, it gives up at a fixed
-  time, so from about 55% loss it can exit with 1 although rule 6 would be met later. It could run on
-  while any waiting node can reach a working coordinator, but near 100% loss that would take very long.
-- **Is rule 6 enough when links stay cut?** A service keeps its hold if the only coordinators that it
-  can reach are cut off from the acceptors, even when another has decided. Coordinators could pass
-  outcomes on to each other, at the cost of more messages.
-- **Should retries keep slowing down through a long outage?** The backoff has a ceiling, so orders
-  finish soon after a repair. But simulating one order through a year's outage takes about two minutes.
-  With no ceiling that would be quick, but goods could stay held about as long again after the repair.
-- **Are many orders needed together with thousands of coordinators?** Every coordinator has a place in
-  every order, so 1,000 orders with 65,535 coordinators would need about 40 GB. Making a place only for
-  those that are called on would avoid that, and means reworking most of the claims.
+- **Should a search stop if everyone who waited dies for good after it has begun?** It goes on, since
+  a coordinator can't tell. That costs less than if they had lived, but over a long `stop` it takes about
+  twice as long to simulate as with no search, or four times with one acceptor, where the aim is at
+  most twice. To stop it, the coordinators would need a shared clock to tell old questions from new.
 
 ## Rules that must always hold
 1. An order commits exactly when the chosen votes of the depot, the courier desk and the promotion
@@ -23,12 +15,18 @@
 4. An aborted order frees exactly the items, courier and coupon that it held, once, and nothing is
    freed for an order that commits.
 5. No item, courier or coupon is promised to more orders than it can serve, and none goes missing.
-6. Nobody waits for a dead coordinator. The storefront hears every outcome, and a service ends every
-   hold, if it's running and can reach any coordinator that can reach a majority of the acceptors.
-   Spare coordinators don't keep that from happening.
+6. Nobody waits for a dead coordinator. A running service ends its hold, and a running storefront hears
+   the outcome of each order that it placed, if it's linked to a running coordinator that knows the
+   outcome or can reach a majority of the acceptors. The link may be direct, or through any chain of
+   running coordinators. Such an order gets an outcome, even if the coordinator that decided has died,
+   or the one that can reach the acceptors has never heard of it. Spare coordinators don't keep that
+   from happening. The one exception: if the storefront stays dead and no service has said yes, nobody
+   is waiting, and the order may get none.
 7. Once a vote is chosen, nothing that happens later changes what the report says under "chosen".
 8. A node acts on its own memory and on mail that was really sent to it. It never reads or changes
    another node's memory, or reads what's recorded for the report.
+9. An outcome that's passed on is the one that the chosen votes give. No coordinator makes one up
+   because it has waited too long.
 
 ## Other rules
 - The basket names its courier, and the desk only says whether that courier has room.
@@ -43,6 +41,19 @@
 - A coordinator repeats its ballots, backing off by a random time, until a majority of the acceptors
   has answered. Only then does it outbid its rivals, and retry once a unit. After 64 such tries, or
   when it's outbid itself, it backs off again until a majority has answered anew.
+- A coordinator only turns to the others after it has worked on an order for ten units without deciding.
+  With N coordinators, it asks all of them from its timeout number 2N on, or number 10 if that's later,
+  at one timeout in every N/3. It only does so if a service or the storefront has asked it since its
+  last turn, or another coordinator ever has.
+- A coordinator that only other coordinators have called on is a helper. It starts ballots at once, and
+  asks all the others after about ten units. It then times out every 32N² units, and asks again at one
+  timeout in every N/10. Both fractions are rounded up. It goes on at the usual pace as soon as a
+  majority of the acceptors answers it, or a service or the storefront calls on it.
+- A coordinator that decides, or is told the outcome, tells the services, the storefront and the first
+  nine coordinators that asked it. Any other gets the outcome when it next asks.
+- The report's "at 270ms by coordinator-2" names the first decision, and never one that was passed on.
+- An order that can't finish may take at most twice as long to simulate as it did before coordinators
+  asked each other, even with thousands of them.
 - With no `stop`, a run gives up 5,000 units after its last `at` line, plus 500 for each coordinator.
 - A yes can be settled as no if it hasn't reached a majority in time. Its goods are then released.
 - "Via" goes by the order of the run's steps, whether or not any node heard of that majority.
@@ -54,8 +65,7 @@
   everything. A message that was sent before a crash still arrives.
 - A message is lost if its link is cut or its recipient is down at the moment that it arrives.
 - An order that's due while the storefront is down is placed when that restarts, and is "not
-  placed yet" until then. If the storefront stays dead and no service has said yes, nobody is waiting,
-  and the order may never get an outcome.
+  placed yet" until then.
 - Lines end in LF or CR LF. Any other line break is refused, even in a comment.
 - A time is rounded down to the microsecond, and then refused unless it's whole milliseconds.
 - `at` lines may be in any order. Those with the same time happen in the order written, before any

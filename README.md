@@ -2,7 +2,8 @@
 
 Simulates grocery orders that commit across a depot, a courier desk and a promotion service by Paxos
 Commit. Each service's vote is recorded by a majority of acceptors, so when a coordinator dies, any
-other can learn the votes, or get a missing one settled as no.
+other can learn the votes, or get a missing one settled as no. One that can't reach the acceptors asks
+the other coordinators, and the outcome comes back along any chain of them.
 
     stet build -o tmp/checkout
     tmp/checkout run examples/takeover.txt
@@ -26,8 +27,24 @@ stops early, as `head` does, it ends quietly with 141.
 
 A run gives up at its stop time, and enough loss can leave an order waiting then, even though a
 coordinator and a majority of the acceptors can be reached. With three of five acceptors up, that
-begins at about 70% loss for five coordinators. It begins at about 55% for dozens of which only one
+begins at about 75% loss for five coordinators. It begins at about 60% for dozens of which only one
 works, since the storefront and the services ask each in turn. A later `stop` gives them more time.
+
+With no loss and up to ten coordinators, an outcome gets along any chain before the default stop time.
+With N coordinators it takes about 32N² timeout units, each five times the longest delay, so more may
+need a later `stop`:
+
+| Coordinators | With 10ms delays | By the default stop time? |
+|-|-|-|
+| 10 | 2 minutes | yes |
+| 20 | 10 minutes | yes, if the links don't change |
+| 25 | 15 minutes | seldom |
+| 100 | 4½ hours | no |
+| 4,400 | a year, which is the latest `stop` | no |
+
+Each message that's lost along a chain, or link that's mended later, can add that time again, or N/10
+times as much with more than ten. So at the default stop time, a chain of ten fails about one time in
+four at 10% loss, and a chain of five about one time in forty at 30%.
 
 ## Scenarios
 A scenario has one statement on each line, and `#` starts a comment. Settings are optional, and come
@@ -62,7 +79,7 @@ or reordered messages, timeouts and crashes:
   changes. That the report prints it as "via" is only tested.
 - An order that's announced as committed has three chosen yeses, and one that's announced as aborted
   has a chosen no. Every coordinator that decides, and the storefront, has the same outcome, and it
-  never changes.
+  never changes. That includes a coordinator that's told it by another.
 - A yes is chosen only if that service voted yes, and a committed order's whole basket is held or used.
 - A service that's asked for the first time holds its whole part if that's free, and otherwise nothing.
 - A hold ends when its service hears the outcome. It's used only if the order committed, and released
@@ -74,8 +91,12 @@ These are about each step that a node takes, on a message, a timeout or a crash:
 
 - It changes only that node's memory, and the records that are kept for the report. What the node
   sends and remembers doesn't depend on another node's memory, or on those records.
-- A coordinator decides as soon as it has learned all three votes. It then sends the outcome to every
-  service and the storefront, and answers any of them that asks later, until it crashes.
+- A coordinator decides as soon as it has learned all three votes. The only other way that it gets
+  an outcome is to be told one that was already decided, so no timeout gives it one.
+- Either way, it then sends the outcome to every service, the storefront and each coordinator that has
+  asked it, up to nine. It answers anyone who asks later, until it crashes.
+- A coordinator only asks the others at a timeout, and not before its tenth, unless it's a helper. At
+  each of the turns that NOTES.md gives, it asks all of them. That this is ten units or more is only tested.
 - An idle coordinator that's called on takes the order up. Then, and at each timeout until it decides
   or crashes, it asks the service or every acceptor for each vote that it lacks.
 - A service that's asked sends its vote to every acceptor, unless it heard of the abort before it had
@@ -94,28 +115,32 @@ a panic or running out of memory. They stop at the mail that a step returns, and
 arrives, or that a timeout comes.
 
 ## What's only tested
-That orders do finish, with or without spare coordinators, and that an order with nothing against it
+That orders do finish, with or without spare coordinators or a chain of them, and that an order with nothing against it
 commits, is only tested. So is that a coordinator gets to learn a vote once a majority answers it, and
 so are the timeouts, the simulated network, reading scenarios, the report and the exit codes. On
 scenarios with random failures:
 
 - src/audit.tests checks rules 1 to 7 in NOTES.md, from the messages.
+- src/chains.tests checks rules 6 and 9 with links that stay cut, and that the first decision is named.
 - src/report.tests compares the whole report, partway through runs too, with books of its own.
 - src/simulation.tests checks that a dead node hears and does nothing, that a cut link carries nothing,
   and that the storefront and the services finish if they're running, whichever of them stay dead.
 
-A run keeps its history in memory. 100,000 generated orders take about 4 seconds and 600 MB. Each
-order takes about 650 bytes for each coordinator, even an idle one, and 900 for each acceptor.
+A run keeps its history in memory. 100,000 generated orders take about 3 seconds and 600 MB. Each
+order takes about 700 bytes for each coordinator, even an idle one, and 900 for each acceptor. So 1,000
+orders with 65,535 coordinators would need over 40 GB.
 src/limits.tests checks that time and memory grow no faster than orders times nodes, on runs that finish.
 
 An order that can't finish keeps retrying, and every retry is simulated. By the default stop time, it
-costs about 100 times as much time as one that finishes. A later `stop` or `at` line adds about 0.3
-seconds for each day that it waits, or ten times that with `delay 1ms 1ms`.
+costs about 150 times as much time as one that finishes. The backoff has a ceiling, so a later `stop`
+or `at` line adds about 0.3 seconds for each day that it waits, or ten times that with `delay 1ms 1ms`.
+src/limits.tests checks that the coordinators' search for the outcome takes fewer steps than the rest
+of such a run. NOTES.md has the one case where it takes more.
 
 ## Where things are
 | In src/ | |
 |-|-|
-| acceptor, proposer, coordinator, participant | the rules that each kind of node follows |
+| acceptor, proposer, coordinator, relay, participant | the rules that each kind of node follows |
 | agreement, checkout, cluster | those joined into one vote, one order and all orders, with the claims |
 | locality | the claims that each node keeps to its own memory |
 | proofs/agreement, proofs/checkout | why only one vote can be chosen, and why a coordinator keeps to its memory |

@@ -82,7 +82,7 @@ pub spec fn upholds(was: Checkout, now: Checkout) -> Bool {
 }
 
 // Each coordinator that has decided since `was`, or been told, tells everyone in this mail,
-// including the coordinators that it remembers asking. The order has no outcome unless one did.
+// including the coordinators whose questions it remembers. The order has no outcome unless one did.
 pub spec fn announces_decisions(was: Checkout, now: Checkout, outbox: [Envelope]) -> Bool {
   (every id, stage in now.stages {
     if stage is :done(outcome) and was.stages.get(id) is not some(:done(_)) {

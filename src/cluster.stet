@@ -173,7 +173,7 @@ pub fn Cluster.deliver(edit self, id: Size, from: Node, envelope: Envelope) -> L
     checkout.decides_by_votes((old @checkouts)[id], @checkouts[id])
   }
 
-  // It then tells every service, the storefront, and the coordinators that it remembers asking.
+  // It then tells every service, the storefront, and the coordinators whose questions it remembers.
   claim checkout.announces_decisions((old @checkouts)[id], @checkouts[id], result)
 
   // It notes that it has been asked, and by which coordinator unless it already remembers nine.
