@@ -1,10 +1,7 @@
 # Notes
 
 ## Open questions
-- **Should a search stop if everyone who waited dies for good after it has begun?** It goes on, since
-  a coordinator can't tell. That costs less than if they had lived, but over a long `stop` it takes about
-  twice as long to simulate as with no search, or four times with one acceptor, where the aim is at
-  most twice. To stop it, the coordinators would need a shared clock to tell old questions from new.
+None.
 
 ## Rules that must always hold
 1. An order commits exactly when the chosen votes of the depot, the courier desk and the promotion
@@ -53,7 +50,7 @@
   nine coordinators that asked it. Any other gets the outcome when it next asks.
 - The report's "at 270ms by coordinator-2" names the first decision, and never one that was passed on.
 - An order that can't finish may take at most twice as long to simulate as it did before coordinators
-  asked each other, even with thousands of them.
+  asked each other, even with thousands of them. README.md gives the one exception.
 - With no `stop`, a run gives up 5,000 units after its last `at` line, plus 500 for each coordinator.
 - A yes can be settled as no if it hasn't reached a majority in time. Its goods are then released.
 - "Via" goes by the order of the run's steps, whether or not any node heard of that majority.

@@ -135,7 +135,9 @@ An order that can't finish keeps retrying, and every retry is simulated. By the 
 costs about 150 times as much time as one that finishes. The backoff has a ceiling, so a later `stop`
 or `at` line adds about 0.3 seconds for each day that it waits, or ten times that with `delay 1ms 1ms`.
 src/limits.tests checks that the coordinators' search for the outcome takes fewer steps than the rest
-of such a run. NOTES.md has the one case where it takes more.
+of such a run. It takes more in one case: a search goes on if everyone who waited dies for good after
+it has begun, since a coordinator can't tell. That costs less than if they had lived, but over a long
+`stop` it takes about twice as long to simulate as with no search, or four times with one acceptor.
 
 ## Where things are
 | In src/ | |
