@@ -4,6 +4,9 @@
 None.
 
 ## Rules that must always hold
+With `retry`, each attempt has its own votes, outcome and holds. Rules 1 to 9, and those under "Other
+rules", apply to it as to an order.
+
 1. An order commits exactly when the chosen votes of the depot, the courier desk and the promotion
    service are all yes, and everyone who hears its outcome hears the same one.
 2. A chosen vote is never overturned, however many coordinators take over.
@@ -24,6 +27,11 @@ None.
    another node's memory, or reads what's recorded for the report.
 9. An outcome that's passed on is the one that the chosen votes give. No coordinator makes one up
    because it has waited too long.
+10. No customer gets an order twice. An attempt is placed only after all earlier ones have aborted, so
+    at most one commits.
+11. No service holds goods for two attempts of one order at once, and a late message about an earlier
+    attempt never touches a later one's votes or goods.
+12. An order is called sold out only if it can never commit.
 
 ## Other rules
 - The basket names its courier, and the desk only says whether that courier has room.
@@ -67,3 +75,26 @@ None.
 - A time is rounded down to the microsecond, and then refused unless it's whole milliseconds.
 - `at` lines may be in any order. Those with the same time happen in the order written, before any
   message that arrives then. Crashing a dead node or restarting a live one does nothing.
+
+## Other rules, with `retry`
+- The storefront waits from first hearing that an attempt aborted, and then places the next with the
+  same basket, at the coordinator that it heard that from. The wait doubles for each further retry.
+- A crash neither loses nor hastens a retry. One that's due while the storefront is down is placed when
+  that restarts. `at` lines happen before a retry that's due at the same time.
+- A service that's asked to vote on an attempt first treats the order's earlier attempts as aborted,
+  just as if it had been told. It releases their holds, and never votes on one that it hadn't voted on.
+- A service that says no, and would have even with every hold released, also tells the storefront "sold
+  out", each time that it's asked for that vote. Any name in its part of the basket counts, even one
+  that isn't in stock. It judges that once, as it votes, so a plain no stays one if the goods sell later.
+- "Sold out" is a message like any other. Once the storefront has heard it about any attempt, it places
+  no more of that order, not even one that it was waiting to place. It still waits for the outcome of
+  one that it has placed.
+- With no `stop`, the time to give up counts from when the latest retry is due, if that's after the last
+  `at` line. A retry that "sold out" has called off doesn't count.
+- Time and memory go by the attempts that are made, and not by those allowed.
+- Order a's later attempts are `a#2`, `a#3` and so on. Each has a block, right after the one before.
+- If the storefront has heard of the last attempt's abort and will place no more, that heading ends
+  ", sold out" if it has heard so, and otherwise ", no retries left".
+- A retry that the storefront is still waiting to place is "not placed yet", and the run exits with 1.
+- The last line counts each order once, by its last block, and the open holds of all attempts. It ends
+  with the number of retries that were placed.
