@@ -47,7 +47,7 @@ fn audit(plan: Scenario) {
   var run = Simulation.new(plan), orders = List.filled(plan.orders.size, Overheard {})
   while run.step() is some(step) {
     :arrived(parcel, fate) = step else continue
-    edit heard = orders[parcel.order]
+    edit heard = orders[parcel.attempt]
     match (parcel.from, parcel.envelope.body) {
       (:acceptor(id), :vote(service, _, :accepted(_, proposal))) =>
         heard.acceptances.add((service, proposal, id))
@@ -63,7 +63,7 @@ fn audit(plan: Scenario) {
         race.note_request(id, request, plan.acceptors)
       }
 
-      expect run.cluster.checkouts[parcel.order].votes[Int(service)].chosen() == race.winner
+      expect run.cluster.checkouts[parcel.attempt].votes[Int(service)].chosen() == race.winner
     }
   }
 

@@ -17,3 +17,6 @@ pub type Basket = [Goods; 3]
 pub type Outcome = committed | aborted
 
 pub data Order { name: Text, basket: Basket, first_coordinator: Size }
+
+// One try at committing an order. Like the basket, this is known to any node that has its number.
+pub data Attempt { order: Size, first_coordinator: Size }

@@ -1,4 +1,5 @@
-// One order as the storefront, the coordinators and the acceptors remember it.
+// One attempt at an order, as the storefront, the coordinators and the acceptors remember it. To
+// the coordinators and the acceptors, each attempt is an order of its own.
 //
 // Each method is one node's step. It reads only that node's memory, and returns the mail that the
 // node sends. locality.stet proves that.

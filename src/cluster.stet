@@ -1,7 +1,7 @@
 // Every node's memory of every order. This hands each message or timeout to the rules of the node
 // that it's for. The caller plays the network and the clock, and may do anything but make up mail.
 import ./agreement
-import ./basket { Goods, Order, Outcome, Service }
+import ./basket { Attempt, Goods, Order, Outcome, Service }
 import ./checkout { Checkout }
 import ./coordinator
 import ./mail { Envelope, Node }
@@ -12,14 +12,16 @@ part locality
 
 pub type Cluster {
   pub readonly orders: List<Order>,
-  pub readonly checkouts: List<Checkout>,   // One for each order.
+  pub readonly attempts: List<Attempt>,     // An order's first attempt has the order's own number.
+  pub readonly checkouts: List<Checkout>,   // One for each attempt.
   pub readonly services: [Participant; 3],  // In the order of `Service.all`.
 }
-  claim @checkouts.size == @orders.size
-  claim every service in @services { service.records.size == @orders.size }
+  claim @checkouts.size == @attempts.size
+  claim every service in @services { service.records.size == @attempts.size }
+  claim every attempt in @attempts { attempt.order < @orders.size }
 
   // The vote that a service sends is the one in its records.
-  claim every id in 0..@orders.size {
+  claim every id in 0..@attempts.size {
     every at in 0..3 {
       @checkouts[id].votes[at].own_vote == @services[at].records[id].vote()
     }
@@ -27,9 +29,13 @@ pub type Cluster {
 
   // A service only ever holds its part of the basket. It sells that only if the order committed,
   // and releases it only if the order aborted.
-  claim every id in 0..@orders.size {
+  claim every id in 0..@attempts.size {
     every at in 0..3 {
-      follows(@services[at].records[id], @orders[id].basket[at], @checkouts[id].outcome)
+      follows(
+        @services[at].records[id],
+        @orders[@attempts[id].order].basket[at],
+        @checkouts[id].outcome,
+      )
     }
   }
 
@@ -119,11 +125,11 @@ pub spec fn follows(record: Record, part: Goods, outcome: Outcome?) -> Bool {
 
 // No customer is told that an order has committed unless all of its basket is set aside or sold.
 pub proof fn committed_orders_have_their_goods(cluster: Cluster, id: Size, at: Size) {
-  require id < cluster.orders.size, at < 3
+  require id < cluster.attempts.size, at < 3
 
   claim if cluster.checkouts[id].outcome == :committed {
     cluster.services[at].records[id] is :holding(goods) | :sold(goods)
-      and identical(goods, cluster.orders[id].basket[at])
+      and identical(goods, cluster.orders[cluster.attempts[id].order].basket[at])
   }
 }
 
@@ -138,6 +144,10 @@ pub fn Cluster.new(
 
   Cluster {
     orders,
+    attempts: List.filled_by(orders.size, order => Attempt {
+      order,
+      first_coordinator: orders[order].first_coordinator,
+    }),
     checkouts: List.filled(orders.size, Checkout.new(acceptors, coordinators)),
     services: [
       Participant.new(stock[0], orders.size),
@@ -147,7 +157,7 @@ pub fn Cluster.new(
   }
 }
 
-// Delivers a message about order `id`, and returns the mail that its recipient sends in turn.
+// Delivers a message about attempt `id`, and returns the mail that its recipient sends in turn.
 pub fn Cluster.deliver(edit self, id: Size, from: Node, envelope: Envelope) -> List<Envelope> {
   // The network doesn't make up mail, and nor does the recipient.
   proved require @is_genuine(id, from, envelope)
@@ -220,7 +230,7 @@ pub fn Cluster.deliver(edit self, id: Size, from: Node, envelope: Envelope) -> L
   claim if envelope.to is :service(me)
       and envelope.body is :check(_)
       and (old @services)[Int(me)].records[id] is :unasked {
-    spec is_free = every name, count in @orders[id].basket[Int(me)] {
+    spec is_free = every name, count in @orders[@attempts[id].order].basket[Int(me)] {
       count <= basket.amount((old @services)[Int(me)].free, name)
     }
 
@@ -261,7 +271,10 @@ pub fn Cluster.deliver(edit self, id: Size, from: Node, envelope: Envelope) -> L
   }
 }
 
-// Whether a node that knows of order `id` needs to hear more about it.
+// What people call attempt `id`.
+pub fn Cluster.label(self, id: Size) -> Text { @orders[@attempts[id].order].name }
+
+// Whether a node that knows of attempt `id` needs to hear more about it.
 pub fn Cluster.is_waiting(self, id: Size, node: Node) -> Bool {
   match node {
     :storefront => @checkouts[id].receipt is none
@@ -319,7 +332,7 @@ pub fn Cluster.try_again(edit self, id: Size, node: Node, tries: Size) -> List<E
     if is_turn { mail.asks_others(result, me, total) }
   }
 
-  first = @orders[id].first_coordinator
+  first = @attempts[id].first_coordinator
   count = @checkouts[id].stages.size
   match node {
     :storefront => [Envelope { to: :coordinator((first + tries) % count), body: :place }]
@@ -333,9 +346,9 @@ pub fn Cluster.try_again(edit self, id: Size, node: Node, tries: Size) -> List<E
   }
 }
 
-// A node loses what it had in memory about order `id`. Only a coordinator keeps anything there.
+// A node loses what it had in memory about attempt `id`. Only a coordinator keeps anything there.
 pub fn Cluster.forget(edit self, id: Size, node: Node) {
-  claim if id < @orders.size { changes_only(old self, self, id, node) }
+  claim if id < @attempts.size { changes_only(old self, self, id, node) }
   claim if node is :coordinator(me) {
     checkout.has_restarted((old @checkouts)[id], @checkouts[id], me)
   } else {
@@ -351,7 +364,7 @@ fn Cluster.check(edit self, id: Size, service: Service, asker: Size) -> List<Env
   claim @checkouts[id].are_genuine(:service(service), result)
 
   at = Int(service)
-  vote = @services[at].vote(id, @orders[id].basket[at]) else return []
+  vote = @services[at].vote(id, @orders[@attempts[id].order].basket[at]) else return []
   @checkouts[id].cast(service, vote, asker)
 }
 

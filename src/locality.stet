@@ -2,7 +2,7 @@
 // changes only the memory of the node that takes it, and doesn't depend on any other's.
 part of cluster
 
-// Whether the node remembers the same about order `id` in both clusters. A service has one stock
+// Whether the node remembers the same about attempt `id` in both clusters. A service has one stock
 // for all orders, so its memory of the others counts too. What an observer records is no node's
 // memory.
 pub spec fn remembers_same(a: Cluster, b: Cluster, id: Size, node: Node) -> Bool {
@@ -10,8 +10,8 @@ pub spec fn remembers_same(a: Cluster, b: Cluster, id: Size, node: Node) -> Bool
     and if node is :service(me) { identical(a.services[Int(me)], b.services[Int(me)]) }
 }
 
-// Nothing has changed but one node's memory of order `id`, and the observer's records of that
-// order.
+// Nothing has changed but one node's memory of attempt `id`, and the observer's records of that
+// attempt.
 pub spec fn changes_only(was: Cluster, now: Cluster, id: Size, node: Node) -> Bool {
   (every other: Node { other == node or remembers_same(was, now, id, other) })
     and (every other, before in was.checkouts {
@@ -24,12 +24,13 @@ pub spec fn changes_only(was: Cluster, now: Cluster, id: Size, node: Node) -> Bo
     }
 }
 
-// Order `id` has the same basket and nodes in both, and this node remembers the same. The other
+// Attempt `id` has the same basket and nodes in both, and this node remembers the same. The other
 // nodes' memories and the observer's records may differ in any way.
 pub spec fn look_same(a: Cluster, b: Cluster, id: Size, node: Node) -> Bool {
-  id < a.orders.size
-    and id < b.orders.size
-    and identical(a.orders[id], b.orders[id])
+  id < a.attempts.size
+    and id < b.attempts.size
+    and identical(a.attempts[id], b.attempts[id])
+    and identical(a.orders.get(a.attempts[id].order), b.orders.get(b.attempts[id].order))
     and b.checkouts[id].has_nodes(a.checkouts[id].acceptor_count(), a.checkouts[id].stages.size)
     and remembers_same(a, b, id, node)
 }

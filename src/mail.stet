@@ -18,7 +18,7 @@ pub fn Node.label(self) -> Text {
   }
 }
 
-// An order's number stands for its basket, so `place` and `check` don't repeat that.
+// An attempt's number stands for its basket, so `place` and `check` don't repeat that.
 pub type Body =
   | place  // The storefront gives the order to a coordinator.
   | check(coordinator: Size)  // A coordinator asks a service for its vote.

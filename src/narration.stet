@@ -5,19 +5,19 @@ import ./simulation { Fate, Simulation, Step }
 
 // Describes the step that `run` has just taken.
 pub fn line(run: Simulation, step: Step) -> Text {
-  orders = run.cluster.orders
+  nodes = run.cluster
   what: Text = match step {
     :scripted(:place(order)) if run.timelines[order].placed is none =>
-      "{orders[order].name}: due, but the storefront is down"
-    :scripted(:place(order)) => "{orders[order].name}: placed"
+      "{nodes.label(order)}: due, but the storefront is down"
+    :scripted(:place(order)) => "{nodes.label(order)}: placed"
     :scripted(:crash(node)) => "{node.label()} crashes"
     :scripted(:restart(node)) => "{node.label()} restarts"
     :scripted(:cut(a, b)) => "the link between {a.label()} and {b.label()} is cut"
     :scripted(:mend(a, b)) => "the link between {a.label()} and {b.label()} is mended"
-    :timed_out(order, node) => "{orders[order].name}: {node.label()} times out"
+    :timed_out(attempt, node) => "{nodes.label(attempt)}: {node.label()} times out"
     :arrived(parcel, fate) => {
       route = "{parcel.from.label()} -> {parcel.envelope.to.label()}"
-      "{orders[parcel.order].name}: {route}: {describe_body(parcel.envelope.body)}{remark(fate)}"
+      "{nodes.label(parcel.attempt)}: {route}: {describe_body(parcel.envelope.body)}{remark(fate)}"
     }
   }
 

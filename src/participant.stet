@@ -5,7 +5,7 @@ import ./paxos { Vote }
 
 pub data Shortage { name: Text, wanted: Size, free: Size }
 
-// How far one order has come at this service.
+// How far one attempt has come at this service.
 pub type Record =
   | unasked
   | refused(Shortage)
@@ -34,7 +34,7 @@ pub spec fn Record.taken(self, name: Text) -> Int {
 pub type Participant {
   pub readonly stock: Goods,  // What it started with.
   pub readonly free: Goods,
-  pub readonly records: List<Record>,  // One for each order.
+  pub readonly records: List<Record>,  // One for each attempt.
 }
   // All of the stock is free, held or sold, so nothing is promised twice or goes missing.
   claim every name: Text {
@@ -42,52 +42,52 @@ pub type Participant {
   }
   claim every method { identical(@stock, old @stock) }
 
-pub fn Participant.new(stock: Goods, orders: Size) -> Participant {
+pub fn Participant.new(stock: Goods, attempts: Size) -> Participant {
   claim identical(result.stock, stock)
-  claim result.records.size == orders and every record in result.records { record is :unasked }
+  claim result.records.size == attempts and every record in result.records { record is :unasked }
 
-  Participant { stock, free: stock, records: List.filled(orders, :unasked) }
+  Participant { stock, free: stock, records: List.filled(attempts, :unasked) }
 }
 
-// Checks an order's goods the first time that it's asked, and gives the same vote ever after.
-pub fn Participant.vote(edit self, order: Size, wanted: Goods) -> Vote? {
-  claim result == @records[order].vote()
-  claim identical(@records, (old @records).with_item_at(order, @records[order]))
+// Checks an attempt's goods the first time that it's asked, and gives the same vote ever after.
+pub fn Participant.vote(edit self, attempt: Size, wanted: Goods) -> Vote? {
+  claim result == @records[attempt].vote()
+  claim identical(@records, (old @records).with_item_at(attempt, @records[attempt]))
 
   // It holds all of the goods if they're all free, and otherwise none of them.
-  claim if (old @records)[order] is not :unasked {
+  claim if (old @records)[attempt] is not :unasked {
     identical(self, old self)
   } else if every name, count in wanted { count <= amount(old @free, name) } {
-    @records[order] is :holding(held) and identical(held, wanted)
+    @records[attempt] is :holding(held) and identical(held, wanted)
   } else {
-    @records[order] is :refused(_) and identical(@free, old @free)
+    @records[attempt] is :refused(_) and identical(@free, old @free)
   }
 
-  if @records[order] is :unasked {
+  if @records[attempt] is :unasked {
     if find_shortage(@free, wanted) is some(shortage) {
-      @records[order] = :refused(shortage)
+      @records[attempt] = :refused(shortage)
     } else {
       take_out(edit @free, wanted)
-      @records[order] = :holding(wanted)
+      @records[attempt] = :holding(wanted)
     }
   }
 
-  @records[order].vote()
+  @records[attempt].vote()
 }
 
-// Ends the order's hold. Hearing the outcome again changes nothing.
-pub fn Participant.finish(edit self, order: Size, outcome: Outcome) {
+// Ends the attempt's hold. Hearing the outcome again changes nothing.
+pub fn Participant.finish(edit self, attempt: Size, outcome: Outcome) {
   // The outcome never contradicts what this service has done, so the panic below can't happen.
   proved require if outcome is :committed {
-    @records[order] is :holding(_) | :sold(_)
+    @records[attempt] is :holding(_) | :sold(_)
   } else {
-    @records[order] is not :sold(_)
+    @records[attempt] is not :sold(_)
   }
 
-  claim identical(@records, (old @records).with_item_at(order, @records[order]))
+  claim identical(@records, (old @records).with_item_at(attempt, @records[attempt]))
 
-  // An abort frees exactly what the order held, and nothing else frees anything.
-  claim if outcome is :aborted and (old @records)[order] is :holding(held) {
+  // An abort frees exactly what the attempt held, and nothing else frees anything.
+  claim if outcome is :aborted and (old @records)[attempt] is :holding(held) {
     every name: Text {
       amount(@free, name) == amount(old @free, name) + amount(held, name)
     }
@@ -95,13 +95,13 @@ pub fn Participant.finish(edit self, order: Size, outcome: Outcome) {
     identical(@free, old @free)
   }
 
-  match (@records[order], outcome) {
-    (:holding(held), :committed) => @records[order] = :sold(copy held)
+  match (@records[attempt], outcome) {
+    (:holding(held), :committed) => @records[attempt] = :sold(copy held)
     (:holding(held), :aborted) => {
       put_back(edit @free, held)
-      @records[order] = :released(copy held)
+      @records[attempt] = :released(copy held)
     }
-    (:unasked, :aborted) => @records[order] = :skipped
+    (:unasked, :aborted) => @records[attempt] = :skipped
     (:sold(_), :committed) | (:released(_) | :refused(_) | :skipped, :aborted) => {}
     (:sold(_), :aborted) | (:unasked | :released(_) | :refused(_) | :skipped, :committed) =>
       panic("the outcome contradicts this service's record")

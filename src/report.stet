@@ -41,7 +41,7 @@ fn describe_order(run: Simulation, id: Size) -> Text {
     row
   })
 
-  heading = "order {run.cluster.orders[id].name}: {describe_outcome(order, timeline)}"
+  heading = "order {run.cluster.label(id)}: {describe_outcome(order, timeline)}"
   "{heading}\n{unicode.format_table(rows, [])}"
 }
 

@@ -50,7 +50,7 @@ fn Books.free(self, at: Size, name: Str) -> Int {
 
 fn Books.note(edit self, run: Simulation, step: Step) {
   if step is :scripted(event) { @note_event(event) }
-  :arrived(Parcel { order: id, envelope, .. }, :delivered) = step else return
+  :arrived(Parcel { attempt: id, envelope, .. }, :delivered) = step else return
   match (envelope.to, envelope.body) {
     (:service(service), :check(_)) => @note_check(id, Int(service), run.now)
     (:service(service), :decided(outcome)) => {

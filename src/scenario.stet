@@ -20,7 +20,7 @@ pub data Weather {
 }
 
 pub type Event =
-  | place(order: Size)
+  | place(order: Size)  // That's also the number of its first attempt.
   | crash(Node)
   | restart(Node)
   | cut(Node, Node)  // Nothing gets through between these two, in either direction.

@@ -5,13 +5,13 @@ import ./mail { Envelope, Node }
 import ./scenario { Event, Scenario }
 import ./timeouts
 
-pub data Parcel { order: Size, from: Node, envelope: Envelope }
+pub data Parcel { attempt: Size, from: Node, envelope: Envelope }
 pub type Fate = delivered | lost | link_cut | node_down
 
 // What happened in one step of a run.
-pub type Step = scripted(Event) | arrived(Parcel, Fate) | timed_out(order: Size, Node)
+pub type Step = scripted(Event) | arrived(Parcel, Fate) | timed_out(attempt: Size, Node)
 
-// When things happened to an order. A hold's times are in the order of `Service.all`.
+// When things happened to an attempt. A hold's times are in the order of `Service.all`.
 pub data Timeline {
   placed: Int? = none,
   decided: (Int, Node)? = none,
@@ -22,7 +22,8 @@ pub data Timeline {
 type Pending =
   | scripted(Event)
   | arrival(Parcel)
-  | timer(order: Size, Node, crashes: Int, is_helping: Bool)  // It's void once either has changed.
+  // It's void once `crashes` or `is_helping` has changed.
+  | timer(attempt: Size, Node, crashes: Int, is_helping: Bool)
 
 // Entries for the same time go in the order in which they were made. The heap moves its entries a
 // lot, so the large part is kept apart.
@@ -33,14 +34,15 @@ fn is_sooner(a: Entry, b: Entry) -> Bool { (a.at, a.number) < (b.at, b.number) }
 // The machine that a node runs on.
 data Host {
   is_up: Bool = true,
-  crashes: Int = 0,                // A timer that was set before the latest crash doesn't go off.
-  tries: Map<Size, Size> = Map(),  // How often it has tried, for each order that it has waited on.
+  crashes: Int = 0,  // A timer that was set before the latest crash doesn't go off.
+  // How often it has tried, for each attempt that it has waited on.
+  tries: Map<Size, Size> = Map(),
 }
 
 pub type Simulation {
   pub readonly plan: Scenario,
   pub readonly cluster: Cluster,
-  pub readonly timelines: List<Timeline>,  // One for each order.
+  pub readonly timelines: List<Timeline>,  // One for each attempt.
   pub readonly now: Int = 0,
   pub readonly stop_time: Int,
   rng: Rng,
@@ -60,7 +62,9 @@ pub type Simulation {
   claim every method except [host] { cluster.upholds(old @cluster, @cluster) }
 
 spec fn is_genuine(nodes: Cluster, pending: Pending) -> Bool {
-  if pending is :arrival(parcel) { nodes.is_genuine(parcel.order, parcel.from, parcel.envelope) }
+  if pending is :arrival(parcel) {
+    nodes.is_genuine(parcel.attempt, parcel.from, parcel.envelope)
+  }
 }
 
 pub fn Simulation.new(plan: Scenario) -> Simulation {
@@ -89,11 +93,11 @@ pub fn Simulation.step(edit self) -> Step? {
         return :scripted(event)
       }
       :arrival(parcel) => return :arrived(parcel, @arrive(parcel))
-      :timer(order, node, crashes, is_helping) => if crashes == @host(node).crashes
-          and is_helping == @cluster.is_helping(order, node)
-          and @cluster.is_waiting(order, node) {
-        @try_again(order, node)
-        return :timed_out(order, node)
+      :timer(attempt, node, crashes, is_helping) => if crashes == @host(node).crashes
+          and is_helping == @cluster.is_helping(attempt, node)
+          and @cluster.is_waiting(attempt, node) {
+        @try_again(attempt, node)
+        return :timed_out(attempt, node)
       }
     }
   }
@@ -103,9 +107,9 @@ pub fn Simulation.step(edit self) -> Step? {
 
 fn Simulation.apply(edit self, event: Event) {
   match event {
-    :place(order) => {
-      @host(:storefront).tries[order] = 0
-      if @host(:storefront).is_up { @try_again(order, :storefront) }
+    :place(attempt) => {
+      @host(:storefront).tries[attempt] = 0
+      if @host(:storefront).is_up { @try_again(attempt, :storefront) }
     }
     :crash(node) => @crash(node)
     :restart(node) => @restart(node)
@@ -119,87 +123,87 @@ fn Simulation.crash(edit self, node: Node) {
   edit host = @hosts.get_or_insert(node, Host {})
   host.is_up = false
   host.crashes += 1
-  for order, _ in host.tries { @cluster.forget(order, node) }
-  host.tries.retain((order, _) => @cluster.is_waiting(order, node))
+  for attempt, _ in host.tries { @cluster.forget(attempt, node) }
+  host.tries.retain((attempt, _) => @cluster.is_waiting(attempt, node))
 }
 
-// The node finds its unfinished orders on its disk, and follows each of them up at once.
+// The node finds its unfinished attempts on its disk, and follows each of them up at once.
 fn Simulation.restart(edit self, node: Node) {
   if replace(edit @host(node).is_up, true) { return }
-  for order in @host(node).tries.keys() { @try_again(order, node) }
+  for attempt in @host(node).tries.keys() { @try_again(attempt, node) }
 }
 
 fn Simulation.arrive(edit self, parcel: Parcel) -> Fate {
   proved require is_genuine(@cluster, :arrival(parcel))
 
-  order = parcel.order
+  attempt = parcel.attempt
   node = parcel.envelope.to
   if @cuts.has((parcel.from, node)) { return :link_cut }
   if @rolls(@plan.weather.loss) { return :lost }
   if not @host(node).is_up { return :node_down }
 
-  was_waiting = @cluster.is_waiting(order, node)
-  was_helping = @cluster.is_helping(order, node)
-  outbox = @cluster.deliver(order, parcel.from, parcel.envelope)
-  @send(order, node, outbox)
-  match (was_waiting, @cluster.is_waiting(order, node)) {
-    (false, true) => @begin_waiting(order, node)
-    (true, false) => @end_waiting(order, node)
-    (true, true) => if was_helping and not @cluster.is_helping(order, node) {
-      @begin_waiting(order, node)
+  was_waiting = @cluster.is_waiting(attempt, node)
+  was_helping = @cluster.is_helping(attempt, node)
+  outbox = @cluster.deliver(attempt, parcel.from, parcel.envelope)
+  @send(attempt, node, outbox)
+  match (was_waiting, @cluster.is_waiting(attempt, node)) {
+    (false, true) => @begin_waiting(attempt, node)
+    (true, false) => @end_waiting(attempt, node)
+    (true, true) => if was_helping and not @cluster.is_helping(attempt, node) {
+      @begin_waiting(attempt, node)
     }
 
     // A coordinator that has restarted can be told an outcome, and its next crash has to find that.
     (false, false) => if node is :coordinator(_) and parcel.envelope.body is :decided(_) {
-      @host(node).tries[order] = 0
+      @host(node).tries[attempt] = 0
     }
   }
 
   :delivered
 }
 
-fn Simulation.begin_waiting(edit self, order: Size, node: Node) {
-  if node is :service(service) { @timelines[order].hold_began[Int(service)] = @now }
-  @host(node).tries[order] = 1
-  @set_timer(order, node)
+fn Simulation.begin_waiting(edit self, attempt: Size, node: Node) {
+  if node is :service(service) { @timelines[attempt].hold_began[Int(service)] = @now }
+  @host(node).tries[attempt] = 1
+  @set_timer(attempt, node)
 }
 
-fn Simulation.end_waiting(edit self, order: Size, node: Node) {
-  edit timeline = @timelines[order]
+fn Simulation.end_waiting(edit self, attempt: Size, node: Node) {
+  edit timeline = @timelines[attempt]
   if node is :service(service) { timeline.hold_ended[Int(service)] = @now }
   if node is :coordinator(_) and timeline.decided is none { timeline.decided = (@now, node) }
 }
 
-fn Simulation.try_again(edit self, order: Size, node: Node) {
-  tries = @host(node).tries[order]
-  if node is :storefront and tries == 0 { @timelines[order].placed = @now }
-  outbox = @cluster.try_again(order, node, tries)
-  @send(order, node, outbox)
-  @host(node).tries[order] = tries + 1
-  @set_timer(order, node)
+fn Simulation.try_again(edit self, attempt: Size, node: Node) {
+  tries = @host(node).tries[attempt]
+  if node is :storefront and tries == 0 { @timelines[attempt].placed = @now }
+  outbox = @cluster.try_again(attempt, node, tries)
+  @send(attempt, node, outbox)
+  @host(node).tries[attempt] = tries + 1
+  @set_timer(attempt, node)
 }
 
-fn Simulation.set_timer(edit self, order: Size, node: Node) {
-  tries = @host(node).tries[order]
-  is_helping = @cluster.is_helping(order, node)
+fn Simulation.set_timer(edit self, attempt: Size, node: Node) {
+  tries = @host(node).tries[attempt]
+  is_helping = @cluster.is_helping(attempt, node)
   wait = if is_helping {
     timeouts.helper_wait(@plan, tries, edit @rng)
   } else {
-    timeouts.wait(@plan, node, tries, @cluster.is_pressing(order, node), edit @rng)
+    timeouts.wait(@plan, node, tries, @cluster.is_pressing(attempt, node), edit @rng)
   }
 
   crashes = @host(node).crashes
-  @schedule(wait, :timer(order, node, crashes, is_helping))
+  @schedule(wait, :timer(attempt, node, crashes, is_helping))
 }
 
-fn Simulation.send(edit self, order: Size, from: Node, outbox: [Envelope]) {
-  proved require every envelope in outbox { @cluster.is_genuine(order, from, envelope) }
+fn Simulation.send(edit self, attempt: Size, from: Node, outbox: [Envelope]) {
+  proved require every envelope in outbox { @cluster.is_genuine(attempt, from, envelope) }
 
   for envelope in outbox {
     copies = if @rolls(@plan.weather.duplicates) { 2 } else { 1 }
     for _ in 0..copies {
       delay = @draw_delay()
-      @schedule(delay, :arrival(Parcel { order, from, envelope }))
+      @schedule(delay, :arrival(Parcel { attempt, from, envelope }))
     }
   }
 }

@@ -356,7 +356,7 @@ test "an order is placed when the storefront first sends it, and is never said t
   var first_sent: List<Int?> = List.filled(run.timelines.size, none)
   while run.step() is some(step) {
     for entry in run.agenda.unordered() {
-      :arrival(Parcel { order, from: :storefront, .. }) = entry.pending else continue
+      :arrival(Parcel { attempt: order, from: :storefront, .. }) = entry.pending else continue
       if first_sent[order] is none { first_sent[order] = run.now }
     }
 
