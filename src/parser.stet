@@ -2,7 +2,9 @@
 import time
 import ./basket { Basket, Order, Service }
 import ./mail { Node }
-import ./scenario { Delay, Event, Millis, NodeCount, Percent, Scenario }
+import ./scenario {
+  Delay, Event, Millis, NodeCount, Percent, Retry, RetryCount, RetryWait, Scenario,
+}
 
 pub data Mistake { line: Int, message: Text }
 
@@ -62,6 +64,10 @@ fn Parser.set(edit self, words: [Str]) {
     ["late", chance] => @scenario.weather.late = parse_percent(chance)
     ["seed", seed] => @scenario.seed = seed.to_u64() else fail expected("a whole number", seed)
     ["stop", at] => @scenario.stop = parse_time(at)
+    ["retry", count, wait] => @scenario.retry = Retry {
+      count: parse_retry_count(count),
+      wait: parse_retry_wait(wait),
+    }
     else => fail unknown_line(words)
   }
 
@@ -158,6 +164,17 @@ fn parse_delay(shortest: Str, longest: Str) -> Delay {
   Delay { low, high }
 }
 
+fn parse_retry_count(word: Str) -> RetryCount {
+  if word.parse_digits(10) is some(n) and RetryCount.of(n) is some(count) { return count }
+  fail expected("a count from 1 to 10", word)
+}
+
+fn parse_retry_wait(word: Str) -> RetryWait {
+  problem = expected("a wait in whole milliseconds from 1ms to 1h", word)
+  millis = parse_time(word) catch _ { fail problem }
+  RetryWait.of(millis) else fail problem
+}
+
 fn expected(what: Str, found: Str) -> Problem {
   Problem { message: "expected {what}, but found `{found}`" }
 }
@@ -171,6 +188,7 @@ fn unknown_line(words: [Str]) -> Problem {
     "loss" | "duplicates" | "late" => "PERCENT"
     "seed" => "NUMBER"
     "stop" => "TIME"
+    "retry" => "COUNT WAIT"
     "item" | "courier" | "coupon" => "NAME COUNT"
     "at" => match words.get(2) else "" {
       "order" => "TIME order NAME [via COORDINATOR]: BASKET"

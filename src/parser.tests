@@ -10,6 +10,7 @@ test "every setting, the stock and an order are read" {
     late 1%
     seed 9
     stop 2m
+    retry 3 100ms
 
     item milk 0
     courier ana 2
@@ -27,6 +28,7 @@ test "every setting, the stock and an order are read" {
     },
     seed: 9,
     stop: 120_000,
+    retry: Retry { count: 3, wait: 100 },
     stock: [goods("milk", 0), goods("ana", 2), goods("SAVE5", 1)],
     orders: [
       Order {
@@ -86,6 +88,21 @@ test complaint {
   "at 0s order a: 0 x, courier c"            => "1: expected a count from 1 to 2^56, but found `0`"
   "at 0s order a: 1 x, 2 x, courier c"       => "1: x is in the basket twice"
   "at 0s order a: 1 x, courier c, courier d" => "1: an order has one courier at most"
+  "retry 3"                                  => "1: expected `retry COUNT WAIT`"
+  "retry 3 1s 2s"                            => "1: expected `retry COUNT WAIT`"
+  "retry 0 1s"                               => "1: expected a count from 1 to 10, but found `0`"
+  "item milk 1\nretry 11 100ms"              => "2: expected a count from 1 to 10, but found `11`"
+  "retry 1 1s\nretry 1 1s"                   => "2: `retry` is set twice"
+  "at 0s crash depot\nretry 1 1s"            => "2: `retry` has to come before the first `at` line"
+}
+
+expect parse("retry 1 1ms").retry == Retry { count: 1, wait: 1 }
+expect parse("retry 10 1h").retry == Retry { count: 10, wait: 3_600_000 }
+
+test "a retry's wait is from 1ms to 1h, in whole milliseconds" {
+  word = each("0ms", "-1ms", "3600001ms", "1500us", "5", "366d")
+  expect complaint("retry 1 {word}")
+    == "1: expected a wait in whole milliseconds from 1ms to 1h, but found `{word}`"
 }
 
 test "a time that's negative, too fine or too far off is refused" {

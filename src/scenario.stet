@@ -19,6 +19,12 @@ pub data Weather {
   late: Percent = 0,
 }
 
+pub type RetryCount = Int where 1 <= it <= 10
+pub type RetryWait = Int where 1 <= it <= 60 * 60 * 1000  // In milliseconds.
+
+// How many more attempts an order that aborts may get, and the wait before the first of those.
+pub data Retry { count: RetryCount, wait: RetryWait }
+
 pub type Event =
   | place(order: Size)  // That's also the number of its first attempt.
   | crash(Node)
@@ -32,6 +38,7 @@ pub data Scenario {
   weather: Weather = Weather {},
   seed: u64 = 1,
   stop: Millis? = none,
+  retry: Retry? = none,
   stock: [Goods; 3] = [Map(), Map(), Map()],  // In the order of `Service.all`.
   orders: List<Order> = [],
   script: List<(Millis, Event)> = [],  // In the order of the file's lines.
