@@ -18,5 +18,14 @@ pub type Outcome = committed | aborted
 
 pub data Order { name: Text, basket: Basket, first_coordinator: Size }
 
+// What people call the attempt that comes after this many others. No order's name has a # in it.
+pub fn Order.label(self, earlier: Size) -> Text {
+  if earlier == 0 { @name } else { "{@name}#{earlier + 1}" }
+}
+
 // One try at committing an order. Like the basket, this is known to any node that has its number.
-pub data Attempt { order: Size, first_coordinator: Size }
+pub data Attempt {
+  order: Size,
+  earlier: List<Size> = [],  // The numbers of the order's earlier attempts, from its first.
+  first_coordinator: Size,
+}

@@ -7,6 +7,7 @@ import ./coordinator
 import ./mail { Envelope, Node }
 import ./participant { Participant, Record }
 import ./paxos
+import ./storefront { Customer }
 
 part locality
 
@@ -15,7 +16,9 @@ pub type Cluster {
   pub readonly attempts: List<Attempt>,     // An order's first attempt has the order's own number.
   pub readonly checkouts: List<Checkout>,   // One for each attempt.
   pub readonly services: [Participant; 3],  // In the order of `Service.all`.
+  pub readonly customers: List<Customer>,   // One for each order.
 }
+  claim @customers.size == @orders.size
   claim @checkouts.size == @attempts.size
   claim every service in @services { service.records.size == @attempts.size }
   claim every attempt in @attempts { attempt.order < @orders.size }
@@ -138,6 +141,7 @@ pub fn Cluster.new(
   coordinators: Size,
   stock: [Goods; 3],
   orders: [Order],
+  retries: Size = 0,
 ) -> Cluster {
   claim result.is_set_up_with(acceptors, coordinators, stock, orders)
   claim result.is_fresh()
@@ -154,7 +158,21 @@ pub fn Cluster.new(
       Participant.new(stock[1], orders.size),
       Participant.new(stock[2], orders.size),
     ],
+    customers: List.filled_by(orders.size, order => Customer.new(order, retries)),
   }
+}
+
+// The storefront has waited long enough to place this order again. Returns the new attempt's
+// number.
+pub fn Cluster.retry(edit self, order: Size) -> Size {
+  (previous, id) = (@customers[order].latest, @attempts.size)
+  first_coordinator = @customers[order].retry(id)
+  earlier = @attempts[previous].earlier + [previous]
+  @attempts.push(Attempt { order, earlier, first_coordinator })
+  (acceptors, coordinators) = (@checkouts[order].acceptor_count(), @checkouts[order].stages.size)
+  @checkouts.push(Checkout.new(acceptors, coordinators))
+  for edit service in @services { service.add_attempt() }
+  id
 }
 
 // Delivers a message about attempt `id`, and returns the mail that its recipient sends in turn.
@@ -261,7 +279,12 @@ pub fn Cluster.deliver(edit self, id: Size, from: Node, envelope: Envelope) -> L
       []
     }
     (:storefront, :decided(outcome)) => {
+      is_news = @checkouts[id].receipt is none
       @checkouts[id].storefront_hears(outcome)
+      if is_news and outcome is :aborted and from is :coordinator(teller) {
+        @customers[@attempts[id].order].hear_abort(teller)
+      }
+
       []
     }
     else => {
@@ -272,7 +295,10 @@ pub fn Cluster.deliver(edit self, id: Size, from: Node, envelope: Envelope) -> L
 }
 
 // What people call attempt `id`.
-pub fn Cluster.label(self, id: Size) -> Text { @orders[@attempts[id].order].name }
+pub fn Cluster.label(self, id: Size) -> Text {
+  attempt = @attempts[id]
+  @orders[attempt.order].label(attempt.earlier.size)
+}
 
 // Whether a node that knows of attempt `id` needs to hear more about it.
 pub fn Cluster.is_waiting(self, id: Size, node: Node) -> Bool {

@@ -68,7 +68,7 @@ test "for an order that can't finish, the search takes fewer steps than the rest
   var run = Simulation.new(parser.parse(scenario)), called = Set<Node>(), search = 0, rest = 0
   while run.step() is some(step) {
     is_search = match step {
-      :scripted(_) => continue
+      :scripted(_) | :retry_due(_) => continue
       :timed_out(_, node) => node is :coordinator(_) and not called.has(node)
       :arrived(Parcel { from, envelope: Envelope { to, .. }, .. }, fate) => match (from, to) {
         (:coordinator(_), :coordinator(_)) => true

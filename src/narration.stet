@@ -7,9 +7,11 @@ import ./simulation { Fate, Simulation, Step }
 pub fn line(run: Simulation, step: Step) -> Text {
   nodes = run.cluster
   what: Text = match step {
-    :scripted(:place(order)) if run.timelines[order].placed is none =>
-      "{nodes.label(order)}: due, but the storefront is down"
-    :scripted(:place(order)) => "{nodes.label(order)}: placed"
+    :scripted(:place(attempt)) | :retry_due(attempt) => if run.timelines[attempt].placed is none {
+      "{nodes.label(attempt)}: due, but the storefront is down"
+    } else {
+      "{nodes.label(attempt)}: placed"
+    }
     :scripted(:crash(node)) => "{node.label()} crashes"
     :scripted(:restart(node)) => "{node.label()} restarts"
     :scripted(:cut(a, b)) => "the link between {a.label()} and {b.label()} is cut"

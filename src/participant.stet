@@ -49,6 +49,9 @@ pub fn Participant.new(stock: Goods, attempts: Size) -> Participant {
   Participant { stock, free: stock, records: List.filled(attempts, :unasked) }
 }
 
+// Makes room for the record of one more attempt.
+pub fn Participant.add_attempt(edit self) { @records.push(:unasked) }
+
 // Checks an attempt's goods the first time that it's asked, and gives the same vote ever after.
 pub fn Participant.vote(edit self, attempt: Size, wanted: Goods) -> Vote? {
   claim result == @records[attempt].vote()

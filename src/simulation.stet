@@ -9,7 +9,11 @@ pub data Parcel { attempt: Size, from: Node, envelope: Envelope }
 pub type Fate = delivered | lost | link_cut | node_down
 
 // What happened in one step of a run.
-pub type Step = scripted(Event) | arrived(Parcel, Fate) | timed_out(attempt: Size, Node)
+pub type Step =
+  | scripted(Event)
+  | arrived(Parcel, Fate)
+  | timed_out(attempt: Size, Node)
+  | retry_due(attempt: Size)
 
 // When things happened to an attempt. A hold's times are in the order of `Service.all`.
 pub data Timeline {
@@ -22,6 +26,7 @@ pub data Timeline {
 type Pending =
   | scripted(Event)
   | arrival(Parcel)
+  | retry(order: Size)
   // It's void once `crashes` or `is_helping` has changed.
   | timer(attempt: Size, Node, crashes: Int, is_helping: Bool)
 
@@ -49,7 +54,8 @@ pub type Simulation {
   agenda: Heap<Entry> = Heap(),
   entries_made: Int = 0,
   hosts: Map<Node, Host> = Map(),
-  cuts: Set<(Node, Node)> = Set(),  // Each is here in both directions.
+  cuts: Set<(Node, Node)> = Set(),   // Each is here in both directions.
+  retries_ahead: Set<Size> = Set(),  // The orders that have a retry which isn't due yet.
 }
   // The nodes, the stock and the orders are the scenario's, all through the run.
   claim @cluster.is_set_up_with(@plan.acceptors, @plan.coordinators, @plan.stock, @plan.orders)
@@ -70,9 +76,10 @@ spec fn is_genuine(nodes: Cluster, pending: Pending) -> Bool {
 pub fn Simulation.new(plan: Scenario) -> Simulation {
   claim identical(result.plan, plan) and result.cluster.is_fresh()
 
+  retries = plan.retry?.count else 0
   var run = Simulation {
     plan,
-    cluster: Cluster.new(plan.acceptors, plan.coordinators, plan.stock, plan.orders),
+    cluster: Cluster.new(plan.acceptors, plan.coordinators, plan.stock, plan.orders, retries),
     timelines: List.filled(plan.orders.size, Timeline {}),
     stop_time: timeouts.stop_time(plan),
     rng: random.new(plan.seed),
@@ -84,7 +91,7 @@ pub fn Simulation.new(plan: Scenario) -> Simulation {
 
 // Runs the next step, or returns none if there's nothing left to do before the stop time.
 pub fn Simulation.step(edit self) -> Step? {
-  while @agenda.peek() is some(next) and next.at <= @stop_time {
+  while @agenda.peek() is some(next) and @goes_on_until(next.at) {
     entry = @agenda.pop(is_sooner) else panic("the agenda has an entry")
     @now = entry.at
     match entry.pending {
@@ -93,6 +100,7 @@ pub fn Simulation.step(edit self) -> Step? {
         return :scripted(event)
       }
       :arrival(parcel) => return :arrived(parcel, @arrive(parcel))
+      :retry(order) => return :retry_due(@retry(order))
       :timer(attempt, node, crashes, is_helping) => if crashes == @host(node).crashes
           and is_helping == @cluster.is_helping(attempt, node)
           and @cluster.is_waiting(attempt, node) {
@@ -105,17 +113,45 @@ pub fn Simulation.step(edit self) -> Step? {
   none
 }
 
+// With no `stop`, a retry puts the stop time off when it's due, so the run has to last until then.
+fn Simulation.goes_on_until(self, time: Int) -> Bool {
+  time <= @stop_time or (@plan.stop is none and not @retries_ahead.is_empty())
+}
+
 fn Simulation.apply(edit self, event: Event) {
   match event {
-    :place(attempt) => {
-      @host(:storefront).tries[attempt] = 0
-      if @host(:storefront).is_up { @try_again(attempt, :storefront) }
-    }
+    :place(order) => @place(order)
     :crash(node) => @crash(node)
     :restart(node) => @restart(node)
     :cut(a, b) => @cuts.extend([(a, b), (b, a)])
     :mend(a, b) => for link in [(a, b), (b, a)] { @cuts.swap_remove(link) }
   }
+}
+
+// If the storefront is down, it finds the attempt when it restarts.
+fn Simulation.place(edit self, attempt: Size) {
+  @host(:storefront).tries[attempt] = 0
+  if @host(:storefront).is_up { @try_again(attempt, :storefront) }
+}
+
+// Sets the clock for the order's next attempt, if the storefront has just begun to wait for that.
+// It isn't one of the node's timers, since a crash doesn't change when it's due.
+fn Simulation.follow_retry(edit self, order: Size) {
+  customer = @cluster.customers[order]
+  if customer.retry_via is not none and @retries_ahead.add(order) {
+    wait = timeouts.retry_wait(@plan, @cluster.attempts[customer.latest].earlier.size)
+    @schedule(wait, :retry(order))
+  }
+}
+
+// Returns the new attempt's number.
+fn Simulation.retry(edit self, order: Size) -> Size {
+  @retries_ahead.swap_remove(order)
+  @stop_time = max(@stop_time, timeouts.stop_time_after(@plan, @now))
+  attempt = @cluster.retry(order)
+  @timelines.push(Timeline {})
+  @place(attempt)
+  attempt
 }
 
 // What the node has already sent is still on its way.
@@ -159,6 +195,7 @@ fn Simulation.arrive(edit self, parcel: Parcel) -> Fate {
     }
   }
 
+  if node is :storefront { @follow_retry(@cluster.attempts[attempt].order) }
   :delivered
 }
 

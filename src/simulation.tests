@@ -193,7 +193,7 @@ data Outages { down: Set<Node> = Set(), cuts: List<(Node, Node)> = [] }
 // Checks that the step could happen, and returns the node that may send mail in it.
 fn Outages.follow(edit self, step: Step) -> Node? {
   match step {
-    :scripted(:place(_)) => if not @down.has(:storefront) { return :storefront }
+    :scripted(:place(_)) | :retry_due(_) => if not @down.has(:storefront) { return :storefront }
     :scripted(:crash(node)) => @down.add(node)
     :scripted(:restart(node)) => if @down.swap_remove(node) { return node }
     :scripted(:cut(a, b)) => @cuts.push((a, b))
@@ -252,7 +252,7 @@ fn expect_sound_steps(take run: Simulation, stop: Int) {
 test "a dead node hears and does nothing, and a live one that waits has one timer" (
   sketch: Sketch,
 ) {
-  expect_sound_steps(Simulation.new(sketch.plan("stop 600ms")), 600)
+  expect_sound_steps(Simulation.new(sketch.plan("stop 600ms\n{each("", "retry 2 10ms")}")), 600)
 }
 
 type Several = Int where 2 <= it <= 4
@@ -376,7 +376,7 @@ test "whoever is still running hears the outcome, whoever else is dead" (sketch:
     for b in sketch.nodes() { ending.add("at 1s mend {a} {b}\n") }
   }
 
-  var run = Simulation.new(sketch.plan("", ending)), outages = Outages {}
+  var run = Simulation.new(sketch.plan(each("", "retry 2 10ms"), ending)), outages = Outages {}
   while run.step() is some(step) { _ = outages.follow(step) }
   for id, order in run.cluster.checkouts {
     expect outages.down.has(:storefront) or order.receipt is not none

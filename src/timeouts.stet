@@ -38,9 +38,19 @@ pub fn helper_wait(plan: Scenario, tries: Size, edit rng: Rng) -> Int {
 // In units.
 fn longest_backoff(plan: Scenario) -> Int { 32 * plan.coordinators }
 
-// When to give up on a run in which somebody is still waiting.
+// How long the storefront waits to place an order again, when it has done that `retries` times.
+pub fn retry_wait(plan: Scenario, retries: Size) -> Int {
+  setting = plan.retry else panic("only a scenario with `retry` has retries")
+  setting.wait << retries
+}
+
+// When to give up on a run in which somebody is still waiting, unless a retry puts that off.
 pub fn stop_time(plan: Scenario) -> Int {
+  stop_time_after(plan, plan.script.map(((at, _)) => at).max() else 0)
+}
+
+// The same, given the time of the last `at` line or retry.
+pub fn stop_time_after(plan: Scenario, last_event: Int) -> Int {
   if plan.stop is some(stop) { return stop }
-  last_event = plan.script.map(((at, _)) => at).max() else 0
   last_event + (5000 + 500 * plan.coordinators) * unit(plan)
 }

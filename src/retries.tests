@@ -1,0 +1,70 @@
+// Runs small scenarios with `retry`, and reads what happened from their traces.
+import ./narration
+import ./parser
+import ./simulation { Simulation }
+
+// Every attempt aborts 150ms after it's placed, and the storefront hears of that 10ms later.
+const doomed = """
+  item milk 1
+  courier ana 1
+  at 0ms crash promotion
+  at 0ms order a: 1 milk, courier ana
+
+  """
+
+// The lines of the trace that contain `words`.
+fn traced(text: Str, words: Str) -> List<Text> {
+  var run = Simulation.new(parser.parse(text)), lines = List<Text>()
+  while run.step() is some(step) {
+    line = narration.line(run, step)
+    if line.contains(words) { lines.push(line.trim()) }
+  }
+
+  lines
+}
+
+fn finished(text: Str) -> Simulation {
+  var run = Simulation.new(parser.parse(text))
+  while run.step() is not none {}
+  run
+}
+
+test "the wait counts from first hearing of the abort, and doubles until no retries are left" {
+  weather = each("", "duplicates 100%")
+  expect traced("retry 3 100ms\n{weather}\n{doomed}", "placed")
+    == ["0ms  a: placed", "260ms  a#2: placed", "620ms  a#3: placed", "1180ms  a#4: placed"]
+}
+
+test "an order isn't placed again once it has committed, or without the setting" {
+  expect traced("retry 3 100ms\n{doomed}at 200ms restart promotion", "placed").size == 2
+  expect traced(doomed, "placed").size == 1
+}
+
+test "a retry starts at the coordinator that first told of the abort, not the one that decided" {
+  text = "coordinators 3\nretry 1 100ms\n{doomed}at 15ms cut storefront coordinator-1"
+  expect finished(text).timelines[0].decided == (150, :coordinator(0))
+  expect traced(text, "a: coordinator-2 -> storefront")[0].starts_with("560ms")
+  expect traced(text, "a#2: storefront")
+    == ["670ms  a#2: storefront -> coordinator-2: here is an order"]
+}
+
+test "a crash neither loses nor hastens a retry" {
+  (crash, restart, placed) =
+    each((170, 200, 260), (170, 260, 260), (260, 261, 261), (170, 900, 900))
+  text = "retry 1 100ms\n{doomed}at {crash}ms crash storefront\nat {restart}ms restart storefront"
+  expect finished(text).timelines.map(each => each.placed) == [0, placed]
+  expect traced(text, "a#2: storefront").size == 1
+  expect traced(text, "260ms  a#2: due, but the storefront is down").size == Int(placed > 260)
+}
+
+// A run's patience is 6,000 units of 50ms.
+test "with no `stop`, the time to give up counts from the latest retry or `at` line" {
+  (ending, from) = each(("", 3_600_160), ("at 2h restart depot", 7_200_000))
+  run = finished("retry 1 1h\n{doomed}{ending}")
+  expect run.cluster.checkouts[1].receipt == :aborted and run.stop_time == from + 300_000
+}
+
+test "a retry doesn't put off a `stop`" {
+  expect traced("retry 2 100ms\nstop 259ms\n{doomed}", "a#2").is_empty()
+  expect traced("retry 2 100ms\nstop 260ms\n{doomed}", "a#2") == ["260ms  a#2: placed"]
+}
