@@ -497,3 +497,187 @@ test "the examples end as their comments say" with scenarios {
     expect run_command("run", input: outage).exit_code == 0
   })
 }
+
+test "each attempt has a block, and an order counts once, by its last" with scenarios {
+  input = """
+    retry 2 100ms
+    item milk 2
+    courier ana 2
+    at 0ms crash promotion
+    at 0ms order a: 1 milk, courier ana
+    at 100ms order b: 1 milk, courier ana
+    at 700ms restart promotion
+    """
+  expected = """
+    order a: aborted at 150ms by coordinator-1
+      depot      voted yes     chosen yes                   released 1 milk at 160ms
+      courier    voted yes     chosen yes                   released courier ana at 160ms
+      promotion  did not vote  chosen no via coordinator-1  held nothing
+
+    order a#2: aborted at 410ms by coordinator-1
+      depot      voted yes     chosen yes                   released 1 milk at 420ms
+      courier    voted yes     chosen yes                   released courier ana at 420ms
+      promotion  did not vote  chosen no via coordinator-1  held nothing
+
+    order a#3: aborted at 770ms by coordinator-1, no retries left
+      depot      voted yes     chosen yes                   released 1 milk at 780ms
+      courier    voted yes     chosen yes                   released courier ana at 780ms
+      promotion  did not vote  chosen no via coordinator-1  held nothing
+
+    order b: aborted at 250ms by coordinator-1
+      depot      voted yes     chosen yes                   released 1 milk at 260ms
+      courier    voted yes     chosen yes                   released courier ana at 260ms
+      promotion  did not vote  chosen no via coordinator-1  held nothing
+
+    order b#2: aborted at 510ms by coordinator-1
+      depot      voted yes     chosen yes                   released 1 milk at 520ms
+      courier    voted yes     chosen yes                   released courier ana at 520ms
+      promotion  did not vote  chosen no via coordinator-1  held nothing
+
+    order b#3: committed at 760ms by coordinator-1
+      depot      voted yes  chosen yes  sold 1 milk at 770ms
+      courier    voted yes  chosen yes  booked courier ana at 770ms
+      promotion  voted yes  chosen yes  held nothing
+
+                 stock  free  held  used
+    item milk        2     1     0     1
+    courier ana      2     1     0     1
+
+    1 committed, 1 aborted, 0 undecided, 0 holds still open, 4 retries
+
+    """
+  with_tool(() => {
+    expect run_command("run", input: input) == CommandResult { stdout: expected }
+  })
+}
+
+test "a retry starts at the coordinator that took over" with scenarios {
+  input = """
+    retry 1 100ms
+    item milk 1
+    courier ana 1
+    coupon SAVE5 1
+    at 0ms order a: 1 milk, courier ana, coupon SAVE5
+    at 15ms crash coordinator-1
+    at 15ms crash promotion
+    at 300ms restart promotion
+    """
+  expected = """
+    order a: aborted at 270ms by coordinator-2
+      depot      voted yes     chosen yes                   released 1 milk at 280ms
+      courier    voted yes     chosen yes                   released courier ana at 280ms
+      promotion  did not vote  chosen no via coordinator-2  held nothing
+
+    order a#2: committed at 420ms by coordinator-2
+      depot      voted yes  chosen yes  sold 1 milk at 430ms
+      courier    voted yes  chosen yes  booked courier ana at 430ms
+      promotion  voted yes  chosen yes  redeemed coupon SAVE5 at 430ms
+
+                  stock  free  held  used
+    item milk         1     0     0     1
+    courier ana       1     0     0     1
+    coupon SAVE5      1     0     0     1
+
+    1 committed, 0 aborted, 0 undecided, 0 holds still open, 1 retry
+
+    """
+  with_tool(() => {
+    expect run_command("run", input: input) == CommandResult { stdout: expected }
+  })
+}
+
+test "a retry outlasts the storefront's crashes" with scenarios {
+  input = """
+    retry 2 100ms
+    item milk 1
+    courier ana 1
+    at 0ms crash promotion
+    at 0ms order a: 1 milk, courier ana
+    at 170ms crash storefront
+    at 200ms restart storefront
+    at 600ms crash storefront
+    at 650ms restart promotion
+    at 700ms restart storefront
+    """
+  expected = """
+    order a: aborted at 150ms by coordinator-1
+      depot      voted yes     chosen yes                   released 1 milk at 160ms
+      courier    voted yes     chosen yes                   released courier ana at 160ms
+      promotion  did not vote  chosen no via coordinator-1  held nothing
+
+    order a#2: aborted at 410ms by coordinator-1
+      depot      voted yes     chosen yes                   released 1 milk at 420ms
+      courier    voted yes     chosen yes                   released courier ana at 420ms
+      promotion  did not vote  chosen no via coordinator-1  held nothing
+
+    order a#3: committed at 740ms by coordinator-1
+      depot      voted yes  chosen yes  sold 1 milk at 750ms
+      courier    voted yes  chosen yes  booked courier ana at 750ms
+      promotion  voted yes  chosen yes  held nothing
+
+                 stock  free  held  used
+    item milk        1     0     0     1
+    courier ana      1     0     0     1
+
+    1 committed, 0 aborted, 0 undecided, 0 holds still open, 2 retries
+
+    """
+  with_tool(() => {
+    expect run_command("run", input: input) == CommandResult { stdout: expected }
+  })
+}
+
+test "a retry that isn't due by the stop time is not placed yet" with scenarios {
+  input = """
+    retry 3 100ms
+    stop 150ms
+    item milk 1
+    courier ana 2
+    at 0ms order a: 1 milk, courier ana
+    at 5ms order b: 1 milk, courier ana
+    """
+  expected = """
+    order a: committed at 40ms by coordinator-1
+      depot      voted yes  chosen yes  sold 1 milk at 50ms
+      courier    voted yes  chosen yes  booked courier ana at 50ms
+      promotion  voted yes  chosen yes  held nothing
+
+    order b: aborted at 45ms by coordinator-1
+      depot      voted no   chosen no   held nothing: wanted 1 milk, with 0 free
+      courier    voted yes  chosen yes  released courier ana at 55ms
+      promotion  voted yes  chosen yes  held nothing
+
+    order b#2: not placed yet
+      depot      did not vote  nothing chosen  held nothing
+      courier    did not vote  nothing chosen  held nothing
+      promotion  did not vote  nothing chosen  held nothing
+
+                 stock  free  held  used
+    item milk        1     0     0     1
+    courier ana      2     1     0     1
+
+    1 committed, 0 aborted, 1 undecided, 0 holds still open, 0 retries
+
+    """
+  with_tool(() => {
+    expect run_command("run", input: input) == CommandResult { exit_code: 1, stdout: expected }
+  })
+}
+
+test "a retry that's due while the storefront is down isn't placed or counted" with scenarios {
+  input = "retry 1 100ms\n{shop}{alice}at 0ms crash depot\nat 200ms crash storefront"
+  with_tool(() => {
+    result = run_command("run", input: input)
+    expect result == run_command("run", input: "stop 259ms\n{input}") and result.exit_code == 1
+    expect result.stdout.contains("\norder alice#2: not placed yet\n")
+    expect result.stdout.ends_with(" 0 aborted, 1 undecided, 0 holds still open, 0 retries\n")
+  })
+}
+
+test "too many retries are bad input" with scenarios {
+  input = "item milk 1\nretry 11 100ms\ncourier ana 1\nat 0ms order a: 1 milk, courier ana\n"
+  stderr = "checkout: line 2: expected a count from 1 to 10, but found `11`\n"
+  with_tool(() => {
+    expect run_command("run", input: input) == CommandResult { exit_code: 2, stderr }
+  })
+}

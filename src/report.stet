@@ -7,6 +7,7 @@ import ./mail { Node }
 import ./participant { Record }
 import ./paxos
 import ./simulation { Simulation, Timeline }
+import ./storefront { Customer }
 
 table kind(service: Service) -> Str {
   :depot     => "item"
@@ -21,28 +22,57 @@ table sale_verb(service: Service) -> Str {
 }
 
 pub fn write<E>(run: Simulation, add: fn([u8]) fails E) {
-  for id in 0..run.timelines.size { add("{describe_order(run, id)}\n") }
+  for order, customer in run.cluster.customers {
+    earlier = run.cluster.attempts[customer.latest].earlier
+    for id in earlier { add("{describe_attempt(run, id)}\n") }
+    add("{describe_attempt(run, customer.latest, why_no_retry(run, customer))}\n")
+    if customer.retry_via is not none {
+      add("{describe_unplaced(run.cluster.orders[order].label(earlier.size + 1))}\n")
+    }
+  }
+
   add("{stock_table(run)}\n{summary(run)}\n")
 }
 
-// Whether the storefront has heard every outcome, and no goods are still held.
+// Whether the storefront has heard every outcome and has no retry to place, and no goods are still
+// held.
 pub fn is_settled(run: Simulation) -> Bool {
-  run.cluster.checkouts.all(order => order.receipt is not none) and open_holds(run) == 0
+  run.cluster.checkouts.all(attempt => attempt.receipt is not none)
+    and run.cluster.customers.all(customer => customer.retry_via is none)
+    and open_holds(run) == 0
 }
 
-fn describe_order(run: Simulation, id: Size) -> Text {
-  order = run.cluster.checkouts[id]
+fn describe_attempt(run: Simulation, id: Size, remark: Str = "") -> Text {
+  attempt = run.cluster.checkouts[id]
   timeline = run.timelines[id]
   rows = Service.all.map(service => {
-    vote = order.votes[Int(service)]
+    vote = attempt.votes[Int(service)]
     own = if vote.own_vote is some(cast) { "voted {cast.name}" } else { "did not vote" }
     hold = describe_hold(service, run.cluster.services[Int(service)].records[id], timeline)
     row: List<Text> = ["  {service.name}", own, describe_chosen(vote), hold]
     row
   })
 
-  heading = "order {run.cluster.label(id)}: {describe_outcome(order, timeline)}"
+  heading = "order {run.cluster.label(id)}: {describe_outcome(attempt, timeline)}{remark}"
   "{heading}\n{unicode.format_table(rows, [])}"
+}
+
+// A retry that isn't due yet, of which only the storefront knows.
+fn describe_unplaced(label: Str) -> Text {
+  rows = Service.all.map(service => {
+    row: List<Text> = ["  {service.name}", "did not vote", "nothing chosen", "held nothing"]
+    row
+  })
+
+  "order {label}: not placed yet\n{unicode.format_table(rows, [])}"
+}
+
+// The end of the latest attempt's heading, if the storefront has given up on the order.
+fn why_no_retry(run: Simulation, customer: Customer) -> Text {
+  has_given_up = run.plan.retry is not none
+    and run.cluster.checkouts[customer.latest].receipt == :aborted
+    and customer.retry_via is none
+  if has_given_up { ", no retries left" } else { "" }
 }
 
 fn describe_outcome(order: Checkout, timeline: Timeline) -> Text {
@@ -109,13 +139,24 @@ fn add_up(edit total: Goods, goods: Goods) {
   for name, count in goods { total.get_or_insert(name, 0) += count }
 }
 
+// Each order counts once, by its last block.
 fn summary(run: Simulation) -> Text {
-  orders = run.cluster.checkouts
-  committed = orders.count(order => order.outcome == :committed)
-  aborted = orders.count(order => order.outcome == :aborted)
-  undecided = orders.size - committed - aborted
+  outcomes = run.cluster.customers.filter_map(customer => if customer.retry_via is none {
+    run.cluster.checkouts[customer.latest].outcome
+  } else {
+    none
+  })
+
+  committed = outcomes.count(outcome => outcome == :committed)
+  aborted = outcomes.count(outcome => outcome == :aborted)
+  orders = run.cluster.orders.size
+  undecided = orders - committed - aborted
   holds = open_holds(run).with_noun("hold", "holds")
-  "{committed} committed, {aborted} aborted, {undecided} undecided, {holds} still open"
+  line = "{committed} committed, {aborted} aborted, {undecided} undecided, {holds} still open"
+  if run.plan.retry is none { return line }
+
+  retries = run.timelines[orders..].count(timeline => timeline.placed is not none)
+  "{line}, {retries.with_noun("retry", "retries")}"
 }
 
 fn open_holds(run: Simulation) -> Int {
