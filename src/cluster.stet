@@ -389,7 +389,10 @@ fn Cluster.check(edit self, id: Size, service: Service, asker: Size) -> List<Env
 
   claim @checkouts[id].are_genuine(:service(service), result)
 
+  // An order never competes with itself. The service may not have heard that the earlier attempts
+  // aborted, but there'd be no later one if they hadn't.
   at = Int(service)
+  @services[at].abandon(@attempts[id].earlier)
   vote = @services[at].vote(id, @orders[@attempts[id].order].basket[at]) else return []
   @checkouts[id].cast(service, vote, asker)
 }

@@ -43,6 +43,33 @@ test "a service calls on the next coordinator, and the abort frees the goods for
   expect cluster.checkouts[1].receipt == :committed
 }
 
+test "mail about an earlier attempt that comes after a later one's request changes nothing" {
+  basket = [one("milk"), one("ana"), one("SAVE5")]
+  var cluster = Cluster.new(3, 2, basket, [Order { name: "a", basket, first_coordinator: 0 }], 2)
+  (depot, promotion) = (Node.service(:depot), Node.service(:promotion))
+
+  // The depot holds goods for the first attempt, and hears nothing more until the third. The
+  // promotion service hears of neither of the first two.
+  cluster.run(0, :storefront, 0, dead: [promotion])
+  cluster.run(0, depot, 1, dead: [depot, promotion])
+  expect cluster.retry(0) == 1 and cluster.is_waiting(0, depot)
+  cluster.run(1, :storefront, 0, dead: [depot, promotion])
+  cluster.run(1, :service(:courier), 1, dead: [depot, promotion])
+  expect cluster.retry(0) == 2
+  cluster.run(2, :storefront, 0)
+  expect cluster.services[0].records == [:released(one("milk")), :skipped, :sold(one("milk"))]
+  expect cluster.services[2].records == [:skipped, :skipped, :sold(one("SAVE5"))]
+
+  before = copy cluster.services
+  late = Envelope {
+    to: each(depot, promotion),
+    body: each(mail.Body.check(0), mail.Body.decided(:aborted)),
+  }
+
+  _ = cluster.deliver(each(0, 1), :coordinator(0), late)
+  expect cluster.services == before
+}
+
 test "the storefront and the services go round the coordinators, from the order's first" {
   (node, body) = each((Node.storefront, mail.Body.place), (Node.service(:depot), mail.Body.ask))
   basket = [one("milk"), one("ana"), one("SAVE5")]

@@ -111,6 +111,11 @@ pub fn Participant.finish(edit self, attempt: Size, outcome: Outcome) {
   }
 }
 
+// Treats these attempts as aborted, just as if it had been told.
+pub fn Participant.abandon(edit self, attempts: [Size]) {
+  for attempt in attempts { @finish(attempt, :aborted) }
+}
+
 fn find_shortage(free: Goods, wanted: Goods) -> Shortage? {
   for name, count in wanted {
     if count > amount(free, name) {

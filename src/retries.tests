@@ -68,3 +68,14 @@ test "a retry doesn't put off a `stop`" {
   expect traced("retry 2 100ms\nstop 259ms\n{doomed}", "a#2").is_empty()
   expect traced("retry 2 100ms\nstop 260ms\n{doomed}", "a#2") == ["260ms  a#2: placed"]
 }
+
+test "a service that missed the abort releases its hold when it's asked about the retry" {
+  missed = "at 155ms cut depot coordinator-1\nat 165ms mend depot coordinator-1\n"
+  text = "retry 1 20ms\n{doomed}{missed}at 165ms restart promotion"
+  run = finished(text)
+  expect run.timelines[0].hold_ended[0] == 200 and run.timelines[1].hold_began[0] == 200
+  expect run.cluster.checkouts[1].receipt == :committed
+
+  // It would have asked for the outcome at 220ms.
+  expect traced(text, "depot times out").is_empty()
+}

@@ -178,10 +178,18 @@ fn Simulation.arrive(edit self, parcel: Parcel) -> Fate {
   if @rolls(@plan.weather.loss) { return :lost }
   if not @host(node).is_up { return :node_down }
 
+  // A request for a vote ends any hold that the service has for an earlier attempt.
+  superseded: Size? = if parcel.envelope.body is :check(_) {
+    @cluster.attempts[attempt].earlier.first_where(each => @cluster.is_waiting(each, node))
+  } else {
+    none
+  }
+
   was_waiting = @cluster.is_waiting(attempt, node)
   was_helping = @cluster.is_helping(attempt, node)
   outbox = @cluster.deliver(attempt, parcel.from, parcel.envelope)
   @send(attempt, node, outbox)
+  if superseded is some(earlier) { @end_waiting(earlier, node) }
   match (was_waiting, @cluster.is_waiting(attempt, node)) {
     (false, true) => @begin_waiting(attempt, node)
     (true, false) => @end_waiting(attempt, node)
