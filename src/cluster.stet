@@ -13,6 +13,7 @@ part locality
 
 pub type Cluster {
   pub readonly orders: List<Order>,
+  pub readonly retries: Size,               // How many each order may have.
   pub readonly attempts: List<Attempt>,     // An order's first attempt has the order's own number.
   pub readonly checkouts: List<Checkout>,   // One for each attempt.
   pub readonly services: [Participant; 3],  // In the order of `Service.all`.
@@ -118,7 +119,7 @@ pub spec fn has_same_setup(a: Cluster, b: Cluster) -> Bool {
 
 pub spec fn follows(record: Record, part: Goods, outcome: Outcome?) -> Bool {
   match record {
-    :unasked | :refused(_) => true
+    :unasked | :refused(_, _) => true
     :holding(goods) => identical(goods, part)
     :sold(goods) => identical(goods, part) and outcome == :committed
     :released(goods) => identical(goods, part) and outcome == :aborted
@@ -148,6 +149,7 @@ pub fn Cluster.new(
 
   Cluster {
     orders,
+    retries,
     attempts: List.filled_by(orders.size, order => Attempt {
       order,
       first_coordinator: orders[order].first_coordinator,
@@ -287,6 +289,10 @@ pub fn Cluster.deliver(edit self, id: Size, from: Node, envelope: Envelope) -> L
 
       []
     }
+    (:storefront, :sold_out) => {
+      @customers[@attempts[id].order].hear_sold_out()
+      []
+    }
     else => {
       prove false  // Every kind of genuine mail has a rule above.
       panic("no node sends this message to this kind of node")
@@ -394,7 +400,12 @@ fn Cluster.check(edit self, id: Size, service: Service, asker: Size) -> List<Env
   at = Int(service)
   @services[at].abandon(@attempts[id].earlier)
   vote = @services[at].vote(id, @orders[@attempts[id].order].basket[at]) else return []
-  @checkouts[id].cast(service, vote, asker)
+  var outbox = @checkouts[id].cast(service, vote, asker)
+  if @retries > 0 and @services[at].records[id] is :refused(_, true) {
+    outbox.push(Envelope { to: :storefront, body: :sold_out })
+  }
+
+  outbox
 }
 
 fn Cluster.finish(edit self, id: Size, service: Service, outcome: Outcome) {

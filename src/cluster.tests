@@ -24,7 +24,7 @@ test "the first order gets the goods, and the second is refused" {
   for id in 0..2 { cluster.run(id, :storefront, 0) }
   expect cluster.checkouts[0].receipt == :committed and cluster.checkouts[1].receipt == :aborted
   for service in cluster.services {
-    expect service.records[0] is :sold(_) and service.records[1] is :refused(_)
+    expect service.records[0] is :sold(_) and service.records[1] is :refused(_, _)
   }
 }
 

@@ -25,6 +25,7 @@ pub type Body =
   | ask  // A service or a coordinator that's tired of waiting asks a coordinator for the outcome.
   | vote(Service, coordinator: Size, Message)  // The acceptors reply to that coordinator.
   | decided(Outcome)
+  | sold_out  // A service tells the storefront that it's no use placing the order again.
 
 pub data Envelope { to: Node, body: Body }
 

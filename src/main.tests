@@ -681,3 +681,139 @@ test "too many retries are bad input" with scenarios {
     expect run_command("run", input: input) == CommandResult { exit_code: 2, stderr }
   })
 }
+
+test "an order is placed again until it commits or is sold out" with scenarios {
+  input = """
+    retry 3 100ms
+    item milk 1
+    item eggs 1
+    courier ana 1
+    courier ben 5
+    at 0ms order a: 1 milk, courier ana, coupon NOPE
+    at 5ms order b: 1 milk, courier ben
+    at 6ms order c: 1 milk, courier ben
+    at 7ms order d: 1 milk, 2 eggs, courier ben
+    """
+  expected = """
+    order a: aborted at 40ms by coordinator-1, sold out
+      depot      voted yes  chosen yes  released 1 milk at 50ms
+      courier    voted yes  chosen yes  released courier ana at 50ms
+      promotion  voted no   chosen no   held nothing: coupon NOPE isn't available
+
+    order b: aborted at 45ms by coordinator-1
+      depot      voted no   chosen no   held nothing: wanted 1 milk, with 0 free
+      courier    voted yes  chosen yes  released courier ben at 55ms
+      promotion  voted yes  chosen yes  held nothing
+
+    order b#2: committed at 195ms by coordinator-1
+      depot      voted yes  chosen yes  sold 1 milk at 205ms
+      courier    voted yes  chosen yes  booked courier ben at 205ms
+      promotion  voted yes  chosen yes  held nothing
+
+    order c: aborted at 46ms by coordinator-1
+      depot      voted no   chosen no   held nothing: wanted 1 milk, with 0 free
+      courier    voted yes  chosen yes  released courier ben at 56ms
+      promotion  voted yes  chosen yes  held nothing
+
+    order c#2: aborted at 196ms by coordinator-1
+      depot      voted no   chosen no   held nothing: wanted 1 milk, with 0 free
+      courier    voted yes  chosen yes  released courier ben at 206ms
+      promotion  voted yes  chosen yes  held nothing
+
+    order c#3: aborted at 446ms by coordinator-1, sold out
+      depot      voted no   chosen no   held nothing: wanted 1 milk, with 0 free
+      courier    voted yes  chosen yes  released courier ben at 456ms
+      promotion  voted yes  chosen yes  held nothing
+
+    order d: aborted at 47ms by coordinator-1, sold out
+      depot      voted no   chosen no   held nothing: wanted 1 milk, with 0 free
+      courier    voted yes  chosen yes  released courier ben at 57ms
+      promotion  voted yes  chosen yes  held nothing
+
+                 stock  free  held  used
+    item milk        1     0     0     1
+    item eggs        1     1     0     0
+    courier ana      1     1     0     0
+    courier ben      5     4     0     1
+
+    1 committed, 3 aborted, 0 undecided, 0 holds still open, 3 retries
+
+    """
+  with_tool(() => {
+    expect run_command("run", input: input) == CommandResult { stdout: expected }
+  })
+}
+
+test "a retry doesn't compete with its own earlier hold" with scenarios {
+  input = """
+    retry 1 20ms
+    item milk 1
+    courier ana 1
+    at 0ms order x: 1 kale, courier ana
+    at 0ms order a: 1 milk, courier ana
+    at 45ms cut depot coordinator-1
+    at 55ms mend depot coordinator-1
+    """
+  expected = """
+    order x: aborted at 40ms by coordinator-1, sold out
+      depot      voted no   chosen no   held nothing: wanted 1 kale, with 0 free
+      courier    voted yes  chosen yes  released courier ana at 50ms
+      promotion  voted yes  chosen yes  held nothing
+
+    order a: aborted at 40ms by coordinator-1
+      depot      voted yes  chosen yes  released 1 milk at 90ms
+      courier    voted no   chosen no   held nothing: courier ana isn't available
+      promotion  voted yes  chosen yes  held nothing
+
+    order a#2: committed at 110ms by coordinator-1
+      depot      voted yes  chosen yes  sold 1 milk at 120ms
+      courier    voted yes  chosen yes  booked courier ana at 120ms
+      promotion  voted yes  chosen yes  held nothing
+
+                 stock  free  held  used
+    item milk        1     0     0     1
+    courier ana      1     0     0     1
+
+    1 committed, 1 aborted, 0 undecided, 0 holds still open, 1 retry
+
+    """
+  with_tool(() => {
+    expect run_command("run", input: input) == CommandResult { stdout: expected }
+  })
+}
+
+test "the retries run out if the storefront can't hear that the goods are sold out" with scenarios {
+  input = """
+    retry 2 1h
+    item milk 1
+    courier ana 1
+    at 0ms cut storefront depot
+    at 0ms order a: 2 milk, courier ana
+    """
+  expected = """
+    order a: aborted at 40ms by coordinator-1
+      depot      voted no   chosen no   held nothing: wanted 2 milk, with 1 free
+      courier    voted yes  chosen yes  released courier ana at 50ms
+      promotion  voted yes  chosen yes  held nothing
+
+    order a#2: aborted at 3600090ms by coordinator-1
+      depot      voted no   chosen no   held nothing: wanted 2 milk, with 1 free
+      courier    voted yes  chosen yes  released courier ana at 3600100ms
+      promotion  voted yes  chosen yes  held nothing
+
+    order a#3: aborted at 10800140ms by coordinator-1, no retries left
+      depot      voted no   chosen no   held nothing: wanted 2 milk, with 1 free
+      courier    voted yes  chosen yes  released courier ana at 10800150ms
+      promotion  voted yes  chosen yes  held nothing
+
+                 stock  free  held  used
+    item milk        1     1     0     0
+    courier ana      1     1     0     0
+
+    0 committed, 1 aborted, 0 undecided, 0 holds still open, 2 retries
+
+    """
+  with_tool(() => {
+    expect run_command("run", input: input) == CommandResult { stdout: expected }
+  })
+}

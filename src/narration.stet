@@ -41,6 +41,7 @@ fn describe_body(body: Body) -> Text {
     :ask => "what is the outcome?"
     :vote(service, _, message) => "{service.name}'s vote: {describe_message(message)}"
     :decided(outcome) => outcome.name
+    :sold_out => "sold out"
   }
 }
 

@@ -8,7 +8,7 @@ pub data Shortage { name: Text, wanted: Size, free: Size }
 // How far one attempt has come at this service.
 pub type Record =
   | unasked
-  | refused(Shortage)
+  | refused(Shortage, is_sold_out: Bool)  // Whether it would have even with every hold released.
   | holding(Goods)
   | sold(Goods)
   | released(Goods)
@@ -17,7 +17,7 @@ pub type Record =
 pub fn Record.vote(self) -> Vote? {
   match self {
     :unasked | :skipped => none
-    :refused(_) => :no
+    :refused(_, _) => :no
     :holding(_) | :sold(_) | :released(_) => :yes
   }
 }
@@ -26,13 +26,14 @@ pub fn Record.vote(self) -> Vote? {
 pub spec fn Record.taken(self, name: Text) -> Int {
   match self {
     :holding(goods) | :sold(goods) => amount(goods, name)
-    :unasked | :refused(_) | :released(_) | :skipped => 0
+    :unasked | :refused(_, _) | :released(_) | :skipped => 0
   }
 }
 
 // All of this is on the service's disk before it replies, so a crash loses none of it.
 pub type Participant {
-  pub readonly stock: Goods,  // What it started with.
+  pub readonly stock: Goods,   // What it started with.
+  pub readonly unsold: Goods,  // What would be free with every hold released.
   pub readonly free: Goods,
   pub readonly records: List<Record>,  // One for each attempt.
 }
@@ -46,7 +47,7 @@ pub fn Participant.new(stock: Goods, attempts: Size) -> Participant {
   claim identical(result.stock, stock)
   claim result.records.size == attempts and every record in result.records { record is :unasked }
 
-  Participant { stock, free: stock, records: List.filled(attempts, :unasked) }
+  Participant { stock, unsold: stock, free: stock, records: List.filled(attempts, :unasked) }
 }
 
 // Makes room for the record of one more attempt.
@@ -63,12 +64,12 @@ pub fn Participant.vote(edit self, attempt: Size, wanted: Goods) -> Vote? {
   } else if every name, count in wanted { count <= amount(old @free, name) } {
     @records[attempt] is :holding(held) and identical(held, wanted)
   } else {
-    @records[attempt] is :refused(_) and identical(@free, old @free)
+    @records[attempt] is :refused(_, _) and identical(@free, old @free)
   }
 
   if @records[attempt] is :unasked {
     if find_shortage(@free, wanted) is some(shortage) {
-      @records[attempt] = :refused(shortage)
+      @records[attempt] = :refused(shortage, find_shortage(@unsold, wanted) is not none)
     } else {
       take_out(edit @free, wanted)
       @records[attempt] = :holding(wanted)
@@ -99,14 +100,17 @@ pub fn Participant.finish(edit self, attempt: Size, outcome: Outcome) {
   }
 
   match (@records[attempt], outcome) {
-    (:holding(held), :committed) => @records[attempt] = :sold(copy held)
+    (:holding(held), :committed) => {
+      take_out(edit @unsold, held)
+      @records[attempt] = :sold(copy held)
+    }
     (:holding(held), :aborted) => {
       put_back(edit @free, held)
       @records[attempt] = :released(copy held)
     }
     (:unasked, :aborted) => @records[attempt] = :skipped
-    (:sold(_), :committed) | (:released(_) | :refused(_) | :skipped, :aborted) => {}
-    (:sold(_), :aborted) | (:unasked | :released(_) | :refused(_) | :skipped, :committed) =>
+    (:sold(_), :committed) | (:released(_) | :refused(_, _) | :skipped, :aborted) => {}
+    (:sold(_), :aborted) | (:unasked | :released(_) | :refused(_, _) | :skipped, :committed) =>
       panic("the outcome contradicts this service's record")
   }
 }

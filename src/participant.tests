@@ -12,7 +12,7 @@ test "goods are held down to the last one, and a commit keeps them" {
 test "a basket that's short of one item holds none of the others" {
   var service = depot()
   expect service.vote(0, goods(1, 3)) == :no
-  expect service.records[0] == :refused(Shortage { name: "eggs", wanted: 3, free: 2 })
+  expect service.records[0] == :refused(Shortage { name: "eggs", wanted: 3, free: 2 }, true)
   service.finish(0, :aborted)
   expect service.free == goods(3, 2)
 }
@@ -45,4 +45,17 @@ test "a request that arrives after its order's abort holds nothing" {
   service.finish(0, :aborted)
   expect service.vote(0, goods(1, 1)) is none
   expect service.free == goods(3, 2)
+}
+
+test "a no is sold out only if some item would be short with every hold released" {
+  var service = Participant.new(goods(3, 2), 6)
+  expect service.vote(0, goods(3, 0)) == :yes
+  parts: List<Goods> = [goods(3, 2), goods(1, 3), Map.of_pairs([("milk", 1), ("caviar", 1)])]
+  for attempt, wanted in parts { expect service.vote(attempt + 1, wanted) == :no }
+
+  // The milk is then sold, which doesn't change a vote that has been cast.
+  service.finish(0, :committed)
+  for attempt in [1, 4] { expect service.vote(attempt, goods(1, 0)) == :no }
+  expect service.records[1..5].map(record => record is :refused(_, true))
+    == [false, true, true, true]
 }

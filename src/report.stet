@@ -72,7 +72,8 @@ fn why_no_retry(run: Simulation, customer: Customer) -> Text {
   has_given_up = run.plan.retry is not none
     and run.cluster.checkouts[customer.latest].receipt == :aborted
     and customer.retry_via is none
-  if has_given_up { ", no retries left" } else { "" }
+  if not has_given_up { return "" }
+  if customer.is_sold_out { ", sold out" } else { ", no retries left" }
 }
 
 fn describe_outcome(order: Checkout, timeline: Timeline) -> Text {
@@ -97,9 +98,9 @@ fn describe_chosen(vote: Agreement) -> Text {
 fn describe_hold(service: Service, record: Record, timeline: Timeline) -> Text {
   (verb, goods, time) = match record {
     :unasked | :skipped => return "held nothing"
-    :refused(short) if service is :depot =>
+    :refused(short, _) if service is :depot =>
       return "held nothing: wanted {short.wanted} {short.name}, with {short.free} free"
-    :refused(short) => return "held nothing: {kind(service)} {short.name} isn't available"
+    :refused(short, _) => return "held nothing: {kind(service)} {short.name} isn't available"
     :holding(held) => ("still holds", held, timeline.hold_began[Int(service)])
     :sold(held) => (sale_verb(service), held, timeline.hold_ended[Int(service)])
     :released(held) => ("released", held, timeline.hold_ended[Int(service)])

@@ -79,3 +79,84 @@ test "a service that missed the abort releases its hold when it's asked about th
   // It would have asked for the outcome at 220ms.
   expect traced(text, "depot times out").is_empty()
 }
+
+const shop = "item milk 1\ncourier ana 1\ncoupon SAVE5 0\n"
+
+test "any part of the basket can be sold out, but only with the setting" {
+  (basket, service) = each(
+    ("2 milk, courier ana", "depot"),
+    ("1 milk, 1 kale, courier ana", "depot"),
+    ("1 milk, courier bo", "courier"),
+    ("1 milk, courier ana, coupon SAVE5", "promotion"),
+  )
+  text = "{shop}at 0ms order a: {basket}"
+  expect traced("retry 1 1ms\n{text}", "sold out") == ["30ms  a: {service} -> storefront: sold out"]
+  expect traced("retry 1 1ms\n{text}", "a#2").is_empty()
+  expect traced(text, "sold out").is_empty()
+}
+
+test "a service says sold out each time that it's asked, so one that's lost is made up for" {
+  text = """
+    retry 1 1ms
+    {shop}
+    at 0ms order a: 2 milk, courier ana
+    at 25ms cut depot acceptor-1
+    at 25ms cut depot acceptor-2
+    at 25ms cut depot storefront
+    at 35ms mend depot storefront
+    """
+  expect traced(text, "sold out") == [
+    "30ms  a: depot -> storefront: sold out (lost: the link is cut)",
+    "80ms  a: depot -> storefront: sold out",
+  ]
+
+  expect traced(text, "a#2").is_empty()
+}
+
+// Each seed has its own late messages, and these are the three times at which the word can come.
+test "a late sold out stops every attempt that hasn't been placed, and none that has" {
+  var cases = Set<Text>()
+  for seed in 0..200 {
+    text = "seed {seed}\nlate 20%\nretry 3 300ms\n{shop}at 0ms order a: 2 milk, courier ana"
+    var run = Simulation.new(parser.parse(text)), attempts: Size? = none
+    while run.step() is some(step) {
+      :arrived(parcel, :delivered) = step else continue
+      if parcel.envelope.body is not :sold_out or attempts is not none { continue }
+      attempts = run.timelines.size
+      if run.cluster.checkouts[run.timelines.size - 1].receipt is not none {
+        cases.add("while it waits to place a retry")
+      } else {
+        cases.add(if parcel.attempt < run.timelines.size - 1 { "after a retry" } else { "in time" })
+      }
+    }
+
+    expect attempts == run.timelines.size
+    expect run.cluster.checkouts.all(attempt => attempt.receipt == :aborted)
+  }
+
+  expect cases.size == 3
+}
+
+// Most of the acceptors die once order a has aborted, so b waits until the run gives up.
+test "a retry that has been called off doesn't put the stop time off" {
+  rest = """
+    late 20%
+    retry 1 1h
+    {shop}at 0ms order a: 2 milk, courier ana
+    at 1m crash acceptor-1
+    at 1m crash acceptor-2
+    at 1m order b: 1 milk, courier ana
+    """
+  var called_off = 0
+  for seed in 0..30 {
+    var run = Simulation.new(parser.parse("seed {seed}\n{rest}")), has_waited = false
+    while run.step() is not none {
+      if run.cluster.customers[0].retry_via is not none { has_waited = true }
+    }
+
+    expect run.timelines.size == 2 and 350_000 < run.now <= 360_000
+    if has_waited { called_off += 1 }
+  }
+
+  expect called_off > 0
+}

@@ -26,7 +26,7 @@ pub data Timeline {
 type Pending =
   | scripted(Event)
   | arrival(Parcel)
-  | retry(order: Size)
+  | retry(order: Size)  // It's void once the storefront has heard "sold out".
   // It's void once `crashes` or `is_helping` has changed.
   | timer(attempt: Size, Node, crashes: Int, is_helping: Bool)
 
@@ -100,7 +100,9 @@ pub fn Simulation.step(edit self) -> Step? {
         return :scripted(event)
       }
       :arrival(parcel) => return :arrived(parcel, @arrive(parcel))
-      :retry(order) => return :retry_due(@retry(order))
+      :retry(order) => if @cluster.customers[order].retry_via is not none {
+        return :retry_due(@retry(order))
+      }
       :timer(attempt, node, crashes, is_helping) => if crashes == @host(node).crashes
           and is_helping == @cluster.is_helping(attempt, node)
           and @cluster.is_waiting(attempt, node) {
@@ -138,7 +140,9 @@ fn Simulation.place(edit self, attempt: Size) {
 // It isn't one of the node's timers, since a crash doesn't change when it's due.
 fn Simulation.follow_retry(edit self, order: Size) {
   customer = @cluster.customers[order]
-  if customer.retry_via is not none and @retries_ahead.add(order) {
+  if customer.retry_via is none {
+    @retries_ahead.swap_remove(order)
+  } else if @retries_ahead.add(order) {
     wait = timeouts.retry_wait(@plan, @cluster.attempts[customer.latest].earlier.size)
     @schedule(wait, :retry(order))
   }
