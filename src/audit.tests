@@ -9,15 +9,17 @@ import ./report
 import ./scenario { Scenario }
 import ./simulation { Simulation }
 
-// What was overheard about one order. It includes messages that were then lost.
+// What was overheard about one attempt. It includes messages that were then lost.
 data Overheard {
+  order: Size,
+  is_sold_out: Bool = false,
   acceptances: Set<(Service, Proposal, Size)> = Set(),
   own_yeses: Set<Service> = Set(),
   outcomes: Set<Outcome> = Set(),
   races: [Race; 3] = [Race {}, Race {}, Race {}],  // In the order of `Service.all`.
 }
 
-// The report's "chosen" column, with three rows for each order.
+// The report's "chosen" column, with three rows for each attempt.
 fn chosen_column(run: Simulation) -> List<Text> {
   var text = List<u8>()
   report.write(run, piece => text.extend(piece))
@@ -44,16 +46,31 @@ fn Overheard.chosen(self, service: Service, acceptors: Int) -> List<Vote> {
 
 // The scenario has to leave every service, a coordinator and most acceptors working in the end.
 fn audit(plan: Scenario) {
-  var run = Simulation.new(plan), orders = List.filled(plan.orders.size, Overheard {})
+  var run = Simulation.new(plan)
+  var attempts = List.filled_by(plan.orders.size, order => Overheard { order })
   while run.step() is some(step) {
+    if step is :retry_due(retry) {
+      order = run.cluster.attempts[retry].order
+      expect attempts.all(each => each.order != order or each.outcomes.has(:aborted))
+      attempts.push(Overheard { order })
+    }
+
     :arrived(parcel, fate) = step else continue
-    edit heard = orders[parcel.attempt]
+    if parcel.envelope.to is :service(service) {
+      var holders = Set<Size>()
+      for id, record in run.cluster.services[Int(service)].records {
+        if record is :holding(_) { expect holders.add(attempts[id].order) }
+      }
+    }
+
+    edit heard = attempts[parcel.attempt]
     match (parcel.from, parcel.envelope.body) {
       (:acceptor(id), :vote(service, _, :accepted(_, proposal))) =>
         heard.acceptances.add((service, proposal, id))
       (:service(service), :vote(_, _, :propose(Proposal { vote: :yes, .. }))) =>
         heard.own_yeses.add(service)
       (_, :decided(outcome)) => heard.outcomes.add(outcome)
+      (_, :sold_out) => heard.is_sold_out = true
       else => {}
     }
 
@@ -67,10 +84,11 @@ fn audit(plan: Scenario) {
     }
   }
 
-  expect chosen_column(run) == orders.flat_map(heard => heard.races.map(race => race.wording()))
+  blocks = attempts.sorted_by(heard => heard.order)
+  expect chosen_column(run) == blocks.flat_map(heard => heard.races.map(race => race.wording()))
 
-  var left = copy plan.stock
-  for id, heard in orders {
+  var left = copy plan.stock, served = Set<Size>()
+  for id, heard in attempts {
     chosen = Service.all.map(service => heard.chosen(service, plan.acceptors))
     for at, service in Service.all {
       expect chosen[at] == [Vote.no] or (chosen[at] == [Vote.yes] and heard.own_yeses.has(service))
@@ -80,7 +98,9 @@ fn audit(plan: Scenario) {
     outcome: Outcome = if chosen.all(votes => votes == [Vote.yes]) { :committed } else { :aborted }
     expect heard.outcomes.keys() == [outcome] and run.cluster.checkouts[id].receipt == outcome
     if outcome is :aborted { continue }
-    for at, part in plan.orders[id].basket {
+    expect served.add(heard.order)
+    expect not attempts.any(each => each.order == heard.order and each.is_sold_out)
+    for at, part in plan.orders[heard.order].basket {
       for name, count in part {
         expect count <= left[at][name]
         left[at][name] -= count
@@ -90,15 +110,26 @@ fn audit(plan: Scenario) {
 
   // Only the committed orders have taken anything.
   for at, service in run.cluster.services { expect service.free == left[at] }
+
+  // The storefront only gives up when it has to, and only hears "sold out" of goods that are gone.
+  for number, order in plan.orders {
+    own = attempts.filter(heard => heard.order == number)
+    allowed = 1 + (plan.retry?.count else 0)
+    is_sold_out = own.any(heard => heard.is_sold_out)
+    expect own.size <= allowed and (served.has(number) or is_sold_out or own.size == allowed)
+    if not is_sold_out { continue }
+    expect [0, 1, 2].any(at => order.basket[at].any((name, count) => count > left[at][name]))
+  }
 }
 
 type Few = Int where 1 <= it <= 5
 
 test "generated scenarios keep every rule" (seed: u64, acceptors: Few, coordinators: Few) {
+  set_time_limit(120s)
   var text = List<u8>()
   shape = generator.Shape { orders: 20, acceptors, coordinators, seed }
   generator.write(shape, piece => text.extend(piece))
-  audit(parser.parse(text.utf8_lossy()))
+  audit(parser.parse(each("", "retry 3 20ms\n") + text.utf8_lossy()))
 }
 
 type Chance = Int where 0 <= it <= 30
@@ -114,6 +145,7 @@ test "any failures keep every rule, if enough is repaired" (
   purchases: List<Purchase>,
   failures: List<(u8, Failure)>,
 ) {
+  set_time_limit(120s)
   nodes: List<Text> = ["storefront", "depot", "courier", "promotion"]
     + List.filled_by(coordinators, id => "coordinator-{id + 1}")
     + List.filled_by(acceptors, id => "acceptor-{id + 1}")
@@ -125,6 +157,7 @@ test "any failures keep every rule, if enough is repaired" (
     loss {loss}%
     late {late}%
     duplicates 20%
+    {each("", "retry 4 2ms")}
     item milk 7
     courier ana 3
     coupon SAVE5 1

@@ -5,23 +5,31 @@ import ./race { Race }
 import ./scenario { Event, Scenario }
 import ./simulation { Parcel, Step }
 
-// One service's part of one order.
+// One service's part of one attempt.
 data Line {
   race: Race = Race {},
   refusal: Text? = none,
+  is_sold_out: Bool = false,
   held_at: Int? = none,
   heard: (Outcome, Int)? = none,
 }
 
+// One attempt.
 data Page {
+  order: Size,
   is_due: Bool = false,
   is_placed: Bool = false,
   decision: Text? = none,
-  has_receipt: Bool = false,
+  receipt: (Outcome, Int, Node)? = none,  // What the storefront first heard, when and from whom.
   lines: [Line; 3] = [Line {}, Line {}, Line {}],
 }
 
-data Books { plan: Scenario, pages: List<Page>, is_storefront_up: Bool = true }
+data Books {
+  plan: Scenario,
+  pages: List<Page>,
+  is_storefront_up: Bool = true,
+  sold_out: Set<Size> = Set(),  // The orders of which the storefront has heard that.
+}
 
 type Status = untouched | held | used | released
 
@@ -34,30 +42,64 @@ fn Line.status(self) -> Status {
   if outcome is :committed { :used } else { :released }
 }
 
+fn Books.part(self, id: Size, at: Size) -> Goods { @plan.orders[@pages[id].order].basket[at] }
+
+fn Books.attempts(self, order: Size) -> List<Int> {
+  List.filled_by(@pages.size, id => id).filter(id => @pages[id].order == order)
+}
+
+// When the order's next attempt is due, and where it starts, if the storefront is waiting for that.
+fn Books.next_retry(self, order: Size) -> (Int, Node)? {
+  (setting, ids) = (try @plan.retry, @attempts(order))
+  (:aborted, heard_at, teller) = try @pages[ids[ids.size - 1]].receipt else return none
+  if ids.size > setting.count or @sold_out.has(order) { return none }
+  (heard_at + Int(2).pow(ids.size - 1) * setting.wait, teller)
+}
+
+// When each of the retries that the storefront is waiting for is due.
+fn Books.due_times(self) -> List<Int> {
+  List.filled_by(@plan.orders.size, order => @next_retry(order)).filter_map(next => next?.0)
+}
+
 // Adds up the baskets, in place of keeping a running total as the services do.
 fn Books.total(self, at: Size, name: Str, status: Status) -> Int {
   var total = 0
   for id, page in @pages {
-    if page.lines[at].status() == status { total += @plan.orders[id].basket[at].get(name) else 0 }
+    if page.lines[at].status() == status { total += @part(id, at).get(name) else 0 }
   }
 
   total
 }
 
-fn Books.free(self, at: Size, name: Str) -> Int {
-  @plan.stock[at][name] - @total(at, name, :held) - @total(at, name, :used)
+fn Books.free(self, at: Size, name: Str) -> Int { @unsold(at, name) - @total(at, name, :held) }
+
+fn Books.unsold(self, at: Size, name: Str) -> Int {
+  @plan.stock[at][name] - @total(at, name, :used)
 }
 
 fn Books.note(edit self, run: Simulation, step: Step) {
+  expect @due_times().all(due => due >= run.now)
   if step is :scripted(event) { @note_event(event) }
-  :arrived(Parcel { attempt: id, envelope, .. }, :delivered) = step else return
+  if step is :retry_due(retry) {
+    attempt = run.cluster.attempts[retry]
+    expect @next_retry(attempt.order) == (run.now, Node.coordinator(attempt.first_coordinator))
+    @pages.push(Page { order: attempt.order, is_due: true, is_placed: @is_storefront_up })
+  }
+
+  :arrived(Parcel { attempt: id, from, envelope }, :delivered) = step else return
   match (envelope.to, envelope.body) {
     (:service(service), :check(_)) => @note_check(id, Int(service), run.now)
     (:service(service), :decided(outcome)) => {
       edit line = @pages[id].lines[Int(service)]
       if line.heard is none { line.heard = (outcome, run.now) }
     }
-    (:storefront, _) => @pages[id].has_receipt = true
+    (:storefront, :decided(outcome)) => if @pages[id].receipt is none {
+      @pages[id].receipt = (outcome, run.now, from)
+    }
+    (:storefront, :sold_out) => {
+      expect from is :service(service) and @pages[id].lines[Int(service)].is_sold_out
+      @sold_out.add(@pages[id].order)
+    }
     (:acceptor(acceptor), :vote(service, _, request)) =>
       @pages[id].lines[Int(service)].race.note_request(acceptor, request, @plan.acceptors)
 
@@ -83,8 +125,14 @@ fn Books.note_event(edit self, event: Event) {
 }
 
 fn Books.note_check(edit self, id: Size, at: Size, now: Int) {
+  for earlier in @attempts(@pages[id].order) {
+    edit line = @pages[earlier].lines[at]
+    if earlier < id and line.heard is none { line.heard = (:aborted, now) }
+  }
+
   Line { refusal: none, held_at: none, heard: none, .. } = @pages[id].lines[at] else return
-  for name, count in @plan.orders[id].basket[at] {
+  @pages[id].lines[at].is_sold_out = @part(id, at).any((name, count) => count > @unsold(at, name))
+  for name, count in @part(id, at) {
     free = @free(at, name)
     if count <= free { continue }
     @pages[id].lines[at].refusal = if at == 0 {
@@ -102,7 +150,11 @@ fn Books.note_check(edit self, id: Size, at: Size, now: Int) {
 fn Page.heading(self) -> Text {
   if not @is_placed { return "not placed yet" }
   if @decision is some(decision) {
-    return if @has_receipt { decision } else { "{decision}, but the storefront hasn't heard" }
+    return if @receipt is not none {
+      decision
+    } else {
+      "{decision}, but the storefront hasn't heard"
+    }
   }
 
   chosen = @lines.filter_map(line => line.race.winner?.vote)
@@ -128,7 +180,7 @@ fn Books.open_holds(self) -> Int {
   var holds = 0
   for id, page in @pages {
     for at, line in page.lines {
-      if line.status() is :held and not @plan.orders[id].basket[at].is_empty() { holds += 1 }
+      if line.status() is :held and not @part(id, at).is_empty() { holds += 1 }
     }
   }
 
@@ -137,11 +189,25 @@ fn Books.open_holds(self) -> Int {
 
 // The report's lines, without the blank ones or the spaces that line up its columns.
 fn Books.report(self) -> List<Text> {
-  var lines = List<Text>()
-  for id, order in @plan.orders {
-    lines.push("order {order.name}: {@pages[id].heading()}")
-    for at, line in @pages[id].lines {
-      lines.push("{Service.all[at].name} {line.wording(at, order.basket[at])}")
+  var lines = List<Text>(), decisions = List<Text>()
+  for number, order in @plan.orders {
+    var pages = @pages.filter(page => page.order == number)
+    if @next_retry(number) is not none { pages.push(Page { order: number }) }
+    for index, page in pages {
+      is_last = index == pages.size - 1
+      var heading = "order {order.name}"
+      if index > 0 { heading.add("#{index + 1}") }
+      heading.add(": {page.heading()}")
+      if is_last and @plan.retry is not none and page.receipt is some((:aborted, _, _)) {
+        heading.add(if @sold_out.has(number) { ", sold out" } else { ", no retries left" })
+      }
+
+      lines.push(heading)
+      for at, line in page.lines {
+        lines.push("{Service.all[at].name} {line.wording(at, order.basket[at])}")
+      }
+
+      if is_last and page.decision is some(decision) { decisions.push(decision) }
     }
   }
 
@@ -153,11 +219,16 @@ fn Books.report(self) -> List<Text> {
     }
   }
 
-  decisions = @pages.filter_map(page => page.decision)
   committed = decisions.count(decision => decision.starts_with("committed"))
   outcomes = "{committed} committed, {decisions.size - committed} aborted"
   holds = @open_holds().with_noun("hold", "holds")
-  lines + ["{outcomes}, {@pages.size - decisions.size} undecided, {holds} still open"]
+  var last = "{outcomes}, {@plan.orders.size - decisions.size} undecided, {holds} still open"
+  retries = @pages[@plan.orders.size..].count(page => page.is_placed)
+  if @plan.retry is not none {
+    last.add(if retries == 1 { ", 1 retry" } else { ", {retries} retries" })
+  }
+
+  lines + [last]
 }
 
 fn printed(run: Simulation) -> List<Text> {
@@ -169,16 +240,17 @@ fn printed(run: Simulation) -> List<Text> {
 
 // A run can stop after any step. Wording a report is slow, so this looks after every tenth.
 test "the report and the exit code agree with the mail, wherever a run stops" (sketch: Sketch) {
-  plan = sketch.plan("stop 600ms")
+  set_time_limit(120s)
+  plan = sketch.plan("stop 600ms\n{each("", "retry 3 1ms", "retry 2 60ms")}")
   var run = Simulation.new(plan), steps = 0
-  var books = Books { plan, pages: List.filled(plan.orders.size, Page {}) }
+  var books = Books { plan, pages: List.filled_by(plan.orders.size, order => Page { order }) }
   while run.step() is some(step) {
     books.note(run, step)
-    expect is_settled(run)
-      == (books.pages.all(page => page.has_receipt) and books.open_holds() == 0)
+    is_waiting = books.pages.any(page => page.receipt is none) or not books.due_times().is_empty()
+    expect is_settled(run) == (not is_waiting and books.open_holds() == 0)
     steps += 1
     if steps % 10 == 0 { expect printed(run) == books.report() }
   }
 
-  expect printed(run) == books.report()
+  expect printed(run) == books.report() and books.due_times().all(due => due > 600)
 }
