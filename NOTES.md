@@ -90,11 +90,12 @@ rules", apply to it as to an order.
   no more of that order, not even one that it was waiting to place. It still waits for the outcome of
   one that it has placed.
 - With no `stop`, the time to give up counts from when the latest retry is due, if that's after the last
-  `at` line. A retry that "sold out" has called off doesn't count.
+  `at` line. A retry that "sold out" has called off doesn't count. The clock ends at 250 million years,
+  so a run gives up then at the latest.
 - Time and memory go by the attempts that are made, and not by those allowed.
 - Order a's later attempts are `a#2`, `a#3` and so on. Each has a block, right after the one before.
 - If the storefront has heard of the last attempt's abort and will place no more, that heading ends
   ", sold out" if it has heard so, and otherwise ", no retries left".
 - A retry that the storefront is still waiting to place is "not placed yet", and the run exits with 1.
 - The last line counts each order once, by its last block, and the open holds of all attempts. It ends
-  with the number of retries that were placed.
+  with the number of retries that were placed, which has commas from 1,000 on, as the holds do.

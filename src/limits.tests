@@ -43,6 +43,17 @@ test "a run's time and memory are in proportion to its orders times its nodes" {
   expect settles(scenario, tasks.Limits { cpu: :total(50us * size), memory: 8000 * size })
 }
 
+// These are the limits above for one attempt of each order, or for all eleven.
+test "time and memory go by the attempts that are made, and not by those allowed" {
+  set_time_limit(120s)
+  (trouble, attempts) = each(("", 1), ("at 0ms crash depot", 11))
+  var scenario = "retry 10 1h\n{trouble}\nitem milk 1000\ncourier ana 1000\n"
+  for id in 0..1000 { scenario.add("at 0ms order o{id}: 1 milk, courier ana\n") }
+
+  size = 1000 * attempts * (3 + 2)
+  expect settles(scenario, tasks.Limits { cpu: :total(50us * size), memory: 8000 * size })
+}
+
 // Most of the acceptors are down for good. The search is every message between coordinators, and
 // all the steps of those that only coordinators have called on. The rest would happen without it.
 test "for an order that can't finish, the search takes fewer steps than the rest of the run" {

@@ -52,5 +52,10 @@ pub fn stop_time(plan: Scenario) -> Int {
 // The same, given the time of the last `at` line or retry.
 pub fn stop_time_after(plan: Scenario, last_event: Int) -> Int {
   if plan.stop is some(stop) { return stop }
-  last_event + (5000 + 500 * plan.coordinators) * unit(plan)
+  patience = (5000 + 500 * plan.coordinators) * unit(plan)
+  last_event + min(patience, end_of_time - last_event)
 }
+
+// Only retries can get a run this far, with delays of months and thousands of coordinators. It
+// leaves the clock room for one more wait.
+const end_of_time = 250_000_000 * scenario.max_millis

@@ -37,6 +37,20 @@ test "a run gives up at its stop time, or else long after its latest `at` line" 
   expect stop_time(Scenario { ..three, script, stop: 200 }) == 200
 }
 
+test "a retry puts the stop time off, as far as the clock goes" {
+  expect stop_time_after(three, 7000) == 7000 + (5000 + 3 * 500) * 35
+  expect stop_time_after(Scenario { ..three, stop: 200 }, 100) == 200
+
+  year = scenario.max_millis
+  slowest = Scenario {
+    coordinators: 65_535,
+    weather: Weather { delay: Delay { low: year, high: year } },
+  }
+
+  expect stop_time_after(slowest, year) == year + (5000 + 65_535 * 500) * 5 * year
+  expect stop_time_after(slowest, 200_000_000 * year) == 250_000_000 * year
+}
+
 test "a helper works alone for ten units, and then pauses for 32 times the coordinators squared" {
   (tries, units) = each((1, 10), (2, 288), (1000, 288))
   var rng = random.new(1)
