@@ -4,12 +4,12 @@ import ./agreement
 import ./basket { Attempt, Goods, Order, Outcome, Service }
 import ./checkout { Checkout }
 import ./coordinator
-import ./mail { Envelope, Node }
+import ./mail { Body, Envelope, Node }
 import ./participant { Participant, Record }
 import ./paxos
 import ./storefront { Customer }
 
-part locality
+part locality, attempts
 
 pub type Cluster {
   pub readonly orders: List<Order>,
@@ -43,6 +43,27 @@ pub type Cluster {
     }
   }
 
+  // attempts.stet explains these, and draws the conclusions.
+  claim lists_earlier(@attempts)
+  claim earlier_have_aborted(@attempts, @checkouts)
+  claim customers_are_current(@attempts, @checkouts, @customers, @retries)
+  claim every service in @services { earlier_have_ended(@attempts, service) }
+  claim every at in 0..3 {
+    every id, attempt in @attempts {
+      if @services[at].records[id] is :refused(_, true) {
+        is_gone(@attempts, @services[at], attempt.order, @orders[attempt.order].basket[at])
+      }
+    }
+  }
+  claim every order, customer in @customers {
+    if customer.is_sold_out {
+      any at in 0..3 {
+        is_gone(@attempts, @services[at], order, @orders[order].basket[at])
+      }
+    }
+  }
+
+  claim every method except [retry] { identical(@attempts, old @attempts) }
   claim every method { upholds(old self, self) }
   claim every method { has_same_setup(old self, self) }
   claim every method { keeps_mail_genuine(old self, self) }
@@ -57,7 +78,7 @@ pub type Cluster {
 
 // Neither an outcome nor a chosen vote has been overturned.
 pub spec fn upholds(was: Cluster, now: Cluster) -> Bool {
-  now.checkouts.size == was.checkouts.size
+  now.checkouts.size >= was.checkouts.size
     and every id, before in was.checkouts { checkout.upholds(before, now.checkouts[id]) }
 }
 
@@ -66,6 +87,9 @@ pub spec fn keeps_endings(was: Cluster, now: Cluster) -> Bool {
   (every id, before in was.checkouts {
     before.receipt is none or now.checkouts[id].receipt == before.receipt
   })
+    and (every order, before in was.customers {
+      if before.is_sold_out { now.customers[order].is_sold_out }
+    })
     and every at in 0..3 {
       every id, before in was.services[at].records {
         before is :unasked | :holding(_) or identical(now.services[at].records[id], before)
@@ -74,7 +98,11 @@ pub spec fn keeps_endings(was: Cluster, now: Cluster) -> Bool {
 }
 
 pub spec fn Cluster.is_genuine(self, id: Size, from: Node, envelope: Envelope) -> Bool {
-  id < @checkouts.size and @checkouts[id].is_genuine(from, envelope)
+  id < @checkouts.size and match (from, envelope.to, envelope.body) {
+    (:service(service), :storefront, :sold_out) =>
+      @retries > 0 and @services[Int(service)].records[id] is :refused(_, true)
+    else => @checkouts[id].is_genuine(from, envelope)
+  }
 }
 
 // Mail that's on its way can still be delivered, however late and however often.
@@ -88,29 +116,40 @@ pub spec fn keeps_mail_genuine(was: Cluster, now: Cluster) -> Bool {
   }
 }
 
-// Whether the cluster has these nodes and orders, and its services started with this stock.
+// Whether the cluster has these nodes, orders and retries, and its services started with this
+// stock.
 pub spec fn Cluster.is_set_up_with(
   self,
   acceptors: Size,
   coordinators: Size,
   stock: [Goods; 3],
   orders: [Order],
+  retries: Size,
 ) -> Bool {
   identical(@orders, orders)
+    and @retries == retries
     and (every at in 0..3 { identical(@services[at].stock, stock[at]) })
     and every each in @checkouts { each.has_nodes(acceptors, coordinators) }
 }
 
 // Nothing has happened yet, so all of the stock is free.
 pub spec fn Cluster.is_fresh(self) -> Bool {
-  (every each in @checkouts { each.is_fresh() }) and every service in @services {
-    identical(service.free, service.stock)
-      and every record in service.records { record is :unasked }
-  }
+  @attempts.size == @orders.size
+    and (every id, attempt in @attempts {
+      attempt.order == id and attempt.first_coordinator == @orders[id].first_coordinator
+    })
+    and (every each in @customers { each.retry_via is none and not each.is_sold_out })
+    and (every each in @checkouts { each.is_fresh() })
+    and every service in @services {
+      identical(service.free, service.stock)
+        and every record in service.records { record is :unasked }
+    }
 }
 
 pub spec fn has_same_setup(a: Cluster, b: Cluster) -> Bool {
   identical(a.orders, b.orders)
+    and a.retries == b.retries
+    and (every id, attempt in a.attempts { identical(b.attempts[id], attempt) })
     and (every at in 0..3 { identical(a.services[at].stock, b.services[at].stock) })
     and every id, each in a.checkouts {
       b.checkouts[id].has_nodes(each.acceptor_count(), each.stages.size)
@@ -144,7 +183,7 @@ pub fn Cluster.new(
   orders: [Order],
   retries: Size = 0,
 ) -> Cluster {
-  claim result.is_set_up_with(acceptors, coordinators, stock, orders)
+  claim result.is_set_up_with(acceptors, coordinators, stock, orders, retries)
   claim result.is_fresh()
 
   Cluster {
@@ -167,6 +206,20 @@ pub fn Cluster.new(
 // The storefront has waited long enough to place this order again. Returns the new attempt's
 // number.
 pub fn Cluster.retry(edit self, order: Size) -> Size {
+  proved require @customers.get(order)?.retry_via is not none
+
+  // There's one more attempt, which no other node knows of, and it starts where the storefront
+  // chose.
+  claim result == (old @attempts).size and @attempts.size == result + 1
+  claim @attempts[result].order == order and @checkouts[result].is_fresh()
+  claim (old @customers)[order].retry_via == @attempts[result].first_coordinator
+  claim @checkouts[result].has_nodes(
+    @checkouts[order].acceptor_count(),
+    @checkouts[order].stages.size,
+  )
+  claim @customers[order].retry_via is none and not (old @customers)[order].is_sold_out
+  claim adds_only(old self, self, order)
+
   (previous, id) = (@customers[order].latest, @attempts.size)
   first_coordinator = @customers[order].retry(id)
   earlier = @attempts[previous].earlier + [previous]
@@ -183,7 +236,14 @@ pub fn Cluster.deliver(edit self, id: Size, from: Node, envelope: Envelope) -> L
   proved require @is_genuine(id, from, envelope)
   claim every reply in result { @is_genuine(id, envelope.to, reply) }
 
-  claim changes_only(old self, self, id, envelope.to)
+  claim changes_only(old self, self, id, envelope.to, envelope.body is :check(_))
+
+  // However late it comes, it doesn't touch a later attempt's votes or goods.
+  claim every later in id + 1..@attempts.size {
+    identical(@checkouts[later], (old @checkouts)[later]) and every at in 0..3 {
+      identical(@services[at].records[later], (old @services)[at].records[later])
+    }
+  }
 
   // A service that hears an order's outcome is no longer holding anything for it.
   claim if envelope.to is :service(service) and envelope.body is :decided(_) {
@@ -194,6 +254,8 @@ pub fn Cluster.deliver(edit self, id: Size, from: Node, envelope: Envelope) -> L
   claim if envelope.to is :storefront and envelope.body is :decided(outcome) {
     @checkouts[id].receipt == outcome
   }
+
+  claim if envelope.to is :storefront { plans_retry(old self, self, id, from, envelope.body) }
 
   // A coordinator only gets the outcome by learning all three votes, or by being told. Being told
   // is never an order's first decision, and it keeps what it's told.
@@ -234,27 +296,8 @@ pub fn Cluster.deliver(edit self, id: Size, from: Node, envelope: Envelope) -> L
     @checkouts[id].stages[me].is_waiting() and @checkouts[id].chases_missing_votes(me, result)
   }
 
-  // A service that's asked sends its vote to every acceptor, unless it heard of an abort first.
   claim if envelope.to is :service(me) and envelope.body is :check(asker) {
-    spec record = @services[Int(me)].records[id]
-    record is :skipped
-      or (record.vote() is some(vote)
-        and checkout.reaches_all(
-          result,
-          @checkouts[id].acceptor_count(),
-          :vote(me, asker, paxos.own_proposal(vote)),
-        ))
-  }
-
-  // The first time, it says yes exactly when its whole part of the basket is free.
-  claim if envelope.to is :service(me)
-      and envelope.body is :check(_)
-      and (old @services)[Int(me)].records[id] is :unasked {
-    spec is_free = every name, count in @orders[@attempts[id].order].basket[Int(me)] {
-      count <= basket.amount((old @services)[Int(me)].free, name)
-    }
-
-    @services[Int(me)].records[id].vote() == if is_free { :yes } else { :no }
+    decides_vote(old self, self, id, me) and @sends_vote(id, me, asker, result)
   }
 
   // An acceptor answers every request, to the coordinator that it names.
@@ -280,17 +323,8 @@ pub fn Cluster.deliver(edit self, id: Size, from: Node, envelope: Envelope) -> L
       @finish(id, me, outcome)
       []
     }
-    (:storefront, :decided(outcome)) => {
-      is_news = @checkouts[id].receipt is none
-      @checkouts[id].storefront_hears(outcome)
-      if is_news and outcome is :aborted and from is :coordinator(teller) {
-        @customers[@attempts[id].order].hear_abort(teller)
-      }
-
-      []
-    }
-    (:storefront, :sold_out) => {
-      @customers[@attempts[id].order].hear_sold_out()
+    (:storefront, :decided(_) | :sold_out) => {
+      @storefront_hears(id, from, envelope.body)
       []
     }
     else => {
@@ -304,6 +338,62 @@ pub fn Cluster.deliver(edit self, id: Size, from: Node, envelope: Envelope) -> L
 pub fn Cluster.label(self, id: Size) -> Text {
   attempt = @attempts[id]
   @orders[attempt.order].label(attempt.earlier.size)
+}
+
+// The storefront first hears of an abort, and waits to start a retry at that coordinator, unless
+// there are none left or it has heard "sold out". That calls a retry off, and nothing else changes
+// its plan.
+pub spec fn plans_retry(was: Cluster, now: Cluster, id: Size, from: Node, body: Body) -> Bool {
+  opaque
+  attempt = was.attempts[id]
+  (before, after) = (was.customers[attempt.order], now.customers[attempt.order])
+  if body is :sold_out {
+    after.is_sold_out and after.retry_via is none
+  } else if body is :decided(:aborted)
+      and from is :coordinator(teller)
+      and was.checkouts[id].receipt is none
+      and attempt.earlier.size < was.retries
+      and not before.is_sold_out {
+    after.retry_via == teller and not after.is_sold_out
+  } else {
+    identical(after, before)
+  }
+}
+
+// A service that's asked to vote first treats the order's earlier attempts as aborted. The first
+// time, it says yes exactly when its whole part is free, or was held for one of those. It finds the
+// part sold out exactly when that's more than what's free or held.
+pub spec fn decides_vote(was: Cluster, now: Cluster, id: Size, me: Service) -> Bool {
+  opaque
+  (before, after) = (was.services[Int(me)], now.services[Int(me)])
+  attempt = was.attempts[id]
+  part = was.orders[attempt.order].basket[Int(me)]
+  is_free = participant.covers(before.free, part)
+    or any earlier in attempt.earlier { before.records[earlier] is :holding(_) }
+  (every earlier in attempt.earlier { after.records[earlier].is_abort_of(before.records[earlier]) })
+    and if before.records[id] is :unasked {
+      after.records[id].vote() == (if is_free { :yes } else { :no })
+        and (after.records[id] is :refused(_, true)) == not participant.covers(before.unsold, part)
+    }
+}
+
+// It sends its vote to every acceptor, unless it heard of an abort first. With `retry`, it also
+// tells the storefront if that vote found the part sold out.
+pub spec fn Cluster.sends_vote(
+  self,
+  id: Size,
+  me: Service,
+  asker: Size,
+  outbox: [Envelope],
+) -> Bool {
+  opaque
+  record = @services[Int(me)].records[id]
+  acceptors = @checkouts[id].acceptor_count()
+  (record is :skipped
+      or (record.vote() is some(vote)
+        and checkout.reaches_all(outbox, acceptors, :vote(me, asker, paxos.own_proposal(vote)))))
+    and outbox.has(Envelope { to: :storefront, body: :sold_out })
+      == (@retries > 0 and record is :refused(_, true))
 }
 
 // Whether a node that knows of attempt `id` needs to hear more about it.
@@ -331,7 +421,7 @@ pub fn Cluster.is_helping(self, id: Size, node: Node) -> Bool {
 pub fn Cluster.try_again(edit self, id: Size, node: Node, tries: Size) -> List<Envelope> {
   claim checkout.announces_decisions((old @checkouts)[id], @checkouts[id], result)
   claim every envelope in result { @is_genuine(id, node, envelope) }
-  claim changes_only(old self, self, id, node)
+  claim changes_only(old self, self, id, node, false)
 
   // A coordinator never gives up on a vote that it hasn't learned.
   claim if node is :coordinator(me) and (old @checkouts)[id].stages[me].is_waiting() {
@@ -380,7 +470,7 @@ pub fn Cluster.try_again(edit self, id: Size, node: Node, tries: Size) -> List<E
 
 // A node loses what it had in memory about attempt `id`. Only a coordinator keeps anything there.
 pub fn Cluster.forget(edit self, id: Size, node: Node) {
-  claim if id < @attempts.size { changes_only(old self, self, id, node) }
+  claim if id < @attempts.size { changes_only(old self, self, id, node, false) }
   claim if node is :coordinator(me) {
     checkout.has_restarted((old @checkouts)[id], @checkouts[id], me)
   } else {
@@ -393,16 +483,85 @@ pub fn Cluster.forget(edit self, id: Size, node: Node) {
 fn Cluster.check(edit self, id: Size, service: Service, asker: Size) -> List<Envelope> {
   proved require id < @checkouts.size and asker < @checkouts[id].stages.size
 
-  claim @checkouts[id].are_genuine(:service(service), result)
+  claim every envelope in result { @is_genuine(id, :service(service), envelope) }
+  claim changes_only(old self, self, id, :service(service), true)
+  claim decides_vote(old self, self, id, service)
+  claim @sends_vote(id, service, asker, result)
+  claim not mail.has_question(result)
 
-  // An order never competes with itself. The service may not have heard that the earlier attempts
-  // aborted, but there'd be no later one if they hadn't.
-  at = Int(service)
-  @services[at].abandon(@attempts[id].earlier)
-  vote = @services[at].vote(id, @orders[@attempts[id].order].basket[at]) else return []
-  var outbox = @checkouts[id].cast(service, vote, asker)
-  if @retries > 0 and @services[at].records[id] is :refused(_, true) {
+  spec was = @services[Int(service)]
+  spec part = @orders[@attempts[id].order].basket[Int(service)]
+  @abandon_earlier(id, service)
+  prove identical(@services[Int(service)].records[id], was.records[id])
+  prove participant.covers(@services[Int(service)].free, part)
+    == (participant.covers(was.free, part)
+      or any earlier in @attempts[id].earlier { was.records[earlier] is :holding(_) })
+  var outbox = @vote(id, service, asker)
+  prove every earlier in @attempts[id].earlier {
+    @services[Int(service)].records[earlier].is_abort_of(was.records[earlier])
+  }
+
+  prove not outbox.has(Envelope { to: :storefront, body: :sold_out })
+  spec votes = outbox
+  if @retries > 0 and @services[Int(service)].records[id] is :refused(_, true) {
     outbox.push(Envelope { to: :storefront, body: :sold_out })
+  }
+
+  prove every envelope: Envelope {
+    if votes.has(envelope) { outbox.has(envelope) }
+  }
+
+  outbox
+}
+
+// An order never competes with itself. The service may not have heard that the earlier attempts
+// aborted, but there'd be no later one if they hadn't.
+fn Cluster.abandon_earlier(edit self, id: Size, service: Service) {
+  proved require id < @attempts.size
+
+  claim changes_only(old self, self, id, :service(service), true)
+  claim identical(@checkouts, old @checkouts)
+  claim participant.has_abandoned(
+    (old @services)[Int(service)],
+    @services[Int(service)],
+    @attempts[id].earlier,
+  )
+
+  @services[Int(service)].abandon(@attempts[id].earlier)
+}
+
+fn Cluster.vote(edit self, id: Size, service: Service, asker: Size) -> List<Envelope> {
+  proved require id < @checkouts.size and asker < @checkouts[id].stages.size
+  proved require every earlier in @attempts[id].earlier {
+    @services[Int(service)].records[earlier] is not :unasked | :holding(_)
+  }
+
+  claim changes_only(old self, self, id, :service(service), false)
+  claim @checkouts[id].are_genuine(:service(service), result)
+  claim every envelope in result { envelope.body is :vote(_, _, _) }
+  claim @services[Int(service)].records[id] is not :unasked
+  claim if (old @services)[Int(service)].records[id] is :unasked {
+    spec (was, record) = ((old @services)[Int(service)], @services[Int(service)].records[id])
+    spec part = @orders[@attempts[id].order].basket[Int(service)]
+    record.vote() == (if participant.covers(was.free, part) { :yes } else { :no })
+      and (record is :refused(_, true)) == not participant.covers(was.unsold, part)
+  }
+
+  claim if @services[Int(service)].records[id].vote() is some(cast) {
+    checkout.reaches_all(
+      result,
+      @checkouts[id].acceptor_count(),
+      :vote(service, asker, paxos.own_proposal(cast)),
+    )
+  }
+
+  at = Int(service)
+  vote = @services[at].vote(id, @orders[@attempts[id].order].basket[at]) else return []
+  outbox = @checkouts[id].cast(service, vote, asker)
+
+  // The other services' votes are as they were. Saying so keeps the proof short.
+  prove every other in 0..3 {
+    @checkouts[id].votes[other].own_vote == @services[other].records[id].vote()
   }
 
   outbox
@@ -412,6 +571,24 @@ fn Cluster.finish(edit self, id: Size, service: Service, outcome: Outcome) {
   require @checkouts[id].outcome == outcome
   proved require id < @checkouts.size and @checkouts[id].outcome == outcome
 
+  claim changes_only(old self, self, id, :service(service), false)
+
   proof committed_orders_have_their_goods(self, id, Int(service))
   @services[Int(service)].finish(id, outcome)
+}
+
+fn Cluster.storefront_hears(edit self, id: Size, from: Node, body: Body) {
+  proved require @is_genuine(id, from, Envelope { to: :storefront, body })
+
+  claim changes_only(old self, self, id, :storefront, false)
+  claim plans_retry(old self, self, id, from, body)
+
+  order = @attempts[id].order
+  if body is :decided(outcome) and from is :coordinator(teller) {
+    is_news = @checkouts[id].receipt is none
+    @checkouts[id].storefront_hears(outcome)
+    if is_news and outcome is :aborted { @customers[order].hear_abort(teller) }
+  } else {
+    @customers[order].hear_sold_out()
+  }
 }

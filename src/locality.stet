@@ -3,24 +3,46 @@
 part of cluster
 
 // Whether the node remembers the same about attempt `id` in both clusters. A service has one stock
-// for all orders, so its memory of the others counts too. What an observer records is no node's
-// memory.
+// for all orders, so its memory of the others counts too, and so does the storefront's of the
+// attempt's order. What an observer records is no node's memory.
 pub spec fn remembers_same(a: Cluster, b: Cluster, id: Size, node: Node) -> Bool {
   checkout.remembers_same(a.checkouts[id], b.checkouts[id], node)
     and if node is :service(me) { identical(a.services[Int(me)], b.services[Int(me)]) }
+    and if node is :storefront {
+      identical(a.customers[a.attempts[id].order], b.customers[b.attempts[id].order])
+    }
 }
 
 // Nothing has changed but one node's memory of attempt `id`, and the observer's records of that
-// attempt.
-pub spec fn changes_only(was: Cluster, now: Cluster, id: Size, node: Node) -> Bool {
+// attempt. A service that's asked to vote may also end the order's earlier attempts.
+pub spec fn changes_only(was: Cluster, now: Cluster, id: Size, node: Node, is_asked: Bool) -> Bool {
   (every other: Node { other == node or remembers_same(was, now, id, other) })
     and (every other, before in was.checkouts {
       other == id or identical(now.checkouts[other], before)
     })
+    and (every order, before in was.customers {
+      order == was.attempts[id].order or identical(now.customers[order], before)
+    })
     and every at in 0..3 {
       every other, before in was.services[at].records {
-        other == id or identical(now.services[at].records[other], before)
+        other == id
+          or (is_asked and was.attempts[id].earlier.has(other))
+          or identical(now.services[at].records[other], before)
       }
+    }
+}
+
+// Nothing has changed but the storefront's memory of this order, and there's one more attempt that
+// no service has heard of.
+pub spec fn adds_only(was: Cluster, now: Cluster, order: Size) -> Bool {
+  (every id, before in was.checkouts { identical(now.checkouts[id], before) })
+    and (every other, before in was.customers {
+      other == order or identical(now.customers[other], before)
+    })
+    and every at, before in was.services {
+      identical(now.services[at].free, before.free)
+        and identical(now.services[at].unsold, before.unsold)
+        and identical(now.services[at].records, before.records + [Record.unasked])
     }
 }
 
@@ -29,6 +51,7 @@ pub spec fn changes_only(was: Cluster, now: Cluster, id: Size, node: Node) -> Bo
 pub spec fn look_same(a: Cluster, b: Cluster, id: Size, node: Node) -> Bool {
   id < a.attempts.size
     and id < b.attempts.size
+    and a.retries == b.retries
     and identical(a.attempts[id], b.attempts[id])
     and identical(a.orders.get(a.attempts[id].order), b.orders.get(b.attempts[id].order))
     and b.checkouts[id].has_nodes(a.checkouts[id].acceptor_count(), a.checkouts[id].stages.size)

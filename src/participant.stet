@@ -30,6 +30,23 @@ pub spec fn Record.taken(self, name: Text) -> Int {
   }
 }
 
+pub spec fn Record.held(self, name: Text) -> Int {
+  if self is :holding(goods) { amount(goods, name) } else { 0 }
+}
+
+// Whether this is what hearing of an abort makes of the record `was`.
+pub spec fn Record.is_abort_of(self, was: Record) -> Bool {
+  match was {
+    :unasked => self is :skipped
+    :holding(held) => self is :released(goods) and identical(goods, held)
+    else => identical(self, was)
+  }
+}
+
+pub spec fn covers(goods: Goods, wanted: Goods) -> Bool {
+  every name, count in wanted { count <= amount(goods, name) }
+}
+
 // All of this is on the service's disk before it replies, so a crash loses none of it.
 pub type Participant {
   pub readonly stock: Goods,   // What it started with.
@@ -41,7 +58,15 @@ pub type Participant {
   claim every name: Text {
     amount(@free, name) + @records.sum(record => record.taken(name)) == amount(@stock, name)
   }
+  claim every name: Text {
+    amount(@free, name) + @records.sum(record => record.held(name)) == amount(@unsold, name)
+  }
   claim every method { identical(@stock, old @stock) }
+
+  // What's sold never comes back.
+  claim every method {
+    every name: Text { amount(@unsold, name) <= amount(old @unsold, name) }
+  }
 
 pub fn Participant.new(stock: Goods, attempts: Size) -> Participant {
   claim identical(result.stock, stock)
@@ -66,6 +91,13 @@ pub fn Participant.vote(edit self, attempt: Size, wanted: Goods) -> Vote? {
   } else {
     @records[attempt] is :refused(_, _) and identical(@free, old @free)
   }
+
+  // It's sold out exactly when it would have said no with every hold released.
+  claim if (old @records)[attempt] is :unasked {
+    (@records[attempt] is :refused(_, true)) == not covers(@unsold, wanted)
+  }
+
+  claim identical(@unsold, old @unsold)
 
   if @records[attempt] is :unasked {
     if find_shortage(@free, wanted) is some(shortage) {
@@ -117,7 +149,38 @@ pub fn Participant.finish(edit self, attempt: Size, outcome: Outcome) {
 
 // Treats these attempts as aborted, just as if it had been told.
 pub fn Participant.abandon(edit self, attempts: [Size]) {
-  for attempt in attempts { @finish(attempt, :aborted) }
+  proved require every attempt in attempts {
+    attempt < @records.size and @records[attempt] is not :sold(_)
+  }
+
+  claim has_abandoned(old self, self, attempts)
+  claim every id, before in old @records { @records[id].vote() == before.vote() }
+
+  for at, attempt in attempts {
+    invariant has_abandoned(old self, self, attempts[..at])
+
+    @finish(attempt, :aborted)
+  }
+}
+
+// Only these attempts' records have changed, and only their holds have become free.
+pub spec fn has_abandoned(was: Participant, now: Participant, attempts: [Size]) -> Bool {
+  now.records.size == was.records.size
+    and identical(now.stock, was.stock)
+    and identical(now.unsold, was.unsold)
+    and (every id, before in was.records {
+      if attempts.has(id) {
+        now.records[id].is_abort_of(before)
+      } else {
+        identical(now.records[id], before)
+      }
+    })
+    and (every name: Text { amount(now.free, name) >= amount(was.free, name) })
+    and (every id in attempts {
+      if was.records.get(id) is some(:holding(held)) { covers(now.free, held) }
+    })
+    and ((any id in attempts { was.records.get(id) is some(:holding(_)) })
+      or identical(now.free, was.free))
 }
 
 fn find_shortage(free: Goods, wanted: Goods) -> Shortage? {

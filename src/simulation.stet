@@ -58,7 +58,13 @@ pub type Simulation {
   retries_ahead: Set<Size> = Set(),  // The orders that have a retry which isn't due yet.
 }
   // The nodes, the stock and the orders are the scenario's, all through the run.
-  claim @cluster.is_set_up_with(@plan.acceptors, @plan.coordinators, @plan.stock, @plan.orders)
+  claim @cluster.is_set_up_with(
+    @plan.acceptors,
+    @plan.coordinators,
+    @plan.stock,
+    @plan.orders,
+    @plan.retry?.count else 0,
+  )
   claim every method except [host] { identical(@plan, old @plan) }
 
   // All of the mail that's on its way was really sent.
@@ -150,6 +156,8 @@ fn Simulation.follow_retry(edit self, order: Size) {
 
 // Returns the new attempt's number.
 fn Simulation.retry(edit self, order: Size) -> Size {
+  proved require @cluster.customers.get(order)?.retry_via is not none
+
   @retries_ahead.swap_remove(order)
   @stop_time = max(@stop_time, timeouts.stop_time_after(@plan, @now))
   attempt = @cluster.retry(order)

@@ -1,0 +1,80 @@
+// What holds between the attempts at one order: it's sold at most once, it never competes with
+// itself, and it's only called sold out if it can't commit.
+part of cluster
+
+pub proof fn no_order_commits_twice(cluster: Cluster, a: Size, b: Size) {
+  require a < b < cluster.attempts.size, cluster.attempts[a].order == cluster.attempts[b].order
+
+  claim cluster.checkouts[a].outcome == :aborted
+}
+
+pub proof fn no_order_is_held_twice(cluster: Cluster, a: Size, b: Size, at: Size) {
+  require a < b < cluster.attempts.size, cluster.attempts[a].order == cluster.attempts[b].order
+  require at < 3
+
+  claim not (cluster.services[at].records[a] is :holding(_)
+    and cluster.services[at].records[b] is :holding(_))
+}
+
+// The storefront never forgets that it has heard "sold out", so this covers later attempts too.
+pub proof fn sold_out_orders_never_commit(cluster: Cluster, id: Size) {
+  require id < cluster.attempts.size, cluster.customers[cluster.attempts[id].order].is_sold_out
+
+  claim cluster.checkouts[id].outcome != :committed
+
+  committed_orders_have_their_goods(cluster, id, 0)
+  committed_orders_have_their_goods(cluster, id, 1)
+  committed_orders_have_their_goods(cluster, id, 2)
+}
+
+// Each attempt's `earlier` has exactly the lower numbers that belong to the same order.
+spec fn lists_earlier(attempts: [Attempt]) -> Bool {
+  every id, attempt in attempts {
+    (every other in attempt.earlier { other < id and attempts[other].order == attempt.order })
+      and every other in 0..id {
+        if attempts[other].order == attempt.order { attempt.earlier.has(other) }
+      }
+  }
+}
+
+// An attempt is only made once the storefront has heard that all the earlier ones aborted.
+spec fn earlier_have_aborted(attempts: [Attempt], checkouts: [Checkout]) -> Bool {
+  every attempt in attempts {
+    every other in attempt.earlier { checkouts.get(other)?.receipt == :aborted }
+  }
+}
+
+// The storefront knows each order's latest attempt and how many are left, and only waits to place
+// another if it has heard of that one's abort.
+spec fn customers_are_current(
+  attempts: [Attempt],
+  checkouts: [Checkout],
+  customers: [Customer],
+  retries: Size,
+) -> Bool {
+  (every id, attempt in attempts {
+    customers.get(attempt.order) is some(each) and id <= each.latest
+  })
+    and every order, customer in customers {
+      attempts.get(customer.latest) is some(latest)
+        and latest.order == order
+        and latest.earlier.size + customer.retries_left == retries
+        and (customer.retry_via is none or checkouts.get(customer.latest)?.receipt == :aborted)
+    }
+}
+
+// A service that has voted on an attempt holds nothing for the earlier ones, and never will.
+spec fn earlier_have_ended(attempts: [Attempt], service: Participant) -> Bool {
+  every id, attempt in attempts {
+    service.records.get(id) is some(:unasked | :skipped) or every other in attempt.earlier {
+      service.records.get(other) is not some(:unasked | :holding(_))
+    }
+  }
+}
+
+// The service has too little left for its part of this order, and none of the attempts has it.
+spec fn is_gone(attempts: [Attempt], service: Participant, order: Size, part: Goods) -> Bool {
+  not participant.covers(service.unsold, part) and every id, attempt in attempts {
+    attempt.order != order or service.records.get(id) is not some(:holding(_) | :sold(_))
+  }
+}
