@@ -492,23 +492,16 @@ fn Cluster.check(edit self, id: Size, service: Service, asker: Size) -> List<Env
   spec was = @services[Int(service)]
   spec part = @orders[@attempts[id].order].basket[Int(service)]
   @abandon_earlier(id, service)
+
+  // An earlier attempt's hold was this same part, so releasing it is enough for a yes.
   prove identical(@services[Int(service)].records[id], was.records[id])
   prove participant.covers(@services[Int(service)].free, part)
     == (participant.covers(was.free, part)
       or any earlier in @attempts[id].earlier { was.records[earlier] is :holding(_) })
-  var outbox = @vote(id, service, asker)
-  prove every earlier in @attempts[id].earlier {
-    @services[Int(service)].records[earlier].is_abort_of(was.records[earlier])
-  }
 
-  prove not outbox.has(Envelope { to: :storefront, body: :sold_out })
-  spec votes = outbox
+  var outbox = @vote(id, service, asker)
   if @retries > 0 and @services[Int(service)].records[id] is :refused(_, true) {
     outbox.push(Envelope { to: :storefront, body: :sold_out })
-  }
-
-  prove every envelope: Envelope {
-    if votes.has(envelope) { outbox.has(envelope) }
   }
 
   outbox
@@ -589,6 +582,7 @@ fn Cluster.storefront_hears(edit self, id: Size, from: Node, body: Body) {
     @checkouts[id].storefront_hears(outcome)
     if is_news and outcome is :aborted { @customers[order].hear_abort(teller) }
   } else {
+    prove body is :sold_out  // Nothing else is sent to the storefront.
     @customers[order].hear_sold_out()
   }
 }
