@@ -59,7 +59,8 @@ rules", apply to it as to an order.
 - The report's "at 270ms by coordinator-2" names the first decision, and never one that was passed on.
 - An order that can't finish may take at most twice as long to simulate as it did before coordinators
   asked each other, even with thousands of them. README.md gives the one exception.
-- With no `stop`, a run gives up 5,000 units after its last `at` line, plus 500 for each coordinator.
+- With no `stop`, a run gives up 5,000 units after its last `at` line or retry, plus 500 for each
+  coordinator.
 - A yes can be settled as no if it hasn't reached a majority in time. Its goods are then released.
 - "Via" goes by the order of the run's steps, whether or not any node heard of that majority.
 - A service votes once. It says no if its goods are held by another order, even one that later aborts.

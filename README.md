@@ -57,7 +57,8 @@ before the first `at` line.
 | `loss 5%`, `duplicates 5%` | 0% | the chance that a message is lost, or sent twice |
 | `late 5%` | 0% | the chance that it takes up to 100 times the longest delay |
 | `seed 7` | 1 | the same scenario and seed always give the same run |
-| `stop 2s` | long after the last `at` | when to give up on anyone who's still waiting |
+| `stop 2s` | long after the last `at` or retry | when to give up on anyone who's still waiting |
+| `retry 3 100ms` | no retries | how many more attempts an aborted order gets, from 1 to 10, and the first wait, from 1ms to 1h |
 
 | Line | Meaning |
 |-|-|
@@ -70,6 +71,19 @@ before the first `at` line.
 The nodes are `storefront`, `depot`, `courier`, `promotion`, `coordinator-N` and `acceptor-N`. A time
 is a whole number of milliseconds, such as `40ms` or `1.5s`, up to `365d`.
 
+## Retries
+With `retry`, the storefront places an aborted order again, and the wait doubles each time. It stops
+early if a service tells it "sold out", which means that the service would have said no even with every
+hold released. Each attempt has its own votes, outcome and holds, and its own block in the report:
+
+    order c: aborted at 46ms by coordinator-1
+    order c#2: aborted at 196ms by coordinator-1
+    order c#3: aborted at 446ms by coordinator-1, sold out
+
+The last line counts each order once, by its last block. A retry that's still to be placed counts as
+undecided, and the run exits with 1. NOTES.md has the exact rules. What the rest of this page says of
+an order's votes, outcome, holds and cost goes for each attempt.
+
 ## What's proved
 These hold for any number of orders, acceptors and coordinators, after any sequence of lost, repeated
 or reordered messages, timeouts and crashes:
@@ -81,11 +95,18 @@ or reordered messages, timeouts and crashes:
   has a chosen no. Every coordinator that decides, and the storefront, has the same outcome, and it
   never changes. That includes a coordinator that's told it by another.
 - A yes is chosen only if that service voted yes, and a committed order's whole basket is held or used.
-- A service that's asked for the first time holds its whole part if that's free, and otherwise nothing.
-- A hold ends when its service hears the outcome. It's used only if the order committed, and released
-  only if it aborted, and then exactly what it held becomes free. A hold that has ended stays ended,
-  and the storefront never loses an outcome that it has heard.
+- A service that's asked for the first time holds its whole part if that's free, or was held for an
+  earlier attempt, and otherwise nothing.
+- A hold ends when its service hears the outcome, or is asked to vote on a later attempt. It's used only
+  if the order committed, and released only if it aborted, and then exactly what it held becomes free.
+  A hold that has ended stays ended, and the storefront never loses an outcome that it has heard.
 - Free, held and used goods always add up to the starting stock, and none of them is negative.
+- No customer gets an order twice. An attempt is only made after the storefront has heard that all the
+  earlier ones aborted, and an order never gets more retries than the setting allows.
+- No service holds goods for two attempts of one order at once, and no message changes a later
+  attempt's votes or holds.
+- If the storefront has heard "sold out" of an order, it makes no more attempts, and none of them has
+  committed or ever will. That the report's ", sold out" goes by this is only tested.
 
 These are about each step that a node takes, on a message, a timeout or a crash:
 
@@ -101,6 +122,10 @@ These are about each step that a node takes, on a message, a timeout or a crash:
   or crashes, it asks the service or every acceptor for each vote that it lacks.
 - A service that's asked sends its vote to every acceptor, unless it heard of the abort before it had
   voted. An acceptor answers every request.
+- With `retry`, that service also sends "sold out", exactly if it would have said no with every hold
+  released when it voted. Without the setting, it never does.
+- When the storefront first hears of an abort, it plans a retry at the coordinator that told it, unless
+  none are left or it has heard "sold out". That the retry is then placed, and on time, is only tested.
 - A coordinator that crashes forgets all but its last ballot numbers. Any other node keeps everything.
 
 And these are about a whole run:
@@ -120,20 +145,25 @@ commits, is only tested. So is that a coordinator gets to learn a vote once a ma
 so are the timeouts, the simulated network, reading scenarios, the report and the exit codes. On
 scenarios with random failures:
 
-- src/audit.tests checks rules 1 to 7 in NOTES.md, from the messages.
+- src/audit.tests checks rules 1 to 7, 10 and 12 in NOTES.md from the messages, and that no order is
+  held twice.
 - src/chains.tests checks rules 6 and 9 with links that stay cut, and that the first decision is named.
 - src/report.tests compares the whole report, partway through runs too, with books of its own.
+  Those also say when and where each retry is due.
 - src/simulation.tests checks that a dead node hears and does nothing, that a cut link carries nothing,
   and that the storefront and the services finish if they're running, whichever of them stay dead.
 
 A run keeps its history in memory. 100,000 generated orders take about 3 seconds and 600 MB. Each
 order takes about 700 bytes for each coordinator, even an idle one, and 900 for each acceptor. So 1,000
 orders with 65,535 coordinators would need over 40 GB.
-src/limits.tests checks that time and memory grow no faster than orders times nodes, on runs that finish.
+src/limits.tests checks that time and memory grow no faster than orders times nodes, on runs that finish,
+and that retries only cost anything if they're made. 30,000 orders that each use up ten retries take
+about 7 seconds and 1.6 GB.
 
 An order that can't finish keeps retrying, and every retry is simulated. By the default stop time, it
 costs about 150 times as much time as one that finishes. The backoff has a ceiling, so a later `stop`
 or `at` line adds about 0.3 seconds for each day that it waits, or ten times that with `delay 1ms 1ms`.
+So does another order's retry, and `retry 10 1h` can stretch a run to 43 days.
 src/limits.tests checks that the coordinators' search for the outcome takes fewer steps than the rest
 of such a run. It takes more in one case: a search goes on if everyone who waited dies for good after
 it has begun, since a coordinator can't tell. That costs less than if they had lived, but over a long
@@ -142,8 +172,9 @@ it has begun, since a coordinator can't tell. That costs less than if they had l
 ## Where things are
 | In src/ | |
 |-|-|
-| acceptor, proposer, coordinator, relay, participant | the rules that each kind of node follows |
+| acceptor, proposer, coordinator, relay, participant, storefront | the rules that each kind of node follows |
 | agreement, checkout, cluster | those joined into one vote, one order and all orders, with the claims |
+| attempts | the claims about an order's attempts, taken together |
 | locality | the claims that each node keeps to its own memory |
 | proofs/agreement, proofs/checkout | why only one vote can be chosen, and why a coordinator keeps to its memory |
 | simulation, timeouts | the network and the clock |
