@@ -1,7 +1,12 @@
 # Notes
 
 ## Open questions
-None.
+- Should a service count restocks that are still to come before it says "sold out"? The restock ticket
+  doesn't mention "sold out". If it went by today's goods alone, the word could be lost or late, and a
+  retry could then commit on a restock, which breaks rule 12. So each service knows its own restocks from
+  the start, and counts them for this and nothing else. The cost is that an order can use up its retries
+  on a van that's hours away. The other way to keep rule 12 is to say "sold out" at once, and then refuse
+  that order's retries even when the goods are there.
 
 ## Rules that must always hold
 With `retry`, each attempt has its own votes, outcome and holds. Rules 1 to 9, and those under "Other
@@ -32,6 +37,9 @@ rules", apply to it as to an order.
 11. No service holds goods for two attempts of one order at once, and a late message about an earlier
     attempt never touches a later one's votes or goods.
 12. An order is called sold out only if it can never commit.
+13. Every restock is counted once, whatever crashes. Free, held and used goods always add up to the
+    "stock" column.
+14. A scenario with no restock runs exactly as it did before there were restocks.
 
 ## Other rules
 - The basket names its courier, and the desk only says whether that courier has room.
@@ -77,6 +85,18 @@ rules", apply to it as to an order.
 - `at` lines may be in any order. Those with the same time happen in the order written, before any
   message that arrives then. Crashing a dead node or restarting a live one does nothing.
 
+## Other rules, with restocks
+- A restock's goods are free as soon as its service takes it in, and no sooner. Votes that were already
+  cast stand, and holds stay as they are. Cut links and loss don't affect it.
+- A service that's down takes its restocks in as it restarts, in the order in which they fell due, and
+  before any other `at` line or message at that time.
+- The "stock" column is the starting count plus the restocks that were taken in by the end of the run.
+- The trace shows a restock when it's taken in, and has no line for one that never is.
+- A restock's count is at least 1, and its name needs a stock line of the same kind, anywhere in the
+  scenario. A name's starting count and all of its restocks may add up to 2^56 at most.
+- The name and the total are checked once every line has been read, so any other mistake is reported
+  first. For the total, the message gives the first restock in the file that takes it over.
+
 ## Other rules, with `retry`
 - The storefront waits from first hearing that an attempt aborted, and then places the next with the
   same basket, at the coordinator that it heard that from. The wait doubles for each further retry.
@@ -84,9 +104,11 @@ rules", apply to it as to an order.
   that restarts. `at` lines happen before a retry that's due at the same time.
 - A service that's asked to vote on an attempt first treats the order's earlier attempts as aborted,
   just as if it had been told. It releases their holds, and never votes on one that it hadn't voted on.
-- A service that says no, and would have even with every hold released, also tells the storefront "sold
-  out", each time that it's asked for that vote. Any name in its part of the basket counts, even one
-  that isn't in stock. It judges that once, as it votes, so a plain no stays one if the goods sell later.
+- A service that says no, and would have even with every hold released and all of its restocks taken in,
+  also tells the storefront "sold out", each time that it's asked for that vote. Any name in its part of
+  the basket counts, even one that isn't in stock. It judges that once, as it votes, so a plain no stays
+  one if the goods sell later.
+- A restock counts against "sold out" however late it's due, even after the last retry or the `stop`.
 - "Sold out" is a message like any other. Once the storefront has heard it about any attempt, it places
   no more of that order, not even one that it was waiting to place. It still waits for the outcome of
   one that it has placed.
