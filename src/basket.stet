@@ -11,6 +11,9 @@ pub fn amount(goods: Goods, name: Str) -> Size {
   goods.get(name) else 0
 }
 
+// More of one name, which a service takes in during a run.
+pub data Restock { name: Text, count: Size }
+
 // Each service's part, in the order of `Service.all`. The promotion service's may be empty.
 pub type Basket = [Goods; 3]
 

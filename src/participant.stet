@@ -1,6 +1,6 @@
 // The rules that the depot, the courier desk and the promotion service each follow. They differ
 // only in what they have in stock.
-import ./basket { Goods, Outcome, amount }
+import ./basket { Goods, Outcome, Restock, amount }
 import ./paxos { Vote }
 
 pub data Shortage { name: Text, wanted: Size, free: Size }
@@ -8,7 +8,7 @@ pub data Shortage { name: Text, wanted: Size, free: Size }
 // How far one attempt has come at this service.
 pub type Record =
   | unasked
-  | refused(Shortage, is_sold_out: Bool)  // Whether it would have even with every hold released.
+  | refused(Shortage, is_sold_out: Bool)  // Whether even `unsold` was too little.
   | holding(Goods)
   | sold(Goods)
   | released(Goods)
@@ -47,19 +47,36 @@ pub spec fn covers(goods: Goods, wanted: Goods) -> Bool {
   every name, count in wanted { count <= amount(goods, name) }
 }
 
+// How far one restock has come.
+pub data Shipment { restock: Restock, is_taken_in: Bool = false }
+
+pub spec fn Shipment.received(self, name: Text) -> Int {
+  if @is_taken_in and @restock.name == name { @restock.count } else { 0 }
+}
+
+pub spec fn Shipment.awaited(self, name: Text) -> Int {
+  if not @is_taken_in and @restock.name == name { @restock.count } else { 0 }
+}
+
 // All of this is on the service's disk before it replies, so a crash loses none of it.
 pub type Participant {
   pub readonly stock: Goods,   // What it started with.
-  pub readonly unsold: Goods,  // What would be free with every hold released.
+  pub readonly unsold: Goods,  // What would be free with every hold released and every restock in.
   pub readonly free: Goods,
-  pub readonly records: List<Record>,  // One for each attempt.
+  pub readonly records: List<Record>,      // One for each attempt.
+  pub readonly shipments: List<Shipment>,  // One for each restock, even if it isn't due yet.
 }
-  // All of the stock is free, held or sold, so nothing is promised twice or goes missing.
+  // All of the stock, and each restock that's been taken in, is free, held or sold. So nothing is
+  // promised twice or goes missing.
   claim every name: Text {
-    amount(@free, name) + @records.sum(record => record.taken(name)) == amount(@stock, name)
+    amount(@free, name) + @records.sum(record => record.taken(name))
+      == amount(@stock, name) + @shipments.sum(shipment => shipment.received(name))
   }
   claim every name: Text {
-    amount(@free, name) + @records.sum(record => record.held(name)) == amount(@unsold, name)
+    amount(@free, name)
+        + @records.sum(record => record.held(name))
+        + @shipments.sum(shipment => shipment.awaited(name))
+      == amount(@unsold, name)
   }
   claim every method { identical(@stock, old @stock) }
 
@@ -68,11 +85,28 @@ pub type Participant {
     every name: Text { amount(@unsold, name) <= amount(old @unsold, name) }
   }
 
-pub fn Participant.new(stock: Goods, attempts: Size) -> Participant {
+pub fn Participant.new(stock: Goods, attempts: Size, restocks: [Restock] = []) -> Participant {
   claim identical(result.stock, stock)
   claim result.records.size == attempts and every record in result.records { record is :unasked }
 
-  Participant { stock, unsold: stock, free: stock, records: List.filled(attempts, :unasked) }
+  // Goods that are on their way aren't sold out, since a retry could still commit on them.
+  var unsold = copy stock
+  for restock in restocks { add(edit unsold, restock) }
+
+  Participant {
+    stock,
+    unsold,
+    free: stock,
+    records: List.filled(attempts, :unasked),
+    shipments: restocks.map(restock => Shipment { restock }),
+  }
+}
+
+// Makes a restock's goods free. Taking it in again changes nothing.
+pub fn Participant.take_in(edit self, number: Size) {
+  if @shipments[number].is_taken_in { return }
+  add(edit @free, @shipments[number].restock)
+  @shipments[number].is_taken_in = true
 }
 
 // Makes room for the record of one more attempt.
@@ -92,7 +126,7 @@ pub fn Participant.vote(edit self, attempt: Size, wanted: Goods) -> Vote? {
     @records[attempt] is :refused(_, _) and identical(@free, old @free)
   }
 
-  // It's sold out exactly when it would have said no with every hold released.
+  // It's sold out exactly when it would have said no with every hold released and every restock in.
   claim if (old @records)[attempt] is :unasked {
     (@records[attempt] is :refused(_, true)) == not covers(@unsold, wanted)
   }
@@ -207,4 +241,8 @@ fn put_back(edit free: Goods, goods: Goods) {
   }
 
   for name, count in goods { free[name] = amount(free, name) + count }
+}
+
+fn add(edit goods: Goods, restock: Restock) {
+  goods[restock.name] = amount(goods, restock.name) + restock.count
 }

@@ -59,3 +59,34 @@ test "a no is sold out only if some item would be short with every hold released
   expect service.records[1..5].map(record => record is :refused(_, true))
     == [false, true, true, true]
 }
+
+fn milk(count: Size) -> Restock { Restock { name: "milk", count } }
+
+test "a restock is free once it's taken in, and only counts once" {
+  var service = Participant.new(goods(3, 2), 0, [milk(5), milk(5)])
+  expect service.free == goods(3, 2)
+  for _ in 0..2 { service.take_in(1) }
+  expect service.free == goods(8, 2)
+  service.take_in(0)
+  expect service.free == goods(13, 2)
+}
+
+test "a restock leaves votes and holds as they are" {
+  var service = Participant.new(goods(3, 2), 3, [milk(5)])
+  expect service.vote(0, goods(3, 0)) == :yes
+  expect service.vote(1, goods(1, 0)) == :no
+  service.take_in(0)
+  expect service.vote(1, goods(1, 0)) == :no
+  expect service.vote(2, goods(5, 0)) == :yes
+  expect service.records[0] == :holding(goods(3, 0)) and service.free == goods(0, 2)
+}
+
+test "a no isn't sold out if the restocks that are still to come would make up for it" {
+  var service = Participant.new(goods(3, 2), 3, [milk(1), milk(2), milk(4)])
+  service.take_in(1)
+  for attempt, wanted in [goods(10, 2), goods(11, 2), goods(6, 3)] {
+    expect service.vote(attempt, wanted) == :no
+  }
+
+  expect service.records.map(record => record is :refused(_, true)) == [false, true, true]
+}
