@@ -2,6 +2,13 @@
 
 pub type Service = depot | courier | promotion
 
+// What a scenario and the report call this service's goods.
+pub table kind(service: Service) -> Str {
+  :depot     => "item"
+  :courier   => "courier"
+  :promotion => "coupon"
+}
+
 // How many there are of each name: units of an item, a courier's deliveries or a coupon's uses.
 pub type Goods = Map<Text, Size>
 

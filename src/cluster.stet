@@ -1,7 +1,7 @@
 // Every node's memory of every order. This hands each message or timeout to the rules of the node
 // that it's for. The caller plays the network and the clock, and may do anything but make up mail.
 import ./agreement
-import ./basket { Attempt, Goods, Order, Outcome, Service }
+import ./basket { Attempt, Goods, Order, Outcome, Restock, Service }
 import ./checkout { Checkout }
 import ./coordinator
 import ./mail { Body, Envelope, Node }
@@ -182,6 +182,7 @@ pub fn Cluster.new(
   stock: [Goods; 3],
   orders: [Order],
   retries: Size = 0,
+  restocks: [List<Restock>; 3] = [[], [], []],
 ) -> Cluster {
   claim result.is_set_up_with(acceptors, coordinators, stock, orders, retries)
   claim result.is_fresh()
@@ -195,9 +196,9 @@ pub fn Cluster.new(
     }),
     checkouts: List.filled(orders.size, Checkout.new(acceptors, coordinators)),
     services: [
-      Participant.new(stock[0], orders.size),
-      Participant.new(stock[1], orders.size),
-      Participant.new(stock[2], orders.size),
+      Participant.new(stock[0], orders.size, restocks[0]),
+      Participant.new(stock[1], orders.size, restocks[1]),
+      Participant.new(stock[2], orders.size, restocks[2]),
     ],
     customers: List.filled_by(orders.size, order => Customer.new(order, retries)),
   }
@@ -228,6 +229,11 @@ pub fn Cluster.retry(edit self, order: Size) -> Size {
   @checkouts.push(Checkout.new(acceptors, coordinators))
   for edit service in @services { service.add_attempt() }
   id
+}
+
+// A service takes in one of its restocks.
+pub fn Cluster.restock(edit self, service: Service, number: Size) {
+  @services[Int(service)].take_in(number)
 }
 
 // Delivers a message about attempt `id`, and returns the mail that its recipient sends in turn.

@@ -16,6 +16,10 @@ pub fn line(run: Simulation, step: Step) -> Text {
     :scripted(:restart(node)) => "{node.label()} restarts"
     :scripted(:cut(a, b)) => "the link between {a.label()} and {b.label()} is cut"
     :scripted(:mend(a, b)) => "the link between {a.label()} and {b.label()} is mended"
+    :scripted(:restock(service, number)) => {
+      restock = run.plan.restocks[Int(service)][number]
+      "{service.name} restocks {restock.name} by {restock.count}"
+    }
     :timed_out(attempt, node) => "{nodes.label(attempt)}: {node.label()} times out"
     :arrived(parcel, fate) => {
       route = "{parcel.from.label()} -> {parcel.envelope.to.label()}"

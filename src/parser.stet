@@ -1,6 +1,6 @@
 // Reads a scenario from its text. README.md describes the lines.
 import time
-import ./basket { Basket, Order, Service }
+import ./basket { Basket, Order, Restock, Service }
 import ./mail { Node }
 import ./scenario {
   Delay, Event, Millis, NodeCount, Percent, Retry, RetryCount, RetryWait, Scenario,
@@ -15,20 +15,22 @@ type Parser {
   scenario: Scenario = Scenario {},
   settings: Set<Text> = Set(),  // Those that have been given.
   order_names: Set<Text> = Set(),
+  restock_lines: List<(Int, Service, Restock)> = [],  // Each has its line number.
 }
 
 pub fn parse(text: Str) -> Scenario {
   var parser = Parser {}
   for index, line in text.trim_prefix("\u{feff}").lines() {
-    parser.read_line(line) catch problem {
+    parser.read_line(line, index + 1) catch problem {
       fail Mistake { line: index + 1, message: problem.message }
     }
   }
 
+  parser.check_restocks()
   take parser.scenario
 }
 
-fn Parser.read_line(edit self, line: Str) {
+fn Parser.read_line(edit self, line: Str, line_number: Int) {
   // A comment may hold anything but a line break, which would hide the statements after it.
   statement = line.cut('#').0
   if statement.chars.any(c => c != '\t' and c.is_unsafe_to_print())
@@ -46,6 +48,12 @@ fn Parser.read_line(edit self, line: Str) {
     (["at", at, "restart", node], none) => @add_event(at, :restart(@parse_node(node)))
     (["at", at, "cut", a, b], none) => @add_event(at, :cut(@parse_node(a), @parse_node(b)))
     (["at", at, "mend", a, b], none) => @add_event(at, :mend(@parse_node(a), @parse_node(b)))
+    (["at", at, "restock", kind, name, count], none) => @add_restock(
+      at,
+      parse_kind(kind),
+      Restock { name, count: parse_count(count, 1) },
+      line_number,
+    )
     (["item", name, count], none) => @add_stock(:depot, name, count)
     (["courier", name, count], none) => @add_stock(:courier, name, count)
     (["coupon", name, count], none) => @add_stock(:promotion, name, count)
@@ -84,6 +92,27 @@ fn Parser.add_stock(edit self, service: Service, name: Str, count: Str) {
   edit stock = @scenario.stock[Int(service)]
   if stock.has(name) { fail Problem { message: "{name} is listed twice" } }
   stock[name] = parse_count(count, 0)
+}
+
+fn Parser.add_restock(edit self, at: Str, service: Service, restock: Restock, line_number: Int) {
+  @add_event(at, :restock(service, @scenario.restocks[Int(service)].size))
+  @scenario.restocks[Int(service)].push(restock)
+  @restock_lines.push((line_number, service, restock))
+}
+
+// This waits for the end of the scenario, since a stock line may come after its restocks.
+fn Parser.check_restocks(self) {
+  var totals = copy @scenario.stock
+  for (line, service, restock) in @restock_lines {
+    name = restock.name
+    edit total = totals[Int(service)].get(name)
+      else fail Mistake { line, message: "there's no stock line for {basket.kind(service)} {name}" }
+
+    total = Size.of(total + restock.count) else fail Mistake {
+      line,
+      message: "the stock and restocks of {name} add up to more than 2^56",
+    }
+  }
 }
 
 fn Parser.add_order(edit self, at: Str, name: Str, first: Str, parts: Str) {
@@ -128,6 +157,14 @@ fn parse_basket(parts: Str) -> Basket {
   }
 
   [items, couriers, coupons]
+}
+
+fn parse_kind(word: Str) -> Service {
+  for service in Service.all {
+    if basket.kind(service) == word { return service }
+  }
+
+  fail expected("`item`, `courier` or `coupon`", word)
 }
 
 fn parse_count(word: Str, least: Int) -> Size {
@@ -194,7 +231,8 @@ fn unknown_line(words: [Str]) -> Problem {
       "order" => "TIME order NAME [via COORDINATOR]: BASKET"
       "crash" | "restart" => "TIME {words[2]} NODE"
       "cut" | "mend" => "TIME {words[2]} NODE NODE"
-      else => "TIME order|crash|restart|cut|mend ..."
+      "restock" => "TIME restock item|courier|coupon NAME COUNT"
+      else => "TIME order|crash|restart|cut|mend|restock ..."
     }
     else => return Problem { message: "no line starts with `{keyword}`" }
   }

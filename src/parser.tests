@@ -65,7 +65,7 @@ test complaint {
   "at 0s order a: x"                         => "1: expected `COUNT ITEM`, `courier NAME` or `coupon NAME`, but found `x`"
   "at 1s crash acceptor-0"                   => "1: there's no node acceptor-0"
   "at 1s cut depot"                          => "1: expected `at TIME cut NODE NODE`"
-  "at 1s"                                    => "1: expected `at TIME order|crash|restart|cut|mend ...`"
+  "at 1s"                                    => "1: expected `at TIME order|crash|restart|cut|mend|restock ...`"
   "\nhello"                                  => "2: no line starts with `hello`"
   ":"                                        => "1: no line starts with `:`"
   "item milk"                                => "1: expected `item NAME COUNT`"
@@ -126,3 +126,50 @@ test "whatever ends a line, the next statement is read or the scenario is refuse
 
   expect plan.stock[0] == goods("milk", 1)
 }
+
+test "a restock's stock line may come before or after it" {
+  plan = parse("""
+    item milk 0
+    at 3s restock item milk 5
+    at 2s restock coupon SAVE5 10
+    at 1s restock item milk 1
+    at 0s restock courier ana 2
+    courier ana 1
+    coupon SAVE5 1
+    """)
+  expect plan.stock == [goods("milk", 0), goods("ana", 1), goods("SAVE5", 1)]
+  expect plan.restocks[0]
+    == [Restock { name: "milk", count: 5 }, Restock { name: "milk", count: 1 }]
+  expect plan.script == [
+    (3000, :restock(:depot, 0)),
+    (2000, :restock(:promotion, 0)),
+    (1000, :restock(:depot, 1)),
+    (0, :restock(:courier, 0)),
+  ]
+}
+
+test "a bad restock is refused at its own line" {
+  (words, message) = each(
+    ("item kale 1", "there's no stock line for item kale"),
+    ("coupon milk 1", "there's no stock line for coupon milk"),
+    ("depot milk 1", "expected `item`, `courier` or `coupon`, but found `depot`"),
+    ("item milk 0", "expected a count from 1 to 2^56, but found `0`"),
+    ("item milk -1", "expected a count from 1 to 2^56, but found `-1`"),
+    ("item milk", "expected `at TIME restock item|courier|coupon NAME COUNT`"),
+    ("item milk 1 2", "expected `at TIME restock item|courier|coupon NAME COUNT`"),
+    ("item milk 1: 2", "expected `at TIME restock item|courier|coupon NAME COUNT`"),
+  )
+  expect complaint("\nat 1s restock {words}\nitem milk 1") == "2: {message}"
+}
+
+test "a name's stock and restocks may add up to 2^56, and no more" {
+  others = "courier milk {1 << 56}\nitem eggs {1 << 56}"
+  restocks = "at 2s restock item milk {(1 << 56) - 3}\nat 1s restock item milk 2\n{others}"
+  too_many = "the stock and restocks of milk add up to more than 2^56"
+  expect complaint("{restocks}\nitem milk 1") == "none"
+  expect complaint("{restocks}\nitem milk 2") == "2: {too_many}"
+  expect complaint("{restocks}\nitem milk 4") == "1: {too_many}"
+}
+
+expect complaint("item milk 1\nat 1s restock item milk 1\nseed 2")
+  == "3: `seed` has to come before the first `at` line"

@@ -1,19 +1,13 @@
 // Words the end of a run: every vote, outcome and hold, and then what's left in stock.
 import unicode
 import ./agreement { Agreement }
-import ./basket { Goods, Service, amount }
+import ./basket { Goods, Service, amount, kind }
 import ./checkout { Checkout }
 import ./mail { Node }
 import ./participant { Record }
 import ./paxos
 import ./simulation { Simulation, Timeline }
 import ./storefront { Customer }
-
-table kind(service: Service) -> Str {
-  :depot     => "item"
-  :courier   => "courier"
-  :promotion => "coupon"
-}
 
 table sale_verb(service: Service) -> Str {
   :depot     => "sold"
@@ -127,7 +121,12 @@ fn stock_table(run: Simulation) -> Text {
       if record is :sold(goods) { add_up(edit sold, goods) }
     }
 
-    for name, stock in books.stock {
+    var total = copy books.stock
+    for shipment in books.shipments {
+      if shipment.is_taken_in { total[shipment.restock.name] += shipment.restock.count }
+    }
+
+    for name, stock in total {
       counts = [stock, amount(books.free, name), amount(held, name), amount(sold, name)]
       rows.push(["{kind(service)} {name}"] + counts.map(count => "{count}"))
     }

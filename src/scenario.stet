@@ -1,5 +1,5 @@
 // What to simulate: the nodes, the network, the stock, and what happens when.
-import ./basket { Goods, Order }
+import ./basket { Goods, Order, Restock, Service }
 import ./mail { Node }
 
 // The ranges are only there to keep the simulation's arithmetic from overflowing.
@@ -31,6 +31,7 @@ pub type Event =
   | restart(Node)
   | cut(Node, Node)  // Nothing gets through between these two, in either direction.
   | mend(Node, Node)
+  | restock(Service, number: Size)  // It's numbered among that service's restocks.
 
 pub data Scenario {
   acceptors: NodeCount = 3,
@@ -39,7 +40,8 @@ pub data Scenario {
   seed: u64 = 1,
   stop: Millis? = none,
   retry: Retry? = none,
-  stock: [Goods; 3] = [Map(), Map(), Map()],  // In the order of `Service.all`.
+  stock: [Goods; 3] = [Map(), Map(), Map()],    // In the order of `Service.all`.
+  restocks: [List<Restock>; 3] = [[], [], []],  // The same.
   orders: List<Order> = [],
   script: List<(Millis, Event)> = [],  // In the order of the file's lines.
 }

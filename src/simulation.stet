@@ -85,7 +85,9 @@ pub fn Simulation.new(plan: Scenario) -> Simulation {
   retries = plan.retry?.count else 0
   var run = Simulation {
     plan,
-    cluster: Cluster.new(plan.acceptors, plan.coordinators, plan.stock, plan.orders, retries),
+    cluster: Cluster.new(
+      plan.acceptors, plan.coordinators, plan.stock, plan.orders, retries, plan.restocks,
+    ),
     timelines: List.filled(plan.orders.size, Timeline {}),
     stop_time: timeouts.stop_time(plan),
     rng: random.new(plan.seed),
@@ -133,6 +135,7 @@ fn Simulation.apply(edit self, event: Event) {
     :restart(node) => @restart(node)
     :cut(a, b) => @cuts.extend([(a, b), (b, a)])
     :mend(a, b) => for link in [(a, b), (b, a)] { @cuts.swap_remove(link) }
+    :restock(service, number) => @cluster.restock(service, number)
   }
 }
 
