@@ -977,3 +977,43 @@ test "a restock with no stock line of its kind, or of nothing, is bad input" wit
       == CommandResult { exit_code: 2, stderr: "checkout: {message}\n" }
   })
 }
+
+test "a service that's down takes its restocks in as it restarts" with scenarios {
+  input = """
+    item milk 1
+    item eggs 0
+    courier ana 1
+    coupon SAVE5 1
+    at 1s crash depot
+    at 3s restock item milk 5
+    at 2s restock item eggs 12
+    at 4s restart depot
+    at 5s crash depot
+    at 6s restart depot
+    at 7s restock courier ana 2
+    at 7s crash promotion
+    at 7s restock coupon SAVE5 10
+    """
+  expected = """
+      1000ms  depot crashes
+      4000ms  depot restarts
+      4000ms  depot restocks eggs by 12
+      4000ms  depot restocks milk by 5
+      5000ms  depot crashes
+      6000ms  depot restarts
+      7000ms  courier restocks ana by 2
+      7000ms  promotion crashes
+
+                  stock  free  held  used
+    item milk         6     6     0     0
+    item eggs        12    12     0     0
+    courier ana       3     3     0     0
+    coupon SAVE5      1     1     0     0
+
+    0 committed, 0 aborted, 0 undecided, 0 holds still open
+
+    """
+  with_tool(() => {
+    expect run_command("run --trace", input: input) == CommandResult { stdout: expected }
+  })
+}

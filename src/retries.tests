@@ -13,7 +13,7 @@ const doomed = """
   """
 
 // The lines of the trace that contain `words`.
-fn traced(text: Str, words: Str) -> List<Text> {
+pub fn traced(text: Str, words: Str) -> List<Text> {
   var run = Simulation.new(parser.parse(text)), lines = List<Text>()
   while run.step() is some(step) {
     line = narration.line(run, step)
@@ -23,7 +23,7 @@ fn traced(text: Str, words: Str) -> List<Text> {
   lines
 }
 
-fn finished(text: Str) -> Simulation {
+pub fn finished(text: Str) -> Simulation {
   var run = Simulation.new(parser.parse(text))
   while run.step() is not none {}
   run

@@ -10,7 +10,7 @@ pub type Fate = delivered | lost | link_cut | node_down
 
 // What happened in one step of a run.
 pub type Step =
-  | scripted(Event)
+  | scripted(Event)  // A restock's step is when it's taken in.
   | arrived(Parcel, Fate)
   | timed_out(attempt: Size, Node)
   | retry_due(attempt: Size)
@@ -42,6 +42,7 @@ data Host {
   crashes: Int = 0,  // A timer that was set before the latest crash doesn't go off.
   // How often it has tried, for each attempt that it has waited on.
   tries: Map<Size, Size> = Map(),
+  missed: List<Event> = [],  // The restocks that have fallen due since it went down, in that order.
 }
 
 pub type Simulation {
@@ -56,6 +57,7 @@ pub type Simulation {
   hosts: Map<Node, Host> = Map(),
   cuts: Set<(Node, Node)> = Set(),   // Each is here in both directions.
   retries_ahead: Set<Size> = Set(),  // The orders that have a retry which isn't due yet.
+  overdue: Deque<Event> = Deque(),   // What a service that has just restarted had missed.
 }
   // The nodes, the stock and the orders are the scenario's, all through the run.
   claim @cluster.is_set_up_with(
@@ -99,11 +101,19 @@ pub fn Simulation.new(plan: Scenario) -> Simulation {
 
 // Runs the next step, or returns none if there's nothing left to do before the stop time.
 pub fn Simulation.step(edit self) -> Step? {
+  // These come before anything else, so the service can't vote or crash again without them.
+  if @overdue.pop_front() is some(event) {
+    @apply(event)
+    return :scripted(event)
+  }
+
   while @agenda.peek() is some(next) and @goes_on_until(next.at) {
     entry = @agenda.pop(is_sooner) else panic("the agenda has an entry")
     @now = entry.at
     match entry.pending {
-      :scripted(event) => {
+      :scripted(event) => if event is :restock(service, _) and not @host(:service(service)).is_up {
+        @host(:service(service)).missed.push(event)
+      } else {
         @apply(event)
         return :scripted(event)
       }
@@ -181,6 +191,7 @@ fn Simulation.crash(edit self, node: Node) {
 // The node finds its unfinished attempts on its disk, and follows each of them up at once.
 fn Simulation.restart(edit self, node: Node) {
   if replace(edit @host(node).is_up, true) { return }
+  for event in replace(edit @host(node).missed, []) { @overdue.push_back(event) }
   for attempt in @host(node).tries.keys() { @try_again(attempt, node) }
 }
 

@@ -198,7 +198,7 @@ fn Outages.follow(edit self, step: Step) -> Node? {
     :scripted(:restart(node)) => if @down.swap_remove(node) { return node }
     :scripted(:cut(a, b)) => @cuts.push((a, b))
     :scripted(:mend(a, b)) => @cuts.retain(link => link != (a, b) and link != (b, a))
-    :scripted(:restock(_, _)) => {}
+    :scripted(:restock(service, _)) => expect not @down.has(:service(service))
     :timed_out(_, node) => {
       expect not @down.has(node)
       return node
