@@ -1,6 +1,7 @@
 // Runs whole scenarios, and checks the rules in NOTES.md from the messages alone, as someone
 // listening to the network could. It shares none of the nodes' code.
 import ./basket { Outcome, Service }
+import ./drawn
 import ./generator
 import ./parser
 import ./paxos { Proposal, Vote }
@@ -88,6 +89,10 @@ fn audit(plan: Scenario) {
   expect chosen_column(run) == blocks.flat_map(heard => heard.races.map(race => race.wording()))
 
   var left = copy plan.stock, served = Set<Size>()
+  for at, restocks in plan.restocks {
+    for restock in restocks { left[at][restock.name] += restock.count }
+  }
+
   for id, heard in attempts {
     chosen = Service.all.map(service => heard.chosen(service, plan.acceptors))
     for at, service in Service.all {
@@ -144,6 +149,7 @@ test "any failures keep every rule, if enough is repaired" (
   late: Chance,
   purchases: List<Purchase>,
   failures: List<(u8, Failure)>,
+  vans: drawn.Vans,
 ) {
   set_time_limit(120s)
   nodes: List<Text> = ["storefront", "depot", "courier", "promotion"]
@@ -181,10 +187,38 @@ test "any failures keep every rule, if enough is repaired" (
     }
   }
 
+  text.add(drawn.restock_lines(vans))
+
   // Then as many nodes die for good as the rules allow.
   for id in 1..coordinators { text.add("at 1001ms crash coordinator-{id}\n") }
   for id in 1..=(acceptors - 1) / 2 { text.add("at 1001ms crash acceptor-{id}\n") }
   audit(parser.parse(text))
+}
+
+// There's no milk at first, and word that it's sold out is often lost or late.
+test "orders that wait for restocks keep every rule" (
+  seed: u64,
+  vans: drawn.Vans,
+  outage: (u8, u8),
+) {
+  var text = """
+    seed {seed}
+    delay 1ms 8ms
+    loss 20%
+    late 10%
+    retry 4 10ms
+    item milk 0
+    courier ana 2
+    coupon SAVE5 0
+    at {outage.0}ms crash depot
+    at {Int(outage.0) + outage.1}ms restart depot
+
+    """
+  for id in 0..3 {
+    text.add("at {id * 20}ms order o{id}: 1 milk, courier ana\n")
+  }
+
+  audit(parser.parse(text + drawn.restock_lines(vans)))
 }
 
 fn pick(nodes: [Text], number: u8) -> Text { nodes[number % nodes.size] }

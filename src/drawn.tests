@@ -19,6 +19,15 @@ type Failure =
 
 type Failures = List<(u8, Failure)> where it.size <= 12
 
+pub data Van { at: u8, name: u8, count: Few }
+pub type Vans = List<Van> where it.size <= 4
+
+// The lines that restock milk, the courier ana and the coupon SAVE5.
+pub fn restock_lines(vans: Vans) -> Text {
+  names: List<Text> = ["item milk", "courier ana", "coupon SAVE5"]
+  vans.map(van => "at {van.at}ms restock {names[van.name % 3]} {van.count}\n").join("")
+}
+
 pub data Sketch {
   seed: u64,
   acceptors: Few,
@@ -26,6 +35,7 @@ pub data Sketch {
   loss: Chance,
   purchases: Purchases,
   failures: Failures,
+  vans: Vans,
 }
 
 // The scenario, with `settings` before it and `ending` after it. A timeout unit is 40ms.
@@ -64,7 +74,7 @@ pub fn Sketch.plan(self, settings: Str, ending: Str = "") -> Scenario {
     })
   }
 
-  parser.parse(text + ending)
+  parser.parse(text + restock_lines(@vans) + ending)
 }
 
 pub fn Sketch.nodes(self) -> List<Text> {

@@ -2,7 +2,7 @@
 import ./basket { Outcome }
 import ./drawn { Sketch }
 import ./race { Race }
-import ./scenario { Event, Scenario }
+import ./scenario { Event, Millis, Scenario }
 import ./simulation { Parcel, Step }
 
 // One service's part of one attempt.
@@ -29,12 +29,39 @@ data Books {
   pages: List<Page>,
   is_storefront_up: Bool = true,
   sold_out: Set<Size> = Set(),  // The orders of which the storefront has heard that.
+  script: List<(Int, Event)>,   // What's still to happen, and when.
+  taken_in: List<(Service, Size)> = [],
 }
 
 type Status = untouched | held | used | released
 
 const kinds: List<Text> = ["item", "courier", "coupon"]
 const sale_verbs: List<Text> = ["sold", "booked", "redeemed"]
+
+// The `at` lines as they should happen. A restock goes with the first line, from its own on, that
+// leaves its service running.
+fn effective_script(plan: Scenario) -> List<(Int, Event)> {
+  lines = plan.script.sorted_by(((at, _)) => at)
+  var slots = List<(Int, Int)>()
+  for own, (_, event) in lines {
+    for turn in own..lines.size {
+      if event is :restock(service, _) and is_down(lines[..turn + 1], :service(service)) {
+        continue
+      }
+
+      slots.push((turn, own))
+      break
+    }
+  }
+
+  in_order = slots.sorted_by(((turn, own)) => (turn, own != turn, own))
+  in_order.map(((turn, own)) => (Int(lines[turn].0), lines[own].1))
+}
+
+fn is_down(lines: [(Millis, Event)], node: Node) -> Bool {
+  lines.last_where(((_, event)) => event == :crash(node) or event == :restart(node))?.1
+    == :crash(node)
+}
 
 fn Line.status(self) -> Status {
   if @held_at is none { return :untouched }
@@ -71,15 +98,32 @@ fn Books.total(self, at: Size, name: Str, status: Status) -> Int {
   total
 }
 
-fn Books.free(self, at: Size, name: Str) -> Int { @unsold(at, name) - @total(at, name, :held) }
+fn Books.stock(self, at: Size, name: Str) -> Int {
+  own = @taken_in.filter(((service, _)) => Int(service) == at)
+  @plan.stock[at][name] + brought(own.map(((_, number)) => @plan.restocks[at][number]), name)
+}
+
+fn Books.free(self, at: Size, name: Str) -> Int {
+  @stock(at, name) - @total(at, name, :held) - @total(at, name, :used)
+}
 
 fn Books.unsold(self, at: Size, name: Str) -> Int {
-  @plan.stock[at][name] - @total(at, name, :used)
+  @plan.stock[at][name] + brought(@plan.restocks[at], name) - @total(at, name, :used)
+}
+
+fn brought(restocks: [basket.Restock], name: Str) -> Int {
+  restocks.filter(restock => restock.name == name).sum(restock => Int(restock.count))
 }
 
 fn Books.note(edit self, run: Simulation, step: Step) {
   expect @due_times().all(due => due >= run.now)
-  if step is :scripted(event) { @note_event(event) }
+  if step is :scripted(event) {
+    expect @script.remove(0) == (run.now, event)
+    @note_event(event)
+  } else {
+    expect @script.all(((at, _)) => at > run.now)
+  }
+
   if step is :retry_due(retry) {
     attempt = run.cluster.attempts[retry]
     expect @next_retry(attempt.order) == (run.now, Node.coordinator(attempt.first_coordinator))
@@ -117,6 +161,7 @@ fn Books.note_event(edit self, event: Event) {
     :place(id) => @pages[id].is_due = true
     :crash(:storefront) => @is_storefront_up = false
     :restart(:storefront) => @is_storefront_up = true
+    :restock(service, number) => @taken_in.push((service, number))
     else => {}
   }
 
@@ -213,9 +258,9 @@ fn Books.report(self) -> List<Text> {
 
   lines.push("stock free held used")
   for at, goods in @plan.stock {
-    for name, stock in goods {
+    for name, _ in goods {
       taken = "{@total(at, name, :held)} {@total(at, name, :used)}"
-      lines.push("{kinds[at]} {name} {stock} {@free(at, name)} {taken}")
+      lines.push("{kinds[at]} {name} {@stock(at, name)} {@free(at, name)} {taken}")
     }
   }
 
@@ -243,7 +288,8 @@ test "the report and the exit code agree with the mail, wherever a run stops" (s
   set_time_limit(120s)
   plan = sketch.plan("stop 600ms\n{each("", "retry 3 1ms", "retry 2 60ms")}")
   var run = Simulation.new(plan), steps = 0
-  var books = Books { plan, pages: List.filled_by(plan.orders.size, order => Page { order }) }
+  pages = List.filled_by(plan.orders.size, order => Page { order })
+  var books = Books { plan, pages, script: effective_script(plan) }
   while run.step() is some(step) {
     books.note(run, step)
     is_waiting = books.pages.any(page => page.receipt is none) or not books.due_times().is_empty()
@@ -253,4 +299,5 @@ test "the report and the exit code agree with the mail, wherever a run stops" (s
   }
 
   expect printed(run) == books.report() and books.due_times().all(due => due > 600)
+  expect books.script.is_empty()
 }
