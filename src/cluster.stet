@@ -64,6 +64,7 @@ pub type Cluster {
   }
 
   claim every method except [retry] { identical(@attempts, old @attempts) }
+  claim every method except [restock] { has_same_shipments(old self, self) }
   claim every method { upholds(old self, self) }
   claim every method { has_same_setup(old self, self) }
   claim every method { keeps_mail_genuine(old self, self) }
@@ -142,8 +143,20 @@ pub spec fn Cluster.is_fresh(self) -> Bool {
     and (every each in @checkouts { each.is_fresh() })
     and every service in @services {
       identical(service.free, service.stock)
+        and (every shipment in service.shipments { not shipment.is_taken_in })
         and every record in service.records { record is :unasked }
     }
+}
+
+pub spec fn Cluster.has_restocks(self, restocks: [List<Restock>; 3]) -> Bool {
+  every at in 0..3 { @services[at].has_restocks(restocks[at]) }
+}
+
+// No restock has been taken in or lost.
+pub spec fn has_same_shipments(a: Cluster, b: Cluster) -> Bool {
+  every at in 0..3 {
+    identical(a.services[at].shipments, b.services[at].shipments)
+  }
 }
 
 pub spec fn has_same_setup(a: Cluster, b: Cluster) -> Bool {
@@ -185,7 +198,7 @@ pub fn Cluster.new(
   restocks: [List<Restock>; 3] = [[], [], []],
 ) -> Cluster {
   claim result.is_set_up_with(acceptors, coordinators, stock, orders, retries)
-  claim result.is_fresh()
+  claim result.has_restocks(restocks) and result.is_fresh()
 
   Cluster {
     orders,
@@ -233,6 +246,14 @@ pub fn Cluster.retry(edit self, order: Size) -> Size {
 
 // A service takes in one of its restocks.
 pub fn Cluster.restock(edit self, service: Service, number: Size) {
+  claim participant.has_taken_in((old @services)[Int(service)], @services[Int(service)], number)
+
+  // No other node's memory changes.
+  claim identical(self, Cluster { ..old self, services: @services })
+  claim every at in 0..3 {
+    at == Int(service) or identical(@services[at], (old @services)[at])
+  }
+
   @services[Int(service)].take_in(number)
 }
 
@@ -368,7 +389,7 @@ pub spec fn plans_retry(was: Cluster, now: Cluster, id: Size, from: Node, body: 
 
 // A service that's asked to vote first treats the order's earlier attempts as aborted. The first
 // time, it says yes exactly when its whole part is free, or was held for one of those. It finds the
-// part sold out exactly when that's more than what's free or held.
+// part sold out exactly when that's more than what's free, held or still to come.
 pub spec fn decides_vote(was: Cluster, now: Cluster, id: Size, me: Service) -> Bool {
   opaque
   (before, after) = (was.services[Int(me)], now.services[Int(me)])

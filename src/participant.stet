@@ -79,31 +79,43 @@ pub type Participant {
       == amount(@unsold, name)
   }
   claim every method { identical(@stock, old @stock) }
+  claim every method except [take_in] { identical(@shipments, old @shipments) }
 
   // What's sold never comes back.
   claim every method {
     every name: Text { amount(@unsold, name) <= amount(old @unsold, name) }
   }
 
+// Whether these are its restocks, taken in or not.
+pub spec fn Participant.has_restocks(self, restocks: [Restock]) -> Bool {
+  @shipments.size == restocks.size
+    and every number, restock in restocks { @shipments[number].restock == restock }
+}
+
 pub fn Participant.new(stock: Goods, attempts: Size, restocks: [Restock] = []) -> Participant {
   claim identical(result.stock, stock)
   claim result.records.size == attempts and every record in result.records { record is :unasked }
+  claim result.has_restocks(restocks)
+  claim every shipment in result.shipments { not shipment.is_taken_in }
 
   // Goods that are on their way aren't sold out, since a retry could still commit on them.
   var unsold = copy stock
-  for restock in restocks { add(edit unsold, restock) }
+  shipments = restocks.map(restock => Shipment { restock })
+  for at, shipment in shipments {
+    invariant every name: Text {
+      amount(unsold, name) == amount(stock, name) + shipments[..at].sum(each => each.awaited(name))
+    }
 
-  Participant {
-    stock,
-    unsold,
-    free: stock,
-    records: List.filled(attempts, :unasked),
-    shipments: restocks.map(restock => Shipment { restock }),
+    add(edit unsold, shipment.restock)
   }
+
+  Participant { stock, unsold, free: stock, records: List.filled(attempts, :unasked), shipments }
 }
 
 // Makes a restock's goods free. Taking it in again changes nothing.
 pub fn Participant.take_in(edit self, number: Size) {
+  claim has_taken_in(old self, self, number)
+
   if @shipments[number].is_taken_in { return }
   add(edit @free, @shipments[number].restock)
   @shipments[number].is_taken_in = true
@@ -111,6 +123,22 @@ pub fn Participant.take_in(edit self, number: Size) {
 
 // Makes room for the record of one more attempt.
 pub fn Participant.add_attempt(edit self) { @records.push(:unasked) }
+
+// This restock is now in, and its goods have become free unless it already was. Nothing else has
+// changed, so votes and holds stay as they are.
+pub spec fn has_taken_in(was: Participant, now: Participant, number: Size) -> Bool {
+  was.shipments.get(number) is some(before)
+    and identical(now.shipments, was.shipments.with_item_at(number, Shipment {
+      restock: before.restock,
+      is_taken_in: true,
+    }))
+    and identical(now.stock, was.stock)
+    and identical(now.unsold, was.unsold)
+    and identical(now.records, was.records)
+    and every name: Text {
+      amount(now.free, name) == amount(was.free, name) + before.awaited(name)
+    }
+}
 
 // Checks an attempt's goods the first time that it's asked, and gives the same vote ever after.
 pub fn Participant.vote(edit self, attempt: Size, wanted: Goods) -> Vote? {
@@ -202,6 +230,7 @@ pub spec fn has_abandoned(was: Participant, now: Participant, attempts: [Size]) 
   now.records.size == was.records.size
     and identical(now.stock, was.stock)
     and identical(now.unsold, was.unsold)
+    and identical(now.shipments, was.shipments)
     and (every id, before in was.records {
       if attempts.has(id) {
         now.records[id].is_abort_of(before)

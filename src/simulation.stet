@@ -59,7 +59,7 @@ pub type Simulation {
   retries_ahead: Set<Size> = Set(),  // The orders that have a retry which isn't due yet.
   overdue: Deque<Event> = Deque(),   // What a service that has just restarted had missed.
 }
-  // The nodes, the stock and the orders are the scenario's, all through the run.
+  // The nodes, the stock, the restocks and the orders are the scenario's, all through the run.
   claim @cluster.is_set_up_with(
     @plan.acceptors,
     @plan.coordinators,
@@ -67,6 +67,7 @@ pub type Simulation {
     @plan.orders,
     @plan.retry?.count else 0,
   )
+  claim @cluster.has_restocks(@plan.restocks)
   claim every method except [host] { identical(@plan, old @plan) }
 
   // All of the mail that's on its way was really sent.
