@@ -112,6 +112,9 @@ pub fn Participant.new(stock: Goods, attempts: Size, restocks: [Restock] = []) -
   Participant { stock, unsold, free: stock, records: List.filled(attempts, :unasked), shipments }
 }
 
+// Makes room for the record of one more attempt.
+pub fn Participant.add_attempt(edit self) { @records.push(:unasked) }
+
 // Makes a restock's goods free. Taking it in again changes nothing.
 pub fn Participant.take_in(edit self, number: Size) {
   claim has_taken_in(old self, self, number)
@@ -120,9 +123,6 @@ pub fn Participant.take_in(edit self, number: Size) {
   add(edit @free, @shipments[number].restock)
   @shipments[number].is_taken_in = true
 }
-
-// Makes room for the record of one more attempt.
-pub fn Participant.add_attempt(edit self) { @records.push(:unasked) }
 
 // This restock is now in, and its goods have become free unless it already was. Nothing else has
 // changed, so votes and holds stay as they are.
