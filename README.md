@@ -65,16 +65,24 @@ before the first `at` line.
 | `item milk 4`, `courier ana 2`, `coupon SAVE5 1` | units in stock, a courier's deliveries, a coupon's uses |
 | `at 0ms order alice: 2 milk, courier ana, coupon SAVE5` | items, one courier and at most one coupon |
 | `at 0ms order bob via coordinator-2: 1 milk, courier ana` | the same, not starting at coordinator-1 |
+| `at 1s restock item milk 5`, or `courier ana 2` or `coupon SAVE5 10` | the service takes that many more in |
 | `at 15ms crash NODE`, `at 1s restart NODE` | a node stops, or starts again |
 | `at 15ms cut NODE NODE`, `at 1s mend NODE NODE` | a link fails in both directions, or works again |
 
 The nodes are `storefront`, `depot`, `courier`, `promotion`, `coordinator-N` and `acceptor-N`. A time
 is a whole number of milliseconds, such as `40ms` or `1.5s`, up to `365d`.
 
+## Restocks
+A restock's goods are free at once, and votes and holds stay as they are. A service that's down takes
+its restocks in as it restarts. The trace shows each one then, as in `depot restocks milk by 5`, and the
+table's "stock" column is the starting count plus those that were taken in. The name needs a stock line,
+which may be `item milk 0`. A count is at least 1, and a name's stock and restocks may add up to 2^56.
+
 ## Retries
 With `retry`, the storefront places an aborted order again, and the wait doubles each time. It stops
 early if a service tells it "sold out", which means that the service would have said no even with every
-hold released. Each attempt has its own votes, outcome and holds, and its own block in the report:
+hold released and all of its restocks taken in, however late those are due. Each attempt has its own
+votes, outcome and holds, and its own block in the report:
 
     order c: aborted at 46ms by coordinator-1
     order c#2: aborted at 196ms by coordinator-1
@@ -100,7 +108,11 @@ or reordered messages, timeouts and crashes:
 - A hold ends when its service hears the outcome, or is asked to vote on a later attempt. It's used only
   if the order committed, and released only if it aborted, and then exactly what it held becomes free.
   A hold that has ended stays ended, and the storefront never loses an outcome that it has heard.
-- Free, held and used goods always add up to the starting stock, and none of them is negative.
+- Free, held and used goods always add up to the starting stock plus the restocks that have been taken
+  in, and none of them is negative. That the table prints these sums is only tested.
+- Taking a restock in frees exactly its goods, and changes no vote, hold or other node. None is counted
+  twice, and no message, timeout or crash takes one in or undoes one. That each is taken in when it's
+  due, or at the restart, is only tested.
 - No customer gets an order twice. An attempt is only made after the storefront has heard that all the
   earlier ones aborted, and an order never gets more retries than the setting allows.
 - No service holds goods for two attempts of one order at once, and no message changes a later
@@ -123,15 +135,16 @@ These are about each step that a node takes, on a message, a timeout or a crash:
 - A service that's asked sends its vote to every acceptor, unless it heard of the abort before it had
   voted. An acceptor answers every request.
 - With `retry`, that service also sends "sold out", exactly if it would have said no with every hold
-  released when it voted. Without the setting, it never does.
+  released and all of its restocks taken in, when it voted. Without the setting, it never does.
 - When the storefront first hears of an abort, it plans a retry at the coordinator that told it, unless
   none are left or it has heard "sold out". That the retry is then placed, and on time, is only tested.
 - A coordinator that crashes forgets all but its last ballot numbers. Any other node keeps everything.
 
 And these are about a whole run:
 
-- It starts with the nodes, stock and orders of the scenario as that was read, with all of the stock
-  free. The nodes, the orders and the starting stock never change.
+- It starts with the nodes, stock, restocks and orders of the scenario as that was read, with all of the
+  stock free and no restock taken in. The nodes, the orders, the starting stock and each restock's name
+  and count never change.
 - Every vote or outcome that's delivered was really sent, and every message goes to a node that exists
   and has a rule for it. Votes and outcomes are also checked on delivery, as the program runs.
 
@@ -149,7 +162,7 @@ scenarios with random failures:
   held twice.
 - src/chains.tests checks rules 6 and 9 with links that stay cut, and that the first decision is named.
 - src/report.tests compares the whole report, partway through runs too, with books of its own.
-  Those also say when and where each retry is due.
+  Those also say when and where each retry is due, and when each restock is taken in.
 - src/simulation.tests checks that a dead node hears and does nothing, that a cut link carries nothing,
   and that the storefront and the services finish if they're running, whichever of them stay dead.
 
@@ -158,7 +171,7 @@ order takes about 700 bytes for each coordinator, even an idle one, and 900 for 
 orders with 65,535 coordinators would need over 40 GB.
 src/limits.tests checks that time and memory grow no faster than orders times nodes, on runs that finish,
 and that retries only cost anything if they're made. 30,000 orders that each use up ten retries take
-about 7 seconds and 1.6 GB.
+about 7 seconds and 1.6 GB. A million restocks take under a second and 400 MB.
 
 An order that can't finish keeps retrying, and every retry is simulated. By the default stop time, it
 costs about 150 times as much time as one that finishes. The backoff has a ceiling, so a later `stop`
