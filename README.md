@@ -97,66 +97,71 @@ These hold for any number of orders, acceptors and coordinators, after any seque
 or reordered messages, timeouts and crashes:
 
 - Yes and no are never both chosen for one vote, and a chosen vote stays chosen.
-- The ballot that's recorded for a chosen vote is the first that a majority accepted, and it never
-  changes. That the report prints it as "via" is only tested.
+- The ballot that's recorded for "via" is the first that a majority accepted, and it never changes.
 - An order that's announced as committed has three chosen yeses, and one that's announced as aborted
-  has a chosen no. Every coordinator that decides, and the storefront, has the same outcome, and it
-  never changes. That includes a coordinator that's told it by another.
+  has a chosen no. The outcome never changes, and the storefront and every coordinator that has it
+  have the same one. The storefront never forgets it.
 - A yes is chosen only if that service voted yes, and a committed order's whole basket is held or used.
-- A service that's asked for the first time holds its whole part if that's free, or was held for an
-  earlier attempt, and otherwise nothing.
-- A hold ends when its service hears the outcome, or is asked to vote on a later attempt. It's used only
-  if the order committed, and released only if it aborted, and then exactly what it held becomes free.
-  A hold that has ended stays ended, and the storefront never loses an outcome that it has heard.
+- When a service votes, it holds its whole part of the basket if that's free, or was held for an earlier
+  attempt at the same order. Otherwise it holds nothing.
+- A hold ends, for good, when its service hears the outcome or is asked to vote on a later attempt. The
+  goods are used only if the order committed. They're released only if it aborted, and then exactly
+  those goods become free.
 - Free, held and used goods always add up to the starting stock plus the restocks that have been taken
-  in, and none of them is negative. That the table prints these sums is only tested.
+  in, and none of them is negative.
 - Taking a restock in frees exactly its goods, and changes no vote, hold or other node. None is counted
-  twice, and no message, timeout or crash takes one in or undoes one. That each is taken in when it's
-  due, or at the restart, is only tested.
+  twice, and no message, timeout or crash takes one in or undoes one.
 - No customer gets an order twice. An attempt is only made after the storefront has heard that all the
   earlier ones aborted, and an order never gets more retries than the setting allows.
-- No service holds goods for two attempts of one order at once, and no message changes a later
-  attempt's votes or holds.
+- No service holds goods for two attempts of one order at once, and a message about one attempt never
+  changes a later attempt's votes or holds.
 - If the storefront has heard "sold out" of an order, it makes no more attempts, and none of them has
-  committed or ever will. That the report's ", sold out" goes by this is only tested.
+  committed or ever will.
 
 These are about each step that a node takes, on a message, a timeout or a crash:
 
-- It changes only that node's memory, and the records that are kept for the report. What the node
-  sends and remembers doesn't depend on another node's memory, or on those records.
+- A step changes only that node's memory, and the records that are kept for the report. What the node
+  sends and remembers doesn't depend on another node's memory, or on those records. A service's memory
+  includes its restocks that aren't due yet.
+- An idle coordinator that's given an order, or asked about it, takes it up. It asks the service or
+  every acceptor for each vote that it lacks, and again at each timeout until it decides or crashes.
 - A coordinator decides as soon as it has learned all three votes. The only other way that it gets
   an outcome is to be told one that was already decided, so no timeout gives it one.
-- Either way, it then sends the outcome to every service, the storefront and each coordinator that has
-  asked it, up to nine. It answers anyone who asks later, until it crashes.
-- A coordinator only asks the others at a timeout, and not before its tenth, unless it's a helper. At
-  each of the turns that NOTES.md gives, it asks all of them. That this is ten units or more is only tested.
-- An idle coordinator that's called on takes the order up. Then, and at each timeout until it decides
-  or crashes, it asks the service or every acceptor for each vote that it lacks.
+- Once it has the outcome, it sends that to every service, the storefront and up to nine coordinators
+  that have asked it. Any other has to ask again. It answers anyone who asks, until it crashes.
+- A coordinator only asks the others at a timeout, and not before its tenth, unless it's just helping
+  another coordinator. At each of its turns to ask, it asks all of them. Which ones are just helping,
+  and that a coordinator remembers a question until its next turn, is only tested.
 - A service that's asked sends its vote to every acceptor, unless it heard of the abort before it had
   voted. An acceptor answers every request.
-- With `retry`, that service also sends "sold out", exactly if it would have said no with every hold
-  released and all of its restocks taken in, when it voted. Without the setting, it never does.
+- With `retry`, a service sends "sold out" along with its vote exactly if, when it voted, it would have
+  said no even with every hold released and all of its restocks taken in. Without `retry`, it never does.
 - When the storefront first hears of an abort, it plans a retry at the coordinator that told it, unless
-  none are left or it has heard "sold out". That the retry is then placed, and on time, is only tested.
-- A coordinator that crashes forgets all but its last ballot numbers. Any other node keeps everything.
+  none are left or it has heard "sold out".
+- When a crash wipes an order from a coordinator, only its last ballot numbers are left. That a crash
+  wipes every order that it knew of is only tested. Any other node keeps everything.
 
 And these are about a whole run:
 
-- It starts with the nodes, stock, restocks and orders of the scenario as that was read, with all of the
-  stock free and no restock taken in. The nodes, the orders, the starting stock and each restock's name
-  and count never change.
-- Every vote or outcome that's delivered was really sent, and every message goes to a node that exists
-  and has a rule for it. Votes and outcomes are also checked on delivery, as the program runs.
+- It starts with the scenario's nodes, stock, restocks and orders, with all of the stock free and no
+  restock taken in. The nodes, the orders, the starting stock and each restock's name and count never
+  change.
+- Every vote that's delivered was really sent, and every outcome was really decided. Every message goes
+  to a node that exists and has a rule for it.
 
-The proofs take a node's disk to be reliable. They cover the steps that return, so they don't rule out
-a panic or running out of memory. They stop at the mail that a step returns, and don't say that it
-arrives, or that a timeout comes.
+All of these proofs have the same limits:
+
+- They don't say when something happens, or that it does. So it's only tested that a message arrives,
+  that timeouts come and are counted, that a retry is placed on time, and that a restock is taken in
+  when it's due or at the restart.
+- They start from the scenario as it was read, and end at the run's records. Reading it and printing
+  them are only tested, and that includes "via", "sold out" and the stock table.
+- They take a node's disk to be reliable, and don't rule out a panic or running out of memory.
 
 ## What's only tested
-That orders do finish, with or without spare coordinators or a chain of them, and that an order with nothing against it
-commits, is only tested. So is that a coordinator gets to learn a vote once a majority answers it, and
-so are the timeouts, the simulated network, reading scenarios, the report and the exit codes. On
-scenarios with random failures:
+It's also only tested that orders do finish, with or without spare coordinators or a chain of them, that
+an order with nothing against it commits, and that a coordinator learns a vote once a majority answers
+it. So are the simulated network and the exit codes. On scenarios with random failures:
 
 - src/audit.tests checks rules 1 to 7, 10 and 12 in NOTES.md from the messages, and that no order is
   held twice.
