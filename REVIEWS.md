@@ -58,3 +58,59 @@ for one that branches. This Python prints the input, whose links are all settled
 - A file that's cut short, doubled or behind a link, a report as input, a full disk and a closed pipe.
 - 200,000 restocked names, a basket of that many, 150,000 crashes after 50,000 orders, 65,535 acceptors
   or coordinators, delays of a year, and 300 generated scenarios of different shapes.
+
+## 2027-01-07, a second look, at 9807c4d
+Two bugs, both in how long a run takes. I found no wrong vote, outcome or count, and no panic.
+
+### Bug: a coordinator that's cut off from the acceptors makes a run that finishes take minutes
+This Python prints a day of orders, one a minute. Coordinator-1 is up, but can reach only one acceptor:
+
+    print("item milk 1440\ncourier ana 1440")
+    print("at 0ms cut coordinator-1 acceptor-1\nat 0ms cut coordinator-1 acceptor-2")
+    for i in range(1440): print(f"at {i}m order o{i}: 1 milk, courier ana")
+
+- **The right answer:** the report, within a second or so. Each order commits by coordinator-2, and the
+  storefront and all three services have heard that 280ms after it was placed. With `crash coordinator-1`
+  in place of the cuts, the run takes 0.03 seconds. README.md gives a cost for each day only for "an order
+  that can't finish", and says that on runs that finish, time grows no faster than orders times nodes.
+- **What it did:** it printed the right report and exited with 0, but after 129 seconds. The time grows
+  with the square of the orders: the first 720 take 31 seconds. A short scenario does it too: 20,000
+  orders 100ms apart take 119 seconds, against 0.3 with the crash.
+- **The trace shows it with one order.** The last of those who wait hears on line 119, at 280ms. Then
+  come 2,200 more lines, in which coordinator-1 works on that order until the stop time.
+- This isn't gap 2 or 3 above. No order is stuck, no service is cut off, and there's no restock or `stop`.
+
+### Bug, minor: an order that can't finish can take more than twice as long as it did before the search
+
+    stop 100d
+    item milk 1
+    courier ana 1
+    at 0ms crash acceptor-1
+    at 0ms crash acceptor-2
+    at 0ms cut storefront coordinator-2
+    at 0ms cut depot coordinator-1
+    at 0ms cut courier coordinator-1
+    at 0ms cut promotion coordinator-1
+    at 0ms order a: 1 milk, courier ana
+    at 1m crash coordinator-1
+
+- **The right answer:** at most twice the time that b459b75 takes, which is from before coordinators asked
+  each other. That's the rule in NOTES.md. Its one exception is for when everyone who waited has died, and
+  here the storefront is running and waiting throughout.
+- **What it did:** 2.6 seconds against 1.1. With `acceptors 15` and the first eight down, 9.4 against 1.3.
+  With coordinator-1 left running and every link whole, the rule held in all that I tried.
+
+### Known gaps, for the owner to decide
+None beyond the four above. I didn't try those or the first review's bug again, and the code hasn't changed.
+
+### What I tried
+- Rule 14, against a build of 2ac0efb: 10,000 random scenarios with no restock gave the same trace, report
+  and exit code. `generate` printed the same for five shapes.
+- On those scenarios, a separate model of the acceptors, with 1 to 6 of them and up to 70% loss. No chosen
+  vote was overturned, and "chosen", "via" and each heading's outcome were right, partway through runs too.
+  `--trace` never changed the report.
+- Rival coordinators, with up to 21 acceptors and often a bare majority up: 1 to 300 of them with up to
+  `late 100%`, and 1 to 200 with up to 70% loss. Every order finished by the default stop time.
+- The time of stuck orders against a build of b459b75, with 2 to 300 coordinators and 1 to 101 acceptors.
+- Wrong and odd arguments, a folder as the file, closed input and output, keywords as names, `#` in a
+  name, `stop 0ms`, `loss 100%`, and a storefront that crashes twice as it places an order.
