@@ -54,6 +54,20 @@ test "time and memory go by the attempts that are made, and not by those allowed
   expect settles(scenario, tasks.Limits { cpu: :total(50us * size), memory: 8000 * size })
 }
 
+test "a day of orders is quick, though a coordinator is cut off from the acceptors" {
+  var scenario = "item milk 1440\ncourier ana 1440\n"
+  for id in 1..=2 { scenario.add("at 0ms cut coordinator-1 acceptor-{id}\n") }
+  for id in 0..1440 { scenario.add("at {id}m order o{id}: 1 milk, courier ana\n") }
+  expect settles(scenario, tasks.Limits { cpu: :total(1s) })
+}
+
+test "a week is quick, though a service that holds nothing can't hear the outcomes" {
+  var scenario = "item milk 100\ncourier ana 100\nat 7d restock item milk 1\n"
+  for id in 1..=2 { scenario.add("at 25ms cut promotion coordinator-{id}\n") }
+  for id in 0..100 { scenario.add("at 0ms order o{id}: 1 milk, courier ana\n") }
+  expect settles(scenario, tasks.Limits { cpu: :total(1s) })
+}
+
 // Most of the acceptors are down for good. The search is every message between coordinators, and
 // all the steps of those that only coordinators have called on. The rest would happen without it.
 test "for an order that can't finish, the search takes fewer steps than the rest of the run" {
