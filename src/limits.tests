@@ -68,6 +68,25 @@ test "a week is quick, though a service that holds nothing can't hear the outcom
   expect settles(scenario, tasks.Limits { cpu: :total(1s) })
 }
 
+// Coordinator-1 and the promotion service never hear an outcome. The limit is for the orders plus
+// the later lines, so it leaves no room for any of those lines to look at every order.
+test "finished orders cost nothing more, whatever happens in the rest of the year" {
+  set_time_limit(120s)
+  node = each("promotion", "coordinator-1", "coordinator-2", "storefront", "depot", "acceptor-1")
+  actions: List<Text> = each(["crash"], ["crash", "restart"])
+  var scenario = "item milk 1000\ncourier ana 1000\n"
+  for id in 1..=2 {
+    scenario.add("at 0ms cut coordinator-1 acceptor-{id}\nat 25ms cut promotion coordinator-{id}\n")
+  }
+
+  for id in 0..1000 { scenario.add("at 0ms order o{id}: 1 milk, courier ana\n") }
+  for hour in 1..=8000 {
+    for action in actions { scenario.add("at {hour}h {action} {node}\n") }
+  }
+
+  expect settles(scenario, tasks.Limits { cpu: :total(500ms) })
+}
+
 // Most of the acceptors are down for good. The search is every message between coordinators, and
 // all the steps of those that only coordinators have called on. The rest would happen without it.
 test "for an order that can't finish, the search takes fewer steps than the rest of the run" {

@@ -225,6 +225,15 @@ fn Simulation.live_timers(self, order: Size, node: Node) -> Int {
   @agenda.unordered().count(entry => entry.pending.value == timer)
 }
 
+// Whether the attempt is finished, worked out apart from the code under test.
+fn Simulation.needs_nothing(self, attempt: Size) -> Bool {
+  basket = @plan.orders[@cluster.attempts[attempt].order].basket
+  @cluster.checkouts[attempt].receipt is not none
+    and [0, 1, 2].all(
+      at => basket[at].is_empty() or @cluster.services[at].records[attempt] is not :holding(_)
+    )
+}
+
 fn expect_sound_steps(take run: Simulation, stop: Int) {
   var outages = Outages {}
   loop {
@@ -261,6 +270,49 @@ type Several = Int where 2 <= it <= 4
 test "that's also so while the coordinators ask each other" (seed: u64, count: Several) {
   (run, _) = chains.draw_run("loss 10%\nlate 5%\nduplicates 10%\nstop 30s", count, seed)
   expect_sound_steps(run, 30_000)
+}
+
+// Only mail that arrives may put anything on the agenda for a finished attempt, be it mail or a
+// timer. Each reply is a stage further on, so that soon dies out.
+fn expect_finished_attempts_to_rest(take run: Simulation) {
+  loop {
+    first_new = run.entries_made
+    finished_before = List.filled_by(run.timelines.size, attempt => run.needs_nothing(attempt))
+    step = run.step() else break
+    if step is :timed_out(attempt, _) { expect not finished_before[attempt] }
+    for entry in run.agenda.unordered() {
+      attempt = entry.attempt() else continue
+      if entry.number >= first_new and finished_before.get(attempt) == true {
+        expect step is :arrived(parcel, :delivered) and parcel.attempt == attempt
+      }
+    }
+  }
+}
+
+fn Entry.attempt(self) -> Size? {
+  match @pending {
+    :arrival(Parcel { attempt, .. }) | :timer(attempt, _, _, _) => attempt
+    :scripted(_) | :retry(_) => none
+  }
+}
+
+// The links that leave a node waiting for an outcome which the others can hear.
+fn isolation(sketch: Sketch, node: Str, at: u8) -> Text {
+  others = sketch.nodes().filter(each => each.contains("-"))
+  others.map(other => "at {at}ms cut {node} {other}\n").join("")
+}
+
+test "nothing is done about a finished attempt but to answer its mail" (sketch: Sketch, at: u8) {
+  set_time_limit(120s)
+  node = each("promotion", "coordinator-1")
+  ending = "{isolation(sketch, node, at)}at 1s crash {node}\nat 1500ms restart {node}\n"
+  plan = sketch.plan("stop 2s\n{each("", "retry 2 10ms")}", ending)
+  expect_finished_attempts_to_rest(Simulation.new(plan))
+}
+
+test "that's also so after a search among the coordinators" (seed: u64, count: Several) {
+  set_time_limit(120s)
+  expect_finished_attempts_to_rest(chains.draw_run("late 20%\nstop 6m", count, seed).0)
 }
 
 // A unit is 40ms here.
