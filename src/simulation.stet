@@ -26,9 +26,8 @@ pub data Timeline {
 type Pending =
   | scripted(Event)
   | arrival(Parcel)
-  | retry(order: Size)  // It's void once the storefront has heard "sold out".
-  // It's void once `crashes` or `is_helping` has changed.
-  | timer(attempt: Size, Node, crashes: Int, is_helping: Bool)
+  | retry(order: Size)          // It's void once the storefront has heard "sold out".
+  | timer(attempt: Size, Node)  // It's void unless it's in its host's `timers`.
 
 // Entries for the same time go in the order in which they were made. The heap moves its entries a
 // lot, so the large part is kept apart.
@@ -39,9 +38,10 @@ fn is_sooner(a: Entry, b: Entry) -> Bool { (a.at, a.number) < (b.at, b.number) }
 // The machine that a node runs on.
 data Host {
   is_up: Bool = true,
-  crashes: Int = 0,  // A timer that was set before the latest crash doesn't go off.
   // How often it has tried, for each attempt that it has waited on.
   tries: Map<Size, Size> = Map(),
+  // For each attempt, the number of the entry that was last set as its timer. A crash loses these.
+  timers: Map<Size, Int> = Map(),
   missed: List<Event> = [],  // The restocks that have fallen due since it went down, in that order.
 }
 
@@ -122,8 +122,7 @@ pub fn Simulation.step(edit self) -> Step? {
       :retry(order) => if @cluster.customers[order].retry_via is not none {
         return :retry_due(@retry(order))
       }
-      :timer(attempt, node, crashes, is_helping) => if crashes == @host(node).crashes
-          and is_helping == @cluster.is_helping(attempt, node)
+      :timer(attempt, node) => if @host(node).timers.get(attempt) == entry.number
           and @cluster.is_waiting(attempt, node) {
         @try_again(attempt, node)
         return :timed_out(attempt, node)
@@ -184,7 +183,7 @@ fn Simulation.retry(edit self, order: Size) -> Size {
 fn Simulation.crash(edit self, node: Node) {
   edit host = @hosts.get_or_insert(node, Host {})
   host.is_up = false
-  host.crashes += 1
+  host.timers.clear()
   for attempt, _ in host.tries { @cluster.forget(attempt, node) }
   host.tries.retain((attempt, _) => @cluster.is_waiting(attempt, node))
 }
@@ -257,15 +256,19 @@ fn Simulation.try_again(edit self, attempt: Size, node: Node) {
 
 fn Simulation.set_timer(edit self, attempt: Size, node: Node) {
   tries = @host(node).tries[attempt]
-  is_helping = @cluster.is_helping(attempt, node)
-  wait = if is_helping {
+  wait = if @cluster.is_helping(attempt, node) {
     timeouts.helper_wait(@plan, tries, edit @rng)
   } else {
     timeouts.wait(@plan, node, tries, @cluster.is_pressing(attempt, node), edit @rng)
   }
 
-  crashes = @host(node).crashes
-  @schedule(wait, :timer(attempt, node, crashes, is_helping))
+  @time_out_after(wait, attempt, node)
+}
+
+// This replaces any timer that the node has for the attempt.
+fn Simulation.time_out_after(edit self, wait: Int, attempt: Size, node: Node) {
+  @host(node).timers[attempt] = @entries_made
+  @schedule(wait, :timer(attempt, node))
 }
 
 fn Simulation.send(edit self, attempt: Size, from: Node, outbox: [Envelope]) {

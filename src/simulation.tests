@@ -220,9 +220,9 @@ fn Simulation.nodes(self) -> List<Node> {
 }
 
 fn Simulation.live_timers(self, order: Size, node: Node) -> Int {
-  crashes = @hosts.get(node)?.crashes else 0
-  timer: Pending = :timer(order, node, crashes, @cluster.is_helping(order, node))
-  @agenda.unordered().count(entry => entry.pending.value == timer)
+  number = @hosts.get(node)?.timers.get(order) else return 0
+  timer: Pending = :timer(order, node)
+  @agenda.unordered().count(entry => entry.number == number and entry.pending.value == timer)
 }
 
 // Whether the attempt is finished, worked out apart from the code under test.
@@ -291,7 +291,7 @@ fn expect_finished_attempts_to_rest(take run: Simulation) {
 
 fn Entry.attempt(self) -> Size? {
   match @pending {
-    :arrival(Parcel { attempt, .. }) | :timer(attempt, _, _, _) => attempt
+    :arrival(Parcel { attempt, .. }) | :timer(attempt, _) => attempt
     :scripted(_) | :retry(_) => none
   }
 }
