@@ -1,12 +1,7 @@
 # Notes
 
 ## Open questions
-- Should a service count restocks that are still to come before it says "sold out"? The restock ticket
-  doesn't mention "sold out". If it went by today's goods alone, the word could be lost or late, and a
-  retry could then commit on a restock, which breaks rule 12. So each service knows its own restocks from
-  the start, and counts them for this and nothing else. The cost is that an order can use up its retries
-  on a van that's hours away. The other way to keep rule 12 is to say "sold out" at once, and then refuse
-  that order's retries even when the goods are there.
+None.
 
 ## Rules that must always hold
 With `retry`, each attempt has its own votes, outcome and holds. Rules 1 to 9, and those under "Other
@@ -39,7 +34,6 @@ rules", apply to it as to an order.
 12. An order is called sold out only if it can never commit.
 13. Every restock is counted once, whatever crashes. Free, held and used goods always add up to the
     "stock" column.
-14. A scenario with no restock runs exactly as it did before there were restocks.
 
 ## Other rules
 - The basket names its courier, and the desk only says whether that courier has room.
@@ -108,7 +102,8 @@ rules", apply to it as to an order.
   also tells the storefront "sold out", each time that it's asked for that vote. Any name in its part of
   the basket counts, even one that isn't in stock. It judges that once, as it votes, so a plain no stays
   one if the goods sell later.
-- A restock counts against "sold out" however late it's due, even after the last retry or the `stop`.
+- A service counts every restock that's still to come before it says "sold out", even one that's due
+  after the last retry or the `stop`. So an order can use up its retries on a van that's hours away.
 - "Sold out" is a message like any other. Once the storefront has heard it about any attempt, it places
   no more of that order, not even one that it was waiting to place. It still waits for the outcome of
   one that it has placed.
