@@ -4,8 +4,8 @@
 None.
 
 ## Rules that must always hold
-With `retry`, each attempt has its own votes, outcome and holds. Rules 1 to 9, and those under "Other
-rules", apply to it as to an order.
+With `retry`, each attempt has its own votes, outcome and holds. Rules 1 to 9, 14 and 15, and those
+under "Other rules", apply to it as to an order.
 
 1. An order commits exactly when the chosen votes of the depot, the courier desk and the promotion
    service are all yes, and everyone who hears its outcome hears the same one.
@@ -34,6 +34,9 @@ rules", apply to it as to an order.
 12. An order is called sold out only if it can never commit.
 13. Every restock is counted once, whatever crashes. Free, held and used goods always add up to the
     "stock" column.
+14. A finished order costs no more time as the run gets longer, whatever is cut or down. An order is
+    finished while the storefront has heard its outcome and no service holds goods for it.
+15. Nobody who's still waiting on an unfinished order is given up on before the stop time.
 
 ## Other rules
 - The basket names its courier, and the desk only says whether that courier has room.
@@ -59,6 +62,11 @@ rules", apply to it as to an order.
 - A coordinator that decides, or is told the outcome, tells the services, the storefront and the first
   nine coordinators that asked it. Any other gets the outcome when it next asks.
 - The report's "at 270ms by coordinator-2" names the first decision, and never one that was passed on.
+- While an order is finished, nobody times out on it or follows it up after a restart, even a
+  coordinator or a service that holds nothing and hasn't heard the outcome. Messages that are on their
+  way still arrive, and are answered.
+- If one of those starts a late hold, the order is unfinished again. Whoever missed a timeout or a
+  follow-up then times out at once, or follows it up on restarting.
 - An order that can't finish may take at most twice as long to simulate as it did before coordinators
   asked each other, even with thousands of them. README.md gives the one exception.
 - With no `stop`, a run gives up 5,000 units after its last `at` line or retry, plus 500 for each

@@ -2,6 +2,7 @@
 // through a long chain of coordinators. Who should hear it is worked out from the links alone.
 import random { Rng }
 import ./basket { Service }
+import ./drawn
 import ./mail { Node }
 import ./parser
 import ./simulation { Parcel, Simulation }
@@ -119,6 +120,7 @@ fn expect_rule_6(take run: Simulation, layout: Layout) {
     expect not chosen.has(none) and (outcome == :aborted) == chosen.has(:no)
   }
 
+  if drawn.is_finished(run, 0) { return }
   for waiter in waiters {
     is_waiting = match waiter {
       :service(service) => run.cluster.services[Int(service)].records[0] is :holding(_)

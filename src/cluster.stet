@@ -433,6 +433,13 @@ pub fn Cluster.is_waiting(self, id: Size, node: Node) -> Bool {
   }
 }
 
+// Whether nobody needs anything more of attempt `id`. A late request for a vote can undo this, by
+// starting a hold. It's for the run and the report, and no node reads it.
+pub fn Cluster.is_finished(self, id: Size) -> Bool {
+  @checkouts[id].receipt is not none
+    and not @services.any(service => service.records[id].holds_goods())
+}
+
 // Whether a waiting node should try again without backing off.
 pub fn Cluster.is_pressing(self, id: Size, node: Node) -> Bool {
   node is :coordinator(me) and @checkouts[id].stages[me] is :pressing(_)

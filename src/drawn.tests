@@ -2,6 +2,7 @@
 // and links fail. Nothing is repaired unless that's drawn too.
 import ./parser
 import ./scenario { Scenario }
+import ./simulation { Simulation }
 
 type Few = Int where 1 <= it <= 3
 type Chance = Int where 0 <= it <= 30
@@ -86,4 +87,13 @@ pub fn Sketch.nodes(self) -> List<Text> {
 fn Sketch.node(self, number: u8) -> Text {
   nodes = @nodes()
   nodes[number % nodes.size]
+}
+
+// Whether the attempt is finished, worked out apart from the code under test.
+pub fn is_finished(run: Simulation, attempt: Size) -> Bool {
+  basket = run.plan.orders[run.cluster.attempts[attempt].order].basket
+  run.cluster.checkouts[attempt].receipt is not none
+    and [0, 1, 2].all(
+      at => basket[at].is_empty() or run.cluster.services[at].records[attempt] is not :holding(_)
+    )
 }

@@ -122,7 +122,7 @@ pub fn crash_is_local(edit a: Cluster, edit b: Cluster, id: Size, node: Node) ->
   proof_only(look_same(a, b, id, node))
 }
 
-// These three decide whether a node's timer goes off, and when.
+// These three decide whether a node's timer goes off, and when, unless the attempt is finished.
 pub proof fn waiting_is_local(a: Cluster, b: Cluster, id: Size, node: Node) {
   require look_same(a, b, id, node), a.checkouts[id].has_node(node)
 

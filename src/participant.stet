@@ -22,6 +22,9 @@ pub fn Record.vote(self) -> Vote? {
   }
 }
 
+// A yes to an empty part of the basket ties nothing up.
+pub fn Record.holds_goods(self) -> Bool { self is :holding(goods) and not goods.is_empty() }
+
 // How many of `name` no other order can have because of this one.
 pub spec fn Record.taken(self, name: Text) -> Int {
   match self {

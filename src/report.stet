@@ -160,7 +160,5 @@ fn summary(run: Simulation) -> Text {
 }
 
 fn open_holds(run: Simulation) -> Int {
-  run.cluster.services.sum(
-    service => service.records.count(record => record is :holding(goods) and not goods.is_empty())
-  )
+  run.cluster.services.sum(service => service.records.count(record => record.holds_goods()))
 }

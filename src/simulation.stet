@@ -1,5 +1,6 @@
 // Plays the network and the clock for a cluster. The same scenario always gives the same run.
 import random { Rng }
+import ./basket { Service }
 import ./cluster { Cluster }
 import ./mail { Envelope, Node }
 import ./scenario { Event, Scenario }
@@ -40,7 +41,7 @@ data Host {
   is_up: Bool = true,
   // How often it has tried, for each attempt that it has waited on.
   tries: Map<Size, Size> = Map(),
-  // For each attempt, the number of the entry that was last set as its timer. A crash loses these.
+  // For each attempt, the number of the entry that's still to go off as its timer.
   timers: Map<Size, Int> = Map(),
   missed: List<Event> = [],  // The restocks that have fallen due since it went down, in that order.
 }
@@ -122,15 +123,24 @@ pub fn Simulation.step(edit self) -> Step? {
       :retry(order) => if @cluster.customers[order].retry_via is not none {
         return :retry_due(@retry(order))
       }
-      :timer(attempt, node) => if @host(node).timers.get(attempt) == entry.number
-          and @cluster.is_waiting(attempt, node) {
-        @try_again(attempt, node)
-        return :timed_out(attempt, node)
+      :timer(attempt, node) => if @host(node).timers.get(attempt) == entry.number {
+        if is_followed(@cluster, attempt, node) {
+          @try_again(attempt, node)
+          return :timed_out(attempt, node)
+        }
+
+        @host(node).timers.swap_remove(attempt)
       }
     }
   }
 
   none
+}
+
+// Whether the run lets the node go on trying. One that's cut off can't tell that an attempt has
+// finished without it, and would try until the stop time.
+fn is_followed(nodes: Cluster, attempt: Size, node: Node) -> Bool {
+  nodes.is_waiting(attempt, node) and not nodes.is_finished(attempt)
 }
 
 // With no `stop`, a retry puts the stop time off when it's due, so the run has to last until then.
@@ -185,14 +195,16 @@ fn Simulation.crash(edit self, node: Node) {
   host.is_up = false
   host.timers.clear()
   for attempt, _ in host.tries { @cluster.forget(attempt, node) }
-  host.tries.retain((attempt, _) => @cluster.is_waiting(attempt, node))
+  host.tries.retain((attempt, _) => is_followed(@cluster, attempt, node))
 }
 
 // The node finds its unfinished attempts on its disk, and follows each of them up at once.
 fn Simulation.restart(edit self, node: Node) {
   if replace(edit @host(node).is_up, true) { return }
   for event in replace(edit @host(node).missed, []) { @overdue.push_back(event) }
-  for attempt in @host(node).tries.keys() { @try_again(attempt, node) }
+  for attempt in @host(node).tries.keys() {
+    if is_followed(@cluster, attempt, node) { @try_again(attempt, node) }
+  }
 }
 
 fn Simulation.arrive(edit self, parcel: Parcel) -> Fate {
@@ -211,6 +223,7 @@ fn Simulation.arrive(edit self, parcel: Parcel) -> Fate {
     none
   }
 
+  was_finished = @cluster.is_finished(attempt)
   was_waiting = @cluster.is_waiting(attempt, node)
   was_helping = @cluster.is_helping(attempt, node)
   outbox = @cluster.deliver(attempt, parcel.from, parcel.envelope)
@@ -229,8 +242,20 @@ fn Simulation.arrive(edit self, parcel: Parcel) -> Fate {
     }
   }
 
+  if was_finished and not @cluster.is_finished(attempt) { @follow_again(attempt) }
   if node is :storefront { @follow_retry(@cluster.attempts[attempt].order) }
   :delivered
+}
+
+// A late request has started a hold. Whoever missed a try while the attempt was finished makes it
+// now, or on restarting.
+fn Simulation.follow_again(edit self, attempt: Size) {
+  coordinators = List.filled_by(@plan.coordinators, id => Node.coordinator(id))
+  for node in Service.all.map(each => Node.service(each)) + coordinators {
+    if not @cluster.is_waiting(attempt, node) or @host(node).timers.has(attempt) { continue }
+    _ = @host(node).tries.get_or_insert(attempt, 1)
+    if @host(node).is_up { @time_out_after(0, attempt, node) }
+  }
 }
 
 fn Simulation.begin_waiting(edit self, attempt: Size, node: Node) {

@@ -225,15 +225,6 @@ fn Simulation.live_timers(self, order: Size, node: Node) -> Int {
   @agenda.unordered().count(entry => entry.number == number and entry.pending.value == timer)
 }
 
-// Whether the attempt is finished, worked out apart from the code under test.
-fn Simulation.needs_nothing(self, attempt: Size) -> Bool {
-  basket = @plan.orders[@cluster.attempts[attempt].order].basket
-  @cluster.checkouts[attempt].receipt is not none
-    and [0, 1, 2].all(
-      at => basket[at].is_empty() or @cluster.services[at].records[attempt] is not :holding(_)
-    )
-}
-
 fn expect_sound_steps(take run: Simulation, stop: Int) {
   var outages = Outages {}
   loop {
@@ -248,10 +239,11 @@ fn expect_sound_steps(take run: Simulation, stop: Int) {
     }
 
     for order, timeline in run.timelines {
+      is_open = timeline.placed is not none and not drawn.is_finished(run, order)
       for node in run.nodes() {
         if outages.down.has(node) {
           if node is :coordinator(id) { expect run.cluster.checkouts[order].stages[id] == :idle }
-        } else if timeline.placed is not none and run.cluster.is_waiting(order, node) {
+        } else if is_open and run.cluster.is_waiting(order, node) {
           expect run.live_timers(order, node) == 1
         }
       }
@@ -259,7 +251,7 @@ fn expect_sound_steps(take run: Simulation, stop: Int) {
   }
 }
 
-test "a dead node hears and does nothing, and a live one that waits has one timer" (
+test "a dead node hears and does nothing, and one that waits on an open order has one timer" (
   sketch: Sketch,
 ) {
   expect_sound_steps(Simulation.new(sketch.plan("stop 600ms\n{each("", "retry 2 10ms")}")), 600)
@@ -277,7 +269,7 @@ test "that's also so while the coordinators ask each other" (seed: u64, count: S
 fn expect_finished_attempts_to_rest(take run: Simulation) {
   loop {
     first_new = run.entries_made
-    finished_before = List.filled_by(run.timelines.size, attempt => run.needs_nothing(attempt))
+    finished_before = List.filled_by(run.timelines.size, attempt => drawn.is_finished(run, attempt))
     step = run.step() else break
     if step is :timed_out(attempt, _) { expect not finished_before[attempt] }
     for entry in run.agenda.unordered() {
@@ -313,6 +305,39 @@ test "nothing is done about a finished attempt but to answer its mail" (sketch: 
 test "that's also so after a search among the coordinators" (seed: u64, count: Several) {
   set_time_limit(120s)
   expect_finished_attempts_to_rest(chains.draw_run("late 20%\nstop 6m", count, seed).0)
+}
+
+// When a hold first starts for an order that was finished.
+fn late_hold_time(text: Str) -> Int? {
+  var run = Simulation.new(parser.parse(text)), was_finished = false
+  while run.step() is not none {
+    if drawn.is_finished(run, 0) { was_finished = true } else if was_finished { return run.now }
+  }
+
+  none
+}
+
+// Only coordinator-2 can decide at first, and only coordinator-1 can reach the depot. Once the hold
+// has started, coordinator-1 has to finish alone, though it may have missed a timeout.
+test "a late hold ends by way of a coordinator that the run had stopped following" {
+  set_time_limit(120s)
+  var late_holds = 0
+  for seed in 0..300 {
+    var text = "seed {seed}\nlate 30%\n{shop}at 0ms order a: 1 milk, courier ana\n"
+    for id in 1..=2 { text.add("at 0ms cut coordinator-1 acceptor-{id}\n") }
+    text.add("at 0ms cut depot coordinator-2\nat 0ms cut promotion coordinator-2\n")
+    held_at = late_hold_time(text) else continue
+    late_holds += 1
+
+    // The promotion service holds nothing, so a crash just before the hold drops the order there.
+    text.add("at {held_at}ms crash promotion\nat {held_at + seed % 2}ms restart promotion\n")
+    text.add("at {held_at + 1}ms crash coordinator-2\n")
+    text.add("at {held_at + 1}ms mend coordinator-1 acceptor-1\n")
+    expect_sound_steps(Simulation.new(parser.parse("stop 3s\n{text}")), 3000)
+    expect finished(text).cluster.services[0].records[0] is :released(_)
+  }
+
+  expect late_holds >= 5
 }
 
 // A unit is 40ms here.
@@ -435,7 +460,7 @@ test "whoever is still running hears the outcome, whoever else is dead" (sketch:
     expect outages.down.has(:storefront) or order.receipt is not none
     for at, service in Service.all {
       is_holding = run.cluster.services[at].records[id] is :holding(_)
-      expect outages.down.has(:service(service)) or not is_holding
+      expect outages.down.has(:service(service)) or not is_holding or drawn.is_finished(run, id)
     }
   }
 }
