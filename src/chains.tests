@@ -5,6 +5,7 @@ import ./basket { Service }
 import ./drawn
 import ./mail { Node }
 import ./parser
+import ./report
 import ./simulation { Parcel, Simulation }
 
 const waiters: List<Node> = [Node.storefront] + Service.all.map(each => Node.service(each))
@@ -153,4 +154,63 @@ test "with loss, nobody who's chained to an answer waits for good" (seed: u64, c
   set_time_limit(120s)
   (run, layout) = draw_run("loss 30%\nlate 5%\nduplicates 10%\nstop 30m", count, seed)
   expect_rule_6(run, layout)
+}
+
+// Links that never change. The coordinators are numbered from 1 here, as they are in a scenario.
+pub data Network {
+  count: Size,
+  links: List<(Int, Int)>,
+  contacts: List<List<Int>>,  // The coordinators that each of the `waiters` is linked to.
+  decider: Int,               // The only one that's linked to the acceptors.
+}
+
+// Every other link is cut at this time. An order is placed at 0ms, and has no coupon.
+pub fn Network.scenario(self, first: Int, cut_at: Int = 25) -> Text {
+  var text = "coordinators {@count}\nitem milk 1\ncourier ana 1\n"
+  text.add("at 0ms order a via coordinator-{first}: 1 milk, courier ana\n")
+  for own in 1..=@count {
+    for other in coordinators(@count)[own..] + acceptors(3) + waiters {
+      is_linked = match other {
+        :coordinator(id) => @links.has((own, id + 1)) or @links.has((id + 1, own))
+        :acceptor(_) => own == @decider
+        else => @contacts[waiters.find(other) else panic("it's a waiter")].has(own)
+      }
+
+      if not is_linked {
+        text.add("at {cut_at}ms cut coordinator-{own} {other.label()}\n")
+      }
+    }
+  }
+
+  text
+}
+
+// Nine coordinators branch off coordinator-10. So do 11 and 12 in a line, and 13 to 20 in another.
+pub fn branching(take contacts: List<List<Int>>) -> Network {
+  links = List.filled_by(9, at => (at + 1, 10))
+    + [(10, 11), (11, 12), (10, 13)]
+    + List.filled_by(7, at => (at + 13, at + 14))
+  Network { count: 20, links, contacts, decider: 20 }
+}
+
+fn expect_sale(text: Str) {
+  var run = Simulation.new(parser.parse(text))
+  while run.step() is not none {}
+  expect report.is_settled(run) and run.cluster.services[0].records[0] is :sold(_)
+}
+
+test "the depot hears by the default stop time, on a branch of a chain of 20" {
+  set_time_limit(120s)
+  network = branching([[1], [12], [1], [1]])
+  expect_sale("seed {each(1..=100)}\n{network.scenario(first: 1)}")
+}
+
+pub const all_twenty: List<Int> = List.filled_by(20, id => id + 1)
+
+// If coordinator-1 is first, it can't decide. The depot and the courier desk then call on every
+// coordinator before they hear, so none is a helper when the storefront's search comes along.
+test "so does the storefront, wherever the order starts" {
+  set_time_limit(120s)
+  network = branching([[12], all_twenty, all_twenty, [1]])
+  expect_sale("seed {each(1..=10)}\n{network.scenario(first: each(20, 1))}")
 }
