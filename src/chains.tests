@@ -214,3 +214,47 @@ test "so does the storefront, wherever the order starts" {
   network = branching([[12], all_twenty, all_twenty, [1]])
   expect_sale("seed {each(1..=10)}\n{network.scenario(first: each(20, 1))}")
 }
+
+// A tree of any shape from a line to a star. Each waiter is linked to one coordinator, or to all.
+fn draw_network(count: Size, edit rng: Rng) -> Network {
+  var ids = List.filled_by(count, id => id + 1)
+  rng.shuffle(edit ids)
+  (hub, spokes) = (rng.below(count), [0, 30, 70, 100][rng.below(4)])
+  links = List.filled_by(count - 1, at => {
+    parent = if rng.below(100) < spokes { min(hub, at) } else { at }
+    (ids[parent], ids[at + 1])
+  })
+
+  contacts = waiters.map(_ => if rng.below(4) == 0 { copy ids } else { [ids[rng.below(count)]] })
+  Network { count, links, contacts, decider: ids[rng.below(count)] }
+}
+
+type UpToTwenty = Int where 1 <= it <= 20
+
+// When a search starts is up to one coordinator's luck, and not the network's shape. After that, a
+// link may take 40 units of 50ms, where one pause of a coordinator can take 640, or 12,800.
+test "with up to 20 coordinators, a search doesn't pause on its way, whatever the shape" (
+  seed: u64,
+  drawn_count: UpToTwenty,
+) {
+  set_time_limit(120s)
+  var rng = random.stream(seed, 2)
+  count = each(drawn_count, 20)
+  network = draw_network(count, edit rng)
+  text = network.scenario(first: rng.between(1, count), cut_at: 25 * rng.below(2))
+  var run = Simulation.new(parser.parse("seed {seed}\nstop 1h\n{text}"))
+  var deadlines: List<Int?> = List.filled(waiters.size, none)
+  while run.step() is some(step) {
+    :arrived(Parcel { from: :coordinator(id), envelope, .. }, _) = step else continue
+    for at, waiter in waiters {
+      if drawn.is_finished(run, 0) or not run.cluster.is_waiting(0, waiter) { continue }
+      if deadlines[at] is some(deadline) {
+        expect run.now <= deadline
+      } else if envelope.body is :ask and network.contacts[at].has(id + 1) {
+        deadlines[at] = run.now + count * 40 * 50
+      }
+    }
+  }
+
+  expect report.is_settled(run)
+}
