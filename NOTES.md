@@ -60,7 +60,7 @@ under "Other rules", apply to it as to an order.
   timeout in every N/10. Both fractions are rounded up. It goes on at the usual pace as soon as a
   majority of the acceptors answers it, or a service or the storefront calls on it.
 - A coordinator that decides, or is told the outcome, tells the services, the storefront and the first
-  nine coordinators that asked it. Any other gets the outcome when it next asks.
+  19 coordinators that asked it. Any other gets the outcome when it next asks.
 - The report's "at 270ms by coordinator-2" names the first decision, and never one that was passed on.
 - While an order is finished, nobody times out on it or follows it up after a restart, even a
   coordinator or a service that holds nothing and hasn't heard the outcome. Messages that are on their

@@ -127,7 +127,7 @@ These are about each step that a node takes, on a message, a timeout or a crash:
   every acceptor for each vote that it lacks, and again at each timeout until it decides or crashes.
 - A coordinator decides as soon as it has learned all three votes. The only other way that it gets
   an outcome is to be told one that was already decided, so no timeout gives it one.
-- Once it has the outcome, it sends that to every service, the storefront and up to nine coordinators
+- Once it has the outcome, it sends that to every service, the storefront and up to 19 coordinators
   that have asked it. Any other has to ask again. It answers anyone who asks, until it crashes.
 - A coordinator only asks the others at a timeout, and not before its tenth, unless it's just helping
   another coordinator. At each of its turns to ask, it asks all of them. Which ones are just helping,

@@ -295,7 +295,7 @@ pub fn Cluster.deliver(edit self, id: Size, from: Node, envelope: Envelope) -> L
   // It then tells every service, the storefront, and the coordinators whose questions it remembers.
   claim checkout.announces_decisions((old @checkouts)[id], @checkouts[id], result)
 
-  // It notes that it has been asked, and by which coordinator unless it already remembers nine.
+  // It notes that it has been asked, and by which coordinator unless it already remembers 19.
   claim if envelope.to is :coordinator(me) and envelope.body is :ask | :place {
     @checkouts[id].relays[me].is_wanted
   }
@@ -303,7 +303,7 @@ pub fn Cluster.deliver(edit self, id: Size, from: Node, envelope: Envelope) -> L
   claim if envelope.to is :coordinator(me)
       and envelope.body is :ask
       and from is :coordinator(asker) {
-    (old @checkouts)[id].relays[me].askers.size >= 9 or @checkouts[id].relays[me].askers.has(asker)
+    (old @checkouts)[id].relays[me].askers.size >= 19 or @checkouts[id].relays[me].askers.has(asker)
   }
 
   // Only a timeout makes a node ask for the outcome, so no question sets off a flood of others.

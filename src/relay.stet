@@ -6,9 +6,9 @@
 // that it wakes retry rarely (`timeouts.helper_wait`).
 import ./mail { Node }
 
-// This is every other coordinator if there are ten. With thousands, remembering them all would take
+// This is every other coordinator if there are 20. With thousands, remembering them all would take
 // memory for each pair. One that isn't remembered gets the outcome when it next asks.
-const remembered_askers = 9
+const remembered_askers = 19
 
 // A coordinator's memory of who needs an order's outcome from it. A crash loses this.
 pub type Relay {

@@ -25,8 +25,9 @@ test "a helper asks at its first timeout, and then at one in every tenth of the 
   }
 }
 
-test "the first nine coordinators that ask are remembered, once each" {
+test "the first 19 coordinators that ask are remembered, once each" {
   var relay = Relay.new()
-  for id in [7, 7, 1, 2, 3, 4, 5, 6, 1, 8, 9, 10] { relay.note_question(:coordinator(id)) }
-  expect relay.askers == [7, 1, 2, 3, 4, 5, 6, 8, 9]
+  for id in [30, 30, 1] { relay.note_question(:coordinator(id)) }
+  for id in 1..30 { relay.note_question(:coordinator(id)) }
+  expect relay.askers == [30] + List.filled_by(18, id => id + 1)
 }
