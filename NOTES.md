@@ -55,6 +55,8 @@ under "Other rules", apply to it as to an order.
   With N coordinators, it asks all of them from its timeout number 2N on, or number 10 if that's later,
   at one timeout in every N/3. It only does so if a service or the storefront has asked it since its
   last turn, or another coordinator ever has.
+- The first time that another coordinator asks it, it also takes one extra turn to ask all the others.
+  That's after about ten units, in place of any backoff, or at its timeout number 10 if that's later.
 - A coordinator that only other coordinators have called on is a helper. It starts ballots at once, and
   asks all the others after about ten units. It then times out every 32N² units, and asks again at one
   timeout in every N/10. Both fractions are rounded up. It goes on at the usual pace as soon as a

@@ -306,6 +306,11 @@ pub fn Cluster.deliver(edit self, id: Size, from: Node, envelope: Envelope) -> L
     (old @checkouts)[id].relays[me].askers.size >= 19 or @checkouts[id].relays[me].askers.has(asker)
   }
 
+  // The first coordinator to ask it is owed a turn.
+  claim if envelope.to is :coordinator(me) and envelope.body is :ask and from is :coordinator(_) {
+    if (old @checkouts)[id].relays[me].askers.is_empty() { @owes_turn(id, envelope.to) }
+  }
+
   // Only a timeout makes a node ask for the outcome, so no question sets off a flood of others.
   claim not mail.has_question(result)
 
@@ -450,6 +455,11 @@ pub fn Cluster.is_helping(self, id: Size, node: Node) -> Bool {
   node is :coordinator(me) and @checkouts[id].stages[me] is :helping(_)
 }
 
+// Whether a waiting node has another coordinator's search to pass on.
+pub fn Cluster.owes_turn(self, id: Size, node: Node) -> Bool {
+  node is :coordinator(me) and @checkouts[id].relays[me].owes_turn
+}
+
 // A waiting node acts, having tried `tries` times before. The storefront and the services go to
 // each coordinator in turn, and the storefront's first try is what places the order.
 pub fn Cluster.try_again(edit self, id: Size, node: Node, tries: Size) -> List<Envelope> {
@@ -471,6 +481,15 @@ pub fn Cluster.try_again(edit self, id: Size, node: Node, tries: Size) -> List<E
   // A coordinator only turns to the others from its tenth timeout on, unless it's a helper.
   claim if node is :coordinator(_) and mail.has_question(result) {
     tries >= 10 or (old self).is_helping(id, node)
+  }
+
+  // One that owes a turn takes it as soon as that allows.
+  claim if node is :coordinator(me) and (old self).owes_turn(id, node) {
+    if tries >= 10 or (old self).is_helping(id, node) {
+      mail.asks_others(result, me, @checkouts[id].stages.size) and not @owes_turn(id, node)
+    } else {
+      @owes_turn(id, node)
+    }
   }
 
   // One that's being asked goes on asking all of the others, for as long as it waits.

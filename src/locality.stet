@@ -122,11 +122,12 @@ pub fn crash_is_local(edit a: Cluster, edit b: Cluster, id: Size, node: Node) ->
   proof_only(look_same(a, b, id, node))
 }
 
-// These three decide whether a node's timer goes off, and when, unless the attempt is finished.
+// These four decide whether a node's timer goes off, and when, unless the attempt is finished.
 pub proof fn waiting_is_local(a: Cluster, b: Cluster, id: Size, node: Node) {
   require look_same(a, b, id, node), a.checkouts[id].has_node(node)
 
   claim a.is_waiting(id, node) == b.is_waiting(id, node)
   claim a.is_pressing(id, node) == b.is_pressing(id, node)
   claim a.is_helping(id, node) == b.is_helping(id, node)
+  claim a.owes_turn(id, node) == b.owes_turn(id, node)
 }

@@ -13,8 +13,17 @@ test turns {
   2, :storefront, 12       => [10, 11, 12]
   2, :service(:depot), 9   => []
   10, :service(:depot), 21 => [20, 24]
-  10, :coordinator(3), 1   => [20, 24, 28]
+  10, :coordinator(3), 1   => [10, 20, 24, 28]
   16, :storefront, 30      => []
+}
+
+test "the first coordinator to ask gets one extra turn, at the next timeout" {
+  is_helping = each(false, true)
+  var relay = Relay.new()
+  for tries in 12..=13 {
+    relay.note_question(:coordinator(tries))
+    expect relay.take_turn(tries, 50, is_helping) == (tries == 12)
+  }
 }
 
 test "a helper asks at its first timeout, and then at one in every tenth of the coordinators" {

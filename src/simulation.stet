@@ -3,6 +3,7 @@ import random { Rng }
 import ./basket { Service }
 import ./cluster { Cluster }
 import ./mail { Envelope, Node }
+import ./relay
 import ./scenario { Event, Scenario }
 import ./timeouts
 
@@ -226,6 +227,7 @@ fn Simulation.arrive(edit self, parcel: Parcel) -> Fate {
   was_finished = @cluster.is_finished(attempt)
   was_waiting = @cluster.is_waiting(attempt, node)
   was_helping = @cluster.is_helping(attempt, node)
+  owed_turn = @cluster.owes_turn(attempt, node)
   outbox = @cluster.deliver(attempt, parcel.from, parcel.envelope)
   @send(attempt, node, outbox)
   if superseded is some(earlier) { @end_waiting(earlier, node) }
@@ -234,6 +236,8 @@ fn Simulation.arrive(edit self, parcel: Parcel) -> Fate {
     (true, false) => @end_waiting(attempt, node)
     (true, true) => if was_helping and not @cluster.is_helping(attempt, node) {
       @begin_waiting(attempt, node)
+    } else if not owed_turn and @cluster.owes_turn(attempt, node) {
+      @cut_backoff_short(attempt, node)
     }
 
     // A coordinator that has restarted can be told an outcome, and its next crash has to find that.
@@ -287,6 +291,15 @@ fn Simulation.set_timer(edit self, attempt: Size, node: Node) {
     timeouts.wait(@plan, node, tries, @cluster.is_pressing(attempt, node), edit @rng)
   }
 
+  @time_out_after(wait, attempt, node)
+}
+
+// A search has reached a coordinator that was already at work, and it passes that on as soon as a
+// helper would. There's no need if it isn't backing off, or if it's too soon for it to ask anyone.
+fn Simulation.cut_backoff_short(edit self, attempt: Size, node: Node) {
+  if @cluster.is_pressing(attempt, node) { return }
+  if @host(node).tries[attempt] < relay.earliest_turn { return }
+  wait = timeouts.relay_wait(@plan, edit @rng)
   @time_out_after(wait, attempt, node)
 }
 

@@ -386,6 +386,23 @@ fn behind_one(coordinators: Size) -> Text {
   text
 }
 
+// The depot's vote is missing, and the acceptors die once they've made their promises for it.
+test "a search only replaces a backoff, and never puts off one of a coordinator's fixed waits" {
+  outage = "at 0ms crash depot\nat 135ms crash acceptor-1\nat 135ms crash acceptor-2\n"
+  var run = Simulation.new(parser.parse("stop 1m\n{shop}{alice}{outage}")), seen = Set<Bool>()
+  first = Node.coordinator(0)
+  while run.step() is some(step) {
+    if step is not :timed_out(_, :coordinator(0)) { continue }
+    var asked = copy run
+    asked.cut_backoff_short(0, first)
+    is_kept = run.cluster.is_pressing(0, first) or run.hosts[first].tries[0] < 10
+    expect (asked.hosts[first].timers == run.hosts[first].timers) == is_kept
+    seen.add(is_kept)
+  }
+
+  expect seen.size == 2
+}
+
 // A helper's pause is longer than the whole time from the repair to the default stop.
 test "a helper that the storefront gets through to doesn't sit out its pause" {
   outage = "at 35ms crash acceptor-1\nat 35ms crash acceptor-2\n"

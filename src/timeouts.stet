@@ -26,13 +26,18 @@ pub fn wait(plan: Scenario, node: Node, tries: Size, is_pressing: Bool, edit rng
   usual + rng.below(min(doubled, longest_backoff(plan)) * unit(plan))
 }
 
-// The wait after a helping coordinator's latest try. It asks the others at its first timeout, which
-// comes soon, so that a search gets along a chain. After that it pauses for the usual ceiling
-// times the number of coordinators, so that all the helpers together try less often than one other
-// coordinator. The random part keeps them from all sending at once.
+// How long a search waits at a coordinator before that asks the others. It's short, so that the
+// search gets along a chain. The random part keeps them from all sending at once.
+pub fn relay_wait(plan: Scenario, edit rng: Rng) -> Int {
+  10 * unit(plan) + rng.below(plan.coordinators * unit(plan))
+}
+
+// The wait after a helping coordinator's latest try. It asks the others at its first timeout. After
+// that it pauses for the usual ceiling times the number of coordinators, so that all the helpers
+// together try less often than one other coordinator.
 pub fn helper_wait(plan: Scenario, tries: Size, edit rng: Rng) -> Int {
-  units = if tries == 1 { 10 } else { longest_backoff(plan) * plan.coordinators }
-  units * unit(plan) + rng.below(plan.coordinators * unit(plan))
+  if tries == 1 { return relay_wait(plan, edit rng) }
+  longest_backoff(plan) * plan.coordinators * unit(plan) + rng.below(plan.coordinators * unit(plan))
 }
 
 // In units.
