@@ -1232,3 +1232,23 @@ test "the storefront hears along a chain of 20 that branches" with scenarios {
       == CommandResult { stdout: expected }
   })
 }
+
+// Each of the orders is for a milk and a courier.
+fn thousand_orders(settings: Str) -> Text {
+  orders = List.filled_by(1000, id => "at 0ms order o{id}: 1 milk, courier ana\n")
+  "{settings}\nitem milk 1000\ncourier ana 1000\n{orders.join("")}"
+}
+
+test "the last line has no commas in its numbers" with scenarios {
+  set_time_limit(120s)
+  (settings, expected) = each(
+    ("stop 25ms", "0 committed, 0 aborted, 1000 undecided, 2000 holds still open"),
+    (
+      "retry 1 1ms\nat 0ms crash promotion",
+      "0 committed, 1000 aborted, 0 undecided, 0 holds still open, 1000 retries",
+    ),
+  )
+  with_tool(() => {
+    expect run_command("run", input: thousand_orders(settings)).stdout.lines().last() == expected
+  })
+}

@@ -23,7 +23,7 @@ awk '
 
 "$PROGRAM" run scenario > report
 last=$(tail -n 1 report)
-[ "$last" = '0 committed, 5000 aborted, 0 undecided, 0 holds still open, 50,000 retries' ] || {
+[ "$last" = '0 committed, 5000 aborted, 0 undecided, 0 holds still open, 50000 retries' ] || {
   echo "$last"
   exit 1
 }
