@@ -1,6 +1,7 @@
 // Compares the whole report, all through a run, with books that are kept from the delivered mail.
 import ./basket { Outcome }
 import ./drawn { Sketch }
+import ./parser
 import ./race { Race }
 import ./scenario { Event, Millis, Scenario }
 import ./simulation { Parcel, Step }
@@ -266,7 +267,7 @@ fn Books.report(self) -> List<Text> {
 
   committed = decisions.count(decision => decision.starts_with("committed"))
   outcomes = "{committed} committed, {decisions.size - committed} aborted"
-  holds = @open_holds().with_noun("hold", "holds")
+  holds = if @open_holds() == 1 { "1 hold" } else { "{@open_holds()} holds" }
   var last = "{outcomes}, {@plan.orders.size - decisions.size} undecided, {holds} still open"
   retries = @pages[@plan.orders.size..].count(page => page.is_placed)
   if @plan.retry is not none {
@@ -300,4 +301,25 @@ test "the report and the exit code agree with the mail, wherever a run stops" (s
 
   expect printed(run) == books.report() and books.due_times().all(due => due > 600)
   expect books.script.is_empty()
+}
+
+// There are a thousand orders that commit, as many that abort twice, and as many that still hold
+// goods. The times, baskets, shortages and stock run into thousands too.
+test "no number anywhere in a report has commas" {
+  set_time_limit(120s)
+  var text = "stop 3025ms\nretry 1 1ms\nitem milk 3001000\ncourier ana 3000\n"
+  text.add("at 0ms order big: 2000000 milk, courier ana\n")
+  for id in 0..1000 {
+    text.add("at 1s order a{id}: 1000 milk, courier ana\n")
+    text.add("at 2s order b{id}: 2000 milk, courier ana\n")
+    text.add("at 3s order c{id}: 1 milk, courier ana\n")
+  }
+
+  var run = Simulation.new(parser.parse("{text}at 1h restock item milk 5000"))
+  while run.step() is not none {}
+  lines = printed(run)
+  expect lines.all(line => line.count(",") == line.count(", "))
+
+  counts = lines[lines.size - 1].split(',').filter_map(part => part.trim().cut(' ').0.to_int())
+  expect counts == [1001, 1000, 1000, 2000, 1000]
 }
