@@ -63,6 +63,7 @@ under "Other rules", apply to it as to an order.
   majority of the acceptors answers it, or a service or the storefront calls on it.
 - A coordinator that decides, or is told the outcome, tells the services, the storefront and the first
   19 coordinators that asked it. Any other gets the outcome when it next asks.
+- No number in a report has commas.
 - The report's "at 270ms by coordinator-2" names the first decision, and never one that was passed on.
 - While an order is finished, nobody times out on it or follows it up after a restart, even a
   coordinator or a service that holds nothing and hasn't heard the outcome. Messages that are on their
@@ -126,4 +127,4 @@ under "Other rules", apply to it as to an order.
   ", sold out" if it has heard so, and otherwise ", no retries left".
 - A retry that the storefront is still waiting to place is "not placed yet", and the run exits with 1.
 - The last line counts each order once, by its last block, and the open holds of all attempts. It ends
-  with the number of retries that were placed, which has commas from 1,000 on, as the holds do.
+  with the number of retries that were placed.

@@ -151,12 +151,17 @@ fn summary(run: Simulation) -> Text {
   aborted = outcomes.count(outcome => outcome == :aborted)
   orders = run.cluster.orders.size
   undecided = orders - committed - aborted
-  holds = open_holds(run).with_noun("hold", "holds")
+  holds = counted(open_holds(run), "hold", "holds")
   line = "{committed} committed, {aborted} aborted, {undecided} undecided, {holds} still open"
   if run.plan.retry is none { return line }
 
   retries = run.timelines[orders..].count(timeline => timeline.placed is not none)
-  "{line}, {retries.with_noun("retry", "retries")}"
+  "{line}, {counted(retries, "retry", "retries")}"
+}
+
+// Unlike `Int.with_noun`, this puts no commas in the number, so the line can be split at its own.
+fn counted(count: Int, singular: Str, plural: Str) -> Text {
+  "{count} {if count == 1 { singular } else { plural }}"
 }
 
 fn open_holds(run: Simulation) -> Int {
