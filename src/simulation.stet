@@ -333,7 +333,9 @@ fn Simulation.draw_delay(edit self) -> Int {
 
 fn Simulation.rolls(edit self, chance: scenario.Percent) -> Bool { @rng.below(100) < chance }
 
-fn Simulation.host(edit self, node: Node) -> edit Host { @hosts.get_or_insert(node, Host {}) }
+fn Simulation.host(edit self, node: Node) -> edit Host {
+  @hosts.get_or_insert_by(node, () => Host {})
+}
 
 fn Simulation.schedule(edit self, delay: Int, pending: Pending) {
   proved require is_genuine(@cluster, pending)
