@@ -71,7 +71,9 @@ under "Other rules", apply to it as to an order.
 - If one of those starts a late hold, the order is unfinished again. Whoever missed a timeout or a
   follow-up then times out at once, or follows it up on restarting.
 - An order that can't finish may take at most twice as long to simulate as it did before coordinators
-  asked each other, even with thousands of them. README.md gives the one exception.
+  asked each other, even with thousands of them. The exception is a search that has begun, which may
+  outlive everyone who waited, or the coordinator that began it. It then costs no more than if they had
+  lived.
 - With no `stop`, a run gives up 5,000 units after its last `at` line or retry, plus 500 for each
   coordinator.
 - A yes can be settled as no if it hasn't reached a majority in time. Its goods are then released.

@@ -183,9 +183,10 @@ costs about 150 times as much time as one that finishes. The backoff has a ceili
 or `at` line adds about 0.3 seconds for each day that it waits, or ten times that with `delay 1ms 1ms`.
 So does another order's retry, and `retry 10 1h` can stretch a run to 43 days.
 src/limits.tests checks that the coordinators' search for the outcome takes fewer steps than the rest
-of such a run. It takes more in one case: a search goes on if everyone who waited dies for good after
-it has begun, since a coordinator can't tell. That costs less than if they had lived, but over a long
-`stop` it takes about twice as long to simulate as with no search, or four times with one acceptor.
+of such a run. It can take more once it has begun, since the others can't tell if the coordinator that
+began it dies for good, or everyone who waited does. Over a long `stop`, that can take several times as
+long to simulate as with no search: 3 times with three acceptors, and 8 with 15. But it costs no more
+than if they had lived, and src/limits.tests checks that by counting steps.
 
 ## Where things are
 | In src/ | |

@@ -131,3 +131,38 @@ test "for an order that can't finish, the search takes fewer steps than the rest
   expect run.cluster.checkouts[0].outcome is none
   expect search < rest and (dead < 4 or search == 0)
 }
+
+// When a coordinator was first asked by another, and how many steps the run took after that.
+fn search_cost(scenario: Str) -> (Int, Int) {
+  var run = Simulation.new(parser.parse(scenario)), began: Int? = none, steps = 0
+  while run.step() is some(step) {
+    if began is some(at) {
+      if run.now > at { steps += 1 }
+    } else if step is :arrived(Parcel { from: :coordinator(_), envelope, .. }, :delivered)
+        and envelope.body is :ask {
+      began = run.now
+    }
+  }
+
+  expect run.cluster.checkouts[0].outcome is none
+  (began else panic("there's a search"), steps)
+}
+
+// Only the storefront waits, and it can only reach coordinator-1, so that one begins the search.
+test "a search that outlives the coordinator that began it costs no more than if that had lived" {
+  set_time_limit(120s)
+  (acceptors, coordinators) = each((1, 2), (3, 2), (15, 2), (1, 10), (15, 20), (3, 40))
+  var scenario = "stop 6h\nacceptors {acceptors}\ncoordinators {coordinators}\n{one_order}"
+  for id in acceptors / 2..acceptors { scenario.add("at 0ms crash acceptor-{id + 1}\n") }
+  for id in 2..=coordinators { scenario.add("at 0ms cut storefront coordinator-{id}\n") }
+  for name in ["depot", "courier", "promotion"] {
+    scenario.add("at 0ms cut {name} coordinator-1\n")
+  }
+
+  // The same goes for a search that outlives everyone who waited.
+  (began, alive) = search_cost(scenario)
+  for name in ["coordinator-1", "storefront"] {
+    (_, dead) = search_cost("{scenario}at {began + 1}ms crash {name}")
+    expect dead <= alive
+  }
+}
