@@ -15,13 +15,13 @@ under "Other rules", apply to it as to an order.
 4. An aborted order frees exactly the items, courier and coupon that it held, once, and nothing is
    freed for an order that commits.
 5. No item, courier or coupon is promised to more orders than it can serve, and none goes missing.
-6. Nobody waits for a dead coordinator. A running service ends its hold, and a running storefront hears
-   the outcome of each order that it placed, if it's linked to a running coordinator that knows the
-   outcome or can reach a majority of the acceptors. The link may be direct, or through any chain of
-   running coordinators. Such an order gets an outcome, even if the coordinator that decided has died,
-   or the one that can reach the acceptors has never heard of it. Spare coordinators don't keep that
-   from happening. The one exception: if the storefront stays dead and no service has said yes, nobody
-   is waiting, and the order may get none.
+6. Nobody waits for a dead coordinator. A running service ends its hold on any goods, and a running
+   storefront hears the outcome of each order that it placed, if it's linked to a running coordinator
+   that knows the outcome or can reach a majority of the acceptors. The link may be direct, or through
+   any chain of running coordinators. Such an order gets an outcome, even if the coordinator that
+   decided has died, or the one that can reach the acceptors has never heard of it. Spare coordinators
+   don't keep that from happening. The one exception: if the storefront stays dead and no service has
+   said yes, nobody is waiting, and the order may get none.
 7. Once a vote is chosen, nothing that happens later changes what the report says under "chosen".
 8. A node acts on its own memory and on mail that was really sent to it. It never reads or changes
    another node's memory, or reads what's recorded for the report.
@@ -65,8 +65,8 @@ under "Other rules", apply to it as to an order.
   19 coordinators that asked it. Any other gets the outcome when it next asks.
 - No number in a report has commas.
 - The report's "at 270ms by coordinator-2" names the first decision, and never one that was passed on.
-- While an order is finished, nobody times out on it or follows it up after a restart, even a
-  coordinator or a service that holds nothing and hasn't heard the outcome. Messages that are on their
+- While an order is finished, the run lets nobody time out on it or follow it up after a restart. So a
+  coordinator, or a service that holds nothing, may never hear the outcome. Messages that are on their
   way still arrive, and are answered.
 - If one of those starts a late hold, the order is unfinished again. Whoever missed a timeout or a
   follow-up then times out at once, or follows it up on restarting.

@@ -37,10 +37,14 @@ need a later `stop`:
 | Coordinators | With 10ms delays | By the default stop time? |
 |-|-|-|
 | 10 | 2 minutes | yes |
-| 20 | 10 minutes | yes, if the links don't change |
+| 20 | 10 minutes | nearly always, if the links don't change |
 | 25 | 15 minutes | seldom |
 | 100 | 4½ hours | no |
 | 4,400 | a year, which is the latest `stop` | no |
+
+With up to 20, a chain that branches does as well as a straight one. But the search starts after a
+series of random backoffs, so even a straight chain of 20 misses the default stop time on about 4 seeds
+in 6,000. With more than 20, a branch can add a further wait, like a lost message.
 
 Each message that's lost along a chain, or link that's mended later, can add that time again, or N/10
 times as much with more than ten. So at the default stop time, a chain of ten fails about one time in
@@ -130,8 +134,9 @@ These are about each step that a node takes, on a message, a timeout or a crash:
 - Once it has the outcome, it sends that to every service, the storefront and up to 19 coordinators
   that have asked it. Any other has to ask again. It answers anyone who asks, until it crashes.
 - A coordinator only asks the others at a timeout, and not before its tenth, unless it's just helping
-  another coordinator. At each of its turns to ask, it asks all of them. Which ones are just helping,
-  and that a coordinator remembers a question until its next turn, is only tested.
+  another coordinator. At each of its turns to ask, it asks all of them. The first question from another
+  coordinator earns it a turn, at the next timeout that this allows. Which ones are just helping, and
+  that a coordinator remembers a question until its next turn, is only tested.
 - A service that's asked sends its vote to every acceptor, unless it heard of the abort before it had
   voted. An acceptor answers every request.
 - With `retry`, a service sends "sold out" along with its vote exactly if, when it voted, it would have
@@ -166,10 +171,13 @@ it. So are the simulated network and the exit codes. On scenarios with random fa
 - src/audit.tests checks rules 1 to 7, 10 and 12 in NOTES.md from the messages, and that no order is
   held twice.
 - src/chains.tests checks rules 6 and 9 with links that stay cut, and that the first decision is named.
+  It also checks that a search gets through any tree of up to 20 coordinators without pausing.
 - src/report.tests compares the whole report, partway through runs too, with books of its own.
   Those also say when and where each retry is due, and when each restock is taken in.
 - src/simulation.tests checks that a dead node hears and does nothing, that a cut link carries nothing,
   and that the storefront and the services finish if they're running, whichever of them stay dead.
+  It checks rules 14 and 15 too: nothing is done about a finished order but to answer its mail, and
+  every running node that waits on an unfinished one has a timer.
 
 A run keeps its history in memory. 100,000 generated orders take about 3 seconds and 600 MB. Each
 order takes about 700 bytes for each coordinator, even an idle one, and 900 for each acceptor. So 1,000
@@ -177,6 +185,11 @@ orders with 65,535 coordinators would need over 40 GB.
 src/limits.tests checks that time and memory grow no faster than orders times nodes, on runs that finish,
 and that retries only cost anything if they're made. 30,000 orders that each use up ten retries take
 about 7 seconds and 1.6 GB. A million restocks take under a second and 400 MB.
+
+An order is finished while the storefront has heard its outcome and no service holds goods for it. The
+run then stops following it, so it costs no more time, whatever is cut or down and however long the run
+lasts. A node that never heard the outcome has no more timeouts for it in the trace. Messages that are
+on their way still arrive, and if one starts a late hold, the run follows the order again.
 
 An order that can't finish keeps retrying, and every retry is simulated. By the default stop time, it
 costs about 150 times as much time as one that finishes. The backoff has a ceiling, so a later `stop`
