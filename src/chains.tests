@@ -243,15 +243,25 @@ test "with up to 20 coordinators, a search doesn't pause on its way, whatever th
   network = draw_network(count, edit rng)
   text = network.scenario(first: rng.between(1, count), cut_at: 25 * rng.below(2))
   var run = Simulation.new(parser.parse("seed {seed}\nstop 1h\n{text}"))
-  var deadlines: List<Int?> = List.filled(waiters.size, none)
+  var began: List<Int?> = List.filled(waiters.size, none)
+  var timeouts = Map<Node, Int>(), is_too_soon = false, held_until = 0
   while run.step() is some(step) {
+    // Only a helper may ask the others before its tenth timeout, so the search can wait for that.
+    if is_too_soon { held_until = run.now }
+    if step is :timed_out(_, node) { timeouts.increment(node) }
+    is_too_soon = coordinators(count).any(
+      node => run.cluster.is_waiting(0, node)
+        and not run.cluster.is_helping(0, node)
+        and (timeouts.get(node) else 0) < 10
+    )
+
     :arrived(Parcel { from: :coordinator(id), envelope, .. }, _) = step else continue
     for at, waiter in waiters {
       if drawn.is_finished(run, 0) or not run.cluster.is_waiting(0, waiter) { continue }
-      if deadlines[at] is some(deadline) {
-        expect run.now <= deadline
+      if began[at] is some(start) {
+        expect run.now <= max(start, held_until) + count * 40 * 50
       } else if envelope.body is :ask and network.contacts[at].has(id + 1) {
-        deadlines[at] = run.now + count * 40 * 50
+        began[at] = run.now
       }
     }
   }
