@@ -439,7 +439,7 @@ pub fn Cluster.is_waiting(self, id: Size, node: Node) -> Bool {
 }
 
 // Whether nobody needs anything more of attempt `id`. A late request for a vote can undo this, by
-// starting a hold. It's for the run and the report, and no node reads it.
+// starting a hold. Only the run asks this, and never a node.
 pub fn Cluster.is_finished(self, id: Size) -> Bool {
   @checkouts[id].receipt is not none
     and not @services.any(service => service.records[id].holds_goods())
