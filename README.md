@@ -168,15 +168,15 @@ It's also only tested that orders do finish, with or without spare coordinators 
 an order with nothing against it commits, and that a coordinator learns a vote once a majority answers
 it. So are the simulated network and the exit codes. On scenarios with random failures:
 
-- src/audit.tests checks rules 1 to 7, 10 and 12 in NOTES.md from the messages, and that no order is
+- src/audit.tests checks rules 1 to 6, 10 and 12 in NOTES.md from the messages, and that no order is
   held twice.
-- src/chains.tests checks rules 6 and 9 with links that stay cut, and that the first decision is named.
+- src/chains.tests checks rules 1 and 6 with links that stay cut, and that the first decision is named.
   It also checks that a search gets through any tree of up to 20 coordinators without pausing.
 - src/report.tests compares the whole report, partway through runs too, with books of its own.
   Those also say when and where each retry is due, and when each restock is taken in.
 - src/simulation.tests checks that a dead node hears and does nothing, that a cut link carries nothing,
   and that the storefront and the services finish if they're running, whichever of them stay dead.
-  It checks rules 14 and 15 too: nothing is done about a finished order but to answer its mail, and
+  It checks rules 8 and 9 too: nothing is done about a finished order but to answer its mail, and
   every running node that waits on an unfinished one has a timer.
 
 A run keeps its history in memory. 100,000 generated orders take about 3 seconds and 600 MB. Each
