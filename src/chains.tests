@@ -4,9 +4,10 @@ import random { Rng }
 import ./basket { Service }
 import ./drawn
 import ./mail { Node }
+import ./network { Parcel }
 import ./parser
 import ./report
-import ./simulation { Parcel, Simulation }
+import ./simulation { Simulation }
 
 const waiters: List<Node> = [Node.storefront] + Service.all.map(each => Node.service(each))
 

@@ -1,9 +1,10 @@
 // Runs scenarios at the limits that README.md gives, in a bounded amount of time and memory.
 import tasks
 import ./mail { Envelope, Node }
+import ./network { Parcel }
 import ./parser
 import ./report
-import ./simulation { Parcel, Simulation }
+import ./simulation { Simulation }
 
 const one_order = "item milk 1\ncourier ana 1\nat 0ms order alice: 1 milk, courier ana\n"
 

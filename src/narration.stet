@@ -1,7 +1,8 @@
 // Words one step of a run, for --trace.
 import ./mail { Body }
+import ./network { Fate }
 import ./paxos { Ballot, Message, Proposal }
-import ./simulation { Fate, Simulation, Step }
+import ./simulation { Simulation, Step }
 
 // Describes the step that `run` has just taken.
 pub fn line(run: Simulation, step: Step) -> Text {

@@ -1,10 +1,11 @@
 // Compares the whole report, all through a run, with books that are kept from the delivered mail.
 import ./basket { Outcome }
 import ./drawn { Sketch }
+import ./network { Parcel }
 import ./parser
 import ./race { Race }
 import ./scenario { Event, Millis, Scenario }
-import ./simulation { Parcel, Step }
+import ./simulation { Step }
 
 // One service's part of one attempt.
 data Line {

@@ -1,14 +1,13 @@
 // Plays the network and the clock for a cluster. The same scenario always gives the same run.
 import random { Rng }
+import ./agenda { Agenda, Pending }
 import ./basket { Service }
 import ./cluster { Cluster }
 import ./mail { Envelope, Node }
+import ./network { Fate, Network, Parcel }
 import ./relay
 import ./scenario { Event, Scenario }
 import ./timeouts
-
-pub data Parcel { attempt: Size, from: Node, envelope: Envelope }
-pub type Fate = delivered | lost | link_cut | node_down
 
 // What happened in one step of a run.
 pub type Step =
@@ -24,18 +23,6 @@ pub data Timeline {
   hold_began: [Int?; 3] = [none; 3],
   hold_ended: [Int?; 3] = [none; 3],
 }
-
-type Pending =
-  | scripted(Event)
-  | arrival(Parcel)
-  | retry(order: Size)          // It's void once the storefront has heard "sold out".
-  | timer(attempt: Size, Node)  // It's void unless it's in its host's `timers`.
-
-// Entries for the same time go in the order in which they were made. The heap moves its entries a
-// lot, so the large part is kept apart.
-data Entry { at: Int, number: Int, pending: Frozen<Pending> }
-
-fn is_sooner(a: Entry, b: Entry) -> Bool { (a.at, a.number) < (b.at, b.number) }
 
 // The machine that a node runs on.
 data Host {
@@ -53,11 +40,10 @@ pub type Simulation {
   pub readonly timelines: List<Timeline>,  // One for each attempt.
   pub readonly now: Int = 0,
   pub readonly stop_time: Int,
-  rng: Rng,
-  agenda: Heap<Entry> = Heap(),
-  entries_made: Int = 0,
+  pub readonly agenda: Agenda = Agenda.new(),
+  rng: Rng,  // The network and the timeouts draw from this in turn, so their order matters.
+  network: Network,
   hosts: Map<Node, Host> = Map(),
-  cuts: Set<(Node, Node)> = Set(),   // Each is here in both directions.
   retries_ahead: Set<Size> = Set(),  // The orders that have a retry which isn't due yet.
   overdue: Deque<Event> = Deque(),   // What a service that has just restarted had missed.
 }
@@ -73,7 +59,7 @@ pub type Simulation {
   claim every method except [host] { identical(@plan, old @plan) }
 
   // All of the mail that's on its way was really sent.
-  claim every entry in @agenda.items() { is_genuine(@cluster, entry.pending) }
+  claim every entry in @agenda.entries.items() { is_genuine(@cluster, entry.pending) }
 
   // No step of a run overturns an outcome or a chosen vote.
   claim every method except [host] { cluster.upholds(old @cluster, @cluster) }
@@ -96,6 +82,7 @@ pub fn Simulation.new(plan: Scenario) -> Simulation {
     timelines: List.filled(plan.orders.size, Timeline {}),
     stop_time: timeouts.stop_time(plan),
     rng: random.new(plan.seed),
+    network: Network.new(plan.weather),
   }
 
   for (at, event) in plan.script { run.schedule(at, :scripted(event)) }
@@ -110,8 +97,8 @@ pub fn Simulation.step(edit self) -> Step? {
     return :scripted(event)
   }
 
-  while @agenda.peek() is some(next) and @goes_on_until(next.at) {
-    entry = @agenda.pop(is_sooner) else panic("the agenda has an entry")
+  while @agenda.next_time() is some(time) and @goes_on_until(time) {
+    entry = @agenda.take_next()
     @now = entry.at
     match entry.pending {
       :scripted(event) => if event is :restock(service, _) and not @host(:service(service)).is_up {
@@ -154,8 +141,8 @@ fn Simulation.apply(edit self, event: Event) {
     :place(order) => @place(order)
     :crash(node) => @crash(node)
     :restart(node) => @restart(node)
-    :cut(a, b) => @cuts.extend([(a, b), (b, a)])
-    :mend(a, b) => for link in [(a, b), (b, a)] { @cuts.swap_remove(link) }
+    :cut(a, b) => @network.cut(a, b)
+    :mend(a, b) => @network.mend(a, b)
     :restock(service, number) => @cluster.restock(service, number)
   }
 }
@@ -213,8 +200,7 @@ fn Simulation.arrive(edit self, parcel: Parcel) -> Fate {
 
   attempt = parcel.attempt
   node = parcel.envelope.to
-  if @cuts.has((parcel.from, node)) { return :link_cut }
-  if @rolls(@plan.weather.loss) { return :lost }
+  if @network.draw_mishap(parcel, edit @rng) is some(fate) { return fate }
   if not @host(node).is_up { return :node_down }
 
   // A request for a vote ends any hold that the service has for an earlier attempt.
@@ -305,7 +291,7 @@ fn Simulation.cut_backoff_short(edit self, attempt: Size, node: Node) {
 
 // This replaces any timer that the node has for the attempt.
 fn Simulation.time_out_after(edit self, wait: Int, attempt: Size, node: Node) {
-  @host(node).timers[attempt] = @entries_made
+  @host(node).timers[attempt] = @agenda.next_number
   @schedule(wait, :timer(attempt, node))
 }
 
@@ -313,25 +299,13 @@ fn Simulation.send(edit self, attempt: Size, from: Node, outbox: [Envelope]) {
   proved require every envelope in outbox { @cluster.is_genuine(attempt, from, envelope) }
 
   for envelope in outbox {
-    copies = if @rolls(@plan.weather.duplicates) { 2 } else { 1 }
+    copies = @network.draw_copies(edit @rng)
     for _ in 0..copies {
-      delay = @draw_delay()
+      delay = @network.draw_delay(edit @rng)
       @schedule(delay, :arrival(Parcel { attempt, from, envelope }))
     }
   }
 }
-
-// A late message takes up to 100 times the longest usual delay, which outlasts several timeouts.
-fn Simulation.draw_delay(edit self) -> Int {
-  usual = @plan.weather.delay
-  if @rolls(@plan.weather.late) {
-    @rng.between(usual.high, 100 * usual.high)
-  } else {
-    @rng.between(usual.low, usual.high)
-  }
-}
-
-fn Simulation.rolls(edit self, chance: scenario.Percent) -> Bool { @rng.below(100) < chance }
 
 fn Simulation.host(edit self, node: Node) -> edit Host {
   @hosts.get_or_insert_by(node, () => Host {})
@@ -340,9 +314,5 @@ fn Simulation.host(edit self, node: Node) -> edit Host {
 fn Simulation.schedule(edit self, delay: Int, pending: Pending) {
   proved require is_genuine(@cluster, pending)
 
-  @agenda.push(
-    Entry { at: @now + delay, number: @entries_made, pending: Frozen.of(pending) },
-    is_sooner,
-  )
-  @entries_made += 1
+  @agenda.add(@now + delay, pending)
 }

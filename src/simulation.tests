@@ -1,3 +1,4 @@
+import ./agenda { Entry }
 import ./basket { Service }
 import ./chains
 import ./drawn { Sketch }
@@ -222,17 +223,18 @@ fn Simulation.nodes(self) -> List<Node> {
 fn Simulation.live_timers(self, order: Size, node: Node) -> Int {
   number = @hosts.get(node)?.timers.get(order) else return 0
   timer: Pending = :timer(order, node)
-  @agenda.unordered().count(entry => entry.number == number and entry.pending.value == timer)
+  @agenda.entries.unordered()
+    .count(entry => entry.number == number and entry.pending.value == timer)
 }
 
 fn expect_sound_steps(take run: Simulation, stop: Int) {
   var outages = Outages {}
   loop {
-    (first_new, before) = (run.entries_made, run.now)
+    (first_new, before) = (run.agenda.next_number, run.now)
     step = run.step() else break
     actor = outages.follow(step)
     expect before <= run.now <= stop
-    for entry in run.agenda.unordered() {
+    for entry in run.agenda.entries.unordered() {
       if entry.number >= first_new and entry.pending is :arrival(parcel) {
         expect actor == parcel.from and entry.at > run.now
       }
@@ -268,11 +270,11 @@ test "that's also so while the coordinators ask each other" (seed: u64, count: S
 // timer. Each reply is a stage further on, so that soon dies out.
 fn expect_finished_attempts_to_rest(take run: Simulation) {
   loop {
-    first_new = run.entries_made
+    first_new = run.agenda.next_number
     finished_before = List.filled_by(run.timelines.size, attempt => drawn.is_finished(run, attempt))
     step = run.step() else break
     if step is :timed_out(attempt, _) { expect not finished_before[attempt] }
-    for entry in run.agenda.unordered() {
+    for entry in run.agenda.entries.unordered() {
       attempt = entry.attempt() else continue
       if entry.number >= first_new and finished_before.get(attempt) == true {
         expect step is :arrived(parcel, :delivered) and parcel.attempt == attempt
@@ -348,7 +350,7 @@ test "a coordinator only writes to one that has asked it, or after ten units wit
   var run = chains.draw_run("late 5%\nduplicates 10%\nstop 6m", count, seed).0
   var working_since = Map<Node, Int>(), asked = Set<(Node, Node)>()
   loop {
-    first_new = run.entries_made
+    first_new = run.agenda.next_number
     step = run.step() else break
     if step is :arrived(parcel, :delivered) and parcel.envelope.body is :ask {
       asked.add((parcel.from, parcel.envelope.to))
@@ -362,7 +364,7 @@ test "a coordinator only writes to one that has asked it, or after ten units wit
       }
     }
 
-    for entry in run.agenda.unordered() {
+    for entry in run.agenda.entries.unordered() {
       :arrival(Parcel { from, envelope: Envelope { to, body }, .. }) = entry.pending else continue
       if entry.number < first_new or (from, to) is not (:coordinator(_), :coordinator(_)) {
         continue
@@ -450,7 +452,7 @@ test "an order is placed when the storefront first sends it, and is never said t
   var run = Simulation.new(sketch.plan("stop 600ms"))
   var first_sent: List<Int?> = List.filled(run.timelines.size, none)
   while run.step() is some(step) {
-    for entry in run.agenda.unordered() {
+    for entry in run.agenda.entries.unordered() {
       :arrival(Parcel { attempt: order, from: :storefront, .. }) = entry.pending else continue
       if first_sent[order] is none { first_sent[order] = run.now }
     }
