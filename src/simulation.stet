@@ -3,6 +3,7 @@ import random { Rng }
 import ./agenda { Agenda, Pending }
 import ./basket { Service }
 import ./cluster { Cluster }
+import ./host { Host }
 import ./mail { Envelope, Node }
 import ./network { Fate, Network, Parcel }
 import ./relay
@@ -24,16 +25,6 @@ pub data Timeline {
   hold_ended: [Int?; 3] = [none; 3],
 }
 
-// The machine that a node runs on.
-data Host {
-  is_up: Bool = true,
-  // How often it has tried, for each attempt that it has waited on.
-  tries: Map<Size, Size> = Map(),
-  // For each attempt, the number of the entry that's still to go off as its timer.
-  timers: Map<Size, Int> = Map(),
-  missed: List<Event> = [],  // The restocks that have fallen due since it went down, in that order.
-}
-
 pub type Simulation {
   pub readonly plan: Scenario,
   pub readonly cluster: Cluster,
@@ -41,9 +32,9 @@ pub type Simulation {
   pub readonly now: Int = 0,
   pub readonly stop_time: Int,
   pub readonly agenda: Agenda = Agenda.new(),
+  pub readonly hosts: Map<Node, Host> = Map(),
   rng: Rng,  // The network and the timeouts draw from this in turn, so their order matters.
   network: Network,
-  hosts: Map<Node, Host> = Map(),
   retries_ahead: Set<Size> = Set(),  // The orders that have a retry which isn't due yet.
   overdue: Deque<Event> = Deque(),   // What a service that has just restarted had missed.
 }
@@ -102,7 +93,7 @@ pub fn Simulation.step(edit self) -> Step? {
     @now = entry.at
     match entry.pending {
       :scripted(event) => if event is :restock(service, _) and not @host(:service(service)).is_up {
-        @host(:service(service)).missed.push(event)
+        @host(:service(service)).miss_restock(event)
       } else {
         @apply(event)
         return :scripted(event)
@@ -111,13 +102,12 @@ pub fn Simulation.step(edit self) -> Step? {
       :retry(order) => if @cluster.customers[order].retry_via is not none {
         return :retry_due(@retry(order))
       }
-      :timer(attempt, node) => if @host(node).timers.get(attempt) == entry.number {
-        if is_followed(@cluster, attempt, node) {
+      :timer(attempt, node) => {
+        is_live = @host(node).spend_timer(attempt, entry.number)
+        if is_live and is_followed(@cluster, attempt, node) {
           @try_again(attempt, node)
           return :timed_out(attempt, node)
         }
-
-        @host(node).timers.swap_remove(attempt)
       }
     }
   }
@@ -149,7 +139,7 @@ fn Simulation.apply(edit self, event: Event) {
 
 // If the storefront is down, it finds the attempt when it restarts.
 fn Simulation.place(edit self, attempt: Size) {
-  @host(:storefront).tries[attempt] = 0
+  @host(:storefront).begin_wait(attempt, tries: 0)
   if @host(:storefront).is_up { @try_again(attempt, :storefront) }
 }
 
@@ -179,18 +169,16 @@ fn Simulation.retry(edit self, order: Size) -> Size {
 
 // What the node has already sent is still on its way.
 fn Simulation.crash(edit self, node: Node) {
-  edit host = @hosts.get_or_insert(node, Host {})
-  host.is_up = false
-  host.timers.clear()
-  for attempt, _ in host.tries { @cluster.forget(attempt, node) }
-  host.tries.retain((attempt, _) => is_followed(@cluster, attempt, node))
+  edit host = @hosts.get_or_insert(node, Host.new())
+  for attempt in host.crash() { @cluster.forget(attempt, node) }
+  host.retain_waits(attempt => is_followed(@cluster, attempt, node))
 }
 
 // The node finds its unfinished attempts on its disk, and follows each of them up at once.
 fn Simulation.restart(edit self, node: Node) {
-  if replace(edit @host(node).is_up, true) { return }
-  for event in replace(edit @host(node).missed, []) { @overdue.push_back(event) }
-  for attempt in @host(node).tries.keys() {
+  if @host(node).is_up { return }
+  for restock in @host(node).restart() { @overdue.push_back(restock) }
+  for attempt in @host(node).waits.keys() {
     if is_followed(@cluster, attempt, node) { @try_again(attempt, node) }
   }
 }
@@ -225,11 +213,12 @@ fn Simulation.arrive(edit self, parcel: Parcel) -> Fate {
     } else if not owed_turn and @cluster.owes_turn(attempt, node) {
       @cut_backoff_short(attempt, node)
     }
+    (false, false) => {}
+  }
 
-    // A coordinator that has restarted can be told an outcome, and its next crash has to find that.
-    (false, false) => if node is :coordinator(_) and parcel.envelope.body is :decided(_) {
-      @host(node).tries[attempt] = 0
-    }
+  // These are the only messages that an idle coordinator takes note of.
+  if node is :coordinator(_) and parcel.envelope.body is :place | :ask | :decided(_) {
+    @host(node).keep_in_memory(attempt)
   }
 
   if was_finished and not @cluster.is_finished(attempt) { @follow_again(attempt) }
@@ -242,16 +231,16 @@ fn Simulation.arrive(edit self, parcel: Parcel) -> Fate {
 fn Simulation.follow_again(edit self, attempt: Size) {
   coordinators = List.filled_by(@plan.coordinators, id => Node.coordinator(id))
   for node in Service.all.map(each => Node.service(each)) + coordinators {
-    if not @cluster.is_waiting(attempt, node) or @host(node).timers.has(attempt) { continue }
-    _ = @host(node).tries.get_or_insert(attempt, 1)
+    if not @cluster.is_waiting(attempt, node) or @host(node).timer(attempt) is not none { continue }
+    @host(node).resume_wait(attempt, tries: 1)
     if @host(node).is_up { @time_out_after(0, attempt, node) }
   }
 }
 
 fn Simulation.begin_waiting(edit self, attempt: Size, node: Node) {
   if node is :service(service) { @timelines[attempt].hold_began[Int(service)] = @now }
-  @host(node).tries[attempt] = 1
-  @set_timer(attempt, node)
+  @host(node).begin_wait(attempt, tries: 1)
+  @set_timer(attempt, node, tries: 1)
 }
 
 fn Simulation.end_waiting(edit self, attempt: Size, node: Node) {
@@ -261,16 +250,14 @@ fn Simulation.end_waiting(edit self, attempt: Size, node: Node) {
 }
 
 fn Simulation.try_again(edit self, attempt: Size, node: Node) {
-  tries = @host(node).tries[attempt]
+  tries = @host(node).count_try(attempt)
   if node is :storefront and tries == 0 { @timelines[attempt].placed = @now }
   outbox = @cluster.try_again(attempt, node, tries)
   @send(attempt, node, outbox)
-  @host(node).tries[attempt] = tries + 1
-  @set_timer(attempt, node)
+  @set_timer(attempt, node, tries + 1)
 }
 
-fn Simulation.set_timer(edit self, attempt: Size, node: Node) {
-  tries = @host(node).tries[attempt]
+fn Simulation.set_timer(edit self, attempt: Size, node: Node, tries: Size) {
   wait = if @cluster.is_helping(attempt, node) {
     timeouts.helper_wait(@plan, tries, edit @rng)
   } else {
@@ -284,14 +271,14 @@ fn Simulation.set_timer(edit self, attempt: Size, node: Node) {
 // helper would. There's no need if it isn't backing off, or if it's too soon for it to ask anyone.
 fn Simulation.cut_backoff_short(edit self, attempt: Size, node: Node) {
   if @cluster.is_pressing(attempt, node) { return }
-  if @host(node).tries[attempt] < relay.earliest_turn { return }
+  if @host(node).waits[attempt].tries < relay.earliest_turn { return }
   wait = timeouts.relay_wait(@plan, edit @rng)
   @time_out_after(wait, attempt, node)
 }
 
 // This replaces any timer that the node has for the attempt.
 fn Simulation.time_out_after(edit self, wait: Int, attempt: Size, node: Node) {
-  @host(node).timers[attempt] = @agenda.next_number
+  @host(node).set_timer(attempt, @agenda.next_number)
   @schedule(wait, :timer(attempt, node))
 }
 
@@ -308,7 +295,7 @@ fn Simulation.send(edit self, attempt: Size, from: Node, outbox: [Envelope]) {
 }
 
 fn Simulation.host(edit self, node: Node) -> edit Host {
-  @hosts.get_or_insert_by(node, () => Host {})
+  @hosts.get_or_insert_by(node, () => Host.new())
 }
 
 fn Simulation.schedule(edit self, delay: Int, pending: Pending) {

@@ -221,7 +221,7 @@ fn Simulation.nodes(self) -> List<Node> {
 }
 
 fn Simulation.live_timers(self, order: Size, node: Node) -> Int {
-  number = @hosts.get(node)?.timers.get(order) else return 0
+  number = @hosts.get(node)?.timer(order) else return 0
   timer: Pending = :timer(order, node)
   @agenda.entries.unordered()
     .count(entry => entry.number == number and entry.pending.value == timer)
@@ -397,8 +397,8 @@ test "a search only replaces a backoff, and never puts off one of a coordinator'
     if step is not :timed_out(_, :coordinator(0)) { continue }
     var asked = copy run
     asked.cut_backoff_short(0, first)
-    is_kept = run.cluster.is_pressing(0, first) or run.hosts[first].tries[0] < 10
-    expect (asked.hosts[first].timers == run.hosts[first].timers) == is_kept
+    is_kept = run.cluster.is_pressing(0, first) or run.hosts[first].waits[0].tries < 10
+    expect (asked.hosts[first].timer(0) == run.hosts[first].timer(0)) == is_kept
     seen.add(is_kept)
   }
 
