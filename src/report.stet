@@ -6,8 +6,9 @@ import ./checkout { Checkout }
 import ./mail { Node }
 import ./participant { Record }
 import ./paxos
-import ./simulation { Simulation, Timeline }
+import ./simulation { Simulation }
 import ./storefront { Customer }
+import ./timeline { Timeline }
 
 table sale_verb(service: Service) -> Str {
   :depot     => "sold"

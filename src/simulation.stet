@@ -1,4 +1,8 @@
 // Plays the network and the clock for a cluster. The same scenario always gives the same run.
+//
+// Each step takes the next entry from the `Agenda`, which is an `at` line, a message, a timer or a
+// retry, and has one node of the `Cluster` act on it. The `Network` says what becomes of messages,
+// each node's `Host` has its timers, and the `Timeline`s keep the times for the report.
 import random { Rng }
 import ./agenda { Agenda, Pending }
 import ./basket { Service }
@@ -8,6 +12,7 @@ import ./mail { Envelope, Node }
 import ./network { Fate, Network, Parcel }
 import ./relay
 import ./scenario { Event, Scenario }
+import ./timeline { Timeline }
 import ./timeouts
 
 // What happened in one step of a run.
@@ -16,14 +21,6 @@ pub type Step =
   | arrived(Parcel, Fate)
   | timed_out(attempt: Size, Node)
   | retry_due(attempt: Size)
-
-// When things happened to an attempt. A hold's times are in the order of `Service.all`.
-pub data Timeline {
-  placed: Int? = none,
-  decided: (Int, Node)? = none,
-  hold_began: [Int?; 3] = [none; 3],
-  hold_ended: [Int?; 3] = [none; 3],
-}
 
 pub type Simulation {
   pub readonly plan: Scenario,
@@ -115,16 +112,22 @@ pub fn Simulation.step(edit self) -> Step? {
   none
 }
 
-// Whether the run lets the node go on trying. One that's cut off can't tell that an attempt has
-// finished without it, and would try until the stop time.
-fn is_followed(nodes: Cluster, attempt: Size, node: Node) -> Bool {
-  nodes.is_waiting(attempt, node) and not nodes.is_finished(attempt)
-}
-
 // With no `stop`, a retry puts the stop time off when it's due, so the run has to last until then.
 fn Simulation.goes_on_until(self, time: Int) -> Bool {
   time <= @stop_time or (@plan.stop is none and not @retries_ahead.is_empty())
 }
+
+fn Simulation.schedule(edit self, delay: Int, pending: Pending) {
+  proved require is_genuine(@cluster, pending)
+
+  @agenda.add(@now + delay, pending)
+}
+
+fn Simulation.host(edit self, node: Node) -> edit Host {
+  @hosts.get_or_insert_by(node, () => Host.new())
+}
+
+// ---- The scenario's `at` lines
 
 fn Simulation.apply(edit self, event: Event) {
   match event {
@@ -143,30 +146,6 @@ fn Simulation.place(edit self, attempt: Size) {
   if @host(:storefront).is_up { @try_again(attempt, :storefront) }
 }
 
-// Sets the clock for the order's next attempt, if the storefront has just begun to wait for that.
-// It isn't one of the node's timers, since a crash doesn't change when it's due.
-fn Simulation.follow_retry(edit self, order: Size) {
-  customer = @cluster.customers[order]
-  if customer.retry_via is none {
-    @retries_ahead.swap_remove(order)
-  } else if @retries_ahead.add(order) {
-    wait = timeouts.retry_wait(@plan, @cluster.attempts[customer.latest].earlier.size)
-    @schedule(wait, :retry(order))
-  }
-}
-
-// Returns the new attempt's number.
-fn Simulation.retry(edit self, order: Size) -> Size {
-  proved require @cluster.customers.get(order)?.retry_via is not none
-
-  @retries_ahead.swap_remove(order)
-  @stop_time = max(@stop_time, timeouts.stop_time_after(@plan, @now))
-  attempt = @cluster.retry(order)
-  @timelines.push(Timeline {})
-  @place(attempt)
-  attempt
-}
-
 // What the node has already sent is still on its way.
 fn Simulation.crash(edit self, node: Node) {
   edit host = @hosts.get_or_insert(node, Host.new())
@@ -183,47 +162,106 @@ fn Simulation.restart(edit self, node: Node) {
   }
 }
 
+// ---- Mail
+
 fn Simulation.arrive(edit self, parcel: Parcel) -> Fate {
   proved require is_genuine(@cluster, :arrival(parcel))
 
-  attempt = parcel.attempt
-  node = parcel.envelope.to
   if @network.draw_mishap(parcel, edit @rng) is some(fate) { return fate }
-  if not @host(node).is_up { return :node_down }
+  if not @host(parcel.envelope.to).is_up { return :node_down }
+
+  match parcel.envelope.to {
+    :acceptor(_) => @deliver(parcel)
+    :service(service) => @deliver_to_service(parcel, service)
+    :coordinator(_) => @deliver_to_coordinator(parcel)
+    :storefront => {
+      @deliver(parcel)
+      @follow_retry(@cluster.attempts[parcel.attempt].order)
+    }
+  }
+
+  :delivered
+}
+
+// A service waits for as long as it has a hold, so this notes when holds begin and end.
+fn Simulation.deliver_to_service(edit self, parcel: Parcel, service: Service) {
+  proved require is_genuine(@cluster, :arrival(parcel))
+
+  (attempt, node) = (parcel.attempt, Node.service(service))
 
   // A request for a vote ends any hold that the service has for an earlier attempt.
-  superseded: Size? = if parcel.envelope.body is :check(_) {
-    @cluster.attempts[attempt].earlier.first_where(each => @cluster.is_waiting(each, node))
-  } else {
-    none
+  if parcel.envelope.body is :check(_) {
+    for earlier in @cluster.attempts[attempt].earlier {
+      if @cluster.is_waiting(earlier, node) { @timelines[earlier].note_hold_ended(@now, service) }
+    }
   }
 
   was_finished = @cluster.is_finished(attempt)
+  was_holding = @cluster.is_waiting(attempt, node)
+  @deliver(parcel)
+  is_holding = @cluster.is_waiting(attempt, node)
+  if was_holding and not is_holding { @timelines[attempt].note_hold_ended(@now, service) }
+  if is_holding and not was_holding {
+    @timelines[attempt].note_hold_began(@now, service)
+    @begin_waiting(attempt, node)
+    if was_finished and not @cluster.is_finished(attempt) { @follow_again(attempt) }
+  }
+}
+
+// A message can give a coordinator the outcome, put it to work or hurry it up.
+fn Simulation.deliver_to_coordinator(edit self, parcel: Parcel) {
+  proved require is_genuine(@cluster, :arrival(parcel))
+
+  (attempt, node) = (parcel.attempt, parcel.envelope.to)
+
+  // These are the only messages that an idle coordinator takes note of.
+  if parcel.envelope.body is :place | :ask | :decided(_) { @host(node).keep_in_memory(attempt) }
+
   was_waiting = @cluster.is_waiting(attempt, node)
   was_helping = @cluster.is_helping(attempt, node)
   owed_turn = @cluster.owes_turn(attempt, node)
-  outbox = @cluster.deliver(attempt, parcel.from, parcel.envelope)
-  @send(attempt, node, outbox)
-  if superseded is some(earlier) { @end_waiting(earlier, node) }
-  match (was_waiting, @cluster.is_waiting(attempt, node)) {
-    (false, true) => @begin_waiting(attempt, node)
-    (true, false) => @end_waiting(attempt, node)
-    (true, true) => if was_helping and not @cluster.is_helping(attempt, node) {
-      @begin_waiting(attempt, node)
-    } else if not owed_turn and @cluster.owes_turn(attempt, node) {
-      @cut_backoff_short(attempt, node)
+  @deliver(parcel)
+  if not @cluster.is_waiting(attempt, node) {
+    if was_waiting { @timelines[attempt].note_decision(@now, node) }
+  } else if not was_waiting or (was_helping and not @cluster.is_helping(attempt, node)) {
+    @begin_waiting(attempt, node)
+  } else if not owed_turn and @cluster.owes_turn(attempt, node) {
+    @cut_backoff_short(attempt, node)
+  }
+}
+
+// The recipient takes its step, and its replies set off.
+fn Simulation.deliver(edit self, parcel: Parcel) {
+  proved require is_genuine(@cluster, :arrival(parcel))
+
+  outbox = @cluster.deliver(parcel.attempt, parcel.from, parcel.envelope)
+  @send(parcel.attempt, parcel.envelope.to, outbox)
+}
+
+fn Simulation.send(edit self, attempt: Size, from: Node, outbox: [Envelope]) {
+  proved require every envelope in outbox { @cluster.is_genuine(attempt, from, envelope) }
+
+  for envelope in outbox {
+    copies = @network.draw_copies(edit @rng)
+    for _ in 0..copies {
+      delay = @network.draw_delay(edit @rng)
+      @schedule(delay, :arrival(Parcel { attempt, from, envelope }))
     }
-    (false, false) => {}
   }
+}
 
-  // These are the only messages that an idle coordinator takes note of.
-  if node is :coordinator(_) and parcel.envelope.body is :place | :ask | :decided(_) {
-    @host(node).keep_in_memory(attempt)
-  }
+// ---- Timers
 
-  if was_finished and not @cluster.is_finished(attempt) { @follow_again(attempt) }
-  if node is :storefront { @follow_retry(@cluster.attempts[attempt].order) }
-  :delivered
+// Whether the run lets the node go on trying. One that's cut off can't tell that an attempt has
+// finished without it, and would try until the stop time.
+fn is_followed(nodes: Cluster, attempt: Size, node: Node) -> Bool {
+  nodes.is_waiting(attempt, node) and not nodes.is_finished(attempt)
+}
+
+// The mail that the node has just sent counts as its first try.
+fn Simulation.begin_waiting(edit self, attempt: Size, node: Node) {
+  @host(node).begin_wait(attempt, tries: 1)
+  @set_timer(attempt, node, tries: 1)
 }
 
 // A late request has started a hold. Whoever missed a try while the attempt was finished makes it
@@ -237,21 +275,9 @@ fn Simulation.follow_again(edit self, attempt: Size) {
   }
 }
 
-fn Simulation.begin_waiting(edit self, attempt: Size, node: Node) {
-  if node is :service(service) { @timelines[attempt].hold_began[Int(service)] = @now }
-  @host(node).begin_wait(attempt, tries: 1)
-  @set_timer(attempt, node, tries: 1)
-}
-
-fn Simulation.end_waiting(edit self, attempt: Size, node: Node) {
-  edit timeline = @timelines[attempt]
-  if node is :service(service) { timeline.hold_ended[Int(service)] = @now }
-  if node is :coordinator(_) and timeline.decided is none { timeline.decided = (@now, node) }
-}
-
 fn Simulation.try_again(edit self, attempt: Size, node: Node) {
   tries = @host(node).count_try(attempt)
-  if node is :storefront and tries == 0 { @timelines[attempt].placed = @now }
+  if node is :storefront { @timelines[attempt].note_placing(@now) }
   outbox = @cluster.try_again(attempt, node, tries)
   @send(attempt, node, outbox)
   @set_timer(attempt, node, tries + 1)
@@ -282,24 +308,28 @@ fn Simulation.time_out_after(edit self, wait: Int, attempt: Size, node: Node) {
   @schedule(wait, :timer(attempt, node))
 }
 
-fn Simulation.send(edit self, attempt: Size, from: Node, outbox: [Envelope]) {
-  proved require every envelope in outbox { @cluster.is_genuine(attempt, from, envelope) }
+// ---- Retries
 
-  for envelope in outbox {
-    copies = @network.draw_copies(edit @rng)
-    for _ in 0..copies {
-      delay = @network.draw_delay(edit @rng)
-      @schedule(delay, :arrival(Parcel { attempt, from, envelope }))
-    }
+// Sets the clock for the order's next attempt, if the storefront has just begun to wait for that.
+// It isn't one of the node's timers, since a crash doesn't change when it's due.
+fn Simulation.follow_retry(edit self, order: Size) {
+  customer = @cluster.customers[order]
+  if customer.retry_via is none {
+    @retries_ahead.swap_remove(order)
+  } else if @retries_ahead.add(order) {
+    wait = timeouts.retry_wait(@plan, @cluster.attempts[customer.latest].earlier.size)
+    @schedule(wait, :retry(order))
   }
 }
 
-fn Simulation.host(edit self, node: Node) -> edit Host {
-  @hosts.get_or_insert_by(node, () => Host.new())
-}
+// Returns the new attempt's number.
+fn Simulation.retry(edit self, order: Size) -> Size {
+  proved require @cluster.customers.get(order)?.retry_via is not none
 
-fn Simulation.schedule(edit self, delay: Int, pending: Pending) {
-  proved require is_genuine(@cluster, pending)
-
-  @agenda.add(@now + delay, pending)
+  @retries_ahead.swap_remove(order)
+  @stop_time = max(@stop_time, timeouts.stop_time_after(@plan, @now))
+  attempt = @cluster.retry(order)
+  @timelines.push(Timeline {})
+  @place(attempt)
+  attempt
 }
