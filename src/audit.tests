@@ -6,7 +6,7 @@ import ./generator
 import ./parser
 import ./paxos { Proposal, Vote }
 import ./race { Race }
-import ./report
+import ./runs
 import ./scenario { Scenario }
 import ./simulation { Simulation }
 
@@ -22,11 +22,8 @@ data Overheard {
 
 // The report's "chosen" column, with three rows for each attempt.
 fn chosen_column(run: Simulation) -> List<Text> {
-  var text = List<u8>()
-  report.write(run, piece => text.extend(piece))
-
   var column = List<Text>()
-  for line in text.utf8_lossy().lines() {
+  for line in runs.printed(run).lines() {
     for cell in line.split_text("  ") {
       if cell.contains("chosen") { column.push(cell.trim()) }
     }

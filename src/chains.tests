@@ -1,19 +1,12 @@
 // Checks rule 6 in NOTES.md on networks whose links stay cut, so that an outcome often has to go
 // through a long chain of coordinators. Who should hear it is worked out from the links alone.
 import random { Rng }
-import ./basket { Service }
 import ./drawn
 import ./mail { Node }
 import ./network { Parcel }
-import ./parser
 import ./report
+import ./runs { acceptors, coordinators, run_to_end, start, waiters }
 import ./simulation { Simulation }
-
-const waiters: List<Node> = [Node.storefront] + Service.all.map(each => Node.service(each))
-
-fn coordinators(count: Size) -> List<Node> { List.filled_by(count, id => Node.coordinator(id)) }
-
-fn acceptors(count: Size) -> List<Node> { List.filled_by(count, id => Node.acceptor(id)) }
 
 // Which nodes are down, and whether each of the coordinators' links works.
 pub data Layout { down: Set<Node> = Set(), links: Map<(Node, Node), Bool> = Map() }
@@ -102,7 +95,7 @@ pub fn draw_run(settings: Str, count: Size, seed: u64) -> (Simulation, Layout) {
     text.add(layout.lines(at, waiters + voters + line, edit rng))
   }
 
-  (Simulation.new(parser.parse(text)), layout)
+  (start(text), layout)
 }
 
 fn expect_rule_6(take run: Simulation, layout: Layout) {
@@ -195,8 +188,7 @@ pub fn branching(take contacts: List<List<Int>>) -> Network {
 }
 
 fn expect_sale(text: Str) {
-  var run = Simulation.new(parser.parse(text))
-  while run.step() is not none {}
+  run = run_to_end(text)
   expect report.is_settled(run) and run.cluster.services[0].records[0] is :sold(_)
 }
 
@@ -243,7 +235,7 @@ test "with up to 20 coordinators, a search doesn't pause on its way, whatever th
   count = each(drawn_count, 20)
   network = draw_network(count, edit rng)
   text = network.scenario(first: rng.between(1, count), cut_at: 25 * rng.below(2))
-  var run = Simulation.new(parser.parse("seed {seed}\nstop 1h\n{text}"))
+  var run = start("seed {seed}\nstop 1h\n{text}")
   var began: List<Int?> = List.filled(waiters.size, none)
   var timeouts = Map<Node, Int>(), is_too_soon = false, held_until = 0
   while run.step() is some(step) {
@@ -259,8 +251,8 @@ test "with up to 20 coordinators, a search doesn't pause on its way, whatever th
     :arrived(Parcel { from: :coordinator(id), envelope, .. }, _) = step else continue
     for at, waiter in waiters {
       if drawn.is_finished(run, 0) or not run.cluster.is_waiting(0, waiter) { continue }
-      if began[at] is some(start) {
-        expect run.now <= max(start, held_until) + count * 40 * 50
+      if began[at] is some(since) {
+        expect run.now <= max(since, held_until) + count * 40 * 50
       } else if envelope.body is :ask and network.contacts[at].has(id + 1) {
         began[at] = run.now
       }

@@ -4,18 +4,14 @@ import ./mail { Envelope, Node }
 import ./network { Parcel }
 import ./parser
 import ./report
-import ./simulation { Simulation }
+import ./runs { run_plan_to_end, start }
 
 const one_order = "item milk 1\ncourier ana 1\nat 0ms order alice: 1 milk, courier ana\n"
 
 // Returns whether every order finished, and fails if the run needs more than the limits allow.
 fn settles(scenario: Str, limits: tasks.Limits) -> Bool {
   plan = parser.parse(scenario)
-  tasks.isolated(limits: limits, () => {
-    var run = Simulation.new(plan)
-    while run.step() is not none {}
-    report.is_settled(run)
-  })
+  tasks.isolated(limits: limits, () => report.is_settled(run_plan_to_end(plan)))
 }
 
 test "a takeover with the most acceptors is quick" {
@@ -110,7 +106,7 @@ test "for an order that can't finish, the search takes fewer steps than the rest
     if is_behind_one { scenario.add("at 0ms cut storefront coordinator-{id}\n") }
   }
 
-  var run = Simulation.new(parser.parse(scenario)), called = Set<Node>(), search = 0, rest = 0
+  var run = start(scenario), called = Set<Node>(), search = 0, rest = 0
   while run.step() is some(step) {
     is_search = match step {
       :scripted(_) | :retry_due(_) => continue
@@ -135,7 +131,7 @@ test "for an order that can't finish, the search takes fewer steps than the rest
 
 // When a coordinator was first asked by another, and how many steps the run took after that.
 fn search_cost(scenario: Str) -> (Int, Int) {
-  var run = Simulation.new(parser.parse(scenario)), began: Int? = none, steps = 0
+  var run = start(scenario), began: Int? = none, steps = 0
   while run.step() is some(step) {
     if began is some(at) {
       if run.now > at { steps += 1 }

@@ -2,8 +2,8 @@
 import ./basket { Outcome }
 import ./drawn { Sketch }
 import ./network { Parcel }
-import ./parser
 import ./race { Race }
+import ./runs
 import ./scenario { Event, Millis, Scenario }
 import ./simulation { Step }
 
@@ -278,10 +278,9 @@ fn Books.report(self) -> List<Text> {
   lines + [last]
 }
 
-fn printed(run: Simulation) -> List<Text> {
-  var text = List<u8>()
-  write(run, piece => text.extend(piece))
-  report = text.utf8_lossy()
+// The real report's lines, in the same form.
+fn plain_lines(run: Simulation) -> List<Text> {
+  report = runs.printed(run)
   report.lines().filter(line => not line.is_blank()).map(line => line.words().list().join(" "))
 }
 
@@ -297,10 +296,10 @@ test "the report and the exit code agree with the mail, wherever a run stops" (s
     is_waiting = books.pages.any(page => page.receipt is none) or not books.due_times().is_empty()
     expect is_settled(run) == (not is_waiting and books.open_holds() == 0)
     steps += 1
-    if steps % 10 == 0 { expect printed(run) == books.report() }
+    if steps % 10 == 0 { expect plain_lines(run) == books.report() }
   }
 
-  expect printed(run) == books.report() and books.due_times().all(due => due > 600)
+  expect plain_lines(run) == books.report() and books.due_times().all(due => due > 600)
   expect books.script.is_empty()
 }
 
@@ -316,9 +315,7 @@ test "no number anywhere in a report has commas" {
     text.add("at 3s order c{id}: 1 milk, courier ana\n")
   }
 
-  var run = Simulation.new(parser.parse("{text}at 1h restock item milk 5000"))
-  while run.step() is not none {}
-  lines = printed(run)
+  lines = plain_lines(runs.run_to_end("{text}at 1h restock item milk 5000"))
   expect lines.all(line => line.count(",") == line.count(", "))
 
   counts = lines[lines.size - 1].split(',').filter_map(part => part.trim().cut(' ').0.to_int())

@@ -1,5 +1,5 @@
 // Runs small scenarios with restocks, and reads what happened from their traces.
-import ./retries { finished, traced }
+import ./runs { run_to_end, traced }
 
 const shop = "item milk 0\ncourier ana 1\n"
 
@@ -28,12 +28,12 @@ test "missed restocks go by when they fell due, and come before the next line" {
     "5000ms  depot restarts",
   ]
 
-  expect finished(text).cluster.services[0].free["milk"] == 10
+  expect run_to_end(text).cluster.services[0].free["milk"] == 10
 }
 
 test "a restart at the stop time takes in what was missed, before a request that arrives then" {
   outage = "at 0ms crash depot\nat 1ms restock item milk 1\nat 20ms restart depot"
-  run = finished("stop 20ms\n{shop}at 0ms order a: 1 milk, courier ana\n{outage}")
+  run = run_to_end("stop 20ms\n{shop}at 0ms order a: 1 milk, courier ana\n{outage}")
   expect run.cluster.checkouts[0].votes[0].own_vote == :yes
 }
 
@@ -54,7 +54,7 @@ const wants_two = "retry 2 100ms\n{shop}at 0ms order a: 2 milk, courier ana\n"
 test "an order that commits on a restock was never called sold out" {
   trouble = each("", "at 0ms cut depot storefront", "at 25ms crash depot\nat 150ms restart depot")
   text = "{wants_two}at 100ms restock item milk 2\n{trouble}"
-  expect finished(text).cluster.checkouts.map(each => each.receipt) == [:aborted, :committed]
+  expect run_to_end(text).cluster.checkouts.map(each => each.receipt) == [:aborted, :committed]
   expect traced(text, "sold out").is_empty()
 }
 

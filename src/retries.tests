@@ -1,7 +1,5 @@
 // Runs small scenarios with `retry`, and reads what happened from their traces.
-import ./narration
-import ./parser
-import ./simulation { Simulation }
+import ./runs { run_to_end, start, traced }
 
 // Every attempt aborts 150ms after it's placed, and the storefront hears of that 10ms later.
 const doomed = """
@@ -11,23 +9,6 @@ const doomed = """
   at 0ms order a: 1 milk, courier ana
 
   """
-
-// The lines of the trace that contain `words`.
-pub fn traced(text: Str, words: Str) -> List<Text> {
-  var run = Simulation.new(parser.parse(text)), lines = List<Text>()
-  while run.step() is some(step) {
-    line = narration.line(run, step)
-    if line.contains(words) { lines.push(line.trim()) }
-  }
-
-  lines
-}
-
-pub fn finished(text: Str) -> Simulation {
-  var run = Simulation.new(parser.parse(text))
-  while run.step() is not none {}
-  run
-}
 
 test "the wait counts from first hearing of the abort, and doubles until no retries are left" {
   weather = each("", "duplicates 100%")
@@ -42,7 +23,7 @@ test "an order isn't placed again once it has committed, or without the setting"
 
 test "a retry starts at the coordinator that first told of the abort, not the one that decided" {
   text = "coordinators 3\nretry 1 100ms\n{doomed}at 15ms cut storefront coordinator-1"
-  expect finished(text).timelines[0].decided == (150, :coordinator(0))
+  expect run_to_end(text).timelines[0].decided == (150, :coordinator(0))
   expect traced(text, "a: coordinator-2 -> storefront")[0].starts_with("560ms")
   expect traced(text, "a#2: storefront")
     == ["670ms  a#2: storefront -> coordinator-2: here is an order"]
@@ -52,7 +33,7 @@ test "a crash neither loses nor hastens a retry" {
   (crash, restart, placed) =
     each((170, 200, 260), (170, 260, 260), (260, 261, 261), (170, 900, 900))
   text = "retry 1 100ms\n{doomed}at {crash}ms crash storefront\nat {restart}ms restart storefront"
-  expect finished(text).timelines.map(each => each.placed) == [0, placed]
+  expect run_to_end(text).timelines.map(each => each.placed) == [0, placed]
   expect traced(text, "a#2: storefront").size == 1
   expect traced(text, "260ms  a#2: due, but the storefront is down").size == Int(placed > 260)
 }
@@ -60,7 +41,7 @@ test "a crash neither loses nor hastens a retry" {
 // A run's patience is 6,000 units of 50ms.
 test "with no `stop`, the time to give up counts from the latest retry or `at` line" {
   (ending, from) = each(("", 3_600_160), ("at 2h restart depot", 7_200_000))
-  run = finished("retry 1 1h\n{doomed}{ending}")
+  run = run_to_end("retry 1 1h\n{doomed}{ending}")
   expect run.cluster.checkouts[1].receipt == :aborted and run.stop_time == from + 300_000
 }
 
@@ -72,7 +53,7 @@ test "a retry doesn't put off a `stop`" {
 test "a service that missed the abort releases its hold when it's asked about the retry" {
   missed = "at 155ms cut depot coordinator-1\nat 165ms mend depot coordinator-1\n"
   text = "retry 1 20ms\n{doomed}{missed}at 165ms restart promotion"
-  run = finished(text)
+  run = run_to_end(text)
   expect run.timelines[0].hold_ended[0] == 200 and run.timelines[1].hold_began[0] == 200
   expect run.cluster.checkouts[1].receipt == :committed
 
@@ -118,7 +99,7 @@ test "a late sold out stops every attempt that hasn't been placed, and none that
   var cases = Set<Text>()
   for seed in 0..200 {
     text = "seed {seed}\nlate 20%\nretry 3 300ms\n{shop}at 0ms order a: 2 milk, courier ana"
-    var run = Simulation.new(parser.parse(text)), attempts: Size? = none
+    var run = start(text), attempts: Size? = none
     while run.step() is some(step) {
       :arrived(parcel, :delivered) = step else continue
       if parcel.envelope.body is not :sold_out or attempts is not none { continue }
@@ -149,7 +130,7 @@ test "a retry that has been called off doesn't put the stop time off" {
     """
   var called_off = 0
   for seed in 0..30 {
-    var run = Simulation.new(parser.parse("seed {seed}\n{rest}")), has_waited = false
+    var run = start("seed {seed}\n{rest}"), has_waited = false
     while run.step() is not none {
       if run.cluster.customers[0].retry_via is not none { has_waited = true }
     }

@@ -3,20 +3,14 @@ import ./basket { Service }
 import ./chains
 import ./drawn { Sketch }
 import ./narration
-import ./parser
 import ./paxos
+import ./runs { coordinators, run_to_end, start, waiters }
 
 const shop = "item milk 2\ncourier ana 1\ncoupon SAVE5 1\n"
 const alice = "at 0ms order alice: 2 milk, courier ana, coupon SAVE5\n"
 
-fn finished(text: Str) -> Simulation {
-  var run = Simulation.new(parser.parse(text))
-  while run.step() is not none {}
-  run
-}
-
 fn fates(text: Str) -> List<Fate> {
-  var run = Simulation.new(parser.parse(text)), seen = List<Fate>()
+  var run = start(text), seen = List<Fate>()
   while run.step() is some(step) {
     if step is :arrived(_, fate) { seen.push(fate) }
   }
@@ -25,7 +19,7 @@ fn fates(text: Str) -> List<Fate> {
 }
 
 test "with no failures, an order is decided after four message delays, and needs no new ballot" {
-  run = finished(shop + alice)
+  run = run_to_end(shop + alice)
   expect run.timelines[0] == Timeline {
     placed: 0,
     decided: (40, :coordinator(0)),
@@ -42,14 +36,14 @@ test "with no failures, an order is decided after four message delays, and needs
 
 test "a network that repeats everything sells the goods once" {
   expect fates("duplicates 100%\n{shop}{alice}").size > 2 * 26
-  run = finished("duplicates 100%\n{shop}{alice}")
+  run = run_to_end("duplicates 100%\n{shop}{alice}")
   expect run.cluster.checkouts[0].receipt == :committed
   expect run.cluster.services[0].free["milk"] == 0
 }
 
 test "a network that loses everything is given up on" {
   expect fates("loss 100%\n{shop}{alice}").all(fate => fate is :lost)
-  expect finished("loss 100%\n{shop}{alice}").cluster.checkouts[0].outcome is none
+  expect run_to_end("loss 100%\n{shop}{alice}").cluster.checkouts[0].outcome is none
 }
 
 // The times and fates of 2,000 orders' messages, which go to a dead coordinator at 0ms.
@@ -57,7 +51,7 @@ test "a network that loses everything is given up on" {
 fn placements(weather: Str) -> List<(Int, Fate)> {
   var text = "delay 10ms 20ms\n{weather}\nat 0ms crash coordinator-1\n"
   for id in 0..2000 { text.add("at 0ms order o{id}: 1 milk, courier ana\n") }
-  var run = Simulation.new(parser.parse("{text}at 0ms crash storefront"))
+  var run = start("{text}at 0ms crash storefront")
   var seen = List<(Int, Fate)>()
   while run.step() is some(step) {
     if step is :arrived(_, fate) { seen.push((run.now, fate)) }
@@ -77,16 +71,16 @@ test "messages are delayed, lost, repeated and late as often as the scenario say
 }
 
 test "a run includes its stop time, and nothing later" {
-  expect finished("stop 39ms\n{shop}{alice}").timelines[0].decided is none
-  expect finished("stop 40ms\n{shop}{alice}").timelines[0].decided is not none
+  expect run_to_end("stop 39ms\n{shop}{alice}").timelines[0].decided is none
+  expect run_to_end("stop 40ms\n{shop}{alice}").timelines[0].decided is not none
 }
 
 test "an order finishes in bad weather, and its seed repeats the run" (seed: u32) {
   text = "seed {seed}\ndelay 1ms 30ms\nloss 30%\nlate 20%\nduplicates 20%\n{shop}{alice}"
-  run = finished(text)
+  run = run_to_end(text)
   expect run.cluster.checkouts[0].receipt is not none
   expect run.cluster.services.all(service => service.records[0] is not :holding(_))
-  expect finished(text).timelines == run.timelines
+  expect run_to_end(text).timelines == run.timelines
 }
 
 fn Simulation.chosen(self) -> List<paxos.Vote?> {
@@ -97,14 +91,14 @@ fn Simulation.is_all_free(self) -> Bool { @cluster.services.all(each => each.fre
 
 test "whenever the coordinator dies for good, the order commits, and soon" {
   at = each(0..60)
-  run = finished("{shop}{alice}at {at}ms crash coordinator-1")
+  run = run_to_end("{shop}{alice}at {at}ms crash coordinator-1")
   expect run.cluster.checkouts[0].receipt == :committed
   expect run.timelines[0].hold_ended.all(ended => ended is some(time) and time <= 500)
 }
 
 test "a replacement settles a dead service's vote as no, and the other holds are released" {
   silent = each(Service.all)
-  run = finished("{shop}{alice}at 0ms crash {silent.name}\nat 15ms crash coordinator-1")
+  run = run_to_end("{shop}{alice}at 0ms crash {silent.name}\nat 15ms crash coordinator-1")
   expect run.timelines[0].decided == (270, :coordinator(1))
   expect run.chosen()[Int(silent)] == :no and run.chosen().count(vote => vote == :yes) == 2
   expect run.is_all_free()
@@ -112,13 +106,13 @@ test "a replacement settles a dead service's vote as no, and the other holds are
 
 test "a yes that reached no acceptor is settled as no, and its goods are released" {
   cuts = [1, 2, 3].map(id => "at 0ms cut acceptor-{id} depot\n").join("")
-  run = finished(shop + alice + cuts)
+  run = run_to_end(shop + alice + cuts)
   expect run.cluster.checkouts[0].votes[0].own_vote == :yes and run.chosen()[0] == :no
   expect run.is_all_free()
 }
 
 test "a service that was down for the outcome ends its hold when it restarts" {
-  run = finished(
+  run = run_to_end(
     "{shop}{alice}at 25ms crash depot\nat 45ms crash coordinator-1\nat 1h restart depot"
   )
   expect run.cluster.services[0].records[0] is :sold(_)
@@ -128,22 +122,22 @@ test "a service that was down for the outcome ends its hold when it restarts" {
 test "the services finish an order without the storefront, among many dead coordinators" {
   var crashes = "at 15ms crash storefront\n"
   for id in 1..40 { crashes.add("at 15ms crash coordinator-{id}\n") }
-  run = finished("coordinators 40\n{shop}{alice}{crashes}")
+  run = run_to_end("coordinators 40\n{shop}{alice}{crashes}")
   expect run.cluster.services.all(service => service.records[0] is :sold(_))
 }
 
 test "with no majority of acceptors, goods stay held until one is back" {
   outage = "{shop}{alice}at 0ms crash acceptor-1\nat 0ms cut acceptor-2 coordinator-1\nat 0ms crash coordinator-2\n"
-  stuck = finished(outage)
+  stuck = run_to_end(outage)
   expect stuck.cluster.checkouts[0].outcome is none
   expect stuck.cluster.services.all(service => service.records[0] is :holding(_))
 
   repair = each("restart acceptor-1", "mend coordinator-1 acceptor-2", "restart coordinator-2")
-  expect finished("{outage}at 1m {repair}").cluster.checkouts[0].receipt == :committed
+  expect run_to_end("{outage}at 1m {repair}").cluster.checkouts[0].receipt == :committed
 }
 
 test "an only coordinator that restarts has forgotten the order, and finishes it when it's asked" {
-  run = finished(
+  run = run_to_end(
     "coordinators 1\n{shop}{alice}at 15ms crash coordinator-1\nat 16ms restart coordinator-1"
   )
   expect run.timelines[0].decided == (270, :coordinator(0))
@@ -151,7 +145,7 @@ test "an only coordinator that restarts has forgotten the order, and finishes it
 }
 
 test "an order waits for the storefront to be up, and restarting a running node does nothing" {
-  run = finished(
+  run = run_to_end(
     "{shop}at 0ms crash storefront\n{alice}at 1s restart storefront\nat 1025ms restart depot"
   )
   expect run.timelines[0].decided == (1040, :coordinator(0))
@@ -162,12 +156,12 @@ test "an order waits for the storefront to be up, and restarting a running node 
 test "orders finish under heavy loss with a bare majority of acceptors" {
   var text = "acceptors 4\ncoordinators 1\nloss 30%\n{shop}at 0ms crash acceptor-1\n"
   for id in 0..30 { text.add("at 0ms order o{id}: 1 milk, courier ana\n") }
-  expect finished(text).cluster.checkouts.all(order => order.receipt is not none)
+  expect run_to_end(text).cluster.checkouts.all(order => order.receipt is not none)
 }
 
 // Every wait runs out here, so the services call on one coordinator after another.
 test "many rival coordinators finish an order, though every message is late" {
-  run = finished("seed {each(0..5)}\ncoordinators 50\nlate 100%\n{shop}{alice}")
+  run = run_to_end("seed {each(0..5)}\ncoordinators 50\nlate 100%\n{shop}{alice}")
   expect run.cluster.checkouts[0].receipt is not none
 }
 
@@ -175,7 +169,7 @@ test "a coordinator finishes among many rivals that can each reach too few accep
   var text = "coordinators 30\nloss 30%\n{shop}at 0ms crash acceptor-1\n"
   for id in 2..=30 { text.add("at 0ms cut coordinator-{id} acceptor-2\n") }
   for id in 0..5 { text.add("at 0ms order o{id}: 1 milk, courier ana\n") }
-  expect finished(text).cluster.checkouts.all(order => order.receipt is not none)
+  expect run_to_end(text).cluster.checkouts.all(order => order.receipt is not none)
 }
 
 // The run lasts over 5,000 units, and a try in each would take over 20,000 messages. At 135ms, the
@@ -184,7 +178,7 @@ test "an order that can never finish backs off, even if a majority answered at f
   at = each(0, 135)
   outage = "at 0ms crash depot\nat {at}ms crash acceptor-1\nat {at}ms crash acceptor-2\n"
   text = "coordinators {each(1, 2)}\n{shop}{alice}{outage}"
-  expect finished(text).cluster.checkouts[0].outcome is none
+  expect run_to_end(text).cluster.checkouts[0].outcome is none
   expect fates(text).size < 7000
 }
 
@@ -214,12 +208,6 @@ fn Outages.follow(edit self, step: Step) -> Node? {
   none
 }
 
-fn Simulation.nodes(self) -> List<Node> {
-  Service.all.map(each => Node.service(each))
-    + [Node.storefront]
-    + List.filled_by(@plan.coordinators, id => Node.coordinator(id))
-}
-
 fn Simulation.live_timers(self, order: Size, node: Node) -> Int {
   number = @hosts.get(node)?.timer(order) else return 0
   timer: Pending = :timer(order, node)
@@ -242,7 +230,7 @@ fn expect_sound_steps(take run: Simulation, stop: Int) {
 
     for order, timeline in run.timelines {
       is_open = timeline.placed is not none and not drawn.is_finished(run, order)
-      for node in run.nodes() {
+      for node in waiters + coordinators(run.plan.coordinators) {
         if outages.down.has(node) {
           if node is :coordinator(id) { expect run.cluster.checkouts[order].stages[id] == :idle }
         } else if is_open and run.cluster.is_waiting(order, node) {
@@ -311,7 +299,7 @@ test "that's also so after a search among the coordinators" (seed: u64, count: S
 
 // When a hold first starts for an order that was finished.
 fn late_hold_time(text: Str) -> Int? {
-  var run = Simulation.new(parser.parse(text)), was_finished = false
+  var run = start(text), was_finished = false
   while run.step() is not none {
     if drawn.is_finished(run, 0) { was_finished = true } else if was_finished { return run.now }
   }
@@ -335,8 +323,8 @@ test "a late hold ends by way of a coordinator that the run had stopped followin
     text.add("at {held_at}ms crash promotion\nat {held_at + seed % 2}ms restart promotion\n")
     text.add("at {held_at + 1}ms crash coordinator-2\n")
     text.add("at {held_at + 1}ms mend coordinator-1 acceptor-1\n")
-    expect_sound_steps(Simulation.new(parser.parse("stop 3s\n{text}")), 3000)
-    expect finished(text).cluster.services[0].records[0] is :released(_)
+    expect_sound_steps(start("stop 3s\n{text}"), 3000)
+    expect run_to_end(text).cluster.services[0].records[0] is :released(_)
   }
 
   expect late_holds >= 5
@@ -356,7 +344,7 @@ test "a coordinator only writes to one that has asked it, or after ten units wit
       asked.add((parcel.from, parcel.envelope.to))
     }
 
-    for node in run.nodes() {
+    for node in waiters + coordinators(run.plan.coordinators) {
       if run.cluster.is_waiting(0, node) {
         _ = working_since.get_or_insert(node, run.now)
       } else {
@@ -380,10 +368,10 @@ test "a coordinator only writes to one that has asked it, or after ten units wit
 }
 
 // The storefront is all that's left to wait, and it can only reach coordinator-1.
-fn behind_one(coordinators: Size) -> Text {
-  var text = "coordinators {coordinators}\n{shop}{alice}"
+fn behind_one(count: Size) -> Text {
+  var text = "coordinators {count}\n{shop}{alice}"
   for service in Service.all { text.add("at 25ms crash {service.name}\n") }
-  for id in 2..=coordinators { text.add("at 0ms cut storefront coordinator-{id}\n") }
+  for id in 2..=count { text.add("at 0ms cut storefront coordinator-{id}\n") }
   for id in 1..=3 { text.add("at 0ms cut coordinator-1 acceptor-{id}\n") }
   text
 }
@@ -391,7 +379,7 @@ fn behind_one(coordinators: Size) -> Text {
 // The depot's vote is missing, and the acceptors die once they've made their promises for it.
 test "a search only replaces a backoff, and never puts off one of a coordinator's fixed waits" {
   outage = "at 0ms crash depot\nat 135ms crash acceptor-1\nat 135ms crash acceptor-2\n"
-  var run = Simulation.new(parser.parse("stop 1m\n{shop}{alice}{outage}")), seen = Set<Bool>()
+  var run = start("stop 1m\n{shop}{alice}{outage}"), seen = Set<Bool>()
   first = Node.coordinator(0)
   while run.step() is some(step) {
     if step is not :timed_out(_, :coordinator(0)) { continue }
@@ -409,8 +397,8 @@ test "a search only replaces a backoff, and never puts off one of a coordinator'
 test "a helper that the storefront gets through to doesn't sit out its pause" {
   outage = "at 35ms crash acceptor-1\nat 35ms crash acceptor-2\n"
   repair = "at 3h restart acceptor-1\nat 3h mend storefront coordinator-7\n"
-  expect finished("stop 2h\n{behind_one(50)}{outage}").cluster.is_helping(0, :coordinator(6))
-  run = finished(behind_one(50) + outage + repair)
+  expect run_to_end("stop 2h\n{behind_one(50)}{outage}").cluster.is_helping(0, :coordinator(6))
+  run = run_to_end(behind_one(50) + outage + repair)
   expect run.cluster.checkouts[0].receipt == :committed
   expect run.timelines[0].decided is some((at, :coordinator(6))) and at < 3 * 3_600_000 + 120_000
 }
@@ -424,14 +412,14 @@ test "with more than ten coordinators, the outcome gets along a chain of them al
     for b in a + 2..=count { text.add("at 0ms cut coordinator-{a} coordinator-{b}\n") }
   }
 
-  run = finished(text)
+  run = run_to_end(text)
   expect run.cluster.checkouts[0].receipt == :committed
   expect run.timelines[0].decided?.1 == :coordinator(count - 1)
 }
 
 test "a coordinator that restarts before its answer comes keeps that, until it crashes again" {
-  start = "{behind_one(2)}"
-  var run = Simulation.new(parser.parse(start))
+  setup = behind_one(2)
+  var run = start(setup)
   while run.step() is some(step) {
     if step is :arrived(Parcel { from: :coordinator(0), envelope, .. }, :delivered)
         and envelope.body is :ask {
@@ -440,9 +428,9 @@ test "a coordinator that restarts before its answer comes keeps that, until it c
   }
 
   reboot = "at {run.now}ms crash coordinator-1\nat {run.now}ms restart coordinator-1\n"
-  text = "stop {run.now + 200}ms\n{start}{reboot}at {run.now}ms crash storefront\n"
-  expect finished(text).cluster.checkouts[0].stages[0] == :done(:committed)
-  again = finished("{text}at {run.now + 200}ms crash coordinator-1")
+  text = "stop {run.now + 200}ms\n{setup}{reboot}at {run.now}ms crash storefront\n"
+  expect run_to_end(text).cluster.checkouts[0].stages[0] == :done(:committed)
+  again = run_to_end("{text}at {run.now + 200}ms crash coordinator-1")
   expect again.cluster.checkouts[0].stages[0] == :idle
 }
 
