@@ -1,7 +1,7 @@
 // Runs whole scenarios, and checks the rules in NOTES.md from the messages alone, as someone
 // listening to the network could. It shares none of the nodes' code.
 import ./basket { Outcome, Service }
-import ./drawn
+import ./drawn { Chance, Failure, Purchase, UpToFive, pick }
 import ./generator
 import ./parser
 import ./paxos { Proposal, Vote }
@@ -124,9 +124,11 @@ fn audit(plan: Scenario) {
   }
 }
 
-type Few = Int where 1 <= it <= 5
-
-test "generated scenarios keep every rule" (seed: u64, acceptors: Few, coordinators: Few) {
+test "generated scenarios keep every rule" (
+  seed: u64,
+  acceptors: UpToFive,
+  coordinators: UpToFive,
+) {
   set_time_limit(120s)
   var text = List<u8>()
   shape = generator.Shape { orders: 20, acceptors, coordinators, seed }
@@ -134,14 +136,10 @@ test "generated scenarios keep every rule" (seed: u64, acceptors: Few, coordinat
   audit(parser.parse(each("", "retry 3 20ms\n") + text.utf8_lossy()))
 }
 
-type Chance = Int where 0 <= it <= 30
-data Purchase { at: u8, milk: Few, has_coupon: Bool }
-type Failure = crash(u8) | restart(u8) | cut(u8, u8) | mend(u8, u8)
-
 test "any failures keep every rule, if enough is repaired" (
   seed: u64,
-  acceptors: Few,
-  coordinators: Few,
+  acceptors: UpToFive,
+  coordinators: UpToFive,
   loss: Chance,
   late: Chance,
   purchases: List<Purchase>,
@@ -149,9 +147,7 @@ test "any failures keep every rule, if enough is repaired" (
   vans: drawn.Vans,
 ) {
   set_time_limit(120s)
-  nodes: List<Text> = ["storefront", "depot", "courier", "promotion"]
-    + List.filled_by(coordinators, id => "coordinator-{id + 1}")
-    + List.filled_by(acceptors, id => "acceptor-{id + 1}")
+  nodes = drawn.all_nodes(coordinators, acceptors)
   var text = """
     seed {seed}
     acceptors {acceptors}
@@ -162,29 +158,24 @@ test "any failures keep every rule, if enough is repaired" (
     duplicates 20%
     {each("", "retry 4 2ms")}
     item milk 7
+    item eggs 12
     courier ana 3
     coupon SAVE5 1
     at 0ms order first: 2 milk, courier ana, coupon SAVE5
 
     """
-  for id, purchase in purchases {
-    coupon = if purchase.has_coupon { ", coupon SAVE5" } else { "" }
-    text.add("at {purchase.at}ms order o{id}: {purchase.milk} milk, courier ana{coupon}\n")
-  }
+  text.add(drawn.order_lines(purchases, coordinators))
+  text.add(drawn.failure_lines(failures, nodes))
+  text.add(drawn.restock_lines(vans))
 
-  for (at, failure) in failures {
+  // Every failure that lasts is repaired after a second.
+  for (_, failure) in failures {
     match failure {
-      :crash(a) => text.add("at {at}ms crash {pick(nodes, a)}\nat 1s restart {pick(nodes, a)}\n")
-      :restart(a) => text.add("at {at}ms restart {pick(nodes, a)}\n")
-      :cut(a, b) => {
-        link = "{pick(nodes, a)} {pick(nodes, b)}"
-        text.add("at {at}ms cut {link}\nat 1s mend {link}\n")
-      }
-      :mend(a, b) => text.add("at {at}ms mend {pick(nodes, a)} {pick(nodes, b)}\n")
+      :crash(a) => text.add("at 1s restart {pick(nodes, a)}\n")
+      :cut(a, b) => text.add("at 1s mend {pick(nodes, a)} {pick(nodes, b)}\n")
+      :restart(_) | :reboot(_, _) | :mend(_, _) | :break_off(_, _, _) => {}
     }
   }
-
-  text.add(drawn.restock_lines(vans))
 
   // Then as many nodes die for good as the rules allow.
   for id in 1..coordinators { text.add("at 1001ms crash coordinator-{id}\n") }
@@ -217,8 +208,6 @@ test "orders that wait for restocks keep every rule" (
 
   audit(parser.parse(text + drawn.restock_lines(vans)))
 }
-
-fn pick(nodes: [Text], number: u8) -> Text { nodes[number % nodes.size] }
 
 type Heavy = Int where 20 <= it <= 40
 type Several = Int where 1 <= it <= 7

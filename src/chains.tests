@@ -1,7 +1,7 @@
 // Checks rule 6 in NOTES.md on networks whose links stay cut, so that an outcome often has to go
 // through a long chain of coordinators. Who should hear it is worked out from the links alone.
 import random { Rng }
-import ./drawn
+import ./drawn { UpToFive }
 import ./mail { Node }
 import ./network { Parcel }
 import ./report
@@ -141,8 +141,6 @@ test "with no loss, nobody who's chained to an answer still waits at the default
   (run, layout) = draw_run(each("", "late 50%\nduplicates 20%"), count, seed)
   expect_rule_6(run, layout)
 }
-
-type UpToFive = Int where 1 <= it <= 5
 
 test "with loss, nobody who's chained to an answer waits for good" (seed: u64, count: UpToFive) {
   set_time_limit(120s)

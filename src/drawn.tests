@@ -1,26 +1,73 @@
 // Small scenarios for generated tests, in which a few orders compete for scarce goods while nodes
 // and links fail. Nothing is repaired unless that's drawn too.
+import ./mail { Node }
 import ./parser
+import ./runs { acceptors, coordinators, waiters }
 import ./scenario { Scenario }
 import ./simulation { Simulation }
 
-type Few = Int where 1 <= it <= 3
-type Chance = Int where 0 <= it <= 30
+type UpToThree = Int where 1 <= it <= 3
+pub type UpToFive = Int where 1 <= it <= 5
+pub type Chance = Int where 0 <= it <= 30
 
-data Purchase { at: u8, via: u8, milk: Few, has_eggs: Bool, has_coupon: Bool }
+pub fn all_nodes(coordinator_count: Size, acceptor_count: Size) -> List<Node> {
+  coordinators(coordinator_count) + waiters + acceptors(acceptor_count)
+}
+
+// The name of the node that a drawn number stands for.
+pub fn pick(nodes: [Node], number: u8) -> Text { nodes[number % nodes.size].label() }
+
+pub data Purchase { at: u8, via: u8, milk: UpToFive, has_eggs: Bool, has_coupon: Bool }
 type Purchases = List<Purchase> where 1 <= it.size <= 4
 
+// The lines that order milk, eggs, the courier ana and the coupon SAVE5.
+pub fn order_lines(purchases: [Purchase], coordinator_count: Size) -> Text {
+  var text = ""
+  for order, purchase in purchases {
+    first = pick(coordinators(coordinator_count), purchase.via)
+    eggs = if purchase.has_eggs { ", 6 eggs" } else { "" }
+    coupon = if purchase.has_coupon { ", coupon SAVE5" } else { "" }
+    basket = "{purchase.milk} milk{eggs}, courier ana{coupon}"
+    text.add("at {purchase.at}ms order o{order} via {first}: {basket}\n")
+  }
+
+  text
+}
+
 // Each number picks a node.
-type Failure =
+pub type Failure =
   | crash(u8)
   | restart(u8)
   | reboot(u8, after: u8)
   | cut(u8, u8)
+  | mend(u8, u8)
   | break_off(u8, u8, for_ms: u8)
 
 type Failures = List<(u8, Failure)> where it.size <= 12
 
-pub data Van { at: u8, name: u8, count: Few }
+pub fn failure_lines(failures: [(u8, Failure)], nodes: [Node]) -> Text {
+  var text = ""
+  for (at, failure) in failures {
+    match failure {
+      :crash(a) => text.add("at {at}ms crash {pick(nodes, a)}\n")
+      :restart(a) => text.add("at {at}ms restart {pick(nodes, a)}\n")
+      :reboot(a, after) => {
+        text.add("at {at}ms crash {pick(nodes, a)}\n")
+        text.add("at {Int(at) + after}ms restart {pick(nodes, a)}\n")
+      }
+      :cut(a, b) => text.add("at {at}ms cut {pick(nodes, a)} {pick(nodes, b)}\n")
+      :mend(a, b) => text.add("at {at}ms mend {pick(nodes, a)} {pick(nodes, b)}\n")
+      :break_off(a, b, for_ms) => {
+        text.add("at {at}ms cut {pick(nodes, a)} {pick(nodes, b)}\n")
+        text.add("at {Int(at) + for_ms}ms mend {pick(nodes, b)} {pick(nodes, a)}\n")
+      }
+    }
+  }
+
+  text
+}
+
+pub data Van { at: u8, name: u8, count: UpToThree }
 pub type Vans = List<Van> where it.size <= 4
 
 // The lines that restock milk, the courier ana and the coupon SAVE5.
@@ -31,8 +78,8 @@ pub fn restock_lines(vans: Vans) -> Text {
 
 pub data Sketch {
   seed: u64,
-  acceptors: Few,
-  coordinators: Few,
+  acceptors: UpToThree,
+  coordinators: UpToThree,
   loss: Chance,
   purchases: Purchases,
   failures: Failures,
@@ -56,38 +103,12 @@ pub fn Sketch.plan(self, settings: Str, ending: Str = "") -> Scenario {
     coupon SAVE5 2
 
     """
-  for id, purchase in @purchases {
-    first = "coordinator-{purchase.via % @coordinators + 1}"
-    eggs = if purchase.has_eggs { ", 6 eggs" } else { "" }
-    coupon = if purchase.has_coupon { ", coupon SAVE5" } else { "" }
-    basket = "{purchase.milk} milk{eggs}, courier ana{coupon}"
-    text.add("at {purchase.at}ms order o{id} via {first}: {basket}\n")
-  }
-
-  for (at, failure) in @failures {
-    text.add(match failure {
-      :crash(a) => "at {at}ms crash {@node(a)}\n"
-      :restart(a) => "at {at}ms restart {@node(a)}\n"
-      :reboot(a, after) => "at {at}ms crash {@node(a)}\nat {Int(at) + after}ms restart {@node(a)}\n"
-      :cut(a, b) => "at {at}ms cut {@node(a)} {@node(b)}\n"
-      :break_off(a, b, for_ms) =>
-        "at {at}ms cut {@node(a)} {@node(b)}\nat {Int(at) + for_ms}ms mend {@node(b)} {@node(a)}\n"
-    })
-  }
-
+  text.add(order_lines(@purchases, @coordinators))
+  text.add(failure_lines(@failures, @nodes()))
   parser.parse(text + restock_lines(@vans) + ending)
 }
 
-pub fn Sketch.nodes(self) -> List<Text> {
-  List.filled_by(@coordinators, id => "coordinator-{id + 1}")
-    + ["storefront", "depot", "courier", "promotion"]
-    + List.filled_by(@acceptors, id => "acceptor-{id + 1}")
-}
-
-fn Sketch.node(self, number: u8) -> Text {
-  nodes = @nodes()
-  nodes[number % nodes.size]
-}
+pub fn Sketch.nodes(self) -> List<Node> { all_nodes(@coordinators, @acceptors) }
 
 // Whether the attempt is finished, worked out apart from the code under test.
 pub fn is_finished(run: Simulation, attempt: Size) -> Bool {

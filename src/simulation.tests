@@ -280,8 +280,8 @@ fn Entry.attempt(self) -> Size? {
 
 // The links that leave a node waiting for an outcome which the others can hear.
 fn isolation(sketch: Sketch, node: Str, at: u8) -> Text {
-  others = sketch.nodes().filter(each => each.contains("-"))
-  others.map(other => "at {at}ms cut {node} {other}\n").join("")
+  others = sketch.nodes().filter(each => each is :coordinator(_) | :acceptor(_))
+  others.map(other => "at {at}ms cut {node} {other.label()}\n").join("")
 }
 
 test "nothing is done about a finished attempt but to answer its mail" (sketch: Sketch, at: u8) {
@@ -458,7 +458,7 @@ test "whoever is still running hears the outcome, whoever else is dead" (sketch:
   var ending = "at 1s restart coordinator-{last % sketch.coordinators + 1}\n"
   for id in 0..=sketch.acceptors / 2 { ending.add("at 1s restart acceptor-{id + 1}\n") }
   for a in sketch.nodes() {
-    for b in sketch.nodes() { ending.add("at 1s mend {a} {b}\n") }
+    for b in sketch.nodes() { ending.add("at 1s mend {a.label()} {b.label()}\n") }
   }
 
   var run = Simulation.new(sketch.plan(each("", "retry 2 10ms"), ending)), outages = Outages {}
