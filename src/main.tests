@@ -1,6 +1,6 @@
 // These tests run the real main on a simulated machine.
 import server/scenarios { CommandResult, run_command }
-import ./chains { all_twenty }
+import ./layouts { all_twenty }
 
 const shop = "item milk 3\nitem eggs 6\ncourier ana 2\ncoupon SAVE5 1\n"
 const alice = "at 0ms order alice: 2 milk, 6 eggs, courier ana, coupon SAVE5\n"
@@ -1225,10 +1225,10 @@ test "a hold that starts after its order has finished is released" with scenario
 }
 
 test "the storefront hears along a chain of 20 that branches" with scenarios {
-  network = chains.branching([[12], all_twenty, all_twenty, [1]])
+  layout = layouts.branching([[12], all_twenty, all_twenty, [1]])
   expected = "order a: committed at 40ms by coordinator-20\n{milk_sold_at_50ms}"
   with_tool(() => {
-    expect run_command("run", input: "seed 9\n{network.scenario(first: 20)}")
+    expect run_command("run", input: "seed 9\n{layout.scenario(first: 20)}")
       == CommandResult { stdout: expected }
   })
 }

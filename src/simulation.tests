@@ -1,7 +1,7 @@
 import ./agenda { Entry }
 import ./basket { Service }
-import ./chains
 import ./drawn { Sketch }
+import ./layouts { Layout, behind_one, draw_run, line_behind_one }
 import ./narration
 import ./paxos
 import ./runs { coordinators, run_to_end, start, waiters }
@@ -250,7 +250,7 @@ test "a dead node hears and does nothing, and one that waits on an open order ha
 type Several = Int where 2 <= it <= 4
 
 test "that's also so while the coordinators ask each other" (seed: u64, count: Several) {
-  (run, _) = chains.draw_run("loss 10%\nlate 5%\nduplicates 10%\nstop 30s", count, seed)
+  (run, _) = draw_run("loss 10%\nlate 5%\nduplicates 10%\nstop 30s", count, seed)
   expect_sound_steps(run, 30_000)
 }
 
@@ -294,7 +294,7 @@ test "nothing is done about a finished attempt but to answer its mail" (sketch: 
 
 test "that's also so after a search among the coordinators" (seed: u64, count: Several) {
   set_time_limit(120s)
-  expect_finished_attempts_to_rest(chains.draw_run("late 20%\nstop 6m", count, seed).0)
+  expect_finished_attempts_to_rest(draw_run("late 20%\nstop 6m", count, seed).0)
 }
 
 // When a hold first starts for an order that was finished.
@@ -335,7 +335,7 @@ test "a coordinator only writes to one that has asked it, or after ten units wit
   seed: u64,
   count: Several,
 ) {
-  var run = chains.draw_run("late 5%\nduplicates 10%\nstop 6m", count, seed).0
+  var run = draw_run("late 5%\nduplicates 10%\nstop 6m", count, seed).0
   var working_since = Map<Node, Int>(), asked = Set<(Node, Node)>()
   loop {
     first_new = run.agenda.next_number
@@ -367,13 +367,10 @@ test "a coordinator only writes to one that has asked it, or after ten units wit
   }
 }
 
-// The storefront is all that's left to wait, and it can only reach coordinator-1.
-fn behind_one(count: Size) -> Text {
-  var text = "coordinators {count}\n{shop}{alice}"
-  for service in Service.all { text.add("at 25ms crash {service.name}\n") }
-  for id in 2..=count { text.add("at 0ms cut storefront coordinator-{id}\n") }
-  for id in 1..=3 { text.add("at 0ms cut coordinator-1 acceptor-{id}\n") }
-  text
+// The services die once they've voted, so the storefront is all that's left to wait.
+fn lone_storefront(layout: Layout) -> Text {
+  crashes = Service.all.map(service => "at 25ms crash {service.name}\n").join("")
+  "coordinators {layout.coordinator_count}\n{shop}{alice}{crashes}{layout.cut_lines(0)}"
 }
 
 // The depot's vote is missing, and the acceptors die once they've made their promises for it.
@@ -395,10 +392,10 @@ test "a search only replaces a backoff, and never puts off one of a coordinator'
 
 // A helper's pause is longer than the whole time from the repair to the default stop.
 test "a helper that the storefront gets through to doesn't sit out its pause" {
-  outage = "at 35ms crash acceptor-1\nat 35ms crash acceptor-2\n"
+  outage = "{lone_storefront(behind_one(50))}at 35ms crash acceptor-1\nat 35ms crash acceptor-2\n"
   repair = "at 3h restart acceptor-1\nat 3h mend storefront coordinator-7\n"
-  expect run_to_end("stop 2h\n{behind_one(50)}{outage}").cluster.is_helping(0, :coordinator(6))
-  run = run_to_end(behind_one(50) + outage + repair)
+  expect run_to_end("stop 2h\n{outage}").cluster.is_helping(0, :coordinator(6))
+  run = run_to_end(outage + repair)
   expect run.cluster.checkouts[0].receipt == :committed
   expect run.timelines[0].decided is some((at, :coordinator(6))) and at < 3 * 3_600_000 + 120_000
 }
@@ -406,19 +403,13 @@ test "a helper that the storefront gets through to doesn't sit out its pause" {
 // README.md says about 32 times the square of the coordinators, in units. This allows 40 times.
 test "with more than ten coordinators, the outcome gets along a chain of them all" {
   count = each(11, 40)
-  var text = "stop {40 * count * count * 50}ms\n{behind_one(count)}"
-  for a in 1..count {
-    for id in 1..=2 { text.add("at 0ms cut coordinator-{a} acceptor-{id}\n") }
-    for b in a + 2..=count { text.add("at 0ms cut coordinator-{a} coordinator-{b}\n") }
-  }
-
-  run = run_to_end(text)
+  run = run_to_end("stop {40 * count * count * 50}ms\n{lone_storefront(line_behind_one(count))}")
   expect run.cluster.checkouts[0].receipt == :committed
   expect run.timelines[0].decided?.1 == :coordinator(count - 1)
 }
 
 test "a coordinator that restarts before its answer comes keeps that, until it crashes again" {
-  setup = behind_one(2)
+  setup = lone_storefront(behind_one(2))
   var run = start(setup)
   while run.step() is some(step) {
     if step is :arrived(Parcel { from: :coordinator(0), envelope, .. }, :delivered)
