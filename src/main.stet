@@ -69,7 +69,7 @@ fn complain(exit_code: u8, message: Str) -> u8 {
   io.report(exit_code, "checkout: {system.unquoted_line(message)}")
 }
 
-fn main() -> u8 {
+pub fn main() -> u8 {
   command = cli.read<Command>("checkout") catch e { return cli.report(e) }
   match command {
     :run(file, options) => run_scenario(file, options)

@@ -1,13 +1,10 @@
 // These tests run the real main on a simulated machine.
-import server/scenarios { CommandResult, run_command }
+import server/scenarios { CommandResult }
+import ./commands { expect_report, run_tool }
 import ./layouts { all_twenty }
 
 const shop = "item milk 3\nitem eggs 6\ncourier ana 2\ncoupon SAVE5 1\n"
 const alice = "at 0ms order alice: 2 milk, 6 eggs, courier ana, coupon SAVE5\n"
-
-fn with_tool(scene: fn()) {
-  scenarios.run(main, autostart: false, files: [("shop", "{shop}{alice}")], scene)
-}
 
 test "every vote, outcome and released hold is printed" with scenarios {
   later =
@@ -37,9 +34,7 @@ test "every vote, outcome and released hold is printed" with scenarios {
     2 committed, 1 aborted, 0 undecided, 0 holds still open
 
     """
-  with_tool(() => {
-    expect run_command("run", input: "{shop}{alice}{later}") == CommandResult { stdout: expected }
-  })
+  expect_report("{shop}{alice}{later}", expected)
 }
 
 test "a run that stops early shows what's still held, and exits with 1" with scenarios {
@@ -58,10 +53,7 @@ test "a run that stops early shows what's still held, and exits with 1" with sce
     0 committed, 0 aborted, 1 undecided, 3 holds still open
 
     """
-  with_tool(() => {
-    expect run_command("run", input: "stop 30ms\n{shop}{alice}")
-      == CommandResult { exit_code: 1, stdout: expected }
-  })
+  expect_report("stop 30ms\n{shop}{alice}", expected, exit_code: 1)
 }
 
 test "each way for an order to be unfinished is named" with scenarios {
@@ -71,10 +63,8 @@ test "each way for an order to be unfinished is named" with scenarios {
     ("stop 30ms\n{alice}", "undecided, but it can only abort"),
     ("stop 40ms\n{alice}", "aborted at 40ms by coordinator-1, but the storefront hasn't heard"),
   )
-  with_tool(() => {
-    result = run_command("run", input: scenario)
-    expect result.exit_code == 1 and result.stdout.starts_with("order alice: {heading}\n")
-  })
+  result = run_tool("run", scenario)
+  expect result.exit_code == 1 and result.stdout.starts_with("order alice: {heading}\n")
 }
 
 test "an order that's due while the storefront is down isn't placed yet" with scenarios {
@@ -86,39 +76,30 @@ test "an order that's due while the storefront is down isn't placed yet" with sc
     order alice: not placed yet
 
     """
-  with_tool(() => {
-    result = run_command("run --trace", input: input)
-    expect result.exit_code == 1 and result.stdout.starts_with(expected)
-  })
+  result = run_tool("run --trace", input)
+  expect result.exit_code == 1 and result.stdout.starts_with(expected)
 }
 
 test "the depot says what it's short of" with scenarios {
-  with_tool(() => {
-    result = run_command("run", input: "{shop}at 0ms order bob: 1 milk, 7 eggs, courier ana")
-    expect result.stdout.contains(
-      "voted no   chosen no   held nothing: wanted 7 eggs, with 6 free\n"
-    )
-  })
+  result = run_tool("run", "{shop}at 0ms order bob: 1 milk, 7 eggs, courier ana")
+  expect result.stdout.contains("voted no   chosen no   held nothing: wanted 7 eggs, with 6 free\n")
 }
 
 test "--seed replaces the scenario's seed" with scenarios {
   rest = "delay 1ms 1s\n{shop}{alice}"
-  with_tool(() => {
-    replaced = run_command("run --seed 5", input: "seed 4\n{rest}")
-    expect replaced == run_command("run", input: "seed 5\n{rest}")
-    expect replaced != run_command("run", input: "seed 4\n{rest}")
-  })
+  replaced = run_tool("run --seed 5", "seed 4\n{rest}")
+  expect replaced == run_tool("run", "seed 5\n{rest}")
+  expect replaced != run_tool("run", "seed 4\n{rest}")
 }
 
 test "a file is read, and bad input exits with 2" with scenarios {
-  with_tool(() => {
-    expect run_command("run shop").stdout.starts_with("order alice: committed")
-    expect run_command("run x")
-      == CommandResult { exit_code: 2, stderr: "checkout: \"x\": no such file or folder\n" }
-    expect run_command("run", input: "\nloss")
-      == CommandResult { exit_code: 2, stderr: "checkout: line 2: expected `loss PERCENT`\n" }
-    expect run_command("walk").exit_code == 2
-  })
+  expect run_tool("run shop", files: [("shop", "{shop}{alice}")]).stdout
+    .starts_with("order alice: committed")
+  expect run_tool("run x")
+    == CommandResult { exit_code: 2, stderr: "checkout: \"x\": no such file or folder\n" }
+  expect run_tool("run", "\nloss")
+    == CommandResult { exit_code: 2, stderr: "checkout: line 2: expected `loss PERCENT`\n" }
+  expect run_tool("walk").exit_code == 2
 }
 
 test "--trace tells of a takeover step by step, and then prints the same report" with scenarios {
@@ -165,12 +146,9 @@ test "--trace tells of a takeover step by step, and then prints the same report"
       1000ms  the link between coordinator-1 and promotion is mended
       1000ms  coordinator-1 restarts
     """
-  with_tool(() => {
-    plain = run_command("run", input: input).stdout
-    expect plain.contains("  promotion  did not vote  chosen no via coordinator-2  held nothing\n")
-    expect run_command("run --trace", input: input)
-      == CommandResult { stdout: "{steps}\n\n{plain}" }
-  })
+  plain = run_tool("run", input).stdout
+  expect plain.contains("  promotion  did not vote  chosen no via coordinator-2  held nothing\n")
+  expect run_tool("run --trace", input) == CommandResult { stdout: "{steps}\n\n{plain}" }
 }
 
 // The depot's own ballot has one acceptor until 300ms, when it gets a second.
@@ -200,9 +178,7 @@ test "via names the coordinator that got a vote chosen" with scenarios {
     1 committed, 0 aborted, 0 undecided, 0 holds still open
 
     """
-  with_tool(() => {
-    expect run_command("run", input: input) == CommandResult { exit_code: 1, stdout: expected }
-  })
+  expect_report(input, expected, exit_code: 1)
 }
 
 test "via stays when the service's own ballot gets a majority later" with scenarios {
@@ -220,9 +196,7 @@ test "via stays when the service's own ballot gets a majority later" with scenar
     1 committed, 0 aborted, 0 undecided, 0 holds still open
 
     """
-  with_tool(() => {
-    expect run_command("run", input: input) == CommandResult { stdout: expected }
-  })
+  expect_report(input, expected)
 }
 
 test "via stays for a no too" with scenarios {
@@ -240,9 +214,7 @@ test "via stays for a no too" with scenarios {
     0 committed, 1 aborted, 0 undecided, 0 holds still open
 
     """
-  with_tool(() => {
-    expect run_command("run", input: input) == CommandResult { stdout: expected }
-  })
+  expect_report(input, expected)
 }
 
 test "via stays when another coordinator's earlier ballot gets a majority later" with scenarios {
@@ -270,9 +242,7 @@ test "via stays when another coordinator's earlier ballot gets a majority later"
     0 committed, 1 aborted, 0 undecided, 0 holds still open
 
     """
-  with_tool(() => {
-    expect run_command("run", input: input) == CommandResult { stdout: expected }
-  })
+  expect_report(input, expected)
 }
 
 test "there's no via if the service's own ballot was first, though nobody heard of that"
@@ -297,9 +267,7 @@ test "there's no via if the service's own ballot was first, though nobody heard 
     1 committed, 0 aborted, 0 undecided, 0 holds still open
 
     """
-  with_tool(() => {
-    expect run_command("run", input: input) == CommandResult { stdout: expected }
-  })
+  expect_report(input, expected)
 }
 
 test "a hold ends by way of a coordinator that can't reach the acceptors" with scenarios {
@@ -311,13 +279,11 @@ test "a hold ends by way of a coordinator that can't reach the acceptors" with s
     at 15ms cut coordinator-1 acceptor-2
     at 15ms cut depot coordinator-2
     """
-  with_tool(() => {
-    result = run_command("run", input: input)
-    lines = result.stdout.lines()
-    expect lines[0] == "order a: committed at 270ms by coordinator-2"
-    expect lines[1].starts_with("  depot      voted yes  chosen yes  sold 1 milk at ")
-    expect result.exit_code == 0
-  })
+  result = run_tool("run", input)
+  lines = result.stdout.lines()
+  expect lines[0] == "order a: committed at 270ms by coordinator-2"
+  expect lines[1].starts_with("  depot      voted yes  chosen yes  sold 1 milk at ")
+  expect result.exit_code == 0
 }
 
 const milk_sold_at_50ms = """
@@ -360,9 +326,7 @@ test "the storefront hears through another coordinator, and the first decision i
       """,
   )
   expected = "order a: committed at 40ms by coordinator-1\n{milk_sold_at_50ms}"
-  with_tool(() => {
-    expect run_command("run", input: input) == CommandResult { stdout: expected }
-  })
+  expect_report(input, expected)
 }
 
 test "an abort is passed along a chain of coordinators" with scenarios {
@@ -387,32 +351,24 @@ test "an abort is passed along a chain of coordinators" with scenarios {
     0 committed, 1 aborted, 0 undecided, 0 holds still open
 
     """
-  with_tool(() => {
-    expect run_command("run", input: input) == CommandResult { stdout: expected }
-  })
+  expect_report(input, expected)
 }
 
 test "with no chain of coordinators, the storefront goes on waiting" with scenarios {
   input = "{out_of_touch}{second_is_cut_off}at 15ms cut coordinator-1 coordinator-2"
   heading = "order a: committed at 40ms by coordinator-1, but the storefront hasn't heard"
-  with_tool(() => {
-    expect run_command("run", input: input)
-      == CommandResult { exit_code: 1, stdout: "{heading}\n{milk_sold_at_50ms}" }
-  })
+  expect_report(input, "{heading}\n{milk_sold_at_50ms}", exit_code: 1)
 }
 
 test "--trace shows what the coordinators send each other, and what a cut stops" with scenarios {
   input = "{out_of_touch}{second_is_cut_off}at 0ms cut coordinator-1 coordinator-2\n"
   question = "a: coordinator-2 -> coordinator-1: what is the outcome?"
-  with_tool(() => {
-    trace =
-      run_command("run --trace", input: "{input}at 1m mend coordinator-1 coordinator-2").stdout
-    steps = trace.lines().filter_map(line => line.cut_text("ms  ").1)
-    passed_on = steps.filter(step => step.count("coordinator-") == 2 and step.starts_with("a: "))
-    expect passed_on[0] == "{question} (lost: the link is cut)"
-    expect passed_on.last_items(2) == [question, "a: coordinator-1 -> coordinator-2: committed"]
-    expect steps.last() == "a: coordinator-2 -> storefront: committed"
-  })
+  trace = run_tool("run --trace", "{input}at 1m mend coordinator-1 coordinator-2").stdout
+  steps = trace.lines().filter_map(line => line.cut_text("ms  ").1)
+  passed_on = steps.filter(step => step.count("coordinator-") == 2 and step.starts_with("a: "))
+  expect passed_on[0] == "{question} (lost: the link is cut)"
+  expect passed_on.last_items(2) == [question, "a: coordinator-1 -> coordinator-2: committed"]
+  expect steps.last() == "a: coordinator-2 -> storefront: committed"
 }
 
 test "coordinators that all lack a majority don't make an outcome up" with scenarios {
@@ -437,9 +393,7 @@ test "coordinators that all lack a majority don't make an outcome up" with scena
     0 committed, 0 aborted, 1 undecided, 2 holds still open
 
     """
-  with_tool(() => {
-    expect run_command("run", input: input) == CommandResult { exit_code: 1, stdout: expected }
-  })
+  expect_report(input, expected, exit_code: 1)
 }
 
 test "coordinators send each other nothing about an order that's decided soon" with scenarios {
@@ -465,38 +419,32 @@ test "coordinators send each other nothing about an order that's decided soon" w
     order a: committed at 40ms by coordinator-1
     {milk_sold_at_50ms}
     """
-  with_tool(() => {
-    expect run_command("run --trace", input: input) == CommandResult { stdout: expected }
-  })
+  expect run_tool("run --trace", input) == CommandResult { stdout: expected }
 }
 
 test "a generated scenario runs to the end, and depends only on its options" with scenarios {
   options = each("", "--orders 0", "--acceptors 1 --coordinators 1", "--acceptors 4 --orders 40")
-  with_tool(() => {
-    generated = run_command("generate {options}")
-    expect generated == run_command("generate {options}")
-    expect generated != run_command("generate {options} --seed 2")
-    result = run_command("run", input: generated.stdout)
-    expect result.exit_code == 0 and result.stdout.ends_with(" 0 undecided, 0 holds still open\n")
-    expect run_command("generate --acceptors 0").exit_code == 2
-  })
+  generated = run_tool("generate {options}")
+  expect generated == run_tool("generate {options}")
+  expect generated != run_tool("generate {options} --seed 2")
+  result = run_tool("run", generated.stdout)
+  expect result.exit_code == 0 and result.stdout.ends_with(" 0 undecided, 0 holds still open\n")
+  expect run_tool("generate --acceptors 0").exit_code == 2
 }
 
 const takeover: Str = embed "../examples/takeover.txt"
 const outage: Str = embed "../examples/outage.txt"
 
 test "the examples end as their comments say" with scenarios {
-  with_tool(() => {
-    report = run_command("run", input: takeover).stdout
-    expect report.lines().filter(line => line.starts_with("order ")) == [
-      "order alice: committed at 270ms by coordinator-2",
-      "order bob: aborted at 275ms by coordinator-2",
-      "order carol: committed at 1040ms by coordinator-2",
-    ]
+  report = run_tool("run", takeover).stdout
+  expect report.lines().filter(line => line.starts_with("order ")) == [
+    "order alice: committed at 270ms by coordinator-2",
+    "order bob: aborted at 275ms by coordinator-2",
+    "order carol: committed at 1040ms by coordinator-2",
+  ]
 
-    expect run_command("run", input: "stop 4s\n{outage}").stdout.ends_with(" 2 holds still open\n")
-    expect run_command("run", input: outage).exit_code == 0
-  })
+  expect run_tool("run", "stop 4s\n{outage}").stdout.ends_with(" 2 holds still open\n")
+  expect run_tool("run", outage).exit_code == 0
 }
 
 test "each attempt has a block, and an order counts once, by its last" with scenarios {
@@ -547,9 +495,7 @@ test "each attempt has a block, and an order counts once, by its last" with scen
     1 committed, 1 aborted, 0 undecided, 0 holds still open, 4 retries
 
     """
-  with_tool(() => {
-    expect run_command("run", input: input) == CommandResult { stdout: expected }
-  })
+  expect_report(input, expected)
 }
 
 test "a retry starts at the coordinator that took over" with scenarios {
@@ -582,9 +528,7 @@ test "a retry starts at the coordinator that took over" with scenarios {
     1 committed, 0 aborted, 0 undecided, 0 holds still open, 1 retry
 
     """
-  with_tool(() => {
-    expect run_command("run", input: input) == CommandResult { stdout: expected }
-  })
+  expect_report(input, expected)
 }
 
 test "a retry outlasts the storefront's crashes" with scenarios {
@@ -623,9 +567,7 @@ test "a retry outlasts the storefront's crashes" with scenarios {
     1 committed, 0 aborted, 0 undecided, 0 holds still open, 2 retries
 
     """
-  with_tool(() => {
-    expect run_command("run", input: input) == CommandResult { stdout: expected }
-  })
+  expect_report(input, expected)
 }
 
 test "a retry that isn't due by the stop time is not placed yet" with scenarios {
@@ -660,27 +602,21 @@ test "a retry that isn't due by the stop time is not placed yet" with scenarios 
     1 committed, 0 aborted, 1 undecided, 0 holds still open, 0 retries
 
     """
-  with_tool(() => {
-    expect run_command("run", input: input) == CommandResult { exit_code: 1, stdout: expected }
-  })
+  expect_report(input, expected, exit_code: 1)
 }
 
 test "a retry that's due while the storefront is down isn't placed or counted" with scenarios {
   input = "retry 1 100ms\n{shop}{alice}at 0ms crash depot\nat 200ms crash storefront"
-  with_tool(() => {
-    result = run_command("run", input: input)
-    expect result == run_command("run", input: "stop 259ms\n{input}") and result.exit_code == 1
-    expect result.stdout.contains("\norder alice#2: not placed yet\n")
-    expect result.stdout.ends_with(" 0 aborted, 1 undecided, 0 holds still open, 0 retries\n")
-  })
+  result = run_tool("run", input)
+  expect result == run_tool("run", "stop 259ms\n{input}") and result.exit_code == 1
+  expect result.stdout.contains("\norder alice#2: not placed yet\n")
+  expect result.stdout.ends_with(" 0 aborted, 1 undecided, 0 holds still open, 0 retries\n")
 }
 
 test "too many retries are bad input" with scenarios {
   input = "item milk 1\nretry 11 100ms\ncourier ana 1\nat 0ms order a: 1 milk, courier ana\n"
   stderr = "checkout: line 2: expected a count from 1 to 10, but found `11`\n"
-  with_tool(() => {
-    expect run_command("run", input: input) == CommandResult { exit_code: 2, stderr }
-  })
+  expect run_tool("run", input) == CommandResult { exit_code: 2, stderr }
 }
 
 test "an order is placed again until it commits or is sold out" with scenarios {
@@ -740,9 +676,7 @@ test "an order is placed again until it commits or is sold out" with scenarios {
     1 committed, 3 aborted, 0 undecided, 0 holds still open, 3 retries
 
     """
-  with_tool(() => {
-    expect run_command("run", input: input) == CommandResult { stdout: expected }
-  })
+  expect_report(input, expected)
 }
 
 test "a retry doesn't compete with its own earlier hold" with scenarios {
@@ -778,9 +712,7 @@ test "a retry doesn't compete with its own earlier hold" with scenarios {
     1 committed, 1 aborted, 0 undecided, 0 holds still open, 1 retry
 
     """
-  with_tool(() => {
-    expect run_command("run", input: input) == CommandResult { stdout: expected }
-  })
+  expect_report(input, expected)
 }
 
 test "the retries run out if the storefront can't hear that the goods are sold out" with scenarios {
@@ -814,9 +746,7 @@ test "the retries run out if the storefront can't hear that the goods are sold o
     0 committed, 1 aborted, 0 undecided, 0 holds still open, 2 retries
 
     """
-  with_tool(() => {
-    expect run_command("run", input: input) == CommandResult { stdout: expected }
-  })
+  expect_report(input, expected)
 }
 
 test "an order is refused before a restock, and another commits after it" with scenarios {
@@ -851,9 +781,7 @@ test "an order is refused before a restock, and another commits after it" with s
     2 committed, 1 aborted, 0 undecided, 0 holds still open
 
     """
-  with_tool(() => {
-    expect run_command("run", input: input) == CommandResult { stdout: expected }
-  })
+  expect_report(input, expected)
 }
 
 test "a restock comes before a message that arrives at the same time" with scenarios {
@@ -885,9 +813,7 @@ test "a restock comes before a message that arrives at the same time" with scena
     1 committed, 1 aborted, 0 undecided, 0 holds still open
 
     """
-  with_tool(() => {
-    expect run_command("run", input: input) == CommandResult { stdout: expected }
-  })
+  expect_report(input, expected)
 }
 
 test "a restock leaves holds as they are, and one after the stop time isn't counted"
@@ -914,9 +840,7 @@ test "a restock leaves holds as they are, and one after the stop time isn't coun
     0 committed, 0 aborted, 1 undecided, 2 holds still open
 
     """
-  with_tool(() => {
-    expect run_command("run", input: input) == CommandResult { exit_code: 1, stdout: expected }
-  })
+  expect_report(input, expected, exit_code: 1)
 }
 
 test "a retry commits on a restock, and then the goods are sold out" with scenarios {
@@ -957,9 +881,7 @@ test "a retry commits on a restock, and then the goods are sold out" with scenar
     2 committed, 1 aborted, 0 undecided, 0 holds still open, 1 retry
 
     """
-  with_tool(() => {
-    expect run_command("run", input: input) == CommandResult { stdout: expected }
-  })
+  expect_report(input, expected)
 }
 
 test "a restock with no stock line of its kind, or of nothing, is bad input" with scenarios {
@@ -973,10 +895,7 @@ test "a restock with no stock line of its kind, or of nothing, is bad input" wit
       "line 2: expected a count from 1 to 2^56, but found `0`",
     ),
   )
-  with_tool(() => {
-    expect run_command("run", input: input)
-      == CommandResult { exit_code: 2, stderr: "checkout: {message}\n" }
-  })
+  expect run_tool("run", input) == CommandResult { exit_code: 2, stderr: "checkout: {message}\n" }
 }
 
 test "a service that's down takes its restocks in as it restarts" with scenarios {
@@ -1014,9 +933,7 @@ test "a service that's down takes its restocks in as it restarts" with scenarios
     0 committed, 0 aborted, 0 undecided, 0 holds still open
 
     """
-  with_tool(() => {
-    expect run_command("run --trace", input: input) == CommandResult { stdout: expected }
-  })
+  expect run_tool("run --trace", input) == CommandResult { stdout: expected }
 }
 
 test "a year passes between two orders, with a coordinator cut off from the acceptors"
@@ -1047,9 +964,7 @@ test "a year passes between two orders, with a coordinator cut off from the acce
     2 committed, 0 aborted, 0 undecided, 0 holds still open
 
     """
-  with_tool(() => {
-    expect run_command("run", input: input) == CommandResult { stdout: expected }
-  })
+  expect_report(input, expected)
 }
 
 test "an order finishes without its first coordinator, which is cut off for a year" with scenarios {
@@ -1080,9 +995,7 @@ test "an order finishes without its first coordinator, which is cut off for a ye
     1 committed, 0 aborted, 0 undecided, 0 holds still open
 
     """
-  with_tool(() => {
-    expect run_command("run", input: input) == CommandResult { stdout: expected }
-  })
+  expect_report(input, expected)
 }
 
 test "orders finish though a service that holds nothing can't hear of that for a year"
@@ -1120,9 +1033,7 @@ test "orders finish though a service that holds nothing can't hear of that for a
     3 committed, 0 aborted, 0 undecided, 0 holds still open
 
     """
-  with_tool(() => {
-    expect run_command("run", input: input) == CommandResult { stdout: expected }
-  })
+  expect_report(input, expected)
 }
 
 test "an attempt and its retry both finish, with a coordinator cut off for a year" with scenarios {
@@ -1154,9 +1065,7 @@ test "an attempt and its retry both finish, with a coordinator cut off for a yea
     1 committed, 0 aborted, 0 undecided, 0 holds still open, 1 retry
 
     """
-  with_tool(() => {
-    expect run_command("run", input: input) == CommandResult { stdout: expected }
-  })
+  expect_report(input, expected)
 }
 
 test "a service that holds goods isn't given up on while it's down for a day" with scenarios {
@@ -1185,9 +1094,7 @@ test "a service that holds goods isn't given up on while it's down for a day" wi
     1 committed, 0 aborted, 0 undecided, 0 holds still open
 
     """
-  with_tool(() => {
-    expect run_command("run", input: input) == CommandResult { stdout: expected }
-  })
+  expect_report(input, expected)
 }
 
 test "a hold that starts after its order has finished is released" with scenarios {
@@ -1219,18 +1126,13 @@ test "a hold that starts after its order has finished is released" with scenario
     0 committed, 1 aborted, 0 undecided, 0 holds still open
 
     """
-  with_tool(() => {
-    expect run_command("run", input: input) == CommandResult { stdout: expected }
-  })
+  expect_report(input, expected)
 }
 
 test "the storefront hears along a chain of 20 that branches" with scenarios {
   layout = layouts.branching([[12], all_twenty, all_twenty, [1]])
   expected = "order a: committed at 40ms by coordinator-20\n{milk_sold_at_50ms}"
-  with_tool(() => {
-    expect run_command("run", input: "seed 9\n{layout.scenario(first: 20)}")
-      == CommandResult { stdout: expected }
-  })
+  expect_report("seed 9\n{layout.scenario(first: 20)}", expected)
 }
 
 // Each of the orders is for a milk and a courier.
@@ -1248,7 +1150,5 @@ test "the last line has no commas in its numbers" with scenarios {
       "0 committed, 1000 aborted, 0 undecided, 0 holds still open, 1000 retries",
     ),
   )
-  with_tool(() => {
-    expect run_command("run", input: thousand_orders(settings)).stdout.lines().last() == expected
-  })
+  expect run_tool("run", thousand_orders(settings)).stdout.lines().last() == expected
 }
