@@ -151,125 +151,6 @@ test "--trace tells of a takeover step by step, and then prints the same report"
   expect run_tool("run --trace", input) == CommandResult { stdout: "{steps}\n\n{plain}" }
 }
 
-// The depot's own ballot has one acceptor until 300ms, when it gets a second.
-const late_majority = """
-  item milk 1
-  courier ana 1
-  at 0ms cut depot acceptor-2
-  at 0ms cut depot acceptor-3
-  at 0ms cut coordinator-1 acceptor-3
-  at 0ms order a: 1 milk, courier ana
-  at 15ms cut storefront coordinator-1
-  at 300ms mend depot acceptor-3
-  """
-
-test "via names the coordinator that got a vote chosen" with scenarios {
-  input = "stop 299ms\n{late_majority}"
-  expected = """
-    order a: committed at 150ms by coordinator-1, but the storefront hasn't heard
-      depot      voted yes  chosen yes via coordinator-1  sold 1 milk at 160ms
-      courier    voted yes  chosen yes                    booked courier ana at 160ms
-      promotion  voted yes  chosen yes                    held nothing
-
-                 stock  free  held  used
-    item milk        1     0     0     1
-    courier ana      1     0     0     1
-
-    1 committed, 0 aborted, 0 undecided, 0 holds still open
-
-    """
-  expect_report(input, expected, exit_code: 1)
-}
-
-test "via stays when the service's own ballot gets a majority later" with scenarios {
-  input = late_majority
-  expected = """
-    order a: committed at 150ms by coordinator-1
-      depot      voted yes  chosen yes via coordinator-1  sold 1 milk at 160ms
-      courier    voted yes  chosen yes                    booked courier ana at 160ms
-      promotion  voted yes  chosen yes                    held nothing
-
-                 stock  free  held  used
-    item milk        1     0     0     1
-    courier ana      1     0     0     1
-
-    1 committed, 0 aborted, 0 undecided, 0 holds still open
-
-    """
-  expect_report(input, expected)
-}
-
-test "via stays for a no too" with scenarios {
-  input = late_majority.replace("1 milk", "2 milk")
-  expected = """
-    order a: aborted at 150ms by coordinator-1
-      depot      voted no   chosen no via coordinator-1  held nothing: wanted 2 milk, with 1 free
-      courier    voted yes  chosen yes                   released courier ana at 160ms
-      promotion  voted yes  chosen yes                   held nothing
-
-                 stock  free  held  used
-    item milk        1     1     0     0
-    courier ana      1     1     0     0
-
-    0 committed, 1 aborted, 0 undecided, 0 holds still open
-
-    """
-  expect_report(input, expected)
-}
-
-test "via stays when another coordinator's earlier ballot gets a majority later" with scenarios {
-  input = """
-    item milk 1
-    courier ana 1
-    at 0ms crash promotion
-    at 0ms cut coordinator-2 acceptor-3
-    at 0ms order a: 1 milk, courier ana
-    at 135ms cut coordinator-1 acceptor-2
-    at 135ms cut coordinator-1 acceptor-3
-    at 145ms cut coordinator-1 acceptor-1
-    at 300ms mend coordinator-1 acceptor-3
-    """
-  expected = """
-    order a: aborted at 270ms by coordinator-2
-      depot      voted yes     chosen yes                   released 1 milk at 280ms
-      courier    voted yes     chosen yes                   released courier ana at 280ms
-      promotion  did not vote  chosen no via coordinator-2  held nothing
-
-                 stock  free  held  used
-    item milk        1     1     0     0
-    courier ana      1     1     0     0
-
-    0 committed, 1 aborted, 0 undecided, 0 holds still open
-
-    """
-  expect_report(input, expected)
-}
-
-test "there's no via if the service's own ballot was first, though nobody heard of that"
-    with scenarios {
-  input = """
-    item milk 1
-    courier ana 1
-    at 0ms cut depot acceptor-3
-    at 0ms order a: 1 milk, courier ana
-    at 15ms crash coordinator-1
-    """
-  expected = """
-    order a: committed at 270ms by coordinator-2
-      depot      voted yes  chosen yes  sold 1 milk at 280ms
-      courier    voted yes  chosen yes  booked courier ana at 280ms
-      promotion  voted yes  chosen yes  held nothing
-
-                 stock  free  held  used
-    item milk        1     0     0     1
-    courier ana      1     0     0     1
-
-    1 committed, 0 aborted, 0 undecided, 0 holds still open
-
-    """
-  expect_report(input, expected)
-}
-
 test "a hold ends by way of a coordinator that can't reach the acceptors" with scenarios {
   input = """
     item milk 1
@@ -445,308 +326,6 @@ test "the examples end as their comments say" with scenarios {
 
   expect run_tool("run", "stop 4s\n{outage}").stdout.ends_with(" 2 holds still open\n")
   expect run_tool("run", outage).exit_code == 0
-}
-
-test "each attempt has a block, and an order counts once, by its last" with scenarios {
-  input = """
-    retry 2 100ms
-    item milk 2
-    courier ana 2
-    at 0ms crash promotion
-    at 0ms order a: 1 milk, courier ana
-    at 100ms order b: 1 milk, courier ana
-    at 700ms restart promotion
-    """
-  expected = """
-    order a: aborted at 150ms by coordinator-1
-      depot      voted yes     chosen yes                   released 1 milk at 160ms
-      courier    voted yes     chosen yes                   released courier ana at 160ms
-      promotion  did not vote  chosen no via coordinator-1  held nothing
-
-    order a#2: aborted at 410ms by coordinator-1
-      depot      voted yes     chosen yes                   released 1 milk at 420ms
-      courier    voted yes     chosen yes                   released courier ana at 420ms
-      promotion  did not vote  chosen no via coordinator-1  held nothing
-
-    order a#3: aborted at 770ms by coordinator-1, no retries left
-      depot      voted yes     chosen yes                   released 1 milk at 780ms
-      courier    voted yes     chosen yes                   released courier ana at 780ms
-      promotion  did not vote  chosen no via coordinator-1  held nothing
-
-    order b: aborted at 250ms by coordinator-1
-      depot      voted yes     chosen yes                   released 1 milk at 260ms
-      courier    voted yes     chosen yes                   released courier ana at 260ms
-      promotion  did not vote  chosen no via coordinator-1  held nothing
-
-    order b#2: aborted at 510ms by coordinator-1
-      depot      voted yes     chosen yes                   released 1 milk at 520ms
-      courier    voted yes     chosen yes                   released courier ana at 520ms
-      promotion  did not vote  chosen no via coordinator-1  held nothing
-
-    order b#3: committed at 760ms by coordinator-1
-      depot      voted yes  chosen yes  sold 1 milk at 770ms
-      courier    voted yes  chosen yes  booked courier ana at 770ms
-      promotion  voted yes  chosen yes  held nothing
-
-                 stock  free  held  used
-    item milk        2     1     0     1
-    courier ana      2     1     0     1
-
-    1 committed, 1 aborted, 0 undecided, 0 holds still open, 4 retries
-
-    """
-  expect_report(input, expected)
-}
-
-test "a retry starts at the coordinator that took over" with scenarios {
-  input = """
-    retry 1 100ms
-    item milk 1
-    courier ana 1
-    coupon SAVE5 1
-    at 0ms order a: 1 milk, courier ana, coupon SAVE5
-    at 15ms crash coordinator-1
-    at 15ms crash promotion
-    at 300ms restart promotion
-    """
-  expected = """
-    order a: aborted at 270ms by coordinator-2
-      depot      voted yes     chosen yes                   released 1 milk at 280ms
-      courier    voted yes     chosen yes                   released courier ana at 280ms
-      promotion  did not vote  chosen no via coordinator-2  held nothing
-
-    order a#2: committed at 420ms by coordinator-2
-      depot      voted yes  chosen yes  sold 1 milk at 430ms
-      courier    voted yes  chosen yes  booked courier ana at 430ms
-      promotion  voted yes  chosen yes  redeemed coupon SAVE5 at 430ms
-
-                  stock  free  held  used
-    item milk         1     0     0     1
-    courier ana       1     0     0     1
-    coupon SAVE5      1     0     0     1
-
-    1 committed, 0 aborted, 0 undecided, 0 holds still open, 1 retry
-
-    """
-  expect_report(input, expected)
-}
-
-test "a retry outlasts the storefront's crashes" with scenarios {
-  input = """
-    retry 2 100ms
-    item milk 1
-    courier ana 1
-    at 0ms crash promotion
-    at 0ms order a: 1 milk, courier ana
-    at 170ms crash storefront
-    at 200ms restart storefront
-    at 600ms crash storefront
-    at 650ms restart promotion
-    at 700ms restart storefront
-    """
-  expected = """
-    order a: aborted at 150ms by coordinator-1
-      depot      voted yes     chosen yes                   released 1 milk at 160ms
-      courier    voted yes     chosen yes                   released courier ana at 160ms
-      promotion  did not vote  chosen no via coordinator-1  held nothing
-
-    order a#2: aborted at 410ms by coordinator-1
-      depot      voted yes     chosen yes                   released 1 milk at 420ms
-      courier    voted yes     chosen yes                   released courier ana at 420ms
-      promotion  did not vote  chosen no via coordinator-1  held nothing
-
-    order a#3: committed at 740ms by coordinator-1
-      depot      voted yes  chosen yes  sold 1 milk at 750ms
-      courier    voted yes  chosen yes  booked courier ana at 750ms
-      promotion  voted yes  chosen yes  held nothing
-
-                 stock  free  held  used
-    item milk        1     0     0     1
-    courier ana      1     0     0     1
-
-    1 committed, 0 aborted, 0 undecided, 0 holds still open, 2 retries
-
-    """
-  expect_report(input, expected)
-}
-
-test "a retry that isn't due by the stop time is not placed yet" with scenarios {
-  input = """
-    retry 3 100ms
-    stop 150ms
-    item milk 1
-    courier ana 2
-    at 0ms order a: 1 milk, courier ana
-    at 5ms order b: 1 milk, courier ana
-    """
-  expected = """
-    order a: committed at 40ms by coordinator-1
-      depot      voted yes  chosen yes  sold 1 milk at 50ms
-      courier    voted yes  chosen yes  booked courier ana at 50ms
-      promotion  voted yes  chosen yes  held nothing
-
-    order b: aborted at 45ms by coordinator-1
-      depot      voted no   chosen no   held nothing: wanted 1 milk, with 0 free
-      courier    voted yes  chosen yes  released courier ana at 55ms
-      promotion  voted yes  chosen yes  held nothing
-
-    order b#2: not placed yet
-      depot      did not vote  nothing chosen  held nothing
-      courier    did not vote  nothing chosen  held nothing
-      promotion  did not vote  nothing chosen  held nothing
-
-                 stock  free  held  used
-    item milk        1     0     0     1
-    courier ana      2     1     0     1
-
-    1 committed, 0 aborted, 1 undecided, 0 holds still open, 0 retries
-
-    """
-  expect_report(input, expected, exit_code: 1)
-}
-
-test "a retry that's due while the storefront is down isn't placed or counted" with scenarios {
-  input = "retry 1 100ms\n{shop}{alice}at 0ms crash depot\nat 200ms crash storefront"
-  result = run_tool("run", input)
-  expect result == run_tool("run", "stop 259ms\n{input}") and result.exit_code == 1
-  expect result.stdout.contains("\norder alice#2: not placed yet\n")
-  expect result.stdout.ends_with(" 0 aborted, 1 undecided, 0 holds still open, 0 retries\n")
-}
-
-test "too many retries are bad input" with scenarios {
-  input = "item milk 1\nretry 11 100ms\ncourier ana 1\nat 0ms order a: 1 milk, courier ana\n"
-  stderr = "checkout: line 2: expected a count from 1 to 10, but found `11`\n"
-  expect run_tool("run", input) == CommandResult { exit_code: 2, stderr }
-}
-
-test "an order is placed again until it commits or is sold out" with scenarios {
-  input = """
-    retry 3 100ms
-    item milk 1
-    item eggs 1
-    courier ana 1
-    courier ben 5
-    at 0ms order a: 1 milk, courier ana, coupon NOPE
-    at 5ms order b: 1 milk, courier ben
-    at 6ms order c: 1 milk, courier ben
-    at 7ms order d: 1 milk, 2 eggs, courier ben
-    """
-  expected = """
-    order a: aborted at 40ms by coordinator-1, sold out
-      depot      voted yes  chosen yes  released 1 milk at 50ms
-      courier    voted yes  chosen yes  released courier ana at 50ms
-      promotion  voted no   chosen no   held nothing: coupon NOPE isn't available
-
-    order b: aborted at 45ms by coordinator-1
-      depot      voted no   chosen no   held nothing: wanted 1 milk, with 0 free
-      courier    voted yes  chosen yes  released courier ben at 55ms
-      promotion  voted yes  chosen yes  held nothing
-
-    order b#2: committed at 195ms by coordinator-1
-      depot      voted yes  chosen yes  sold 1 milk at 205ms
-      courier    voted yes  chosen yes  booked courier ben at 205ms
-      promotion  voted yes  chosen yes  held nothing
-
-    order c: aborted at 46ms by coordinator-1
-      depot      voted no   chosen no   held nothing: wanted 1 milk, with 0 free
-      courier    voted yes  chosen yes  released courier ben at 56ms
-      promotion  voted yes  chosen yes  held nothing
-
-    order c#2: aborted at 196ms by coordinator-1
-      depot      voted no   chosen no   held nothing: wanted 1 milk, with 0 free
-      courier    voted yes  chosen yes  released courier ben at 206ms
-      promotion  voted yes  chosen yes  held nothing
-
-    order c#3: aborted at 446ms by coordinator-1, sold out
-      depot      voted no   chosen no   held nothing: wanted 1 milk, with 0 free
-      courier    voted yes  chosen yes  released courier ben at 456ms
-      promotion  voted yes  chosen yes  held nothing
-
-    order d: aborted at 47ms by coordinator-1, sold out
-      depot      voted no   chosen no   held nothing: wanted 1 milk, with 0 free
-      courier    voted yes  chosen yes  released courier ben at 57ms
-      promotion  voted yes  chosen yes  held nothing
-
-                 stock  free  held  used
-    item milk        1     0     0     1
-    item eggs        1     1     0     0
-    courier ana      1     1     0     0
-    courier ben      5     4     0     1
-
-    1 committed, 3 aborted, 0 undecided, 0 holds still open, 3 retries
-
-    """
-  expect_report(input, expected)
-}
-
-test "a retry doesn't compete with its own earlier hold" with scenarios {
-  input = """
-    retry 1 20ms
-    item milk 1
-    courier ana 1
-    at 0ms order x: 1 kale, courier ana
-    at 0ms order a: 1 milk, courier ana
-    at 45ms cut depot coordinator-1
-    at 55ms mend depot coordinator-1
-    """
-  expected = """
-    order x: aborted at 40ms by coordinator-1, sold out
-      depot      voted no   chosen no   held nothing: wanted 1 kale, with 0 free
-      courier    voted yes  chosen yes  released courier ana at 50ms
-      promotion  voted yes  chosen yes  held nothing
-
-    order a: aborted at 40ms by coordinator-1
-      depot      voted yes  chosen yes  released 1 milk at 90ms
-      courier    voted no   chosen no   held nothing: courier ana isn't available
-      promotion  voted yes  chosen yes  held nothing
-
-    order a#2: committed at 110ms by coordinator-1
-      depot      voted yes  chosen yes  sold 1 milk at 120ms
-      courier    voted yes  chosen yes  booked courier ana at 120ms
-      promotion  voted yes  chosen yes  held nothing
-
-                 stock  free  held  used
-    item milk        1     0     0     1
-    courier ana      1     0     0     1
-
-    1 committed, 1 aborted, 0 undecided, 0 holds still open, 1 retry
-
-    """
-  expect_report(input, expected)
-}
-
-test "the retries run out if the storefront can't hear that the goods are sold out" with scenarios {
-  input = """
-    retry 2 1h
-    item milk 1
-    courier ana 1
-    at 0ms cut storefront depot
-    at 0ms order a: 2 milk, courier ana
-    """
-  expected = """
-    order a: aborted at 40ms by coordinator-1
-      depot      voted no   chosen no   held nothing: wanted 2 milk, with 1 free
-      courier    voted yes  chosen yes  released courier ana at 50ms
-      promotion  voted yes  chosen yes  held nothing
-
-    order a#2: aborted at 3600090ms by coordinator-1
-      depot      voted no   chosen no   held nothing: wanted 2 milk, with 1 free
-      courier    voted yes  chosen yes  released courier ana at 3600100ms
-      promotion  voted yes  chosen yes  held nothing
-
-    order a#3: aborted at 10800140ms by coordinator-1, no retries left
-      depot      voted no   chosen no   held nothing: wanted 2 milk, with 1 free
-      courier    voted yes  chosen yes  released courier ana at 10800150ms
-      promotion  voted yes  chosen yes  held nothing
-
-                 stock  free  held  used
-    item milk        1     1     0     0
-    courier ana      1     1     0     0
-
-    0 committed, 1 aborted, 0 undecided, 0 holds still open, 2 retries
-
-    """
-  expect_report(input, expected)
 }
 
 test "an order is refused before a restock, and another commits after it" with scenarios {

@@ -1,4 +1,6 @@
-// Runs small scenarios with `retry`, and reads what happened from their traces.
+// Placing an aborted order again, and giving up on it.
+import server/scenarios { CommandResult }
+import ./commands { expect_report, run_tool }
 import ./runs { run_to_end, start, traced }
 
 // Every attempt aborts 150ms after it's placed, and the storefront hears of that 10ms later.
@@ -9,6 +11,8 @@ const doomed = """
   at 0ms order a: 1 milk, courier ana
 
   """
+
+// ---- When and where a retry is placed
 
 test "the wait counts from first hearing of the abort, and doubles until no retries are left" {
   weather = each("", "duplicates 100%")
@@ -29,6 +33,39 @@ test "a retry starts at the coordinator that first told of the abort, not the on
     == ["670ms  a#2: storefront -> coordinator-2: here is an order"]
 }
 
+test "a retry starts at the coordinator that took over" with scenarios {
+  input = """
+    retry 1 100ms
+    item milk 1
+    courier ana 1
+    coupon SAVE5 1
+    at 0ms order a: 1 milk, courier ana, coupon SAVE5
+    at 15ms crash coordinator-1
+    at 15ms crash promotion
+    at 300ms restart promotion
+    """
+  expected = """
+    order a: aborted at 270ms by coordinator-2
+      depot      voted yes     chosen yes                   released 1 milk at 280ms
+      courier    voted yes     chosen yes                   released courier ana at 280ms
+      promotion  did not vote  chosen no via coordinator-2  held nothing
+
+    order a#2: committed at 420ms by coordinator-2
+      depot      voted yes  chosen yes  sold 1 milk at 430ms
+      courier    voted yes  chosen yes  booked courier ana at 430ms
+      promotion  voted yes  chosen yes  redeemed coupon SAVE5 at 430ms
+
+                  stock  free  held  used
+    item milk         1     0     0     1
+    courier ana       1     0     0     1
+    coupon SAVE5      1     0     0     1
+
+    1 committed, 0 aborted, 0 undecided, 0 holds still open, 1 retry
+
+    """
+  expect_report(input, expected)
+}
+
 test "a crash neither loses nor hastens a retry" {
   (crash, restart, placed) =
     each((170, 200, 260), (170, 260, 260), (260, 261, 261), (170, 900, 900))
@@ -36,6 +73,53 @@ test "a crash neither loses nor hastens a retry" {
   expect run_to_end(text).timelines.map(each => each.placed) == [0, placed]
   expect traced(text, "a#2: storefront").size == 1
   expect traced(text, "260ms  a#2: due, but the storefront is down").size == Int(placed > 260)
+}
+
+test "a retry outlasts the storefront's crashes" with scenarios {
+  input = """
+    retry 2 100ms
+    item milk 1
+    courier ana 1
+    at 0ms crash promotion
+    at 0ms order a: 1 milk, courier ana
+    at 170ms crash storefront
+    at 200ms restart storefront
+    at 600ms crash storefront
+    at 650ms restart promotion
+    at 700ms restart storefront
+    """
+  expected = """
+    order a: aborted at 150ms by coordinator-1
+      depot      voted yes     chosen yes                   released 1 milk at 160ms
+      courier    voted yes     chosen yes                   released courier ana at 160ms
+      promotion  did not vote  chosen no via coordinator-1  held nothing
+
+    order a#2: aborted at 410ms by coordinator-1
+      depot      voted yes     chosen yes                   released 1 milk at 420ms
+      courier    voted yes     chosen yes                   released courier ana at 420ms
+      promotion  did not vote  chosen no via coordinator-1  held nothing
+
+    order a#3: committed at 740ms by coordinator-1
+      depot      voted yes  chosen yes  sold 1 milk at 750ms
+      courier    voted yes  chosen yes  booked courier ana at 750ms
+      promotion  voted yes  chosen yes  held nothing
+
+                 stock  free  held  used
+    item milk        1     0     0     1
+    courier ana      1     0     0     1
+
+    1 committed, 0 aborted, 0 undecided, 0 holds still open, 2 retries
+
+    """
+  expect_report(input, expected)
+}
+
+test "a retry that's due while the storefront is down isn't placed or counted" with scenarios {
+  input = "retry 1 100ms\n{runs.shop}{runs.alice}at 0ms crash depot\nat 200ms crash storefront"
+  result = run_tool("run", input)
+  expect result == run_tool("run", "stop 259ms\n{input}") and result.exit_code == 1
+  expect result.stdout.contains("\norder alice#2: not placed yet\n")
+  expect result.stdout.ends_with(" 0 aborted, 1 undecided, 0 holds still open, 0 retries\n")
 }
 
 // A run's patience is 6,000 units of 50ms.
@@ -50,6 +134,136 @@ test "a retry doesn't put off a `stop`" {
   expect traced("retry 2 100ms\nstop 260ms\n{doomed}", "a#2") == ["260ms  a#2: placed"]
 }
 
+test "a retry that isn't due by the stop time is not placed yet" with scenarios {
+  input = """
+    retry 3 100ms
+    stop 150ms
+    item milk 1
+    courier ana 2
+    at 0ms order a: 1 milk, courier ana
+    at 5ms order b: 1 milk, courier ana
+    """
+  expected = """
+    order a: committed at 40ms by coordinator-1
+      depot      voted yes  chosen yes  sold 1 milk at 50ms
+      courier    voted yes  chosen yes  booked courier ana at 50ms
+      promotion  voted yes  chosen yes  held nothing
+
+    order b: aborted at 45ms by coordinator-1
+      depot      voted no   chosen no   held nothing: wanted 1 milk, with 0 free
+      courier    voted yes  chosen yes  released courier ana at 55ms
+      promotion  voted yes  chosen yes  held nothing
+
+    order b#2: not placed yet
+      depot      did not vote  nothing chosen  held nothing
+      courier    did not vote  nothing chosen  held nothing
+      promotion  did not vote  nothing chosen  held nothing
+
+                 stock  free  held  used
+    item milk        1     0     0     1
+    courier ana      2     1     0     1
+
+    1 committed, 0 aborted, 1 undecided, 0 holds still open, 0 retries
+
+    """
+  expect_report(input, expected, exit_code: 1)
+}
+
+test "too many retries are bad input" with scenarios {
+  input = "item milk 1\nretry 11 100ms\ncourier ana 1\nat 0ms order a: 1 milk, courier ana\n"
+  stderr = "checkout: line 2: expected a count from 1 to 10, but found `11`\n"
+  expect run_tool("run", input) == CommandResult { exit_code: 2, stderr }
+}
+
+// ---- An order and its earlier attempts
+
+test "each attempt has a block, and an order counts once, by its last" with scenarios {
+  input = """
+    retry 2 100ms
+    item milk 2
+    courier ana 2
+    at 0ms crash promotion
+    at 0ms order a: 1 milk, courier ana
+    at 100ms order b: 1 milk, courier ana
+    at 700ms restart promotion
+    """
+  expected = """
+    order a: aborted at 150ms by coordinator-1
+      depot      voted yes     chosen yes                   released 1 milk at 160ms
+      courier    voted yes     chosen yes                   released courier ana at 160ms
+      promotion  did not vote  chosen no via coordinator-1  held nothing
+
+    order a#2: aborted at 410ms by coordinator-1
+      depot      voted yes     chosen yes                   released 1 milk at 420ms
+      courier    voted yes     chosen yes                   released courier ana at 420ms
+      promotion  did not vote  chosen no via coordinator-1  held nothing
+
+    order a#3: aborted at 770ms by coordinator-1, no retries left
+      depot      voted yes     chosen yes                   released 1 milk at 780ms
+      courier    voted yes     chosen yes                   released courier ana at 780ms
+      promotion  did not vote  chosen no via coordinator-1  held nothing
+
+    order b: aborted at 250ms by coordinator-1
+      depot      voted yes     chosen yes                   released 1 milk at 260ms
+      courier    voted yes     chosen yes                   released courier ana at 260ms
+      promotion  did not vote  chosen no via coordinator-1  held nothing
+
+    order b#2: aborted at 510ms by coordinator-1
+      depot      voted yes     chosen yes                   released 1 milk at 520ms
+      courier    voted yes     chosen yes                   released courier ana at 520ms
+      promotion  did not vote  chosen no via coordinator-1  held nothing
+
+    order b#3: committed at 760ms by coordinator-1
+      depot      voted yes  chosen yes  sold 1 milk at 770ms
+      courier    voted yes  chosen yes  booked courier ana at 770ms
+      promotion  voted yes  chosen yes  held nothing
+
+                 stock  free  held  used
+    item milk        2     1     0     1
+    courier ana      2     1     0     1
+
+    1 committed, 1 aborted, 0 undecided, 0 holds still open, 4 retries
+
+    """
+  expect_report(input, expected)
+}
+
+test "a retry doesn't compete with its own earlier hold" with scenarios {
+  input = """
+    retry 1 20ms
+    item milk 1
+    courier ana 1
+    at 0ms order x: 1 kale, courier ana
+    at 0ms order a: 1 milk, courier ana
+    at 45ms cut depot coordinator-1
+    at 55ms mend depot coordinator-1
+    """
+  expected = """
+    order x: aborted at 40ms by coordinator-1, sold out
+      depot      voted no   chosen no   held nothing: wanted 1 kale, with 0 free
+      courier    voted yes  chosen yes  released courier ana at 50ms
+      promotion  voted yes  chosen yes  held nothing
+
+    order a: aborted at 40ms by coordinator-1
+      depot      voted yes  chosen yes  released 1 milk at 90ms
+      courier    voted no   chosen no   held nothing: courier ana isn't available
+      promotion  voted yes  chosen yes  held nothing
+
+    order a#2: committed at 110ms by coordinator-1
+      depot      voted yes  chosen yes  sold 1 milk at 120ms
+      courier    voted yes  chosen yes  booked courier ana at 120ms
+      promotion  voted yes  chosen yes  held nothing
+
+                 stock  free  held  used
+    item milk        1     0     0     1
+    courier ana      1     0     0     1
+
+    1 committed, 1 aborted, 0 undecided, 0 holds still open, 1 retry
+
+    """
+  expect_report(input, expected)
+}
+
 test "a service that missed the abort releases its hold when it's asked about the retry" {
   missed = "at 155ms cut depot coordinator-1\nat 165ms mend depot coordinator-1\n"
   text = "retry 1 20ms\n{doomed}{missed}at 165ms restart promotion"
@@ -59,6 +273,102 @@ test "a service that missed the abort releases its hold when it's asked about th
 
   // It would have asked for the outcome at 220ms.
   expect traced(text, "depot times out").is_empty()
+}
+
+// ---- Sold out
+
+test "an order is placed again until it commits or is sold out" with scenarios {
+  input = """
+    retry 3 100ms
+    item milk 1
+    item eggs 1
+    courier ana 1
+    courier ben 5
+    at 0ms order a: 1 milk, courier ana, coupon NOPE
+    at 5ms order b: 1 milk, courier ben
+    at 6ms order c: 1 milk, courier ben
+    at 7ms order d: 1 milk, 2 eggs, courier ben
+    """
+  expected = """
+    order a: aborted at 40ms by coordinator-1, sold out
+      depot      voted yes  chosen yes  released 1 milk at 50ms
+      courier    voted yes  chosen yes  released courier ana at 50ms
+      promotion  voted no   chosen no   held nothing: coupon NOPE isn't available
+
+    order b: aborted at 45ms by coordinator-1
+      depot      voted no   chosen no   held nothing: wanted 1 milk, with 0 free
+      courier    voted yes  chosen yes  released courier ben at 55ms
+      promotion  voted yes  chosen yes  held nothing
+
+    order b#2: committed at 195ms by coordinator-1
+      depot      voted yes  chosen yes  sold 1 milk at 205ms
+      courier    voted yes  chosen yes  booked courier ben at 205ms
+      promotion  voted yes  chosen yes  held nothing
+
+    order c: aborted at 46ms by coordinator-1
+      depot      voted no   chosen no   held nothing: wanted 1 milk, with 0 free
+      courier    voted yes  chosen yes  released courier ben at 56ms
+      promotion  voted yes  chosen yes  held nothing
+
+    order c#2: aborted at 196ms by coordinator-1
+      depot      voted no   chosen no   held nothing: wanted 1 milk, with 0 free
+      courier    voted yes  chosen yes  released courier ben at 206ms
+      promotion  voted yes  chosen yes  held nothing
+
+    order c#3: aborted at 446ms by coordinator-1, sold out
+      depot      voted no   chosen no   held nothing: wanted 1 milk, with 0 free
+      courier    voted yes  chosen yes  released courier ben at 456ms
+      promotion  voted yes  chosen yes  held nothing
+
+    order d: aborted at 47ms by coordinator-1, sold out
+      depot      voted no   chosen no   held nothing: wanted 1 milk, with 0 free
+      courier    voted yes  chosen yes  released courier ben at 57ms
+      promotion  voted yes  chosen yes  held nothing
+
+                 stock  free  held  used
+    item milk        1     0     0     1
+    item eggs        1     1     0     0
+    courier ana      1     1     0     0
+    courier ben      5     4     0     1
+
+    1 committed, 3 aborted, 0 undecided, 0 holds still open, 3 retries
+
+    """
+  expect_report(input, expected)
+}
+
+test "the retries run out if the storefront can't hear that the goods are sold out" with scenarios {
+  input = """
+    retry 2 1h
+    item milk 1
+    courier ana 1
+    at 0ms cut storefront depot
+    at 0ms order a: 2 milk, courier ana
+    """
+  expected = """
+    order a: aborted at 40ms by coordinator-1
+      depot      voted no   chosen no   held nothing: wanted 2 milk, with 1 free
+      courier    voted yes  chosen yes  released courier ana at 50ms
+      promotion  voted yes  chosen yes  held nothing
+
+    order a#2: aborted at 3600090ms by coordinator-1
+      depot      voted no   chosen no   held nothing: wanted 2 milk, with 1 free
+      courier    voted yes  chosen yes  released courier ana at 3600100ms
+      promotion  voted yes  chosen yes  held nothing
+
+    order a#3: aborted at 10800140ms by coordinator-1, no retries left
+      depot      voted no   chosen no   held nothing: wanted 2 milk, with 1 free
+      courier    voted yes  chosen yes  released courier ana at 10800150ms
+      promotion  voted yes  chosen yes  held nothing
+
+                 stock  free  held  used
+    item milk        1     1     0     0
+    courier ana      1     1     0     0
+
+    0 committed, 1 aborted, 0 undecided, 0 holds still open, 2 retries
+
+    """
+  expect_report(input, expected)
 }
 
 const shop = "item milk 1\ncourier ana 1\ncoupon SAVE5 0\n"

@@ -7,6 +7,10 @@ import ./report
 import ./scenario { Scenario }
 import ./simulation { Simulation }
 
+// A shop with just enough for alice's order.
+pub const shop = "item milk 2\ncourier ana 1\ncoupon SAVE5 1\n"
+pub const alice = "at 0ms order alice: 2 milk, courier ana, coupon SAVE5\n"
+
 // The nodes that an order's outcome is for.
 pub const waiters: List<Node> = [Node.storefront] + Service.all.map(each => Node.service(each))
 

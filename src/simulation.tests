@@ -4,10 +4,7 @@ import ./drawn { Sketch }
 import ./layouts { Layout, behind_one, draw_run, line_behind_one }
 import ./narration
 import ./paxos
-import ./runs { coordinators, run_to_end, start, waiters }
-
-const shop = "item milk 2\ncourier ana 1\ncoupon SAVE5 1\n"
-const alice = "at 0ms order alice: 2 milk, courier ana, coupon SAVE5\n"
+import ./runs { alice, coordinators, run_to_end, shop, start, waiters }
 
 fn fates(text: Str) -> List<Fate> {
   var run = start(text), seen = List<Fate>()
