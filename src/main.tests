@@ -2,88 +2,7 @@
 import server/scenarios { CommandResult }
 import ./commands { expect_report, run_tool }
 import ./layouts { all_twenty }
-
-const shop = "item milk 3\nitem eggs 6\ncourier ana 2\ncoupon SAVE5 1\n"
-const alice = "at 0ms order alice: 2 milk, 6 eggs, courier ana, coupon SAVE5\n"
-
-test "every vote, outcome and released hold is printed" with scenarios {
-  later =
-    "at 1s order bob: 1 milk, courier ana, coupon SAVE5\nat 2s order cy: 1 milk, courier ana\n"
-  expected = """
-    order alice: committed at 40ms by coordinator-1
-      depot      voted yes  chosen yes  sold 2 milk, 6 eggs at 50ms
-      courier    voted yes  chosen yes  booked courier ana at 50ms
-      promotion  voted yes  chosen yes  redeemed coupon SAVE5 at 50ms
-
-    order bob: aborted at 1040ms by coordinator-1
-      depot      voted yes  chosen yes  released 1 milk at 1050ms
-      courier    voted yes  chosen yes  released courier ana at 1050ms
-      promotion  voted no   chosen no   held nothing: coupon SAVE5 isn't available
-
-    order cy: committed at 2040ms by coordinator-1
-      depot      voted yes  chosen yes  sold 1 milk at 2050ms
-      courier    voted yes  chosen yes  booked courier ana at 2050ms
-      promotion  voted yes  chosen yes  held nothing
-
-                  stock  free  held  used
-    item milk         3     0     0     3
-    item eggs         6     0     0     6
-    courier ana       2     0     0     2
-    coupon SAVE5      1     0     0     1
-
-    2 committed, 1 aborted, 0 undecided, 0 holds still open
-
-    """
-  expect_report("{shop}{alice}{later}", expected)
-}
-
-test "a run that stops early shows what's still held, and exits with 1" with scenarios {
-  expected = """
-    order alice: undecided, but it can only commit
-      depot      voted yes  chosen yes  still holds 2 milk, 6 eggs since 20ms
-      courier    voted yes  chosen yes  still holds courier ana since 20ms
-      promotion  voted yes  chosen yes  still holds coupon SAVE5 since 20ms
-
-                  stock  free  held  used
-    item milk         3     1     2     0
-    item eggs         6     0     6     0
-    courier ana       2     1     1     0
-    coupon SAVE5      1     0     1     0
-
-    0 committed, 0 aborted, 1 undecided, 3 holds still open
-
-    """
-  expect_report("stop 30ms\n{shop}{alice}", expected, exit_code: 1)
-}
-
-test "each way for an order to be unfinished is named" with scenarios {
-  (scenario, heading) = each(
-    ("stop 0ms\nat 1ms order alice: 1 milk, courier ana", "not placed yet"),
-    ("stop 20ms\n{shop}{alice}", "undecided"),
-    ("stop 30ms\n{alice}", "undecided, but it can only abort"),
-    ("stop 40ms\n{alice}", "aborted at 40ms by coordinator-1, but the storefront hasn't heard"),
-  )
-  result = run_tool("run", scenario)
-  expect result.exit_code == 1 and result.stdout.starts_with("order alice: {heading}\n")
-}
-
-test "an order that's due while the storefront is down isn't placed yet" with scenarios {
-  input = "{shop}at 0ms crash storefront\n{alice}"
-  expected = """
-         0ms  storefront crashes
-         0ms  alice: due, but the storefront is down
-
-    order alice: not placed yet
-
-    """
-  result = run_tool("run --trace", input)
-  expect result.exit_code == 1 and result.stdout.starts_with(expected)
-}
-
-test "the depot says what it's short of" with scenarios {
-  result = run_tool("run", "{shop}at 0ms order bob: 1 milk, 7 eggs, courier ana")
-  expect result.stdout.contains("voted no   chosen no   held nothing: wanted 7 eggs, with 6 free\n")
-}
+import ./runs { alice, shop }
 
 test "--seed replaces the scenario's seed" with scenarios {
   rest = "delay 1ms 1s\n{shop}{alice}"
@@ -328,193 +247,6 @@ test "the examples end as their comments say" with scenarios {
   expect run_tool("run", outage).exit_code == 0
 }
 
-test "an order is refused before a restock, and another commits after it" with scenarios {
-  input = """
-    item milk 1
-    courier ana 3
-    at 0ms order a: 1 milk, courier ana
-    at 100ms order b: 1 milk, courier ana
-    at 1s restock item milk 5
-    at 2s order c: 2 milk, courier ana
-    """
-  expected = """
-    order a: committed at 40ms by coordinator-1
-      depot      voted yes  chosen yes  sold 1 milk at 50ms
-      courier    voted yes  chosen yes  booked courier ana at 50ms
-      promotion  voted yes  chosen yes  held nothing
-
-    order b: aborted at 140ms by coordinator-1
-      depot      voted no   chosen no   held nothing: wanted 1 milk, with 0 free
-      courier    voted yes  chosen yes  released courier ana at 150ms
-      promotion  voted yes  chosen yes  held nothing
-
-    order c: committed at 2040ms by coordinator-1
-      depot      voted yes  chosen yes  sold 2 milk at 2050ms
-      courier    voted yes  chosen yes  booked courier ana at 2050ms
-      promotion  voted yes  chosen yes  held nothing
-
-                 stock  free  held  used
-    item milk        6     3     0     3
-    courier ana      3     1     0     2
-
-    2 committed, 1 aborted, 0 undecided, 0 holds still open
-
-    """
-  expect_report(input, expected)
-}
-
-test "a restock comes before a message that arrives at the same time" with scenarios {
-  input = """
-    at 0ms order a: 1 milk, courier ana, coupon SAVE5
-    at 20ms restock courier ana 2
-    at 21ms restock coupon SAVE5 10
-    at 100ms order b: 1 milk, courier ana, coupon SAVE5
-    item milk 2
-    courier ana 0
-    coupon SAVE5 0
-    """
-  expected = """
-    order a: aborted at 40ms by coordinator-1
-      depot      voted yes  chosen yes  released 1 milk at 50ms
-      courier    voted yes  chosen yes  released courier ana at 50ms
-      promotion  voted no   chosen no   held nothing: coupon SAVE5 isn't available
-
-    order b: committed at 140ms by coordinator-1
-      depot      voted yes  chosen yes  sold 1 milk at 150ms
-      courier    voted yes  chosen yes  booked courier ana at 150ms
-      promotion  voted yes  chosen yes  redeemed coupon SAVE5 at 150ms
-
-                  stock  free  held  used
-    item milk         2     1     0     1
-    courier ana       2     1     0     1
-    coupon SAVE5     10     9     0     1
-
-    1 committed, 1 aborted, 0 undecided, 0 holds still open
-
-    """
-  expect_report(input, expected)
-}
-
-test "a restock leaves holds as they are, and one after the stop time isn't counted"
-    with scenarios {
-  input = """
-    stop 100ms
-    item milk 2
-    courier ana 1
-    at 0ms crash promotion
-    at 0ms order a: 2 milk, courier ana
-    at 50ms restock item milk 3
-    at 101ms restock item milk 4
-    """
-  expected = """
-    order a: undecided
-      depot      voted yes     chosen yes      still holds 2 milk since 20ms
-      courier    voted yes     chosen yes      still holds courier ana since 20ms
-      promotion  did not vote  nothing chosen  held nothing
-
-                 stock  free  held  used
-    item milk        5     3     2     0
-    courier ana      1     0     1     0
-
-    0 committed, 0 aborted, 1 undecided, 2 holds still open
-
-    """
-  expect_report(input, expected, exit_code: 1)
-}
-
-test "a retry commits on a restock, and then the goods are sold out" with scenarios {
-  input = """
-    retry 3 100ms
-    item milk 1
-    courier ana 3
-    at 0ms order a: 1 milk, courier ana
-    at 5ms order b: 1 milk, courier ana
-    at 100ms restock item milk 1
-    at 1s order c: 1 milk, courier ana
-    """
-  expected = """
-    order a: committed at 40ms by coordinator-1
-      depot      voted yes  chosen yes  sold 1 milk at 50ms
-      courier    voted yes  chosen yes  booked courier ana at 50ms
-      promotion  voted yes  chosen yes  held nothing
-
-    order b: aborted at 45ms by coordinator-1
-      depot      voted no   chosen no   held nothing: wanted 1 milk, with 0 free
-      courier    voted yes  chosen yes  released courier ana at 55ms
-      promotion  voted yes  chosen yes  held nothing
-
-    order b#2: committed at 195ms by coordinator-1
-      depot      voted yes  chosen yes  sold 1 milk at 205ms
-      courier    voted yes  chosen yes  booked courier ana at 205ms
-      promotion  voted yes  chosen yes  held nothing
-
-    order c: aborted at 1040ms by coordinator-1, sold out
-      depot      voted no   chosen no   held nothing: wanted 1 milk, with 0 free
-      courier    voted yes  chosen yes  released courier ana at 1050ms
-      promotion  voted yes  chosen yes  held nothing
-
-                 stock  free  held  used
-    item milk        2     0     0     2
-    courier ana      3     1     0     2
-
-    2 committed, 1 aborted, 0 undecided, 0 holds still open, 1 retry
-
-    """
-  expect_report(input, expected)
-}
-
-test "a restock with no stock line of its kind, or of nothing, is bad input" with scenarios {
-  (input, message) = each(
-    (
-      "item milk 1\ncourier ana 1\nat 1s restock item ana 2\nat 2s order a: 1 milk, courier ana\n",
-      "line 3: there's no stock line for item ana",
-    ),
-    (
-      "item milk 1\nat 1s restock item milk 0\ncourier ana 1\n",
-      "line 2: expected a count from 1 to 2^56, but found `0`",
-    ),
-  )
-  expect run_tool("run", input) == CommandResult { exit_code: 2, stderr: "checkout: {message}\n" }
-}
-
-test "a service that's down takes its restocks in as it restarts" with scenarios {
-  input = """
-    item milk 1
-    item eggs 0
-    courier ana 1
-    coupon SAVE5 1
-    at 1s crash depot
-    at 3s restock item milk 5
-    at 2s restock item eggs 12
-    at 4s restart depot
-    at 5s crash depot
-    at 6s restart depot
-    at 7s restock courier ana 2
-    at 7s crash promotion
-    at 7s restock coupon SAVE5 10
-    """
-  expected = """
-      1000ms  depot crashes
-      4000ms  depot restarts
-      4000ms  depot restocks eggs by 12
-      4000ms  depot restocks milk by 5
-      5000ms  depot crashes
-      6000ms  depot restarts
-      7000ms  courier restocks ana by 2
-      7000ms  promotion crashes
-
-                  stock  free  held  used
-    item milk         6     6     0     0
-    item eggs        12    12     0     0
-    courier ana       3     3     0     0
-    coupon SAVE5      1     1     0     0
-
-    0 committed, 0 aborted, 0 undecided, 0 holds still open
-
-    """
-  expect run_tool("run --trace", input) == CommandResult { stdout: expected }
-}
-
 test "a year passes between two orders, with a coordinator cut off from the acceptors"
     with scenarios {
   input = """
@@ -712,22 +444,4 @@ test "the storefront hears along a chain of 20 that branches" with scenarios {
   layout = layouts.branching([[12], all_twenty, all_twenty, [1]])
   expected = "order a: committed at 40ms by coordinator-20\n{milk_sold_at_50ms}"
   expect_report("seed 9\n{layout.scenario(first: 20)}", expected)
-}
-
-// Each of the orders is for a milk and a courier.
-fn thousand_orders(settings: Str) -> Text {
-  orders = List.filled_by(1000, id => "at 0ms order o{id}: 1 milk, courier ana\n")
-  "{settings}\nitem milk 1000\ncourier ana 1000\n{orders.join("")}"
-}
-
-test "the last line has no commas in its numbers" with scenarios {
-  set_time_limit(120s)
-  (settings, expected) = each(
-    ("stop 25ms", "0 committed, 0 aborted, 1000 undecided, 2000 holds still open"),
-    (
-      "retry 1 1ms\nat 0ms crash promotion",
-      "0 committed, 1000 aborted, 0 undecided, 0 holds still open, 1000 retries",
-    ),
-  )
-  expect run_tool("run", thousand_orders(settings)).stdout.lines().last() == expected
 }

@@ -1,11 +1,99 @@
-// Compares the whole report, all through a run, with books that are kept from the delivered mail.
+// What the report says. via.tests, retries.tests and restocks.tests have more cases.
+import server/scenarios
 import ./basket { Outcome }
+import ./commands { expect_report, run_tool }
 import ./drawn { Sketch }
 import ./network { Parcel }
 import ./race { Race }
 import ./runs
 import ./scenario { Event, Millis, Scenario }
 import ./simulation { Step }
+
+// ---- Its wording
+
+const shop = "item milk 3\nitem eggs 6\ncourier ana 2\ncoupon SAVE5 1\n"
+const alice = "at 0ms order alice: 2 milk, 6 eggs, courier ana, coupon SAVE5\n"
+
+test "every vote, outcome and released hold is printed" with scenarios {
+  later =
+    "at 1s order bob: 1 milk, courier ana, coupon SAVE5\nat 2s order cy: 1 milk, courier ana\n"
+  expected = """
+    order alice: committed at 40ms by coordinator-1
+      depot      voted yes  chosen yes  sold 2 milk, 6 eggs at 50ms
+      courier    voted yes  chosen yes  booked courier ana at 50ms
+      promotion  voted yes  chosen yes  redeemed coupon SAVE5 at 50ms
+
+    order bob: aborted at 1040ms by coordinator-1
+      depot      voted yes  chosen yes  released 1 milk at 1050ms
+      courier    voted yes  chosen yes  released courier ana at 1050ms
+      promotion  voted no   chosen no   held nothing: coupon SAVE5 isn't available
+
+    order cy: committed at 2040ms by coordinator-1
+      depot      voted yes  chosen yes  sold 1 milk at 2050ms
+      courier    voted yes  chosen yes  booked courier ana at 2050ms
+      promotion  voted yes  chosen yes  held nothing
+
+                  stock  free  held  used
+    item milk         3     0     0     3
+    item eggs         6     0     0     6
+    courier ana       2     0     0     2
+    coupon SAVE5      1     0     0     1
+
+    2 committed, 1 aborted, 0 undecided, 0 holds still open
+
+    """
+  expect_report("{shop}{alice}{later}", expected)
+}
+
+test "a run that stops early shows what's still held, and exits with 1" with scenarios {
+  expected = """
+    order alice: undecided, but it can only commit
+      depot      voted yes  chosen yes  still holds 2 milk, 6 eggs since 20ms
+      courier    voted yes  chosen yes  still holds courier ana since 20ms
+      promotion  voted yes  chosen yes  still holds coupon SAVE5 since 20ms
+
+                  stock  free  held  used
+    item milk         3     1     2     0
+    item eggs         6     0     6     0
+    courier ana       2     1     1     0
+    coupon SAVE5      1     0     1     0
+
+    0 committed, 0 aborted, 1 undecided, 3 holds still open
+
+    """
+  expect_report("stop 30ms\n{shop}{alice}", expected, exit_code: 1)
+}
+
+test "each way for an order to be unfinished is named" with scenarios {
+  (scenario, heading) = each(
+    ("stop 0ms\nat 1ms order alice: 1 milk, courier ana", "not placed yet"),
+    ("stop 20ms\n{shop}{alice}", "undecided"),
+    ("stop 30ms\n{alice}", "undecided, but it can only abort"),
+    ("stop 40ms\n{alice}", "aborted at 40ms by coordinator-1, but the storefront hasn't heard"),
+  )
+  result = run_tool("run", scenario)
+  expect result.exit_code == 1 and result.stdout.starts_with("order alice: {heading}\n")
+}
+
+test "an order that's due while the storefront is down isn't placed yet" with scenarios {
+  input = "{shop}at 0ms crash storefront\n{alice}"
+  expected = """
+         0ms  storefront crashes
+         0ms  alice: due, but the storefront is down
+
+    order alice: not placed yet
+
+    """
+  result = run_tool("run --trace", input)
+  expect result.exit_code == 1 and result.stdout.starts_with(expected)
+}
+
+test "the depot says what it's short of" with scenarios {
+  result = run_tool("run", "{shop}at 0ms order bob: 1 milk, 7 eggs, courier ana")
+  expect result.stdout.contains("voted no   chosen no   held nothing: wanted 7 eggs, with 6 free\n")
+}
+
+// ---- The whole report, all through a run, against books that are kept from the delivered mail
 
 // One service's part of one attempt.
 data Line {
@@ -303,6 +391,8 @@ test "the report and the exit code agree with the mail, wherever a run stops" (s
   expect books.script.is_empty()
 }
 
+// ---- Large numbers
+
 // There are a thousand orders that commit, as many that abort twice, and as many that still hold
 // goods. The times, baskets, shortages and stock run into thousands too.
 test "no number anywhere in a report has commas" {
@@ -320,4 +410,22 @@ test "no number anywhere in a report has commas" {
 
   counts = lines[lines.size - 1].split(',').filter_map(part => part.trim().cut(' ').0.to_int())
   expect counts == [1001, 1000, 1000, 2000, 1000]
+}
+
+// Each of the orders is for a milk and a courier.
+fn thousand_orders(settings: Str) -> Text {
+  orders = List.filled_by(1000, id => "at 0ms order o{id}: 1 milk, courier ana\n")
+  "{settings}\nitem milk 1000\ncourier ana 1000\n{orders.join("")}"
+}
+
+test "the last line has no commas in its numbers" with scenarios {
+  set_time_limit(120s)
+  (settings, expected) = each(
+    ("stop 25ms", "0 committed, 0 aborted, 1000 undecided, 2000 holds still open"),
+    (
+      "retry 1 1ms\nat 0ms crash promotion",
+      "0 committed, 1000 aborted, 0 undecided, 0 holds still open, 1000 retries",
+    ),
+  )
+  expect run_tool("run", thousand_orders(settings)).stdout.lines().last() == expected
 }
