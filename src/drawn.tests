@@ -7,6 +7,7 @@ import ./scenario { Scenario }
 import ./simulation { Simulation }
 
 type UpToThree = Int where 1 <= it <= 3
+pub type TwoToFour = Int where 2 <= it <= 4
 pub type UpToFive = Int where 1 <= it <= 5
 pub type Chance = Int where 0 <= it <= 30
 

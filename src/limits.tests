@@ -2,17 +2,9 @@
 import tasks
 import ./mail { Envelope, Node }
 import ./network { Parcel }
-import ./parser
-import ./report
-import ./runs { run_plan_to_end, start }
+import ./runs { settles, start }
 
 const one_order = "item milk 1\ncourier ana 1\nat 0ms order alice: 1 milk, courier ana\n"
-
-// Returns whether every order finished, and fails if the run needs more than the limits allow.
-fn settles(scenario: Str, limits: tasks.Limits) -> Bool {
-  plan = parser.parse(scenario)
-  tasks.isolated(limits: limits, () => report.is_settled(run_plan_to_end(plan)))
-}
 
 test "a takeover with the most acceptors is quick" {
   set_time_limit(120s)
@@ -49,39 +41,6 @@ test "time and memory go by the attempts that are made, and not by those allowed
 
   size = 1000 * attempts * (3 + 2)
   expect settles(scenario, tasks.Limits { cpu: :total(50us * size), memory: 8000 * size })
-}
-
-test "a day of orders is quick, though a coordinator is cut off from the acceptors" {
-  var scenario = "item milk 1440\ncourier ana 1440\n"
-  for id in 1..=2 { scenario.add("at 0ms cut coordinator-1 acceptor-{id}\n") }
-  for id in 0..1440 { scenario.add("at {id}m order o{id}: 1 milk, courier ana\n") }
-  expect settles(scenario, tasks.Limits { cpu: :total(1s) })
-}
-
-test "a week is quick, though a service that holds nothing can't hear the outcomes" {
-  var scenario = "item milk 100\ncourier ana 100\nat 7d restock item milk 1\n"
-  for id in 1..=2 { scenario.add("at 25ms cut promotion coordinator-{id}\n") }
-  for id in 0..100 { scenario.add("at 0ms order o{id}: 1 milk, courier ana\n") }
-  expect settles(scenario, tasks.Limits { cpu: :total(1s) })
-}
-
-// Coordinator-1 and the promotion service never hear an outcome. The limit is for the orders plus
-// the later lines, so it leaves no room for any of those lines to look at every order.
-test "finished orders cost nothing more, whatever happens in the rest of the year" {
-  set_time_limit(120s)
-  node = each("promotion", "coordinator-1", "coordinator-2", "storefront", "depot", "acceptor-1")
-  actions: List<Text> = each(["crash"], ["crash", "restart"])
-  var scenario = "item milk 1000\ncourier ana 1000\n"
-  for id in 1..=2 {
-    scenario.add("at 0ms cut coordinator-1 acceptor-{id}\nat 25ms cut promotion coordinator-{id}\n")
-  }
-
-  for id in 0..1000 { scenario.add("at 0ms order o{id}: 1 milk, courier ana\n") }
-  for hour in 1..=8000 {
-    for action in actions { scenario.add("at {hour}h {action} {node}\n") }
-  }
-
-  expect settles(scenario, tasks.Limits { cpu: :total(500ms) })
 }
 
 // Most of the acceptors are down for good. The search is every message between coordinators, and

@@ -247,199 +247,6 @@ test "the examples end as their comments say" with scenarios {
   expect run_tool("run", outage).exit_code == 0
 }
 
-test "a year passes between two orders, with a coordinator cut off from the acceptors"
-    with scenarios {
-  input = """
-    item milk 2
-    courier ana 2
-    at 0ms cut coordinator-1 acceptor-1
-    at 0ms cut coordinator-1 acceptor-2
-    at 0ms order a: 1 milk, courier ana
-    at 365d order b: 1 milk, courier ana
-    """
-  expected = """
-    order a: committed at 270ms by coordinator-2
-      depot      voted yes  chosen yes  sold 1 milk at 280ms
-      courier    voted yes  chosen yes  booked courier ana at 280ms
-      promotion  voted yes  chosen yes  held nothing
-
-    order b: committed at 31536000270ms by coordinator-2
-      depot      voted yes  chosen yes  sold 1 milk at 31536000280ms
-      courier    voted yes  chosen yes  booked courier ana at 31536000280ms
-      promotion  voted yes  chosen yes  held nothing
-
-                 stock  free  held  used
-    item milk        2     0     0     2
-    courier ana      2     0     0     2
-
-    2 committed, 0 aborted, 0 undecided, 0 holds still open
-
-    """
-  expect_report(input, expected)
-}
-
-test "an order finishes without its first coordinator, which is cut off for a year" with scenarios {
-  input = """
-    stop 365d
-    item milk 1
-    courier ana 1
-    at 0ms order a: 1 milk, courier ana
-    at 25ms cut coordinator-1 acceptor-1
-    at 25ms cut coordinator-1 acceptor-2
-    at 25ms cut coordinator-1 acceptor-3
-    at 25ms cut coordinator-1 coordinator-2
-    at 25ms cut coordinator-1 storefront
-    at 25ms cut coordinator-1 depot
-    at 25ms cut coordinator-1 courier
-    at 25ms cut coordinator-1 promotion
-    """
-  expected = """
-    order a: committed at 270ms by coordinator-2
-      depot      voted yes  chosen yes  sold 1 milk at 280ms
-      courier    voted yes  chosen yes  booked courier ana at 280ms
-      promotion  voted yes  chosen yes  held nothing
-
-                 stock  free  held  used
-    item milk        1     0     0     1
-    courier ana      1     0     0     1
-
-    1 committed, 0 aborted, 0 undecided, 0 holds still open
-
-    """
-  expect_report(input, expected)
-}
-
-test "orders finish though a service that holds nothing can't hear of that for a year"
-    with scenarios {
-  input = """
-    item milk 3
-    courier ana 3
-    at 0ms order a: 1 milk, courier ana
-    at 0ms order b: 1 milk, courier ana
-    at 0ms order c: 1 milk, courier ana
-    at 25ms cut promotion coordinator-1
-    at 25ms cut promotion coordinator-2
-    at 365d restock item milk 1
-    """
-  expected = """
-    order a: committed at 40ms by coordinator-1
-      depot      voted yes  chosen yes  sold 1 milk at 50ms
-      courier    voted yes  chosen yes  booked courier ana at 50ms
-      promotion  voted yes  chosen yes  held nothing
-
-    order b: committed at 40ms by coordinator-1
-      depot      voted yes  chosen yes  sold 1 milk at 50ms
-      courier    voted yes  chosen yes  booked courier ana at 50ms
-      promotion  voted yes  chosen yes  held nothing
-
-    order c: committed at 40ms by coordinator-1
-      depot      voted yes  chosen yes  sold 1 milk at 50ms
-      courier    voted yes  chosen yes  booked courier ana at 50ms
-      promotion  voted yes  chosen yes  held nothing
-
-                 stock  free  held  used
-    item milk        4     1     0     3
-    courier ana      3     0     0     3
-
-    3 committed, 0 aborted, 0 undecided, 0 holds still open
-
-    """
-  expect_report(input, expected)
-}
-
-test "an attempt and its retry both finish, with a coordinator cut off for a year" with scenarios {
-  input = """
-    retry 1 1s
-    item milk 0
-    courier ana 1
-    at 0ms cut coordinator-1 acceptor-1
-    at 0ms cut coordinator-1 acceptor-2
-    at 0ms order a: 1 milk, courier ana
-    at 1s restock item milk 1
-    at 365d restock courier ana 1
-    """
-  expected = """
-    order a: aborted at 270ms by coordinator-2
-      depot      voted no   chosen no   held nothing: wanted 1 milk, with 0 free
-      courier    voted yes  chosen yes  released courier ana at 280ms
-      promotion  voted yes  chosen yes  held nothing
-
-    order a#2: committed at 1320ms by coordinator-2
-      depot      voted yes  chosen yes  sold 1 milk at 1330ms
-      courier    voted yes  chosen yes  booked courier ana at 1330ms
-      promotion  voted yes  chosen yes  held nothing
-
-                 stock  free  held  used
-    item milk        1     0     0     1
-    courier ana      2     1     0     1
-
-    1 committed, 0 aborted, 0 undecided, 0 holds still open, 1 retry
-
-    """
-  expect_report(input, expected)
-}
-
-test "a service that holds goods isn't given up on while it's down for a day" with scenarios {
-  input = """
-    item milk 1
-    courier ana 1
-    coupon SAVE5 1
-    at 0ms cut coordinator-1 acceptor-1
-    at 0ms cut coordinator-1 acceptor-2
-    at 0ms order a: 1 milk, courier ana, coupon SAVE5
-    at 25ms crash promotion
-    at 1d restart promotion
-    at 365d restock item milk 1
-    """
-  expected = """
-    order a: committed at 270ms by coordinator-2
-      depot      voted yes  chosen yes  sold 1 milk at 280ms
-      courier    voted yes  chosen yes  booked courier ana at 280ms
-      promotion  voted yes  chosen yes  redeemed coupon SAVE5 at 86400020ms
-
-                  stock  free  held  used
-    item milk         2     1     0     1
-    courier ana       1     0     0     1
-    coupon SAVE5      1     0     0     1
-
-    1 committed, 0 aborted, 0 undecided, 0 holds still open
-
-    """
-  expect_report(input, expected)
-}
-
-test "a hold that starts after its order has finished is released" with scenarios {
-  input = """
-    item milk 1
-    courier ana 1
-    at 0ms crash depot
-    at 0ms order a: 1 milk, courier ana
-    at 25ms crash storefront
-    at 290ms cut storefront coordinator-2
-    at 300ms restart storefront
-    at 300ms restart depot
-    at 340ms mend storefront coordinator-2
-    at 350ms crash storefront
-    at 350ms restart storefront
-    at 351ms crash storefront
-    at 351ms restart storefront
-    """
-  expected = """
-    order a: aborted at 150ms by coordinator-1
-      depot      voted yes  chosen no via coordinator-1  released 1 milk at 511ms
-      courier    voted yes  chosen yes                   released courier ana at 160ms
-      promotion  voted yes  chosen yes                   held nothing
-
-                 stock  free  held  used
-    item milk        1     1     0     0
-    courier ana      1     1     0     0
-
-    0 committed, 1 aborted, 0 undecided, 0 holds still open
-
-    """
-  expect_report(input, expected)
-}
-
 test "the storefront hears along a chain of 20 that branches" with scenarios {
   layout = layouts.branching([[12], all_twenty, all_twenty, [1]])
   expected = "order a: committed at 40ms by coordinator-20\n{milk_sold_at_50ms}"

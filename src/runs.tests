@@ -1,4 +1,5 @@
 // Helpers for the tests that run a scenario without the command.
+import tasks
 import ./basket { Service }
 import ./mail { Node }
 import ./narration
@@ -46,4 +47,10 @@ pub fn printed(run: Simulation) -> Text {
   var text = List<u8>()
   report.write(run, piece => text.extend(piece))
   text.utf8_lossy()
+}
+
+// Returns whether every order finished, and fails if the run needs more than the limits allow.
+pub fn settles(scenario: Str, limits: tasks.Limits) -> Bool {
+  plan = parser.parse(scenario)
+  tasks.isolated(limits: limits, () => report.is_settled(run_plan_to_end(plan)))
 }

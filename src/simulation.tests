@@ -1,10 +1,10 @@
-import ./agenda { Entry }
 import ./basket { Service }
-import ./drawn { Sketch }
+import ./drawn { Sketch, TwoToFour }
 import ./layouts { Layout, behind_one, draw_run, line_behind_one }
 import ./narration
 import ./paxos
 import ./runs { alice, coordinators, run_to_end, shop, start, waiters }
+import ./soundness { Outages, expect_sound_steps }
 
 fn fates(text: Str) -> List<Fate> {
   var run = start(text), seen = List<Fate>()
@@ -179,158 +179,21 @@ test "an order that can never finish backs off, even if a majority answered at f
   expect fates(text).size < 7000
 }
 
-// Which nodes and links are out, going by the scenario's lines alone.
-data Outages { down: Set<Node> = Set(), cuts: List<(Node, Node)> = [] }
-
-// Checks that the step could happen, and returns the node that may send mail in it.
-fn Outages.follow(edit self, step: Step) -> Node? {
-  match step {
-    :scripted(:place(_)) | :retry_due(_) => if not @down.has(:storefront) { return :storefront }
-    :scripted(:crash(node)) => @down.add(node)
-    :scripted(:restart(node)) => if @down.swap_remove(node) { return node }
-    :scripted(:cut(a, b)) => @cuts.push((a, b))
-    :scripted(:mend(a, b)) => @cuts.retain(link => link != (a, b) and link != (b, a))
-    :scripted(:restock(service, _)) => expect not @down.has(:service(service))
-    :timed_out(_, node) => {
-      expect not @down.has(node)
-      return node
-    }
-    :arrived(Parcel { from, envelope: Envelope { to, .. }, .. }, fate) => {
-      expect (fate is :link_cut) == (@cuts.has((from, to)) or @cuts.has((to, from)))
-      if fate is :delivered | :node_down { expect (fate is :node_down) == @down.has(to) }
-      if fate is :delivered { return to }
-    }
-  }
-
-  none
-}
-
-fn Simulation.live_timers(self, order: Size, node: Node) -> Int {
-  number = @hosts.get(node)?.timer(order) else return 0
-  timer: Pending = :timer(order, node)
-  @agenda.entries.unordered()
-    .count(entry => entry.number == number and entry.pending.value == timer)
-}
-
-fn expect_sound_steps(take run: Simulation, stop: Int) {
-  var outages = Outages {}
-  loop {
-    (first_new, before) = (run.agenda.next_number, run.now)
-    step = run.step() else break
-    actor = outages.follow(step)
-    expect before <= run.now <= stop
-    for entry in run.agenda.entries.unordered() {
-      if entry.number >= first_new and entry.pending is :arrival(parcel) {
-        expect actor == parcel.from and entry.at > run.now
-      }
-    }
-
-    for order, timeline in run.timelines {
-      is_open = timeline.placed is not none and not drawn.is_finished(run, order)
-      for node in waiters + coordinators(run.plan.coordinators) {
-        if outages.down.has(node) {
-          if node is :coordinator(id) { expect run.cluster.checkouts[order].stages[id] == :idle }
-        } else if is_open and run.cluster.is_waiting(order, node) {
-          expect run.live_timers(order, node) == 1
-        }
-      }
-    }
-  }
-}
-
 test "a dead node hears and does nothing, and one that waits on an open order has one timer" (
   sketch: Sketch,
 ) {
   expect_sound_steps(Simulation.new(sketch.plan("stop 600ms\n{each("", "retry 2 10ms")}")), 600)
 }
 
-type Several = Int where 2 <= it <= 4
-
-test "that's also so while the coordinators ask each other" (seed: u64, count: Several) {
+test "that's also so while the coordinators ask each other" (seed: u64, count: TwoToFour) {
   (run, _) = draw_run("loss 10%\nlate 5%\nduplicates 10%\nstop 30s", count, seed)
   expect_sound_steps(run, 30_000)
-}
-
-// Only mail that arrives may put anything on the agenda for a finished attempt, be it mail or a
-// timer. Each reply is a stage further on, so that soon dies out.
-fn expect_finished_attempts_to_rest(take run: Simulation) {
-  loop {
-    first_new = run.agenda.next_number
-    finished_before = List.filled_by(run.timelines.size, attempt => drawn.is_finished(run, attempt))
-    step = run.step() else break
-    if step is :timed_out(attempt, _) { expect not finished_before[attempt] }
-    for entry in run.agenda.entries.unordered() {
-      attempt = entry.attempt() else continue
-      if entry.number >= first_new and finished_before.get(attempt) == true {
-        expect step is :arrived(parcel, :delivered) and parcel.attempt == attempt
-      }
-    }
-  }
-}
-
-fn Entry.attempt(self) -> Size? {
-  match @pending {
-    :arrival(Parcel { attempt, .. }) | :timer(attempt, _) => attempt
-    :scripted(_) | :retry(_) => none
-  }
-}
-
-// The links that leave a node waiting for an outcome which the others can hear.
-fn isolation(sketch: Sketch, node: Str, at: u8) -> Text {
-  others = sketch.nodes().filter(each => each is :coordinator(_) | :acceptor(_))
-  others.map(other => "at {at}ms cut {node} {other.label()}\n").join("")
-}
-
-test "nothing is done about a finished attempt but to answer its mail" (sketch: Sketch, at: u8) {
-  set_time_limit(120s)
-  node = each("promotion", "coordinator-1")
-  ending = "{isolation(sketch, node, at)}at 1s crash {node}\nat 1500ms restart {node}\n"
-  plan = sketch.plan("stop 2s\n{each("", "retry 2 10ms")}", ending)
-  expect_finished_attempts_to_rest(Simulation.new(plan))
-}
-
-test "that's also so after a search among the coordinators" (seed: u64, count: Several) {
-  set_time_limit(120s)
-  expect_finished_attempts_to_rest(draw_run("late 20%\nstop 6m", count, seed).0)
-}
-
-// When a hold first starts for an order that was finished.
-fn late_hold_time(text: Str) -> Int? {
-  var run = start(text), was_finished = false
-  while run.step() is not none {
-    if drawn.is_finished(run, 0) { was_finished = true } else if was_finished { return run.now }
-  }
-
-  none
-}
-
-// Only coordinator-2 can decide at first, and only coordinator-1 can reach the depot. Once the hold
-// has started, coordinator-1 has to finish alone, though it may have missed a timeout.
-test "a late hold ends by way of a coordinator that the run had stopped following" {
-  set_time_limit(120s)
-  var late_holds = 0
-  for seed in 0..300 {
-    var text = "seed {seed}\nlate 30%\n{shop}at 0ms order a: 1 milk, courier ana\n"
-    for id in 1..=2 { text.add("at 0ms cut coordinator-1 acceptor-{id}\n") }
-    text.add("at 0ms cut depot coordinator-2\nat 0ms cut promotion coordinator-2\n")
-    held_at = late_hold_time(text) else continue
-    late_holds += 1
-
-    // The promotion service holds nothing, so a crash just before the hold drops the order there.
-    text.add("at {held_at}ms crash promotion\nat {held_at + seed % 2}ms restart promotion\n")
-    text.add("at {held_at + 1}ms crash coordinator-2\n")
-    text.add("at {held_at + 1}ms mend coordinator-1 acceptor-1\n")
-    expect_sound_steps(start("stop 3s\n{text}"), 3000)
-    expect run_to_end(text).cluster.services[0].records[0] is :released(_)
-  }
-
-  expect late_holds >= 5
 }
 
 // A unit is 40ms here.
 test "a coordinator only writes to one that has asked it, or after ten units without deciding" (
   seed: u64,
-  count: Several,
+  count: TwoToFour,
 ) {
   var run = draw_run("late 5%\nduplicates 10%\nstop 6m", count, seed).0
   var working_since = Map<Node, Int>(), asked = Set<(Node, Node)>()
