@@ -12,6 +12,9 @@ import ./simulation { Simulation }
 pub const shop = "item milk 2\ncourier ana 1\ncoupon SAVE5 1\n"
 pub const alice = "at 0ms order alice: 2 milk, courier ana, coupon SAVE5\n"
 
+// The same, for an order with no coupon.
+pub const one_order = "item milk 1\ncourier ana 1\nat 0ms order alice: 1 milk, courier ana\n"
+
 // The nodes that an order's outcome is for.
 pub const waiters: List<Node> = [Node.storefront] + Service.all.map(each => Node.service(each))
 

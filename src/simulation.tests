@@ -1,10 +1,11 @@
-import ./basket { Service }
-import ./drawn { Sketch, TwoToFour }
-import ./layouts { Layout, behind_one, draw_run, line_behind_one }
+// The network, the clock, and takeovers from a coordinator that has died.
+import ./drawn { Sketch }
 import ./narration
 import ./paxos
-import ./runs { alice, coordinators, run_to_end, shop, start, waiters }
+import ./runs { alice, run_to_end, shop, start }
 import ./soundness { Outages, expect_sound_steps }
+
+// ---- The network and the clock
 
 fn fates(text: Str) -> List<Fate> {
   var run = start(text), seen = List<Fate>()
@@ -79,6 +80,8 @@ test "an order finishes in bad weather, and its seed repeats the run" (seed: u32
   expect run.cluster.services.all(service => service.records[0] is not :holding(_))
   expect run_to_end(text).timelines == run.timelines
 }
+
+// ---- Crashes and takeovers
 
 fn Simulation.chosen(self) -> List<paxos.Vote?> {
   @cluster.checkouts[0].votes.map(vote => vote.chosen()?.vote)
@@ -179,110 +182,12 @@ test "an order that can never finish backs off, even if a majority answered at f
   expect fates(text).size < 7000
 }
 
+// ---- Random failures
+
 test "a dead node hears and does nothing, and one that waits on an open order has one timer" (
   sketch: Sketch,
 ) {
   expect_sound_steps(Simulation.new(sketch.plan("stop 600ms\n{each("", "retry 2 10ms")}")), 600)
-}
-
-test "that's also so while the coordinators ask each other" (seed: u64, count: TwoToFour) {
-  (run, _) = draw_run("loss 10%\nlate 5%\nduplicates 10%\nstop 30s", count, seed)
-  expect_sound_steps(run, 30_000)
-}
-
-// A unit is 40ms here.
-test "a coordinator only writes to one that has asked it, or after ten units without deciding" (
-  seed: u64,
-  count: TwoToFour,
-) {
-  var run = draw_run("late 5%\nduplicates 10%\nstop 6m", count, seed).0
-  var working_since = Map<Node, Int>(), asked = Set<(Node, Node)>()
-  loop {
-    first_new = run.agenda.next_number
-    step = run.step() else break
-    if step is :arrived(parcel, :delivered) and parcel.envelope.body is :ask {
-      asked.add((parcel.from, parcel.envelope.to))
-    }
-
-    for node in waiters + coordinators(run.plan.coordinators) {
-      if run.cluster.is_waiting(0, node) {
-        _ = working_since.get_or_insert(node, run.now)
-      } else {
-        _ = working_since.swap_remove(node)
-      }
-    }
-
-    for entry in run.agenda.entries.unordered() {
-      :arrival(Parcel { from, envelope: Envelope { to, body }, .. }) = entry.pending else continue
-      if entry.number < first_new or (from, to) is not (:coordinator(_), :coordinator(_)) {
-        continue
-      }
-
-      if body is :decided(_) {
-        expect asked.has((to, from))
-      } else {
-        expect working_since.get(from) is some(since) and run.now - since >= 10 * 40
-      }
-    }
-  }
-}
-
-// The services die once they've voted, so the storefront is all that's left to wait.
-fn lone_storefront(layout: Layout) -> Text {
-  crashes = Service.all.map(service => "at 25ms crash {service.name}\n").join("")
-  "coordinators {layout.coordinator_count}\n{shop}{alice}{crashes}{layout.cut_lines(0)}"
-}
-
-// The depot's vote is missing, and the acceptors die once they've made their promises for it.
-test "a search only replaces a backoff, and never puts off one of a coordinator's fixed waits" {
-  outage = "at 0ms crash depot\nat 135ms crash acceptor-1\nat 135ms crash acceptor-2\n"
-  var run = start("stop 1m\n{shop}{alice}{outage}"), seen = Set<Bool>()
-  first = Node.coordinator(0)
-  while run.step() is some(step) {
-    if step is not :timed_out(_, :coordinator(0)) { continue }
-    var asked = copy run
-    asked.cut_backoff_short(0, first)
-    is_kept = run.cluster.is_pressing(0, first) or run.hosts[first].waits[0].tries < 10
-    expect (asked.hosts[first].timer(0) == run.hosts[first].timer(0)) == is_kept
-    seen.add(is_kept)
-  }
-
-  expect seen.size == 2
-}
-
-// A helper's pause is longer than the whole time from the repair to the default stop.
-test "a helper that the storefront gets through to doesn't sit out its pause" {
-  outage = "{lone_storefront(behind_one(50))}at 35ms crash acceptor-1\nat 35ms crash acceptor-2\n"
-  repair = "at 3h restart acceptor-1\nat 3h mend storefront coordinator-7\n"
-  expect run_to_end("stop 2h\n{outage}").cluster.is_helping(0, :coordinator(6))
-  run = run_to_end(outage + repair)
-  expect run.cluster.checkouts[0].receipt == :committed
-  expect run.timelines[0].decided is some((at, :coordinator(6))) and at < 3 * 3_600_000 + 120_000
-}
-
-// README.md says about 32 times the square of the coordinators, in units. This allows 40 times.
-test "with more than ten coordinators, the outcome gets along a chain of them all" {
-  count = each(11, 40)
-  run = run_to_end("stop {40 * count * count * 50}ms\n{lone_storefront(line_behind_one(count))}")
-  expect run.cluster.checkouts[0].receipt == :committed
-  expect run.timelines[0].decided?.1 == :coordinator(count - 1)
-}
-
-test "a coordinator that restarts before its answer comes keeps that, until it crashes again" {
-  setup = lone_storefront(behind_one(2))
-  var run = start(setup)
-  while run.step() is some(step) {
-    if step is :arrived(Parcel { from: :coordinator(0), envelope, .. }, :delivered)
-        and envelope.body is :ask {
-      break
-    }
-  }
-
-  reboot = "at {run.now}ms crash coordinator-1\nat {run.now}ms restart coordinator-1\n"
-  text = "stop {run.now + 200}ms\n{setup}{reboot}at {run.now}ms crash storefront\n"
-  expect run_to_end(text).cluster.checkouts[0].stages[0] == :done(:committed)
-  again = run_to_end("{text}at {run.now + 200}ms crash coordinator-1")
-  expect again.cluster.checkouts[0].stages[0] == :idle
 }
 
 test "an order is placed when the storefront first sends it, and is never said to be sooner" (
@@ -321,4 +226,11 @@ test "whoever is still running hears the outcome, whoever else is dead" (sketch:
       expect outages.down.has(:service(service)) or not is_holding or drawn.is_finished(run, id)
     }
   }
+}
+
+// The run, once the clock has been told that a search has reached this coordinator. It's here for
+// search.tests, which can't call a private method.
+pub fn reached_by_search(take run: Simulation, attempt: Size, coordinator: Node) -> Simulation {
+  run.cut_backoff_short(attempt, coordinator)
+  run
 }
