@@ -1,9 +1,9 @@
 // Checks rules 8 and 9 in NOTES.md: a finished order costs no more time, and nobody who waits on an
 // unfinished one is given up on.
 import tasks
-import server/scenarios
+import server/scenarios { CommandResult }
 import ./agenda { Entry }
-import ./commands { expect_report }
+import ./commands { expect_report, run_tool }
 import ./drawn { Sketch, TwoToFour }
 import ./layouts { draw_run }
 import ./network { Parcel }
@@ -143,6 +143,81 @@ test "an attempt and its retry both finish, with a coordinator cut off for a yea
 
     """
   expect_report(input, expected)
+}
+
+test "the trace has no timeout after the order has finished" with scenarios {
+  input = """
+    acceptors 1
+    item milk 1
+    courier ana 1
+    at 0ms order a: 1 milk, courier ana
+    at 25ms cut coordinator-1 acceptor-1
+    at 1d restock item milk 1
+    """
+  expected = """
+         0ms  a: placed
+        10ms  a: storefront -> coordinator-1: here is an order
+        20ms  a: coordinator-1 -> depot: check your part and vote
+        20ms  a: coordinator-1 -> courier: check your part and vote
+        20ms  a: coordinator-1 -> promotion: check your part and vote
+        25ms  the link between coordinator-1 and acceptor-1 is cut
+        30ms  a: depot -> acceptor-1: depot's vote: propose yes in ballot 0
+        30ms  a: courier -> acceptor-1: courier's vote: propose yes in ballot 0
+        30ms  a: promotion -> acceptor-1: promotion's vote: propose yes in ballot 0
+        40ms  a: acceptor-1 -> coordinator-1: depot's vote: accepted yes in ballot 0 (lost: the link is cut)
+        40ms  a: acceptor-1 -> coordinator-1: courier's vote: accepted yes in ballot 0 (lost: the link is cut)
+        40ms  a: acceptor-1 -> coordinator-1: promotion's vote: accepted yes in ballot 0 (lost: the link is cut)
+        60ms  a: coordinator-1 times out
+        70ms  a: coordinator-1 -> depot: check your part and vote
+        70ms  a: coordinator-1 -> courier: check your part and vote
+        70ms  a: coordinator-1 -> promotion: check your part and vote
+        80ms  a: depot -> acceptor-1: depot's vote: propose yes in ballot 0
+        80ms  a: courier -> acceptor-1: courier's vote: propose yes in ballot 0
+        80ms  a: promotion -> acceptor-1: promotion's vote: propose yes in ballot 0
+        90ms  a: acceptor-1 -> coordinator-1: depot's vote: accepted yes in ballot 0 (lost: the link is cut)
+        90ms  a: acceptor-1 -> coordinator-1: courier's vote: accepted yes in ballot 0 (lost: the link is cut)
+        90ms  a: acceptor-1 -> coordinator-1: promotion's vote: accepted yes in ballot 0 (lost: the link is cut)
+       110ms  a: coordinator-1 times out
+       120ms  a: coordinator-1 -> acceptor-1: depot's vote: prepare ballot 1.1 (lost: the link is cut)
+       120ms  a: coordinator-1 -> acceptor-1: courier's vote: prepare ballot 1.1 (lost: the link is cut)
+       120ms  a: coordinator-1 -> acceptor-1: promotion's vote: prepare ballot 1.1 (lost: the link is cut)
+       220ms  a: depot times out
+       220ms  a: courier times out
+       220ms  a: promotion times out
+       230ms  a: depot -> coordinator-2: what is the outcome?
+       230ms  a: courier -> coordinator-2: what is the outcome?
+       230ms  a: promotion -> coordinator-2: what is the outcome?
+       240ms  a: coordinator-2 -> acceptor-1: depot's vote: prepare ballot 1.2
+       240ms  a: coordinator-2 -> acceptor-1: courier's vote: prepare ballot 1.2
+       240ms  a: coordinator-2 -> acceptor-1: promotion's vote: prepare ballot 1.2
+       250ms  a: acceptor-1 -> coordinator-2: depot's vote: promised ballot 1.2, having accepted yes in ballot 0
+       250ms  a: acceptor-1 -> coordinator-2: courier's vote: promised ballot 1.2, having accepted yes in ballot 0
+       250ms  a: acceptor-1 -> coordinator-2: promotion's vote: promised ballot 1.2, having accepted yes in ballot 0
+       260ms  a: coordinator-2 -> acceptor-1: depot's vote: propose yes in ballot 1.2
+       260ms  a: coordinator-2 -> acceptor-1: courier's vote: propose yes in ballot 1.2
+       260ms  a: coordinator-2 -> acceptor-1: promotion's vote: propose yes in ballot 1.2
+       270ms  a: acceptor-1 -> coordinator-2: depot's vote: accepted yes in ballot 1.2
+       270ms  a: acceptor-1 -> coordinator-2: courier's vote: accepted yes in ballot 1.2
+       270ms  a: acceptor-1 -> coordinator-2: promotion's vote: accepted yes in ballot 1.2
+       280ms  a: coordinator-2 -> depot: committed
+       280ms  a: coordinator-2 -> courier: committed
+       280ms  a: coordinator-2 -> promotion: committed
+       280ms  a: coordinator-2 -> storefront: committed
+    86400000ms  depot restocks milk by 1
+
+    order a: committed at 270ms by coordinator-2
+      depot      voted yes  chosen yes  sold 1 milk at 280ms
+      courier    voted yes  chosen yes  booked courier ana at 280ms
+      promotion  voted yes  chosen yes  held nothing
+
+                 stock  free  held  used
+    item milk        2     1     0     1
+    courier ana      1     0     0     1
+
+    1 committed, 0 aborted, 0 undecided, 0 holds still open
+
+    """
+  expect run_tool("run --trace", input) == CommandResult { stdout: expected }
 }
 
 // Only mail that arrives may put anything on the agenda for a finished attempt, be it mail or a

@@ -75,6 +75,50 @@ test "each way for an order to be unfinished is named" with scenarios {
   expect result.exit_code == 1 and result.stdout.starts_with("order alice: {heading}\n")
 }
 
+test "orders that stop at different stages each have their own heading" with scenarios {
+  input = """
+    stop 30ms
+    item milk 1
+    item eggs 6
+    courier ana 1
+    at 0ms order a: 1 milk, courier ana
+    at 0ms order b: 1 milk, courier ana
+    at 5ms order c: 6 eggs, courier ana
+    at 6ms crash storefront
+    at 7ms order d: 1 eggs, courier ana
+    """
+  expected = """
+    order a: undecided, but it can only commit
+      depot      voted yes  chosen yes  still holds 1 milk since 20ms
+      courier    voted yes  chosen yes  still holds courier ana since 20ms
+      promotion  voted yes  chosen yes  held nothing
+
+    order b: undecided, but it can only abort
+      depot      voted no   chosen no   held nothing: wanted 1 milk, with 0 free
+      courier    voted no   chosen no   held nothing: courier ana isn't available
+      promotion  voted yes  chosen yes  held nothing
+
+    order c: undecided
+      depot      voted yes  nothing chosen  still holds 6 eggs since 25ms
+      courier    voted no   nothing chosen  held nothing: courier ana isn't available
+      promotion  voted yes  nothing chosen  held nothing
+
+    order d: not placed yet
+      depot      did not vote  nothing chosen  held nothing
+      courier    did not vote  nothing chosen  held nothing
+      promotion  did not vote  nothing chosen  held nothing
+
+                 stock  free  held  used
+    item milk        1     0     1     0
+    item eggs        6     0     6     0
+    courier ana      1     0     1     0
+
+    0 committed, 0 aborted, 4 undecided, 3 holds still open
+
+    """
+  expect_report(input, expected, exit_code: 1)
+}
+
 test "an order that's due while the storefront is down isn't placed yet" with scenarios {
   input = "{shop}at 0ms crash storefront\n{alice}"
   expected = """

@@ -263,6 +263,48 @@ test "an order uses up its retries on a restock that comes too late" {
   expect traced(text, "placed").size == 3 and traced(text, "sold out").is_empty()
 }
 
+test "a restock after the stop time keeps only the order that it would serve from selling out"
+    with scenarios {
+  input = """
+    retry 2 100ms
+    stop 1s
+    item milk 0
+    courier ana 2
+    at 0ms order a: 2 milk, courier ana
+    at 1ms order b: 3 milk, courier ana
+    at 1h restock item milk 2
+    """
+  expected = """
+    order a: aborted at 40ms by coordinator-1
+      depot      voted no   chosen no   held nothing: wanted 2 milk, with 0 free
+      courier    voted yes  chosen yes  released courier ana at 50ms
+      promotion  voted yes  chosen yes  held nothing
+
+    order a#2: aborted at 190ms by coordinator-1
+      depot      voted no   chosen no   held nothing: wanted 2 milk, with 0 free
+      courier    voted yes  chosen yes  released courier ana at 200ms
+      promotion  voted yes  chosen yes  held nothing
+
+    order a#3: aborted at 440ms by coordinator-1, no retries left
+      depot      voted no   chosen no   held nothing: wanted 2 milk, with 0 free
+      courier    voted yes  chosen yes  released courier ana at 450ms
+      promotion  voted yes  chosen yes  held nothing
+
+    order b: aborted at 41ms by coordinator-1, sold out
+      depot      voted no   chosen no   held nothing: wanted 3 milk, with 0 free
+      courier    voted yes  chosen yes  released courier ana at 51ms
+      promotion  voted yes  chosen yes  held nothing
+
+                 stock  free  held  used
+    item milk        0     0     0     0
+    courier ana      2     2     0     0
+
+    0 committed, 2 aborted, 0 undecided, 0 holds still open, 2 retries
+
+    """
+  expect_report(input, expected)
+}
+
 test "a retry is sold out once another order has bought the restock" {
   text = "{wants_two}at 30ms restock item milk 2\nat 50ms order b: 1 milk, courier ana"
   expect traced(text, "depot -> storefront") == ["180ms  a#2: depot -> storefront: sold out"]

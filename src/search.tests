@@ -98,6 +98,39 @@ test "an abort is passed along a chain of coordinators" with scenarios {
   expect_report(input, expected)
 }
 
+test "a hold ends along a line of four coordinators" with scenarios {
+  input = """
+    coordinators 4
+    acceptors 1
+    item milk 1
+    courier ana 1
+    at 0ms order a via coordinator-4: 1 milk, courier ana
+    at 25ms cut coordinator-1 acceptor-1
+    at 25ms cut coordinator-2 acceptor-1
+    at 25ms cut coordinator-3 acceptor-1
+    at 25ms cut coordinator-1 coordinator-3
+    at 25ms cut coordinator-1 coordinator-4
+    at 25ms cut coordinator-2 coordinator-4
+    at 25ms cut depot coordinator-2
+    at 25ms cut depot coordinator-3
+    at 25ms cut depot coordinator-4
+    """
+  expected = """
+    order a: committed at 40ms by coordinator-4
+      depot      voted yes  chosen yes  sold 1 milk at 17767ms
+      courier    voted yes  chosen yes  booked courier ana at 50ms
+      promotion  voted yes  chosen yes  held nothing
+
+                 stock  free  held  used
+    item milk        1     0     0     1
+    courier ana      1     0     0     1
+
+    1 committed, 0 aborted, 0 undecided, 0 holds still open
+
+    """
+  expect_report(input, expected)
+}
+
 test "with no chain of coordinators, the storefront goes on waiting" with scenarios {
   input = "{out_of_touch}{second_is_cut_off}at 15ms cut coordinator-1 coordinator-2"
   heading = "order a: committed at 40ms by coordinator-1, but the storefront hasn't heard"
