@@ -1,4 +1,5 @@
-// One service's vote on one order: what each node remembers of it, and every message sent about it.
+// One service's vote on one attempt: what each node remembers of it, and every message sent about
+// it.
 //
 // The methods are the steps that the network and the clock can cause, in any order. A message that
 // has been sent can be delivered to any node, any number of times, or never.

@@ -17,30 +17,31 @@ pub proof fn no_order_is_held_twice(cluster: Cluster, a: Size, b: Size, at: Size
 }
 
 // The storefront never forgets that it has heard "sold out", so this covers later attempts too.
-pub proof fn sold_out_orders_never_commit(cluster: Cluster, id: Size) {
-  require id < cluster.attempts.size, cluster.customers[cluster.attempts[id].order].is_sold_out
+pub proof fn sold_out_orders_never_commit(cluster: Cluster, attempt: Size) {
+  require attempt < cluster.attempts.size,
+    cluster.customers[cluster.attempts[attempt].order].is_sold_out
 
-  claim cluster.checkouts[id].outcome != :committed
+  claim cluster.checkouts[attempt].outcome != :committed
 
-  committed_orders_have_their_goods(cluster, id, 0)
-  committed_orders_have_their_goods(cluster, id, 1)
-  committed_orders_have_their_goods(cluster, id, 2)
+  committed_orders_have_their_goods(cluster, attempt, 0)
+  committed_orders_have_their_goods(cluster, attempt, 1)
+  committed_orders_have_their_goods(cluster, attempt, 2)
 }
 
 // Each attempt's `earlier` has exactly the lower numbers that belong to the same order.
 spec fn lists_earlier(attempts: [Attempt]) -> Bool {
-  every id, attempt in attempts {
-    (every other in attempt.earlier { other < id and attempts[other].order == attempt.order })
-      and every other in 0..id {
-        if attempts[other].order == attempt.order { attempt.earlier.has(other) }
+  every attempt, details in attempts {
+    (every other in details.earlier { other < attempt and attempts[other].order == details.order })
+      and every other in 0..attempt {
+        if attempts[other].order == details.order { details.earlier.has(other) }
       }
   }
 }
 
 // An attempt is only made once the storefront has heard that all the earlier ones aborted.
 spec fn earlier_have_aborted(attempts: [Attempt], checkouts: [Checkout]) -> Bool {
-  every attempt in attempts {
-    every other in attempt.earlier { checkouts.get(other)?.receipt == :aborted }
+  every details in attempts {
+    every other in details.earlier { checkouts.get(other)?.receipt == :aborted }
   }
 }
 
@@ -52,8 +53,8 @@ spec fn customers_are_current(
   customers: [Customer],
   retries: Size,
 ) -> Bool {
-  (every id, attempt in attempts {
-    customers.get(attempt.order) is some(each) and id <= each.latest
+  (every attempt, details in attempts {
+    customers.get(details.order) is some(each) and attempt <= each.latest
   })
     and every order, customer in customers {
       attempts.get(customer.latest) is some(latest)
@@ -65,8 +66,8 @@ spec fn customers_are_current(
 
 // A service that has voted on an attempt holds nothing for the earlier ones, and never will.
 spec fn earlier_have_ended(attempts: [Attempt], service: Participant) -> Bool {
-  every id, attempt in attempts {
-    service.records.get(id) is some(:unasked | :skipped) or every other in attempt.earlier {
+  every attempt, details in attempts {
+    service.records.get(attempt) is some(:unasked | :skipped) or every other in details.earlier {
       service.records.get(other) is not some(:unasked | :holding(_))
     }
   }
@@ -74,7 +75,7 @@ spec fn earlier_have_ended(attempts: [Attempt], service: Participant) -> Bool {
 
 // The service has too little left for its part of this order, and none of the attempts has it.
 spec fn is_gone(attempts: [Attempt], service: Participant, order: Size, part: Goods) -> Bool {
-  not participant.covers(service.unsold, part) and every id, attempt in attempts {
-    attempt.order != order or service.records.get(id) is not some(:holding(_) | :sold(_))
+  not participant.covers(service.unsold, part) and every attempt, details in attempts {
+    details.order != order or service.records.get(attempt) is not some(:holding(_) | :sold(_))
   }
 }

@@ -1,5 +1,8 @@
-// Every node's memory of every order. This hands each message or timeout to the rules of the node
+// Every node's memory of every attempt. This hands each message or timeout to the rules of the node
 // that it's for. The caller plays the network and the clock, and may do anything but make up mail.
+//
+// An `order` is a number that indexes `orders` and `customers`. An `attempt` indexes `attempts`,
+// `checkouts` and a service's `records`, and its entry in `attempts` is called its `details`.
 import ./agreement
 import ./basket { Attempt, Goods, Order, Outcome, Restock, Service }
 import ./checkout { Checkout }
@@ -22,23 +25,23 @@ pub type Cluster {
   claim @customers.size == @orders.size
   claim @checkouts.size == @attempts.size
   claim every service in @services { service.records.size == @attempts.size }
-  claim every attempt in @attempts { attempt.order < @orders.size }
+  claim every details in @attempts { details.order < @orders.size }
 
   // The vote that a service sends is the one in its records.
-  claim every id in 0..@attempts.size {
+  claim every attempt in 0..@attempts.size {
     every at in 0..3 {
-      @checkouts[id].votes[at].own_vote == @services[at].records[id].vote()
+      @checkouts[attempt].votes[at].own_vote == @services[at].records[attempt].vote()
     }
   }
 
-  // A service only ever holds its part of the basket. It sells that only if the order committed,
-  // and releases it only if the order aborted.
-  claim every id in 0..@attempts.size {
+  // A service only ever holds its part of the basket. It sells that only if the attempt committed,
+  // and releases it only if the attempt aborted.
+  claim every attempt in 0..@attempts.size {
     every at in 0..3 {
       follows(
-        @services[at].records[id],
-        @orders[@attempts[id].order].basket[at],
-        @checkouts[id].outcome,
+        @services[at].records[attempt],
+        @orders[@attempts[attempt].order].basket[at],
+        @checkouts[attempt].outcome,
       )
     }
   }
@@ -49,9 +52,9 @@ pub type Cluster {
   claim customers_are_current(@attempts, @checkouts, @customers, @retries)
   claim every service in @services { earlier_have_ended(@attempts, service) }
   claim every at in 0..3 {
-    every id, attempt in @attempts {
-      if @services[at].records[id] is :refused(_, true) {
-        is_gone(@attempts, @services[at], attempt.order, @orders[attempt.order].basket[at])
+    every attempt, details in @attempts {
+      if @services[at].records[attempt] is :refused(_, true) {
+        is_gone(@attempts, @services[at], details.order, @orders[details.order].basket[at])
       }
     }
   }
@@ -72,46 +75,46 @@ pub type Cluster {
   // Goods that were used or released are never held again, and a receipt is never lost.
   claim every method { keeps_endings(old self, self) }
 
-  // Only a crash makes a coordinator drop an order, or forget its outcome.
+  // Only a crash makes a coordinator drop an attempt, or forget its outcome.
   claim every method except [forget] {
-    every id, was in old @checkouts { checkout.keeps_coordinators(was, @checkouts[id]) }
+    every attempt, was in old @checkouts { checkout.keeps_coordinators(was, @checkouts[attempt]) }
   }
 
 // Neither an outcome nor a chosen vote has been overturned.
 pub spec fn upholds(was: Cluster, now: Cluster) -> Bool {
   now.checkouts.size >= was.checkouts.size
-    and every id, before in was.checkouts { checkout.upholds(before, now.checkouts[id]) }
+    and every attempt, before in was.checkouts { checkout.upholds(before, now.checkouts[attempt]) }
 }
 
-// The storefront and each service stay as they are with every order that they've finished.
+// The storefront and each service stay as they are with every attempt that has ended for them.
 pub spec fn keeps_endings(was: Cluster, now: Cluster) -> Bool {
-  (every id, before in was.checkouts {
-    before.receipt is none or now.checkouts[id].receipt == before.receipt
+  (every attempt, before in was.checkouts {
+    before.receipt is none or now.checkouts[attempt].receipt == before.receipt
   })
     and (every order, before in was.customers {
       if before.is_sold_out { now.customers[order].is_sold_out }
     })
     and every at in 0..3 {
-      every id, before in was.services[at].records {
-        before is :unasked | :holding(_) or identical(now.services[at].records[id], before)
+      every attempt, before in was.services[at].records {
+        before is :unasked | :holding(_) or identical(now.services[at].records[attempt], before)
       }
     }
 }
 
-pub spec fn Cluster.is_genuine(self, id: Size, from: Node, envelope: Envelope) -> Bool {
-  id < @checkouts.size and match (from, envelope.to, envelope.body) {
+pub spec fn Cluster.is_genuine(self, attempt: Size, from: Node, envelope: Envelope) -> Bool {
+  attempt < @checkouts.size and match (from, envelope.to, envelope.body) {
     (:service(service), :storefront, :sold_out) =>
-      @retries > 0 and @services[Int(service)].records[id] is :refused(_, true)
-    else => @checkouts[id].is_genuine(from, envelope)
+      @retries > 0 and @services[Int(service)].records[attempt] is :refused(_, true)
+    else => @checkouts[attempt].is_genuine(from, envelope)
   }
 }
 
 // Mail that's on its way can still be delivered, however late and however often.
 pub spec fn keeps_mail_genuine(was: Cluster, now: Cluster) -> Bool {
-  every id: Size {
+  every attempt: Size {
     every from: Node {
       every envelope: Envelope {
-        if was.is_genuine(id, from, envelope) { now.is_genuine(id, from, envelope) }
+        if was.is_genuine(attempt, from, envelope) { now.is_genuine(attempt, from, envelope) }
       }
     }
   }
@@ -136,8 +139,8 @@ pub spec fn Cluster.is_set_up_with(
 // Nothing has happened yet, so all of the stock is free.
 pub spec fn Cluster.is_fresh(self) -> Bool {
   @attempts.size == @orders.size
-    and (every id, attempt in @attempts {
-      attempt.order == id and attempt.first_coordinator == @orders[id].first_coordinator
+    and (every attempt, details in @attempts {
+      details.order == attempt and details.first_coordinator == @orders[attempt].first_coordinator
     })
     and (every each in @customers { each.retry_via is none and not each.is_sold_out })
     and (every each in @checkouts { each.is_fresh() })
@@ -162,10 +165,10 @@ pub spec fn has_same_shipments(a: Cluster, b: Cluster) -> Bool {
 pub spec fn has_same_setup(a: Cluster, b: Cluster) -> Bool {
   identical(a.orders, b.orders)
     and a.retries == b.retries
-    and (every id, attempt in a.attempts { identical(b.attempts[id], attempt) })
+    and (every attempt, details in a.attempts { identical(b.attempts[attempt], details) })
     and (every at in 0..3 { identical(a.services[at].stock, b.services[at].stock) })
-    and every id, each in a.checkouts {
-      b.checkouts[id].has_nodes(each.acceptor_count(), each.stages.size)
+    and every attempt, each in a.checkouts {
+      b.checkouts[attempt].has_nodes(each.acceptor_count(), each.stages.size)
     }
 }
 
@@ -179,13 +182,13 @@ pub spec fn follows(record: Record, part: Goods, outcome: Outcome?) -> Bool {
   }
 }
 
-// No customer is told that an order has committed unless all of its basket is set aside or sold.
-pub proof fn committed_orders_have_their_goods(cluster: Cluster, id: Size, at: Size) {
-  require id < cluster.attempts.size, at < 3
+// No customer is told that an attempt has committed unless all of its basket is set aside or sold.
+pub proof fn committed_orders_have_their_goods(cluster: Cluster, attempt: Size, at: Size) {
+  require attempt < cluster.attempts.size, at < 3
 
-  claim if cluster.checkouts[id].outcome == :committed {
-    cluster.services[at].records[id] is :holding(goods) | :sold(goods)
-      and identical(goods, cluster.orders[cluster.attempts[id].order].basket[at])
+  claim if cluster.checkouts[attempt].outcome == :committed {
+    cluster.services[at].records[attempt] is :holding(goods) | :sold(goods)
+      and identical(goods, cluster.orders[cluster.attempts[attempt].order].basket[at])
   }
 }
 
@@ -234,14 +237,14 @@ pub fn Cluster.retry(edit self, order: Size) -> Size {
   claim @customers[order].retry_via is none and not (old @customers)[order].is_sold_out
   claim adds_only(old self, self, order)
 
-  (previous, id) = (@customers[order].latest, @attempts.size)
-  first_coordinator = @customers[order].retry(id)
+  (previous, attempt) = (@customers[order].latest, @attempts.size)
+  first_coordinator = @customers[order].retry(attempt)
   earlier = @attempts[previous].earlier + [previous]
   @attempts.push(Attempt { order, earlier, first_coordinator })
   (acceptors, coordinators) = (@checkouts[order].acceptor_count(), @checkouts[order].stages.size)
   @checkouts.push(Checkout.new(acceptors, coordinators))
   for edit service in @services { service.add_attempt() }
-  id
+  attempt
 }
 
 // A service takes in one of its restocks.
@@ -257,79 +260,82 @@ pub fn Cluster.restock(edit self, service: Service, number: Size) {
   @services[Int(service)].take_in(number)
 }
 
-// Delivers a message about attempt `id`, and returns the mail that its recipient sends in turn.
-pub fn Cluster.deliver(edit self, id: Size, from: Node, envelope: Envelope) -> List<Envelope> {
+// Delivers a message about the attempt, and returns the mail that its recipient sends in turn.
+pub fn Cluster.deliver(edit self, attempt: Size, from: Node, envelope: Envelope) -> List<Envelope> {
   // The network doesn't make up mail, and nor does the recipient.
-  proved require @is_genuine(id, from, envelope)
-  claim every reply in result { @is_genuine(id, envelope.to, reply) }
+  proved require @is_genuine(attempt, from, envelope)
+  claim every reply in result { @is_genuine(attempt, envelope.to, reply) }
 
-  claim changes_only(old self, self, id, envelope.to, envelope.body is :check(_))
+  claim changes_only(old self, self, attempt, envelope.to, envelope.body is :check(_))
 
   // However late it comes, it doesn't touch a later attempt's votes or goods.
-  claim every later in id + 1..@attempts.size {
+  claim every later in attempt + 1..@attempts.size {
     identical(@checkouts[later], (old @checkouts)[later]) and every at in 0..3 {
       identical(@services[at].records[later], (old @services)[at].records[later])
     }
   }
 
-  // A service that hears an order's outcome is no longer holding anything for it.
+  // A service that hears an attempt's outcome is no longer holding anything for it.
   claim if envelope.to is :service(service) and envelope.body is :decided(_) {
-    @services[Int(service)].records[id] is not :holding(_)
+    @services[Int(service)].records[attempt] is not :holding(_)
   }
 
   // The storefront keeps the outcome that it hears.
   claim if envelope.to is :storefront and envelope.body is :decided(outcome) {
-    @checkouts[id].receipt == outcome
+    @checkouts[attempt].receipt == outcome
   }
 
-  claim if envelope.to is :storefront { plans_retry(old self, self, id, from, envelope.body) }
+  claim if envelope.to is :storefront { plans_retry(old self, self, attempt, from, envelope.body) }
 
   // A coordinator only gets the outcome by learning all three votes, or by being told. Being told
-  // is never an order's first decision, and it keeps what it's told.
+  // is never an attempt's first decision, and it keeps what it's told.
   claim if envelope.to is :coordinator(me) and envelope.body is :decided(outcome) {
-    (old @checkouts)[id].outcome == outcome and @checkouts[id].stages[me] == :done(outcome)
+    (old @checkouts)[attempt].outcome == outcome
+      and @checkouts[attempt].stages[me] == :done(outcome)
   } else {
-    checkout.decides_by_votes((old @checkouts)[id], @checkouts[id])
+    checkout.decides_by_votes((old @checkouts)[attempt], @checkouts[attempt])
   }
 
   // It then tells every service, the storefront, and the coordinators whose questions it remembers.
-  claim checkout.announces_decisions((old @checkouts)[id], @checkouts[id], result)
+  claim checkout.announces_decisions((old @checkouts)[attempt], @checkouts[attempt], result)
 
   // It notes that it has been asked, and by which coordinator unless it already remembers 19.
   claim if envelope.to is :coordinator(me) and envelope.body is :ask | :place {
-    @checkouts[id].relays[me].is_wanted
+    @checkouts[attempt].relays[me].is_wanted
   }
 
   claim if envelope.to is :coordinator(me)
       and envelope.body is :ask
       and from is :coordinator(asker) {
-    (old @checkouts)[id].relays[me].askers.size >= 19 or @checkouts[id].relays[me].askers.has(asker)
+    (old @checkouts)[attempt].relays[me].askers.size >= 19
+      or @checkouts[attempt].relays[me].askers.has(asker)
   }
 
   // The first coordinator to ask it is owed a turn.
   claim if envelope.to is :coordinator(me) and envelope.body is :ask and from is :coordinator(_) {
-    if (old @checkouts)[id].relays[me].askers.is_empty() { @owes_turn(id, envelope.to) }
+    if (old @checkouts)[attempt].relays[me].askers.is_empty() { @owes_turn(attempt, envelope.to) }
   }
 
   // Only a timeout makes a node ask for the outcome, so no question sets off a flood of others.
   claim not mail.has_question(result)
 
-  // It also answers whoever asks later, or places the order again.
+  // It also answers whoever asks later, or places the attempt again.
   claim if envelope.to is :coordinator(me)
       and envelope.body is :ask | :place
-      and (old @checkouts)[id].stages.get(me) is some(:done(outcome)) {
+      and (old @checkouts)[attempt].stages.get(me) is some(:done(outcome)) {
     mail.tells(result, from, outcome)
   }
 
-  // One that doesn't know the order takes it up, and asks for the votes that it lacks.
+  // One that doesn't know the attempt takes it up, and asks for the votes that it lacks.
   claim if envelope.to is :coordinator(me)
       and envelope.body is :ask | :place
-      and (old @checkouts)[id].stages.get(me) is some(:idle) {
-    @checkouts[id].stages[me].is_waiting() and @checkouts[id].chases_missing_votes(me, result)
+      and (old @checkouts)[attempt].stages.get(me) is some(:idle) {
+    @checkouts[attempt].stages[me].is_waiting()
+      and @checkouts[attempt].chases_missing_votes(me, result)
   }
 
   claim if envelope.to is :service(me) and envelope.body is :check(asker) {
-    decides_vote(old self, self, id, me) and @sends_vote(id, me, asker, result)
+    decides_vote(old self, self, attempt, me) and @sends_vote(attempt, me, asker, result)
   }
 
   // An acceptor answers every request, to the coordinator that it names.
@@ -341,22 +347,22 @@ pub fn Cluster.deliver(edit self, id: Size, from: Node, envelope: Envelope) -> L
   }
 
   match (envelope.to, envelope.body) {
-    (:coordinator(me), :place) => @checkouts[id].prompt(me, :placed, from)
+    (:coordinator(me), :place) => @checkouts[attempt].prompt(me, :placed, from)
     (:coordinator(me), :ask) if from is :coordinator(_) =>
-      @checkouts[id].prompt(me, :consulted, from)
-    (:coordinator(me), :ask) => @checkouts[id].prompt(me, :asked, from)
-    (:coordinator(me), :decided(outcome)) => @checkouts[id].coordinator_is_told(me, outcome)
+      @checkouts[attempt].prompt(me, :consulted, from)
+    (:coordinator(me), :ask) => @checkouts[attempt].prompt(me, :asked, from)
+    (:coordinator(me), :decided(outcome)) => @checkouts[attempt].coordinator_is_told(me, outcome)
     (:coordinator(me), :vote(service, _, message)) =>
-      @checkouts[id].coordinator_hears(me, from, service, message)
+      @checkouts[attempt].coordinator_hears(me, from, service, message)
     (:acceptor(me), :vote(service, asker, message)) =>
-      @checkouts[id].acceptor_hears(me, service, asker, message)
-    (:service(me), :check(asker)) => @check(id, me, asker)
+      @checkouts[attempt].acceptor_hears(me, service, asker, message)
+    (:service(me), :check(asker)) => @check(attempt, me, asker)
     (:service(me), :decided(outcome)) => {
-      @finish(id, me, outcome)
+      @finish(attempt, me, outcome)
       []
     }
     (:storefront, :decided(_) | :sold_out) => {
-      @storefront_hears(id, from, envelope.body)
+      @storefront_hears(attempt, from, envelope.body)
       []
     }
     else => {
@@ -366,25 +372,25 @@ pub fn Cluster.deliver(edit self, id: Size, from: Node, envelope: Envelope) -> L
   }
 }
 
-// What people call attempt `id`.
-pub fn Cluster.label(self, id: Size) -> Text {
-  attempt = @attempts[id]
-  @orders[attempt.order].label(attempt.earlier.size)
+// What people call the attempt.
+pub fn Cluster.label(self, attempt: Size) -> Text {
+  details = @attempts[attempt]
+  @orders[details.order].label(details.earlier.size)
 }
 
 // The storefront first hears of an abort, and waits to start a retry at that coordinator, unless
 // there are none left or it has heard "sold out". That calls a retry off, and nothing else changes
 // its plan.
-pub spec fn plans_retry(was: Cluster, now: Cluster, id: Size, from: Node, body: Body) -> Bool {
+pub spec fn plans_retry(was: Cluster, now: Cluster, attempt: Size, from: Node, body: Body) -> Bool {
   opaque
-  attempt = was.attempts[id]
-  (before, after) = (was.customers[attempt.order], now.customers[attempt.order])
+  details = was.attempts[attempt]
+  (before, after) = (was.customers[details.order], now.customers[details.order])
   if body is :sold_out {
     after.is_sold_out and after.retry_via is none
   } else if body is :decided(:aborted)
       and from is :coordinator(teller)
-      and was.checkouts[id].receipt is none
-      and attempt.earlier.size < was.retries
+      and was.checkouts[attempt].receipt is none
+      and details.earlier.size < was.retries
       and not before.is_sold_out {
     after.retry_via == teller and not after.is_sold_out
   } else {
@@ -395,17 +401,18 @@ pub spec fn plans_retry(was: Cluster, now: Cluster, id: Size, from: Node, body: 
 // A service that's asked to vote first treats the order's earlier attempts as aborted. The first
 // time, it says yes exactly when its whole part is free, or was held for one of those. It finds the
 // part sold out exactly when that's more than what's free, held or still to come.
-pub spec fn decides_vote(was: Cluster, now: Cluster, id: Size, me: Service) -> Bool {
+pub spec fn decides_vote(was: Cluster, now: Cluster, attempt: Size, me: Service) -> Bool {
   opaque
   (before, after) = (was.services[Int(me)], now.services[Int(me)])
-  attempt = was.attempts[id]
-  part = was.orders[attempt.order].basket[Int(me)]
+  details = was.attempts[attempt]
+  part = was.orders[details.order].basket[Int(me)]
   is_free = participant.covers(before.free, part)
-    or any earlier in attempt.earlier { before.records[earlier] is :holding(_) }
-  (every earlier in attempt.earlier { after.records[earlier].is_abort_of(before.records[earlier]) })
-    and if before.records[id] is :unasked {
-      after.records[id].vote() == (if is_free { :yes } else { :no })
-        and (after.records[id] is :refused(_, true)) == not participant.covers(before.unsold, part)
+    or any earlier in details.earlier { before.records[earlier] is :holding(_) }
+  (every earlier in details.earlier { after.records[earlier].is_abort_of(before.records[earlier]) })
+    and if before.records[attempt] is :unasked {
+      after.records[attempt].vote() == (if is_free { :yes } else { :no })
+        and (after.records[attempt] is :refused(_, true))
+          == not participant.covers(before.unsold, part)
     }
 }
 
@@ -413,14 +420,14 @@ pub spec fn decides_vote(was: Cluster, now: Cluster, id: Size, me: Service) -> B
 // tells the storefront if that vote found the part sold out.
 pub spec fn Cluster.sends_vote(
   self,
-  id: Size,
+  attempt: Size,
   me: Service,
   asker: Size,
   outbox: [Envelope],
 ) -> Bool {
   opaque
-  record = @services[Int(me)].records[id]
-  acceptors = @checkouts[id].acceptor_count()
+  record = @services[Int(me)].records[attempt]
+  acceptors = @checkouts[attempt].acceptor_count()
   (record is :skipped
       or (record.vote() is some(vote)
         and checkout.reaches_all(outbox, acceptors, :vote(me, asker, paxos.own_proposal(vote)))))
@@ -428,73 +435,75 @@ pub spec fn Cluster.sends_vote(
       == (@retries > 0 and record is :refused(_, true))
 }
 
-// Whether a node that knows of attempt `id` needs to hear more about it.
-pub fn Cluster.is_waiting(self, id: Size, node: Node) -> Bool {
+// Whether a node that knows of the attempt needs to hear more about it.
+pub fn Cluster.is_waiting(self, attempt: Size, node: Node) -> Bool {
   match node {
-    :storefront => @checkouts[id].receipt is none
-    :coordinator(me) => @checkouts[id].stages[me].is_waiting()
-    :service(me) => @services[Int(me)].records[id] is :holding(_)
+    :storefront => @checkouts[attempt].receipt is none
+    :coordinator(me) => @checkouts[attempt].stages[me].is_waiting()
+    :service(me) => @services[Int(me)].records[attempt] is :holding(_)
     :acceptor(_) => false
   }
 }
 
-// Whether nobody needs anything more of attempt `id`. A late request for a vote can undo this, by
+// Whether nobody needs anything more of the attempt. A late request for a vote can undo this, by
 // starting a hold. Only the run asks this, and never a node.
-pub fn Cluster.is_finished(self, id: Size) -> Bool {
-  @checkouts[id].receipt is not none
-    and not @services.any(service => service.records[id].holds_goods())
+pub fn Cluster.is_finished(self, attempt: Size) -> Bool {
+  @checkouts[attempt].receipt is not none
+    and not @services.any(service => service.records[attempt].holds_goods())
 }
 
 // Whether a waiting node should try again without backing off.
-pub fn Cluster.is_pressing(self, id: Size, node: Node) -> Bool {
-  node is :coordinator(me) and @checkouts[id].stages[me] is :pressing(_)
+pub fn Cluster.is_pressing(self, attempt: Size, node: Node) -> Bool {
+  node is :coordinator(me) and @checkouts[attempt].stages[me] is :pressing(_)
 }
 
-// Whether a waiting node only works on the order for other coordinators, and so tries rarely.
-pub fn Cluster.is_helping(self, id: Size, node: Node) -> Bool {
-  node is :coordinator(me) and @checkouts[id].stages[me] is :helping(_)
+// Whether a waiting node only works on the attempt for other coordinators, and so tries rarely.
+pub fn Cluster.is_helping(self, attempt: Size, node: Node) -> Bool {
+  node is :coordinator(me) and @checkouts[attempt].stages[me] is :helping(_)
 }
 
 // Whether a waiting node has another coordinator's search to pass on.
-pub fn Cluster.owes_turn(self, id: Size, node: Node) -> Bool {
-  node is :coordinator(me) and @checkouts[id].relays[me].owes_turn
+pub fn Cluster.owes_turn(self, attempt: Size, node: Node) -> Bool {
+  node is :coordinator(me) and @checkouts[attempt].relays[me].owes_turn
 }
 
 // A waiting node acts, having tried `tries` times before. The storefront and the services go to
-// each coordinator in turn, and the storefront's first try is what places the order.
-pub fn Cluster.try_again(edit self, id: Size, node: Node, tries: Size) -> List<Envelope> {
-  claim checkout.announces_decisions((old @checkouts)[id], @checkouts[id], result)
-  claim every envelope in result { @is_genuine(id, node, envelope) }
-  claim changes_only(old self, self, id, node, false)
+// each coordinator in turn, and the storefront's first try is what places the attempt.
+pub fn Cluster.try_again(edit self, attempt: Size, node: Node, tries: Size) -> List<Envelope> {
+  claim checkout.announces_decisions((old @checkouts)[attempt], @checkouts[attempt], result)
+  claim every envelope in result { @is_genuine(attempt, node, envelope) }
+  claim changes_only(old self, self, attempt, node, false)
 
   // A coordinator never gives up on a vote that it hasn't learned.
-  claim if node is :coordinator(me) and (old @checkouts)[id].stages[me].is_waiting() {
-    @checkouts[id].stages[me].is_waiting() and @checkouts[id].chases_missing_votes(me, result)
+  claim if node is :coordinator(me) and (old @checkouts)[attempt].stages[me].is_waiting() {
+    @checkouts[attempt].stages[me].is_waiting()
+      and @checkouts[attempt].chases_missing_votes(me, result)
   }
 
-  // Waiting never gives an outcome to an order or a coordinator, however long it goes on.
-  claim @checkouts[id].outcome == (old @checkouts)[id].outcome
-  claim every me, stage in @checkouts[id].stages {
-    (stage is :done(_)) == ((old @checkouts)[id].stages[me] is :done(_))
+  // Waiting never gives an outcome to an attempt or a coordinator, however long it goes on.
+  claim @checkouts[attempt].outcome == (old @checkouts)[attempt].outcome
+  claim every me, stage in @checkouts[attempt].stages {
+    (stage is :done(_)) == ((old @checkouts)[attempt].stages[me] is :done(_))
   }
 
   // A coordinator only turns to the others from its tenth timeout on, unless it's a helper.
   claim if node is :coordinator(_) and mail.has_question(result) {
-    tries >= 10 or (old self).is_helping(id, node)
+    tries >= 10 or (old self).is_helping(attempt, node)
   }
 
   // One that owes a turn takes it as soon as that allows.
-  claim if node is :coordinator(me) and (old self).owes_turn(id, node) {
-    if tries >= 10 or (old self).is_helping(id, node) {
-      mail.asks_others(result, me, @checkouts[id].stages.size) and not @owes_turn(id, node)
+  claim if node is :coordinator(me) and (old self).owes_turn(attempt, node) {
+    if tries >= 10 or (old self).is_helping(attempt, node) {
+      mail.asks_others(result, me, @checkouts[attempt].stages.size)
+        and not @owes_turn(attempt, node)
     } else {
-      @owes_turn(id, node)
+      @owes_turn(attempt, node)
     }
   }
 
   // One that's being asked goes on asking all of the others, for as long as it waits.
   claim if node is :coordinator(me) {
-    spec was = (old @checkouts)[id]
+    spec was = (old @checkouts)[attempt]
     spec total = was.stages.size
     spec is_turn = if was.stages[me] is :helping(_) {
       (tries - 1) % total.ceil_div(10) == 0
@@ -507,53 +516,53 @@ pub fn Cluster.try_again(edit self, id: Size, node: Node, tries: Size) -> List<E
     if is_turn { mail.asks_others(result, me, total) }
   }
 
-  first = @attempts[id].first_coordinator
-  count = @checkouts[id].stages.size
+  first = @attempts[attempt].first_coordinator
+  count = @checkouts[attempt].stages.size
   match node {
     :storefront => [Envelope { to: :coordinator((first + tries) % count), body: :place }]
     :service(_) => [Envelope { to: :coordinator((first + tries) % count), body: :ask }]
     :coordinator(me) => {
-      var outbox = @checkouts[id].prompt(me, :timed_out, node)
-      outbox.append(@checkouts[id].consult(me, tries))
+      var outbox = @checkouts[attempt].prompt(me, :timed_out, node)
+      outbox.append(@checkouts[attempt].consult(me, tries))
       outbox
     }
     :acceptor(_) => panic("an acceptor never waits")
   }
 }
 
-// A node loses what it had in memory about attempt `id`. Only a coordinator keeps anything there.
-pub fn Cluster.forget(edit self, id: Size, node: Node) {
-  claim if id < @attempts.size { changes_only(old self, self, id, node, false) }
+// A node loses what it had in memory about the attempt. Only a coordinator keeps anything there.
+pub fn Cluster.forget(edit self, attempt: Size, node: Node) {
+  claim if attempt < @attempts.size { changes_only(old self, self, attempt, node, false) }
   claim if node is :coordinator(me) {
-    checkout.has_restarted((old @checkouts)[id], @checkouts[id], me)
+    checkout.has_restarted((old @checkouts)[attempt], @checkouts[attempt], me)
   } else {
     identical(self, old self)
   }
 
-  if node is :coordinator(me) { @checkouts[id].crash(me) }
+  if node is :coordinator(me) { @checkouts[attempt].crash(me) }
 }
 
-fn Cluster.check(edit self, id: Size, service: Service, asker: Size) -> List<Envelope> {
-  proved require id < @checkouts.size and asker < @checkouts[id].stages.size
+fn Cluster.check(edit self, attempt: Size, service: Service, asker: Size) -> List<Envelope> {
+  proved require attempt < @checkouts.size and asker < @checkouts[attempt].stages.size
 
-  claim every envelope in result { @is_genuine(id, :service(service), envelope) }
-  claim changes_only(old self, self, id, :service(service), true)
-  claim decides_vote(old self, self, id, service)
-  claim @sends_vote(id, service, asker, result)
+  claim every envelope in result { @is_genuine(attempt, :service(service), envelope) }
+  claim changes_only(old self, self, attempt, :service(service), true)
+  claim decides_vote(old self, self, attempt, service)
+  claim @sends_vote(attempt, service, asker, result)
   claim not mail.has_question(result)
 
   spec was = @services[Int(service)]
-  spec part = @orders[@attempts[id].order].basket[Int(service)]
-  @abandon_earlier(id, service)
+  spec part = @orders[@attempts[attempt].order].basket[Int(service)]
+  @abandon_earlier(attempt, service)
 
   // An earlier attempt's hold was this same part, so releasing it is enough for a yes.
-  prove identical(@services[Int(service)].records[id], was.records[id])
+  prove identical(@services[Int(service)].records[attempt], was.records[attempt])
   prove participant.covers(@services[Int(service)].free, part)
     == (participant.covers(was.free, part)
-      or any earlier in @attempts[id].earlier { was.records[earlier] is :holding(_) })
+      or any earlier in @attempts[attempt].earlier { was.records[earlier] is :holding(_) })
 
-  var outbox = @vote(id, service, asker)
-  if @retries > 0 and @services[Int(service)].records[id] is :refused(_, true) {
+  var outbox = @vote(attempt, service, asker)
+  if @retries > 0 and @services[Int(service)].records[attempt] is :refused(_, true) {
     outbox.push(Envelope { to: :storefront, body: :sold_out })
   }
 
@@ -562,77 +571,77 @@ fn Cluster.check(edit self, id: Size, service: Service, asker: Size) -> List<Env
 
 // An order never competes with itself. The service may not have heard that the earlier attempts
 // aborted, but there'd be no later one if they hadn't.
-fn Cluster.abandon_earlier(edit self, id: Size, service: Service) {
-  proved require id < @attempts.size
+fn Cluster.abandon_earlier(edit self, attempt: Size, service: Service) {
+  proved require attempt < @attempts.size
 
-  claim changes_only(old self, self, id, :service(service), true)
+  claim changes_only(old self, self, attempt, :service(service), true)
   claim identical(@checkouts, old @checkouts)
   claim participant.has_abandoned(
     (old @services)[Int(service)],
     @services[Int(service)],
-    @attempts[id].earlier,
+    @attempts[attempt].earlier,
   )
 
-  @services[Int(service)].abandon(@attempts[id].earlier)
+  @services[Int(service)].abandon(@attempts[attempt].earlier)
 }
 
-fn Cluster.vote(edit self, id: Size, service: Service, asker: Size) -> List<Envelope> {
-  proved require id < @checkouts.size and asker < @checkouts[id].stages.size
-  proved require every earlier in @attempts[id].earlier {
+fn Cluster.vote(edit self, attempt: Size, service: Service, asker: Size) -> List<Envelope> {
+  proved require attempt < @checkouts.size and asker < @checkouts[attempt].stages.size
+  proved require every earlier in @attempts[attempt].earlier {
     @services[Int(service)].records[earlier] is not :unasked | :holding(_)
   }
 
-  claim changes_only(old self, self, id, :service(service), false)
-  claim @checkouts[id].are_genuine(:service(service), result)
+  claim changes_only(old self, self, attempt, :service(service), false)
+  claim @checkouts[attempt].are_genuine(:service(service), result)
   claim every envelope in result { envelope.body is :vote(_, _, _) }
-  claim @services[Int(service)].records[id] is not :unasked
-  claim if (old @services)[Int(service)].records[id] is :unasked {
-    spec (was, record) = ((old @services)[Int(service)], @services[Int(service)].records[id])
-    spec part = @orders[@attempts[id].order].basket[Int(service)]
+  claim @services[Int(service)].records[attempt] is not :unasked
+  claim if (old @services)[Int(service)].records[attempt] is :unasked {
+    spec (was, record) = ((old @services)[Int(service)], @services[Int(service)].records[attempt])
+    spec part = @orders[@attempts[attempt].order].basket[Int(service)]
     record.vote() == (if participant.covers(was.free, part) { :yes } else { :no })
       and (record is :refused(_, true)) == not participant.covers(was.unsold, part)
   }
 
-  claim if @services[Int(service)].records[id].vote() is some(cast) {
+  claim if @services[Int(service)].records[attempt].vote() is some(cast) {
     checkout.reaches_all(
       result,
-      @checkouts[id].acceptor_count(),
+      @checkouts[attempt].acceptor_count(),
       :vote(service, asker, paxos.own_proposal(cast)),
     )
   }
 
   at = Int(service)
-  vote = @services[at].vote(id, @orders[@attempts[id].order].basket[at]) else return []
-  outbox = @checkouts[id].cast(service, vote, asker)
+  vote = @services[at].vote(attempt, @orders[@attempts[attempt].order].basket[at]) else return []
+  outbox = @checkouts[attempt].cast(service, vote, asker)
 
   // The other services' votes are as they were. Saying so keeps the proof short.
   prove every other in 0..3 {
-    @checkouts[id].votes[other].own_vote == @services[other].records[id].vote()
+    @checkouts[attempt].votes[other].own_vote == @services[other].records[attempt].vote()
   }
 
   outbox
 }
 
-fn Cluster.finish(edit self, id: Size, service: Service, outcome: Outcome) {
-  require @checkouts[id].outcome == outcome
-  proved require id < @checkouts.size and @checkouts[id].outcome == outcome
+fn Cluster.finish(edit self, attempt: Size, service: Service, outcome: Outcome) {
+  require @checkouts[attempt].outcome == outcome
+  proved require attempt < @checkouts.size and @checkouts[attempt].outcome == outcome
 
-  claim changes_only(old self, self, id, :service(service), false)
+  claim changes_only(old self, self, attempt, :service(service), false)
 
-  proof committed_orders_have_their_goods(self, id, Int(service))
-  @services[Int(service)].finish(id, outcome)
+  proof committed_orders_have_their_goods(self, attempt, Int(service))
+  @services[Int(service)].finish(attempt, outcome)
 }
 
-fn Cluster.storefront_hears(edit self, id: Size, from: Node, body: Body) {
-  proved require @is_genuine(id, from, Envelope { to: :storefront, body })
+fn Cluster.storefront_hears(edit self, attempt: Size, from: Node, body: Body) {
+  proved require @is_genuine(attempt, from, Envelope { to: :storefront, body })
 
-  claim changes_only(old self, self, id, :storefront, false)
-  claim plans_retry(old self, self, id, from, body)
+  claim changes_only(old self, self, attempt, :storefront, false)
+  claim plans_retry(old self, self, attempt, from, body)
 
-  order = @attempts[id].order
+  order = @attempts[attempt].order
   if body is :decided(outcome) and from is :coordinator(teller) {
-    is_news = @checkouts[id].receipt is none
-    @checkouts[id].storefront_hears(outcome)
+    is_news = @checkouts[attempt].receipt is none
+    @checkouts[attempt].storefront_hears(outcome)
     if is_news and outcome is :aborted { @customers[order].hear_abort(teller) }
   } else {
     prove body is :sold_out  // Nothing else is sent to the storefront.

@@ -1,4 +1,4 @@
-// The rules that a coordinator follows for a whole order. The first coordinator and a replacement
+// The rules that a coordinator follows for a whole attempt. The first coordinator and a replacement
 // follow the same ones. proposer.stet has those for each vote, and relay.stet for asking the
 // others.
 import ./basket { Outcome }
@@ -13,7 +13,7 @@ import ./paxos { Vote }
 // its rivals and presses on without backing off, to be done before one of them does the same.
 //
 // One that only other coordinators have called on is helping. That's like probing, but with far
-// longer pauses, so that waking every coordinator for an order that can't finish costs little.
+// longer pauses, so that waking every coordinator for an attempt that can't finish costs little.
 pub type Stage =
   | idle
   | helping(answered: Set<Node>)
@@ -64,7 +64,7 @@ pub fn Stage.react(edit self, prompt: Prompt, acceptors: Size, is_outbid: Bool) 
 }
 
 // Any answer shows that an acceptor can be reached, even a refusal. A helper that reaches a
-// majority can finish the order, so it goes on at the usual pace.
+// majority can finish the attempt, so it goes on at the usual pace.
 pub fn Stage.note_answer(edit self, acceptor: Node, acceptors: Size) {
   if edit self is :helping(answered) | :probing(answered) { answered.add(acceptor) }
   if self is :helping(answered) and paxos.is_majority(answered.size, acceptors) {
@@ -74,7 +74,7 @@ pub fn Stage.note_answer(edit self, acceptor: Node, acceptors: Size) {
 
 pub fn Stage.is_waiting(self) -> Bool { self is not :idle | :done(_) }
 
-// An idle coordinator has to take an order up when it's called on, and a waiting one has to go on
+// An idle coordinator has to take an attempt up when it's called on, and a waiting one has to go on
 // with it when it times out.
 pub spec fn Stage.should_act(self, prompt: Prompt) -> Bool {
   if prompt is :timed_out { self is not :idle | :done(_) } else { self is :idle }

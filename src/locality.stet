@@ -2,31 +2,37 @@
 // changes only the memory of the node that takes it, and doesn't depend on any other's.
 part of cluster
 
-// Whether the node remembers the same about attempt `id` in both clusters. A service has one stock
-// for all orders, so its memory of the others counts too, and so does the storefront's of the
+// Whether the node remembers the same about the attempt in both clusters. A service has one stock
+// for all attempts, so its memory of the others counts too, and so does the storefront's of the
 // attempt's order. What an observer records is no node's memory.
-pub spec fn remembers_same(a: Cluster, b: Cluster, id: Size, node: Node) -> Bool {
-  checkout.remembers_same(a.checkouts[id], b.checkouts[id], node)
+pub spec fn remembers_same(a: Cluster, b: Cluster, attempt: Size, node: Node) -> Bool {
+  checkout.remembers_same(a.checkouts[attempt], b.checkouts[attempt], node)
     and if node is :service(me) { identical(a.services[Int(me)], b.services[Int(me)]) }
     and if node is :storefront {
-      identical(a.customers[a.attempts[id].order], b.customers[b.attempts[id].order])
+      identical(a.customers[a.attempts[attempt].order], b.customers[b.attempts[attempt].order])
     }
 }
 
-// Nothing has changed but one node's memory of attempt `id`, and the observer's records of that
+// Nothing has changed but one node's memory of the attempt, and the observer's records of that
 // attempt. A service that's asked to vote may also end the order's earlier attempts.
-pub spec fn changes_only(was: Cluster, now: Cluster, id: Size, node: Node, is_asked: Bool) -> Bool {
-  (every other: Node { other == node or remembers_same(was, now, id, other) })
+pub spec fn changes_only(
+  was: Cluster,
+  now: Cluster,
+  attempt: Size,
+  node: Node,
+  is_asked: Bool,
+) -> Bool {
+  (every other: Node { other == node or remembers_same(was, now, attempt, other) })
     and (every other, before in was.checkouts {
-      other == id or identical(now.checkouts[other], before)
+      other == attempt or identical(now.checkouts[other], before)
     })
     and (every order, before in was.customers {
-      order == was.attempts[id].order or identical(now.customers[order], before)
+      order == was.attempts[attempt].order or identical(now.customers[order], before)
     })
     and every at in 0..3 {
       every other, before in was.services[at].records {
-        other == id
-          or (is_asked and was.attempts[id].earlier.has(other))
+        other == attempt
+          or (is_asked and was.attempts[attempt].earlier.has(other))
           or identical(now.services[at].records[other], before)
       }
     }
@@ -35,7 +41,7 @@ pub spec fn changes_only(was: Cluster, now: Cluster, id: Size, node: Node, is_as
 // Nothing has changed but the storefront's memory of this order, and there's one more attempt that
 // no service has heard of.
 pub spec fn adds_only(was: Cluster, now: Cluster, order: Size) -> Bool {
-  (every id, before in was.checkouts { identical(now.checkouts[id], before) })
+  (every attempt, before in was.checkouts { identical(now.checkouts[attempt], before) })
     and (every other, before in was.customers {
       other == order or identical(now.customers[other], before)
     })
@@ -46,16 +52,19 @@ pub spec fn adds_only(was: Cluster, now: Cluster, order: Size) -> Bool {
     }
 }
 
-// Attempt `id` has the same basket and nodes in both, and this node remembers the same. The other
+// The attempt has the same basket and nodes in both, and this node remembers the same. The other
 // nodes' memories and the observer's records may differ in any way.
-pub spec fn look_same(a: Cluster, b: Cluster, id: Size, node: Node) -> Bool {
-  id < a.attempts.size
-    and id < b.attempts.size
+pub spec fn look_same(a: Cluster, b: Cluster, attempt: Size, node: Node) -> Bool {
+  attempt < a.attempts.size
+    and attempt < b.attempts.size
     and a.retries == b.retries
-    and identical(a.attempts[id], b.attempts[id])
-    and identical(a.orders.get(a.attempts[id].order), b.orders.get(b.attempts[id].order))
-    and b.checkouts[id].has_nodes(a.checkouts[id].acceptor_count(), a.checkouts[id].stages.size)
-    and remembers_same(a, b, id, node)
+    and identical(a.attempts[attempt], b.attempts[attempt])
+    and identical(a.orders.get(a.attempts[attempt].order), b.orders.get(b.attempts[attempt].order))
+    and b.checkouts[attempt].has_nodes(
+      a.checkouts[attempt].acceptor_count(),
+      a.checkouts[attempt].stages.size,
+    )
+    and remembers_same(a, b, attempt, node)
 }
 
 // Each of the next three takes one step in two clusters that look the same to the node. It sends
@@ -63,19 +72,19 @@ pub spec fn look_same(a: Cluster, b: Cluster, id: Size, node: Node) -> Bool {
 pub fn delivery_is_local(
   edit a: Cluster,
   edit b: Cluster,
-  id: Size,
+  attempt: Size,
   from: Node,
   envelope: Envelope,
 ) -> ProofOnly<Bool> {
-  proved require look_same(a, b, id, envelope.to)
-  proved require a.is_genuine(id, from, envelope) and b.is_genuine(id, from, envelope)
+  proved require look_same(a, b, attempt, envelope.to)
+  proved require a.is_genuine(attempt, from, envelope) and b.is_genuine(attempt, from, envelope)
 
   claim result
 
-  spec (was_a, was_b) = (a.checkouts[id], b.checkouts[id])
-  sent_in_a = a.deliver(id, from, envelope)
-  sent_in_b = b.deliver(id, from, envelope)
-  spec is_alike = sent_in_a == sent_in_b and remembers_same(a, b, id, envelope.to)
+  spec (was_a, was_b) = (a.checkouts[attempt], b.checkouts[attempt])
+  sent_in_a = a.deliver(attempt, from, envelope)
+  sent_in_b = b.deliver(attempt, from, envelope)
+  spec is_alike = sent_in_a == sent_in_b and remembers_same(a, b, attempt, envelope.to)
   proof if envelope.to is :coordinator(me) {
     if envelope.body is :vote(service, _, message) {
       checkout.reply_is_local(was_a, was_b, me, from, service, message)
@@ -89,45 +98,50 @@ pub fn delivery_is_local(
 
   prove if envelope.to is :acceptor(_) { is_alike }
   prove if envelope.to is :service(_) { is_alike }
-  proof_only(sent_in_a == sent_in_b and look_same(a, b, id, envelope.to))
+  proof_only(sent_in_a == sent_in_b and look_same(a, b, attempt, envelope.to))
 }
 
 pub fn timeout_is_local(
   edit a: Cluster,
   edit b: Cluster,
-  id: Size,
+  attempt: Size,
   node: Node,
   tries: Size,
 ) -> ProofOnly<Bool> {
-  proved require look_same(a, b, id, node)
+  proved require look_same(a, b, attempt, node)
 
   claim result
 
   proof if node is :coordinator(me) {
-    checkout.prompt_is_local(a.checkouts[id], b.checkouts[id], me, :timed_out, node)
+    checkout.prompt_is_local(a.checkouts[attempt], b.checkouts[attempt], me, :timed_out, node)
   }
 
-  sent_in_a = a.try_again(id, node, tries)
-  sent_in_b = b.try_again(id, node, tries)
-  proof_only(sent_in_a == sent_in_b and look_same(a, b, id, node))
+  sent_in_a = a.try_again(attempt, node, tries)
+  sent_in_b = b.try_again(attempt, node, tries)
+  proof_only(sent_in_a == sent_in_b and look_same(a, b, attempt, node))
 }
 
-pub fn crash_is_local(edit a: Cluster, edit b: Cluster, id: Size, node: Node) -> ProofOnly<Bool> {
-  proved require look_same(a, b, id, node)
+pub fn crash_is_local(
+  edit a: Cluster,
+  edit b: Cluster,
+  attempt: Size,
+  node: Node,
+) -> ProofOnly<Bool> {
+  proved require look_same(a, b, attempt, node)
 
   claim result
 
-  a.forget(id, node)
-  b.forget(id, node)
-  proof_only(look_same(a, b, id, node))
+  a.forget(attempt, node)
+  b.forget(attempt, node)
+  proof_only(look_same(a, b, attempt, node))
 }
 
 // These four decide whether a node's timer goes off, and when, unless the attempt is finished.
-pub proof fn waiting_is_local(a: Cluster, b: Cluster, id: Size, node: Node) {
-  require look_same(a, b, id, node), a.checkouts[id].has_node(node)
+pub proof fn waiting_is_local(a: Cluster, b: Cluster, attempt: Size, node: Node) {
+  require look_same(a, b, attempt, node), a.checkouts[attempt].has_node(node)
 
-  claim a.is_waiting(id, node) == b.is_waiting(id, node)
-  claim a.is_pressing(id, node) == b.is_pressing(id, node)
-  claim a.is_helping(id, node) == b.is_helping(id, node)
-  claim a.owes_turn(id, node) == b.owes_turn(id, node)
+  claim a.is_waiting(attempt, node) == b.is_waiting(attempt, node)
+  claim a.is_pressing(attempt, node) == b.is_pressing(attempt, node)
+  claim a.is_helping(attempt, node) == b.is_helping(attempt, node)
+  claim a.owes_turn(attempt, node) == b.owes_turn(attempt, node)
 }

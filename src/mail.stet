@@ -20,7 +20,7 @@ pub fn Node.label(self) -> Text {
 
 // An attempt's number stands for its basket, so `place` and `check` don't repeat that.
 pub type Body =
-  | place  // The storefront gives the order to a coordinator.
+  | place  // The storefront gives the attempt to a coordinator.
   | check(coordinator: Size)  // A coordinator asks a service for its vote.
   | ask  // A service or a coordinator that's tired of waiting asks a coordinator for the outcome.
   | vote(Service, coordinator: Size, Message)  // The acceptors reply to that coordinator.

@@ -25,7 +25,7 @@ pub fn Record.vote(self) -> Vote? {
 // A yes to an empty part of the basket ties nothing up.
 pub fn Record.holds_goods(self) -> Bool { self is :holding(goods) and not goods.is_empty() }
 
-// How many of `name` no other order can have because of this one.
+// How many of `name` no other attempt can have because of this one.
 pub spec fn Record.taken(self, name: Text) -> Int {
   match self {
     :holding(goods) | :sold(goods) => amount(goods, name)
@@ -219,7 +219,7 @@ pub fn Participant.abandon(edit self, attempts: [Size]) {
   }
 
   claim has_abandoned(old self, self, attempts)
-  claim every id, before in old @records { @records[id].vote() == before.vote() }
+  claim every attempt, before in old @records { @records[attempt].vote() == before.vote() }
 
   for at, attempt in attempts {
     invariant has_abandoned(old self, self, attempts[..at])
@@ -234,18 +234,18 @@ pub spec fn has_abandoned(was: Participant, now: Participant, attempts: [Size]) 
     and identical(now.stock, was.stock)
     and identical(now.unsold, was.unsold)
     and identical(now.shipments, was.shipments)
-    and (every id, before in was.records {
-      if attempts.has(id) {
-        now.records[id].is_abort_of(before)
+    and (every attempt, before in was.records {
+      if attempts.has(attempt) {
+        now.records[attempt].is_abort_of(before)
       } else {
-        identical(now.records[id], before)
+        identical(now.records[attempt], before)
       }
     })
     and (every name: Text { amount(now.free, name) >= amount(was.free, name) })
-    and (every id in attempts {
-      if was.records.get(id) is some(:holding(held)) { covers(now.free, held) }
+    and (every attempt in attempts {
+      if was.records.get(attempt) is some(:holding(held)) { covers(now.free, held) }
     })
-    and ((any id in attempts { was.records.get(id) is some(:holding(_)) })
+    and ((any attempt in attempts { was.records.get(attempt) is some(:holding(_)) })
       or identical(now.free, was.free))
 }
 

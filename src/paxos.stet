@@ -1,4 +1,4 @@
-// The messages of the majority agreement that records one service's vote on one order.
+// The messages of the majority agreement that records one service's vote on one attempt.
 
 pub type Vote = yes | no
 

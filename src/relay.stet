@@ -1,4 +1,4 @@
-// The rules by which a coordinator that can't decide an order asks the other coordinators, and
+// The rules by which a coordinator that can't decide an attempt asks the other coordinators, and
 // passes the outcome back along the chain of those that asked it.
 //
 // A search can make each of N coordinators ask all the others, and call on the acceptors twice. To
@@ -13,7 +13,7 @@ const remembered_askers = 19
 // Timeouts are at least a unit apart, so by this one a coordinator has worked alone for ten.
 pub const earliest_turn = 10
 
-// A coordinator's memory of who needs an order's outcome from it. A crash loses this.
+// A coordinator's memory of who needs an attempt's outcome from it. A crash loses this.
 pub type Relay {
   pub readonly askers: List<Size> = [],  // The first coordinators that asked.
   pub readonly is_wanted: Bool = false,  // Whether anyone has asked since its last turn to ask.

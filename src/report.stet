@@ -19,7 +19,7 @@ table sale_verb(service: Service) -> Str {
 pub fn write<E>(run: Simulation, add: fn([u8]) fails E) {
   for order, customer in run.cluster.customers {
     earlier = run.cluster.attempts[customer.latest].earlier
-    for id in earlier { add("{describe_attempt(run, id)}\n") }
+    for attempt in earlier { add("{describe_attempt(run, attempt)}\n") }
     add("{describe_attempt(run, customer.latest, why_no_retry(run, customer))}\n")
     if customer.retry_via is not none {
       add("{describe_unplaced(run.cluster.orders[order].label(earlier.size + 1))}\n")
@@ -32,23 +32,23 @@ pub fn write<E>(run: Simulation, add: fn([u8]) fails E) {
 // Whether the storefront has heard every outcome and has no retry to place, and no goods are still
 // held.
 pub fn is_settled(run: Simulation) -> Bool {
-  run.cluster.checkouts.all(attempt => attempt.receipt is not none)
+  run.cluster.checkouts.all(checkout => checkout.receipt is not none)
     and run.cluster.customers.all(customer => customer.retry_via is none)
     and open_holds(run) == 0
 }
 
-fn describe_attempt(run: Simulation, id: Size, remark: Str = "") -> Text {
-  attempt = run.cluster.checkouts[id]
-  timeline = run.timelines[id]
+fn describe_attempt(run: Simulation, attempt: Size, remark: Str = "") -> Text {
+  checkout = run.cluster.checkouts[attempt]
+  timeline = run.timelines[attempt]
   rows = Service.all.map(service => {
-    vote = attempt.votes[Int(service)]
+    vote = checkout.votes[Int(service)]
     own = if vote.own_vote is some(cast) { "voted {cast.name}" } else { "did not vote" }
-    hold = describe_hold(service, run.cluster.services[Int(service)].records[id], timeline)
+    hold = describe_hold(service, run.cluster.services[Int(service)].records[attempt], timeline)
     row: List<Text> = ["  {service.name}", own, describe_chosen(vote), hold]
     row
   })
 
-  heading = "order {run.cluster.label(id)}: {describe_outcome(attempt, timeline)}{remark}"
+  heading = "order {run.cluster.label(attempt)}: {describe_outcome(checkout, timeline)}{remark}"
   "{heading}\n{unicode.format_table(rows, [])}"
 }
 
@@ -71,15 +71,15 @@ fn why_no_retry(run: Simulation, customer: Customer) -> Text {
   if customer.is_sold_out { ", sold out" } else { ", no retries left" }
 }
 
-fn describe_outcome(order: Checkout, timeline: Timeline) -> Text {
+fn describe_outcome(checkout: Checkout, timeline: Timeline) -> Text {
   if timeline.placed is none { return "not placed yet" }
-  if order.outcome is some(outcome) {
+  if checkout.outcome is some(outcome) {
     (at, decider) = timeline.decided else panic("an outcome has a time")
-    unheard = if order.receipt is none { ", but the storefront hasn't heard" } else { "" }
+    unheard = if checkout.receipt is none { ", but the storefront hasn't heard" } else { "" }
     return "{outcome.name} at {at}ms by {decider.label()}{unheard}"
   }
 
-  chosen = order.votes.map(vote => vote.chosen()?.vote)
+  chosen = checkout.votes.map(vote => vote.chosen()?.vote)
   if chosen.all(vote => vote == :yes) { return "undecided, but it can only commit" }
   if chosen.any(vote => vote == :no) { "undecided, but it can only abort" } else { "undecided" }
 }
