@@ -56,8 +56,8 @@ fn audit(plan: Scenario) {
     :arrived(parcel, fate) = step else continue
     if parcel.envelope.to is :service(service) {
       var holders = Set<Size>()
-      for id, record in run.cluster.services[Int(service)].records {
-        if record is :holding(_) { expect holders.add(attempts[id].order) }
+      for attempt, record in run.cluster.services[Int(service)].records {
+        if record is :holding(_) { expect holders.add(attempts[attempt].order) }
       }
     }
 
@@ -90,15 +90,15 @@ fn audit(plan: Scenario) {
     for restock in restocks { left[at][restock.name] += restock.count }
   }
 
-  for id, heard in attempts {
+  for attempt, heard in attempts {
     chosen = Service.all.map(service => heard.chosen(service, plan.acceptors))
     for at, service in Service.all {
       expect chosen[at] == [Vote.no] or (chosen[at] == [Vote.yes] and heard.own_yeses.has(service))
-      expect run.cluster.checkouts[id].votes[at].chosen()?.vote == chosen[at][0]
+      expect run.cluster.checkouts[attempt].votes[at].chosen()?.vote == chosen[at][0]
     }
 
     outcome: Outcome = if chosen.all(votes => votes == [Vote.yes]) { :committed } else { :aborted }
-    expect heard.outcomes.keys() == [outcome] and run.cluster.checkouts[id].receipt == outcome
+    expect heard.outcomes.keys() == [outcome] and run.cluster.checkouts[attempt].receipt == outcome
     if outcome is :aborted { continue }
     expect served.add(heard.order)
     expect not attempts.any(each => each.order == heard.order and each.is_sold_out)

@@ -1,11 +1,14 @@
-// One attempt at an order, as the storefront, the coordinators and the acceptors remember it. To
-// the coordinators and the acceptors, each attempt is an order of its own.
+// One attempt at an order, as the storefront, the coordinators and the acceptors remember it. The
+// coordinators and the acceptors don't know which attempts belong to the same order.
 //
 // Each method is one node's step. It reads only that node's memory, and returns the mail that the
 // node sends. locality.stet proves that.
+//
+// A `coordinator` or an `asker` is a number that indexes `stages`, `relays` and a vote's
+// `proposers`. An `acceptor` indexes a vote's `acceptors`.
 import ./agreement { Agreement }
 import ./basket { Outcome, Service }
-import ./coordinator { Prompt, Stage }
+import ./coordinator { Prompt, Stage, decide }
 import ./mail { Body, Envelope, Node }
 import ./paxos { Message, Vote }
 import ./proposer { Proposer }
@@ -29,7 +32,7 @@ pub type Checkout {
     every asker in each.askers { asker < @stages.size }
   }
 
-  // An order commits exactly when every service's chosen vote is yes.
+  // An attempt commits exactly when every service's chosen vote is yes.
   claim if @outcome is some(outcome) {
     (outcome == :committed) == every vote in @votes { vote.is_chosen(:yes) }
   }
@@ -44,8 +47,8 @@ pub type Checkout {
   claim @receipt is none or @receipt == @outcome
 
   // A coordinator that has learned all three votes has the outcome, so none sits on them.
-  claim every id, stage in @stages {
-    if @knows_votes(id) { stage is :done(_) }
+  claim every coordinator, stage in @stages {
+    if @knows_votes(coordinator) { stage is :done(_) }
   }
 
   claim every method { upholds(old self, self) }
@@ -59,11 +62,11 @@ pub spec fn Checkout.has_nodes(self, acceptors: Size, coordinators: Size) -> Boo
   @acceptor_count() == acceptors and @stages.size == coordinators
 }
 
-pub spec fn Checkout.knows_votes(self, id: Size) -> Bool {
-  every vote in @votes { vote.proposers[id].learned is not none }
+pub spec fn Checkout.knows_votes(self, coordinator: Size) -> Bool {
+  every vote in @votes { vote.proposers[coordinator].learned is not none }
 }
 
-// No node knows of the order yet.
+// No node knows of the attempt yet.
 pub spec fn Checkout.is_fresh(self) -> Bool {
   @outcome is none
     and @receipt is none
@@ -83,41 +86,47 @@ pub spec fn upholds(was: Checkout, now: Checkout) -> Bool {
 }
 
 // Each coordinator that has decided since `was`, or been told, tells everyone in this mail,
-// including the coordinators whose questions it remembers. The order has no outcome unless one did.
+// including the askers that it remembers. The attempt has no outcome unless one did.
 pub spec fn announces_decisions(was: Checkout, now: Checkout, outbox: [Envelope]) -> Bool {
-  (every id, stage in now.stages {
-    if stage is :done(outcome) and was.stages.get(id) is not some(:done(_)) {
+  (every coordinator, stage in now.stages {
+    if stage is :done(outcome) and was.stages.get(coordinator) is not some(:done(_)) {
       mail.announces(outbox, outcome)
-        and mail.tells_coordinators(outbox, now.relays[id].askers, outcome)
+        and mail.tells_coordinators(outbox, now.relays[coordinator].askers, outcome)
     }
   }) and if was.outcome is none and now.outcome is some(outcome) { mail.announces(outbox, outcome) }
 }
 
 // Each coordinator that has got the outcome since `was` has learned all three votes itself.
 pub spec fn decides_by_votes(was: Checkout, now: Checkout) -> Bool {
-  every id, stage in now.stages {
-    stage is not :done(_) or was.stages.get(id) is some(:done(_)) or now.knows_votes(id)
+  every coordinator, stage in now.stages {
+    stage is not :done(_)
+      or was.stages.get(coordinator) is some(:done(_))
+      or now.knows_votes(coordinator)
   }
 }
 
-// No coordinator has dropped the order, gone back on its decision, or forgotten one that asked it.
+// No coordinator has dropped the attempt, gone back on its decision, or forgotten an asker.
 pub spec fn keeps_coordinators(was: Checkout, now: Checkout) -> Bool {
-  every id, before in was.stages {
-    now.stages.get(id) is some(stage)
+  every coordinator, before in was.stages {
+    now.stages.get(coordinator) is some(stage)
       and match before {
         :idle => true
         :done(_) => stage == before
         else => stage is not :idle
       }
-      and every asker in was.relays[id].askers { now.relays[id].askers.has(asker) }
+      and every asker in was.relays[coordinator].askers {
+        now.relays[coordinator].askers.has(asker)
+      }
   }
 }
 
 // The coordinator has forgotten everything but its last ballot numbers.
-pub spec fn has_restarted(was: Checkout, now: Checkout, id: Size) -> Bool {
-  now.stages[id] is :idle and now.relays[id].is_blank() and every at, vote in now.votes {
-    vote.proposers[id].is_restart_of(was.votes[at].proposers[id])
-  }
+pub spec fn has_restarted(was: Checkout, now: Checkout, coordinator: Size) -> Bool {
+  now.stages[coordinator] is :idle
+    and now.relays[coordinator].is_blank()
+    and every at, vote in now.votes {
+      vote.proposers[coordinator].is_restart_of(was.votes[at].proposers[coordinator])
+    }
 }
 
 // Whether this could be in the network: it's a kind of mail that its sender sends to its recipient,
@@ -126,7 +135,7 @@ pub spec fn Checkout.is_genuine(self, from: Node, envelope: Envelope) -> Bool {
   @has_node(from) and @has_node(envelope.to) and match (from, envelope.to, envelope.body) {
     (:storefront, :coordinator(_), :place) => true
     (:service(_) | :coordinator(_), :coordinator(_), :ask) => true
-    (:coordinator(id), :service(_), :check(asker)) => asker == id
+    (:coordinator(coordinator), :service(_), :check(asker)) => asker == coordinator
     (:service(_) | :coordinator(_), :acceptor(_), :vote(service, asker, message)) =>
       asker < @stages.size and message.is_request() and @votes[Int(service)].sent.has(message)
     (:acceptor(_), :coordinator(_), :vote(service, _, message)) =>
@@ -143,8 +152,8 @@ pub spec fn Checkout.are_genuine(self, from: Node, outbox: [Envelope]) -> Bool {
 
 pub spec fn Checkout.has_node(self, node: Node) -> Bool {
   match node {
-    :coordinator(id) => id < @stages.size
-    :acceptor(id) => id < @acceptor_count()
+    :coordinator(coordinator) => coordinator < @stages.size
+    :acceptor(acceptor) => acceptor < @acceptor_count()
     :storefront | :service(_) => true
   }
 }
@@ -158,7 +167,7 @@ pub spec fn keeps_messages(was: Checkout, now: Checkout) -> Bool {
   every at in 0..3 { agreement.keeps_messages(was.votes[at], now.votes[at]) }
 }
 
-// Whether the node remembers the same about this order in both.
+// Whether the node remembers the same about this attempt in both.
 pub spec fn remembers_same(a: Checkout, b: Checkout, node: Node) -> Bool {
   match node {
     :storefront => a.receipt == b.receipt
@@ -180,19 +189,20 @@ pub spec fn changes_only(was: Checkout, now: Checkout, node: Node) -> Bool {
 
 // Whether this mail takes the same body to every acceptor.
 pub spec fn reaches_all(outbox: [Envelope], acceptors: Size, body: Body) -> Bool {
-  every id in 0..acceptors { outbox.has(Envelope { to: :acceptor(id), body }) }
+  every acceptor in 0..acceptors { outbox.has(Envelope { to: :acceptor(acceptor), body }) }
 }
 
 // Whether this mail asks for the vote, from its service or else from every acceptor.
-pub spec fn Checkout.chases(self, id: Size, service: Service, outbox: [Envelope]) -> Bool {
-  outbox.has(Envelope { to: :service(service), body: :check(id) })
-    or (@votes[Int(service)].proposers[id].request() is some(request)
-      and reaches_all(outbox, @acceptor_count(), :vote(service, id, request)))
+pub spec fn Checkout.chases(self, coordinator: Size, service: Service, outbox: [Envelope]) -> Bool {
+  outbox.has(Envelope { to: :service(service), body: :check(coordinator) })
+    or (@votes[Int(service)].proposers[coordinator].request() is some(request)
+      and reaches_all(outbox, @acceptor_count(), :vote(service, coordinator, request)))
 }
 
-pub spec fn Checkout.chases_missing_votes(self, id: Size, outbox: [Envelope]) -> Bool {
-  id < @stages.size and every service: Service {
-    @votes[Int(service)].proposers[id].learned is not none or @chases(id, service, outbox)
+pub spec fn Checkout.chases_missing_votes(self, coordinator: Size, outbox: [Envelope]) -> Bool {
+  coordinator < @stages.size and every service: Service {
+    @votes[Int(service)].proposers[coordinator].learned is not none
+      or @chases(coordinator, service, outbox)
   }
 }
 
@@ -222,105 +232,113 @@ pub fn Checkout.cast(edit self, service: Service, vote: Vote, asker: Size) -> Li
 
 pub fn Checkout.acceptor_hears(
   edit self,
-  id: Size,
+  acceptor: Size,
   service: Service,
   asker: Size,
   message: Message,
 ) -> List<Envelope> {
   proved require asker < @stages.size and @votes[Int(service)].sent.has(message)
 
-  claim changes_only(old self, self, :acceptor(id))
-  claim @are_genuine(:acceptor(id), result)
+  claim changes_only(old self, self, :acceptor(acceptor))
+  claim @are_genuine(:acceptor(acceptor), result)
 
-  reply = @votes[Int(service)].deliver_to_acceptor(id, message)
+  reply = @votes[Int(service)].deliver_to_acceptor(acceptor, message)
   proof all_votes_are_sound(@votes)
   [Envelope { to: :coordinator(asker), body: :vote(service, asker, reply else return []) }]
 }
 
 pub fn Checkout.coordinator_hears(
   edit self,
-  id: Size,
+  coordinator: Size,
   from: Node,
   service: Service,
   message: Message,
 ) -> List<Envelope> {
   proved require @votes[Int(service)].sent.has(message)
 
-  claim changes_only(old self, self, :coordinator(id))
-  claim @are_genuine(:coordinator(id), result)
+  claim changes_only(old self, self, :coordinator(coordinator))
+  claim @are_genuine(:coordinator(coordinator), result)
   claim announces_decisions(old self, self, result)
   claim decides_by_votes(old self, self)
   claim not mail.has_question(result)
 
-  // A coordinator that has restarted may still get replies about an order that it has forgotten. If
-  // it learned every vote from those, it would later have nothing to ask for, and never decide.
-  if not @stages[id].is_waiting() { return [] }
+  // A coordinator that has restarted may still get replies about an attempt that it has forgotten.
+  // If it learned every vote from those, it would later have nothing to ask for, and never decide.
+  if not @stages[coordinator].is_waiting() { return [] }
 
-  @stages[id].note_answer(from, @acceptor_count())
-  proposal = @votes[Int(service)].deliver_to_coordinator(id, message)
+  @stages[coordinator].note_answer(from, @acceptor_count())
+  proposal = @votes[Int(service)].deliver_to_coordinator(coordinator, message)
   proof all_votes_are_sound(@votes)
-  if proposal is some(next) { return to_acceptors(@acceptor_count(), service, id, next) }
+  if proposal is some(next) {
+    return to_acceptors(@acceptor_count(), service, coordinator, next)
+  }
 
-  outcome = coordinator.decide(learned_by(@votes, id)) else return []
-  @stages[id] = :done(outcome)
+  outcome = decide(learned_by(@votes, coordinator)) else return []
+  @stages[coordinator] = :done(outcome)
   @outcome = outcome
-  announce(outcome, @relays[id].askers)
+  announce(outcome, @relays[coordinator].askers)
 }
 
 // Another coordinator passes the outcome on to this one, which does the same if it's news.
-pub fn Checkout.coordinator_is_told(edit self, id: Size, outcome: Outcome) -> List<Envelope> {
+pub fn Checkout.coordinator_is_told(
+  edit self,
+  coordinator: Size,
+  outcome: Outcome,
+) -> List<Envelope> {
   require @outcome == outcome
   proved require @outcome == outcome
 
-  claim changes_only(old self, self, :coordinator(id))
-  claim @are_genuine(:coordinator(id), result)
+  claim changes_only(old self, self, :coordinator(coordinator))
+  claim @are_genuine(:coordinator(coordinator), result)
   claim announces_decisions(old self, self, result)
-  claim @stages[id] == :done(outcome) and not mail.has_question(result)
+  claim @stages[coordinator] == :done(outcome) and not mail.has_question(result)
 
-  if @stages[id] is :done(_) { return [] }
-  @stages[id] = :done(outcome)
-  announce(outcome, @relays[id].askers)
+  if @stages[coordinator] is :done(_) { return [] }
+  @stages[coordinator] = :done(outcome)
+  announce(outcome, @relays[coordinator].askers)
 }
 
 // After a coordinator's `tries`th timeout, it asks the others for the outcome if that's due.
-pub fn Checkout.consult(edit self, id: Size, tries: Size) -> List<Envelope> {
-  claim changes_only(old self, self, :coordinator(id))
-  claim @are_genuine(:coordinator(id), result)
+pub fn Checkout.consult(edit self, coordinator: Size, tries: Size) -> List<Envelope> {
+  claim changes_only(old self, self, :coordinator(coordinator))
+  claim @are_genuine(:coordinator(coordinator), result)
   claim identical(self, Checkout { ..old self, relays: @relays })
 
-  is_due = @relays[id].take_turn(tries, @stages.size, @stages[id] is :helping(_))
-  if is_due { ask_others(id, @stages.size) } else { [] }
+  is_due = @relays[coordinator].take_turn(tries, @stages.size, @stages[coordinator] is :helping(_))
+  if is_due { ask_others(coordinator, @stages.size) } else { [] }
 }
 
-// `from` is the node that placed the order or asked about it, or the coordinator if it timed out.
-pub fn Checkout.prompt(edit self, id: Size, prompt: Prompt, from: Node) -> List<Envelope> {
+// `from` is the node that placed the attempt or asked about it, or the coordinator if it timed out.
+pub fn Checkout.prompt(edit self, coordinator: Size, prompt: Prompt, from: Node) -> List<Envelope> {
   proved require @can_prompt(prompt, from)
 
-  claim changes_only(old self, self, :coordinator(id))
-  claim @are_genuine(:coordinator(id), result)
+  claim changes_only(old self, self, :coordinator(coordinator))
+  claim @are_genuine(:coordinator(coordinator), result)
   claim announces_decisions(old self, self, result)
-  claim @outcome == old @outcome and (@stages[id] is :done(_)) == ((old @stages)[id] is :done(_))
+  claim @outcome == old @outcome
+    and (@stages[coordinator] is :done(_)) == ((old @stages)[coordinator] is :done(_))
   claim not mail.has_question(result)
-  claim if (old @stages)[id] is :done(outcome) {
-    @stages[id] == :done(outcome) and (prompt is :timed_out or mail.tells(result, from, outcome))
+  claim if (old @stages)[coordinator] is :done(outcome) {
+    @stages[coordinator] == :done(outcome)
+      and (prompt is :timed_out or mail.tells(result, from, outcome))
   }
 
-  claim if (old @stages)[id].should_act(prompt) {
-    @stages[id].is_waiting() and @chases_missing_votes(id, result)
+  claim if (old @stages)[coordinator].should_act(prompt) {
+    @stages[coordinator].is_waiting() and @chases_missing_votes(coordinator, result)
   }
 
-  if prompt is not :timed_out { @relays[id].note_question(from) }
-  is_outbid = is_outbid_in(@votes, id)
-  action = @stages[id].react(prompt, @acceptor_count(), is_outbid)
+  if prompt is not :timed_out { @relays[coordinator].note_question(from) }
+  is_outbid = is_outbid_in(@votes, coordinator)
+  action = @stages[coordinator].react(prompt, @acceptor_count(), is_outbid)
   match action {
     :wait => []
     :reply(outcome) => [Envelope { to: from, body: :decided(outcome) }]
-    :request_votes => request_votes(learned_by(@votes, id), id)
+    :request_votes => request_votes(learned_by(@votes, coordinator), coordinator)
     :pursue_ballots | :outbid_rivals => {
       may_outbid = action is :outbid_rivals
-      var outbox = @pursue(id, :depot, may_outbid)
-      outbox.append(@pursue(id, :courier, may_outbid))
-      outbox.append(@pursue(id, :promotion, may_outbid))
+      var outbox = @pursue(coordinator, :depot, may_outbid)
+      outbox.append(@pursue(coordinator, :courier, may_outbid))
+      outbox.append(@pursue(coordinator, :promotion, may_outbid))
       outbox
     }
   }
@@ -335,44 +353,54 @@ pub fn Checkout.storefront_hears(edit self, outcome: Outcome) {
   @receipt = outcome
 }
 
-pub fn Checkout.crash(edit self, id: Size) {
-  claim changes_only(old self, self, :coordinator(id))
-  claim has_restarted(old self, self, id)
+pub fn Checkout.crash(edit self, coordinator: Size) {
+  claim changes_only(old self, self, :coordinator(coordinator))
+  claim has_restarted(old self, self, coordinator)
 
-  for edit vote in @votes { vote.crash(id) }
-  @stages[id] = :idle
-  @relays[id] = Relay.new()
+  for edit vote in @votes { vote.crash(coordinator) }
+  @stages[coordinator] = :idle
+  @relays[coordinator] = Relay.new()
 }
 
 // Sends nothing if the coordinator has already learned this vote.
-fn Checkout.pursue(edit self, id: Size, service: Service, may_outbid: Bool) -> List<Envelope> {
-  claim changes_only(old self, self, :coordinator(id))
-  claim @are_genuine(:coordinator(id), result)
+fn Checkout.pursue(
+  edit self,
+  coordinator: Size,
+  service: Service,
+  may_outbid: Bool,
+) -> List<Envelope> {
+  claim changes_only(old self, self, :coordinator(coordinator))
+  claim @are_genuine(:coordinator(coordinator), result)
   claim identical(@stages, old @stages) and identical(@relays, old @relays)
   claim not mail.has_question(result)
   claim identical(@votes, (old @votes).with_item_at(Int(service), @votes[Int(service)]))
-  claim (@votes[Int(service)].proposers[id], result) == after_pursuit(
-    (old @votes)[Int(service)].proposers[id],
+  claim (@votes[Int(service)].proposers[coordinator], result) == after_pursuit(
+    (old @votes)[Int(service)].proposers[coordinator],
     @acceptor_count(),
     service,
     may_outbid,
   )
 
-  claim @votes[Int(service)].proposers[id].learned is not none or @chases(id, service, result)
+  claim @votes[Int(service)].proposers[coordinator].learned is not none
+    or @chases(coordinator, service, result)
 
-  if @votes[Int(service)].proposers[id].learned is not none { return [] }
-  request = @votes[Int(service)].pursue(id, may_outbid)
-  to_acceptors(@acceptor_count(), service, id, request)
+  if @votes[Int(service)].proposers[coordinator].learned is not none { return [] }
+  request = @votes[Int(service)].pursue(coordinator, may_outbid)
+  to_acceptors(@acceptor_count(), service, coordinator, request)
 }
 
-fn learned_by(votes: [Agreement; 3], id: Size) -> [Vote?; 3] {
-  [votes[0].proposers[id].learned, votes[1].proposers[id].learned, votes[2].proposers[id].learned]
+fn learned_by(votes: [Agreement; 3], coordinator: Size) -> [Vote?; 3] {
+  [
+    votes[0].proposers[coordinator].learned,
+    votes[1].proposers[coordinator].learned,
+    votes[2].proposers[coordinator].learned,
+  ]
 }
 
-fn is_outbid_in(votes: [Agreement; 3], id: Size) -> Bool {
-  needs_outbidding(votes[0].proposers[id])
-    or needs_outbidding(votes[1].proposers[id])
-    or needs_outbidding(votes[2].proposers[id])
+fn is_outbid_in(votes: [Agreement; 3], coordinator: Size) -> Bool {
+  needs_outbidding(votes[0].proposers[coordinator])
+    or needs_outbidding(votes[1].proposers[coordinator])
+    or needs_outbidding(votes[2].proposers[coordinator])
 }
 
 fn needs_outbidding(each: Proposer) -> Bool { each.learned is none and each.is_outbid() }
@@ -391,15 +419,15 @@ fn to_acceptors(count: Size, service: Service, asker: Size, message: Message) ->
   claim reaches_all(result, count, :vote(service, asker, message))
 
   body: Body = :vote(service, asker, message)
-  List.filled_by(count, id => Envelope { to: :acceptor(id), body })
+  List.filled_by(count, acceptor => Envelope { to: :acceptor(acceptor), body })
 }
 
-fn ask_others(id: Size, coordinators: Size) -> List<Envelope> {
-  claim mail.asks_others(result, id, coordinators)
+fn ask_others(coordinator: Size, coordinators: Size) -> List<Envelope> {
+  claim mail.asks_others(result, coordinator, coordinators)
 
   var outbox =
     List.filled_by(coordinators, other => Envelope { to: :coordinator(other), body: :ask })
-  _ = outbox.remove(id)
+  _ = outbox.remove(coordinator)
   outbox
 }
 

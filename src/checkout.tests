@@ -36,55 +36,55 @@ fn announcement(outcome: Outcome) -> List<Envelope> {
 }
 
 fn placed() -> Checkout {
-  var order = Checkout.new(3, 2)
-  _ = order.prompt(0, :placed, :storefront)
-  order
+  var checkout = Checkout.new(3, 2)
+  _ = checkout.prompt(0, :placed, :storefront)
+  checkout
 }
 
 test "the outcome goes out after the last vote, and only three yeses commit" {
   (depot, courier, promotion) = (each(Vote.all), each(Vote.all), each(Vote.all))
   outcome: Outcome = if [depot, courier, promotion].has(:no) { :aborted } else { :committed }
-  var order = placed()
-  expect order.vote(:depot, depot).is_empty() and order.vote(:courier, courier).is_empty()
-  expect order.vote(:promotion, promotion) == announcement(outcome)
-  expect order.ask(0) == [Envelope { to: :service(:depot), body: :decided(outcome) }]
+  var checkout = placed()
+  expect checkout.vote(:depot, depot).is_empty() and checkout.vote(:courier, courier).is_empty()
+  expect checkout.vote(:promotion, promotion) == announcement(outcome)
+  expect checkout.ask(0) == [Envelope { to: :service(:depot), body: :decided(outcome) }]
 }
 
 test "only a service whose vote is missing is reminded" {
-  var order = placed()
-  _ = order.vote(:depot, :yes)
-  _ = order.vote(:promotion, :yes)
-  expect order.prompt(0, :timed_out, :coordinator(0))
+  var checkout = placed()
+  _ = checkout.vote(:depot, :yes)
+  _ = checkout.vote(:promotion, :yes)
+  expect checkout.prompt(0, :timed_out, :coordinator(0))
     == [Envelope { to: :service(:courier), body: :check(0) }]
 }
 
 test "a replacement commits if all three voted yes, and aborts if one vote is missing" {
   (voters, outcome) = each((3, Outcome.committed), (2, Outcome.aborted))
-  var order = placed()
-  order.crash(0)
-  for service in Service.all[..voters] { expect order.vote(service, :yes).is_empty() }
+  var checkout = placed()
+  checkout.crash(0)
+  for service in Service.all[..voters] { expect checkout.vote(service, :yes).is_empty() }
 
   // The first coordinator does just as well, though replies reached it while it was idle.
-  expect order.ask(each(0, 1)) == announcement(outcome)
+  expect checkout.ask(each(0, 1)) == announcement(outcome)
 }
 
 test "a coordinator that's pressing goes back to probing when it hears that it's outbid" {
-  var order = Checkout.new(1, 2)
+  var checkout = Checkout.new(1, 2)
 
   // Its first ballots are promised, but their proposals are lost.
-  for request in order.prompt(0, :asked, :service(:depot)) {
+  for request in checkout.prompt(0, :asked, :service(:depot)) {
     :vote(service, _, prepare) = request.body else panic("it asks the acceptor")
-    [reply] = order.acceptor_hears(0, service, 0, prepare) else panic("the acceptor answers")
+    [reply] = checkout.acceptor_hears(0, service, 0, prepare) else panic("the acceptor answers")
     :vote(_, _, promise) = reply.body else panic("it's a promise")
-    _ = order.coordinator_hears(0, :acceptor(0), service, promise)
+    _ = checkout.coordinator_hears(0, :acceptor(0), service, promise)
   }
 
-  proposals = order.prompt(0, :timed_out, :coordinator(0))
-  expect order.stages[0] == :pressing(64)
+  proposals = checkout.prompt(0, :timed_out, :coordinator(0))
+  expect checkout.stages[0] == :pressing(64)
 
   // A rival settles the votes, so the acceptor refuses one of those proposals when it does arrive.
-  expect order.ask(1) == announcement(:aborted)
-  expect order.pump(:coordinator(0), [proposals[each(0..3)]]).is_empty()
-  expect order.prompt(0, :timed_out, :coordinator(0)) == proposals
-  expect order.stages[0] == :probing(Set())
+  expect checkout.ask(1) == announcement(:aborted)
+  expect checkout.pump(:coordinator(0), [proposals[each(0..3)]]).is_empty()
+  expect checkout.prompt(0, :timed_out, :coordinator(0)) == proposals
+  expect checkout.stages[0] == :probing(Set())
 }

@@ -10,18 +10,18 @@ fn rivals() -> Cluster {
 }
 
 // Has a node try again, and delivers all the mail that follows, except what's sent to `dead`.
-fn Cluster.run(edit self, id: Size, node: Node, tries: Size, dead: [Node] = []) {
-  var queue = @try_again(id, node, tries).map(envelope => (node, envelope))
+fn Cluster.run(edit self, attempt: Size, node: Node, tries: Size, dead: [Node] = []) {
+  var queue = @try_again(attempt, node, tries).map(envelope => (node, envelope))
   while not queue.is_empty() {
     (from, envelope) = queue.remove(0)
     if dead.has(envelope.to) { continue }
-    queue.append(@deliver(id, from, envelope).map(next => (envelope.to, next)))
+    queue.append(@deliver(attempt, from, envelope).map(next => (envelope.to, next)))
   }
 }
 
 test "the first order gets the goods, and the second is refused" {
   var cluster = rivals()
-  for id in 0..2 { cluster.run(id, :storefront, 0) }
+  for attempt in 0..2 { cluster.run(attempt, :storefront, 0) }
   expect cluster.checkouts[0].receipt == :committed and cluster.checkouts[1].receipt == :aborted
   for service in cluster.services {
     expect service.records[0] is :sold(_) and service.records[1] is :refused(_, _)

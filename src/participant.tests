@@ -25,7 +25,7 @@ test "an unknown name gets a no, and an empty part gets a yes" {
 
 test "an abort frees its own hold once, and leaves another order's alone" {
   var service = depot()
-  for order in [0, 0, 1] { expect service.vote(order, goods(1, 1)) == :yes }
+  for attempt in [0, 0, 1] { expect service.vote(attempt, goods(1, 1)) == :yes }
   for _ in 0..2 { service.finish(0, :aborted) }
   expect service.free == goods(2, 1) and service.records[1] == :holding(goods(1, 1))
 }

@@ -203,18 +203,20 @@ fn Line.status(self) -> Status {
   if outcome is :committed { :used } else { :released }
 }
 
-fn Books.part(self, id: Size, at: Size) -> Goods { @plan.orders[@pages[id].order].basket[at] }
+fn Books.part(self, attempt: Size, at: Size) -> Goods {
+  @plan.orders[@pages[attempt].order].basket[at]
+}
 
 fn Books.attempts(self, order: Size) -> List<Int> {
-  List.filled_by(@pages.size, id => id).filter(id => @pages[id].order == order)
+  List.filled_by(@pages.size, attempt => attempt).filter(attempt => @pages[attempt].order == order)
 }
 
 // When the order's next attempt is due, and where it starts, if the storefront is waiting for that.
 fn Books.next_retry(self, order: Size) -> (Int, Node)? {
-  (setting, ids) = (try @plan.retry, @attempts(order))
-  (:aborted, heard_at, teller) = try @pages[ids[ids.size - 1]].receipt else return none
-  if ids.size > setting.count or @sold_out.has(order) { return none }
-  (heard_at + Int(2).pow(ids.size - 1) * setting.wait, teller)
+  (setting, attempts) = (try @plan.retry, @attempts(order))
+  (:aborted, heard_at, teller) = try @pages[attempts[attempts.size - 1]].receipt else return none
+  if attempts.size > setting.count or @sold_out.has(order) { return none }
+  (heard_at + Int(2).pow(attempts.size - 1) * setting.wait, teller)
 }
 
 // When each of the retries that the storefront is waiting for is due.
@@ -225,8 +227,8 @@ fn Books.due_times(self) -> List<Int> {
 // Adds up the baskets, in place of keeping a running total as the services do.
 fn Books.total(self, at: Size, name: Str, status: Status) -> Int {
   var total = 0
-  for id, page in @pages {
-    if page.lines[at].status() == status { total += @part(id, at).get(name) else 0 }
+  for attempt, page in @pages {
+    if page.lines[at].status() == status { total += @part(attempt, at).get(name) else 0 }
   }
 
   total
@@ -259,32 +261,32 @@ fn Books.note(edit self, run: Simulation, step: Step) {
   }
 
   if step is :retry_due(retry) {
-    attempt = run.cluster.attempts[retry]
-    expect @next_retry(attempt.order) == (run.now, Node.coordinator(attempt.first_coordinator))
-    @pages.push(Page { order: attempt.order, is_due: true, is_placed: @is_storefront_up })
+    details = run.cluster.attempts[retry]
+    expect @next_retry(details.order) == (run.now, Node.coordinator(details.first_coordinator))
+    @pages.push(Page { order: details.order, is_due: true, is_placed: @is_storefront_up })
   }
 
-  :arrived(Parcel { attempt: id, from, envelope }, :delivered) = step else return
+  :arrived(Parcel { attempt, from, envelope }, :delivered) = step else return
   match (envelope.to, envelope.body) {
-    (:service(service), :check(_)) => @note_check(id, Int(service), run.now)
+    (:service(service), :check(_)) => @note_check(attempt, Int(service), run.now)
     (:service(service), :decided(outcome)) => {
-      edit line = @pages[id].lines[Int(service)]
+      edit line = @pages[attempt].lines[Int(service)]
       if line.heard is none { line.heard = (outcome, run.now) }
     }
-    (:storefront, :decided(outcome)) => if @pages[id].receipt is none {
-      @pages[id].receipt = (outcome, run.now, from)
+    (:storefront, :decided(outcome)) => if @pages[attempt].receipt is none {
+      @pages[attempt].receipt = (outcome, run.now, from)
     }
     (:storefront, :sold_out) => {
-      expect from is :service(service) and @pages[id].lines[Int(service)].is_sold_out
-      @sold_out.add(@pages[id].order)
+      expect from is :service(service) and @pages[attempt].lines[Int(service)].is_sold_out
+      @sold_out.add(@pages[attempt].order)
     }
     (:acceptor(acceptor), :vote(service, _, request)) =>
-      @pages[id].lines[Int(service)].race.note_request(acceptor, request, @plan.acceptors)
+      @pages[attempt].lines[Int(service)].race.note_request(acceptor, request, @plan.acceptors)
 
     // Its announcement is still on its way, so this much has to come from the cluster.
-    (:coordinator(number), _) => if @pages[id].decision is none
-        and run.cluster.checkouts[id].stages[number] is :done(outcome) {
-      @pages[id].decision = "{outcome.name} at {run.now}ms by coordinator-{number + 1}"
+    (:coordinator(number), _) => if @pages[attempt].decision is none
+        and run.cluster.checkouts[attempt].stages[number] is :done(outcome) {
+      @pages[attempt].decision = "{outcome.name} at {run.now}ms by coordinator-{number + 1}"
     }
     else => panic("no node sends this")
   }
@@ -292,7 +294,7 @@ fn Books.note(edit self, run: Simulation, step: Step) {
 
 fn Books.note_event(edit self, event: Event) {
   match event {
-    :place(id) => @pages[id].is_due = true
+    :place(attempt) => @pages[attempt].is_due = true
     :crash(:storefront) => @is_storefront_up = false
     :restart(:storefront) => @is_storefront_up = true
     :restock(service, number) => @taken_in.push((service, number))
@@ -303,18 +305,19 @@ fn Books.note_event(edit self, event: Event) {
   for edit page in @pages { page.is_placed = page.is_due }
 }
 
-fn Books.note_check(edit self, id: Size, at: Size, now: Int) {
-  for earlier in @attempts(@pages[id].order) {
+fn Books.note_check(edit self, attempt: Size, at: Size, now: Int) {
+  for earlier in @attempts(@pages[attempt].order) {
     edit line = @pages[earlier].lines[at]
-    if earlier < id and line.heard is none { line.heard = (:aborted, now) }
+    if earlier < attempt and line.heard is none { line.heard = (:aborted, now) }
   }
 
-  Line { refusal: none, held_at: none, heard: none, .. } = @pages[id].lines[at] else return
-  @pages[id].lines[at].is_sold_out = @part(id, at).any((name, count) => count > @unsold(at, name))
-  for name, count in @part(id, at) {
+  Line { refusal: none, held_at: none, heard: none, .. } = @pages[attempt].lines[at] else return
+  @pages[attempt].lines[at].is_sold_out =
+    @part(attempt, at).any((name, count) => count > @unsold(at, name))
+  for name, count in @part(attempt, at) {
     free = @free(at, name)
     if count <= free { continue }
-    @pages[id].lines[at].refusal = if at == 0 {
+    @pages[attempt].lines[at].refusal = if at == 0 {
       "wanted {count} {name}, with {free} free"
     } else {
       "{kinds[at]} {name} isn't available"
@@ -323,7 +326,7 @@ fn Books.note_check(edit self, id: Size, at: Size, now: Int) {
     return
   }
 
-  @pages[id].lines[at].held_at = now
+  @pages[attempt].lines[at].held_at = now
 }
 
 fn Page.heading(self) -> Text {
@@ -357,9 +360,9 @@ fn Line.wording(self, at: Size, part: Goods) -> Text {
 
 fn Books.open_holds(self) -> Int {
   var holds = 0
-  for id, page in @pages {
+  for attempt, page in @pages {
     for at, line in page.lines {
-      if line.status() is :held and not @part(id, at).is_empty() { holds += 1 }
+      if line.status() is :held and not @part(attempt, at).is_empty() { holds += 1 }
     }
   }
 

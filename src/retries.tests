@@ -422,7 +422,7 @@ test "a late sold out stops every attempt that hasn't been placed, and none that
     }
 
     expect attempts == run.timelines.size
-    expect run.cluster.checkouts.all(attempt => attempt.receipt == :aborted)
+    expect run.cluster.checkouts.all(checkout => checkout.receipt == :aborted)
   }
 
   expect cases.size == 3

@@ -308,9 +308,9 @@ fn expect_rule_6(take run: Simulation, layout: Layout) {
   }
 
   expect run.timelines[0].decided == decided
-  order = run.cluster.checkouts[0]
-  chosen = order.votes.map(vote => vote.chosen()?.vote)
-  if order.outcome is some(outcome) {
+  checkout = run.cluster.checkouts[0]
+  chosen = checkout.votes.map(vote => vote.chosen()?.vote)
+  if checkout.outcome is some(outcome) {
     expect not chosen.has(none) and (outcome == :aborted) == chosen.has(:no)
   }
 
@@ -318,14 +318,14 @@ fn expect_rule_6(take run: Simulation, layout: Layout) {
   for waiter in waiters {
     is_waiting = match waiter {
       :service(service) => run.cluster.services[Int(service)].records[0] is :holding(_)
-      else => order.receipt is none
+      else => checkout.receipt is none
     }
 
     if not is_waiting { continue }
     for coordinator in layout.chained_to(waiter) {
       :coordinator(id) = coordinator else panic("a chain has only coordinators")
       reached = acceptors(run.plan.acceptors).count(each => layout.connects(coordinator, each))
-      expect order.stages[id] is not :done(_) and 2 * reached <= run.plan.acceptors
+      expect checkout.stages[id] is not :done(_) and 2 * reached <= run.plan.acceptors
     }
   }
 }

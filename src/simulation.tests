@@ -156,7 +156,7 @@ test "an order waits for the storefront to be up, and restarting a running node 
 test "orders finish under heavy loss with a bare majority of acceptors" {
   var text = "acceptors 4\ncoordinators 1\nloss 30%\n{shop}at 0ms crash acceptor-1\n"
   for id in 0..30 { text.add("at 0ms order o{id}: 1 milk, courier ana\n") }
-  expect run_to_end(text).cluster.checkouts.all(order => order.receipt is not none)
+  expect run_to_end(text).cluster.checkouts.all(checkout => checkout.receipt is not none)
 }
 
 // Every wait runs out here, so the services call on one coordinator after another.
@@ -169,7 +169,7 @@ test "a coordinator finishes among many rivals that can each reach too few accep
   var text = "coordinators 30\nloss 30%\n{shop}at 0ms crash acceptor-1\n"
   for id in 2..=30 { text.add("at 0ms cut coordinator-{id} acceptor-2\n") }
   for id in 0..5 { text.add("at 0ms order o{id}: 1 milk, courier ana\n") }
-  expect run_to_end(text).cluster.checkouts.all(order => order.receipt is not none)
+  expect run_to_end(text).cluster.checkouts.all(checkout => checkout.receipt is not none)
 }
 
 // The run lasts over 5,000 units, and a try in each would take over 20,000 messages. At 135ms, the
@@ -197,8 +197,8 @@ test "an order is placed when the storefront first sends it, and is never said t
   var first_sent: List<Int?> = List.filled(run.timelines.size, none)
   while run.step() is some(step) {
     for entry in run.agenda.entries.unordered() {
-      :arrival(Parcel { attempt: order, from: :storefront, .. }) = entry.pending else continue
-      if first_sent[order] is none { first_sent[order] = run.now }
+      :arrival(Parcel { attempt, from: :storefront, .. }) = entry.pending else continue
+      if first_sent[attempt] is none { first_sent[attempt] = run.now }
     }
 
     expect run.timelines.map(timeline => timeline.placed) == first_sent
@@ -219,11 +219,13 @@ test "whoever is still running hears the outcome, whoever else is dead" (sketch:
 
   var run = Simulation.new(sketch.plan(each("", "retry 2 10ms"), ending)), outages = Outages {}
   while run.step() is some(step) { _ = outages.follow(step) }
-  for id, order in run.cluster.checkouts {
-    expect outages.down.has(:storefront) or order.receipt is not none
+  for attempt, checkout in run.cluster.checkouts {
+    expect outages.down.has(:storefront) or checkout.receipt is not none
     for at, service in Service.all {
-      is_holding = run.cluster.services[at].records[id] is :holding(_)
-      expect outages.down.has(:service(service)) or not is_holding or drawn.is_finished(run, id)
+      is_holding = run.cluster.services[at].records[attempt] is :holding(_)
+      expect outages.down.has(:service(service))
+        or not is_holding
+        or drawn.is_finished(run, attempt)
     }
   }
 }

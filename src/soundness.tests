@@ -32,9 +32,9 @@ pub fn Outages.follow(edit self, step: Step) -> Node? {
   none
 }
 
-fn Simulation.live_timers(self, order: Size, node: Node) -> Int {
-  number = @hosts.get(node)?.timer(order) else return 0
-  timer: Pending = :timer(order, node)
+fn Simulation.live_timers(self, attempt: Size, node: Node) -> Int {
+  number = @hosts.get(node)?.timer(attempt) else return 0
+  timer: Pending = :timer(attempt, node)
   @agenda.entries.unordered()
     .count(entry => entry.number == number and entry.pending.value == timer)
 }
@@ -54,13 +54,13 @@ pub fn expect_sound_steps(take run: Simulation, stop: Int) {
       }
     }
 
-    for order, timeline in run.timelines {
-      is_open = timeline.placed is not none and not drawn.is_finished(run, order)
+    for attempt, timeline in run.timelines {
+      is_open = timeline.placed is not none and not drawn.is_finished(run, attempt)
       for node in waiters + coordinators(run.plan.coordinators) {
         if outages.down.has(node) {
-          if node is :coordinator(id) { expect run.cluster.checkouts[order].stages[id] == :idle }
-        } else if is_open and run.cluster.is_waiting(order, node) {
-          expect run.live_timers(order, node) == 1
+          if node is :coordinator(id) { expect run.cluster.checkouts[attempt].stages[id] == :idle }
+        } else if is_open and run.cluster.is_waiting(attempt, node) {
+          expect run.live_timers(attempt, node) == 1
         }
       }
     }

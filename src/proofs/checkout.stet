@@ -9,56 +9,62 @@ pub spec fn look_same(a: Checkout, b: Checkout, node: Node) -> Bool {
   b.has_nodes(a.acceptor_count(), a.stages.size) and remembers_same(a, b, node)
 }
 
-pub proof fn prompt_is_local(a: Checkout, b: Checkout, id: Size, prompt: Prompt, from: Node) {
-  require look_same(a, b, :coordinator(id))
+pub proof fn prompt_is_local(
+  a: Checkout,
+  b: Checkout,
+  coordinator: Size,
+  prompt: Prompt,
+  from: Node,
+) {
+  require look_same(a, b, :coordinator(coordinator))
   require a.can_prompt(prompt, from)
 
-  claim if after_prompt(a, id, prompt, from) returns (next_a, sent_in_a)
-      and after_prompt(b, id, prompt, from) returns (next_b, sent_in_b) {
-    sent_in_a == sent_in_b and look_same(next_a, next_b, :coordinator(id))
+  claim if after_prompt(a, coordinator, prompt, from) returns (next_a, sent_in_a)
+      and after_prompt(b, coordinator, prompt, from) returns (next_b, sent_in_b) {
+    sent_in_a == sent_in_b and look_same(next_a, next_b, :coordinator(coordinator))
   }
 }
 
 pub proof fn reply_is_local(
   a: Checkout,
   b: Checkout,
-  id: Size,
+  coordinator: Size,
   from: Node,
   service: Service,
   message: Message,
 ) {
-  require look_same(a, b, :coordinator(id))
+  require look_same(a, b, :coordinator(coordinator))
   require a.votes[Int(service)].sent.has(message) and b.votes[Int(service)].sent.has(message)
 
-  claim if after_reply(a, id, from, service, message) returns (next_a, sent_in_a)
-      and after_reply(b, id, from, service, message) returns (next_b, sent_in_b) {
-    sent_in_a == sent_in_b and look_same(next_a, next_b, :coordinator(id))
+  claim if after_reply(a, coordinator, from, service, message) returns (next_a, sent_in_a)
+      and after_reply(b, coordinator, from, service, message) returns (next_b, sent_in_b) {
+    sent_in_a == sent_in_b and look_same(next_a, next_b, :coordinator(coordinator))
   }
 }
 
 fn after_prompt(
-  take order: Checkout,
-  id: Size,
+  take checkout: Checkout,
+  coordinator: Size,
   prompt: Prompt,
   from: Node,
 ) -> (Checkout, List<Envelope>) {
-  proved require order.can_prompt(prompt, from)
+  proved require checkout.can_prompt(prompt, from)
 
-  outbox = order.prompt(id, prompt, from)
-  (order, outbox)
+  outbox = checkout.prompt(coordinator, prompt, from)
+  (checkout, outbox)
 }
 
 fn after_reply(
-  take order: Checkout,
-  id: Size,
+  take checkout: Checkout,
+  coordinator: Size,
   from: Node,
   service: Service,
   message: Message,
 ) -> (Checkout, List<Envelope>) {
-  proved require order.votes[Int(service)].sent.has(message)
+  proved require checkout.votes[Int(service)].sent.has(message)
 
-  outbox = order.coordinator_hears(id, from, service, message)
-  (order, outbox)
+  outbox = checkout.coordinator_hears(coordinator, from, service, message)
+  (checkout, outbox)
 }
 
 // What `Checkout.pursue` does, given only the coordinator's memory of that vote.
