@@ -4,7 +4,7 @@
 // Each method is one node's step. It reads only that node's memory, and returns the mail that the
 // node sends. locality.stet proves that.
 //
-// A `coordinator` or an `asker` is a number that indexes `stages`, `relays` and a vote's
+// A `coordinator` or an `asker` is a number that indexes `stages`, `searches` and a vote's
 // `proposers`. An `acceptor` indexes a vote's `acceptors`.
 import ./agreement { Agreement }
 import ./basket { Outcome, Service }
@@ -12,14 +12,14 @@ import ./coordinator { Prompt, Stage, decide }
 import ./mail { Body, Envelope, Node }
 import ./paxos { Message, Vote }
 import ./proposer { Proposer }
-import ./relay { Relay }
+import ./search { Search }
 
 part proofs/checkout
 
 pub type Checkout {
   pub readonly votes: [Agreement; 3],     // In the order of `Service.all`.
   pub readonly stages: List<Stage>,       // One for each coordinator.
-  pub readonly relays: List<Relay>,       // The same.
+  pub readonly searches: List<Search>,    // The same.
   pub readonly receipt: Outcome? = none,  // What the storefront has heard.
   pub readonly outcome: Outcome? = none,  // What any coordinator has announced. No node reads this.
 }
@@ -27,8 +27,8 @@ pub type Checkout {
   claim every vote in @votes {
     vote.acceptors.size == @votes[0].acceptors.size and vote.proposers.size == @stages.size
   }
-  claim @relays.size == @stages.size
-  claim every each in @relays {
+  claim @searches.size == @stages.size
+  claim every each in @searches {
     every asker in each.askers { asker < @stages.size }
   }
 
@@ -71,7 +71,7 @@ pub spec fn Checkout.is_fresh(self) -> Bool {
   @outcome is none
     and @receipt is none
     and (every stage in @stages { stage is :idle })
-    and (every each in @relays { each.is_blank() })
+    and (every each in @searches { each.is_blank() })
     and every vote in @votes { vote.own_vote is none and vote.sent.is_empty() }
 }
 
@@ -91,7 +91,7 @@ pub spec fn announces_decisions(was: Checkout, now: Checkout, outbox: [Envelope]
   (every coordinator, stage in now.stages {
     if stage is :done(outcome) and was.stages.get(coordinator) is not some(:done(_)) {
       mail.announces(outbox, outcome)
-        and mail.tells_coordinators(outbox, now.relays[coordinator].askers, outcome)
+        and mail.tells_coordinators(outbox, now.searches[coordinator].askers, outcome)
     }
   }) and if was.outcome is none and now.outcome is some(outcome) { mail.announces(outbox, outcome) }
 }
@@ -114,8 +114,8 @@ pub spec fn keeps_coordinators(was: Checkout, now: Checkout) -> Bool {
         :done(_) => stage == before
         else => stage is not :idle
       }
-      and every asker in was.relays[coordinator].askers {
-        now.relays[coordinator].askers.has(asker)
+      and every asker in was.searches[coordinator].askers {
+        now.searches[coordinator].askers.has(asker)
       }
   }
 }
@@ -123,7 +123,7 @@ pub spec fn keeps_coordinators(was: Checkout, now: Checkout) -> Bool {
 // The coordinator has forgotten everything but its last ballot numbers.
 pub spec fn has_restarted(was: Checkout, now: Checkout, coordinator: Size) -> Bool {
   now.stages[coordinator] is :idle
-    and now.relays[coordinator].is_blank()
+    and now.searches[coordinator].is_blank()
     and every at, vote in now.votes {
       vote.proposers[coordinator].is_restart_of(was.votes[at].proposers[coordinator])
     }
@@ -176,7 +176,7 @@ pub spec fn remembers_same(a: Checkout, b: Checkout, node: Node) -> Bool {
       identical(a.votes[at].acceptors.get(me), b.votes[at].acceptors.get(me))
     }
     :coordinator(me) => identical(a.stages.get(me), b.stages.get(me))
-      and identical(a.relays.get(me), b.relays.get(me))
+      and identical(a.searches.get(me), b.searches.get(me))
       and every at in 0..3 {
         identical(a.votes[at].proposers.get(me), b.votes[at].proposers.get(me))
       }
@@ -213,7 +213,7 @@ pub fn Checkout.new(acceptors: Size, coordinators: Size) -> Checkout {
   Checkout {
     votes: [fresh, fresh, fresh],
     stages: List.filled(coordinators, :idle),
-    relays: List.filled(coordinators, Relay.new()),
+    searches: List.filled(coordinators, Search.new()),
   }
 }
 
@@ -276,7 +276,7 @@ pub fn Checkout.coordinator_hears(
   outcome = decide(learned_by(@votes, coordinator)) else return []
   @stages[coordinator] = :done(outcome)
   @outcome = outcome
-  announce(outcome, @relays[coordinator].askers)
+  announce(outcome, @searches[coordinator].askers)
 }
 
 // Another coordinator passes the outcome on to this one, which does the same if it's news.
@@ -295,16 +295,17 @@ pub fn Checkout.coordinator_is_told(
 
   if @stages[coordinator] is :done(_) { return [] }
   @stages[coordinator] = :done(outcome)
-  announce(outcome, @relays[coordinator].askers)
+  announce(outcome, @searches[coordinator].askers)
 }
 
-// After a coordinator's `tries`th timeout, it asks the others for the outcome if that's due.
-pub fn Checkout.consult(edit self, coordinator: Size, tries: Size) -> List<Envelope> {
+// After a coordinator's `tries`th timeout, it asks the others for the outcome if it's its turn.
+pub fn Checkout.take_search_turn(edit self, coordinator: Size, tries: Size) -> List<Envelope> {
   claim changes_only(old self, self, :coordinator(coordinator))
   claim @are_genuine(:coordinator(coordinator), result)
-  claim identical(self, Checkout { ..old self, relays: @relays })
+  claim identical(self, Checkout { ..old self, searches: @searches })
 
-  is_due = @relays[coordinator].take_turn(tries, @stages.size, @stages[coordinator] is :helping(_))
+  is_due =
+    @searches[coordinator].take_turn(tries, @stages.size, @stages[coordinator] is :helping(_))
   if is_due { ask_others(coordinator, @stages.size) } else { [] }
 }
 
@@ -327,7 +328,7 @@ pub fn Checkout.prompt(edit self, coordinator: Size, prompt: Prompt, from: Node)
     @stages[coordinator].is_waiting() and @chases_missing_votes(coordinator, result)
   }
 
-  if prompt is not :timed_out { @relays[coordinator].note_question(from) }
+  if prompt is not :timed_out { @searches[coordinator].note_question(from) }
   is_outbid = is_outbid_in(@votes, coordinator)
   action = @stages[coordinator].react(prompt, @acceptor_count(), is_outbid)
   match action {
@@ -359,7 +360,7 @@ pub fn Checkout.crash(edit self, coordinator: Size) {
 
   for edit vote in @votes { vote.crash(coordinator) }
   @stages[coordinator] = :idle
-  @relays[coordinator] = Relay.new()
+  @searches[coordinator] = Search.new()
 }
 
 // Sends nothing if the coordinator has already learned this vote.
@@ -371,7 +372,7 @@ fn Checkout.pursue(
 ) -> List<Envelope> {
   claim changes_only(old self, self, :coordinator(coordinator))
   claim @are_genuine(:coordinator(coordinator), result)
-  claim identical(@stages, old @stages) and identical(@relays, old @relays)
+  claim identical(@stages, old @stages) and identical(@searches, old @searches)
   claim not mail.has_question(result)
   claim identical(@votes, (old @votes).with_item_at(Int(service), @votes[Int(service)]))
   claim (@votes[Int(service)].proposers[coordinator], result) == after_pursuit(

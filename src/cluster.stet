@@ -301,19 +301,19 @@ pub fn Cluster.deliver(edit self, attempt: Size, from: Node, envelope: Envelope)
 
   // It notes that it has been asked, and by which coordinator unless it already remembers 19.
   claim if envelope.to is :coordinator(me) and envelope.body is :ask | :place {
-    @checkouts[attempt].relays[me].is_wanted
+    @checkouts[attempt].searches[me].is_wanted
   }
 
   claim if envelope.to is :coordinator(me)
       and envelope.body is :ask
       and from is :coordinator(asker) {
-    (old @checkouts)[attempt].relays[me].askers.size >= 19
-      or @checkouts[attempt].relays[me].askers.has(asker)
+    (old @checkouts)[attempt].searches[me].askers.size >= 19
+      or @checkouts[attempt].searches[me].askers.has(asker)
   }
 
   // The first coordinator to ask it is owed a turn.
   claim if envelope.to is :coordinator(me) and envelope.body is :ask and from is :coordinator(_) {
-    if (old @checkouts)[attempt].relays[me].askers.is_empty() { @owes_turn(attempt, envelope.to) }
+    if (old @checkouts)[attempt].searches[me].askers.is_empty() { @owes_turn(attempt, envelope.to) }
   }
 
   // Only a timeout makes a node ask for the outcome, so no question sets off a flood of others.
@@ -349,7 +349,7 @@ pub fn Cluster.deliver(edit self, attempt: Size, from: Node, envelope: Envelope)
   match (envelope.to, envelope.body) {
     (:coordinator(me), :place) => @checkouts[attempt].prompt(me, :placed, from)
     (:coordinator(me), :ask) if from is :coordinator(_) =>
-      @checkouts[attempt].prompt(me, :consulted, from)
+      @checkouts[attempt].prompt(me, :searched, from)
     (:coordinator(me), :ask) => @checkouts[attempt].prompt(me, :asked, from)
     (:coordinator(me), :decided(outcome)) => @checkouts[attempt].coordinator_is_told(me, outcome)
     (:coordinator(me), :vote(service, _, message)) =>
@@ -464,7 +464,7 @@ pub fn Cluster.is_helping(self, attempt: Size, node: Node) -> Bool {
 
 // Whether a waiting node has another coordinator's search to pass on.
 pub fn Cluster.owes_turn(self, attempt: Size, node: Node) -> Bool {
-  node is :coordinator(me) and @checkouts[attempt].relays[me].owes_turn
+  node is :coordinator(me) and @checkouts[attempt].searches[me].owes_turn
 }
 
 // A waiting node acts, having tried `tries` times before. The storefront and the services go to
@@ -508,7 +508,7 @@ pub fn Cluster.try_again(edit self, attempt: Size, node: Node, tries: Size) -> L
     spec is_turn = if was.stages[me] is :helping(_) {
       (tries - 1) % total.ceil_div(10) == 0
     } else {
-      (was.relays[me].is_wanted or was.relays[me].askers.size > 0)
+      (was.searches[me].is_wanted or was.searches[me].askers.size > 0)
         and tries >= max(10, 2 * total)
         and tries % total.ceil_div(3) == 0
     }
@@ -523,7 +523,7 @@ pub fn Cluster.try_again(edit self, attempt: Size, node: Node, tries: Size) -> L
     :service(_) => [Envelope { to: :coordinator((first + tries) % count), body: :ask }]
     :coordinator(me) => {
       var outbox = @checkouts[attempt].prompt(me, :timed_out, node)
-      outbox.append(@checkouts[attempt].consult(me, tries))
+      outbox.append(@checkouts[attempt].take_search_turn(me, tries))
       outbox
     }
     :acceptor(_) => panic("an acceptor never waits")

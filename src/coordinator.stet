@@ -1,6 +1,5 @@
 // The rules that a coordinator follows for a whole attempt. The first coordinator and a replacement
-// follow the same ones. proposer.stet has those for each vote, and relay.stet for asking the
-// others.
+// follow the same ones. proposer.stet has those for each vote, and search.stet for the search.
 import ./basket { Outcome }
 import ./mail { Node }
 import ./paxos { Vote }
@@ -12,8 +11,9 @@ import ./paxos { Vote }
 // off and outbids nobody. Once a majority has answered, it knows that it can finish, so it outbids
 // its rivals and presses on without backing off, to be done before one of them does the same.
 //
-// One that only other coordinators have called on is helping. That's like probing, but with far
-// longer pauses, so that waking every coordinator for an attempt that can't finish costs little.
+// One that only other coordinators have called on is helping a search. That's like probing, but
+// with far longer pauses, so that waking every coordinator for an attempt that can't finish costs
+// little.
 pub type Stage =
   | idle
   | helping(answered: Set<Node>)
@@ -27,8 +27,8 @@ pub type Stage =
 // through an outage of the acceptors.
 const pressing_tries = 64
 
-// A service asks, and another coordinator consults.
-pub type Prompt = placed | asked | consulted | timed_out
+// A question from a service is `asked`, and one from another coordinator is `searched`.
+pub type Prompt = placed | asked | searched | timed_out
 
 pub type Action =
   | wait
@@ -45,17 +45,17 @@ pub fn Stage.react(edit self, prompt: Prompt, acceptors: Size, is_outbid: Bool) 
     (:requested, :timed_out) => (:reminded, :request_votes)
     (:idle, :asked) | (:helping(_), :placed | :asked) | (:reminded, :timed_out) =>
       (:probing(Set()), :pursue_ballots)
-    (:idle, :consulted) => (:helping(Set()), :pursue_ballots)
+    (:idle, :searched) => (:helping(Set()), :pursue_ballots)
     (:probing(answered), :timed_out) if paxos.is_majority(answered.size, acceptors) =>
       (:pressing(pressing_tries), :outbid_rivals)
     (:helping(_) | :probing(_), :timed_out) => return :pursue_ballots
     (:pressing(tries_left), :timed_out) if tries_left > 1 and not is_outbid =>
       (:pressing(tries_left - 1), :pursue_ballots)
     (:pressing(_), :timed_out) => (:probing(Set()), :pursue_ballots)
-    (:done(outcome), :placed | :asked | :consulted) => return :reply(outcome)
-    (:requested | :reminded | :probing(_) | :pressing(_), :placed | :asked | :consulted) =>
+    (:done(outcome), :placed | :asked | :searched) => return :reply(outcome)
+    (:requested | :reminded | :probing(_) | :pressing(_), :placed | :asked | :searched) =>
       return :wait
-    (:helping(_), :consulted) => return :wait
+    (:helping(_), :searched) => return :wait
     (:idle | :done(_), :timed_out) => return :wait
   }
 
@@ -114,8 +114,8 @@ test "a replacement that a service calls on opens ballots at once" {
 
 test "a coordinator that another calls on helps, until a majority answers or someone else calls" {
   var stage = Stage.idle
-  expect stage.react(:consulted, 3, false) == :pursue_ballots
-  expect stage.react(:consulted, 3, false) == :wait
+  expect stage.react(:searched, 3, false) == :pursue_ballots
+  expect stage.react(:searched, 3, false) == :wait
   stage.note_answer(:acceptor(0), 3)
   expect stage.react(:timed_out, 3, true) == :pursue_ballots and stage is :helping(_)
 

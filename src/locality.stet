@@ -91,7 +91,7 @@ pub fn delivery_is_local(
     } else if envelope.body is :place {
       checkout.prompt_is_local(was_a, was_b, me, :placed, from)
     } else if envelope.body is :ask {
-      spec prompt: coordinator.Prompt = if from is :coordinator(_) { :consulted } else { :asked }
+      spec prompt: coordinator.Prompt = if from is :coordinator(_) { :searched } else { :asked }
       checkout.prompt_is_local(was_a, was_b, me, prompt, from)
     }
   }

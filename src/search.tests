@@ -1,16 +1,70 @@
 // The search, by which an outcome gets along a chain of coordinators.
-import random
 import server/scenarios { CommandResult }
 import ./basket { Service }
 import ./commands { expect_report, run_tool }
 import ./drawn { TwoToFour, UpToFive }
 import ./layouts { Layout, all_twenty, behind_one, branching, draw_run, draw_tree, line_behind_one }
-import ./mail { Envelope, Node }
+import ./mail { Envelope }
 import ./network { Parcel }
 import ./report
 import ./runs { acceptors, alice, coordinators, run_to_end, shop, start, waiters }
+import ./scenario { Delay, Weather }
 import ./simulation { Simulation }
 import ./soundness { expect_sound_steps }
+
+// ---- When one coordinator takes its turns
+
+// The timeouts, of the first 30, at which it asks the others.
+fn turns(coordinators: Size, asker: Node, asked_until: Size) -> List<Int> {
+  var search = Search.new(), taken = List<Int>()
+  for tries in 1..=30 {
+    if tries <= asked_until { search.note_question(asker) }
+    if search.take_turn(tries, coordinators, is_helping: false) { taken.push(tries) }
+  }
+
+  taken
+}
+
+test turns {
+  2, :storefront, 12       => [10, 11, 12]
+  2, :service(:depot), 9   => []
+  10, :service(:depot), 21 => [20, 24]
+  10, :coordinator(3), 1   => [10, 20, 24, 28]
+  16, :storefront, 30      => []
+}
+
+test "the first coordinator to ask gets one extra turn, at the next timeout" {
+  is_helping = each(false, true)
+  var search = Search.new()
+  for tries in 12..=13 {
+    search.note_question(:coordinator(tries))
+    expect search.take_turn(tries, 50, is_helping) == (tries == 12)
+  }
+}
+
+test "a helper asks at its first timeout, and then at one in every tenth of the coordinators" {
+  (coordinators, expected): (Size, List<Int>) = each((10, [1, 2, 3, 4]), (21, [1, 4]), (5000, [1]))
+  var search = Search.new()
+  for tries in 1..=4 {
+    expect search.take_turn(tries, coordinators, is_helping: true) == expected.has(tries)
+  }
+}
+
+test "the first 19 coordinators that ask are remembered, once each" {
+  var search = Search.new()
+  for id in [30, 30, 1] { search.note_question(:coordinator(id)) }
+  for id in 1..30 { search.note_question(:coordinator(id)) }
+  expect search.askers == [30] + List.filled_by(18, id => id + 1)
+}
+
+// A unit is 35ms here.
+test "a helper works alone for ten units, and then pauses for 32 times the coordinators squared" {
+  (tries, units) = each((1, 10), (2, 288), (1000, 288))
+  three = Scenario { coordinators: 3, weather: Weather { delay: Delay { low: 2, high: 7 } } }
+  var rng = random.new(1)
+  drawn = Set.of(List.filled_by(20, _ => helper_wait(three, tries, edit rng)))
+  expect drawn.size > 1 and drawn.all(each => units * 35 <= each < (units + 3) * 35)
+}
 
 // ---- Small cases, through the command
 

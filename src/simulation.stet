@@ -10,8 +10,8 @@ import ./cluster { Cluster }
 import ./host { Host }
 import ./mail { Envelope, Node }
 import ./network { Fate, Network, Parcel }
-import ./relay
 import ./scenario { Event, Scenario }
+import ./search
 import ./timeline { Timeline }
 import ./timeouts
 
@@ -226,7 +226,7 @@ fn Simulation.deliver_to_coordinator(edit self, parcel: Parcel) {
   } else if not was_waiting or (was_helping and not @cluster.is_helping(attempt, node)) {
     @begin_waiting(attempt, node)
   } else if not owed_turn and @cluster.owes_turn(attempt, node) {
-    @cut_backoff_short(attempt, node)
+    @hurry_search(attempt, node)
   }
 }
 
@@ -285,7 +285,7 @@ fn Simulation.try_again(edit self, attempt: Size, node: Node) {
 
 fn Simulation.set_timer(edit self, attempt: Size, node: Node, tries: Size) {
   wait = if @cluster.is_helping(attempt, node) {
-    timeouts.helper_wait(@plan, tries, edit @rng)
+    search.helper_wait(@plan, tries, edit @rng)
   } else {
     timeouts.wait(@plan, node, tries, @cluster.is_pressing(attempt, node), edit @rng)
   }
@@ -293,12 +293,11 @@ fn Simulation.set_timer(edit self, attempt: Size, node: Node, tries: Size) {
   @time_out_after(wait, attempt, node)
 }
 
-// A search has reached a coordinator that was already at work, and it passes that on as soon as a
-// helper would. There's no need if it isn't backing off, or if it's too soon for it to ask anyone.
-fn Simulation.cut_backoff_short(edit self, attempt: Size, node: Node) {
-  if @cluster.is_pressing(attempt, node) { return }
-  if @host(node).waits[attempt].tries < relay.earliest_turn { return }
-  wait = timeouts.relay_wait(@plan, edit @rng)
+// A search has just reached a coordinator that was already at work.
+fn Simulation.hurry_search(edit self, attempt: Size, node: Node) {
+  tries = @host(node).waits[attempt].tries
+  if not search.replaces_backoff(tries, @cluster.is_pressing(attempt, node)) { return }
+  wait = search.wait_to_pass_on(@plan, edit @rng)
   @time_out_after(wait, attempt, node)
 }
 

@@ -233,6 +233,6 @@ test "whoever is still running hears the outcome, whoever else is dead" (sketch:
 // The run, once the clock has been told that a search has reached this coordinator. It's here for
 // search.tests, which can't call a private method.
 pub fn reached_by_search(take run: Simulation, attempt: Size, coordinator: Node) -> Simulation {
-  run.cut_backoff_short(attempt, coordinator)
+  run.hurry_search(attempt, coordinator)
   run
 }

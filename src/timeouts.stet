@@ -1,5 +1,5 @@
 // How long each node waits before it tries again. Only progress depends on these, and safety
-// doesn't.
+// doesn't. search.stet has the waits of a search.
 import random { Rng }
 import ./mail { Node }
 import ./scenario { Scenario }
@@ -26,22 +26,8 @@ pub fn wait(plan: Scenario, node: Node, tries: Size, is_pressing: Bool, edit rng
   usual + rng.below(min(doubled, longest_backoff(plan)) * unit(plan))
 }
 
-// How long a search waits at a coordinator before that asks the others. It's short, so that the
-// search gets along a chain. The random part keeps them from all sending at once.
-pub fn relay_wait(plan: Scenario, edit rng: Rng) -> Int {
-  10 * unit(plan) + rng.below(plan.coordinators * unit(plan))
-}
-
-// The wait after a helping coordinator's latest try. It asks the others at its first timeout. After
-// that it pauses for the usual ceiling times the number of coordinators, so that all the helpers
-// together try less often than one other coordinator.
-pub fn helper_wait(plan: Scenario, tries: Size, edit rng: Rng) -> Int {
-  if tries == 1 { return relay_wait(plan, edit rng) }
-  longest_backoff(plan) * plan.coordinators * unit(plan) + rng.below(plan.coordinators * unit(plan))
-}
-
 // In units.
-fn longest_backoff(plan: Scenario) -> Int { 32 * plan.coordinators }
+pub fn longest_backoff(plan: Scenario) -> Int { 32 * plan.coordinators }
 
 // How long the storefront waits to place an order again, when it has done that `retries` times.
 pub fn retry_wait(plan: Scenario, retries: Size) -> Int {

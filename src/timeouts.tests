@@ -50,10 +50,3 @@ test "a retry puts the stop time off, as far as the clock goes" {
   expect stop_time_after(slowest, year) == year + (5000 + 65_535 * 500) * 5 * year
   expect stop_time_after(slowest, 200_000_000 * year) == 250_000_000 * year
 }
-
-test "a helper works alone for ten units, and then pauses for 32 times the coordinators squared" {
-  (tries, units) = each((1, 10), (2, 288), (1000, 288))
-  var rng = random.new(1)
-  drawn = Set.of(List.filled_by(20, _ => helper_wait(three, tries, edit rng)))
-  expect drawn.size > 1 and drawn.all(each => units * 35 <= each < (units + 3) * 35)
-}
