@@ -53,7 +53,7 @@ pub type Cluster {
   claim every service in @services { earlier_have_ended(@attempts, service) }
   claim every at in 0..3 {
     every attempt, details in @attempts {
-      if @services[at].records[attempt] is :refused(_, true) {
+      if @services[at].records[attempt] is :refused(_, :sold_out) {
         is_gone(@attempts, @services[at], details.order, @orders[details.order].basket[at])
       }
     }
@@ -104,7 +104,7 @@ pub spec fn keeps_endings(was: Cluster, now: Cluster) -> Bool {
 pub spec fn Cluster.is_genuine(self, attempt: Size, from: Node, envelope: Envelope) -> Bool {
   attempt < @checkouts.size and match (from, envelope.to, envelope.body) {
     (:service(service), :storefront, :sold_out) =>
-      @retries > 0 and @services[Int(service)].records[attempt] is :refused(_, true)
+      @retries > 0 and @services[Int(service)].records[attempt] is :refused(_, :sold_out)
     else => @checkouts[attempt].is_genuine(from, envelope)
   }
 }
@@ -266,7 +266,7 @@ pub fn Cluster.deliver(edit self, attempt: Size, from: Node, envelope: Envelope)
   proved require @is_genuine(attempt, from, envelope)
   claim every reply in result { @is_genuine(attempt, envelope.to, reply) }
 
-  claim changes_only(old self, self, attempt, envelope.to, envelope.body is :check(_))
+  claim changes_only(old self, self, attempt, envelope.to, reach_of(envelope.body))
 
   // However late it comes, it doesn't touch a later attempt's votes or goods.
   claim every later in attempt + 1..@attempts.size {
@@ -411,7 +411,7 @@ pub spec fn decides_vote(was: Cluster, now: Cluster, attempt: Size, me: Service)
   (every earlier in details.earlier { after.records[earlier].is_abort_of(before.records[earlier]) })
     and if before.records[attempt] is :unasked {
       after.records[attempt].vote() == (if is_free { :yes } else { :no })
-        and (after.records[attempt] is :refused(_, true))
+        and (after.records[attempt] is :refused(_, :sold_out))
           == not participant.covers(before.unsold, part)
     }
 }
@@ -432,7 +432,7 @@ pub spec fn Cluster.sends_vote(
       or (record.vote() is some(vote)
         and checkout.reaches_all(outbox, acceptors, :vote(me, asker, paxos.own_proposal(vote)))))
     and outbox.has(Envelope { to: :storefront, body: :sold_out })
-      == (@retries > 0 and record is :refused(_, true))
+      == (@retries > 0 and record is :refused(_, :sold_out))
 }
 
 // Whether a node that knows of the attempt needs to hear more about it.
@@ -472,7 +472,7 @@ pub fn Cluster.owes_turn(self, attempt: Size, node: Node) -> Bool {
 pub fn Cluster.try_again(edit self, attempt: Size, node: Node, tries: Size) -> List<Envelope> {
   claim checkout.announces_decisions((old @checkouts)[attempt], @checkouts[attempt], result)
   claim every envelope in result { @is_genuine(attempt, node, envelope) }
-  claim changes_only(old self, self, attempt, node, false)
+  claim changes_only(old self, self, attempt, node, :this_attempt)
 
   // A coordinator never gives up on a vote that it hasn't learned.
   claim if node is :coordinator(me) and (old @checkouts)[attempt].stages[me].is_waiting() {
@@ -532,7 +532,7 @@ pub fn Cluster.try_again(edit self, attempt: Size, node: Node, tries: Size) -> L
 
 // A node loses what it had in memory about the attempt. Only a coordinator keeps anything there.
 pub fn Cluster.forget(edit self, attempt: Size, node: Node) {
-  claim if attempt < @attempts.size { changes_only(old self, self, attempt, node, false) }
+  claim if attempt < @attempts.size { changes_only(old self, self, attempt, node, :this_attempt) }
   claim if node is :coordinator(me) {
     checkout.has_restarted((old @checkouts)[attempt], @checkouts[attempt], me)
   } else {
@@ -546,7 +546,7 @@ fn Cluster.check(edit self, attempt: Size, service: Service, asker: Size) -> Lis
   proved require attempt < @checkouts.size and asker < @checkouts[attempt].stages.size
 
   claim every envelope in result { @is_genuine(attempt, :service(service), envelope) }
-  claim changes_only(old self, self, attempt, :service(service), true)
+  claim changes_only(old self, self, attempt, :service(service), :earlier_too)
   claim decides_vote(old self, self, attempt, service)
   claim @sends_vote(attempt, service, asker, result)
   claim not mail.has_question(result)
@@ -562,7 +562,7 @@ fn Cluster.check(edit self, attempt: Size, service: Service, asker: Size) -> Lis
       or any earlier in @attempts[attempt].earlier { was.records[earlier] is :holding(_) })
 
   var outbox = @vote(attempt, service, asker)
-  if @retries > 0 and @services[Int(service)].records[attempt] is :refused(_, true) {
+  if @retries > 0 and @services[Int(service)].records[attempt] is :refused(_, :sold_out) {
     outbox.push(Envelope { to: :storefront, body: :sold_out })
   }
 
@@ -574,7 +574,7 @@ fn Cluster.check(edit self, attempt: Size, service: Service, asker: Size) -> Lis
 fn Cluster.abandon_earlier(edit self, attempt: Size, service: Service) {
   proved require attempt < @attempts.size
 
-  claim changes_only(old self, self, attempt, :service(service), true)
+  claim changes_only(old self, self, attempt, :service(service), :earlier_too)
   claim identical(@checkouts, old @checkouts)
   claim participant.has_abandoned(
     (old @services)[Int(service)],
@@ -591,7 +591,7 @@ fn Cluster.vote(edit self, attempt: Size, service: Service, asker: Size) -> List
     @services[Int(service)].records[earlier] is not :unasked | :holding(_)
   }
 
-  claim changes_only(old self, self, attempt, :service(service), false)
+  claim changes_only(old self, self, attempt, :service(service), :this_attempt)
   claim @checkouts[attempt].are_genuine(:service(service), result)
   claim every envelope in result { envelope.body is :vote(_, _, _) }
   claim @services[Int(service)].records[attempt] is not :unasked
@@ -599,7 +599,7 @@ fn Cluster.vote(edit self, attempt: Size, service: Service, asker: Size) -> List
     spec (was, record) = ((old @services)[Int(service)], @services[Int(service)].records[attempt])
     spec part = @orders[@attempts[attempt].order].basket[Int(service)]
     record.vote() == (if participant.covers(was.free, part) { :yes } else { :no })
-      and (record is :refused(_, true)) == not participant.covers(was.unsold, part)
+      and (record is :refused(_, :sold_out)) == not participant.covers(was.unsold, part)
   }
 
   claim if @services[Int(service)].records[attempt].vote() is some(cast) {
@@ -626,7 +626,7 @@ fn Cluster.finish(edit self, attempt: Size, service: Service, outcome: Outcome) 
   require @checkouts[attempt].outcome == outcome
   proved require attempt < @checkouts.size and @checkouts[attempt].outcome == outcome
 
-  claim changes_only(old self, self, attempt, :service(service), false)
+  claim changes_only(old self, self, attempt, :service(service), :this_attempt)
 
   proof committed_orders_have_their_goods(self, attempt, Int(service))
   @services[Int(service)].finish(attempt, outcome)
@@ -635,7 +635,7 @@ fn Cluster.finish(edit self, attempt: Size, service: Service, outcome: Outcome) 
 fn Cluster.storefront_hears(edit self, attempt: Size, from: Node, body: Body) {
   proved require @is_genuine(attempt, from, Envelope { to: :storefront, body })
 
-  claim changes_only(old self, self, attempt, :storefront, false)
+  claim changes_only(old self, self, attempt, :storefront, :this_attempt)
   claim plans_retry(old self, self, attempt, from, body)
 
   order = @attempts[attempt].order

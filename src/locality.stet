@@ -13,14 +13,22 @@ pub spec fn remembers_same(a: Cluster, b: Cluster, attempt: Size, node: Node) ->
     }
 }
 
-// Nothing has changed but one node's memory of the attempt, and the observer's records of that
-// attempt. A service that's asked to vote may also end the order's earlier attempts.
+// Which of a service's records a step may change. One that's asked to vote may also end the order's
+// earlier attempts.
+pub type Reach = this_attempt | earlier_too
+
+pub spec fn reach_of(body: Body) -> Reach {
+  if body is :check(_) { :earlier_too } else { :this_attempt }
+}
+
+// Nothing has changed but one node's memory of the attempt, the observer's records of it, and
+// whatever else `reach` allows.
 pub spec fn changes_only(
   was: Cluster,
   now: Cluster,
   attempt: Size,
   node: Node,
-  is_asked: Bool,
+  reach: Reach,
 ) -> Bool {
   (every other: Node { other == node or remembers_same(was, now, attempt, other) })
     and (every other, before in was.checkouts {
@@ -32,7 +40,7 @@ pub spec fn changes_only(
     and every at in 0..3 {
       every other, before in was.services[at].records {
         other == attempt
-          or (is_asked and was.attempts[attempt].earlier.has(other))
+          or (reach is :earlier_too and was.attempts[attempt].earlier.has(other))
           or identical(now.services[at].records[other], before)
       }
     }

@@ -5,10 +5,14 @@ import ./paxos { Vote }
 
 pub data Shortage { name: Text, wanted: Size, free: Size }
 
+// A part of a basket is sold out if it would be short even with every hold released and every
+// restock in.
+pub type Refusal = for_now | sold_out
+
 // How far one attempt has come at this service.
 pub type Record =
   | unasked
-  | refused(Shortage, is_sold_out: Bool)  // Whether even `unsold` was too little.
+  | refused(Shortage, Refusal)
   | holding(Goods)
   | sold(Goods)
   | released(Goods)
@@ -159,14 +163,15 @@ pub fn Participant.vote(edit self, attempt: Size, wanted: Goods) -> Vote? {
 
   // It's sold out exactly when it would have said no with every hold released and every restock in.
   claim if (old @records)[attempt] is :unasked {
-    (@records[attempt] is :refused(_, true)) == not covers(@unsold, wanted)
+    (@records[attempt] is :refused(_, :sold_out)) == not covers(@unsold, wanted)
   }
 
   claim identical(@unsold, old @unsold)
 
   if @records[attempt] is :unasked {
     if find_shortage(@free, wanted) is some(shortage) {
-      @records[attempt] = :refused(shortage, find_shortage(@unsold, wanted) is not none)
+      refusal: Refusal = if find_shortage(@unsold, wanted) is none { :for_now } else { :sold_out }
+      @records[attempt] = :refused(shortage, refusal)
     } else {
       take_out(edit @free, wanted)
       @records[attempt] = :holding(wanted)

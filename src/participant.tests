@@ -12,7 +12,7 @@ test "goods are held down to the last one, and a commit keeps them" {
 test "a basket that's short of one item holds none of the others" {
   var service = depot()
   expect service.vote(0, goods(1, 3)) == :no
-  expect service.records[0] == :refused(Shortage { name: "eggs", wanted: 3, free: 2 }, true)
+  expect service.records[0] == :refused(Shortage { name: "eggs", wanted: 3, free: 2 }, :sold_out)
   service.finish(0, :aborted)
   expect service.free == goods(3, 2)
 }
@@ -56,7 +56,7 @@ test "a no is sold out only if some item would be short with every hold released
   // The milk is then sold, which doesn't change a vote that has been cast.
   service.finish(0, :committed)
   for attempt in [1, 4] { expect service.vote(attempt, goods(1, 0)) == :no }
-  expect service.records[1..5].map(record => record is :refused(_, true))
+  expect service.records[1..5].map(record => record is :refused(_, :sold_out))
     == [false, true, true, true]
 }
 
@@ -88,5 +88,5 @@ test "a no isn't sold out if the restocks that are still to come would make up f
     expect service.vote(attempt, wanted) == :no
   }
 
-  expect service.records.map(record => record is :refused(_, true)) == [false, true, true]
+  expect service.records.map(record => record is :refused(_, :sold_out)) == [false, true, true]
 }
