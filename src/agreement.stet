@@ -128,6 +128,7 @@ pub fn Agreement.pursue(edit self, coordinator: Size, may_outbid: Bool = false) 
 }
 
 pub fn Agreement.deliver_to_acceptor(edit self, id: Size, message: Message) -> Message? {
+  // The program's calls are proved to meet this. A test's aren't, so it's also checked as it runs.
   require @sent.has(message)
   proved require @sent.has(message)
 
@@ -142,6 +143,7 @@ pub fn Agreement.deliver_to_acceptor(edit self, id: Size, message: Message) -> M
 }
 
 pub fn Agreement.deliver_to_coordinator(edit self, id: Size, message: Message) -> Message? {
+  // The program's calls are proved to meet this. A test's aren't, so it's also checked as it runs.
   require @sent.has(message)
   proved require @sent.has(message)
 

@@ -285,6 +285,7 @@ pub fn Checkout.coordinator_is_told(
   coordinator: Size,
   outcome: Outcome,
 ) -> List<Envelope> {
+  // The program's calls are proved to meet this. A test's aren't, so it's also checked as it runs.
   require @outcome == outcome
   proved require @outcome == outcome
 
@@ -346,6 +347,7 @@ pub fn Checkout.prompt(edit self, coordinator: Size, prompt: Prompt, from: Node)
 }
 
 pub fn Checkout.storefront_hears(edit self, outcome: Outcome) {
+  // The program's calls are proved to meet this. A test's aren't, so it's also checked as it runs.
   require @outcome == outcome
   proved require @outcome == outcome
 

@@ -623,6 +623,7 @@ fn Cluster.vote(edit self, attempt: Size, service: Service, asker: Size) -> List
 }
 
 fn Cluster.finish(edit self, attempt: Size, service: Service, outcome: Outcome) {
+  // The program's calls are proved to meet this. A test's aren't, so it's also checked as it runs.
   require @checkouts[attempt].outcome == outcome
   proved require attempt < @checkouts.size and @checkouts[attempt].outcome == outcome
 
