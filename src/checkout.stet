@@ -2,7 +2,7 @@
 // coordinators and the acceptors don't know which attempts belong to the same order.
 //
 // Each method is one node's step. It reads only that node's memory, and returns the mail that the
-// node sends. locality.stet proves that.
+// node sends. claims/locality.stet proves that.
 //
 // A `coordinator` or an `asker` is a number that indexes `stages`, `searches` and a vote's
 // `proposers`. An `acceptor` indexes a vote's `acceptors`.

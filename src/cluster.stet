@@ -12,7 +12,8 @@ import ./participant { Participant, Record }
 import ./paxos
 import ./storefront { Customer }
 
-part locality, attempts
+// These have the spec functions that the claims below name.
+part claims/invariants, claims/steps, claims/attempts, claims/locality
 
 pub type Cluster {
   pub readonly orders: List<Order>,
@@ -46,7 +47,7 @@ pub type Cluster {
     }
   }
 
-  // attempts.stet explains these, and draws the conclusions.
+  // claims/attempts.stet explains these, and draws the conclusions.
   claim lists_earlier(@attempts)
   claim earlier_have_aborted(@attempts, @checkouts)
   claim customers_are_current(@attempts, @checkouts, @customers, @retries)
@@ -80,118 +81,6 @@ pub type Cluster {
     every attempt, was in old @checkouts { checkout.keeps_coordinators(was, @checkouts[attempt]) }
   }
 
-// Neither an outcome nor a chosen vote has been overturned.
-pub spec fn upholds(was: Cluster, now: Cluster) -> Bool {
-  now.checkouts.size >= was.checkouts.size
-    and every attempt, before in was.checkouts { checkout.upholds(before, now.checkouts[attempt]) }
-}
-
-// The storefront and each service stay as they are with every attempt that has ended for them.
-pub spec fn keeps_endings(was: Cluster, now: Cluster) -> Bool {
-  (every attempt, before in was.checkouts {
-    before.receipt is none or now.checkouts[attempt].receipt == before.receipt
-  })
-    and (every order, before in was.customers {
-      if before.is_sold_out { now.customers[order].is_sold_out }
-    })
-    and every at in 0..3 {
-      every attempt, before in was.services[at].records {
-        before is :unasked | :holding(_) or identical(now.services[at].records[attempt], before)
-      }
-    }
-}
-
-pub spec fn Cluster.is_genuine(self, attempt: Size, from: Node, envelope: Envelope) -> Bool {
-  attempt < @checkouts.size and match (from, envelope.to, envelope.body) {
-    (:service(service), :storefront, :sold_out) =>
-      @retries > 0 and @services[Int(service)].records[attempt] is :refused(_, :sold_out)
-    else => @checkouts[attempt].is_genuine(from, envelope)
-  }
-}
-
-// Mail that's on its way can still be delivered, however late and however often.
-pub spec fn keeps_mail_genuine(was: Cluster, now: Cluster) -> Bool {
-  every attempt: Size {
-    every from: Node {
-      every envelope: Envelope {
-        if was.is_genuine(attempt, from, envelope) { now.is_genuine(attempt, from, envelope) }
-      }
-    }
-  }
-}
-
-// Whether the cluster has these nodes, orders and retries, and its services started with this
-// stock.
-pub spec fn Cluster.is_set_up_with(
-  self,
-  acceptors: Size,
-  coordinators: Size,
-  stock: [Goods; 3],
-  orders: [Order],
-  retries: Size,
-) -> Bool {
-  identical(@orders, orders)
-    and @retries == retries
-    and (every at in 0..3 { identical(@services[at].stock, stock[at]) })
-    and every each in @checkouts { each.has_nodes(acceptors, coordinators) }
-}
-
-// Nothing has happened yet, so all of the stock is free.
-pub spec fn Cluster.is_fresh(self) -> Bool {
-  @attempts.size == @orders.size
-    and (every attempt, details in @attempts {
-      details.order == attempt and details.first_coordinator == @orders[attempt].first_coordinator
-    })
-    and (every each in @customers { each.retry_via is none and not each.is_sold_out })
-    and (every each in @checkouts { each.is_fresh() })
-    and every service in @services {
-      identical(service.free, service.stock)
-        and (every shipment in service.shipments { not shipment.is_taken_in })
-        and every record in service.records { record is :unasked }
-    }
-}
-
-pub spec fn Cluster.has_restocks(self, restocks: [List<Restock>; 3]) -> Bool {
-  every at in 0..3 { @services[at].has_restocks(restocks[at]) }
-}
-
-// No restock has been taken in or lost.
-pub spec fn has_same_shipments(a: Cluster, b: Cluster) -> Bool {
-  every at in 0..3 {
-    identical(a.services[at].shipments, b.services[at].shipments)
-  }
-}
-
-pub spec fn has_same_setup(a: Cluster, b: Cluster) -> Bool {
-  identical(a.orders, b.orders)
-    and a.retries == b.retries
-    and (every attempt, details in a.attempts { identical(b.attempts[attempt], details) })
-    and (every at in 0..3 { identical(a.services[at].stock, b.services[at].stock) })
-    and every attempt, each in a.checkouts {
-      b.checkouts[attempt].has_nodes(each.acceptor_count(), each.stages.size)
-    }
-}
-
-pub spec fn follows(record: Record, part: Goods, outcome: Outcome?) -> Bool {
-  match record {
-    :unasked | :refused(_, _) => true
-    :holding(goods) => identical(goods, part)
-    :sold(goods) => identical(goods, part) and outcome == :committed
-    :released(goods) => identical(goods, part) and outcome == :aborted
-    :skipped => outcome == :aborted
-  }
-}
-
-// No customer is told that an attempt has committed unless all of its basket is set aside or sold.
-pub proof fn committed_orders_have_their_goods(cluster: Cluster, attempt: Size, at: Size) {
-  require attempt < cluster.attempts.size, at < 3
-
-  claim if cluster.checkouts[attempt].outcome == :committed {
-    cluster.services[at].records[attempt] is :holding(goods) | :sold(goods)
-      and identical(goods, cluster.orders[cluster.attempts[attempt].order].basket[at])
-  }
-}
-
 pub fn Cluster.new(
   acceptors: Size,
   coordinators: Size,
@@ -219,6 +108,8 @@ pub fn Cluster.new(
     customers: List.filled_by(orders.size, order => Customer.new(order, retries)),
   }
 }
+
+// ---- The steps
 
 // The storefront has waited long enough to place this order again. Returns the new attempt's
 // number.
@@ -372,101 +263,6 @@ pub fn Cluster.deliver(edit self, attempt: Size, from: Node, envelope: Envelope)
   }
 }
 
-// What people call the attempt.
-pub fn Cluster.label(self, attempt: Size) -> Text {
-  details = @attempts[attempt]
-  @orders[details.order].label(details.earlier.size)
-}
-
-// The storefront first hears of an abort, and waits to start a retry at that coordinator, unless
-// there are none left or it has heard "sold out". That calls a retry off, and nothing else changes
-// its plan.
-pub spec fn plans_retry(was: Cluster, now: Cluster, attempt: Size, from: Node, body: Body) -> Bool {
-  opaque
-  details = was.attempts[attempt]
-  (before, after) = (was.customers[details.order], now.customers[details.order])
-  if body is :sold_out {
-    after.is_sold_out and after.retry_via is none
-  } else if body is :decided(:aborted)
-      and from is :coordinator(teller)
-      and was.checkouts[attempt].receipt is none
-      and details.earlier.size < was.retries
-      and not before.is_sold_out {
-    after.retry_via == teller and not after.is_sold_out
-  } else {
-    identical(after, before)
-  }
-}
-
-// A service that's asked to vote first treats the order's earlier attempts as aborted. The first
-// time, it says yes exactly when its whole part is free, or was held for one of those. It finds the
-// part sold out exactly when that's more than what's free, held or still to come.
-pub spec fn decides_vote(was: Cluster, now: Cluster, attempt: Size, me: Service) -> Bool {
-  opaque
-  (before, after) = (was.services[Int(me)], now.services[Int(me)])
-  details = was.attempts[attempt]
-  part = was.orders[details.order].basket[Int(me)]
-  is_free = participant.covers(before.free, part)
-    or any earlier in details.earlier { before.records[earlier] is :holding(_) }
-  (every earlier in details.earlier { after.records[earlier].is_abort_of(before.records[earlier]) })
-    and if before.records[attempt] is :unasked {
-      after.records[attempt].vote() == (if is_free { :yes } else { :no })
-        and (after.records[attempt] is :refused(_, :sold_out))
-          == not participant.covers(before.unsold, part)
-    }
-}
-
-// It sends its vote to every acceptor, unless it heard of an abort first. With `retry`, it also
-// tells the storefront if that vote found the part sold out.
-pub spec fn Cluster.sends_vote(
-  self,
-  attempt: Size,
-  me: Service,
-  asker: Size,
-  outbox: [Envelope],
-) -> Bool {
-  opaque
-  record = @services[Int(me)].records[attempt]
-  acceptors = @checkouts[attempt].acceptor_count()
-  (record is :skipped
-      or (record.vote() is some(vote)
-        and checkout.reaches_all(outbox, acceptors, :vote(me, asker, paxos.own_proposal(vote)))))
-    and outbox.has(Envelope { to: :storefront, body: :sold_out })
-      == (@retries > 0 and record is :refused(_, :sold_out))
-}
-
-// Whether a node that knows of the attempt needs to hear more about it.
-pub fn Cluster.is_waiting(self, attempt: Size, node: Node) -> Bool {
-  match node {
-    :storefront => @checkouts[attempt].receipt is none
-    :coordinator(me) => @checkouts[attempt].stages[me].is_waiting()
-    :service(me) => @services[Int(me)].records[attempt] is :holding(_)
-    :acceptor(_) => false
-  }
-}
-
-// Whether nobody needs anything more of the attempt. A late request for a vote can undo this, by
-// starting a hold. Only the run asks this, and never a node.
-pub fn Cluster.is_finished(self, attempt: Size) -> Bool {
-  @checkouts[attempt].receipt is not none
-    and not @services.any(service => service.records[attempt].holds_goods())
-}
-
-// Whether a waiting node should try again without backing off.
-pub fn Cluster.is_pressing(self, attempt: Size, node: Node) -> Bool {
-  node is :coordinator(me) and @checkouts[attempt].stages[me] is :pressing(_)
-}
-
-// Whether a waiting node only works on the attempt for other coordinators, and so tries rarely.
-pub fn Cluster.is_helping(self, attempt: Size, node: Node) -> Bool {
-  node is :coordinator(me) and @checkouts[attempt].stages[me] is :helping(_)
-}
-
-// Whether a waiting node has another coordinator's search to pass on.
-pub fn Cluster.owes_turn(self, attempt: Size, node: Node) -> Bool {
-  node is :coordinator(me) and @checkouts[attempt].searches[me].owes_turn
-}
-
 // A waiting node acts, having tried `tries` times before. The storefront and the services go to
 // each coordinator in turn, and the storefront's first try is what places the attempt.
 pub fn Cluster.try_again(edit self, attempt: Size, node: Node, tries: Size) -> List<Envelope> {
@@ -541,6 +337,8 @@ pub fn Cluster.forget(edit self, attempt: Size, node: Node) {
 
   if node is :coordinator(me) { @checkouts[attempt].crash(me) }
 }
+
+// ---- The parts of a delivery
 
 fn Cluster.check(edit self, attempt: Size, service: Service, asker: Size) -> List<Envelope> {
   proved require attempt < @checkouts.size and asker < @checkouts[attempt].stages.size
@@ -648,4 +446,44 @@ fn Cluster.storefront_hears(edit self, attempt: Size, from: Node, body: Body) {
     prove body is :sold_out  // Nothing else is sent to the storefront.
     @customers[order].hear_sold_out()
   }
+}
+
+// ---- What the run and the report ask
+
+// What people call the attempt.
+pub fn Cluster.label(self, attempt: Size) -> Text {
+  details = @attempts[attempt]
+  @orders[details.order].label(details.earlier.size)
+}
+
+// Whether a node that knows of the attempt needs to hear more about it.
+pub fn Cluster.is_waiting(self, attempt: Size, node: Node) -> Bool {
+  match node {
+    :storefront => @checkouts[attempt].receipt is none
+    :coordinator(me) => @checkouts[attempt].stages[me].is_waiting()
+    :service(me) => @services[Int(me)].records[attempt] is :holding(_)
+    :acceptor(_) => false
+  }
+}
+
+// Whether nobody needs anything more of the attempt. A late request for a vote can undo this, by
+// starting a hold. Only the run asks this, and never a node.
+pub fn Cluster.is_finished(self, attempt: Size) -> Bool {
+  @checkouts[attempt].receipt is not none
+    and not @services.any(service => service.records[attempt].holds_goods())
+}
+
+// Whether a waiting node should try again without backing off.
+pub fn Cluster.is_pressing(self, attempt: Size, node: Node) -> Bool {
+  node is :coordinator(me) and @checkouts[attempt].stages[me] is :pressing(_)
+}
+
+// Whether a waiting node only works on the attempt for other coordinators, and so tries rarely.
+pub fn Cluster.is_helping(self, attempt: Size, node: Node) -> Bool {
+  node is :coordinator(me) and @checkouts[attempt].stages[me] is :helping(_)
+}
+
+// Whether a waiting node has another coordinator's search to pass on.
+pub fn Cluster.owes_turn(self, attempt: Size, node: Node) -> Bool {
+  node is :coordinator(me) and @checkouts[attempt].searches[me].owes_turn
 }

@@ -1,4 +1,4 @@
-// Why a coordinator's steps depend on its own memory alone, as locality.stet claims.
+// Why a coordinator's steps depend on its own memory alone, which claims/locality.stet needs.
 //
 // A claim can't call a method that edits, so it calls one of the `after_` functions, which takes
 // the step on a copy. The program never runs them.
