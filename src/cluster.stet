@@ -13,7 +13,7 @@ import ./paxos
 import ./storefront { Customer }
 
 // These have the spec functions that the claims below name.
-part claims/invariants, claims/steps, claims/attempts, claims/locality
+part claims/invariants, claims/steps, claims/search, claims/attempts, claims/locality
 
 pub type Cluster {
   pub readonly orders: List<Order>,
@@ -157,85 +157,23 @@ pub fn Cluster.deliver(edit self, attempt: Size, from: Node, envelope: Envelope)
   proved require @is_genuine(attempt, from, envelope)
   claim every reply in result { @is_genuine(attempt, envelope.to, reply) }
 
+  // What it leaves alone.
   claim changes_only(old self, self, attempt, envelope.to, reach_of(envelope.body))
+  claim spares_later_attempts(old self, self, attempt)
 
-  // However late it comes, it doesn't touch a later attempt's votes or goods.
-  claim every later in attempt + 1..@attempts.size {
-    identical(@checkouts[later], (old @checkouts)[later]) and every at in 0..3 {
-      identical(@services[at].records[later], (old @services)[at].records[later])
-    }
-  }
-
-  // A service that hears an attempt's outcome is no longer holding anything for it.
-  claim if envelope.to is :service(service) and envelope.body is :decided(_) {
-    @services[Int(service)].records[attempt] is not :holding(_)
-  }
-
-  // The storefront keeps the outcome that it hears.
-  claim if envelope.to is :storefront and envelope.body is :decided(outcome) {
-    @checkouts[attempt].receipt == outcome
-  }
-
-  claim if envelope.to is :storefront { plans_retry(old self, self, attempt, from, envelope.body) }
-
-  // A coordinator only gets the outcome by learning all three votes, or by being told. Being told
-  // is never an attempt's first decision, and it keeps what it's told.
-  claim if envelope.to is :coordinator(me) and envelope.body is :decided(outcome) {
-    (old @checkouts)[attempt].outcome == outcome
-      and @checkouts[attempt].stages[me] == :done(outcome)
-  } else {
-    checkout.decides_by_votes((old @checkouts)[attempt], @checkouts[attempt])
-  }
-
-  // It then tells every service, the storefront, and the coordinators whose questions it remembers.
+  // How an outcome comes about, and who's told.
+  claim gets_outcome_soundly(old self, self, attempt, envelope)
   claim checkout.announces_decisions((old @checkouts)[attempt], @checkouts[attempt], result)
 
-  // It notes that it has been asked, and by which coordinator unless it already remembers 19.
-  claim if envelope.to is :coordinator(me) and envelope.body is :ask | :place {
-    @checkouts[attempt].searches[me].is_wanted
-  }
+  // What each kind of recipient does.
+  claim coordinator_responds(old self, self, attempt, from, envelope, result)
+  claim acceptor_responds(envelope, result)
+  claim service_responds(old self, self, attempt, envelope, result)
+  claim storefront_responds(old self, self, attempt, from, envelope)
 
-  claim if envelope.to is :coordinator(me)
-      and envelope.body is :ask
-      and from is :coordinator(asker) {
-    (old @checkouts)[attempt].searches[me].askers.size >= 19
-      or @checkouts[attempt].searches[me].askers.has(asker)
-  }
-
-  // The first coordinator to ask it is owed a turn.
-  claim if envelope.to is :coordinator(me) and envelope.body is :ask and from is :coordinator(_) {
-    if (old @checkouts)[attempt].searches[me].askers.is_empty() { @owes_turn(attempt, envelope.to) }
-  }
-
-  // Only a timeout makes a node ask for the outcome, so no question sets off a flood of others.
+  // The search. Only a timeout makes a node ask, so no question sets off a flood of others.
+  claim notes_question(old self, self, attempt, from, envelope)
   claim not mail.has_question(result)
-
-  // It also answers whoever asks later, or places the attempt again.
-  claim if envelope.to is :coordinator(me)
-      and envelope.body is :ask | :place
-      and (old @checkouts)[attempt].stages.get(me) is some(:done(outcome)) {
-    mail.tells(result, from, outcome)
-  }
-
-  // One that doesn't know the attempt takes it up, and asks for the votes that it lacks.
-  claim if envelope.to is :coordinator(me)
-      and envelope.body is :ask | :place
-      and (old @checkouts)[attempt].stages.get(me) is some(:idle) {
-    @checkouts[attempt].stages[me].is_waiting()
-      and @checkouts[attempt].chases_missing_votes(me, result)
-  }
-
-  claim if envelope.to is :service(me) and envelope.body is :check(asker) {
-    decides_vote(old self, self, attempt, me) and @sends_vote(attempt, me, asker, result)
-  }
-
-  // An acceptor answers every request, to the coordinator that it names.
-  claim if envelope.to is :acceptor(_) and envelope.body is :vote(service, asker, _) {
-    result.size == 1
-      and result[0].to == :coordinator(asker)
-      and result[0].body is :vote(about, _, _)
-      and about == service
-  }
 
   match (envelope.to, envelope.body) {
     (:coordinator(me), :place) => @checkouts[attempt].prompt(me, :placed, from)
@@ -266,51 +204,18 @@ pub fn Cluster.deliver(edit self, attempt: Size, from: Node, envelope: Envelope)
 // A waiting node acts, having tried `tries` times before. The storefront and the services go to
 // each coordinator in turn, and the storefront's first try is what places the attempt.
 pub fn Cluster.try_again(edit self, attempt: Size, node: Node, tries: Size) -> List<Envelope> {
-  claim checkout.announces_decisions((old @checkouts)[attempt], @checkouts[attempt], result)
   claim every envelope in result { @is_genuine(attempt, node, envelope) }
   claim changes_only(old self, self, attempt, node, :this_attempt)
 
-  // A coordinator never gives up on a vote that it hasn't learned.
-  claim if node is :coordinator(me) and (old @checkouts)[attempt].stages[me].is_waiting() {
-    @checkouts[attempt].stages[me].is_waiting()
-      and @checkouts[attempt].chases_missing_votes(me, result)
-  }
+  // Votes and outcomes.
+  claim keeps_chasing_votes(old self, self, attempt, node, result)
+  claim gets_no_outcome(old self, self, attempt)
+  claim checkout.announces_decisions((old @checkouts)[attempt], @checkouts[attempt], result)
 
-  // Waiting never gives an outcome to an attempt or a coordinator, however long it goes on.
-  claim @checkouts[attempt].outcome == (old @checkouts)[attempt].outcome
-  claim every me, stage in @checkouts[attempt].stages {
-    (stage is :done(_)) == ((old @checkouts)[attempt].stages[me] is :done(_))
-  }
-
-  // A coordinator only turns to the others from its tenth timeout on, unless it's a helper.
-  claim if node is :coordinator(_) and mail.has_question(result) {
-    tries >= 10 or (old self).is_helping(attempt, node)
-  }
-
-  // One that owes a turn takes it as soon as that allows.
-  claim if node is :coordinator(me) and (old self).owes_turn(attempt, node) {
-    if tries >= 10 or (old self).is_helping(attempt, node) {
-      mail.asks_others(result, me, @checkouts[attempt].stages.size)
-        and not @owes_turn(attempt, node)
-    } else {
-      @owes_turn(attempt, node)
-    }
-  }
-
-  // One that's being asked goes on asking all of the others, for as long as it waits.
-  claim if node is :coordinator(me) {
-    spec was = (old @checkouts)[attempt]
-    spec total = was.stages.size
-    spec is_turn = if was.stages[me] is :helping(_) {
-      (tries - 1) % total.ceil_div(10) == 0
-    } else {
-      (was.searches[me].is_wanted or was.searches[me].askers.size > 0)
-        and tries >= max(10, 2 * total)
-        and tries % total.ceil_div(3) == 0
-    }
-
-    if is_turn { mail.asks_others(result, me, total) }
-  }
+  // The search.
+  claim asks_no_sooner(old self, attempt, node, tries, result)
+  claim takes_owed_turn(old self, self, attempt, node, tries, result)
+  claim takes_other_turns(old self, attempt, node, tries, result)
 
   first = @attempts[attempt].first_coordinator
   count = @checkouts[attempt].stages.size

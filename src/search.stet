@@ -18,7 +18,7 @@
 // late, and helpers try so rarely, to keep that from costing more than the wait itself.
 //
 // `Checkout.take_search_turn` sends the questions, and `Simulation.set_timer` and
-// `Simulation.hurry_search` set the clock by the waits here.
+// `Simulation.hurry_search` set the clock by the waits here. claims/search.stet says what's proved.
 import random { Rng }
 import ./mail { Node }
 import ./scenario { Scenario }
