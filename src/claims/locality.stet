@@ -15,7 +15,7 @@ pub spec fn remembers_same(a: Cluster, b: Cluster, attempt: Size, node: Node) ->
 
 // Which of a service's records a step may change. One that's asked to vote may also end the order's
 // earlier attempts.
-pub type Reach = this_attempt | earlier_too
+pub spec type Reach = this_attempt | earlier_too
 
 pub spec fn reach_of(body: Body) -> Reach {
   if body is :check(_) { :earlier_too } else { :this_attempt }
