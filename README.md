@@ -1,56 +1,95 @@
 # checkout
 
-Simulates grocery orders that commit across a depot, a courier desk and a promotion service by Paxos
-Commit. Each service's vote is recorded by a majority of acceptors, so when a coordinator dies, any
-other can learn the votes, or get a missing one settled as no. One that can't reach the acceptors asks
-the other coordinators, and the outcome comes back along any chain of them.
+When a grocery's checkout server crashes in the middle of an order, it can leave goods and couriers tied
+up. This command simulates a checkout that doesn't, because another server can take the order
+over. You give it a scenario of stock, orders and failures, and it reports what became of each order.
+
+## A first run
+This scenario is in examples/first.txt:
+
+    # Two customers want the same milk, and the first coordinator dies before it decides either order.
+    item milk 3
+    courier ana 2
+
+    at 0ms order alice: 2 milk, courier ana
+    at 5ms order bob: 2 milk, courier ana
+    at 18ms crash coordinator-1
+
+Build the command, and run the scenario:
 
     stet build -o tmp/checkout
-    tmp/checkout run examples/takeover.txt
-    tmp/checkout run --trace examples/outage.txt
-    tmp/checkout generate --orders 50 --seed 7 | tmp/checkout run
+    tmp/checkout run examples/first.txt
 
-`run` prints every vote, outcome and hold, and then the stock. In the first example, one order reads:
+It prints this report:
+
+    order alice: committed at 270ms by coordinator-2
+      depot      voted yes  chosen yes  sold 2 milk at 280ms
+      courier    voted yes  chosen yes  booked courier ana at 280ms
+      promotion  voted yes  chosen yes  held nothing
+
+    order bob: aborted at 275ms by coordinator-2
+      depot      voted no   chosen no   held nothing: wanted 2 milk, with 1 free
+      courier    voted yes  chosen yes  released courier ana at 285ms
+      promotion  voted yes  chosen yes  held nothing
+
+                 stock  free  held  used
+    item milk        3     1     0     2
+    courier ana      2     1     0     1
+
+    1 committed, 1 aborted, 0 undecided, 0 holds still open
+
+The second coordinator took both orders over. Alice got her milk. There wasn't enough left for Bob, so
+his order aborted, and the courier that had been set aside for him was released.
+
+## How an order is decided
+The program follows a protocol called Paxos Commit, among four kinds of node:
+
+- The **storefront** places each order with a coordinator, and waits to hear its outcome.
+- A **coordinator** asks the services to vote, and announces the outcome. The order commits if all three
+  votes are yes, and otherwise it aborts.
+- The three **services** are the depot, the courier desk and the promotion service. One that votes yes
+  sets its part of the basket aside until it hears the outcome. That's called a hold.
+- The **acceptors** record the votes. A vote is **chosen** once a majority of them has accepted it.
+
+A node that waits too long times out and tries again. After a few tries it backs off, which means that it
+waits for a longer, random time. Waits are counted in **timeout units**, each of which is five times the
+longest time that a message normally takes. A run gives up on anyone who still waits at its stop time.
+
+A **ballot** is one numbered try at getting the acceptors to accept a vote. A service sends its vote in
+ballot 0. A coordinator that's missing a vote opens a later ballot of its own. If any acceptor that
+answers already has a vote, the ballot keeps the latest, and otherwise it settles the vote as no. So any
+coordinator can finish an order, and none can overturn what was chosen.
+
+A coordinator that can't reach the acceptors asks the other coordinators for the outcome, and they ask
+the rest. That's called **the search**. The outcome comes back along the chain of those that asked. A
+timeout at which a coordinator asks all the others is its turn, and one that only works on the order
+because of a search is said to be helping.
+
+## Reading a report
+Each order has a block, with a line for each service. "Voted" is what the service said, and "chosen" is
+what a majority accepted. They can differ, as in this block from examples/takeover.txt:
 
     order bob: aborted at 275ms by coordinator-2
       depot      voted yes     chosen yes                   released 2 milk, 1 bread at 285ms
       courier    voted yes     chosen yes                   released courier ben at 285ms
       promotion  did not vote  chosen no via coordinator-2  held nothing
 
-"Voted" is what the service said, and "chosen" is what a majority accepted. "Via" means that this
-first happened in that coordinator's ballot, and not in the service's own. `--trace` also prints each
-message, timeout and failure, and `--seed N` gives other luck. `generate` makes up a scenario.
+"Via" means that the vote was first chosen in that coordinator's ballot, and not in the service's own.
+After the blocks come a table of the stock, and a line that counts the orders.
+
+## Commands
+    tmp/checkout run --trace examples/outage.txt
+    tmp/checkout generate --orders 50 --seed 7 | tmp/checkout run
+
+`run` reads a scenario from a file, or else from standard input. With `--trace`, it first prints each
+message, timeout and failure, and `--seed N` gives it other luck. `generate` makes up a scenario with
+many failures.
 
 `run` exits with 0 if every order finished, whether it committed or aborted, with 1 if the storefront
 or any goods are left waiting, with 2 for bad input, and with 3 if output was lost. If its reader
 stops early, as `head` does, it ends quietly with 141.
 
-A run gives up at its stop time, and enough loss can leave an order waiting then, even though a
-coordinator and a majority of the acceptors can be reached. With three of five acceptors up, that
-begins at about 75% loss for five coordinators. It begins at about 60% for dozens of which only one
-works, since the storefront and the services ask each in turn. A later `stop` gives them more time.
-
-With no loss and up to ten coordinators, an outcome gets along any chain before the default stop time.
-With N coordinators it takes about 32N² timeout units, each five times the longest delay, so more may
-need a later `stop`:
-
-| Coordinators | With 10ms delays | By the default stop time? |
-|-|-|-|
-| 10 | 2 minutes | yes |
-| 20 | 10 minutes | nearly always, if the links don't change |
-| 25 | 15 minutes | seldom |
-| 100 | 4½ hours | no |
-| 4,400 | a year, which is the latest `stop` | no |
-
-With up to 20, a chain that branches does as well as a straight one. But the search starts after a
-series of random backoffs, so even a straight chain of 20 misses the default stop time on about 4 seeds
-in 6,000. With more than 20, a branch can add a further wait, like a lost message.
-
-Each message that's lost along a chain, or link that's mended later, can add that time again, or N/10
-times as much with more than ten. So at the default stop time, a chain of ten fails about one time in
-four at 10% loss, and a chain of five about one time in forty at 30%.
-
-## Scenarios
+## Writing a scenario
 A scenario has one statement on each line, and `#` starts a comment. Settings are optional, and come
 before the first `at` line.
 
@@ -76,17 +115,19 @@ before the first `at` line.
 The nodes are `storefront`, `depot`, `courier`, `promotion`, `coordinator-N` and `acceptor-N`. A time
 is a whole number of milliseconds, such as `40ms` or `1.5s`, up to `365d`.
 
-## Restocks
-A restock's goods are free at once, and votes and holds stay as they are. A service that's down takes
-its restocks in as it restarts. The trace shows each one then, as in `depot restocks milk by 5`, and the
-table's "stock" column is the starting count plus those that were taken in. The name needs a stock line,
-which may be `item milk 0`. A count is at least 1, and a name's stock and restocks may add up to 2^56.
+### Restocks
+A restock's goods are free as soon as its service takes it in, and votes and holds stay as they are. A
+service that's down takes its restocks in as it restarts. The trace shows each one only when it's taken
+in, as in `depot restocks milk by 5`, and the table's "stock" column is the starting count plus those
+that were taken in. The name needs a stock line, which may be `item milk 0`. A count is at least 1, and
+a name's stock and restocks may add up to 2^56.
 
-## Retries
-With `retry`, the storefront places an aborted order again, and the wait doubles each time. It stops
-early if a service tells it "sold out", which means that the service would have said no even with every
-hold released and all of its restocks taken in, however late those are due. Each attempt has its own
-votes, outcome and holds, and its own block in the report:
+### Retries
+With `retry`, the storefront places an aborted order again, at the coordinator that first told it of the
+abort, and the wait doubles each time. It stops early if a service tells it "sold out". That means that
+the service would have said no even with every hold released and all of its restocks taken in, even
+those that are due after the last retry or the `stop`. Each **attempt** has its own votes, outcome and
+holds, and its own block in the report, right after the one before:
 
     order c: aborted at 46ms by coordinator-1
     order c#2: aborted at 196ms by coordinator-1
@@ -97,6 +138,8 @@ undecided, and the run exits with 1. NOTES.md has the exact rules. What the rest
 an order's votes, outcome, holds and cost goes for each attempt.
 
 ## What's proved
+`stet prove` proves the rules below from the code. The end of this section says what they leave out.
+
 These hold for any number of orders, acceptors and coordinators, after any sequence of lost, repeated
 or reordered messages, timeouts and crashes:
 
@@ -164,50 +207,113 @@ All of these proofs have the same limits:
 - They take a node's disk to be reliable, and don't rule out a panic or running out of memory.
 
 ## What's only tested
-It's also only tested that orders do finish, with or without spare coordinators or a chain of them, that
-an order with nothing against it commits, and that a coordinator learns a vote once a majority answers
-it. So are the simulated network and the exit codes. On scenarios with random failures:
+`stet test --scripts` runs the tests. It's only tested that orders do finish, with or without spare
+coordinators or a chain of them, that an order with nothing against it commits, and that a coordinator
+learns a vote once a majority answers it. So are the simulated network, the exit codes and the costs
+below. These tests use scenarios with random failures, and the rules are those in NOTES.md:
 
-- src/audit.tests checks rules 1 to 6, 10 and 12 in NOTES.md from the messages, and that no order is
-  held twice.
-- src/chains.tests checks rules 1 and 6 with links that stay cut, and that the first decision is named.
+- src/audit.tests checks rules 1 to 6, 10 and 12 from the messages, and that no order is held twice.
+- src/search.tests checks rules 1 and 6 with links that stay cut, and that the first decision is named.
   It also checks that a search gets through any tree of up to 20 coordinators without pausing.
 - src/report.tests compares the whole report, partway through runs too, with books of its own.
   Those also say when and where each retry is due, and when each restock is taken in.
 - src/simulation.tests checks that a dead node hears and does nothing, that a cut link carries nothing,
   and that the storefront and the services finish if they're running, whichever of them stay dead.
-  It checks rules 8 and 9 too: nothing is done about a finished order but to answer its mail, and
-  every running node that waits on an unfinished one has a timer.
+  For rule 9, it checks that every running node that waits on an unfinished order has a timer.
+- src/finished.tests checks rule 8: nothing is done about a finished order but to answer its mail.
 
+## Costs and limits
+### When a run gives up too soon
+A run gives up at its stop time, and enough loss can leave an order waiting then, even though a
+coordinator and a majority of the acceptors can be reached. With three of five acceptors up, that
+begins at about 75% loss for five coordinators. It begins at about 60% for dozens of which only one
+works, since the storefront and the services ask each in turn. A later `stop` gives them more time.
+
+With no loss and up to ten coordinators, an outcome gets along any chain before the default stop time.
+With N coordinators it takes about 32N² timeout units, so more may need a later `stop`:
+
+| Coordinators | With 10ms delays | By the default stop time? |
+|-|-|-|
+| 10 | 2 minutes | yes |
+| 20 | 10 minutes | nearly always, if the links don't change |
+| 25 | 15 minutes | seldom |
+| 100 | 4½ hours | no |
+| 4,400 | a year, which is the latest `stop` | no |
+
+With up to 20, a chain that branches does as well as a straight one. But the search starts after a
+series of random backoffs, so even a straight chain of 20 misses the default stop time on about 4 seeds
+in 6,000. With more than 20, a branch can add a further wait, like a lost message.
+
+Each message that's lost along a chain, or link that's mended later, can add that time again, or N/10
+times as much with more than ten. So at the default stop time, a chain of ten fails about one time in
+four at 10% loss, and a chain of five about one time in forty at 30%.
+
+### Time and memory
 A run keeps its history in memory. 100,000 generated orders take about 3 seconds and 600 MB. Each
 order takes about 700 bytes for each coordinator, even an idle one, and 900 for each acceptor. So 1,000
-orders with 65,535 coordinators would need over 40 GB.
-src/limits.tests checks that time and memory grow no faster than orders times nodes, on runs that finish,
-and that retries only cost anything if they're made. 30,000 orders that each use up ten retries take
+orders with 65,535 coordinators would need over 40 GB. 30,000 orders that each use up ten retries take
 about 7 seconds and 1.6 GB. A million restocks take under a second and 400 MB.
+
+On runs that finish, time and memory grow no faster than orders times nodes, and retries only cost
+anything if they're made. src/limits.tests checks both.
 
 An order is finished while the storefront has heard its outcome and no service holds goods for it. The
 run then stops following it, so it costs no more time, whatever is cut or down and however long the run
 lasts. A node that never heard the outcome has no more timeouts for it in the trace. Messages that are
 on their way still arrive, and if one starts a late hold, the run follows the order again.
 
-An order that can't finish keeps retrying, and every retry is simulated. By the default stop time, it
+An order that can't finish keeps timing out, and every try is simulated. By the default stop time, it
 costs about 150 times as much time as one that finishes. The backoff has a ceiling, so a later `stop`
 or `at` line adds about 0.3 seconds for each day that it waits, or ten times that with `delay 1ms 1ms`.
 So does another order's retry, and `retry 10 1h` can stretch a run to 43 days.
-src/limits.tests checks that the coordinators' search for the outcome takes fewer steps than the rest
-of such a run. It can take more once it has begun, since the others can't tell if the coordinator that
-began it dies for good, or everyone who waited does. Over a long `stop`, that can take several times as
-long to simulate as with no search: 3 times with three acceptors, and 8 with 15. But it costs no more
-than if they had lived, and src/limits.tests checks that by counting steps.
+
+The search takes fewer steps than the rest of such a run. It can take more once it has begun, since the
+others can't tell if the coordinator that began it dies for good, or everyone who waited does. Over a
+long `stop`, that can take several times as long to simulate as with no search: 3 times with three
+acceptors, and 8 with 15. But it costs no more than if they had lived. src/search.tests checks both
+limits by counting steps.
 
 ## Where things are
-| In src/ | |
+SPEC.md is the owner's brief, NOTES.md has the exact rules, and examples/ has scenarios to run. The
+modules are in src/, and each is a .stet file.
+
+| Module | What it has |
 |-|-|
-| acceptor, proposer, coordinator, relay, participant, storefront | the rules that each kind of node follows |
-| agreement, checkout, cluster | those joined into one vote, one order and all orders, with the claims |
-| attempts | the claims about an order's attempts, taken together |
-| locality | the claims that each node keeps to its own memory |
+| basket, paxos, mail | orders and goods, a vote's messages, and the nodes and their mail |
+| acceptor, participant, storefront | the rules of an acceptor, a service and the storefront |
+| proposer, coordinator | a coordinator's rules for one vote, and for a whole attempt |
+| search | the search from start to end, with its turns and waits |
+| agreement, checkout, cluster | the nodes joined into one vote, one attempt and all attempts, with the claims |
+| claims/invariants | what holds of a cluster all through a run |
+| claims/steps, claims/search | what a node does with a message or a timeout |
+| claims/attempts | what holds between the attempts at one order |
+| claims/locality | that each node keeps to its own memory |
 | proofs/agreement, proofs/checkout | why only one vote can be chosen, and why a coordinator keeps to its memory |
-| simulation, timeouts | the network and the clock |
-| parser, generator, report, narration, main | the command |
+| simulation | the run, which has one node take a step at a time |
+| agenda, network, host | what's still to happen, what becomes of a message, and a node's machine and timers |
+| timeouts, timeline | how long each node waits, and when things happened to an attempt |
+| scenario, parser, generator | what to simulate, how it's read, and how it's made up |
+| report, narration, main | the report, the trace and the command line |
+
+The tests are beside the modules, and each is a .tests file. paxos, coordinator and narration have a few
+short ones of their own too.
+
+| Tests | What they try |
+|-|-|
+| acceptor, proposer, participant, agreement, checkout, cluster, timeouts, parser | the module of that name |
+| simulation | the network, the clock, crashes and takeovers |
+| search, finished, retries, restocks | all of that subject, from single rules to whole reports |
+| report, via | what the report says, and which coordinator it names after "via" |
+| audit | the rules that must always hold, from the messages alone |
+| limits | time and memory at the largest sizes |
+| main | the command line, the examples and this page's first run |
+
+| Helpers for tests | What they have |
+|-|-|
+| runs, commands | ways to run a scenario, directly or through the command |
+| drawn, layouts | random orders and failures, and networks of cut links |
+| race, soundness | a plain model of the acceptors, and a check of each step of a run |
+
+The scripts in test/ run the built command. run.sh tries its exit codes, and spares.sh tries spare
+coordinators under heavy loss. large.sh, limits.sh, retries.sh and restocks.sh try the largest inputs.
+The folder proofs/found/ has proofs that `stet prove` saved, so that it needn't search for them again.

@@ -258,7 +258,7 @@ test "nothing is done about a finished attempt but to answer its mail" (sketch: 
   expect_finished_attempts_to_rest(Simulation.new(plan))
 }
 
-test "that's also so after a search among the coordinators" (seed: u64, count: TwoToFour) {
+test "nor is anything done about one that finishes after a search" (seed: u64, count: TwoToFour) {
   set_time_limit(120s)
   expect_finished_attempts_to_rest(draw_run("late 20%\nstop 6m", count, seed).0)
 }

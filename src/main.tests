@@ -227,6 +227,21 @@ test "a seed always generates the same scenario" with scenarios {
 
 // ---- The examples
 
+const readme: Str = embed "../README.md"
+const first: Str = embed "../examples/first.txt"
+
+// README.md shows a file or a report as an indented block.
+fn as_block(text: Str) -> Text {
+  lines = text.lines().map(line => if line.is_empty() { "\n" } else { "    {line}\n" })
+  "\n\n{lines.join("")}\n"
+}
+
+test "the first run in README.md goes as it's shown" with scenarios {
+  result = run_tool("run examples/first.txt", files: [("examples/first.txt", first)])
+  expect readme.contains(as_block(first)) and readme.contains(as_block(result.stdout))
+  expect result.exit_code == 0
+}
+
 const takeover: Str = embed "../examples/takeover.txt"
 const outage: Str = embed "../examples/outage.txt"
 
